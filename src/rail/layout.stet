@@ -1,0 +1,120 @@
+// A station's layout: nodes, such as switches and signals, whose legs are joined by tracks.
+import json { Json }
+import /src/names { Name }
+
+pub const max_nodes = 2_000
+
+pub type Meters = Int where 0 <= it <= 1_000_000
+
+// Which leg of a node. A signal is seen by vehicles that come in at `approach`.
+pub type Label = toe | left | right | approach | beyond | a | b | c | d | end
+
+// The legs by which a vehicle can leave a node, having come in by this one.
+pub table exits(entry: Label) -> List<Label> {
+  :toe            => [:left, :right]
+  :left or :right => [:toe]
+  :approach       => [:beyond]
+  :beyond         => [:approach]
+  :a              => [:b]
+  :b              => [:a]
+  :c              => [:d]
+  :d              => [:c]
+  :end            => []
+}
+
+pub type Shape = switch | signal | crossing | joint | track_end
+
+pub table labels(shape: Shape) -> List<Label> {
+  :switch    => [:toe, :left, :right]
+  :signal    => [:approach, :beyond]
+  :crossing  => [:a, :b, :c, :d]
+  :joint     => [:a, :b]
+  :track_end => [:end]
+}
+
+// `can_protect` says whether a project's rules may count the kind. A distant signal can't show
+// stop, and a boundary is where the track goes on outside the layout.
+pub table Kind   | shape: Shape | can_protect: Bool {
+  powered_switch | :switch      | true
+  locked_switch  | :switch      | true
+  hand_switch    | :switch      | true
+  main_signal    | :signal      | true
+  shunt_signal   | :signal      | true
+  distant_signal | :signal      | false
+  crossing       | :crossing    | false
+  joint          | :joint       | false
+  buffer_stop    | :track_end   | true
+  boundary       | :track_end   | false
+}
+
+pub Kind is Json
+
+// Written as "W1.left".
+pub data Leg { node: Name, label: Label }
+
+pub Leg is Shown {
+  fn text(self) -> Text { "{@node}.{@label.name}" }
+}
+
+pub Leg is FromText {
+  misfit = "must be a node and one of its legs, as in W1.left"
+
+  fn read(text: Str) -> Leg? {
+    (node, label) = text.cut_last('.')
+    Leg { node: try Name.of(copy node), label: try Label.from_name(try label) }
+  }
+}
+
+pub data Track is Json { from: Leg, to: Leg, length_m: Meters }
+
+// A layout as a designer enters it, before it's been checked.
+pub data Plan is Json { nodes: Map<Name, Kind>, tracks: Map<Name, Track> }
+
+// What's wrong with a design, in words for its designer.
+pub data Flaw { message: Text }
+
+// A track as it's seen from one of its ends.
+pub data Link { track: Name, far_end: Leg, length_m: Meters }
+
+// A plan in which every leg of every node has exactly one track.
+pub type Layout { pub readonly plan: Plan, pub readonly links: Map<Leg, Link> }
+
+pub fn Layout.new(take plan: Plan) -> Layout {
+  if plan.nodes.size > max_nodes {
+    fail Flaw { message: "a layout has at most {max_nodes} nodes" }
+  }
+
+  var links = Map<Leg, Link>()
+  for name, track in plan.tracks {
+    check_free(plan, links, track.from)
+    links[track.from] = Link { track: name, far_end: track.to, length_m: track.length_m }
+    check_free(plan, links, track.to)
+    links[track.to] = Link { track: name, far_end: track.from, length_m: track.length_m }
+  }
+
+  for node, kind in plan.nodes {
+    for label in labels(kind.shape) {
+      leg = Leg { node, label }
+      if not links.has(leg) { fail Flaw { message: "{leg} has no track" } }
+    }
+  }
+
+  Layout { plan, links }
+}
+
+fn check_free(plan: Plan, links: Map<Leg, Link>, leg: Leg) {
+  kind = plan.nodes.get(leg.node) else fail Flaw { message: "there is no node {leg.node}" }
+  if not labels(kind.shape).has(leg.label) {
+    fail Flaw { message: "{leg.node} is a {kind.name}, which has no leg {leg.label.name}" }
+  }
+
+  if links.has(leg) { fail Flaw { message: "{leg} has more than one track" } }
+}
+
+pub fn Layout.kind(self, node: Name) -> Kind {
+  @plan.nodes.get(node) else panic("every track ends at a node")
+}
+
+pub fn Layout.link(self, leg: Leg) -> read Link {
+  @links.get(leg) else panic("every leg has a track")
+}

@@ -1,0 +1,42 @@
+// Layouts for the tests.
+import /src/names { Name }
+import ./layout { Kind, Layout, Leg, Meters, Plan, Track }
+
+pub fn name(text: Str) -> Name { Name.of(copy text) else panic("a sample's name is valid") }
+
+pub fn leg(text: Str) -> Leg { Leg.read(text) else panic("a sample's leg is valid") }
+
+// Reads entries such as "W1 hand_switch" and "T1 S1.beyond W1.toe 50", which are split at commas.
+// A later entry replaces an earlier one of the same name.
+pub fn plan_of(entries: Str) -> Plan {
+  var plan = Plan { nodes: Map(), tracks: Map() }
+  for entry in entries.split(',') {
+    match entry.words().list() {
+      [node, kind] => plan.nodes[name(node)] = Kind.from_name(kind) else panic("unknown kind")
+      [track, from, to, length] => {
+        length_m = Meters.of(length.to_int() else panic("not a number")) else panic("too long")
+        plan.tracks[name(track)] = Track { from: leg(from), to: leg(to), length_m }
+      }
+      else => panic("an entry is a node or a track")
+    }
+  }
+
+  plan
+}
+
+pub fn layout_of(entries: Str) -> Layout { Layout(plan_of(entries)) }
+
+// Two lines with a crossover. Each signal is for trains that run from left to right.
+//
+//   NW --N1-- A --N2-- W1 --N3-- B --N4-- NE
+//                        \
+//                         X
+//                          \
+//   SW --S1-- C ----S2----- W2 --S3-- D --S4-- SE
+pub const crossover: Str = """
+  NW boundary, A main_signal, W1 powered_switch, B main_signal, NE boundary,
+  SW boundary, C main_signal, W2 powered_switch, D main_signal, SE buffer_stop,
+  N1 NW.end A.approach 500, N2 A.beyond W1.toe 50, N3 W1.left B.approach 300, N4 B.beyond NE.end 500,
+  S1 SW.end C.approach 500, S2 C.beyond W2.left 80, S3 W2.toe D.approach 300, S4 D.beyond SE.end 20,
+  X W1.right W2.right 40
+  """
