@@ -1,6 +1,7 @@
 // Layouts for the tests.
 import /src/names { Name }
 import ./layout { Kind, Layout, Leg, Meters, Plan, Track }
+import ./path { Route, Speed, TrackNames }
 
 pub fn name(text: Str) -> Name { Name.of(copy text) else panic("a sample's name is valid") }
 
@@ -25,6 +26,13 @@ pub fn plan_of(entries: Str) -> Plan {
 }
 
 pub fn layout_of(entries: Str) -> Layout { Layout(plan_of(entries)) }
+
+// Reads a start signal and its tracks, as in "A N2 N3".
+pub fn route_of(words: Str, speed_kmh: Speed = 80) -> Route {
+  names = words.words().map(word => name(word))
+  tracks = TrackNames.of(copy names[1..]) else panic("a sample route has tracks")
+  Route { start: names[0], tracks, speed_kmh }
+}
 
 // Two lines with a crossover. Each signal is for trains that run from left to right.
 //
