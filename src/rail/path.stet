@@ -15,7 +15,7 @@ pub data Passage { node: Name, entry: Label, exit: Label }
 // A route that a train can run. `nodes` includes those at its ends, and has none twice.
 pub type Path {
   pub readonly route: Route,
-  pub readonly nodes: List<Name>,
+  pub readonly nodes: Set<Name>,
   pub readonly passages: List<Passage>,
 }
 
@@ -25,7 +25,7 @@ pub fn Path.new(station: Layout, route: Route) -> Path {
   }
 
   var arrival = Leg { node: route.start, label: :approach }
-  var nodes: List<Name> = [route.start], passages = List<Passage>()
+  var nodes = Set.of([route.start]), passages = List<Passage>()
   for index, track in route.tracks {
     exit = exit_onto(station, arrival, track)
     if index > 0 {
@@ -37,7 +37,7 @@ pub fn Path.new(station: Layout, route: Route) -> Path {
       fail Flaw { message: "the route comes to {arrival.node} twice" }
     }
 
-    nodes.push(arrival.node)
+    nodes.add(arrival.node)
   }
 
   if not can_end_at(station, arrival) {

@@ -2,6 +2,7 @@
 import /src/names { Name }
 import ./layout { Kind, Layout, Leg, Meters, Plan, Track }
 import ./path { Route, Speed, TrackNames }
+import ./rules { Rules }
 
 pub fn name(text: Str) -> Name { Name.of(copy text) else panic("a sample's name is valid") }
 
@@ -34,6 +35,14 @@ pub fn route_of(words: Str, speed_kmh: Speed = 80) -> Route {
   Route { start: names[0], tracks, speed_kmh }
 }
 
+pub fn usual_rules() -> Rules {
+  Rules {
+    protecting_kinds: Set.of([Kind.powered_switch, Kind.main_signal, Kind.buffer_stop]),
+    min_signal_distance_m: 50,
+    max_signal_speed_kmh: 160,
+  }
+}
+
 // Two lines with a crossover. Each signal is for trains that run from left to right.
 //
 //   NW --N1-- A --N2-- W1 --N3-- B --N4-- NE
@@ -47,4 +56,19 @@ pub const crossover: Str = """
   N1 NW.end A.approach 500, N2 A.beyond W1.toe 50, N3 W1.left B.approach 300, N4 B.beyond NE.end 500,
   S1 SW.end C.approach 500, S2 C.beyond W2.left 80, S3 W2.toe D.approach 300, S4 D.beyond SE.end 20,
   X W1.right W2.right 40
+  """
+
+// The route "A N2 M N3" passes two switches, whose sides lead to the two branches of Y.
+//
+//   NW --N1-- A --N2-- W1 --M-- W2 --N3-- B --N4-- NE
+//                        \      /
+//                         L    R
+//                          \  /
+//                           Y --Y1-- C --Y2-- SE
+pub const triangle: Str = """
+  NW boundary, A main_signal, W1 powered_switch, W2 powered_switch, B main_signal, NE boundary,
+  Y powered_switch, C main_signal, SE boundary,
+  N1 NW.end A.approach 500, N2 A.beyond W1.toe 50, M W1.left W2.right 100, N3 W2.toe B.approach 300,
+  N4 B.beyond NE.end 500, L W1.right Y.left 20, R W2.left Y.right 70, Y1 Y.toe C.beyond 30,
+  Y2 C.approach SE.end 500
   """

@@ -1,0 +1,64 @@
+// A project's rules about what counts as protection, and what they make of one node.
+import json { Json }
+import ./layout { Kind, Label, Meters }
+import ./path { Speed }
+
+pub type ProtectingKinds = Set<Kind>
+  where it.all(kind => kind.can_protect),
+    "can only have switches, main and shunt signals, and buffer stops"
+
+// No field has a default, so that a rule can't be loosened by leaving it out.
+pub data Rules is Json {
+  protecting_kinds: ProtectingKinds,
+  min_signal_distance_m: Meters,  // A vehicle that overruns a signal needs this much room.
+  max_signal_speed_kmh: Speed,    // Signals don't protect a faster route.
+}
+
+pub type Effect = protects | open | goes_on
+
+// What the search makes of a node that it has come to.
+pub table Finding  | effect: Effect {
+  diverts          | :protects
+  stops            | :protects
+  buffer_stop      | :protects
+  boundary         | :open
+  dead_end         | :open
+  rejoins_route    | :open
+  circles          | :open
+  leads_on         | :goes_on
+  not_counted      | :goes_on
+  needed_both_ways | :goes_on
+  faces_away       | :goes_on
+  too_close        | :goes_on
+  too_fast         | :goes_on
+}
+
+pub Finding is Json
+
+// A node as the search meets it. The search runs away from the route, so `entry` is the leg by
+// which a vehicle would leave the node toward the route.
+pub data Encounter {
+  kind: Kind,
+  entry: Label,
+  distance_m: Int,
+  is_on_route: Bool,
+  is_reached_by_both_branches: Bool,
+}
+
+pub fn Rules.judge(self, speed_kmh: Speed, met: Encounter) -> Finding {
+  if met.is_on_route { return :rejoins_route }
+
+  is_counted = @protecting_kinds.has(met.kind)
+  match met.kind.shape {
+    :crossing | :joint => :leads_on
+    :track_end if met.kind == :boundary => :boundary
+    :track_end => if is_counted { :buffer_stop } else { :dead_end }
+    :switch if met.entry is not (:left | :right) => :leads_on
+    :switch if not is_counted => :not_counted
+    :switch => if met.is_reached_by_both_branches { :needed_both_ways } else { :diverts }
+    :signal if met.entry != :beyond => :faces_away
+    :signal if not is_counted => :not_counted
+    :signal if speed_kmh > @max_signal_speed_kmh => :too_fast
+    :signal => if met.distance_m < @min_signal_distance_m { :too_close } else { :stops }
+  }
+}
