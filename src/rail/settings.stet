@@ -1,0 +1,35 @@
+// How a route needs switches and signals to be set.
+import json { Json }
+import /src/names { Name }
+import ./layout { Leg }
+import ./path { Path }
+import ./search { Step }
+
+pub type Position = left | right
+pub type Purpose = running | protection
+pub data Setting is Json { position: Position, purpose: Purpose }
+
+pub fn switch_settings(path: Path, steps: Map<Leg, Step>) -> Map<Name, Setting> {
+  var settings = Map<Name, Setting>()
+  for passage in path.passages {
+    position: Position = match (passage.entry, passage.exit) {
+      (:left, _) | (_, :left) => :left
+      (:right, _) | (_, :right) => :right
+      else => continue
+    }
+
+    settings[passage.node] = Setting { position, purpose: :running }
+  }
+
+  for leg, step in steps {
+    if step.finding != :diverts { continue }
+    position: Position = if leg.label == :left { :right } else { :left }
+    settings[leg.node] = Setting { position, purpose: :protection }
+  }
+
+  settings
+}
+
+pub fn signals_at_stop(steps: Map<Leg, Step>) -> List<Name> {
+  steps.filter_map((leg, step) => if step.finding == :stops { copy leg.node } else { none })
+}
