@@ -1,0 +1,164 @@
+// Checks the search on random stations, against a slow model and against vehicles that roll. Both
+// read the plan as it was entered, and share no code with the search.
+import /src/names { Name }
+import ./approaches
+import ./layout { Label, Leg, Plan }
+import ./path { Path }
+import ./rules { Rules }
+import ./search
+import ./settings { Setting }
+import ./worlds { world_of }
+
+fn across(plan: Plan, leg: Leg) -> (Leg, Int) {
+  for _, track in plan.tracks {
+    if track.from == leg { return (track.to, track.length_m) }
+    if track.to == leg { return (track.from, track.length_m) }
+  }
+
+  panic("every leg has a track")
+}
+
+const ways_through: List<(Label, Label)> = [
+  (:toe, :left),
+  (:toe, :right),
+  (:approach, :beyond),
+  (:a, :b),
+  (:c, :d),
+]
+
+fn through(leg: Leg) -> List<Leg> {
+  Label.all
+    .filter(label => ways_through.has((leg.label, label)) or ways_through.has((label, leg.label)))
+    .map(label => Leg { node: leg.node, label })
+}
+
+// ## The slow model
+// It walks every way from every side, and starts again until it learns nothing new.
+
+type Model { plan: Plan, rules: Rules, path: Path, nearest: Map<Leg, Int> = Map() }
+
+fn Model.protects(self, at: Leg) -> Bool {
+  kind = @plan.nodes[at.node]
+  branches = [Label.left, Label.right].count(label => @nearest.has(Leg { node: at.node, label }))
+  @rules.protecting_kinds.has(kind) and match at.label {
+    :left | :right => branches == 1
+    :beyond => @nearest[at] >= @rules.min_signal_distance_m
+      and @path.route.speed_kmh <= @rules.max_signal_speed_kmh
+    :end => true
+    else => false
+  }
+}
+
+// Adds the protections that it finds to `found`, and returns whether some way is open.
+fn Model.walk(edit self, from: Leg, so_far_m: Int, way: List<Leg>, edit found: Set<Leg>) -> Bool {
+  (at, length_m) = across(@plan, from)
+  @nearest[at] = min(so_far_m + length_m, @nearest.get(at) else Int.max_value())
+  if @path.nodes.has(at.node) or way.has(at) { return true }
+  if @protects(at) {
+    found.add(at)
+    return false
+  }
+
+  var is_open = at.label == :end
+  for next in through(at) {
+    if @walk(next, so_far_m + length_m, way + [at], edit found) { is_open = true }
+  }
+
+  is_open
+}
+
+fn Model.answer(edit self, sides: [Leg]) -> List<(Bool, Set<Leg>)> {
+  loop {
+    before = @nearest
+    var answers = List<(Bool, Set<Leg>)>()
+    for side in sides {
+      var found = Set<Leg>()
+      is_open = @walk(side, 0, [], edit found)
+      answers.push((is_open, found))
+    }
+
+    if @nearest == before { return answers }
+  }
+}
+
+// The legs of a route's inner nodes whose tracks aren't the route's.
+fn sides_of(plan: Plan, path: Path) -> Set<Leg> {
+  var sides = Set<Leg>()
+  for name, track in plan.tracks {
+    if path.route.tracks.has(name) { continue }
+    sides.extend([track.from, track.to].filter(leg => path.passages.any(on => on.node == leg.node)))
+  }
+
+  sides
+}
+
+test "the search agrees with a slow model" (seed: u64) {
+  world = world_of(seed)
+  for path in world.paths {
+    steps = search.search(world.station, world.rules, path)
+    found = approaches.approaches(world.station, path, steps)
+    sides = found.map(approach => approach.side)
+    expect Set.of(sides) == sides_of(world.station.plan, path)
+
+    var model = Model { plan: world.station.plan, rules: world.rules, path }
+    expect model.answer(sides) == found.map(approach => {
+      protections = approach.ends.filter(end => end.finding.effect == :protects)
+      (approach.is_open, Set.of(protections.map(end => end.at)))
+    })
+
+    expect model.nearest == Map.of_pairs(steps.map((leg, step) => (leg, step.distance_m)))
+  }
+}
+
+// ## Vehicles that roll
+
+// The legs at which a vehicle from this boundary can hit the route. It obeys the route's settings,
+// and every other switch may lie either way.
+fn hits(plan: Plan, path: Path, set: Map<Name, Setting>, at_stop: [Name], from: Leg) -> Set<Leg> {
+  var leaving: List<Leg> = [from], seen = Set<Leg>(), hit = Set<Leg>()
+  while leaving.pop() is some(leg) {
+    if seen.has(leg) { continue }
+    seen.add(leg)
+    (at, _) = across(plan, leg)
+    if path.nodes.has(at.node) {
+      hit.add(at)
+    } else if not (at.label == :approach and at_stop.has(at.node)) {
+      position = set.get(at.node)?.position
+      leaving.extend(through(at).filter(next => {
+        at.label != :toe or position is not some(lies) or lies.name == next.label.name
+      }))
+    }
+  }
+
+  hit
+}
+
+test "with a route's settings made, no vehicle rolls in by a protected approach" (seed: u64) {
+  world = world_of(seed)
+  for path in world.paths {
+    steps = search.search(world.station, world.rules, path)
+    (set, at_stop) = (settings.switch_settings(path, steps), settings.signals_at_stop(steps))
+    found = approaches.approaches(world.station, path, steps)
+    for node, kind in world.station.plan.nodes {
+      if kind != :boundary { continue }
+      hit = hits(world.station.plan, path, set, at_stop, Leg { node, label: :end })
+      expect found.all(approach => approach.is_open or not hit.has(approach.side))
+    }
+  }
+}
+
+test "the random stations reach every finding" {
+  var findings = Set<rules.Finding>()
+  for seed in 0..200 {
+    world = world_of(u64(seed))
+    for path in world.paths {
+      steps = search.search(world.station, world.rules, path)
+      findings.extend(steps.map((_, step) => step.finding))
+      for approach in approaches.approaches(world.station, path, steps) {
+        findings.extend(approach.ends.map(end => end.finding))
+      }
+    }
+  }
+
+  expect findings == Set.of(rules.Finding.all)
+}
