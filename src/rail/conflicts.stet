@@ -1,0 +1,41 @@
+// Finds the pairs of routes that need one switch set both ways.
+import json { Json }
+import /src/names { Name }
+import ./settings { Setting }
+
+pub data Needs { route_id: Int, switches: Map<Name, Setting> }
+
+pub data Clash is Json { switch: Name, first: Setting, second: Setting }
+pub data Conflict is Json { first_route_id: Int, second_route_id: Int, switches: List<Clash> }
+
+pub fn clashes(first: Map<Name, Setting>, second: Map<Name, Setting>) -> List<Clash> {
+  var found = List<Clash>()
+  for switch, setting in first {
+    if second.get(switch) is some(other) and other.position != setting.position {
+      found.push(Clash { switch, first: setting, second: other })
+    }
+  }
+
+  found
+}
+
+// Returns the first `limit` conflicts whose pair of ids comes after `after`. The routes are in
+// order of id, and so is each pair.
+pub fn conflicts(routes: [Needs], after: (Int, Int), limit: Int) -> List<Conflict> {
+  var found = List<Conflict>()
+  for at, first in routes {
+    for second in routes[at + 1..] {
+      if (first.route_id, second.route_id) <= after { continue }
+      if found.size >= limit { return found }
+      switches = clashes(first.switches, second.switches)
+      if switches.is_empty() { continue }
+      found.push(Conflict {
+        first_route_id: first.route_id,
+        second_route_id: second.route_id,
+        switches,
+      })
+    }
+  }
+
+  found
+}
