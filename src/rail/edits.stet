@@ -1,0 +1,46 @@
+// Says which parts of a layout a route depends on, and which of those an edit touches.
+import json { Json }
+import /src/names { Name }
+import ./layout { Leg, Plan, Track }
+import ./path { Path }
+import ./search { Step }
+
+pub data Parts is Json { nodes: Set<Name>, tracks: Set<Name> }
+
+pub fn Parts.is_empty(self) -> Bool { @nodes.is_empty() and @tracks.is_empty() }
+
+// What the train runs over, and what the search ran over or stopped at.
+pub fn footprint(path: Path, steps: Map<Leg, Step>) -> Parts {
+  var parts = Parts { nodes: path.nodes, tracks: Set.of(path.route.tracks) }
+  for leg, step in steps {
+    parts.nodes.add(leg.node)
+    parts.tracks.add(step.track)
+  }
+
+  parts
+}
+
+// Those of `parts` that the edit changes or removes. A part that's added needs no test, because
+// every leg already has a track, so joining anything on changes that track.
+pub fn touched(parts: Parts, before: Plan, after: Plan) -> Parts {
+  var found = Parts { nodes: Set(), tracks: Set() }
+  for node in parts.nodes {
+    if before.nodes.get(node) != after.nodes.get(node) { found.nodes.add(node) }
+  }
+
+  for track in parts.tracks {
+    if not is_same_track(before.tracks.get(track), after.tracks.get(track)) {
+      found.tracks.add(track)
+    }
+  }
+
+  found
+}
+
+// It makes no difference which end is written first.
+fn is_same_track(before: read Track?, after: read Track?) -> Bool {
+  was = before else return after is none
+  now = after else return false
+  was.length_m == now.length_m
+    and ((was.from == now.from and was.to == now.to) or (was.from == now.to and was.to == now.from))
+}
