@@ -5,7 +5,7 @@ import json { Json }
 import keys
 import sql { Row }
 import server/auth
-import server/http { Staff }
+import server/http { MaybeStaff, SignedIn, Staff }
 import server/tables
 
 // ## Callers
@@ -36,6 +36,11 @@ pub fn sign_in(request: http.SignInRequest, admin_token: keys.Key) -> auth.SignI
   })
 }
 
+// What someone does in one project.
+pub type Duty = designer | checker
+pub Duty is Json
+pub Duty is Row
+
 // ## Tables
 
 pub type Accounts {}
@@ -56,10 +61,36 @@ Projects is tables.OfTenant {
   tenant_column = "id"
 }
 
+pub type Members {}
+
+Members is tables.OfTenant {
+  Tenant = Project
+  name = "member"
+  tenant_column = "project_id"
+}
+
+data Membership is Row { duty: Duty }
+
+Members is tables.Admits {
+  Row = Membership
+  member_column = "account_id"
+  admits_if = "not is_removed"
+}
+
 pub fn accounts_for_staff(staff: Staff<Text>) -> sql.Writable<Accounts, sql.Everyone> {
   Accounts.whole().for_staff(staff)
 }
 
 pub fn projects_for_staff(staff: Staff<Text>) -> sql.Writable<Projects, sql.Everyone> {
   Projects.whole().for_staff(staff)
+}
+
+pub fn members_for_staff(staff: Staff<Text>) -> sql.Writable<Members, sql.Everyone> {
+  Members.whole().for_staff(staff)
+}
+
+// Staff see every project's name, and others those of their own.
+pub fn visible_projects(user: MaybeStaff<Text>) -> sql.Rows<Projects> {
+  if user.staff is some(staff) { return projects_for_staff(staff).read_only() }
+  Projects.readable_in(Members.tenants_of(user.caller.owner()))
 }

@@ -1,5 +1,6 @@
 // The tables.
 import server/db
+import server/db_rules
 import server/idempotency_sql
 
 pub type Migrations {}
@@ -27,5 +28,24 @@ pub Migrations is db.Schema {
       "create_project",
       "create table project (id bigserial primary key, name text not null)",
     ),
+    db.step(
+      "create_member",
+      """
+        create table member (
+          project_id bigint not null references project,
+          account_id bigint not null references account,
+          duty text not null check (duty in ('designer', 'checker')),
+          is_removed boolean not null default false,
+          primary key (project_id, account_id));
+        create index member_by_account on member (account_id)
+        """,
+    ),
+    // A checker is independent because they have never been one of the project's designers.
+    db_rules.on_update(
+      "duty_is_final",
+      "member",
+      "new.duty = old.duty and new.account_id = old.account_id and new.project_id = old.project_id",
+    ),
+    db_rules.on_delete("member_is_remembered", "member", "false"),
   ]
 }

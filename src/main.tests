@@ -29,6 +29,26 @@ fn add_person(name: Str) -> Person {
   Person { id, client: with_token(name, admin().post("/accounts/{id}/token", "").text_at("token")) }
 }
 
+fn join(project: Str, person: Person, duty: Str) -> Reply {
+  admin().put("{project}/members/{person.id}", json.object().put("duty", duty).finish())
+}
+
+// `project` is the project's path.
+data Team { project: Text, designer: Person, checker: Person }
+
+fn add_team(name: Str = "north") -> Team {
+  id = admin().post("/projects", json.object().put("name", name).finish()).int_at("id")
+  team = Team {
+    project: "/projects/{id}",
+    designer: add_person("{name}'s designer"),
+    checker: add_person("{name}'s checker"),
+  }
+
+  expect join(team.project, team.designer, "designer").status() == 204
+  expect join(team.project, team.checker, "checker").status() == 204
+  team
+}
+
 // ## Accounts and projects
 
 test "only staff add projects and hand out tokens, and a new token ends the last one" {
@@ -40,5 +60,28 @@ test "only staff add projects and hand out tokens, and a new token ends the last
     expect ann.post("/accounts/2/token", "").status() == 403
     expect admin().post("/accounts/2/token", "").status() == 201
     expect ann.post("/projects", `{"name":"North line"}`).status() == 401
+  })
+}
+
+test "people see the projects that they are in" {
+  with_server(() => {
+    (north, _) = (add_team("north"), add_team("south"))
+    expect admin().get("/projects").int_at("items.size") == 2
+    expect north.checker.client.get("/projects").json_at("items") == `[{"id":1,"name":"north"}]`
+    expect admin().delete("{north.project}/members/{north.checker.id}").status() == 204
+    expect north.checker.client.get("/projects").int_at("items.size") == 0
+    expect join("/projects/9", north.checker, "checker").status() == 404
+  })
+}
+
+test "a designer never becomes a checker in the same project, even after leaving it" {
+  with_server(() => {
+    (north, south) = (add_team("north"), add_team("south"))
+    expect join(north.project, north.designer, "checker").status() == 409
+    expect admin().delete("{north.project}/members/{north.designer.id}").status() == 204
+    expect join(north.project, north.designer, "checker").status() == 409
+    expect admin().get("{north.project}/members").json_at("items.0.is_removed") == "true"
+    expect join(north.project, north.designer, "designer").status() == 204
+    expect join(south.project, north.designer, "checker").status() == 204
   })
 }

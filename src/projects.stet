@@ -1,14 +1,28 @@
-// Staff set up projects.
+// Staff set up projects, and say who designs and who checks in each.
+import error
 import json { Json }
-import server/db { Tx }
-import server/http { Created, Staff }
+import sql { Row }
+import server/db { Page, Tx }
+import server/http { Created, MaybeStaff, Staff }
 import server/row
 import server/verbs { Verbs }
-import ./access
+import ./access { Duty }
 import ./names { Name }
-import ./wire { Added }
+import ./wire { Added, Paging }
 
-pub fn add_routes(edit router: http.Router<Text>) { router.change("POST /projects", add_project) }
+pub fn add_routes(edit router: http.Router<Text>) {
+  router.read("GET /projects", list_projects)
+  router.change("POST /projects", add_project)
+  router.read("GET /projects/:project/members", list_members)
+  router.change("PUT /projects/:project/members/:account", add_member)
+  router.change("DELETE /projects/:project/members/:account", remove_member)
+}
+
+data Project is Json, Row { id: Int, name: Text }
+
+fn list_projects(user: MaybeStaff<Text>, paging: Paging) -> Page<Project> {
+  db.page<Project>(access.visible_projects(user), "id", paging.page())
+}
 
 data NewProject is Json { name: Name }
 
@@ -20,4 +34,34 @@ fn add_project(staff: Staff<Text>, edit tx: Tx, new: NewProject) -> Created<Adde
       )
     )
   )
+}
+
+data Member is Json, Row { account_id: Int, duty: Duty, is_removed: Bool }
+
+fn list_members(staff: Staff<Text>, project: Int, paging: Paging) -> Page<Member> {
+  members = access.members_for_staff(staff).where("project_id = {project}")
+  db.page<Member>(members, "account_id", paging.page())
+}
+
+data NewMember is Json { duty: Duty }
+
+fn add_member(staff: Staff<Text>, edit tx: Tx, project: Int, account: Int, new: NewMember) {
+  _ = error.found(tx.find<Added>(access.projects_for_staff(staff), project))
+  _ = error.found(tx.find<Added>(access.accounts_for_staff(staff), account))
+  duty = row.required(tx.execute_one<Duty>("""
+    insert into {access.members_for_staff(staff)} (project_id, account_id, duty)
+    values ({project}, {account}, {new.duty})
+    on conflict (project_id, account_id) do update set is_removed = false returning duty
+    """))
+
+  if duty != new.duty {
+    fail error.conflict("they are or have been a {duty} in this project", code: "duty_is_final")
+  }
+}
+
+fn remove_member(staff: Staff<Text>, edit tx: Tx, project: Int, account: Int) {
+  tx.must_change("""
+    update {access.members_for_staff(staff)} set is_removed = true
+    where project_id = {project} and account_id = {account}
+    """)
 }
