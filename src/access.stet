@@ -1,12 +1,16 @@
 // Who is calling, and which rows they may reach. A statement takes each table from one of these
 // functions, and the library adds the owner's condition, so a handler can't forget it.
 
+import error
 import json { Json }
 import keys
 import sql { Row }
 import server/auth
+import server/db { Tx }
 import server/http { MaybeStaff, SignedIn, Staff }
+import server/owned
 import server/tables
+import server/verbs
 
 // ## Callers
 
@@ -41,6 +45,36 @@ pub type Duty = designer | checker
 pub Duty is Json
 pub Duty is Row
 
+// A designer or a checker in the path's project. Anyone else gets 404.
+pub check Member { project: owned.TenantOf<Project>, account_id: Int, duty: Duty }
+
+pub data InProject { project: Text }
+
+pub Member is verbs.Caller<Text> {
+  checks = ["member"]
+
+  fn admit(take by: SignedIn<Text>, given: InProject, edit tx: Tx) -> Member {
+    let_in(by, given, edit tx)
+  }
+}
+
+pub check Designer { pub member: Member }
+
+pub Designer is verbs.Caller<Text> {
+  checks = ["member", "designer"]
+
+  fn admit(take by: SignedIn<Text>, given: InProject, edit tx: Tx) -> Designer {
+    member = let_in(by, given, edit tx)
+    if member.duty != :designer { fail error.forbidden("only a designer may do this") }
+    Designer { member }
+  }
+}
+
+fn let_in(by: SignedIn<Text>, given: InProject, edit tx: Tx) -> Member {
+  (project, found) = Members.admit_in(edit tx, by.owner(), given.project)
+  Member { project, account_id: found.account_id, duty: found.duty }
+}
+
 // ## Tables
 
 pub type Accounts {}
@@ -69,7 +103,7 @@ Members is tables.OfTenant {
   tenant_column = "project_id"
 }
 
-data Membership is Row { duty: Duty }
+data Membership is Row { account_id: Int, duty: Duty }
 
 Members is tables.Admits {
   Row = Membership
@@ -94,3 +128,7 @@ pub fn visible_projects(user: MaybeStaff<Text>) -> sql.Rows<Projects> {
   if user.staff is some(staff) { return projects_for_staff(staff).read_only() }
   Projects.readable_in(Members.tenants_of(user.caller.owner()))
 }
+
+pub fn Member.own_project(self) -> sql.Rows<Projects> { Projects.readable(@project) }
+
+pub fn Designer.own_project(self) -> sql.Writable<Projects> { Projects.writable(@member.project) }

@@ -47,5 +47,13 @@ pub Migrations is db.Schema {
       "new.duty = old.duty and new.account_id = old.account_id and new.project_id = old.project_id",
     ),
     db_rules.on_delete("member_is_remembered", "member", "false"),
+    // Nothing counts as protection until a designer has entered the project's rules.
+    db.step(
+      "add_rules",
+      """
+        alter table project add column rules jsonb not null default jsonb_build_object(
+          'protecting_kinds', '[]'::jsonb, 'min_signal_distance_m', 0, 'max_signal_speed_kmh', 1000)
+        """,
+    ),
   ]
 }

@@ -4,6 +4,7 @@ import keys { FakeKeys }
 import server/db { Schema }
 import server/scenarios { Reply, TestClient, anonymous, as_user }
 import server/test_db
+import ./rail/samples { usual_rules }
 
 with scenarios
 
@@ -83,5 +84,22 @@ test "a designer never becomes a checker in the same project, even after leaving
     expect admin().get("{north.project}/members").json_at("items.0.is_removed") == "true"
     expect join(north.project, north.designer, "designer").status() == 204
     expect join(south.project, north.designer, "checker").status() == 204
+  })
+}
+
+// ## Rules
+
+test "nothing counts as protection until a designer says so" {
+  with_server(() => {
+    (team, stranger) = (add_team(), add_person("stranger"))
+    (url, usual) = ("{team.project}/rules", json.encode(usual_rules()))
+    expect team.checker.client.get(url).int_at("protecting_kinds.size") == 0
+    expect team.checker.client.put(url, usual).status() == 403
+    expect stranger.client.put(url, usual).status() == 404 and admin().get(url).status() == 404
+    expect team.designer.client.put(url, `{"protecting_kinds":[]}`).status() == 400
+    expect team.designer.client.put(url, usual).status() == 204
+    expect team.checker.client.get(url).body == usual
+    expect admin().delete("{team.project}/members/{team.checker.id}").status() == 204
+    expect team.checker.client.get(url).status() == 404
   })
 }

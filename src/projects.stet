@@ -1,4 +1,4 @@
-// Staff set up projects, and say who designs and who checks in each.
+// Staff set up projects, and say who designs and who checks in each. Its designers set its rules.
 import error
 import json { Json }
 import sql { Row }
@@ -6,8 +6,9 @@ import server/db { Page, Tx }
 import server/http { Created, MaybeStaff, Staff }
 import server/row
 import server/verbs { Verbs }
-import ./access { Duty }
+import ./access { Designer, Duty, Member }
 import ./names { Name }
+import ./rail/rules { Rules }
 import ./wire { Added, Paging }
 
 pub fn add_routes(edit router: http.Router<Text>) {
@@ -16,6 +17,8 @@ pub fn add_routes(edit router: http.Router<Text>) {
   router.read("GET /projects/:project/members", list_members)
   router.change("PUT /projects/:project/members/:account", add_member)
   router.change("DELETE /projects/:project/members/:account", remove_member)
+  router.query("GET /projects/:project/rules", rules_of)
+  router.change("PUT /projects/:project/rules", set_rules)
 }
 
 data Project is Json, Row { id: Int, name: Text }
@@ -36,11 +39,11 @@ fn add_project(staff: Staff<Text>, edit tx: Tx, new: NewProject) -> Created<Adde
   )
 }
 
-data Member is Json, Row { account_id: Int, duty: Duty, is_removed: Bool }
+data Listed is Json, Row { account_id: Int, duty: Duty, is_removed: Bool }
 
-fn list_members(staff: Staff<Text>, project: Int, paging: Paging) -> Page<Member> {
+fn list_members(staff: Staff<Text>, project: Int, paging: Paging) -> Page<Listed> {
   members = access.members_for_staff(staff).where("project_id = {project}")
-  db.page<Member>(members, "account_id", paging.page())
+  db.page<Listed>(members, "account_id", paging.page())
 }
 
 data NewMember is Json { duty: Duty }
@@ -64,4 +67,12 @@ fn remove_member(staff: Staff<Text>, edit tx: Tx, project: Int, account: Int) {
     update {access.members_for_staff(staff)} set is_removed = true
     where project_id = {project} and account_id = {account}
     """)
+}
+
+pub fn rules_of(member: Member, edit tx: Tx) -> Rules {
+  row.required(tx.one<json.AsText<Rules>>("select rules from {member.own_project()}")).value
+}
+
+fn set_rules(designer: Designer, edit tx: Tx, rules: Rules) {
+  tx.must_change("update {designer.own_project()} set rules = {json.AsText(rules)}")
 }

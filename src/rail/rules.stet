@@ -8,11 +8,13 @@ pub type ProtectingKinds = Set<Kind>
     "can only have switches, main and shunt signals, and buffer stops"
 
 // No field has a default, so that a rule can't be loosened by leaving it out.
-pub data Rules is Json {
+pub data Rules {
   protecting_kinds: ProtectingKinds,
   min_signal_distance_m: Meters,  // A vehicle that overruns a signal needs this much room.
   max_signal_speed_kmh: Speed,    // Signals don't protect a faster route.
 }
+
+pub Rules is Json { is_saved = true }
 
 pub type Effect = protects | open | goes_on
 
