@@ -111,6 +111,14 @@ Members is tables.Admits {
   admits_if = "not is_removed"
 }
 
+pub type Stations {}
+
+Stations is tables.OfTenant {
+  Tenant = Project
+  name = "station"
+  tenant_column = "project_id"
+}
+
 pub fn accounts_for_staff(staff: Staff<Text>) -> sql.Writable<Accounts, sql.Everyone> {
   Accounts.whole().for_staff(staff)
 }
@@ -132,3 +140,7 @@ pub fn visible_projects(user: MaybeStaff<Text>) -> sql.Rows<Projects> {
 pub fn Member.own_project(self) -> sql.Rows<Projects> { Projects.readable(@project) }
 
 pub fn Designer.own_project(self) -> sql.Writable<Projects> { Projects.writable(@member.project) }
+
+pub fn Member.stations(self) -> sql.Rows<Stations> { Stations.readable(@project) }
+
+pub fn Designer.stations(self) -> sql.Writable<Stations> { Stations.writable(@member.project) }

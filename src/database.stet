@@ -55,5 +55,18 @@ pub Migrations is db.Schema {
           'protecting_kinds', '[]'::jsonb, 'min_signal_distance_m', 0, 'max_signal_speed_kmh', 1000)
         """,
     ),
+    // A layout is `json` and not `jsonb`, which would reorder what the designer entered.
+    db.step(
+      "create_station",
+      """
+        create table station (
+          id bigserial primary key,
+          project_id bigint not null references project,
+          name text not null,
+          revision bigint not null default 1,
+          layout json not null,
+          unique (project_id, id))
+        """,
+    ),
   ]
 }

@@ -12,10 +12,13 @@ import ./access { Role }
 import ./accounts
 import ./database
 import ./projects
+import ./stations
+import ./wire
 
 fn add_routes(edit router: http.Router<Text>) {
   accounts.add_routes(edit router)
   projects.add_routes(edit router)
+  stations.add_routes(edit router)
   router.health("/healthz", () => true)
 }
 
@@ -48,7 +51,7 @@ fn main() {
         port,
         http_config,
         request => access.sign_in(request, admin_token),
-        http.json_errors,
+        wire.errors,
         add_routes,
       )
     }

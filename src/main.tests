@@ -1,10 +1,11 @@
 // These tests run the real server beside an empty database, on a simulated network and clock.
 import json
 import keys { FakeKeys }
+import tasks
 import server/db { Schema }
 import server/scenarios { Reply, TestClient, anonymous, as_user }
 import server/test_db
-import ./rail/samples { usual_rules }
+import ./rail/samples { crossover, plan_of, usual_rules }
 
 with scenarios
 
@@ -48,6 +49,19 @@ fn add_team(name: Str = "north") -> Team {
   expect join(team.project, team.designer, "designer").status() == 204
   expect join(team.project, team.checker, "checker").status() == 204
   team
+}
+
+// Returns the path of a new station, under the usual rules.
+fn Team.add_station(self, entries: Str = crossover, name: Str = "Aston") -> Text {
+  expect @designer.client.put("{@project}/rules", json.encode(usual_rules())).status() == 204
+  body = json.object().put("name", name).put("layout", plan_of(entries)).finish()
+  "{@project}/stations/{@designer.client.post("{@project}/stations", body).int_at("id")}"
+}
+
+fn Team.edit_layout(self, station: Str, revision: Int, change: Str) -> Reply {
+  plan = plan_of("{crossover}, {change}")
+  body = json.object().put("name", "Aston").put("revision", revision).put("layout", plan)
+  @designer.client.put(station, body.finish())
 }
 
 // ## Accounts and projects
@@ -101,5 +115,41 @@ test "nothing counts as protection until a designer says so" {
     expect team.checker.client.get(url).body == usual
     expect admin().delete("{team.project}/members/{team.checker.id}").status() == 204
     expect team.checker.client.get(url).status() == 404
+  })
+}
+
+// ## Stations
+
+test "a station reads back as it was entered, and only a designer edits it" {
+  with_server(() => {
+    team = add_team()
+    station = team.add_station()
+    shown = team.checker.client.get(station)
+    expect shown.json_at("layout") == json.encode(plan_of(crossover))
+    expect team.checker.client.put(station, shown.body).status() == 403
+    expect team.designer.client.put(station, shown.body).int_at("revision") == 2
+    expect team.checker.client.get("{team.project}/stations").json_at("items")
+      == `[{"id":1,"name":"Aston","revision":2}]`
+  })
+}
+
+test "a layout with a flaw is refused, and the reply names it" {
+  with_server(() => {
+    team = add_team()
+    station = team.add_station()
+    refused = team.edit_layout(station, 1, "J joint")
+    expect refused.status() == 422 and refused.text_at("error") == "J.a has no track"
+    expect team.checker.client.get(station).int_at("revision") == 1
+  })
+}
+
+test "of two edits from the same revision, only one is saved" {
+  with_server(() => {
+    team = add_team()
+    station = team.add_station()
+    statuses =
+      tasks.map_index(2, i => team.edit_layout(station, 1, "X W1.right W2.right {i}").status())
+    expect statuses.sorted() == [200, 409]
+    expect statuses.find(200) == team.checker.client.get(station).int_at("layout.tracks.X.length_m")
   })
 }

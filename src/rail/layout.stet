@@ -68,7 +68,8 @@ pub Leg is FromText {
 pub data Track is Json { from: Leg, to: Leg, length_m: Meters }
 
 // A layout as a designer enters it, before it's been checked.
-pub data Plan is Json { nodes: Map<Name, Kind>, tracks: Map<Name, Track> }
+pub data Plan { nodes: Map<Name, Kind>, tracks: Map<Name, Track> }
+pub Plan is Json { is_saved = true }
 
 // What's wrong with a design, in words for its designer.
 pub data Flaw { message: Text }

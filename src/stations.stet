@@ -1,0 +1,71 @@
+// Designers enter stations, and edit their layouts.
+import error
+import json { Json }
+import sql { Row }
+import server/db { Page, Tx }
+import server/http { Created }
+import server/row
+import server/verbs { Verbs }
+import ./access { Designer, Member }
+import ./names { Name }
+import ./rail/layout { Layout, Plan }
+import ./wire { Added, Paging }
+
+const max_stations = 1_000
+
+pub fn add_routes(edit router: http.Router<Text>) {
+  router.read("GET /projects/:project/stations", list_stations)
+  router.query("GET /projects/:project/stations/:station", show_station)
+  router.with(http.Options { max_body: 4_000_000 }, large => {
+    large.change("POST /projects/:project/stations", add_station)
+    large.change("PUT /projects/:project/stations/:station", edit_station)
+  })
+}
+
+data Listed is Json, Row { id: Int, name: Text, revision: Int }
+
+fn list_stations(member: Member, paging: Paging) -> Page<Listed> {
+  db.page<Listed>(member.stations(), "id", paging.page())
+}
+
+pub data Station is Json, Row { name: Name, revision: Int, layout: json.AsText<Plan> }
+
+pub fn show_station(member: Member, edit tx: Tx, station: Int) -> Station {
+  error.found(tx.one<Station>("select * from {member.stations()} where id = {station}"))
+}
+
+data NewStation is Json { name: Name, layout: Plan }
+
+fn add_station(designer: Designer, edit tx: Tx, new: NewStation) -> Created<Added> {
+  plan = checked(new.layout).plan
+  if row.required(tx.one<Int>("select count(*) from {designer.stations()}")) >= max_stations {
+    fail error.conflict("a project has at most {max_stations} stations", code: "over_quota")
+  }
+
+  Created(row.required(tx.execute_one<Added>("""
+    insert into {designer.stations()} (name, layout) values ({new.name}, {json.AsText(plan)})
+    returning id
+    """)))
+}
+
+data Edited is Json { revision: Int }
+
+// The edit has the revision that it began from, so that it can't undo another designer's unseen.
+fn edit_station(designer: Designer, edit tx: Tx, station: Int, edited: Station) -> Edited {
+  before = show_station(designer.member, edit tx, station)
+  if edited.revision != before.revision {
+    fail error.conflict("the station is now at revision {before.revision}", code: "stale")
+  }
+
+  plan = checked(edited.layout.value).plan
+  revision = before.revision + 1
+  tx.must_change("""
+    update {designer.stations()}
+    set name = {edited.name}, revision = {revision}, layout = {json.AsText(plan)} where id = {station}
+    """)
+  Edited { revision }
+}
+
+fn checked(plan: Plan) -> Layout {
+  Layout(plan) catch flaw { fail wire.refusal(flaw) }
+}
