@@ -119,6 +119,14 @@ Stations is tables.OfTenant {
   tenant_column = "project_id"
 }
 
+pub type Routes {}
+
+Routes is tables.OfTenant {
+  Tenant = Project
+  name = "route"
+  tenant_column = "project_id"
+}
+
 pub fn accounts_for_staff(staff: Staff<Text>) -> sql.Writable<Accounts, sql.Everyone> {
   Accounts.whole().for_staff(staff)
 }
@@ -144,3 +152,7 @@ pub fn Designer.own_project(self) -> sql.Writable<Projects> { Projects.writable(
 pub fn Member.stations(self) -> sql.Rows<Stations> { Stations.readable(@project) }
 
 pub fn Designer.stations(self) -> sql.Writable<Stations> { Stations.writable(@member.project) }
+
+pub fn Member.routes(self) -> sql.Rows<Routes> { Routes.readable(@project) }
+
+pub fn Designer.routes(self) -> sql.Writable<Routes> { Routes.writable(@member.project) }

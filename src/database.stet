@@ -68,5 +68,21 @@ pub Migrations is db.Schema {
           unique (project_id, id))
         """,
     ),
+    db.step(
+      "create_route",
+      """
+        create table route (
+          id bigserial primary key,
+          project_id bigint not null,
+          station_id bigint not null,
+          name text not null,
+          start text not null,
+          tracks text[] not null,
+          speed_kmh integer not null,
+          foreign key (project_id, station_id) references station (project_id, id),
+          unique (project_id, id),
+          constraint route_name_is_taken unique (project_id, station_id, name))
+        """,
+    ),
   ]
 }

@@ -12,6 +12,7 @@ import ./access { Role }
 import ./accounts
 import ./database
 import ./projects
+import ./routes
 import ./stations
 import ./wire
 
@@ -19,6 +20,7 @@ fn add_routes(edit router: http.Router<Text>) {
   accounts.add_routes(edit router)
   projects.add_routes(edit router)
   stations.add_routes(edit router)
+  routes.add_routes(edit router)
   router.health("/healthz", () => true)
 }
 

@@ -5,7 +5,7 @@ import tasks
 import server/db { Schema }
 import server/scenarios { Reply, TestClient, anonymous, as_user }
 import server/test_db
-import ./rail/samples { crossover, plan_of, usual_rules }
+import ./rail/samples { crossover, plan_of, route_of, usual_rules }
 
 with scenarios
 
@@ -62,6 +62,22 @@ fn Team.edit_layout(self, station: Str, revision: Int, change: Str) -> Reply {
   plan = plan_of("{crossover}, {change}")
   body = json.object().put("name", "Aston").put("revision", revision).put("layout", plan)
   @designer.client.put(station, body.finish())
+}
+
+// A route's name is its words, as in "A N2 N3".
+fn route_body(words: Str, speed_kmh: Int = 80, name: Str? = none) -> Text {
+  route = route_of(words)
+  json.object()
+    .put("name", name else words)
+    .put("start", route.start)
+    .put("tracks", route.tracks)
+    .put("speed_kmh", speed_kmh)
+    .finish()
+}
+
+// Returns the new route's path.
+fn Team.add_route(self, station: Str, words: Str) -> Text {
+  "{station}/routes/{@designer.client.post("{station}/routes", route_body(words)).int_at("id")}"
 }
 
 // ## Accounts and projects
@@ -151,5 +167,37 @@ test "of two edits from the same revision, only one is saved" {
       tasks.map_index(2, i => team.edit_layout(station, 1, "X W1.right W2.right {i}").status())
     expect statuses.sorted() == [200, 409]
     expect statuses.find(200) == team.checker.client.get(station).int_at("layout.tracks.X.length_m")
+  })
+}
+
+// ## Routes
+
+test "a designer enters routes that a train can run, each under its own name" {
+  with_server(() => {
+    team = add_team()
+    (station, designer) = (team.add_station(), team.designer.client)
+    route = team.add_route(station, "A N2 N3")
+    expect designer.post("{station}/routes", route_body("A N2 N3")).status() == 409
+    expect team.checker.client.post("{station}/routes", route_body("B N4")).status() == 403
+
+    refused = designer.post("{station}/routes", route_body("C S2 X"))
+    expect refused.status() == 422
+    expect refused.text_at("error") == "a train that comes in at W2.left can't go on to X"
+    expect designer.put(route, route_body("C S2 X")).status() == 422
+    expect designer.put(route, route_body("B N4")).status() == 204
+
+    expect designer.delete("{team.add_station()}/routes/1").status() == 404
+    expect designer.delete(route).status() == 204 and designer.delete(route).status() == 404
+  })
+}
+
+test "a retry doesn't add a route twice, even if a reply is lost" {
+  with_server(() => {
+    team = add_team()
+    routes = "{team.add_station()}/routes"
+    designer = team.designer.client.with_header("idempotency-key", "k")
+    _ = simulate(only: [:lost_reply], () => designer.post(routes, route_body("B N4")))
+    expect designer.post(routes, route_body("B N4")).status() == 201
+    expect test_db.rows("select id from route").size == 1
   })
 }

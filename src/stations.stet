@@ -28,10 +28,18 @@ fn list_stations(member: Member, paging: Paging) -> Page<Listed> {
   db.page<Listed>(member.stations(), "id", paging.page())
 }
 
-pub data Station is Json, Row { name: Name, revision: Int, layout: json.AsText<Plan> }
+data Station is Json, Row { name: Name, revision: Int, layout: json.AsText<Plan> }
 
-pub fn show_station(member: Member, edit tx: Tx, station: Int) -> Station {
+fn show_station(member: Member, edit tx: Tx, station: Int) -> Station {
   error.found(tx.one<Station>("select * from {member.stations()} where id = {station}"))
+}
+
+pub fn layout_of(member: Member, edit tx: Tx, station: Int) -> Layout {
+  show_station(member, edit tx, station).checked_layout()
+}
+
+fn Station.checked_layout(self) -> Layout {
+  Layout(@layout.value) catch _ { panic("a layout is checked before it's saved") }
 }
 
 data NewStation is Json { name: Name, layout: Plan }

@@ -1,0 +1,59 @@
+// Designers enter a station's train routes.
+import error
+import json { Json }
+import sql { Row }
+import server/db { Tx }
+import server/http { Created }
+import server/row
+import server/verbs { Verbs }
+import ./access { Designer, Member }
+import ./names { Name }
+import ./rail/path { Path, Route, Speed, TrackNames }
+import ./stations
+import ./wire { Added }
+
+const max_routes = 1_000
+
+pub fn add_routes(edit router: http.Router<Text>) {
+  router.change("POST /projects/:project/stations/:station/routes", add_route)
+  router.change("PUT /projects/:project/stations/:station/routes/:route", edit_route)
+  router.change("DELETE /projects/:project/stations/:station/routes/:route", delete_route)
+}
+
+data Entered is Json, Row { name: Name, start: Name, tracks: TrackNames, speed_kmh: Speed }
+
+fn Entered.route(self) -> Route {
+  Route { start: @start, tracks: @tracks, speed_kmh: @speed_kmh }
+}
+
+fn add_route(designer: Designer, edit tx: Tx, station: Int, new: Entered) -> Created<Added> {
+  check_runs(designer.member, edit tx, station, new.route())
+  count = tx.one<Int>("select count(*) from {designer.routes()} where station_id = {station}")
+  if row.required(count) >= max_routes {
+    fail error.conflict("a station has at most {max_routes} routes", code: "over_quota")
+  }
+
+  Created(row.required(tx.execute_one<Added>("""
+    insert into {designer.routes()} (station_id, name, start, tracks, speed_kmh)
+    values ({station}, {new.name}, {new.start}, {new.tracks}::text[], {new.speed_kmh}) returning id
+    """)))
+}
+
+fn edit_route(designer: Designer, edit tx: Tx, station: Int, route: Int, edited: Entered) {
+  check_runs(designer.member, edit tx, station, edited.route())
+  tx.must_change("""
+    update {designer.routes()}
+    set name = {edited.name}, start = {edited.start}, tracks = {edited.tracks}::text[],
+      speed_kmh = {edited.speed_kmh}
+    where station_id = {station} and id = {route}
+    """)
+}
+
+fn delete_route(designer: Designer, edit tx: Tx, station: Int, route: Int) {
+  tx.must_change("delete from {designer.routes()} where station_id = {station} and id = {route}")
+}
+
+fn check_runs(member: Member, edit tx: Tx, station: Int, route: Route) {
+  layout = stations.layout_of(member, edit tx, station)
+  _ = Path(layout, route) catch flaw { fail wire.refusal(flaw) }
+}
