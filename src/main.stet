@@ -12,6 +12,7 @@ import ./access { Role }
 import ./accounts
 import ./database
 import ./projects
+import ./reviews
 import ./routes
 import ./stations
 import ./wire
@@ -21,6 +22,7 @@ fn add_routes(edit router: http.Router<Text>) {
   projects.add_routes(edit router)
   stations.add_routes(edit router)
   routes.add_routes(edit router)
+  reviews.add_routes(edit router)
   router.health("/healthz", () => true)
 }
 

@@ -201,3 +201,36 @@ test "a retry doesn't add a route twice, even if a reply is lost" {
     expect test_db.rows("select id from route").size == 1
   })
 }
+
+// ## Reviews
+
+test "a checker gets a route's settings, and where each approach ends" {
+  with_server(() => {
+    team = add_team()
+    shown = team.checker.client.get(team.add_route(team.add_station(), "A N2 X S3"))
+    expect shown.text_at("name") == "A N2 X S3" and shown.json_at("flaw") == "null"
+    expect shown.json_at("report.switches.W2") == `{"position":"right","purpose":"running"}`
+    expect shown.json_at("report.signals_at_stop") == `["C"]`
+    expect shown.json_at("report.approaches.0")
+      == `{"side":"W1.left","is_open":true,"ends":[{"at":"NE.end","finding":"boundary","distance_m":800}]}`
+    expect shown.json_at("report.approaches.1.ends.0.at") == `"C.beyond"`
+    expect shown.json_at("report.searched.0")
+      == `{"track":"N3","to":"B.approach","distance_m":300,"finding":"faces_away"}`
+  })
+}
+
+test "a station's list has each route's open approaches, or what broke it" {
+  with_server(() => {
+    team = add_team()
+    station = team.add_station()
+    for words in ["A N2 X S3", "C S2 S3", "A N2 N3"] { _ = team.add_route(station, words) }
+    expect team.edit_layout(station, 1, "B distant_signal").status() == 200
+
+    first = team.checker.client.get("{station}/routes?limit=2")
+    expect first.json_at("items.0.open_approaches") == `["W1.left"]`
+    expect first.json_at("items.1.open_approaches") == "[]"
+    rest = team.checker.client.get("{station}/routes?after={first.text_at("next")}")
+    expect rest.text_at("items.0.flaw").starts_with("the route ends at B.approach")
+    expect rest.json_at("items.0.open_approaches") == "null"
+  })
+}

@@ -20,7 +20,23 @@ pub fn add_routes(edit router: http.Router<Text>) {
   router.change("DELETE /projects/:project/stations/:station/routes/:route", delete_route)
 }
 
-data Entered is Json, Row { name: Name, start: Name, tracks: TrackNames, speed_kmh: Speed }
+pub data Saved is Json, Row {
+  id: Int,
+  name: Name,
+  start: Name,
+  tracks: TrackNames,
+  speed_kmh: Speed,
+}
+
+pub fn Saved.route(self) -> Route {
+  Route { start: @start, tracks: @tracks, speed_kmh: @speed_kmh }
+}
+
+pub fn find(member: Member, edit tx: Tx, station: Int, route: Int) -> Saved {
+  error.found(tx.find<Saved>(member.routes().where("station_id = {station}"), route))
+}
+
+data Entered is Json { name: Name, start: Name, tracks: TrackNames, speed_kmh: Speed }
 
 fn Entered.route(self) -> Route {
   Route { start: @start, tracks: @tracks, speed_kmh: @speed_kmh }

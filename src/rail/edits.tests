@@ -2,7 +2,7 @@ import random { Rng }
 import ./layout { Kind, Layout }
 import ./samples { crossover, layout_of, name, route_of, usual_rules }
 import ./worlds { random_length, world_of }
-import ./approaches
+import ./report
 
 // The route "A N2 N3" is protected by W2, at the far end of X.
 fn touched_by(change: Str) -> Text {
@@ -58,17 +58,19 @@ fn edited(plan: Plan, edit rng: Rng) -> Plan {
   after
 }
 
-test "an edit that doesn't touch a route changes nothing that a checker is shown" (seed: u64) {
+test "an edit changes what a checker is shown of exactly the routes that it touches" (seed: u64) {
   world = world_of(seed)
   var rng = random.new(seed +% 1)
   after = Layout(edited(world.station.plan, edit rng))
   for path in world.paths {
     steps = search.search(world.station, world.rules, path)
-    if not touched(footprint(path, steps), world.station.plan, after.plan).is_empty() { continue }
+    is_touched = not touched(footprint(path, steps), world.station.plan, after.plan).is_empty()
+    now = Path(after, path.route) catch _ {
+      expect is_touched
+      continue
+    }
 
-    expect Path(after, path.route) == path
-    expect search.search(after, world.rules, path).entry_list() == steps.entry_list()
-    expect approaches.approaches(after, path, steps)
-      == approaches.approaches(world.station, path, steps)
+    was_shown = json.encode(report.report(world.station, world.rules, path))
+    expect is_touched == (json.encode(report.report(after, world.rules, now)) != was_shown)
   }
 }
