@@ -234,3 +234,25 @@ test "a station's list has each route's open approaches, or what broke it" {
     expect rest.json_at("items.0.open_approaches") == "null"
   })
 }
+
+test "a checker pages through the conflicts, and is told which routes couldn't be compared" {
+  with_server(() => {
+    team = add_team()
+    (station, checker) = (team.add_station(), team.checker.client)
+    for words in ["A N2 N3", "C S2 S3", "A N2 X S3"] { _ = team.add_route(station, words) }
+    expect checker.get("{station}/conflicts").int_at("items.size") == 2
+    expect checker.get("{station}/conflicts?after=x").status() == 400
+
+    first = checker.get("{station}/conflicts?limit=1")
+    expect first.int_at("items.size") == 1 and first.int_at("items.0.first_route_id") == 1
+    rest = checker.get("{station}/conflicts?limit=1&after={first.text_at("next")}")
+    expect rest.int_at("items.0.first_route_id") == 2
+      and rest.int_at("items.0.second_route_id") == 3
+    expect rest.text_at("items.0.switches.1.switch") == "W1" and rest.json_at("next") == "null"
+    expect rest.json_at("items.0.switches.1.first") == `{"position":"left","purpose":"protection"}`
+
+    expect team.edit_layout(station, 1, "B distant_signal").status() == 200
+    broken = checker.get("{station}/conflicts")
+    expect broken.int_at("items.size") == 1 and broken.json_at("broken_route_ids") == "[1]"
+  })
+}

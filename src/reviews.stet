@@ -6,6 +6,9 @@ import server/http
 import server/verbs { Verbs }
 import ./access { Member }
 import ./projects
+import ./rail/conflicts { Conflict, Needs }
+import ./rail/search
+import ./rail/settings
 import ./rail/layout { Layout, Leg }
 import ./rail/path { Path }
 import ./rail/report { Report }
@@ -17,6 +20,7 @@ import ./wire { Paging }
 pub fn add_routes(edit router: http.Router<Text>) {
   router.read("GET /projects/:project/stations/:station/routes", list_routes)
   router.read("GET /projects/:project/stations/:station/routes/:route", show_route)
+  router.read("GET /projects/:project/stations/:station/conflicts", list_conflicts)
 }
 
 // A layout edit can break a route. It then has a flaw in place of a report.
@@ -64,4 +68,72 @@ fn list_routes(
   }))
 
   Page { items, next: page.next }
+}
+
+// A place in the list of conflicts, which is written as "3-7".
+data Pair { first: Int, second: Int }
+
+Pair is Shown {
+  fn text(self) -> Text { "{@first}-{@second}" }
+}
+
+Pair is FromText {
+  misfit = "must be the `next` of an earlier page"
+
+  fn read(text: Str) -> Pair? {
+    (first, second) = text.cut('-')
+    Pair { first: try first.to_int(), second: try (try second).to_int() }
+  }
+}
+
+type PageSize = Int where 1 <= it <= 100
+data ConflictPaging is http.Query { after: Pair? = none, limit: PageSize = 100 }
+
+// A broken route has no settings to compare, so it's named, lest it seem to have no conflicts.
+data Conflicts { items: List<Conflict>, next: Pair?, broken_route_ids: List<Int> }
+Conflicts is Json { writes_null = true }
+
+fn list_conflicts(
+  member: Member,
+  request: http.Request,
+  station: Int,
+  paging: ConflictPaging,
+) -> Conflicts {
+  (layout, rules, all) = db.snapshot(tx => {
+    (
+      stations.layout_of(member, edit tx, station),
+      projects.rules_of(member, edit tx),
+      tx.all<Saved>("select * from {member.routes()} where station_id = {station} order by id"),
+    )
+  })
+
+  request.compute(() => page_of_conflicts(layout, rules, all, paging))
+}
+
+fn page_of_conflicts(
+  layout: Layout,
+  rules: Rules,
+  all: [Saved],
+  paging: ConflictPaging,
+) -> Conflicts {
+  var needs = List<Needs>(), broken_route_ids = List<Int>()
+  for saved in all {
+    path = Path(layout, saved.route()) catch _ {
+      broken_route_ids.push(saved.id)
+      continue
+    }
+
+    switches = settings.switch_settings(path, search.search(layout, rules, path))
+    needs.push(Needs { route_id: saved.id, switches })
+  }
+
+  // One more than fits shows whether there's a next page.
+  after = paging.after else Pair { first: 0, second: 0 }
+  var items = conflicts.conflicts(needs, (after.first, after.second), paging.limit + 1)
+  if items.size <= paging.limit { return Conflicts { items, next: none, broken_route_ids } }
+
+  items.truncate(paging.limit)
+  last = items[paging.limit - 1]
+  next = Pair { first: last.first_route_id, second: last.second_route_id }
+  Conflicts { items, next, broken_route_ids }
 }
