@@ -46,7 +46,7 @@ pub Duty is Json
 pub Duty is Row
 
 // A designer or a checker in the path's project. Anyone else gets 404.
-pub check Member { project: owned.TenantOf<Project>, account_id: Int, duty: Duty }
+pub check Member { project: owned.TenantOf<Project>, pub account_id: Int, duty: Duty }
 
 pub data InProject { project: Text }
 
@@ -67,6 +67,18 @@ pub Designer is verbs.Caller<Text> {
     member = let_in(by, given, edit tx)
     if member.duty != :designer { fail error.forbidden("only a designer may do this") }
     Designer { member }
+  }
+}
+
+pub check Checker { pub member: Member }
+
+pub Checker is verbs.Caller<Text> {
+  checks = ["member", "checker"]
+
+  fn admit(take by: SignedIn<Text>, given: InProject, edit tx: Tx) -> Checker {
+    member = let_in(by, given, edit tx)
+    if member.duty != :checker { fail error.forbidden("only a checker may do this") }
+    Checker { member }
   }
 }
 
@@ -127,6 +139,14 @@ Routes is tables.OfTenant {
   tenant_column = "project_id"
 }
 
+pub type Approvals {}
+
+Approvals is tables.OfTenant {
+  Tenant = Project
+  name = "approval"
+  tenant_column = "project_id"
+}
+
 pub fn accounts_for_staff(staff: Staff<Text>) -> sql.Writable<Accounts, sql.Everyone> {
   Accounts.whole().for_staff(staff)
 }
@@ -156,3 +176,20 @@ pub fn Designer.stations(self) -> sql.Writable<Stations> { Stations.writable(@me
 pub fn Member.routes(self) -> sql.Rows<Routes> { Routes.readable(@project) }
 
 pub fn Designer.routes(self) -> sql.Writable<Routes> { Routes.writable(@member.project) }
+
+pub fn Member.approvals(self) -> sql.Rows<Approvals> { Approvals.readable(@project) }
+
+pub fn Checker.approvals(self) -> sql.Writable<Approvals> { Approvals.writable(@member.project) }
+
+pub type Cause = revoked
+pub Cause is Json
+pub Cause is Row
+
+// This is the only change that a designer can make to an approval.
+pub fn Member.withdraw(self, edit tx: Tx, which: sql.Fragment<Approvals>, cause: Cause) {
+  tx.execute("""
+    update {Approvals.writable(@project)}
+    set withdrawn_at = now(), withdrawn_by = {@account_id}, withdrawn_because = {cause}
+    where withdrawn_at is null and ({which})
+    """)
+}

@@ -84,5 +84,44 @@ pub Migrations is db.Schema {
           constraint route_name_is_taken unique (project_id, station_id, name))
         """,
     ),
+    db.step(
+      "create_approval",
+      """
+        create table approval (
+          id bigserial primary key,
+          project_id bigint not null,
+          route_id bigint not null,
+          checker_id bigint not null,
+          fingerprint text not null,
+          waiver text,
+          approved_at timestamptz not null default now(),
+          withdrawn_at timestamptz,
+          withdrawn_by bigint,
+          withdrawn_because text,
+          foreign key (project_id, route_id) references route (project_id, id) on delete cascade,
+          foreign key (project_id, checker_id) references member (project_id, account_id),
+          foreign key (project_id, withdrawn_by) references member (project_id, account_id),
+          check (num_nulls(withdrawn_at, withdrawn_by, withdrawn_because) in (0, 3)));
+        create index approval_by_route on approval (project_id, route_id, id);
+        create unique index approved_once on approval (project_id, route_id) where withdrawn_at is null
+        """,
+    ),
+    db_rules.on_insert(
+      "only_checkers_approve",
+      "approval",
+      """
+        exists (select 1 from member
+          where member.project_id = new.project_id and member.account_id = new.checker_id
+            and member.duty = 'checker' and not member.is_removed)
+        """,
+    ),
+    db_rules.on_update(
+      "approval_is_only_withdrawn",
+      "approval",
+      """
+        old.withdrawn_at is null and new.withdrawn_at is not null
+          and new.route_id = old.route_id and new.checker_id = old.checker_id
+        """,
+    ),
   ]
 }

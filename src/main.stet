@@ -10,6 +10,7 @@ import server/db { Db, Tx }
 import server/http
 import ./access { Role }
 import ./accounts
+import ./approvals
 import ./database
 import ./projects
 import ./reviews
@@ -23,6 +24,7 @@ fn add_routes(edit router: http.Router<Text>) {
   stations.add_routes(edit router)
   routes.add_routes(edit router)
   reviews.add_routes(edit router)
+  approvals.add_routes(edit router)
   router.health("/healthz", () => true)
 }
 

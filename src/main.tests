@@ -80,6 +80,20 @@ fn Team.add_route(self, station: Str, words: Str) -> Text {
   "{station}/routes/{@designer.client.post("{station}/routes", route_body(words)).int_at("id")}"
 }
 
+// An approval of the route as it is now.
+fn Team.decision(self, route: Str, waiver: Str? = none) -> Text {
+  fingerprint = @checker.client.get(route).text_at("report.fingerprint")
+  json.object().put("fingerprint", fingerprint).put("waiver", waiver).finish()
+}
+
+fn Team.approve(self, route: Str, waiver: Str? = none) -> Reply {
+  @checker.client.post("{route}/approval", @decision(route, waiver))
+}
+
+fn Team.is_approved(self, route: Str) -> Bool {
+  @checker.client.get(route).json_at("is_approved") == "true"
+}
+
 // ## Accounts and projects
 
 test "only staff add projects and hand out tokens, and a new token ends the last one" {
@@ -255,4 +269,78 @@ test "a checker pages through the conflicts, and is told which routes couldn't b
     broken = checker.get("{station}/conflicts")
     expect broken.int_at("items.size") == 1 and broken.json_at("broken_route_ids") == "[1]"
   })
+}
+
+// ## Approvals
+
+test "a checker approves a route once, and can take that back" {
+  with_server(() => {
+    team = add_team()
+    (route, checker) = (team.add_route(team.add_station(), "A N2 N3"), team.checker.client)
+    expect team.designer.client.post("{route}/approval", team.decision(route)).status() == 403
+    expect not team.is_approved(route)
+    expect tasks.map_index(2, _ => team.approve(route).status()).sorted() == [201, 409]
+    expect team.is_approved(route)
+
+    expect team.designer.client.delete("{route}/approval").status() == 403
+    expect checker.delete("{route}/approval").status() == 204 and not team.is_approved(route)
+    expect checker.delete("{route}/approval").status() == 404
+    expect team.approve(route).status() == 201
+
+    history = team.designer.client.get("{route}/approvals")
+    expect history.json_at("items.0.withdrawn_at") == "null"
+    expect history.text_at("items.1.withdrawn_because") == "revoked"
+    expect history.int_at("items.1.checker_id") == team.checker.id
+  })
+}
+
+test "a route with an open approach needs a waiver" {
+  with_server(() => {
+    team = add_team()
+    route = team.add_route(team.add_station(), "A N2 X S3")
+    expect team.approve(route).text_at("code") == "needs_waiver"
+    expect team.approve(route, " ").status() == 400
+    expect team.approve(route, "The line is one way.").status() == 201
+    expect team.checker.client.get("{route}/approvals").text_at("items.0.waiver")
+      == "The line is one way."
+  })
+}
+
+test "a checker can't approve what changed after they read it, but other edits don't matter" {
+  with_server(() => {
+    team = add_team()
+    station = team.add_station()
+    route = team.add_route(station, "A N2 N3")
+    (url, decision, checker) = ("{route}/approval", team.decision(route), team.checker.client)
+    expect team.edit_layout(station, 1, "X W1.right W2.right 41").status() == 200
+    expect checker.post(url, decision).text_at("code") == "stale"
+    expect team.edit_layout(station, 2, "B distant_signal").status() == 200
+    expect checker.post(url, decision).status() == 422
+    expect team.edit_layout(station, 3, "D shunt_signal").status() == 200
+    expect checker.post(url, decision).status() == 201
+  })
+}
+
+test "the database itself keeps checkers independent, and a withdrawal final" {
+  with_server(() => {
+    team = add_team()
+    route = team.add_route(team.add_station(), "A N2 N3")
+    expect team.approve(route).status() == 201
+    expect team.checker.client.delete("{route}/approval").status() == 204
+    with db.Pool = db.new_pool(), db.Db = test_db.of_scene() {
+      expect db.execute("update member set duty = 'checker'") fails _
+      expect db.execute("delete from member where duty = 'designer'") fails _
+      expect db.execute("""
+        update approval set withdrawn_at = null, withdrawn_by = null, withdrawn_because = null
+        """) fails _
+      expect approve_in_sql(team.designer) fails _
+      expect approve_in_sql(team.checker) == 1
+    }
+  })
+}
+
+fn approve_in_sql(person: Person) -> Int {
+  db.execute("""
+    insert into approval (project_id, route_id, checker_id, fingerprint) values (1, 1, {person.id}, '')
+    """)
 }

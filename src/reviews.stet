@@ -58,7 +58,7 @@ fn list_routes(
     (
       stations.layout_of(member, edit tx, station),
       projects.rules_of(member, edit tx),
-      tx.page<Saved>(member.routes().where("station_id = {station}"), "id", paging.page()),
+      tx.page<Saved>(routes.of_station(member, station), "id", paging.page()),
     )
   })
 
@@ -103,7 +103,7 @@ fn list_conflicts(
     (
       stations.layout_of(member, edit tx, station),
       projects.rules_of(member, edit tx),
-      tx.all<Saved>("select * from {member.routes()} where station_id = {station} order by id"),
+      tx.all<Saved>("select * from {routes.of_station(member, station)} order by id"),
     )
   })
 

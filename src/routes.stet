@@ -26,14 +26,23 @@ pub data Saved is Json, Row {
   start: Name,
   tracks: TrackNames,
   speed_kmh: Speed,
+  is_approved: Bool,
 }
 
 pub fn Saved.route(self) -> Route {
   Route { start: @start, tracks: @tracks, speed_kmh: @speed_kmh }
 }
 
+pub fn of_station(member: Member, station: Int) -> sql.Rows<Saved> {
+  """
+    select route.*, exists (select 1 from {member.approvals()}
+      where approval.route_id = route.id and approval.withdrawn_at is null) as is_approved
+    from {member.routes()} where route.station_id = {station}
+    """
+}
+
 pub fn find(member: Member, edit tx: Tx, station: Int, route: Int) -> Saved {
-  error.found(tx.find<Saved>(member.routes().where("station_id = {station}"), route))
+  error.found(tx.find<Saved>(of_station(member, station), route))
 }
 
 data Entered is Json { name: Name, start: Name, tracks: TrackNames, speed_kmh: Speed }

@@ -1,0 +1,95 @@
+// Checkers approve routes. A withdrawn approval is kept, with the reason.
+import error
+import json { Json }
+import sql { Row }
+import unicode
+import server/db { Page, Tx }
+import server/http { Created }
+import server/row
+import server/verbs { Verbs }
+import ./access { Checker, Member }
+import ./projects
+import ./rail/path { Path }
+import ./rail/report { Report }
+import ./routes
+import ./stations
+import ./wire { Added, Paging }
+
+pub fn add_routes(edit router: http.Router<Text>) {
+  router.query("GET /projects/:project/stations/:station/routes/:route/approvals", list_approvals)
+  router.change("POST /projects/:project/stations/:station/routes/:route/approval", approve)
+  router.change("DELETE /projects/:project/stations/:station/routes/:route/approval", revoke)
+}
+
+type Waiver = Text
+  where not unicode.trim(it).is_empty() and it.size <= 10_000,
+    "must give a reason, in at most 10,000 bytes"
+
+data Decision is Json { fingerprint: Text, waiver: Waiver? = none }
+
+type Refusal = stale | needs_waiver
+
+fn refusal(current: Report, decision: Decision) -> Refusal? {
+  if decision.fingerprint != current.fingerprint { return :stale }
+  if decision.waiver is none and not current.open_approaches().is_empty() { return :needs_waiver }
+  none
+}
+
+fn approve(
+  checker: Checker,
+  edit tx: Tx,
+  station: Int,
+  route: Int,
+  decision: Decision,
+) -> Created<Added> {
+  saved = routes.find(checker.member, edit tx, station, route)
+  if saved.is_approved {
+    fail error.conflict("the route is already approved", code: "approved")
+  }
+
+  layout = stations.layout_of(checker.member, edit tx, station)
+  path = Path(layout, saved.route()) catch flaw { fail wire.refusal(flaw) }
+  current = report.report(layout, projects.rules_of(checker.member, edit tx), path)
+  match refusal(current, decision) {
+    some(:stale) => fail error.conflict("the design has changed since it was read", code: "stale")
+    some(:needs_waiver) => fail error.conflict("an approach is open", code: "needs_waiver")
+    none => {}
+  }
+
+  Created(row.required(tx.execute_one<Added>("""
+    insert into {checker.approvals()} (route_id, checker_id, fingerprint, waiver)
+    values ({route}, {checker.member.account_id}, {decision.fingerprint}, {decision.waiver})
+    returning id
+    """)))
+}
+
+// Any of the project's checkers may, since the one who gave it may have left.
+fn revoke(checker: Checker, edit tx: Tx, station: Int, route: Int) {
+  if not routes.find(checker.member, edit tx, station, route).is_approved { fail error.not_found() }
+  checker.member.withdraw(edit tx, "route_id = {route}", :revoked)
+}
+
+data Approval {
+  id: Int,
+  checker_id: Int,
+  fingerprint: Text,
+  waiver: Text?,
+  approved_at: Moment,
+  withdrawn_at: Moment?,
+  withdrawn_by: Int?,
+  withdrawn_because: access.Cause?,
+}
+
+Approval is Json { writes_null = true }
+Approval is Row
+
+fn list_approvals(
+  member: Member,
+  edit tx: Tx,
+  station: Int,
+  route: Int,
+  paging: Paging,
+) -> Page<Approval> {
+  _ = routes.find(member, edit tx, station, route)
+  tx.page<Approval>(member.approvals().where("route_id = {route}"), "id desc", paging.page())
+}
