@@ -11,6 +11,7 @@ import server/http { MaybeStaff, SignedIn, Staff }
 import server/owned
 import server/tables
 import server/verbs
+import ./rail/edits { Parts }
 
 // ## Callers
 
@@ -181,15 +182,22 @@ pub fn Member.approvals(self) -> sql.Rows<Approvals> { Approvals.readable(@proje
 
 pub fn Checker.approvals(self) -> sql.Writable<Approvals> { Approvals.writable(@member.project) }
 
-pub type Cause = revoked
+pub type Cause = revoked | layout_edit | route_edit | rules_edit
 pub Cause is Json
 pub Cause is Row
 
 // This is the only change that a designer can make to an approval.
-pub fn Member.withdraw(self, edit tx: Tx, which: sql.Fragment<Approvals>, cause: Cause) {
+pub fn Member.withdraw(
+  self,
+  edit tx: Tx,
+  which: sql.Fragment<Approvals>,
+  cause: Cause,
+  touched: Parts? = none,
+) {
   tx.execute("""
     update {Approvals.writable(@project)}
-    set withdrawn_at = now(), withdrawn_by = {@account_id}, withdrawn_because = {cause}
+    set withdrawn_at = now(), withdrawn_by = {@account_id}, withdrawn_because = {cause},
+      touched = {touched.map(parts => json.AsText(parts))}
     where withdrawn_at is null and ({which})
     """)
 }

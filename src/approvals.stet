@@ -9,6 +9,7 @@ import server/row
 import server/verbs { Verbs }
 import ./access { Checker, Member }
 import ./projects
+import ./rail/edits { Parts }
 import ./rail/path { Path }
 import ./rail/report { Report }
 import ./routes
@@ -78,6 +79,7 @@ data Approval {
   withdrawn_at: Moment?,
   withdrawn_by: Int?,
   withdrawn_because: access.Cause?,
+  touched: json.AsText<Parts>?,
 }
 
 Approval is Json { writes_null = true }

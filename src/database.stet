@@ -123,5 +123,6 @@ pub Migrations is db.Schema {
           and new.route_id = old.route_id and new.checker_id = old.checker_id
         """,
     ),
+    db.step("add_touched", "alter table approval add column touched json"),
   ]
 }

@@ -5,6 +5,7 @@ import tasks
 import server/db { Schema }
 import server/scenarios { Reply, TestClient, anonymous, as_user }
 import server/test_db
+import ./rail/rules { Rules }
 import ./rail/samples { crossover, plan_of, route_of, usual_rules }
 
 with scenarios
@@ -343,4 +344,104 @@ fn approve_in_sql(person: Person) -> Int {
   db.execute("""
     insert into approval (project_id, route_id, checker_id, fingerprint) values (1, 1, {person.id}, '')
     """)
+}
+
+// ## Withdrawals
+
+test "a layout edit withdraws approval from exactly the routes that it touches" {
+  (change, withdrawn) = each(
+    ("N3 W1.left B.approach 301", [1, 3]),  // The first runs over it, and the third searches it.
+    ("S2 C.beyond W2.left 81", [2, 3]),
+    ("W2 locked_switch", [1, 2, 3]),
+    ("NE buffer_stop", [3]),
+    ("B distant_signal", [1, 3]),  // This breaks the first.
+    ("S4 D.beyond SE.end 21", List<Int>()),
+  )
+
+  with_server(() => {
+    team = add_team()
+    (station, twin) = (team.add_station(), team.add_station())
+    routes = ["A N2 N3", "C S2 S3", "A N2 X S3"].map(words => team.add_route(station, words))
+    elsewhere = team.add_route(twin, "A N2 N3")
+    for route in routes + [elsewhere] { expect team.approve(route, "Agreed.").status() == 201 }
+
+    expect team.edit_layout(station, 1, change).json_at("withdrawn_route_ids")
+      == json.encode(withdrawn)
+    for at, route in routes { expect team.is_approved(route) == not withdrawn.has(at + 1) }
+    expect team.is_approved(elsewhere)
+  })
+}
+
+test "a withdrawal says who touched what, and undoing the edit doesn't undo it" {
+  with_server(() => {
+    team = add_team()
+    station = team.add_station()
+    route = team.add_route(station, "A N2 N3")
+    expect team.approve(route).status() == 201
+    expect team.edit_layout(station, 1, "W2 hand_switch, D shunt_signal").status() == 200
+    expect team.edit_layout(station, 2, "W2 powered_switch").json_at("withdrawn_route_ids") == "[]"
+    expect not team.is_approved(route)
+
+    history = team.checker.client.get("{route}/approvals")
+    expect history.text_at("items.0.withdrawn_because") == "layout_edit"
+    expect history.int_at("items.0.withdrawn_by") == team.designer.id
+    expect history.json_at("items.0.touched") == `{"nodes":["W2"],"tracks":[]}`
+  })
+}
+
+test "editing a route withdraws its approval, but renaming it doesn't" {
+  with_server(() => {
+    team = add_team()
+    station = team.add_station()
+    (route, other) = (team.add_route(station, "A N2 N3"), team.add_route(station, "B N4"))
+    expect team.approve(route).status() == 201 and team.approve(other).status() == 201
+    expect team.designer.client.put(route, route_body("A N2 N3", name: "A to B")).status() == 204
+    expect team.is_approved(route)
+    expect team.designer.client.put(route, route_body("A N2 N3", speed_kmh: 81)).status() == 204
+    expect not team.is_approved(route) and team.is_approved(other)
+    expect team.designer.client.delete(other).status() == 204
+  })
+}
+
+test "new rules withdraw their own project's approvals, and the same rules withdraw none" {
+  with_server(() => {
+    teams = [add_team("north"), add_team("south")]
+    routes = teams.map(team => team.add_route(team.add_station(), "A N2 N3"))
+    for at, team in teams { expect team.approve(routes[at]).status() == 201 }
+
+    (url, designer) = ("{teams[0].project}/rules", teams[0].designer.client)
+    expect designer.put(url, json.encode(usual_rules())).status() == 204
+    expect teams[0].is_approved(routes[0])
+    expect designer.put(url, stricter_rules()).status() == 204
+    expect not teams[0].is_approved(routes[0]) and teams[1].is_approved(routes[1])
+  })
+}
+
+fn stricter_rules() -> Text {
+  json.encode(Rules { ..usual_rules(), min_signal_distance_m: 51 })
+}
+
+test "an approval that races with an edit never outlives it" {
+  (edited, edit_at) = (each("layout", "route", "rules"), each(0, 1))
+  with_server(() => {
+    team = add_team()
+    station = team.add_station()
+    route = team.add_route(station, "A N2 N3")
+    (decision, designer) = (team.decision(route), team.designer.client)
+    statuses = simulate(only: [], () => tasks.map_index(2, at => {
+      if at != edit_at {
+        return team.checker.client.post("{route}/approval", decision).status()
+      }
+
+      match edited {
+        "layout" => team.edit_layout(station, 1, "W2 hand_switch").status()
+        "route" => designer.put(route, route_body("A N2 N3", speed_kmh: 81)).status()
+        else => designer.put("{team.project}/rules", stricter_rules()).status()
+      }
+    }))
+
+    expect statuses[edit_at] == if edited == "layout" { 200 } else { 204 }
+    expect statuses[1 - edit_at] is 201 | 409
+    expect not team.is_approved(route)
+  })
 }

@@ -65,7 +65,12 @@ fn add_route(designer: Designer, edit tx: Tx, station: Int, new: Entered) -> Cre
 }
 
 fn edit_route(designer: Designer, edit tx: Tx, station: Int, route: Int, edited: Entered) {
+  before = find(designer.member, edit tx, station, route)
   check_runs(designer.member, edit tx, station, edited.route())
+  if edited.route() != before.route() {
+    designer.member.withdraw(edit tx, "route_id = {route}", :route_edit)
+  }
+
   tx.must_change("""
     update {designer.routes()}
     set name = {edited.name}, start = {edited.start}, tracks = {edited.tracks}::text[],

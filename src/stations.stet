@@ -2,6 +2,7 @@
 import error
 import json { Json }
 import sql { Row }
+import tasks
 import server/db { Page, Tx }
 import server/http { Created }
 import server/row
@@ -9,9 +10,15 @@ import server/verbs { Verbs }
 import ./access { Designer, Member }
 import ./names { Name }
 import ./rail/layout { Layout, Plan }
+import ./projects
+import ./rail/edits
+import ./rail/path { Path }
+import ./rail/search
+import ./routes { Saved }
 import ./wire { Added, Paging }
 
 const max_stations = 1_000
+const parts_in_history = 20
 
 pub fn add_routes(edit router: http.Router<Text>) {
   router.read("GET /projects/:project/stations", list_stations)
@@ -56,7 +63,7 @@ fn add_station(designer: Designer, edit tx: Tx, new: NewStation) -> Created<Adde
     """)))
 }
 
-data Edited is Json { revision: Int }
+data Edited is Json { revision: Int, withdrawn_route_ids: List<Int> }
 
 // The edit has the revision that it began from, so that it can't undo another designer's unseen.
 fn edit_station(designer: Designer, edit tx: Tx, station: Int, edited: Station) -> Edited {
@@ -71,7 +78,42 @@ fn edit_station(designer: Designer, edit tx: Tx, station: Int, edited: Station) 
     update {designer.stations()}
     set name = {edited.name}, revision = {revision}, layout = {json.AsText(plan)} where id = {station}
     """)
-  Edited { revision }
+  Edited {
+    revision,
+    withdrawn_route_ids: withdraw_touched(
+      designer.member,
+      edit tx,
+      station,
+      before.checked_layout(),
+      plan,
+    ),
+  }
+}
+
+// The search is of the layout before the edit, since that's the one that was approved.
+fn withdraw_touched(
+  member: Member,
+  edit tx: Tx,
+  station: Int,
+  before: Layout,
+  after: Plan,
+) -> List<Int> {
+  rules = projects.rules_of(member, edit tx)
+  approved = tx.all<Saved>(
+    "select * from {routes.of_station(member, station)} where is_approved order by id"
+  )
+
+  var route_ids = List<Int>()
+  for saved in approved {
+    path = Path(before, saved.route()) catch _ { panic("an edit that breaks a route withdraws it") }
+    touched =
+      edits.touched(edits.footprint(path, search.search(before, rules, path)), before.plan, after)
+    if touched.is_empty() { continue }
+    member.withdraw(edit tx, "route_id = {saved.id}", :layout_edit, touched.first(parts_in_history))
+    route_ids.push(saved.id)
+  }
+
+  route_ids
 }
 
 fn checked(plan: Plan) -> Layout {

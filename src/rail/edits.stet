@@ -5,9 +5,17 @@ import ./layout { Leg, Plan, Track }
 import ./path { Path }
 import ./search { Step }
 
-pub data Parts is Json { nodes: Set<Name>, tracks: Set<Name> }
+pub data Parts { nodes: Set<Name>, tracks: Set<Name> }
+pub Parts is Json { is_saved = true }
 
 pub fn Parts.is_empty(self) -> Bool { @nodes.is_empty() and @tracks.is_empty() }
+
+pub fn Parts.first(self, count: Size) -> Parts {
+  Parts {
+    nodes: Set.of(@nodes.keys().first_items(count)),
+    tracks: Set.of(@tracks.keys().first_items(count)),
+  }
+}
 
 // What the train runs over, and what the search ran over or stopped at.
 pub fn footprint(path: Path, steps: Map<Leg, Step>) -> Parts {
