@@ -2,6 +2,7 @@
 import json
 import keys { FakeKeys }
 import tasks
+import server/access_test { Customer }
 import server/db { Schema }
 import server/scenarios { Reply, TestClient, anonymous, as_user }
 import server/test_db
@@ -444,4 +445,46 @@ test "an approval that races with an edit never outlives it" {
     expect statuses[1 - edit_at] is 201 | 409
     expect not team.is_approved(route)
   })
+}
+
+// ## Access
+
+fn set_up_project(name: Str) -> Customer {
+  team = add_team(name)
+  (designer, checker) = (team.designer.client, team.checker.client)
+  _ = team.add_station(name: "{name} East")
+  station = team.add_station(name: "{name} West")
+  _ = designer.put(station, designer.get(station).body)
+  routes = ["A N2 N3", "C S2 S3", "A N2 X S3"].map(words => team.add_route(station, words))
+  _ = designer.put(routes[0], route_body("A N2 N3", name: "{name} main"))
+  _ = team.approve(routes[0], "{name} agreed")
+  _ = checker.delete("{routes[0]}/approval")
+  _ = team.approve(routes[0], "{name} agreed again")
+  for list in [
+    "{team.project}/stations",
+    "{station}/routes",
+    "{station}/conflicts",
+    "{routes[0]}/approvals",
+  ] {
+    _ = checker.get("{list}?after={checker.get("{list}?limit=1").text_at("next")}")
+  }
+
+  Customer {
+    people: [designer, checker],
+    refused: [
+      (
+        checker,
+        "POST PUT DELETE /projects/:project/* except /projects/:project/stations/:station/routes/:route/approval",
+      ),
+      (designer, "POST DELETE /projects/:project/stations/:station/routes/:route/approval"),
+    ],
+    staff: [admin()],
+    staff_only: ["/accounts/*", "POST /projects", "/projects/:project/members/*"],
+  }
+}
+
+// This finds each route by itself, and fails if one project's people can reach another's data.
+test "each route keeps projects apart" {
+  set_time_limit(5m)
+  access_test.run(with_server, set_up_project)
 }
