@@ -18,8 +18,10 @@ import ./wire { Added, Paging }
 
 pub fn add_routes(edit router: http.Router<Text>) {
   router.query("GET /projects/:project/stations/:station/routes/:route/approvals", list_approvals)
-  router.change("POST /projects/:project/stations/:station/routes/:route/approval", approve)
   router.change("DELETE /projects/:project/stations/:station/routes/:route/approval", revoke)
+  router.with(http.Options { cpu: 2s }, searching => {
+    searching.change("POST /projects/:project/stations/:station/routes/:route/approval", approve)
+  })
 }
 
 type Waiver = Text

@@ -23,7 +23,9 @@ const parts_in_history = 20
 pub fn add_routes(edit router: http.Router<Text>) {
   router.read("GET /projects/:project/stations", list_stations)
   router.query("GET /projects/:project/stations/:station", show_station)
-  router.with(http.Options { max_body: 4_000_000 }, large => {
+
+  // An edit searches from every approved route, which takes about a second at the limits.
+  router.with(http.Options { max_body: 4_000_000, cpu: 10s }, large => {
     large.change("POST /projects/:project/stations", add_station)
     large.change("PUT /projects/:project/stations/:station", edit_station)
   })

@@ -1,7 +1,7 @@
 // Finds the pairs of routes that need one switch set both ways.
 import json { Json }
 import /src/names { Name }
-import ./settings { Setting }
+import ./settings { Position, Setting }
 
 pub data Needs { route_id: Int, switches: Map<Name, Setting> }
 
@@ -22,8 +22,11 @@ pub fn clashes(first: Map<Name, Setting>, second: Map<Name, Setting>) -> List<Cl
 // Returns the first `limit` conflicts whose pair of ids comes after `after`. The routes are in
 // order of id, and so is each pair.
 pub fn conflicts(routes: [Needs], after: (Int, Int), limit: Int) -> List<Conflict> {
+  last_to_need = last_to_need_each(routes)
   var found = List<Conflict>()
   for at, first in routes {
+    // Comparing every pair is slow in a large station where few conflict.
+    if not is_opposed_after(last_to_need, first, at) { continue }
     for second in routes[at + 1..] {
       if (first.route_id, second.route_id) <= after { continue }
       if found.size >= limit { return found }
@@ -38,4 +41,20 @@ pub fn conflicts(routes: [Needs], after: (Int, Int), limit: Int) -> List<Conflic
   }
 
   found
+}
+
+// For each position of a switch, the index of the last route that needs it.
+fn last_to_need_each(routes: [Needs]) -> Map<(Name, Position), Int> {
+  var last = Map<(Name, Position), Int>()
+  for at, route in routes {
+    for switch, setting in route.switches { last[(switch, setting.position)] = at }
+  }
+
+  last
+}
+
+fn is_opposed_after(last_to_need: Map<(Name, Position), Int>, route: Needs, at: Int) -> Bool {
+  route.switches.any((switch, setting) => {
+    last_to_need.get((switch, setting.position.opposite())) is some(last) and last > at
+  })
 }

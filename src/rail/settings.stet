@@ -9,6 +9,10 @@ pub type Position = left | right
 pub type Purpose = running | protection
 pub data Setting is Json { position: Position, purpose: Purpose }
 
+pub fn Position.opposite(self) -> Position {
+  if self == :left { :right } else { :left }
+}
+
 pub fn switch_settings(path: Path, steps: Map<Leg, Step>) -> Map<Name, Setting> {
   var settings = Map<Name, Setting>()
   for passage in path.passages {
