@@ -33,6 +33,11 @@ data Decision is Json { fingerprint: Text, waiver: Waiver? = none }
 type Refusal = stale | needs_waiver
 
 fn refusal(current: Report, decision: Decision) -> Refusal? {
+  claim (result is none)
+    == (decision.fingerprint == current.fingerprint
+      and (decision.waiver is not none
+        or every approach in current.approaches { not approach.is_open }))
+
   if decision.fingerprint != current.fingerprint { return :stale }
   if decision.waiver is none and not current.open_approaches().is_empty() { return :needs_waiver }
   none

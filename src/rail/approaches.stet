@@ -23,7 +23,6 @@ fn approach(station: Layout, steps: Map<Leg, Step>, side: Leg) -> Approach {
 // `finished` has the legs of `seen` from which every way has been followed to its end.
 type Walk { seen: Set<Leg> = Set(), finished: Set<Leg> = Set(), ends: List<End> = [] }
 
-// This goes no deeper than the layout has legs.
 fn Walk.follow(edit self, steps: Map<Leg, Step>, at: Leg) {
   if @finished.has(at) { return }
   step = steps.get(at) else panic("the search has a step for every leg that it goes on to")
@@ -34,6 +33,7 @@ fn Walk.follow(edit self, steps: Map<Leg, Step>, at: Leg) {
 
   @seen.add(at)
   if step.finding.effect == :goes_on {
+    // allow(may-not-terminate): each level adds a leg to `seen`, and a layout has at most 8,000.
     for next in step.onward { @follow(steps, next) }
   } else {
     @ends.push(End { at, finding: step.finding, distance_m: step.distance_m })

@@ -8,7 +8,29 @@ pub data Needs { route_id: Int, switches: Map<Name, Setting> }
 pub data Clash is Json { switch: Name, first: Setting, second: Setting }
 pub data Conflict is Json { first_route_id: Int, second_route_id: Int, switches: List<Clash> }
 
+spec fn is_set_both_ways(
+  first: Map<Name, Setting>,
+  second: Map<Name, Setting>,
+  switch: Name,
+) -> Bool {
+  first.get(switch) is some(one)
+    and second.get(switch) is some(other)
+    and one.position != other.position
+}
+
 pub fn clashes(first: Map<Name, Setting>, second: Map<Name, Setting>) -> List<Clash> {
+  claim every switch, _ in first {
+    if is_set_both_ways(first, second, switch) {
+      any clash in result { clash.switch == switch }
+    }
+  }
+
+  claim every clash in result {
+    is_set_both_ways(first, second, clash.switch)
+      and first.get(clash.switch) == clash.first
+      and second.get(clash.switch) == clash.second
+  }
+
   var found = List<Clash>()
   for switch, setting in first {
     if second.get(switch) is some(other) and other.position != setting.position {

@@ -19,6 +19,15 @@ pub fn Parts.first(self, count: Size) -> Parts {
 
 // What the train runs over, and what the search ran over or stopped at.
 pub fn footprint(path: Path, steps: Map<Leg, Step>) -> Parts {
+  claim every node: Name {
+    result.nodes.has(node) == (path.nodes.has(node) or any leg, _ in steps { leg.node == node })
+  }
+
+  claim every track: Name {
+    result.tracks.has(track)
+      == (path.route.tracks.has(track) or any _, step in steps { step.track == track })
+  }
+
   var parts = Parts { nodes: path.nodes, tracks: Set.of(path.route.tracks) }
   for leg, step in steps {
     parts.nodes.add(leg.node)
@@ -31,6 +40,16 @@ pub fn footprint(path: Path, steps: Map<Leg, Step>) -> Parts {
 // Those of `parts` that the edit changes or removes. A part that's added needs no test, because
 // every leg already has a track, so joining anything on changes that track.
 pub fn touched(parts: Parts, before: Plan, after: Plan) -> Parts {
+  claim every node: Name {
+    result.nodes.has(node)
+      == (parts.nodes.has(node) and before.nodes.get(node) != after.nodes.get(node))
+  }
+
+  claim every track: Name {
+    result.tracks.has(track)
+      == (parts.tracks.has(track) and not is_track_kept(before, after, track))
+  }
+
   var found = Parts { nodes: Set(), tracks: Set() }
   for node in parts.nodes {
     if before.nodes.get(node) != after.nodes.get(node) { found.nodes.add(node) }
@@ -43,6 +62,12 @@ pub fn touched(parts: Parts, before: Plan, after: Plan) -> Parts {
   }
 
   found
+}
+
+spec fn is_track_kept(before: Plan, after: Plan, name: Name) -> Bool {
+  was = before.tracks.get(name) else return not after.tracks.has(name)
+  after.tracks.get(name) is some(now)
+    and (now == was or now == Track { from: was.to, to: was.from, length_m: was.length_m })
 }
 
 // It makes no difference which end is written first.

@@ -22,6 +22,10 @@ pub table exits(entry: Label) -> List<Label> {
   :end            => []
 }
 
+// A vehicle never passes between a switch's branches, and can go back by any way that it can come.
+claim not exits(:left).has(:right) and not exits(:right).has(:left)
+claim every one: Label, other: Label { exits(one).has(other) == exits(other).has(one) }
+
 pub type Shape = switch | signal | crossing | joint | track_end
 
 pub table labels(shape: Shape) -> List<Label> {
@@ -79,8 +83,18 @@ pub data Link { track: Name, far_end: Leg, length_m: Meters }
 
 // A plan in which every leg of every node has exactly one track.
 pub type Layout { pub readonly plan: Plan, pub readonly links: Map<Leg, Link> }
+  claim every leg, link in @links { is_in_plan(@plan, leg, link) }
+
+pub spec fn is_in_plan(plan: Plan, leg: Leg, link: Link) -> Bool {
+  plan.tracks.get(link.track) is some(track)
+    and track.length_m == link.length_m
+    and ((track.from == leg and track.to == link.far_end)
+      or (track.to == leg and track.from == link.far_end))
+}
 
 pub fn Layout.new(take plan: Plan) -> Layout {
+  claim if succeeds { identical(result.plan, old plan) }
+
   if plan.nodes.size > max_nodes {
     fail Flaw { message: "a layout has at most {max_nodes} nodes" }
   }

@@ -18,6 +18,7 @@ pub type Path {
   pub readonly nodes: Set<Name>,
   pub readonly passages: List<Passage>,
 }
+  claim every passage in @passages { @nodes.has(passage.node) }
 
 pub fn Path.new(station: Layout, route: Route) -> Path {
   if station.plan.nodes.get(route.start) is not some(:main_signal | :shunt_signal) {
@@ -27,6 +28,8 @@ pub fn Path.new(station: Layout, route: Route) -> Path {
   var arrival = Leg { node: route.start, label: :approach }
   var nodes = Set.of([route.start]), passages = List<Passage>()
   for index, track in route.tracks {
+    invariant nodes.has(arrival.node) and every passage in passages { nodes.has(passage.node) }
+
     exit = exit_onto(station, arrival, track)
     if index > 0 {
       passages.push(Passage { node: arrival.node, entry: arrival.label, exit })
@@ -67,6 +70,10 @@ fn can_end_at(station: Layout, arrival: Leg) -> Bool {
 
 // The legs along the route that the train doesn't use, in the order in which it passes them.
 pub fn Path.side_approaches(self, station: Layout) -> List<Leg> {
+  claim every passage in @passages, label: Label {
+    if is_unused(station, passage, label) { result.has(Leg { node: passage.node, label }) }
+  }
+
   var sides = List<Leg>()
   for passage in @passages {
     for label in layout.labels(station.kind(passage.node).shape) {
@@ -77,4 +84,11 @@ pub fn Path.side_approaches(self, station: Layout) -> List<Leg> {
   }
 
   sides
+}
+
+spec fn is_unused(station: Layout, passage: Passage, label: Label) -> Bool {
+  station.plan.nodes.get(passage.node) is some(kind)
+    and layout.labels(kind.shape).has(label)
+    and label != passage.entry
+    and label != passage.exit
 }

@@ -48,6 +48,22 @@ pub data Encounter {
 }
 
 pub fn Rules.judge(self, speed_kmh: Speed, met: Encounter) -> Finding {
+  spec counts = @protecting_kinds.has(met.kind) and not met.is_on_route
+  claim (result == :diverts)
+    == (counts
+      and met.kind.shape == :switch
+      and met.entry is (:left | :right)
+      and not met.is_reached_by_both_branches)
+  claim (result == :stops)
+    == (counts
+      and met.kind.shape == :signal
+      and met.entry == :beyond
+      and speed_kmh <= @max_signal_speed_kmh
+      and met.distance_m >= @min_signal_distance_m)
+  claim (result == :buffer_stop) == (counts and met.kind == :buffer_stop)
+  claim (result.effect == :open)
+    == (met.is_on_route or met.kind == :boundary or (met.kind == :buffer_stop and not counts))
+
   if met.is_on_route { return :rejoins_route }
 
   is_counted = @protecting_kinds.has(met.kind)

@@ -1,4 +1,6 @@
 // Searches outward from a route, along all of its side approaches at once, nearest node first.
+part proofs/search
+
 import /src/names { Name }
 import ./layout { Layout, Leg }
 import ./path { Path }
@@ -9,32 +11,128 @@ import ./rules { Encounter, Finding, Rules }
 pub data Step { track: Name, distance_m: Int, finding: Finding, onward: List<Leg> }
 
 pub fn search(station: Layout, rules: Rules, path: Path) -> Map<Leg, Step> {
-  ground = Ground { station, rules, path }
-  var frontier = Frontier {}
-  for side in path.side_approaches(station) {
-    link = station.link(side)
-    frontier.reach(link.far_end, link.length_m)
-  }
-
-  while frontier.queue.pop(is_nearer) is some(next) {
-    // A shorter way to this leg has been queued since.
-    if frontier.distances[next.leg] < next.distance_m { continue }
-    if ground.finding(frontier.distances, next.leg).effect != :goes_on { continue }
-    for label in layout.exits(next.leg.label) {
-      link = station.link(Leg { node: next.leg.node, label })
-      frontier.reach(link.far_end, next.distance_m + link.length_m)
+  // Every side approach is entered, and every way on from a node that doesn't end the search.
+  claim every side in path.side_approaches(station) { is_entered(station, result, side, 0) }
+  claim every leg, step in result {
+    if step.finding.effect == :goes_on {
+      every label in layout.exits(leg.label) {
+        is_entered(station, result, Leg { node: leg.node, label }, step.distance_m)
+      }
     }
   }
 
+  // It goes on by just the ways that a vehicle can take, and so never from branch to branch.
+  claim every leg, step in result { goes_on_by_exits(station, leg, step) }
+
+  // Each finding is what the rules make of the node, at the end of the search.
+  claim every leg, step in result {
+    is_contested = other_branch(leg) is some(other) and result.has(other)
+    judged(station, rules, path, leg, step.distance_m, is_contested) == step.finding
+  }
+
+  claim diverts_once(result)
+
+  ground = Ground { station, rules, path }
+  distances = ground.explore(path.side_approaches(station))
+
   // A leg's finding can change until the search is over, so none is recorded before.
   var steps = Map<Leg, Step>()
-  for leg, _ in frontier.distances { steps[leg] = ground.step(frontier.distances, leg) }
+  for leg, _ in distances {
+    invariant every done: Leg {
+      steps.has(done) == (distances.has(done) and not _rest.has(done))
+    }
+
+    invariant every done, step in steps { is_step_at(ground, distances, done, step) }
+
+    steps[leg] = ground.step(distances, leg)
+  }
+
   steps
+}
+
+spec fn judged(
+  station: Layout,
+  rules: Rules,
+  path: Path,
+  leg: Leg,
+  distance_m: Int,
+  is_contested: Bool,
+) -> Finding? {
+  kind = try station.plan.nodes.get(leg.node)
+  if not Int.min_value() <= distance_m <= Int.max_value() { return none }
+  rules.judge(path.route.speed_kmh, Encounter {
+    kind,
+    entry: leg.label,
+    distance_m,
+    is_on_route: path.nodes.has(leg.node),
+    is_reached_by_both_branches: is_contested,
+  })
+}
+
+// The track from this leg has been searched, and its far end isn't taken to be further away than it
+// is by this way.
+spec fn is_entered(station: Layout, steps: Map<Leg, Step>, from: Leg, so_far_m: Int) -> Bool {
+  station.links.get(from) is some(link)
+    and steps.get(link.far_end) is some(step)
+    and step.distance_m <= so_far_m + link.length_m
+}
+
+spec fn goes_on_by_exits(station: Layout, leg: Leg, step: Step) -> Bool {
+  if step.finding.effect != :goes_on { return step.onward.is_empty() }
+  exits = layout.exits(leg.label)
+  step.onward.size == exits.size and every at, label in exits {
+    station.links.get(Leg { node: leg.node, label }) is some(link)
+      and step.onward[at] == link.far_end
+  }
+}
+
+// A switch that diverts was met by one of its branches, and not by the other.
+pub spec fn diverts_once(steps: Map<Leg, Step>) -> Bool {
+  every leg, step in steps {
+    if step.finding == :diverts { other_branch(leg) is some(other) and not steps.has(other) }
+  }
 }
 
 type Ground { station: read Layout, rules: read Rules, path: read Path }
 
+// Returns the distance to each leg that the search comes in by.
+fn Ground.explore(self, sides: [Leg]) -> Map<Leg, Int> {
+  claim every side in sides { is_reached(@station, result, side, 0) }
+  claim every leg, _ in result { is_settled(self, result, leg) }
+
+  var frontier = Frontier {}
+  for at, side in sides {
+    invariant every done in sides[..at] { is_reached(@station, frontier.distances, done, 0) }
+    invariant every leg, _ in frontier.distances { is_queued(frontier, leg) }
+
+    link = @station.link(side)
+    frontier.reach(link.far_end, link.length_m)
+  }
+
+  loop {
+    invariant every side in sides { is_reached(@station, frontier.distances, side, 0) }
+    invariant every leg, _ in frontier.distances {
+      is_queued(frontier, leg) or is_settled(self, frontier.distances, leg)
+    }
+
+    next = frontier.take_nearest() else return frontier.distances
+
+    // A shorter way to this leg has been queued since.
+    if frontier.distances[next.leg] < next.distance_m { continue }
+    if @finding(frontier.distances, next.leg).effect != :goes_on { continue }
+    spec before = frontier
+    frontier.go_past(@station, next)
+    prove every leg, _ in frontier.distances {
+      is_queued(frontier, leg) or is_settled(self, frontier.distances, leg)
+    } by {
+      stays_settled(self, before, frontier, leg)
+    }
+  }
+}
+
 fn Ground.finding(self, distances: Map<Leg, Int>, leg: Leg) -> Finding {
+  claim finding_at(self, distances, leg) == result
+
   met = Encounter {
     kind: @station.kind(leg.node),
     entry: leg.label,
@@ -47,6 +145,8 @@ fn Ground.finding(self, distances: Map<Leg, Int>, leg: Leg) -> Finding {
 }
 
 fn Ground.step(self, distances: Map<Leg, Int>, leg: Leg) -> Step {
+  claim is_step_at(self, distances, leg, result)
+
   finding = @finding(distances, leg)
   var onward = List<Leg>()
   if finding.effect == :goes_on {
@@ -73,13 +173,50 @@ fn is_nearer(one: Queued, other: Queued) -> Bool { one.distance_m < other.distan
 // The shortest way found so far to each leg, and the legs that still have to be looked at.
 type Frontier { distances: Map<Leg, Int> = Map(), queue: Heap<Queued> = Heap() }
 
+fn Frontier.take_nearest(edit self) -> Queued? {
+  claim identical(@distances, old @distances)
+  claim if result is none { @queue.items().is_empty() }
+  claim every item in (old @queue).items() { result == item or @queue.items().has(item) }
+
+  @queue.pop(is_nearer)
+}
+
+fn Frontier.go_past(edit self, station: Layout, next: Queued) {
+  claim advances(old self, self)
+  claim every label in layout.exits(next.leg.label) {
+    is_reached(station, @distances, Leg { node: next.leg.node, label }, next.distance_m)
+  }
+
+  exits = layout.exits(next.leg.label)
+  for at, label in exits {
+    invariant advances(old self, self)
+    invariant every done in exits[..at] {
+      is_reached(station, @distances, Leg { node: next.leg.node, label: done }, next.distance_m)
+    }
+
+    link = station.link(Leg { node: next.leg.node, label })
+    @reach(link.far_end, next.distance_m + link.length_m)
+  }
+}
+
 fn Frontier.reach(edit self, leg: Leg, distance_m: Int) {
+  claim advances(old self, self)
+  claim @distances.get(leg) is some(known) and known <= distance_m
+
   if @distances.get(leg) is some(known) and known <= distance_m { return }
   @distances[leg] = distance_m
-  @queue.push(Queued { leg, distance_m }, is_nearer)
+  @enqueue(Queued { leg, distance_m })
 
   // A switch that protected its other branch no longer can, so that is looked at again.
   if other_branch(leg) is some(other) and @distances.get(other) is some(known) {
-    @queue.push(Queued { leg: other, distance_m: known }, is_nearer)
+    @enqueue(Queued { leg: other, distance_m: known })
   }
+}
+
+fn Frontier.enqueue(edit self, take item: Queued) {
+  claim identical(@distances, old @distances)
+  claim @queue.items().has(old item)
+  claim every kept in (old @queue).items() { @queue.items().has(kept) }
+
+  @queue.push(item, is_nearer)
 }

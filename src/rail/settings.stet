@@ -14,6 +14,17 @@ pub fn Position.opposite(self) -> Position {
 }
 
 pub fn switch_settings(path: Path, steps: Map<Leg, Step>) -> Map<Name, Setting> {
+  proved require search.diverts_once(steps)
+
+  // A switch that's named as protection doesn't lie toward the branch that it protects.
+  claim every leg, step in steps {
+    if step.finding == :diverts {
+      result.get(leg.node) is some(setting)
+        and setting.purpose == :protection
+        and setting.position == if leg.label == :left { Position.right } else { Position.left }
+    }
+  }
+
   var settings = Map<Name, Setting>()
   for passage in path.passages {
     position: Position = match (passage.entry, passage.exit) {
@@ -35,5 +46,9 @@ pub fn switch_settings(path: Path, steps: Map<Leg, Step>) -> Map<Name, Setting> 
 }
 
 pub fn signals_at_stop(steps: Map<Leg, Step>) -> List<Name> {
+  claim every leg, step in steps {
+    if step.finding == :stops { result.has(leg.node) }
+  }
+
   steps.filter_map((leg, step) => if step.finding == :stops { copy leg.node } else { none })
 }
