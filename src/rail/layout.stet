@@ -84,6 +84,11 @@ pub data Link { track: Name, far_end: Leg, length_m: Meters }
 // A plan in which every leg of every node has exactly one track.
 pub type Layout { pub readonly plan: Plan, pub readonly links: Map<Leg, Link> }
   claim every leg, link in @links { is_in_plan(@plan, leg, link) }
+  claim every _, link in @links { has_leg(@plan, link.far_end) }
+
+pub spec fn has_leg(plan: Plan, leg: Leg) -> Bool {
+  plan.nodes.get(leg.node) is some(kind) and labels(kind.shape).has(leg.label)
+}
 
 pub spec fn is_in_plan(plan: Plan, leg: Leg, link: Link) -> Bool {
   plan.tracks.get(link.track) is some(track)
@@ -118,6 +123,8 @@ pub fn Layout.new(take plan: Plan) -> Layout {
 }
 
 fn check_free(plan: Plan, links: Map<Leg, Link>, leg: Leg) {
+  claim if succeeds { has_leg(plan, leg) }
+
   kind = plan.nodes.get(leg.node) else fail Flaw { message: "there is no node {leg.node}" }
   if not labels(kind.shape).has(leg.label) {
     fail Flaw { message: "{leg.node} is a {kind.name}, which has no leg {leg.label.name}" }

@@ -37,6 +37,10 @@ pub table Finding  | effect: Effect {
 
 pub Finding is Json
 
+claim every finding: Finding {
+  (finding.effect == :protects) == (finding is (:diverts | :stops | :buffer_stop))
+}
+
 // A node as the search meets it. The search runs away from the route, so `entry` is the leg by
 // which a vehicle would leave the node toward the route.
 pub data Encounter {

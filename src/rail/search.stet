@@ -24,13 +24,19 @@ pub fn search(station: Layout, rules: Rules, path: Path) -> Map<Leg, Step> {
   // It goes on by just the ways that a vehicle can take, and so never from branch to branch.
   claim every leg, step in result { goes_on_by_exits(station, leg, step) }
 
+  claim every leg, _ in result {
+    has_way_in(station, path.side_approaches(station), result, leg)
+  }
+
   // Each finding is what the rules make of the node, at the end of the search.
   claim every leg, step in result {
     is_contested = other_branch(leg) is some(other) and result.has(other)
     judged(station, rules, path, leg, step.distance_m, is_contested) == step.finding
   }
 
+  claim every leg, step in result { is_on_track(station, leg, step) }
   claim diverts_once(result)
+  claim never_trails_off(result)
 
   ground = Ground { station, rules, path }
   distances = ground.explore(path.side_approaches(station))
@@ -86,6 +92,32 @@ spec fn goes_on_by_exits(station: Layout, leg: Leg, step: Step) -> Bool {
   }
 }
 
+// The search came to this leg straight from a side approach, or by a way through a node before it.
+spec fn has_way_in<T>(station: Layout, sides: [Leg], reached: Map<Leg, T>, leg: Leg) -> Bool {
+  (any side in sides { leads_to(station, side, leg) })
+    or any before, _ in reached { is_next(station, before, leg) }
+}
+
+spec fn is_next(station: Layout, before: Leg, leg: Leg) -> Bool {
+  any label in layout.exits(before.label) {
+    leads_to(station, Leg { node: before.node, label }, leg)
+  }
+}
+
+spec fn is_on_track(station: Layout, leg: Leg, step: Step) -> Bool {
+  station.links.get(leg) is some(link) and link.track == step.track
+}
+
+spec fn leads_to(station: Layout, from: Leg, to: Leg) -> Bool {
+  station.links.get(from) is some(link) and link.far_end == to
+}
+
+pub spec fn never_trails_off(steps: Map<Leg, Step>) -> Bool {
+  every _, step in steps {
+    step.finding.effect != :goes_on or not step.onward.is_empty()
+  }
+}
+
 // A switch that diverts was met by one of its branches, and not by the other.
 pub spec fn diverts_once(steps: Map<Leg, Step>) -> Bool {
   every leg, step in steps {
@@ -99,17 +131,25 @@ type Ground { station: read Layout, rules: read Rules, path: read Path }
 fn Ground.explore(self, sides: [Leg]) -> Map<Leg, Int> {
   claim every side in sides { is_reached(@station, result, side, 0) }
   claim every leg, _ in result { is_settled(self, result, leg) }
+  claim every leg, _ in result { has_way_in(@station, sides, result, leg) }
 
   var frontier = Frontier {}
   for at, side in sides {
     invariant every done in sides[..at] { is_reached(@station, frontier.distances, done, 0) }
     invariant every leg, _ in frontier.distances { is_queued(frontier, leg) }
+    invariant every leg, _ in frontier.distances {
+      any from in sides { leads_to(@station, from, leg) }
+    }
 
     link = @station.link(side)
     frontier.reach(link.far_end, link.length_m)
   }
 
   loop {
+    invariant every leg, _ in frontier.distances {
+      has_way_in(@station, sides, frontier.distances, leg)
+    }
+
     invariant every side in sides { is_reached(@station, frontier.distances, side, 0) }
     invariant every leg, _ in frontier.distances {
       is_queued(frontier, leg) or is_settled(self, frontier.distances, leg)
@@ -159,6 +199,11 @@ fn Ground.step(self, distances: Map<Leg, Int>, leg: Leg) -> Step {
 }
 
 fn other_branch(leg: Leg) -> Leg? {
+  claim (result is not none) == (leg.label is (:left | :right))
+  claim if result is some(other) {
+    other.node == leg.node and other.label is (:left | :right) and other != leg
+  }
+
   match leg.label {
     :left => Leg { node: leg.node, label: :right }
     :right => Leg { node: leg.node, label: :left }
@@ -182,6 +227,7 @@ fn Frontier.take_nearest(edit self) -> Queued? {
 }
 
 fn Frontier.go_past(edit self, station: Layout, next: Queued) {
+  claim every leg, _ in @distances { (old @distances).has(leg) or is_next(station, next.leg, leg) }
   claim advances(old self, self)
   claim every label in layout.exits(next.leg.label) {
     is_reached(station, @distances, Leg { node: next.leg.node, label }, next.distance_m)
@@ -190,6 +236,10 @@ fn Frontier.go_past(edit self, station: Layout, next: Queued) {
   exits = layout.exits(next.leg.label)
   for at, label in exits {
     invariant advances(old self, self)
+    invariant every leg, _ in @distances {
+      (old @distances).has(leg) or is_next(station, next.leg, leg)
+    }
+
     invariant every done in exits[..at] {
       is_reached(station, @distances, Leg { node: next.leg.node, label: done }, next.distance_m)
     }
@@ -202,6 +252,7 @@ fn Frontier.go_past(edit self, station: Layout, next: Queued) {
 fn Frontier.reach(edit self, leg: Leg, distance_m: Int) {
   claim advances(old self, self)
   claim @distances.get(leg) is some(known) and known <= distance_m
+  claim every added, _ in @distances { added == leg or (old @distances).has(added) }
 
   if @distances.get(leg) is some(known) and known <= distance_m { return }
   @distances[leg] = distance_m

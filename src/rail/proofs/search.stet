@@ -14,6 +14,7 @@ spec fn is_step_at(ground: Ground, distances: Map<Leg, Int>, leg: Leg, step: Ste
   distances.get(leg) == step.distance_m
     and finding_at(ground, distances, leg) == step.finding
     and goes_on_by_exits(ground.station, leg, step)
+    and is_on_track(ground.station, leg, step)
 }
 
 spec fn is_reached(station: Layout, distances: Map<Leg, Int>, from: Leg, so_far_m: Int) -> Bool {
