@@ -17,16 +17,7 @@ pub fn approaches(station: Layout, path: Path, steps: Map<Leg, Step>) -> List<Ap
   claim result.map(found => found.side) == path.side_approaches(station)
   claim every found in result { is_accounted_for(station, steps, found) }
 
-  var all = List<Approach>()
-  sides = path.side_approaches(station)
-  for at, side in sides {
-    invariant all.map(found => found.side) == sides[..at]
-    invariant every found in all { is_accounted_for(station, steps, found) }
-
-    all.push(approach(station, steps, side))
-  }
-
-  all
+  path.side_approaches(station).map(side => approach(station, steps, side))
 }
 
 // The approach names at least one end, and the end of every way that the search took from it. It

@@ -54,10 +54,6 @@ pub fn conflicts(routes: [Needs], after: (Int, Int), limit: Int) -> List<Conflic
   last_to_need = last_to_need_each(routes)
   var found = List<Conflict>()
   for at, first in routes {
-    invariant every i in 0..at, j in i + 1..routes.size {
-      is_listed_if_due(found, routes[i], routes[j], after)
-    }
-
     // Comparing every pair is slow in a large station where few conflict.
     if not is_opposed_after(last_to_need, first, at) { continue }
     for later in at + 1..routes.size {
@@ -99,8 +95,6 @@ fn last_to_need_each(routes: [Needs]) -> Map<(Name, Position), Int> {
 
   var last = Map<(Name, Position), Int>()
   for at, route in routes {
-    invariant every i in 0..at { is_noted(last, routes[i], i) }
-
     for switch, setting in route.switches {
       invariant every i in 0..at { is_noted(last, routes[i], i) }
       invariant every done, was in route.switches {

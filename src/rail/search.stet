@@ -236,9 +236,6 @@ fn Frontier.go_past(edit self, station: Layout, next: Queued) {
   exits = layout.exits(next.leg.label)
   for at, label in exits {
     invariant advances(old self, self)
-    invariant every leg, _ in @distances {
-      (old @distances).has(leg) or is_next(station, next.leg, leg)
-    }
 
     invariant every done in exits[..at] {
       is_reached(station, @distances, Leg { node: next.leg.node, label: done }, next.distance_m)
