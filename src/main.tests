@@ -264,7 +264,7 @@ test "a checker pages through the conflicts, and is told which routes couldn't b
     rest = checker.get("{station}/conflicts?limit=1&after={first.text_at("next")}")
     expect rest.int_at("items.0.first_route_id") == 2
       and rest.int_at("items.0.second_route_id") == 3
-    expect rest.text_at("items.0.switches.1.switch") == "W1" and rest.json_at("next") == "null"
+    expect rest.text_at("items.0.switches.1.switch") == "W1" and not rest.contains("next")
     expect rest.json_at("items.0.switches.1.first") == `{"position":"left","purpose":"protection"}`
 
     expect team.edit_layout(station, 1, "B distant_signal").status() == 200

@@ -90,8 +90,7 @@ type PageSize = Int where 1 <= it <= 100
 data ConflictPaging is http.Query { after: Pair? = none, limit: PageSize = 100 }
 
 // A broken route has no settings to compare, so it's named, lest it seem to have no conflicts.
-data Conflicts { items: List<Conflict>, next: Pair?, broken_route_ids: List<Int> }
-Conflicts is Json { writes_null = true }
+data Conflicts is Json { items: List<Conflict>, next: Pair?, broken_route_ids: List<Int> }
 
 fn list_conflicts(
   member: Member,

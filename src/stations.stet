@@ -2,16 +2,15 @@
 import error
 import json { Json }
 import sql { Row }
-import tasks
 import server/db { Page, Tx }
 import server/http { Created }
 import server/row
 import server/verbs { Verbs }
 import ./access { Designer, Member }
 import ./names { Name }
-import ./rail/layout { Layout, Plan }
 import ./projects
 import ./rail/edits
+import ./rail/layout { Layout, Plan }
 import ./rail/path { Path }
 import ./rail/search
 import ./routes { Saved }
@@ -80,16 +79,10 @@ fn edit_station(designer: Designer, edit tx: Tx, station: Int, edited: Station) 
     update {designer.stations()}
     set name = {edited.name}, revision = {revision}, layout = {json.AsText(plan)} where id = {station}
     """)
-  Edited {
-    revision,
-    withdrawn_route_ids: withdraw_touched(
-      designer.member,
-      edit tx,
-      station,
-      before.checked_layout(),
-      plan,
-    ),
-  }
+
+  approved_layout = before.checked_layout()
+  withdrawn_route_ids = withdraw_touched(designer.member, edit tx, station, approved_layout, plan)
+  Edited { revision, withdrawn_route_ids }
 }
 
 // The search is of the layout before the edit, since that's the one that was approved.
