@@ -22,3 +22,18 @@ SPEC.md is a short brief. Where it's silent, the safer reading was taken.
    touches.
 6. Only an independent checker approves a route, and only the design that they were shown.
 7. Nobody outside my project sees or changes its designs.
+
+## Other rules
+- An edit touches a node by changing its kind or removing it, and a track by changing its length or
+  its ends or removing it. Renaming either is a removal. Writing a track's ends the other way round
+  isn't a change.
+- A touched route loses its approval even if its protection comes out the same, and undoing the edit
+  doesn't bring the approval back.
+- Changing a route's start, tracks or speed withdraws its approval. Renaming a route or a station
+  doesn't, and nor does adding a route that conflicts with it.
+- An approval stands after its checker leaves the project. Any of the project's checkers can revoke it.
+- A withdrawal records at most 20 of the nodes and 20 of the tracks that were touched.
+- Deleting a route deletes its approvals' history. Stations and projects can't be deleted.
+- A route's name is unique in its station.
+- Staff see projects' names and members, and their designs only as members. They issue everyone's
+  tokens, so they're trusted to give each person one account.

@@ -1,4 +1,144 @@
 # Side Protection for Routes
 
 A design review service that searches outward from a train's route to find the switches and signals
-that keep other vehicles from entering its side. It's an HTTP service on Postgres, written in Stet.
+that keep other vehicles from entering its side. Designers enter a station's layout, its routes and
+their project's rules. Checkers get each route's required settings and open approaches, and the pairs
+of routes that need one switch set both ways, and then approve routes. A layout edit withdraws
+approval from the routes that it touches.
+
+It's an HTTP service on Postgres 14 or later, written in Stet. NOTES.md has the open questions.
+
+## Running it
+
+    export ADMIN_TOKEN=$(openssl rand -hex 16)
+    stet run        # serves http://127.0.0.1:8080, on a development database
+    stet release    # writes a release to out/, which runs on the Postgres that DATABASE_URL names
+
+With the server running, and the same `ADMIN_TOKEN`, this sets up a project and reviews one route:
+
+```sh
+api() { curl -sS -X "$2" "127.0.0.1:8080$3" -H "Authorization: Bearer $1" ${4:+--json "$4"}; echo; }
+field() { python3 -c "import json, sys; print(json.load(sys.stdin)$1)"; }
+
+api $ADMIN_TOKEN POST /projects '{"name": "North line"}'
+api $ADMIN_TOKEN POST /accounts '{"name": "Dee", "role": "member"}'
+api $ADMIN_TOKEN POST /accounts '{"name": "Chen", "role": "member"}'
+api $ADMIN_TOKEN PUT /projects/1/members/2 '{"duty": "designer"}'
+api $ADMIN_TOKEN PUT /projects/1/members/3 '{"duty": "checker"}'
+DEE=$(api $ADMIN_TOKEN POST /accounts/2/token | field '["token"]')
+CHEN=$(api $ADMIN_TOKEN POST /accounts/3/token | field '["token"]')
+
+api $DEE PUT /projects/1/rules '{"protecting_kinds": ["powered_switch", "main_signal"],
+  "min_signal_distance_m": 50, "max_signal_speed_kmh": 160}'
+
+#  West -- A -- W1 -------- East
+#                 \
+#         Stop -- W2 ------ Yard
+api $DEE POST /projects/1/stations '{"name": "Aston", "layout": {
+  "nodes": {"West": "boundary", "A": "main_signal", "W1": "powered_switch", "East": "boundary",
+            "Stop": "buffer_stop", "W2": "powered_switch", "Yard": "boundary"},
+  "tracks": {"T1": {"from": "West.end", "to": "A.approach", "length_m": 500},
+             "T2": {"from": "A.beyond", "to": "W1.toe", "length_m": 50},
+             "T3": {"from": "W1.left", "to": "East.end", "length_m": 600},
+             "T4": {"from": "W1.right", "to": "W2.right", "length_m": 40},
+             "T5": {"from": "Stop.end", "to": "W2.left", "length_m": 30},
+             "T6": {"from": "W2.toe", "to": "Yard.end", "length_m": 200}}}}'
+
+S=/projects/1/stations/1
+api $DEE POST $S/routes '{"name": "A to East", "start": "A", "tracks": ["T2", "T3"], "speed_kmh": 120}'
+api $DEE POST $S/routes '{"name": "A to Yard", "start": "A", "tracks": ["T2", "T4", "T6"], "speed_kmh": 40}'
+
+api $CHEN GET $S/routes/1     # W2 has to lie left, which protects the approach at W1.right
+api $CHEN GET $S/routes       # both of the second route's approaches are open
+api $CHEN GET $S/conflicts    # the two routes need W1 and W2 set both ways
+SEEN=$(api $CHEN GET $S/routes/1 | field '["report"]["fingerprint"]')
+api $CHEN POST $S/routes/1/approval "{\"fingerprint\": \"$SEEN\"}"
+```
+
+## Layouts, routes and rules
+
+A layout's tracks join the legs of its nodes, and every leg has exactly one track.
+
+| Kind of node | Legs | A vehicle passes |
+|-|-|-|
+| `powered_switch`, `locked_switch`, `hand_switch` | `toe`, `left`, `right` | between the toe and either branch |
+| `main_signal`, `shunt_signal`, `distant_signal` | `approach`, `beyond` | either way, and sees the signal from `approach` |
+| `crossing` | `a`, `b`, `c`, `d` | between `a` and `b`, or `c` and `d` |
+| `joint` | `a`, `b` | either way |
+| `buffer_stop`, `boundary` | `end` | nowhere. At a boundary the track goes on outside the layout |
+
+A route starts at a main or shunt signal, and ends at another that faces it, or at a buffer stop or a
+boundary. It passes no node twice. Each leg that it passes and doesn't use is a side approach.
+
+The rules list the `protecting_kinds` that count, which for a new project is none. A signal also has
+to be at least `min_signal_distance_m` from the route, which may be no faster than
+`max_signal_speed_kmh`. A distance is along the tracks, by the shortest unprotected way from any of
+the route's approaches. The search has a finding for each node that it comes to:
+
+| The way | Finding |
+|-|-|
+| is protected | `diverts` (a switch met at a branch), `stops` (a signal), `buffer_stop` |
+| is open | `boundary`, `dead_end` (a buffer stop that doesn't count), `rejoins_route`, `circles` |
+| goes on | `leads_on` (a joint, a crossing, or a switch met at its toe), `not_counted`, `needed_both_ways`, `faces_away`, `too_close`, `too_fast` |
+
+## The API
+
+Every call has a bearer token. Below, P is `/projects/:project`, S is `P/stations/:station` and R is
+`S/routes/:route`.
+
+| Call | Who | What it does |
+|-|-|-|
+| `POST /accounts`, `POST /accounts/:id/token` | staff | Adds a `member` or `staff` account, or replaces its token |
+| `POST /projects` | staff | Adds a project |
+| `GET /projects` | any account | Lists the caller's projects, or all of them for staff |
+| `GET P/members`, `PUT` or `DELETE P/members/:account` | staff | Lists, adds or removes designers and checkers |
+| `PUT P/rules` | designer | Sets the rules |
+| `POST P/stations` | designer | Adds a station |
+| `PUT S` | designer | Takes what `GET S` gave, edited, with its `revision`. Replies with `withdrawn_route_ids` |
+| `POST S/routes`, `PUT` or `DELETE R` | designer | Adds, edits or deletes a route |
+| `GET P/rules`, `GET P/stations`, `GET S` | either | Shows the design |
+| `GET S/routes` | either | Lists the routes, each with `is_approved` and its `open_approaches` |
+| `GET R` | either | Has the `report`: `switches`, `signals_at_stop`, each of the `approaches` with its ends, all that was `searched`, and a `fingerprint` |
+| `GET S/conflicts` | either | Lists the pairs of routes that need a switch set both ways, for running or for protection |
+| `POST R/approval` | checker | Approves the report with that `fingerprint`. An open approach needs a written `waiver` |
+| `DELETE R/approval` | checker | Revokes the approval |
+| `GET R/approvals` | either | Lists the route's approvals, newest first, and why each was withdrawn |
+
+- A list has `items`, and a `next` to pass as `after` if there are more. Its `limit` is at most 100.
+- A design with a flaw gets 422, which names it. If a layout edit breaks a route, the route is kept,
+  with a `flaw` in place of its report, and the conflicts list it under `broken_route_ids`.
+- A write from an old `revision` or `fingerprint` gets 409. A write may have an `idempotency-key`.
+- A project has up to 1,000 stations, a station up to 2,000 nodes and 1,000 routes, and a route up to
+  100 tracks. A name has up to 100 bytes, and a track is up to 1,000 km long.
+
+## What's proved, and what's tested
+
+Proved, for every layout, route and set of rules, of the functions in src/rail/ whenever they return:
+- The search enters every side approach, and follows every way on from each node that doesn't end it.
+  Each approach names at least one end, and the end of every way from it, and is open unless all of
+  those protect.
+- The search passes through a node only as a vehicle could, and so never between a switch's branches.
+- A switch, a signal or a buffer stop is named as protection exactly when the rules above say so. A
+  signal isn't taken to be further away than it is by any searched way.
+- A protecting switch is set away from the branch that it protects, and a protecting signal is listed
+  as at stop.
+- An edit touches exactly those nodes and tracks of a route and its search that it changes or removes.
+- A page of conflicts that isn't full has every conflicting pair after its cursor, and a pair's
+  switches are exactly those that it needs both ways.
+
+It's also proved that the test of a checker's decision passes exactly when it has the report's
+fingerprint, and has a waiver if an approach is open.
+
+Checked by the database on every write: only a current checker gives an approval, nobody's duty in a
+project changes, a route has at most one standing approval, and a withdrawal is final.
+
+Only tested:
+- On random stations: that the search ends, goes no further than it should and finds circles, against
+  a slow model; that no vehicle can roll in by a protected approach; that an edit changes the reports
+  of exactly the routes that it touches; and paging through conflicts.
+- By examples: following a route's tracks, and the settings of its own switches.
+- Through the server: all of HTTP and SQL. That includes putting reports together, saving withdrawals,
+  approvals that race with edits, and keeping projects and duties apart.
+- test/largest.py runs the largest layout through the built program, and slow/most-routes.sh does so
+  with 1,000 routes. There a layout edit took about 1 s, and the slowest read, a page of 100 routes
+  with 198 approaches each, about 9 s.
