@@ -26,6 +26,13 @@ pub table exits(entry: Label) -> List<Label> {
 claim not exits(:left).has(:right) and not exits(:right).has(:left)
 claim every one: Label, other: Label { exits(one).has(other) == exits(other).has(one) }
 
+// A vehicle leaves a node by another of that node's legs.
+claim every shape: Shape, entry: Label, exit: Label {
+  if labels(shape).has(entry) and exits(entry).has(exit) {
+    exit != entry and labels(shape).has(exit)
+  }
+}
+
 pub type Shape = switch | signal | crossing | joint | track_end
 
 pub table labels(shape: Shape) -> List<Label> {
@@ -85,6 +92,8 @@ pub data Link { track: Name, far_end: Leg, length_m: Meters }
 pub type Layout { pub readonly plan: Plan, pub readonly links: Map<Leg, Link> }
   claim every leg, link in @links { is_in_plan(@plan, leg, link) }
   claim every _, link in @links { has_leg(@plan, link.far_end) }
+  claim every leg: Leg { @links.has(leg) == has_leg(@plan, leg) }
+  claim every name, track in @plan.tracks { is_linked(@links, name, track) }
 
 pub spec fn has_leg(plan: Plan, leg: Leg) -> Bool {
   plan.nodes.get(leg.node) is some(kind) and labels(kind.shape).has(leg.label)
@@ -97,7 +106,32 @@ pub spec fn is_in_plan(plan: Plan, leg: Leg, link: Link) -> Bool {
       or (track.to == leg and track.from == link.far_end))
 }
 
+pub spec fn is_linked(links: Map<Leg, Link>, name: Name, track: Track) -> Bool {
+  track.from != track.to
+    and links.get(track.from) == Link { track: name, far_end: track.to, length_m: track.length_m }
+    and links.get(track.to) == Link { track: name, far_end: track.from, length_m: track.length_m }
+}
+
+// Every track joins two legs, and every leg has exactly one track.
+spec fn is_flawless(plan: Plan) -> Bool {
+  plan.nodes.size <= max_nodes
+    and (every _, track in plan.tracks {
+      track.from != track.to and has_leg(plan, track.from) and has_leg(plan, track.to)
+    })
+    and (every one, track in plan.tracks, other, rival in plan.tracks {
+      one == other or not (rival.ends_at(track.from) or rival.ends_at(track.to))
+    })
+    and every leg: Leg {
+      if has_leg(plan, leg) {
+        any _, track in plan.tracks { track.ends_at(leg) }
+      }
+    }
+}
+
+pub spec fn Track.ends_at(self, leg: Leg) -> Bool { @from == leg or @to == leg }
+
 pub fn Layout.new(take plan: Plan) -> Layout {
+  claim succeeds == is_flawless(old plan)
   claim if succeeds { identical(result.plan, old plan) }
 
   if plan.nodes.size > max_nodes {
@@ -106,6 +140,10 @@ pub fn Layout.new(take plan: Plan) -> Layout {
 
   var links = Map<Leg, Link>()
   for name, track in plan.tracks {
+    invariant every leg, link in links { is_in_plan(plan, leg, link) and not _rest.has(link.track) }
+    invariant every leg, link in links { has_leg(plan, leg) and has_leg(plan, link.far_end) }
+    invariant every done, laid in plan.tracks { _rest.has(done) or is_linked(links, done, laid) }
+
     check_free(plan, links, track.from)
     links[track.from] = Link { track: name, far_end: track.to, length_m: track.length_m }
     check_free(plan, links, track.to)
@@ -113,8 +151,13 @@ pub fn Layout.new(take plan: Plan) -> Layout {
   }
 
   for node, kind in plan.nodes {
+    invariant every leg: Leg {
+      if has_leg(plan, leg) { _rest.has(leg.node) or links.has(leg) }
+    }
+
     for label in labels(kind.shape) {
       leg = Leg { node, label }
+      prove if is_flawless(plan) { links.has(leg) }
       if not links.has(leg) { fail Flaw { message: "{leg} has no track" } }
     }
   }
@@ -123,7 +166,7 @@ pub fn Layout.new(take plan: Plan) -> Layout {
 }
 
 fn check_free(plan: Plan, links: Map<Leg, Link>, leg: Leg) {
-  claim if succeeds { has_leg(plan, leg) }
+  claim succeeds == (has_leg(plan, leg) and not links.has(leg))
 
   kind = plan.nodes.get(leg.node) else fail Flaw { message: "there is no node {leg.node}" }
   if not labels(kind.shape).has(leg.label) {
