@@ -1,9 +1,9 @@
 // Checks the search on random stations, against a slow model and against vehicles that roll. Both
-// read the plan as it was entered, and share no code with the search.
+// read the plan and the route as they were entered, and share no code with the search.
 import /src/names { Name }
 import ./approaches
 import ./layout { Label, Leg, Plan }
-import ./path { Path }
+import ./path { Route }
 import ./rules { Rules }
 import ./search
 import ./settings { Setting }
@@ -32,10 +32,15 @@ fn through(leg: Leg) -> List<Leg> {
     .map(label => Leg { node: leg.node, label })
 }
 
+// Whether one of the route's tracks ends at this node.
+fn is_on(plan: Plan, route: Route, node: Name) -> Bool {
+  route.tracks.any(name => plan.tracks[name].from.node == node or plan.tracks[name].to.node == node)
+}
+
 // ## The slow model
 // It walks every way from every side, and starts again until it learns nothing new.
 
-type Model { plan: Plan, rules: Rules, path: Path, nearest: Map<Leg, Int> = Map() }
+type Model { plan: Plan, rules: Rules, route: Route, nearest: Map<Leg, Int> = Map() }
 
 fn Model.protects(self, at: Leg) -> Bool {
   kind = @plan.nodes[at.node]
@@ -43,7 +48,7 @@ fn Model.protects(self, at: Leg) -> Bool {
   @rules.protecting_kinds.has(kind) and match at.label {
     :left | :right => branches == 1
     :beyond => @nearest[at] >= @rules.min_signal_distance_m
-      and @path.route.speed_kmh <= @rules.max_signal_speed_kmh
+      and @route.speed_kmh <= @rules.max_signal_speed_kmh
     :end => true
     else => false
   }
@@ -53,7 +58,7 @@ fn Model.protects(self, at: Leg) -> Bool {
 fn Model.walk(edit self, from: Leg, so_far_m: Int, way: List<Leg>, edit found: Set<Leg>) -> Bool {
   (at, length_m) = across(@plan, from)
   @nearest[at] = min(so_far_m + length_m, @nearest.get(at) else Int.max_value())
-  if @path.nodes.has(at.node) or way.has(at) { return true }
+  if is_on(@plan, @route, at.node) or way.has(at) { return true }
   if @protects(at) {
     found.add(at)
     return false
@@ -82,11 +87,12 @@ fn Model.answer(edit self, sides: [Leg]) -> List<(Bool, Set<Leg>)> {
 }
 
 // The legs of a route's inner nodes whose tracks aren't the route's.
-fn sides_of(plan: Plan, path: Path) -> Set<Leg> {
+fn sides_of(plan: Plan, route: Route) -> Set<Leg> {
+  ends = route.tracks.flat_map(name => [plan.tracks[name].from.node, plan.tracks[name].to.node])
   var sides = Set<Leg>()
   for name, track in plan.tracks {
-    if path.route.tracks.has(name) { continue }
-    sides.extend([track.from, track.to].filter(leg => path.passages.any(on => on.node == leg.node)))
+    if route.tracks.has(name) { continue }
+    sides.extend([track.from, track.to].filter(leg => ends.count(node => node == leg.node) == 2))
   }
 
   sides
@@ -98,9 +104,9 @@ test "the search agrees with a slow model" (seed: u64) {
     steps = search.search(world.station, world.rules, path)
     found = approaches.approaches(world.station, path, steps)
     sides = found.map(approach => approach.side)
-    expect Set.of(sides) == sides_of(world.station.plan, path)
+    expect Set.of(sides) == sides_of(world.station.plan, path.route)
 
-    var model = Model { plan: world.station.plan, rules: world.rules, path }
+    var model = Model { plan: world.station.plan, rules: world.rules, route: path.route }
     expect model.answer(sides) == found.map(approach => {
       protections = approach.ends.filter(end => end.finding.effect == :protects)
       (approach.is_open, Set.of(protections.map(end => end.at)))
@@ -114,13 +120,13 @@ test "the search agrees with a slow model" (seed: u64) {
 
 // The legs at which a vehicle from this boundary can hit the route. It obeys the route's settings,
 // and every other switch may lie either way.
-fn hits(plan: Plan, path: Path, set: Map<Name, Setting>, at_stop: [Name], from: Leg) -> Set<Leg> {
+fn hits(plan: Plan, route: Route, set: Map<Name, Setting>, at_stop: [Name], from: Leg) -> Set<Leg> {
   var leaving: List<Leg> = [from], seen = Set<Leg>(), hit = Set<Leg>()
   while leaving.pop() is some(leg) {
     if seen.has(leg) { continue }
     seen.add(leg)
     (at, _) = across(plan, leg)
-    if path.nodes.has(at.node) {
+    if is_on(plan, route, at.node) {
       hit.add(at)
     } else if not (at.label == :approach and at_stop.has(at.node)) {
       position = set.get(at.node)?.position
@@ -141,8 +147,11 @@ test "with a route's settings made, no vehicle rolls in by a protected approach"
     found = approaches.approaches(world.station, path, steps)
     for node, kind in world.station.plan.nodes {
       if kind != :boundary { continue }
-      hit = hits(world.station.plan, path, set, at_stop, Leg { node, label: :end })
-      expect found.all(approach => approach.is_open or not hit.has(approach.side))
+      hit = hits(world.station.plan, path.route, set, at_stop, Leg { node, label: :end })
+      for side in sides_of(world.station.plan, path.route) {
+        expect not hit.has(side)
+          or found.any(approach => approach.side == side and approach.is_open)
+      }
     }
   }
 }

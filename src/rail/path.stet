@@ -1,7 +1,9 @@
 // Follows a route through a layout, and finds where other tracks come in from the side.
+part proofs/path
+
 import json { Json }
 import /src/names { Name }
-import ./layout { Flaw, Label, Layout, Leg }
+import ./layout { Flaw, Label, Layout, Leg, Plan }
 
 pub type Speed = Int where 1 <= it <= 1_000
 pub type TrackNames = List<Name> where 1 <= it.size <= 100, "must have 1 to 100 tracks"
@@ -12,15 +14,85 @@ pub data Route is Json { start: Name, tracks: TrackNames, speed_kmh: Speed }
 // The train's way through a node between the route's two ends.
 pub data Passage { node: Name, entry: Label, exit: Label }
 
-// A route that a train can run. `nodes` includes those at its ends, and has none twice.
+// A route that a train can run. `nodes` includes those at its ends.
 pub type Path {
   pub readonly route: Route,
   pub readonly nodes: Set<Name>,
   pub readonly passages: List<Passage>,
+  pub readonly end: ProofOnly<Leg>,
 }
-  claim every passage in @passages { @nodes.has(passage.node) }
+  claim has_just(@nodes, @route.start, @passages, @end.node)
+  claim has_no_node_twice(@route.start, @passages, @end.node)
+
+spec fn has_just(nodes: Set<Name>, start: Name, passages: [Passage], last: Name) -> Bool {
+  nodes.has(start)
+    and nodes.has(last)
+    and (every passage in passages { nodes.has(passage.node) })
+    and every node in nodes {
+      node == start or node == last or any passage in passages { passage.node == node }
+    }
+}
+
+spec fn has_no_node_twice(start: Name, passages: [Passage], last: Name) -> Bool {
+  start != last
+    and (every passage in passages { passage.node != start and passage.node != last })
+    and every j in 0..passages.size, i in 0..j { passages[i].node != passages[j].node }
+}
+
+// This is the path that its route takes through this plan.
+pub spec fn Path.follows(self, plan: Plan) -> Bool { is_run(plan, @route, @passages, @end) }
+
+// A train that keeps to the route's tracks, as the plan has them, makes just these passages, and
+// comes in to its last node by `end`.
+spec fn is_run(plan: Plan, route: Route, passages: [Passage], end: Leg) -> Bool {
+  passages.size == route.tracks.size - 1
+    and plan.nodes.get(route.start) is some(:main_signal | :shunt_signal)
+    and leads_through(plan, route, passages)
+    and leads_to(plan, route, passages, passages.size, end)
+    and has_no_node_twice(route.start, passages, end.node)
+    and match plan.nodes.get(end.node) {
+      some(:main_signal | :shunt_signal) => end.label == :approach
+      some(:buffer_stop | :boundary) => true
+      else => false
+    }
+}
+
+spec fn leads_through(plan: Plan, route: Route, passages: [Passage]) -> Bool {
+  every at, passage in passages {
+    leads_to(plan, route, passages, at, Leg { node: passage.node, label: passage.entry })
+      and layout.exits(passage.entry).has(passage.exit)
+  }
+}
+
+// The route's track at this index joins `to` with the leg by which the train left the node before.
+spec fn leads_to(plan: Plan, route: Route, passages: [Passage], at: Int, to: Leg) -> Bool {
+  from = departure(route, passages, at)
+  route.tracks.get(at) is some(name)
+    and plan.tracks.get(name) is some(track)
+    and ((track.from == from and track.to == to) or (track.to == from and track.from == to))
+}
+
+spec fn departure(route: Route, passages: [Passage], at: Int) -> Leg {
+  passage = passages.get(at - 1) else return Leg { node: route.start, label: :beyond }
+  Leg { node: passage.node, label: passage.exit }
+}
 
 pub fn Path.new(station: Layout, route: Route) -> Path {
+  claim if succeeds {
+    identical(result.route, route) and result.follows(station.plan)
+  }
+
+  claim every node: Name {
+    if succeeds { result.nodes.has(node) == runs_to(station.plan, route, node) }
+  } by {
+    nodes_are_the_plans(station, result, node)
+  }
+
+  // Only a route that no train could run is refused.
+  claim every run: List<Passage>, end: Leg {
+    if is_run(station.plan, route, run, end) { succeeds }
+  }
+
   if station.plan.nodes.get(route.start) is not some(:main_signal | :shunt_signal) {
     fail Flaw { message: "{route.start} isn't a main or a shunt signal" }
   }
@@ -28,7 +100,21 @@ pub fn Path.new(station: Layout, route: Route) -> Path {
   var arrival = Leg { node: route.start, label: :approach }
   var nodes = Set.of([route.start]), passages = List<Passage>()
   for index, track in route.tracks {
-    invariant nodes.has(arrival.node) and every passage in passages { nodes.has(passage.node) }
+    invariant passages.size == max(index - 1, 0) and layout.has_leg(station.plan, arrival)
+    invariant has_just(nodes, route.start, passages, arrival.node)
+    invariant leads_through(station.plan, route, passages)
+    invariant if index == 0 {
+      arrival == Leg { node: route.start, label: :approach }
+    } else {
+      leads_to(station.plan, route, passages, index - 1, arrival)
+        and has_no_node_twice(route.start, passages, arrival.node)
+    }
+
+    invariant every run: List<Passage>, end: Leg {
+      if is_run(station.plan, route, run, end) {
+        passages.is_prefix_of(run) and arrival == arrival_in(route, run, end, index)
+      }
+    }
 
     exit = exit_onto(station, arrival, track)
     if index > 0 {
@@ -49,10 +135,15 @@ pub fn Path.new(station: Layout, route: Route) -> Path {
     }
   }
 
-  Path { route, nodes, passages }
+  Path { route, nodes, passages, end: proof_only(arrival) }
 }
 
 fn exit_onto(station: Layout, arrival: Leg, track: Name) -> Label {
+  claim if succeeds { is_exit_onto(station, arrival, track, result) }
+  claim every label: Label {
+    if is_exit_onto(station, arrival, track, label) { succeeds }
+  }
+
   for label in layout.exits(arrival.label) {
     if station.link(Leg { node: arrival.node, label }).track == track { return label }
   }
@@ -74,6 +165,20 @@ pub fn Path.side_approaches(self, station: Layout) -> List<Leg> {
     if is_unused(station, passage, label) { result.has(Leg { node: passage.node, label }) }
   }
 
+  claim every side in result {
+    any passage in @passages {
+      passage.node == side.node and is_unused(station, passage, side.label)
+    }
+  }
+
+  // No switch or crossing on the route's tracks is overlooked, and no side approach is made up.
+  claim every leg: Leg {
+    if @follows(station.plan) { result.has(leg) == is_side(station.plan, @route, leg) }
+  } by {
+    nodes_are_the_plans(station, self, leg.node)
+    used_legs_are_the_plans(station, self, leg)
+  }
+
   var sides = List<Leg>()
   for passage in @passages {
     for label in layout.labels(station.kind(passage.node).shape) {
@@ -91,4 +196,23 @@ spec fn is_unused(station: Layout, passage: Passage, label: Label) -> Bool {
     and layout.labels(kind.shape).has(label)
     and label != passage.entry
     and label != passage.exit
+}
+
+// A leg of a switch or a crossing that the route runs to, where none of the route's tracks ends.
+pub spec fn is_side(plan: Plan, route: Route, leg: Leg) -> Bool {
+  layout.has_leg(plan, leg)
+    and plan.nodes.get(leg.node) is some(kind)
+    and kind.shape is (:switch | :crossing)
+    and runs_to(plan, route, leg.node)
+    and not runs_by(plan, route, leg)
+}
+
+pub spec fn runs_to(plan: Plan, route: Route, node: Name) -> Bool {
+  any name in route.tracks {
+    plan.tracks.get(name) is some(track) and (track.from.node == node or track.to.node == node)
+  }
+}
+
+spec fn runs_by(plan: Plan, route: Route, leg: Leg) -> Bool {
+  any name in route.tracks { plan.tracks.get(name) is some(track) and track.ends_at(leg) }
 }
