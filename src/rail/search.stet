@@ -13,25 +13,24 @@ pub data Step { track: Name, distance_m: Int, finding: Finding, onward: List<Leg
 pub fn search(station: Layout, rules: Rules, path: Path) -> Map<Leg, Step> {
   // Every side approach is entered, and every way on from a node that doesn't end the search.
   claim every side in path.side_approaches(station) { is_entered(station, result, side, 0) }
-  claim every leg, step in result {
-    if step.finding.effect == :goes_on {
-      every label in layout.exits(leg.label) {
-        is_entered(station, result, Leg { node: leg.node, label }, step.distance_m)
-      }
-    }
-  }
+  claim every leg, step in result { is_followed(station, result, leg, step) }
 
   // It goes on by just the ways that a vehicle can take, and so never from branch to branch.
   claim every leg, step in result { goes_on_by_exits(station, leg, step) }
 
-  claim every leg, _ in result {
-    has_way_in(station, path.side_approaches(station), result, leg)
+  claim every leg, step in result {
+    has_way_in(station, path.side_approaches(station), result, leg, step.distance_m)
   }
 
   // Each finding is what the rules make of the node, at the end of the search.
-  claim every leg, step in result {
-    is_contested = other_branch(leg) is some(other) and result.has(other)
-    judged(station, rules, path, leg, step.distance_m, is_contested) == step.finding
+  claim every leg, step in result { is_judged(station, rules, path, result, leg, step) }
+
+  // It goes no further than it has to. Any search that leaves nothing out comes to all of these
+  // legs, so none is here only because a circle of them vouch for each other.
+  claim every rival: Map<Leg, Step> {
+    if is_complete(station, rules, path, path.side_approaches(station), rival) {
+      is_within(result, rival)
+    }
   }
 
   claim every leg, step in result { is_on_track(station, leg, step) }
@@ -53,7 +52,46 @@ pub fn search(station: Layout, rules: Rules, path: Path) -> Map<Leg, Step> {
     steps[leg] = ground.step(distances, leg)
   }
 
+  proof steps_agree(ground, path.side_approaches(station), distances, steps)
+
   steps
+}
+
+// These steps meet the claims above on what has to be entered, and on what is found there.
+pub spec fn is_complete(
+  station: Layout,
+  rules: Rules,
+  path: Path,
+  sides: [Leg],
+  steps: Map<Leg, Step>,
+) -> Bool {
+  (every side in sides { is_entered(station, steps, side, 0) }) and every leg, step in steps {
+    is_judged(station, rules, path, steps, leg, step) and is_followed(station, steps, leg, step)
+  }
+}
+
+pub spec fn is_within(steps: Map<Leg, Step>, rival: Map<Leg, Step>) -> Bool {
+  every leg, step in steps {
+    rival.get(leg) is some(same) and same.distance_m <= step.distance_m
+  }
+}
+
+spec fn is_followed(station: Layout, steps: Map<Leg, Step>, leg: Leg, step: Step) -> Bool {
+  step.finding.effect != :goes_on or every label in layout.exits(leg.label) {
+    is_entered(station, steps, Leg { node: leg.node, label }, step.distance_m)
+  }
+}
+
+spec fn is_judged(
+  station: Layout,
+  rules: Rules,
+  path: Path,
+  steps: Map<Leg, Step>,
+  leg: Leg,
+  step: Step,
+) -> Bool {
+  is_contested = other_branch(leg) is some(other) and steps.has(other)
+  judged(station, rules, path, leg, step.distance_m, is_contested) == step.finding
 }
 
 spec fn judged(
@@ -92,15 +130,23 @@ spec fn goes_on_by_exits(station: Layout, leg: Leg, step: Step) -> Bool {
   }
 }
 
-// The search came to this leg straight from a side approach, or by a way through a node before it.
-spec fn has_way_in<T>(station: Layout, sides: [Leg], reached: Map<Leg, T>, leg: Leg) -> Bool {
-  (any side in sides { leads_to(station, side, leg) })
-    or any before, _ in reached { is_next(station, before, leg) }
+// The search came to this leg straight from a side approach, or through a node that let it go on,
+// and the leg isn't taken to be nearer than it is by that way.
+spec fn has_way_in(
+  station: Layout,
+  sides: [Leg],
+  steps: Map<Leg, Step>,
+  leg: Leg,
+  distance_m: Int,
+) -> Bool {
+  (any side in sides { leads_to(station, side, leg, distance_m) }) or any before, step in steps {
+    step.finding.effect == :goes_on and is_next(station, before, leg, distance_m - step.distance_m)
+  }
 }
 
-spec fn is_next(station: Layout, before: Leg, leg: Leg) -> Bool {
+spec fn is_next(station: Layout, before: Leg, leg: Leg, within_m: Int) -> Bool {
   any label in layout.exits(before.label) {
-    leads_to(station, Leg { node: before.node, label }, leg)
+    leads_to(station, Leg { node: before.node, label }, leg, within_m)
   }
 }
 
@@ -108,8 +154,8 @@ spec fn is_on_track(station: Layout, leg: Leg, step: Step) -> Bool {
   station.links.get(leg) is some(link) and link.track == step.track
 }
 
-spec fn leads_to(station: Layout, from: Leg, to: Leg) -> Bool {
-  station.links.get(from) is some(link) and link.far_end == to
+spec fn leads_to(station: Layout, from: Leg, to: Leg, within_m: Int) -> Bool {
+  station.links.get(from) is some(link) and link.far_end == to and link.length_m <= within_m
 }
 
 pub spec fn never_trails_off(steps: Map<Leg, Step>) -> Bool {
@@ -131,14 +177,15 @@ type Ground { station: read Layout, rules: read Rules, path: read Path }
 fn Ground.explore(self, sides: [Leg]) -> Map<Leg, Int> {
   claim every side in sides { is_reached(@station, result, side, 0) }
   claim every leg, _ in result { is_settled(self, result, leg) }
-  claim every leg, _ in result { has_way_in(@station, sides, result, leg) }
+  claim are_all_earned(self, sides, result)
+  claim is_least(self, sides, result)
 
   var frontier = Frontier {}
   for at, side in sides {
     invariant every done in sides[..at] { is_reached(@station, frontier.distances, done, 0) }
     invariant every leg, _ in frontier.distances { is_queued(frontier, leg) }
-    invariant every leg, _ in frontier.distances {
-      any from in sides { leads_to(@station, from, leg) }
+    invariant every leg, distance_m in frontier.distances {
+      any from in sides { leads_to(@station, from, leg, distance_m) }
     }
 
     link = @station.link(side)
@@ -146,10 +193,8 @@ fn Ground.explore(self, sides: [Leg]) -> Map<Leg, Int> {
   }
 
   loop {
-    invariant every leg, _ in frontier.distances {
-      has_way_in(@station, sides, frontier.distances, leg)
-    }
-
+    invariant are_all_earned(self, sides, frontier.distances)
+    invariant is_least(self, sides, frontier.distances)
     invariant every side in sides { is_reached(@station, frontier.distances, side, 0) }
     invariant every leg, _ in frontier.distances {
       is_queued(frontier, leg) or is_settled(self, frontier.distances, leg)
@@ -158,7 +203,7 @@ fn Ground.explore(self, sides: [Leg]) -> Map<Leg, Int> {
     next = frontier.take_nearest() else return frontier.distances
 
     // A shorter way to this leg has been queued since.
-    if frontier.distances[next.leg] < next.distance_m { continue }
+    if frontier.distances[next.leg] != next.distance_m { continue }
     if @finding(frontier.distances, next.leg).effect != :goes_on { continue }
     spec before = frontier
     frontier.go_past(@station, next)
@@ -167,6 +212,9 @@ fn Ground.explore(self, sides: [Leg]) -> Map<Leg, Int> {
     } by {
       stays_settled(self, before, frontier, leg)
     }
+
+    proof stays_earned(self, sides, before.distances, frontier.distances, next)
+    proof stays_least(self, sides, before.distances, frontier.distances, next)
   }
 }
 
@@ -227,7 +275,7 @@ fn Frontier.take_nearest(edit self) -> Queued? {
 }
 
 fn Frontier.go_past(edit self, station: Layout, next: Queued) {
-  claim every leg, _ in @distances { (old @distances).has(leg) or is_next(station, next.leg, leg) }
+  claim has_only_passed(station, old @distances, @distances, next)
   claim advances(old self, self)
   claim every label in layout.exits(next.leg.label) {
     is_reached(station, @distances, Leg { node: next.leg.node, label }, next.distance_m)
@@ -236,6 +284,7 @@ fn Frontier.go_past(edit self, station: Layout, next: Queued) {
   exits = layout.exits(next.leg.label)
   for at, label in exits {
     invariant advances(old self, self)
+    invariant has_only_passed(station, old @distances, @distances, next)
 
     invariant every done in exits[..at] {
       is_reached(station, @distances, Leg { node: next.leg.node, label: done }, next.distance_m)
@@ -249,7 +298,9 @@ fn Frontier.go_past(edit self, station: Layout, next: Queued) {
 fn Frontier.reach(edit self, leg: Leg, distance_m: Int) {
   claim advances(old self, self)
   claim @distances.get(leg) is some(known) and known <= distance_m
-  claim every added, _ in @distances { added == leg or (old @distances).has(added) }
+  claim every other, now in @distances {
+    (old @distances).get(other) == now or (other == leg and now == distance_m)
+  }
 
   if @distances.get(leg) is some(known) and known <= distance_m { return }
   @distances[leg] = distance_m

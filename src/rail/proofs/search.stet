@@ -56,3 +56,126 @@ proof fn stays_settled(ground: Ground, before: Frontier, after: Frontier, leg: L
     is_queued(after, leg) or is_settled(ground, after.distances, leg)
   }
 }
+
+// Why it goes no further than it has to: a node that lets the search go on still does when more has
+// been reached, or by a shorter way.
+
+spec fn lets_on(ground: Ground, distances: Map<Leg, Int>, leg: Leg) -> Bool {
+  finding_at(ground, distances, leg) is some(finding) and finding.effect == :goes_on
+}
+
+spec fn are_all_earned(ground: Ground, sides: [Leg], distances: Map<Leg, Int>) -> Bool {
+  opaque
+  every leg, distance_m in distances { is_earned(ground, sides, distances, leg, distance_m) }
+}
+
+spec fn is_earned(
+  ground: Ground,
+  sides: [Leg],
+  distances: Map<Leg, Int>,
+  leg: Leg,
+  distance_m: Int,
+) -> Bool {
+  (any side in sides { leads_to(ground.station, side, leg, distance_m) })
+    or any before, so_far_m in distances {
+      lets_on(ground, distances, before)
+        and is_next(ground.station, before, leg, distance_m - so_far_m)
+    }
+}
+
+spec fn is_least(ground: Ground, sides: [Leg], distances: Map<Leg, Int>) -> Bool {
+  opaque
+  every rival: Map<Leg, Step> {
+    if is_complete(ground.station, ground.rules, ground.path, sides, rival) {
+      is_below(distances, rival)
+    }
+  }
+}
+
+spec fn is_below(distances: Map<Leg, Int>, rival: Map<Leg, Step>) -> Bool {
+  every leg, distance_m in distances {
+    rival.get(leg) is some(step) and step.distance_m <= distance_m
+  }
+}
+
+spec fn has_only_passed(
+  station: Layout,
+  before: Map<Leg, Int>,
+  after: Map<Leg, Int>,
+  next: Queued,
+) -> Bool {
+  opaque
+  (every leg, was in before { after.get(leg) is some(now) and now <= was })
+    and every leg, now in after {
+      before.get(leg) == now or is_next(station, next.leg, leg, now - next.distance_m)
+    }
+}
+
+proof fn still_lets_on(ground: Ground, before: Map<Leg, Int>, after: Map<Leg, Int>, leg: Leg) {
+  require every kept, was in before { after.get(kept) is some(now) and now <= was }
+  claim if lets_on(ground, before, leg) { lets_on(ground, after, leg) }
+}
+
+proof fn stays_earned(
+  ground: Ground,
+  sides: [Leg],
+  before: Map<Leg, Int>,
+  after: Map<Leg, Int>,
+  next: Queued,
+) {
+  require are_all_earned(ground, sides, before),
+    has_only_passed(ground.station, before, after, next)
+  require lets_on(ground, before, next.leg),
+    before.get(next.leg) is some(known) and known <= next.distance_m
+  claim are_all_earned(ground, sides, after)
+
+  prove every leg, _ in before {
+    if lets_on(ground, before, leg) { lets_on(ground, after, leg) }
+  } by {
+    still_lets_on(ground, before, after, leg)
+  }
+}
+
+proof fn stays_least(
+  ground: Ground,
+  sides: [Leg],
+  before: Map<Leg, Int>,
+  after: Map<Leg, Int>,
+  next: Queued,
+) {
+  require is_least(ground, sides, before), has_only_passed(ground.station, before, after, next)
+  require lets_on(ground, before, next.leg),
+    before.get(next.leg) is some(known) and known <= next.distance_m
+  claim is_least(ground, sides, after)
+
+  prove every rival: Map<Leg, Step> {
+    if is_complete(ground.station, ground.rules, ground.path, sides, rival) {
+      is_below(after, rival)
+    }
+  } by {
+    prove is_below(before, rival)
+    prove rival.get(next.leg) is some(step) and step.finding.effect == :goes_on
+  }
+}
+
+proof fn steps_agree(
+  ground: Ground,
+  sides: [Leg],
+  distances: Map<Leg, Int>,
+  steps: Map<Leg, Step>,
+) {
+  require every leg: Leg { steps.has(leg) == distances.has(leg) }
+  require every leg, step in steps { is_step_at(ground, distances, leg, step) }
+  require every leg, _ in distances { is_settled(ground, distances, leg) }
+  require are_all_earned(ground, sides, distances)
+  claim every leg, step in steps { is_followed(ground.station, steps, leg, step) }
+  claim every leg, step in steps {
+    has_way_in(ground.station, sides, steps, leg, step.distance_m)
+  }
+
+  prove every leg, distance_m in distances {
+    steps.get(leg) is some(step)
+      and step.distance_m == distance_m
+      and finding_at(ground, distances, leg) == step.finding
+  }
+}
