@@ -21,14 +21,17 @@ pub fn approaches(station: Layout, path: Path, steps: Map<Leg, Step>) -> List<Ap
 }
 
 // The approach names at least one end, and the end of every way that the search took from it. It
-// makes none up, and it's open unless they all protect.
-spec fn is_accounted_for(station: Layout, steps: Map<Leg, Step>, found: Approach) -> Bool {
+// makes none up, and it's open unless they all protect and no way goes round in a circle.
+pub spec fn is_accounted_for(station: Layout, steps: Map<Leg, Step>, found: Approach) -> Bool {
   link = station.links.get(found.side) else return false
   not found.ends.is_empty()
     and (every way: List<Leg> {
       if is_way(steps, link.far_end, way) { names_if_end(steps, found.ends, way[way.size - 1]) }
     })
-    and (every end in found.ends { is_true_end(steps, end) })
+    and (every end in found.ends { is_true_end(steps, link.far_end, end) })
+    and (every way: List<Leg> {
+      if is_way(steps, link.far_end, way) and ends_in_circle(way) { found.is_open }
+    })
     and found.is_open == any end in found.ends { end.finding.effect != :protects }
 }
 
@@ -46,9 +49,24 @@ spec fn names_if_end(steps: Map<Leg, Step>, ends: [End], at: Leg) -> Bool {
     or any end in ends { end.at == at and end.finding == step.finding }
 }
 
-spec fn is_true_end(steps: Map<Leg, Step>, end: End) -> Bool {
-  end.finding.effect != :goes_on
-    and (end.finding == :circles or steps.get(end.at) is some(step) and step.finding == end.finding)
+spec fn ends_in_circle(way: [Leg]) -> Bool {
+  any at in 0..way.size - 1 { way[at] == way[way.size - 1] }
+}
+
+spec data Way { legs: List<Leg> }
+
+// Some way from this very approach ends there, for the reason that's given.
+spec fn is_true_end(steps: Map<Leg, Step>, first: Leg, end: End) -> Bool {
+  opaque
+  end.finding.effect != :goes_on and any way: Way { is_way_to(steps, first, way.legs, end) }
+}
+
+spec fn is_way_to(steps: Map<Leg, Step>, first: Leg, way: [Leg], end: End) -> Bool {
+  is_way(steps, first, way)
+    and way[way.size - 1] == end.at
+    and steps.get(end.at) is some(step)
+    and step.distance_m == end.distance_m
+    and (step.finding == end.finding or (end.finding == :circles and ends_in_circle(way)))
 }
 
 fn approach(station: Layout, steps: Map<Leg, Step>, side: Leg) -> Approach {
@@ -57,21 +75,39 @@ fn approach(station: Layout, steps: Map<Leg, Step>, side: Leg) -> Approach {
 
   var walk = Walk {}
   first = station.link(side).far_end
-  walk.follow(steps, first)
+  walk.follow(steps, first, proof_only([first]))
   prove every way: List<Leg> {
     if is_way(steps, first, way) { names_if_end(steps, walk.ends, way[way.size - 1]) }
   } by {
     stays_inside(steps, walk, first, way, way.size - 1)
   }
 
+  prove every way: List<Leg> {
+    if is_way(steps, first, way) and ends_in_circle(way) { has_circled(walk.ends) }
+  } by {
+    finds_circle(steps, walk, first, way)
+  }
+
   Approach { side, is_open: walk.ends.any(end => end.finding.effect != :protects), ends: walk.ends }
 }
 
 // `finished` has the legs of `seen` from which every way has been followed to its end.
-type Walk { seen: Set<Leg> = Set(), finished: Set<Leg> = Set(), ends: List<End> = [] }
+type Walk {
+  seen: Set<Leg> = Set(),
+  finished: Set<Leg> = Set(),
+  ends: List<End> = [],
+  ranks: ProofOnly<SpecMap<Leg, Int>> = proof_only(SpecMap<Leg, Int>()),
+}
 
-fn Walk.follow(edit self, steps: Map<Leg, Step>, at: Leg) {
+// `way` is the way that the walk has taken to `at`.
+fn Walk.follow(edit self, steps: Map<Leg, Step>, at: Leg, way: ProofOnly<List<Leg>>) {
   proved require search.never_trails_off(steps), is_sound(steps, self)
+  proved require way.size > 0, way[way.size - 1] == at, is_way(steps, way[0], way)
+  proved require is_inside(self, way[..way.size - 1]), are_true_ends(steps, way[0], @ends)
+  proved require is_ranked(steps, self)
+  claim are_true_ends(steps, way[0], @ends) and is_ranked(steps, self)
+  claim @finished.has(at) or has_circled(@ends)
+  claim if has_circled(old @ends) { has_circled(@ends) }
   claim is_sound(steps, self) and has_grown(old self, self)
   claim @seen.has(at) and not @ends.is_empty()
 
@@ -79,6 +115,7 @@ fn Walk.follow(edit self, steps: Map<Leg, Step>, at: Leg) {
   step = steps.get(at) else panic("the search has a step for every leg that it goes on to")
   if @seen.has(at) {
     @ends.push(End { at, finding: :circles, distance_m: step.distance_m })
+    proof way_shows_end(steps, Way { legs: way }, @ends[@ends.size - 1])
     return
   }
 
@@ -89,13 +126,21 @@ fn Walk.follow(edit self, steps: Map<Leg, Step>, at: Leg) {
       invariant is_sound(steps, self) and has_grown(entered, self)
       invariant every done in step.onward[..index] { @seen.has(done) }
       invariant index == 0 or not @ends.is_empty()
+      invariant are_true_ends(steps, way[0], @ends) and is_ranked(steps, self)
+      invariant has_circled(@ends) or every done in step.onward[..index] { @finished.has(done) }
+      invariant if has_circled(old @ends) { has_circled(@ends) }
+
+      proof way_goes_on(steps, way, next)
+      prove is_inside(self, way)
 
       // allow(may-not-terminate): each level adds a leg to `seen`, and a layout has at most 8,000.
-      @follow(steps, next)
+      @follow(steps, next, proof_only(way + [next]))
     }
   } else {
     @ends.push(End { at, finding: step.finding, distance_m: step.distance_m })
+    proof way_shows_end(steps, Way { legs: way }, @ends[@ends.size - 1])
   }
 
+  @ranks = proof_only(@ranks.with_entry(at, @finished.size))
   @finished.add(at)
 }
