@@ -23,6 +23,7 @@ pub type Path {
 }
   claim has_just(@nodes, @route.start, @passages, @end.node)
   claim has_no_node_twice(@route.start, @passages, @end.node)
+  claim every passage in @passages { layout.exits(passage.entry).has(passage.exit) }
 
 spec fn has_just(nodes: Set<Name>, start: Name, passages: [Passage], last: Name) -> Bool {
   nodes.has(start)

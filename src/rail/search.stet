@@ -34,7 +34,7 @@ pub fn search(station: Layout, rules: Rules, path: Path) -> Map<Leg, Step> {
   }
 
   claim every leg, step in result { is_on_track(station, leg, step) }
-  claim diverts_once(result)
+  claim diverts_once(path, result)
   claim never_trails_off(result)
 
   ground = Ground { station, rules, path }
@@ -164,10 +164,12 @@ pub spec fn never_trails_off(steps: Map<Leg, Step>) -> Bool {
   }
 }
 
-// A switch that diverts was met by one of its branches, and not by the other.
-pub spec fn diverts_once(steps: Map<Leg, Step>) -> Bool {
+// A switch that diverts isn't the route's, and was met by one of its branches and not by the other.
+pub spec fn diverts_once(path: Path, steps: Map<Leg, Step>) -> Bool {
   every leg, step in steps {
-    if step.finding == :diverts { other_branch(leg) is some(other) and not steps.has(other) }
+    if step.finding == :diverts {
+      not path.nodes.has(leg.node) and other_branch(leg) is some(other) and not steps.has(other)
+    }
   }
 }
 
