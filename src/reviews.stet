@@ -6,7 +6,7 @@ import server/http
 import server/verbs { Verbs }
 import ./access { Member }
 import ./projects
-import ./rail/conflicts { Conflict, Needs }
+import ./rail/conflicts { Conflict, Needs, Pair }
 import ./rail/search
 import ./rail/settings
 import ./rail/layout { Layout, Leg }
@@ -70,22 +70,6 @@ fn list_routes(
   Page { items, next: page.next }
 }
 
-// A place in the list of conflicts, which is written as "3-7".
-data Pair { first: Int, second: Int }
-
-Pair is Shown {
-  fn text(self) -> Text { "{@first}-{@second}" }
-}
-
-Pair is FromText {
-  misfit = "must be the `next` of an earlier page"
-
-  fn read(text: Str) -> Pair? {
-    (first, second) = text.cut('-')
-    Pair { first: try first.to_int(), second: try (try second).to_int() }
-  }
-}
-
 type PageSize = Int where 1 <= it <= 100
 data ConflictPaging is http.Query { after: Pair? = none, limit: PageSize = 100 }
 
@@ -126,13 +110,6 @@ fn page_of_conflicts(
     needs.push(Needs { route_id: saved.id, switches })
   }
 
-  // One more than fits shows whether there's a next page.
-  after = paging.after else Pair { first: 0, second: 0 }
-  var items = conflicts.conflicts(needs, (after.first, after.second), paging.limit + 1)
-  if items.size <= paging.limit { return Conflicts { items, next: none, broken_route_ids } }
-
-  items.truncate(paging.limit)
-  last = items[paging.limit - 1]
-  next = Pair { first: last.first_route_id, second: last.second_route_id }
-  Conflicts { items, next, broken_route_ids }
+  page = conflicts.page(needs, paging.after else Pair { first: 0, second: 0 }, paging.limit)
+  Conflicts { items: page.items, next: page.next, broken_route_ids }
 }

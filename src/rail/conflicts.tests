@@ -17,7 +17,7 @@ fn pairs_of(found: [Conflict]) -> List<(Int, Int)> {
 }
 
 test "parallel routes agree, and each conflicts with the one that crosses over" {
-  found = conflicts(needs_of(["A N2 N3", "C S2 S3", "A N2 X S3"]), (0, 0), 10)
+  found = conflicts(needs_of(["A N2 N3", "C S2 S3", "A N2 X S3"]), Pair { first: 0, second: 0 }, 10)
   expect pairs_of(found) == [(1, 3), (2, 3)]
   expect found[1].switches.map(clash => "{clash.switch} {clash.first.purpose.name}")
     == ["W2 running", "W1 protection"]
@@ -62,12 +62,13 @@ test "pages of any size list each conflicting pair once, in order" (seed: u64) {
   }
 
   limit = each(1, 3, 100)
-  var listed = List<(Int, Int)>()
+  var listed = List<(Int, Int)>(), after = Pair { first: 0, second: 0 }
   loop {
-    page = pairs_of(conflicts(routes, listed.last() else (0, 0), limit))
-    expect page.size == min(limit, expected.size - listed.size)
-    if page.is_empty() { break }
-    listed.extend(page)
+    found = page(routes, after, limit)
+    expect found.items.size == min(limit, expected.size - listed.size)
+    listed.extend(pairs_of(found.items))
+    expect (found.next is none) == (listed.size == expected.size)
+    after = found.next else break
   }
 
   expect listed == expected
