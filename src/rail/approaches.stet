@@ -35,7 +35,7 @@ pub spec fn is_accounted_for(station: Layout, steps: Map<Leg, Step>, found: Appr
     and found.is_open == any end in found.ends { end.finding.effect != :protects }
 }
 
-spec fn is_way(steps: Map<Leg, Step>, first: Leg, way: [Leg]) -> Bool {
+pub spec fn is_way(steps: Map<Leg, Step>, first: Leg, way: [Leg]) -> Bool {
   way.size > 0 and way[0] == first and every at in 1..way.size {
     steps.get(way[at - 1]) is some(step)
       and step.finding.effect == :goes_on
@@ -43,7 +43,7 @@ spec fn is_way(steps: Map<Leg, Step>, first: Leg, way: [Leg]) -> Bool {
   }
 }
 
-spec fn names_if_end(steps: Map<Leg, Step>, ends: [End], at: Leg) -> Bool {
+pub spec fn names_if_end(steps: Map<Leg, Step>, ends: [End], at: Leg) -> Bool {
   step = steps.get(at) else return false
   step.finding.effect == :goes_on
     or any end in ends { end.at == at and end.finding == step.finding }

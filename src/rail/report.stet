@@ -1,14 +1,16 @@
 // Puts together what a checker is shown of one route.
+part proofs/report
+
 import codec
 import json { Json }
 import sha256
 import /src/names { Name }
-import ./approaches { Approach }
+import ./approaches { Approach, End }
 import ./edits { Parts }
 import ./layout { Layout, Leg }
-import ./path { Path }
+import ./path { Path, Route, is_side, nodes_are_the_plans, runs_to }
 import ./rules { Finding, Rules }
-import ./search
+import ./search { Step }
 import ./settings { Setting }
 
 pub data Searched is Json { track: Name, to: Leg, distance_m: Int, finding: Finding }
@@ -22,8 +24,35 @@ pub data Report is Json {
 }
 
 pub fn report(station: Layout, rules: Rules, path: Path) -> Report {
+  proved require path.follows(station.plan)
+  claim is_report_of(result, station, path, search.search(station, rules, path))
+  claim result.fingerprint
+    == fingerprint(station, rules, path, edits.footprint(path, search.search(station, rules, path)))
+
+  // The rest is what a checker relies on, said of the layout and the report alone.
+  // The approaches are those of the route's tracks, and each names an end or is open.
+  claim every leg: Leg {
+    is_side(station.plan, path.route, leg)
+      == any approach in result.approaches { approach.side == leg }
+  }
+
+  claim every approach in result.approaches {
+    not approach.ends.is_empty()
+      and (approach.is_open or every end in approach.ends { end.finding.effect == :protects })
+  }
+
+  // What's named as protection counts under the rules, and is set to keep vehicles off.
+  claim every approach in result.approaches, end in approach.ends {
+    if end.finding.effect == :protects { is_protection(result, station, rules, path.route, end) }
+  }
+
+  // With the settings made, no vehicle rolls in by an approach that isn't open.
+  claim every approach in result.approaches, roll: List<Leg> {
+    if rolls_in(result, station, path.route, approach.side, roll) { approach.is_open }
+  }
+
   steps = search.search(station, rules, path)
-  Report {
+  shown = Report {
     fingerprint: fingerprint(station, rules, path, edits.footprint(path, steps)),
     switches: settings.switch_settings(path, steps),
     signals_at_stop: settings.signals_at_stop(steps),
@@ -32,9 +61,97 @@ pub fn report(station: Layout, rules: Rules, path: Path) -> Report {
       Searched { track: step.track, to, distance_m: step.distance_m, finding: step.finding }
     }),
   }
+
+  spec sides = path.side_approaches(station)
+  prove is_report_of(shown, station, path, steps)
+  prove every leg: Leg {
+    sides.has(leg) == any approach in shown.approaches { approach.side == leg }
+  }
+
+  prove every approach in shown.approaches, end in approach.ends {
+    if end.finding.effect == :protects { is_protection(shown, station, rules, path.route, end) }
+  } by {
+    end_protects(shown, station, rules, path, sides, steps, approach, end)
+  }
+
+  prove every approach in shown.approaches, roll: List<Leg> {
+    if rolls_in(shown, station, path.route, approach.side, roll) { approach.is_open }
+  } by {
+    roll_is_open(shown, station, rules, path, sides, steps, approach, roll)
+  }
+
+  shown
+}
+
+// Each part of the report is what these steps call for.
+spec fn is_report_of(shown: Report, station: Layout, path: Path, steps: Map<Leg, Step>) -> Bool {
+  settings.are_just_those_needed(shown.switches, path, steps)
+    and settings.are_just_those_that_stop(shown.signals_at_stop, steps)
+    and (every approach in shown.approaches {
+      approaches.is_accounted_for(station, steps, approach)
+    })
+    and shown.searched.size == steps.size
+    and every at, entry in steps.entry_list() {
+      row = shown.searched[at]
+      row.to == entry.key
+        and row.track == entry.value.track
+        and row.distance_m == entry.value.distance_m
+        and row.finding == entry.value.finding
+    }
+}
+
+spec fn is_protection(
+  shown: Report,
+  station: Layout,
+  rules: Rules,
+  route: Route,
+  end: End,
+) -> Bool {
+  kind = station.plan.nodes.get(end.at.node) else return false
+  rules.protecting_kinds.has(kind)
+    and not runs_to(station.plan, route, end.at.node)
+    and (kind == :buffer_stop or is_barred(shown, end.at))
+    and (kind.shape != :signal
+      or (end.distance_m >= rules.min_signal_distance_m
+        and route.speed_kmh <= rules.max_signal_speed_kmh))
+}
+
+// The report's settings keep a vehicle from coming out of a node by this leg.
+spec fn is_barred(shown: Report, leg: Leg) -> Bool {
+  match leg.label {
+    :beyond => shown.signals_at_stop.has(leg.node)
+    :left | :right => shown.switches.get(leg.node) is some(setting)
+      and settings.branch(setting.position) != leg.label
+    else => false
+  }
+}
+
+// A vehicle from outside the layout, or from the route itself, can roll to this side of the route.
+// `roll` has the legs that it comes out of nodes by, latest first.
+spec fn rolls_in(shown: Report, station: Layout, route: Route, side: Leg, roll: [Leg]) -> Bool {
+  origin = roll.last() else return false
+  can_roll(shown, station, side, roll)
+    and (station.plan.nodes.get(origin.node) == :boundary
+      or runs_to(station.plan, route, origin.node))
+}
+
+spec fn can_roll(shown: Report, station: Layout, side: Leg, roll: [Leg]) -> Bool {
+  roll.size > 0 and are_joined(station, side, roll[0]) and every at in 1..roll.size {
+    not is_barred(shown, roll[at - 1]) and any label in layout.exits(roll[at - 1].label) {
+      are_joined(station, Leg { node: roll[at - 1].node, label }, roll[at])
+    }
+  }
+}
+
+spec fn are_joined(station: Layout, one: Leg, other: Leg) -> Bool {
+  station.links.get(one) is some(link) and link.far_end == other
 }
 
 pub fn Report.open_approaches(self) -> List<Leg> {
+  claim every leg: Leg {
+    result.has(leg) == any approach in @approaches { approach.is_open and approach.side == leg }
+  }
+
   @approaches.filter(approach => approach.is_open).map(approach => approach.side)
 }
 

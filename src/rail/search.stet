@@ -121,7 +121,7 @@ spec fn is_entered(station: Layout, steps: Map<Leg, Step>, from: Leg, so_far_m: 
     and step.distance_m <= so_far_m + link.length_m
 }
 
-spec fn goes_on_by_exits(station: Layout, leg: Leg, step: Step) -> Bool {
+pub spec fn goes_on_by_exits(station: Layout, leg: Leg, step: Step) -> Bool {
   if step.finding.effect != :goes_on { return step.onward.is_empty() }
   exits = layout.exits(leg.label)
   step.onward.size == exits.size and every at, label in exits {

@@ -25,7 +25,7 @@ proof fn track_joins(station: Layout, path: Path, at: Int) {
   )
 }
 
-proof fn nodes_are_the_plans(station: Layout, path: Path, node: Name) {
+pub proof fn nodes_are_the_plans(station: Layout, path: Path, node: Name) {
   require path.follows(station.plan)
   claim path.nodes.has(node) == runs_to(station.plan, path.route, node)
 
