@@ -12,7 +12,6 @@ import ./projects
 import ./rail/edits
 import ./rail/layout { Layout, Plan }
 import ./rail/path { Path }
-import ./rail/search
 import ./routes { Saved }
 import ./wire { Added, Paging }
 
@@ -85,7 +84,6 @@ fn edit_station(designer: Designer, edit tx: Tx, station: Int, edited: Station) 
   Edited { revision, withdrawn_route_ids }
 }
 
-// The search is of the layout before the edit, since that's the one that was approved.
 fn withdraw_touched(
   member: Member,
   edit tx: Tx,
@@ -101,8 +99,7 @@ fn withdraw_touched(
   var route_ids = List<Int>()
   for saved in approved {
     path = Path(before, saved.route()) catch _ { panic("an edit that breaks a route withdraws it") }
-    touched =
-      edits.touched(edits.footprint(path, search.search(before, rules, path)), before.plan, after)
+    touched = edits.touched_by_edit(before, after, rules, path)
     if touched.is_empty() { continue }
     member.withdraw(edit tx, "route_id = {saved.id}", :layout_edit, touched.first(parts_in_history))
     route_ids.push(saved.id)

@@ -1,8 +1,11 @@
 // Says which parts of a layout a route depends on, and which of those an edit touches.
+part proofs/edits
+
 import json { Json }
 import /src/names { Name }
-import ./layout { Leg, Plan, Track }
-import ./path { Path }
+import ./layout { Layout, Leg, Plan, Track }
+import ./path { Path, is_side, nodes_are_the_plans, runs_to }
+import ./rules { Rules }
 import ./search { Step }
 
 pub data Parts { nodes: Set<Name>, tracks: Set<Name> }
@@ -15,6 +18,48 @@ pub fn Parts.first(self, count: Size) -> Parts {
     nodes: Set.of(@nodes.keys().first_items(count)),
     tracks: Set.of(@tracks.keys().first_items(count)),
   }
+}
+
+// The parts of a route and its search that an edit touches. The search is of the layout before the
+// edit, since that's the one that was approved.
+pub fn touched_by_edit(before: Layout, after: Plan, rules: Rules, path: Path) -> Parts {
+  proved require path.follows(before.plan)
+  claim identical(
+    result,
+    touched(footprint(path, search.search(before, rules, path)), before.plan, after),
+  )
+
+  // If it touches nothing, the train runs as it did, and a new search finds all that it did before.
+  claim if result.is_empty() { path.follows(after) }
+  claim every edited: Layout, again: Path {
+    if result.is_empty()
+        and identical(edited.plan, after)
+        and again.route == path.route
+        and again.follows(after) {
+      if search.search(edited, rules, again) returns found {
+        found == search.search(before, rules, path)
+      }
+    }
+  }
+
+  steps = search.search(before, rules, path)
+  parts = touched(footprint(path, steps), before.plan, after)
+  prove if parts.is_empty() { is_kept(before.plan, after, path, steps) }
+  prove if parts.is_empty() { path.follows(after) } by { still_follows(before, after, path, steps) }
+  prove every edited: Layout, again: Path {
+    if parts.is_empty()
+        and identical(edited.plan, after)
+        and again.route == path.route
+        and again.follows(after) {
+      if search.search(edited, rules, again) returns found { found == steps }
+    }
+  } by {
+    if search.search(edited, rules, again) returns found {
+      finds_the_same(before, edited, rules, path, again, steps, found)
+    }
+  }
+
+  parts
 }
 
 // What the train runs over, and what the search ran over or stopped at.

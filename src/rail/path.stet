@@ -89,9 +89,9 @@ pub fn Path.new(station: Layout, route: Route) -> Path {
     nodes_are_the_plans(station, result, node)
   }
 
-  // Only a route that no train could run is refused.
+  // Only a route that no train could run is refused, and there's just one way to run it.
   claim every run: List<Passage>, end: Leg {
-    if is_run(station.plan, route, run, end) { succeeds }
+    if is_run(station.plan, route, run, end) { succeeds and result.passages == run }
   }
 
   if station.plan.nodes.get(route.start) is not some(:main_signal | :shunt_signal) {

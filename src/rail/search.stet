@@ -3,7 +3,7 @@ part proofs/search
 
 import /src/names { Name }
 import ./layout { Layout, Leg }
-import ./path { Path }
+import ./path { Path, is_side }
 import ./rules { Encounter, Finding, Rules }
 
 // What the search did at a leg that it came in by. The distance is from the route, by the shortest
@@ -34,6 +34,7 @@ pub fn search(station: Layout, rules: Rules, path: Path) -> Map<Leg, Step> {
   }
 
   claim every leg, step in result { is_on_track(station, leg, step) }
+  claim if path.follows(station.plan) { is_the_search(station, rules, path, result) }
   claim diverts_once(path, result)
   claim never_trails_off(result)
 
@@ -53,6 +54,9 @@ pub fn search(station: Layout, rules: Rules, path: Path) -> Map<Leg, Step> {
   }
 
   proof steps_agree(ground, path.side_approaches(station), distances, steps)
+  prove if path.follows(station.plan) { is_the_search(station, rules, path, steps) } by {
+    sums_up(station, rules, path, path.side_approaches(station), steps)
+  }
 
   steps
 }
@@ -68,6 +72,34 @@ pub spec fn is_complete(
   (every side in sides { is_entered(station, steps, side, 0) }) and every leg, step in steps {
     is_judged(station, rules, path, steps, leg, step) and is_followed(station, steps, leg, step)
   }
+}
+
+// The claims of `search` in one, for the proofs of other modules.
+pub spec fn is_the_search(
+  station: Layout,
+  rules: Rules,
+  path: Path,
+  steps: Map<Leg, Step>,
+) -> Bool {
+  opaque
+  any sides: List<Leg> { is_the_search_from(station, rules, path, sides, steps) }
+}
+
+pub spec fn is_the_search_from(
+  station: Layout,
+  rules: Rules,
+  path: Path,
+  sides: [Leg],
+  steps: Map<Leg, Step>,
+) -> Bool {
+  (every leg: Leg { sides.has(leg) == is_side(station.plan, path.route, leg) })
+    and is_complete(station, rules, path, sides, steps)
+    and (every leg, step in steps {
+      goes_on_by_exits(station, leg, step) and is_on_track(station, leg, step)
+    })
+    and every rival: Map<Leg, Step> {
+      if is_complete(station, rules, path, sides, rival) { is_within(steps, rival) }
+    }
 }
 
 pub spec fn is_within(steps: Map<Leg, Step>, rival: Map<Leg, Step>) -> Bool {
@@ -150,7 +182,7 @@ spec fn is_next(station: Layout, before: Leg, leg: Leg, within_m: Int) -> Bool {
   }
 }
 
-spec fn is_on_track(station: Layout, leg: Leg, step: Step) -> Bool {
+pub spec fn is_on_track(station: Layout, leg: Leg, step: Step) -> Bool {
   station.links.get(leg) is some(link) and link.track == step.track
 }
 

@@ -179,3 +179,14 @@ proof fn steps_agree(
       and finding_at(ground, distances, leg) == step.finding
   }
 }
+
+proof fn sums_up(
+  station: Layout,
+  rules: Rules,
+  path: Path,
+  sides: List<Leg>,
+  steps: Map<Leg, Step>,
+) {
+  require is_the_search_from(station, rules, path, sides, steps)
+  claim is_the_search(station, rules, path, steps)
+}
