@@ -99,8 +99,34 @@ fn page_of_conflicts(
   all: [Saved],
   paging: ConflictPaging,
 ) -> Conflicts {
+  (needs, broken_route_ids) = needs_of(layout, rules, all)
+  page = conflicts.page(needs, paging.after else Pair { first: 0, second: 0 }, paging.limit)
+  Conflicts { items: page.items, next: page.next, broken_route_ids }
+}
+
+// Returns what each route needs, and the ids of those that are broken.
+fn needs_of(layout: Layout, rules: Rules, all: [Saved]) -> (List<Needs>, List<Int>) {
+  claim every saved in all {
+    if Path(layout, saved.route()) fails _ {
+      result.1.has(saved.id)
+    } else {
+      any needs in result.0 { are_needs_of(needs, layout, rules, saved) }
+    }
+  }
+
+  claim every needs in result.0 {
+    any saved in all { are_needs_of(needs, layout, rules, saved) }
+  }
+
+  claim if are_by_id(all) { conflicts.are_in_order(result.0) }
+
   var needs = List<Needs>(), broken_route_ids = List<Int>()
-  for saved in all {
+  for at, saved in all {
+    invariant if are_by_id(all) {
+      conflicts.are_in_order(needs)
+        and every done in needs { at > 0 and done.route_id <= all[at - 1].id }
+    }
+
     path = Path(layout, saved.route()) catch _ {
       broken_route_ids.push(saved.id)
       continue
@@ -110,6 +136,16 @@ fn page_of_conflicts(
     needs.push(Needs { route_id: saved.id, switches })
   }
 
-  page = conflicts.page(needs, paging.after else Pair { first: 0, second: 0 }, paging.limit)
-  Conflicts { items: page.items, next: page.next, broken_route_ids }
+  (needs, broken_route_ids)
+}
+
+spec fn are_by_id(all: [Saved]) -> Bool {
+  every j in 0..all.size, i in 0..j { all[i].id < all[j].id }
+}
+
+spec fn are_needs_of(needs: Needs, layout: Layout, rules: Rules, saved: Saved) -> Bool {
+  needs.route_id == saved.id
+    and Path(layout, saved.route()) returns path
+    and search.search(layout, rules, path) returns _
+    and settings.are_just_those_needed(needs.switches, path, search.search(layout, rules, path))
 }

@@ -9,9 +9,10 @@ import server/verbs { Verbs }
 import ./access { Designer, Member }
 import ./names { Name }
 import ./projects
-import ./rail/edits
+import ./rail/edits { Parts }
 import ./rail/layout { Layout, Plan }
 import ./rail/path { Path }
+import ./rail/rules { Rules }
 import ./routes { Saved }
 import ./wire { Added, Paging }
 
@@ -96,16 +97,44 @@ fn withdraw_touched(
     "select * from {routes.of_station(member, station)} where is_approved order by id"
   )
 
-  var route_ids = List<Int>()
+  due = withdrawals(before, after, rules, approved)
+  for Withdrawal { route_id, touched } in due {
+    member.withdraw(edit tx, "route_id = {route_id}", :layout_edit, touched)
+  }
+
+  due.map(withdrawal => withdrawal.route_id)
+}
+
+data Withdrawal { route_id: Int, touched: Parts }
+
+fn withdrawals(before: Layout, after: Plan, rules: Rules, approved: [Saved]) -> List<Withdrawal> {
+  claim every saved in approved {
+    if is_touched(before, after, rules, saved) {
+      any due in result { due.route_id == saved.id }
+    }
+  }
+
+  claim every due in result {
+    any saved in approved {
+      saved.id == due.route_id and is_touched(before, after, rules, saved)
+    }
+  }
+
+  var due = List<Withdrawal>()
   for saved in approved {
     path = Path(before, saved.route()) catch _ { panic("an edit that breaks a route withdraws it") }
     touched = edits.touched_by_edit(before, after, rules, path)
     if touched.is_empty() { continue }
-    member.withdraw(edit tx, "route_id = {saved.id}", :layout_edit, touched.first(parts_in_history))
-    route_ids.push(saved.id)
+    due.push(Withdrawal { route_id: saved.id, touched: touched.first(parts_in_history) })
   }
 
-  route_ids
+  due
+}
+
+spec fn is_touched(before: Layout, after: Plan, rules: Rules, saved: Saved) -> Bool {
+  Path(before, saved.route()) returns path
+    and edits.touched_by_edit(before, after, rules, path) returns _
+    and not edits.touched_by_edit(before, after, rules, path).is_empty()
 }
 
 fn checked(plan: Plan) -> Layout {
