@@ -50,6 +50,25 @@ fn approve(
   route: Int,
   decision: Decision,
 ) -> Created<Added> {
+  // What's saved is the decision that was sent, once it has passed the test against a report of
+  // the route, the layout and the rules as this transaction read them.
+  claim before save(_, _, route_id, given) {
+    route_id == route
+      and given == decision
+      and any report.report(layout, rules, path) returned current {
+        refusal(current, given) is none
+          and (any routes.find(_, _, in_station, id) returned saved {
+            in_station == station and id == route and saved.route() == path.route
+          })
+          and (any stations.layout_of(_, _, id) returned found {
+            id == station and identical(found, layout)
+          })
+          and any projects.rules_of(_, _) returned found { identical(found, rules) }
+      }
+  }
+
+  claim if succeeds { save returned _ }
+
   saved = routes.find(checker.member, edit tx, station, route)
   if saved.is_approved {
     fail error.conflict("the route is already approved", code: "approved")
@@ -64,11 +83,15 @@ fn approve(
     none => {}
   }
 
-  Created(row.required(tx.execute_one<Added>("""
+  Created(save(checker, edit tx, route, decision))
+}
+
+fn save(checker: Checker, edit tx: Tx, route: Int, decision: Decision) -> Added {
+  row.required(tx.execute_one<Added>("""
     insert into {checker.approvals()} (route_id, checker_id, fingerprint, waiver)
     values ({route}, {checker.member.account_id}, {decision.fingerprint}, {decision.waiver})
     returning id
-    """)))
+    """))
 }
 
 // Any of the project's checkers may, since the one who gave it may have left.

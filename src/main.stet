@@ -18,6 +18,10 @@ import ./routes
 import ./stations
 import ./wire
 
+// An approval can only be added by the handler whose claim says when it may.
+claim never uses access.Checker.approvals except [approvals.save]
+claim never uses approvals.save except [approvals.approve]
+
 fn add_routes(edit router: http.Router<Text>) {
   accounts.add_routes(edit router)
   projects.add_routes(edit router)
