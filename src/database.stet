@@ -124,5 +124,34 @@ pub Migrations is db.Schema {
         """,
     ),
     db.step("add_touched", "alter table approval add column touched json"),
+    db_rules.on_update(
+      "approval_keeps_its_record",
+      "approval",
+      """
+        new.fingerprint = old.fingerprint and new.waiver is not distinct from old.waiver
+          and new.approved_at = old.approved_at
+        """,
+    ),
+    // An edit that forgot to withdraw would leave an approval of a design that nobody checked. A
+    // layout has no such rule, since only the search can say which routes its edit touches.
+    db_rules.on_update(
+      "route_edit_withdraws",
+      "route",
+      """
+        (new.station_id = old.station_id and new.start = old.start and new.tracks = old.tracks
+            and new.speed_kmh = old.speed_kmh)
+          or not exists (select 1 from approval
+            where approval.project_id = new.project_id and approval.route_id = new.id
+              and approval.withdrawn_at is null)
+        """,
+    ),
+    db_rules.on_update(
+      "rules_edit_withdraws",
+      "project",
+      """
+        new.rules = old.rules or not exists (select 1 from approval
+          where approval.project_id = new.id and approval.withdrawn_at is null)
+        """,
+    ),
   ]
 }

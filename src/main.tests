@@ -1,6 +1,7 @@
 // These tests run the real server beside an empty database, on a simulated network and clock.
 import json
 import keys { FakeKeys }
+import sql
 import tasks
 import server/access_test { Customer }
 import server/db { Schema }
@@ -339,6 +340,55 @@ test "the database itself keeps checkers independent, and a withdrawal final" {
       expect approve_in_sql(team.checker) == 1
     }
   })
+}
+
+test "the database itself takes no approval from a checker who has left" {
+  with_server(() => {
+    team = add_team()
+    _ = team.add_route(team.add_station(), "A N2 N3")
+    expect admin().delete("{team.project}/members/{team.checker.id}").status() == 204
+    with db.Pool = db.new_pool(), db.Db = test_db.of_scene() {
+      expect approve_in_sql(team.checker) fails _
+      expect join(team.project, team.checker, "checker").status() == 204
+      expect approve_in_sql(team.checker) == 1
+      expect approve_in_sql(team.checker) fails _
+    }
+  })
+}
+
+test "the database itself keeps an approved route, its rules and its record as they were" {
+  with_server(() => {
+    team = add_team()
+    route = team.add_route(team.add_station(), "A N2 N3")
+    _ = team.add_station()
+    expect team.approve(route).status() == 201
+    with db.Pool = db.new_pool(), db.Db = test_db.of_scene() {
+      changes: List<sql.Statement> = [
+        "update route set speed_kmh = 81",
+        "update route set start = 'B'",
+        "update route set tracks = array['N2']",
+        "update route set station_id = 2",
+        "update project set rules = jsonb_set(rules, array['min_signal_distance_m'], '51')",
+      ]
+
+      for change in changes { expect db.execute(change) fails _ }
+      expect db.execute("update route set name = 'A to B'") == 1
+      expect withdraw_in_sql("fingerprint = ''") fails _
+      expect withdraw_in_sql("waiver = 'Agreed.'") fails _
+      expect withdraw_in_sql("approved_at = approved_at - interval '1 day'") fails _
+      expect withdraw_in_sql("touched = null") == 1
+      for change in changes { expect db.execute(change) == 1 }
+    }
+  })
+}
+
+type AlsoSet {}
+
+fn withdraw_in_sql(also: sql.Fragment<AlsoSet>) -> Int {
+  db.execute("""
+    update approval
+    set withdrawn_at = now(), withdrawn_by = checker_id, withdrawn_because = 'revoked', {also}
+    """)
 }
 
 fn approve_in_sql(person: Person) -> Int {
