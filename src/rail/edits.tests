@@ -1,7 +1,7 @@
-import random { Rng }
-import ./layout { Kind, Layout }
-import ./samples { crossover, layout_of, name, route_of, usual_rules }
-import ./worlds { random_length, world_of }
+import random
+import ./samples { crossover, layout_of, route_of, usual_rules }
+import ./worlds { edited, world_of }
+import ./model { design_of }
 import ./report
 
 // The route "A N2 N3" is protected by W2, at the far end of X.
@@ -33,31 +33,6 @@ test "an edit just past a protection, or past the route's ends, doesn't touch it
 
 expect touched_by("X W2.right W1.right 40") == ""
 
-// Changes a node's kind or a track's length, splits a track, or swaps two tracks' ends.
-fn edited(plan: Plan, edit rng: Rng) -> Plan {
-  var after = copy plan
-  tracks = rng.sample(plan.tracks.keys(), 2)
-  (one, other) = (plan.tracks[tracks[0]], plan.tracks[tracks[1]])
-  match rng.below(4) {
-    0 => {
-      alike = Kind.all.filter(kind => kind.shape == plan.nodes[one.to.node].shape)
-      after.nodes[one.to.node] = alike[rng.below(alike.size)]
-    }
-    1 => after.tracks[tracks[0]].length_m = random_length(edit rng)
-    2 => {
-      after.nodes[name("new")] = :main_signal
-      after.tracks[tracks[0]].to = Leg { node: "new", label: :beyond }
-      after.tracks[name("new")] = Track { ..copy one, from: Leg { node: "new", label: :approach } }
-    }
-    else => {
-      after.tracks[tracks[0]].to = other.to
-      after.tracks[tracks[1]].to = one.to
-    }
-  }
-
-  after
-}
-
 test "an edit changes what a checker is shown of exactly the routes that it touches" (seed: u64) {
   world = world_of(seed)
   var rng = random.new(seed +% 1)
@@ -65,12 +40,16 @@ test "an edit changes what a checker is shown of exactly the routes that it touc
   for path in world.paths {
     steps = search.search(world.station, world.rules, path)
     is_touched = not touched(footprint(path, steps), world.station.plan, after.plan).is_empty()
+    design = design_of(world.station.plan, world.rules, path.route)
+    expect is_touched == (design_of(after.plan, world.rules, path.route) != design)
     now = Path(after, path.route) catch _ {
-      expect is_touched
+      expect is_touched and design_of(after.plan, world.rules, path.route) is none
       continue
     }
 
-    was_shown = json.encode(report.report(world.station, world.rules, path))
-    expect is_touched == (json.encode(report.report(after, world.rules, now)) != was_shown)
+    was_shown = report.report(world.station, world.rules, path)
+    shown = report.report(after, world.rules, now)
+    expect is_touched == (json.encode(shown) != json.encode(was_shown))
+    expect is_touched == (shown.fingerprint != was_shown.fingerprint)
   }
 }

@@ -2,7 +2,7 @@
 // read the plan and the route as they were entered, and share no code with the search.
 import /src/names { Name }
 import ./approaches
-import ./layout { Label, Leg, Plan }
+import ./layout { Kind, Label, Leg, Plan }
 import ./path { Route }
 import ./rules { Rules }
 import ./search
@@ -114,6 +114,52 @@ test "the search agrees with a slow model" (seed: u64) {
 
     expect model.nearest == Map.of_pairs(steps.map((leg, step) => (leg, step.distance_m)))
   }
+}
+
+// ## Designs
+
+// All that an approval of a route rests on. A track's ends are a set, as their order is no matter.
+pub data Design {
+  rules: Rules,
+  route: Route,
+  nodes: Map<Name, Kind>,
+  tracks: Map<Name, (Set<Leg>, Int)>,
+  open_sides: Set<Leg>,
+}
+
+// This is none if the route is broken.
+pub fn design_of(plan: Plan, rules: Rules, route: Route) -> Design? {
+  if not can_run(plan, route) { return none }
+  var model = Model { plan, rules, route }
+  var design = Design { rules, route, nodes: Map(), tracks: Map(), open_sides: Set() }
+  sides = sides_of(plan, route).keys()
+  for at, (is_open, _) in model.answer(sides) {
+    if is_open { design.open_sides.add(sides[at]) }
+  }
+
+  for name, track in plan.tracks {
+    ends = [track.from, track.to]
+    if not route.tracks.has(name) and not ends.any(end => model.nearest.has(end)) { continue }
+    design.tracks[name] = (Set.of(ends), track.length_m)
+    for end in ends { design.nodes[end.node] = plan.nodes[end.node] }
+  }
+
+  design
+}
+
+fn can_run(plan: Plan, route: Route) -> Bool {
+  stop_signals = [Kind.main_signal, Kind.shunt_signal]
+  if not stop_signals.has(plan.nodes.get(route.start) else return false) { return false }
+  var at = Leg { node: route.start, label: :approach }, passed = Set.of([route.start])
+  for name in route.tracks {
+    track = plan.tracks.get(name) else return false
+    exit = through(at).first_where(leg => leg == track.from or leg == track.to) else return false
+    at = across(plan, exit).0
+    if passed.has(at.node) { return false }
+    passed.add(at.node)
+  }
+
+  at.label == :end or (at.label == :approach and stop_signals.has(plan.nodes[at.node]))
 }
 
 // ## Vehicles that roll

@@ -19,6 +19,11 @@ pub fn world_of(seed: u64) -> World {
     max_signal_speed_kmh: 100,
   }
 
+  paths = random_paths(edit rng, station)
+  World { station, rules, paths }
+}
+
+pub fn random_paths(edit rng: Rng, station: Layout) -> List<Path> {
   var paths = List<Path>()
   for start, _ in station.plan.nodes {
     for _ in 0..3 {
@@ -27,10 +32,10 @@ pub fn world_of(seed: u64) -> World {
     }
   }
 
-  World { station, rules, paths }
+  paths
 }
 
-pub fn random_length(edit rng: Rng) -> Meters { 10 * rng.below(6) }
+fn random_length(edit rng: Rng) -> Meters { 10 * rng.below(6) }
 
 fn random_plan(edit rng: Rng) -> Plan {
   var plan = Plan { nodes: Map(), tracks: Map() }, legs = List<Leg>()
@@ -60,4 +65,47 @@ fn random_route(edit rng: Rng, station: Layout, start: Name) -> Route? {
   }
 
   Route { start, tracks: try TrackNames.of(tracks), speed_kmh: 60 + 20 * rng.below(4) }
+}
+
+// Returns the plan after one random edit, which leaves it without a flaw.
+pub fn edited(plan: Plan, edit rng: Rng) -> Plan {
+  var after = copy plan
+  tracks = rng.sample(plan.tracks.keys(), 2)
+  (one, other) = (plan.tracks[tracks[0]], plan.tracks[tracks[1]])
+  new = name("new {rng.below(1 << 40)}")
+  match rng.below(8) {
+    0 => {
+      alike = Kind.all.filter(kind => kind.shape == plan.nodes[one.to.node].shape)
+      after.nodes[one.to.node] = alike[rng.below(alike.size)]
+    }
+    1 => after.tracks[tracks[0]].length_m = random_length(edit rng)
+    2 => {  // A signal splits a track.
+      after.nodes[new] = :main_signal
+      after.tracks[tracks[0]].to = Leg { node: new, label: :beyond }
+      after.tracks[new] = Track { ..copy one, from: Leg { node: new, label: :approach } }
+    }
+    3 => {  // Two tracks swap an end.
+      after.tracks[tracks[0]].to = other.to
+      after.tracks[tracks[1]].to = one.to
+    }
+    4 => {  // A track is renamed.
+      after.tracks.swap_remove(tracks[0])
+      after.tracks[new] = one
+    }
+    5 => {  // A node is renamed.
+      after.nodes.swap_remove(one.to.node)
+      after.nodes[new] = plan.nodes[one.to.node]
+      for _, edit track in after.tracks {
+        if track.from.node == one.to.node { track.from.node = new }
+        if track.to.node == one.to.node { track.to.node = new }
+      }
+    }
+    6 => after.tracks[tracks[0]] = Track { from: one.to, to: one.from, length_m: one.length_m }
+    else => {  // The same nodes and tracks are written in the opposite order.
+      after.nodes = Map.of(plan.nodes.keys().reversed(), node => (node, plan.nodes[node]))
+      after.tracks = Map.of(plan.tracks.keys().reversed(), track => (track, plan.tracks[track]))
+    }
+  }
+
+  after
 }
