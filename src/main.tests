@@ -12,13 +12,13 @@ import ./rail/samples { crossover, plan_of, route_of, usual_rules }
 
 with scenarios
 
-const admin_token: Str = "the admin's token for tests"
+pub const admin_token: Str = "the admin's token for tests"
 
 // The test database accepts any client, so its password is empty.
 with Keys, KeyChecks =
   FakeKeys.with_keys([("DATABASE_URL", "".bytes), ("ADMIN_TOKEN", admin_token.bytes)])
 
-fn with_server(scene: fn()) { test_db.run(main, database.Migrations.steps, scene) }
+pub fn with_server(scene: fn()) { test_db.run(main, database.Migrations.steps, scene) }
 
 fn with_token(name: Str, token: Str) -> TestClient {
   as_user(name).with_header("authorization", "Bearer {token}")
@@ -26,7 +26,7 @@ fn with_token(name: Str, token: Str) -> TestClient {
 
 fn admin() -> TestClient { with_token("admin", admin_token) }
 
-data Person { id: Int, client: TestClient }
+pub data Person { id: Int, client: TestClient }
 
 fn add_person(name: Str) -> Person {
   body = json.object().put("name", name).put("role", "member").finish()
@@ -39,9 +39,9 @@ fn join(project: Str, person: Person, duty: Str) -> Reply {
 }
 
 // `project` is the project's path.
-data Team { project: Text, designer: Person, checker: Person }
+pub data Team { project: Text, designer: Person, checker: Person }
 
-fn add_team(name: Str = "north") -> Team {
+pub fn add_team(name: Str = "north") -> Team {
   id = admin().post("/projects", json.object().put("name", name).finish()).int_at("id")
   team = Team {
     project: "/projects/{id}",

@@ -1,0 +1,312 @@
+// Draws a history of edits and approvals, runs it on the real server, and compares each reply with
+// a model. The model has no notion of touching. An approval simply stands for as long as its
+// route's design, by the slow search, is still the one that the checker read.
+import json
+import keys { FakeKeys }
+import random { Rng }
+import server/scenarios { kill, start }
+import ./main { Team, add_team, admin_token, with_server }
+import ./rail/layout { Kind, Layout, Plan }
+import ./rail/model { Design, design_of }
+import ./rail/path { Route }
+import ./rail/report { Report }
+import ./rail/rules { Rules }
+import ./rail/samples { usual_rules }
+import ./rail/worlds { edited, random_paths, world_of }
+
+with scenarios
+
+with Keys, KeyChecks =
+  FakeKeys.with_keys([("DATABASE_URL", "".bytes), ("ADMIN_TOKEN", admin_token.bytes)])
+
+// `plans` has every revision of the layout, oldest first.
+type Station { url: Text, plans: List<Plan> }
+
+fn Station.plan(self) -> read Plan { @plans[@plans.size - 1] }
+
+data Reading { fingerprint: Text, design: Design }
+
+// `causes` says why each earlier approval was withdrawn, oldest first.
+type Entered {
+  id: Int,
+  station: Int,
+  route: Route,
+  last_read: Reading? = none,
+  approved: Design? = none,
+  causes: List<Text> = [],
+}
+
+fn Entered.withdraw(edit self, cause: Str) {
+  @approved = none
+  @causes.push(cause)
+}
+
+type History {
+  rng: Rng,
+  team: Team,
+  rules: Rules,
+  stations: List<Station> = [],
+  routes: List<Entered> = [],
+}
+
+fn History.url(self, entered: Entered) -> Text {
+  "{@stations[entered.station].url}/routes/{entered.id}"
+}
+
+fn History.design(self, entered: Entered) -> Design? {
+  design_of(@stations[entered.station].plan(), @rules, entered.route)
+}
+
+// Returns the ids of the routes whose designs are no longer the approved ones.
+fn History.withdraw_changed(edit self, cause: Str) -> List<Int> {
+  var ids = List<Int>()
+  for at in 0..@routes.size {
+    if @routes[at].approved is none or @routes[at].approved == @design(@routes[at]) { continue }
+    @routes[at].withdraw(cause)
+    ids.push(@routes[at].id)
+  }
+
+  ids
+}
+
+// ## What designers do
+
+// Two stations begin with the same layout, so that a slip between them would show.
+fn History.begin(seed: u64) -> History {
+  var rng = random.new(seed), world = world_of(seed)
+  while world.paths.size < 4 { world = world_of(u64(rng.below(1 << 40))) }
+
+  var history = History { rng, team: add_team(), rules: world.rules }
+  history.set_rules(world.rules)
+  for station in 0..2 {
+    url = "{history.team.project}/stations"
+    body = json.object().put("name", "Aston").put("layout", world.station.plan).finish()
+    id = history.team.designer.client.post(url, body).int_at("id")
+    history.stations.push(Station { url: "{url}/{id}", plans: [world.station.plan] })
+    for _ in 0..3 { history.add_route(station) }
+  }
+
+  history
+}
+
+fn History.set_rules(edit self, rules: Rules) {
+  expect @team.designer.client.put("{@team.project}/rules", json.encode(rules)).status() == 204
+  @rules = rules
+  _ = @withdraw_changed("rules_edit")
+}
+
+fn History.edit_rules(edit self) {
+  var rules = copy @rules
+  match @rng.below(4) {
+    0 => rules.protecting_kinds = usual_rules().protecting_kinds
+    1 => rules.min_signal_distance_m = 10 * @rng.below(6)
+    2 => rules.max_signal_speed_kmh = 60 + 20 * @rng.below(4)
+    else => {}
+  }
+
+  @set_rules(rules)
+}
+
+// One edit in four goes back to an earlier revision.
+fn History.edit_layout(edit self, at: Int) {
+  Station { url, plans } = @stations[at]
+  is_undo = @rng.chance(0.25)
+  plan = if is_undo {
+    copy plans[@rng.below(plans.size)]
+  } else {
+    edited(plans[plans.size - 1], edit @rng)
+  }
+
+  body = json.object().put("name", "A{plans.size}").put("revision", plans.size).put("layout", plan)
+  reply = @team.designer.client.put(url, body.finish())
+  @stations[at].plans.push(plan)
+  expect reply.json_at("withdrawn_route_ids") == json.encode(@withdraw_changed("layout_edit"))
+}
+
+fn History.random_route(edit self, station: Int) -> Route? {
+  paths = random_paths(edit @rng, Layout(@stations[station].plan()))
+  if paths.is_empty() { none } else { copy paths[@rng.below(paths.size)].route }
+}
+
+// Every body has a new name.
+fn History.body_of(edit self, route: Route) -> Text {
+  json.object()
+    .put("name", "route {@rng.below(1 << 40)}")
+    .put("start", route.start)
+    .put("tracks", route.tracks)
+    .put("speed_kmh", route.speed_kmh)
+    .finish()
+}
+
+fn History.add_route(edit self, station: Int) {
+  route = @random_route(station) else return
+  body = @body_of(route)
+  id = @team.designer.client.post("{@stations[station].url}/routes", body).int_at("id")
+  @routes.push(Entered { id, station, route })
+}
+
+fn History.edit_route(edit self, at: Int) {
+  var changed = copy @routes[at]
+  match @rng.below(3) {
+    0 => changed.route = Route {
+      ..(@random_route(changed.station) else return),
+      speed_kmh: changed.route.speed_kmh,
+    }
+    1 => changed.route.speed_kmh = 60 + 20 * @rng.below(4)
+    else => {}
+  }
+
+  body = @body_of(changed.route)
+  status = @team.designer.client.put(@url(changed), body).status()
+  expect status == if @design(changed) is none { 422 } else { 204 }
+  if status == 204 { @routes[at] = changed }
+  _ = @withdraw_changed("route_edit")
+}
+
+fn History.delete_route(edit self, at: Int) {
+  expect @team.designer.client.delete(@url(@routes[at])).status() == 204
+  @routes.remove(at)
+}
+
+// ## What checkers do
+
+fn History.read(edit self, at: Int) {
+  design = @design(@routes[at]) else return
+  fingerprint = @team.checker.client.get(@url(@routes[at])).text_at("report.fingerprint")
+  @routes[at].last_read = Reading { fingerprint, design }
+}
+
+// The checker approves what they last read, however long ago that was.
+fn History.approve(edit self, at: Int) {
+  entered = @routes[at]
+  reading = entered.last_read else return
+  waiver: Str? = if @rng.chance(0.8) { "Agreed." } else { none }
+  expected = match @design(entered) {
+    _ if entered.approved is not none => "approved"
+    none => "flawed"
+    some(design) if design != reading.design => "stale"
+    some(design) if waiver is none and not design.open_sides.is_empty() => "needs_waiver"
+    some(_) => "saved"
+  }
+
+  body = json.object().put("fingerprint", reading.fingerprint).put("waiver", waiver).finish()
+  reply = @team.checker.client.post("{@url(entered)}/approval", body)
+  expect (if reply.status() == 201 { "saved" } else { reply.text_at("code") }) == expected
+  if expected == "saved" { @routes[at].approved = reading.design }
+}
+
+fn History.revoke(edit self, at: Int) {
+  status = @team.checker.client.delete("{@url(@routes[at])}/approval").status()
+  expect status == if @routes[at].approved is none { 404 } else { 204 }
+  if status == 204 { @routes[at].withdraw("revoked") }
+}
+
+// ## What has to hold
+
+fn History.check_lists(self) {
+  for station in 0..@stations.size {
+    listed = @team.checker.client.get("{@stations[station].url}/routes")
+    routes = @routes.filter(entered => entered.station == station)
+    expect listed.int_at("items.size") == routes.size
+    for at, entered in routes {
+      expect listed.int_at("items.{at}.id") == entered.id
+      expect listed.json_at("items.{at}.is_approved") == "{entered.approved is not none}"
+      open_sides = json.decode<Set<layout.Leg>?>(listed.json_at("items.{at}.open_approaches"))
+      expect open_sides == @design(entered).map(design => copy design.open_sides)
+    }
+  }
+}
+
+fn History.report(self, entered: Entered) -> Report? {
+  json.decode<Report?>(@team.checker.client.get(@url(entered)).json_at("report"))
+}
+
+fn History.check_approvals(self, entered: Entered) {
+  listed = @team.checker.client.get("{@url(entered)}/approvals")
+  causes = entered.causes.map(cause => json.encode(cause))
+    + if entered.approved is none { [] } else { ["null"] }
+  expect causes.reversed() == List.filled_by(
+    listed.int_at("items.size"),
+    at => listed.json_at("items.{at}.withdrawn_because"),
+  )
+  if entered.approved is not none {
+    expect @report(entered)?.fingerprint == listed.text_at("items.0.fingerprint")
+  }
+}
+
+// The conflicts are those that a checker would find by comparing the routes' reports.
+fn History.check_conflicts(self, station: Int) {
+  routes = @routes.filter(entered => entered.station == station)
+  reports = routes.map(entered => @report(entered))
+  var expected = List<(Int, Int)>()
+  for i in 0..routes.size {
+    for j in i + 1..routes.size {
+      (some(one), some(other)) = (reports[i], reports[j]) else continue
+      if one.switches.any(
+        (switch, set) => other.switches.get(switch)?.position == set.position.opposite()
+      ) {
+        expected.push((routes[i].id, routes[j].id))
+      }
+    }
+  }
+
+  broken = routes.filter(entered => @design(entered) is none).map(entered => entered.id)
+  var listed = List<(Int, Int)>(), after = ""
+  loop {
+    reply = @team.checker.client.get("{@stations[station].url}/conflicts?limit=2&after={after}")
+    expect reply.json_at("broken_route_ids") == json.encode(broken)
+    for at in 0..reply.int_at("items.size") {
+      listed.push(
+        (reply.int_at("items.{at}.first_route_id"), reply.int_at("items.{at}.second_route_id"))
+      )
+    }
+
+    after = json.parse(reply.body).at("next").opt_text() else break
+  }
+
+  expect listed == expected
+}
+
+fn History.take_step(edit self) {
+  station = @rng.below(@stations.size)
+  if @routes.is_empty() { return @add_route(station) }
+  at = @rng.below(@routes.size)
+  match @rng.below(24) {
+    0..=8 => @edit_layout(station)
+    9..=11 => @edit_route(at)
+    12 => @edit_rules()
+    13 => @add_route(station)
+    14 => @delete_route(at)
+    15 => @revoke(at)
+    16 => {
+      kill()
+      start([])
+    }
+    17..=19 => @approve(at)
+    else => @review_all()
+  }
+}
+
+// Some routes are approved as they were read earlier, which may be stale by now.
+fn History.review_all(edit self) {
+  for at in 0..@routes.size {
+    if @routes[at].approved is not none { continue }
+    if @routes[at].last_read is none or @rng.chance(0.7) { @read(at) }
+    if @rng.chance(0.8) { @approve(at) }
+  }
+}
+
+test "an approval stands exactly as long as its design is the one that was read" (seed: u64) {
+  set_time_limit(120s)
+  with_server(() => {
+    var history = History.begin(seed)
+    history.review_all()
+    for _ in 0..30 {
+      history.take_step()
+      history.check_lists()
+    }
+
+    for entered in history.routes { history.check_approvals(entered) }
+    for station in 0..history.stations.size { history.check_conflicts(station) }
+  })
+}
