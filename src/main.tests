@@ -497,6 +497,40 @@ test "an approval that races with an edit never outlives it" {
   })
 }
 
+// With W2 not counted, the first route's search runs on over S3. Nothing touches the third route.
+test "when edits and approvals all race, just the untouched route ends up approved" {
+  with_server(() => {
+    team = add_team()
+    station = team.add_station()
+    routes = ["A N2 N3", "B N4", "D S4"].map(words => team.add_route(station, words))
+    expect team.edit_layout(station, 1, "W2 hand_switch").status() == 200
+    decisions = routes.map(route => team.decision(route))
+    statuses = simulate(only: [], () => tasks.map_index(5, at => match at {
+      0 => team.edit_layout(station, 2, "W2 hand_switch, S3 W2.toe D.approach 301").status()
+      1 => team.designer.client.put(routes[1], route_body("B N4", speed_kmh: 81)).status()
+      else => team.checker.client.post("{routes[at - 2]}/approval", decisions[at - 2]).status()
+    }))
+
+    expect statuses[0] == 200 and statuses[1] == 204 and statuses[4] == 201
+    expect statuses[2] is 201 | 409 and statuses[3] is 201 | 409
+    expect routes.map(route => team.is_approved(route)) == [false, false, true]
+  })
+}
+
+test "whatever fails, an edit and its withdrawals are saved together or not at all" {
+  with_server(() => {
+    team = add_team()
+    station = team.add_station()
+    routes = ["A N2 N3", "C S2 S3", "B N4"].map(words => team.add_route(station, words))
+    for route in routes { expect team.approve(route).status() == 201 }
+
+    reply = simulate(() => team.edit_layout(station, 1, "W2 locked_switch"))
+    is_saved = team.checker.client.get(station).text_at("layout.nodes.W2") == "locked_switch"
+    expect is_saved or reply.end is not :status(200)
+    expect routes.map(route => team.is_approved(route)) == [not is_saved, not is_saved, true]
+  })
+}
+
 // ## Access
 
 fn set_up_project(name: Str) -> Customer {
