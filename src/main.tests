@@ -572,3 +572,84 @@ test "each route keeps projects apart" {
   set_time_limit(5m)
   access_test.run(with_server, set_up_project)
 }
+
+// A request is a method, a path and a body.
+type Probe = (Text, Text, Text)
+
+fn station_probes(station: Str) -> List<Probe> {
+  body = json.object().put("name", "Aston").put("revision", 1).put("layout", plan_of(crossover))
+  [
+    ("GET", station, ""),
+    ("GET", "{station}/routes", ""),
+    ("GET", "{station}/conflicts", ""),
+    ("PUT", station, body.finish()),
+    ("POST", "{station}/routes", route_body("A N2 N3")),
+  ]
+}
+
+fn route_probes(route: Str, decision: Str) -> List<Probe> {
+  [
+    ("GET", route, ""),
+    ("GET", "{route}/approvals", ""),
+    ("PUT", route, route_body("A N2 N3")),
+    ("POST", "{route}/approval", decision),
+    ("DELETE", "{route}/approval", ""),
+    ("DELETE", route, ""),
+  ]
+}
+
+// `two_worlds` would make up the requests, but takes many minutes on paths with three ids.
+test "nothing that outsiders are sent depends on a project's designs, or on whether it has any" {
+  with_server(() => {
+    (north, south, leaver) = (add_team("north"), add_team("south"), add_person("leaver"))
+    expect join(north.project, leaver, "designer").status() == 204
+    expect admin().delete("{north.project}/members/{leaver.id}").status() == 204
+    own_route = south.add_route(south.add_station(), "A N2 N3")
+    decision = south.decision(own_route)  // This fits the same route in the north, too.
+
+    // The north's station and route will both have the id 2. They're asked for under either
+    // project.
+    var probes = station_probes("/projects/1/stations/2") + station_probes("/projects/2/stations/2")
+    for station in ["1/stations/2", "2/stations/2", "2/stations/1"] {
+      probes.append(route_probes("/projects/{station}/routes/2", decision))
+    }
+
+    for url in [
+      "/projects",
+      "/projects/1/rules",
+      "/projects/1/stations",
+      "/projects/2/rules",
+      "/projects/2/stations",
+      "/projects/2/stations/1/routes",
+      "/projects/2/stations/1/conflicts",
+      own_route,
+      "{own_route}/approvals",
+    ] {
+      probes.push(("GET", url, ""))
+    }
+
+    outsiders = [south.designer.client, south.checker.client, leaver.client, admin(), anonymous()]
+    before = replies_to(outsiders, probes)
+
+    station = north.add_station()
+    route = north.add_route(station, "A N2 N3")
+    expect route == "/projects/1/stations/2/routes/2"
+    expect replies_to(outsiders, probes) == before
+
+    _ = north.add_route(station, "A N2 X S3")
+    expect north.approve(route).status() == 201
+    expect replies_to(outsiders, probes) == before
+    expect north.is_approved(route)
+
+    expect north.edit_layout(station, 1, "B distant_signal").status() == 200
+    expect north.designer.client.put("{north.project}/rules", stricter_rules()).status() == 204
+    expect replies_to(outsiders, probes) == before
+  })
+}
+
+fn replies_to(clients: [TestClient], probes: [Probe]) -> List<Text> {
+  clients.flat_map(client => probes.map(((method, path, body)) => {
+    reply = client.call(method, path, body)
+    "{client.name} {method} {path}: {reply.status()} {reply.body}"
+  }))
+}
