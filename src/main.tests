@@ -7,6 +7,7 @@ import server/access_test { Customer }
 import server/db { Schema }
 import server/scenarios { Reply, TestClient, anonymous, as_user }
 import server/test_db
+import ./rail/layout { Kind }
 import ./rail/rules { Rules }
 import ./rail/samples { crossover, plan_of, route_of, usual_rules }
 
@@ -324,6 +325,56 @@ test "a checker can't approve what changed after they read it, but other edits d
   })
 }
 
+test "an approval stands after its checker leaves, and another checker can revoke it" {
+  with_server(() => {
+    (team, next) = (add_team(), add_person("next"))
+    route = team.add_route(team.add_station(), "A N2 N3")
+    decision = team.decision(route)
+    expect team.approve(route).status() == 201
+    expect admin().delete("{team.project}/members/{team.checker.id}").status() == 204
+    expect join(team.project, next, "checker").status() == 204
+    expect next.client.get(route).json_at("is_approved") == "true"
+    expect team.checker.client.delete("{route}/approval").status() == 404
+    expect next.client.delete("{route}/approval").status() == 204
+    expect team.checker.client.post("{route}/approval", decision).status() == 404
+    expect next.client.get("{route}/approvals").int_at("items.0.withdrawn_by") == next.id
+  })
+}
+
+test "a route can't be read, approved or edited against another station's layout" {
+  with_server(() => {
+    team = add_team()
+    (station, twin) = (team.add_station(), team.add_station())
+    route = team.add_route(station, "A N2 N3")
+    for (method, url, body) in route_probes("{twin}/routes/1", team.decision(route)) {
+      person = if url.ends_with("/approval") { team.checker } else { team.designer }
+      expect person.client.call(method, url, body).status() == 404
+    }
+  })
+}
+
+test "any change to the rules or the route makes a checker's reading stale" {
+  (rules, body) = each(
+    (
+      Rules { ..usual_rules(), protecting_kinds: Set.of([Kind.powered_switch]) },
+      route_body("A N2 N3"),
+    ),
+    (Rules { ..usual_rules(), min_signal_distance_m: 51 }, route_body("A N2 N3")),
+    (Rules { ..usual_rules(), max_signal_speed_kmh: 161 }, route_body("A N2 N3")),
+    (usual_rules(), route_body("A N2 N3", speed_kmh: 81)),
+    (usual_rules(), route_body("A N2 N3 N4")),
+  )
+
+  with_server(() => {
+    team = add_team()
+    route = team.add_route(team.add_station(), "A N2 N3")
+    (decision, designer) = (team.decision(route), team.designer.client)
+    expect designer.put("{team.project}/rules", json.encode(rules)).status() == 204
+    expect designer.put(route, body).status() == 204
+    expect team.checker.client.post("{route}/approval", decision).text_at("code") == "stale"
+  })
+}
+
 test "the database itself keeps checkers independent, and a withdrawal final" {
   with_server(() => {
     team = add_team()
@@ -440,6 +491,25 @@ test "a withdrawal says who touched what, and undoing the edit doesn't undo it" 
   })
 }
 
+test "a withdrawal records 20 of the nodes and 20 of the tracks, and goes with its route" {
+  with_server(() => {
+    team = add_team()
+    joints = List.filled_by(25, n => "J{n} joint, X{n} J{n}.b J{n + 1}.a 1").join(", ")
+    station = team.add_station(
+      "{crossover}, {joints}, J25 boundary, X W1.right J0.a 1, X24 J24.b J25.end 1, Y W2.right K.end 1, K boundary"
+    )
+    route = team.add_route(station, "A N2 N3")
+    expect team.approve(route, "Agreed.").status() == 201
+    expect team.edit_layout(station, 1, "X W1.right W2.right 40").status() == 200
+
+    history = team.checker.client.get("{route}/approvals")
+    expect history.int_at("items.0.touched.nodes.size") == 20
+    expect history.int_at("items.0.touched.tracks.size") == 20
+    expect team.designer.client.delete(route).status() == 204
+    expect test_db.rows("select id from approval").is_empty()
+  })
+}
+
 test "editing a route withdraws its approval, but renaming it doesn't" {
   with_server(() => {
     team = add_team()
@@ -462,6 +532,10 @@ test "new rules withdraw their own project's approvals, and the same rules withd
 
     (url, designer) = ("{teams[0].project}/rules", teams[0].designer.client)
     expect designer.put(url, json.encode(usual_rules())).status() == 204
+    reordered = Set.of([Kind.buffer_stop, Kind.main_signal, Kind.powered_switch])
+    expect designer.put(url, json.encode(Rules { ..usual_rules(), protecting_kinds: reordered }))
+        .status()
+      == 204
     expect teams[0].is_approved(routes[0])
     expect designer.put(url, stricter_rules()).status() == 204
     expect not teams[0].is_approved(routes[0]) and teams[1].is_approved(routes[1])
