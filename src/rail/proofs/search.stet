@@ -116,6 +116,20 @@ proof fn still_lets_on(ground: Ground, before: Map<Leg, Int>, after: Map<Leg, In
   claim if lets_on(ground, before, leg) { lets_on(ground, after, leg) }
 }
 
+proof fn earns(
+  ground: Ground,
+  sides: [Leg],
+  distances: Map<Leg, Int>,
+  from: Leg,
+  leg: Leg,
+  distance_m: Int,
+  so_far_m: Int,
+) {
+  require lets_on(ground, distances, from), distances.get(from) is some(known) and known <= so_far_m
+  require is_next(ground.station, from, leg, distance_m - so_far_m)
+  claim is_earned(ground, sides, distances, leg, distance_m)
+}
+
 proof fn stays_earned(
   ground: Ground,
   sides: [Leg],
@@ -133,6 +147,22 @@ proof fn stays_earned(
     if lets_on(ground, before, leg) { lets_on(ground, after, leg) }
   } by {
     still_lets_on(ground, before, after, leg)
+  }
+
+  // A leg either keeps the way in that it had, or has just been reached through `next`.
+  prove every leg, now in after { is_earned(ground, sides, after, leg, now) } by {
+    if before.get(leg) == now {
+      prove is_earned(ground, sides, before, leg, now)
+      prove every from, was in before {
+        if lets_on(ground, before, from) and is_next(ground.station, from, leg, now - was) {
+          is_earned(ground, sides, after, leg, now)
+        }
+      } by {
+        earns(ground, sides, after, from, leg, now, was)
+      }
+    } else {
+      earns(ground, sides, after, next.leg, leg, now, next.distance_m)
+    }
   }
 }
 
