@@ -176,7 +176,6 @@ pub fn Path.side_approaches(self, station: Layout) -> List<Leg> {
   claim every leg: Leg {
     if @follows(station.plan) { result.has(leg) == is_side(station.plan, @route, leg) }
   } by {
-    nodes_are_the_plans(station, self, leg.node)
     used_legs_are_the_plans(station, self, leg)
   }
 

@@ -30,14 +30,6 @@ pub proof fn nodes_are_the_plans(station: Layout, path: Path, node: Name) {
   claim path.nodes.has(node) == runs_to(station.plan, path.route, node)
 
   track_joins(station, path, 0)
-  track_joins(station, path, path.passages.size)
-  prove every at, name in path.route.tracks {
-    station.plan.tracks.get(name) is some(track)
-      and path.nodes.has(track.from.node)
-      and path.nodes.has(track.to.node)
-  } by {
-    track_joins(station, path, at)
-  }
 
   prove every at, passage in path.passages { runs_to(station.plan, path.route, passage.node) } by {
     track_joins(station, path, at)
@@ -79,8 +71,5 @@ proof fn passage_uses(station: Layout, path: Path, at: Int, leg: Leg) {
     track_joins(station, path, other)
   }
 
-  prove runs_by(station.plan, path.route, leg)
-    == (leg.label == passage.entry or leg.label == passage.exit)
-  prove runs_to(station.plan, path.route, leg.node)
   prove layout.has_leg(station.plan, Leg { node: leg.node, label: passage.entry })
 }

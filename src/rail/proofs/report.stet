@@ -33,8 +33,6 @@ proof fn step_protects(
   claim is_protection(shown, station, rules, path.route, end)
   claim station.plan.nodes.get(end.at.node) != :boundary
     and (end.at.label == :end or is_barred(shown, end.at))
-
-  nodes_are_the_plans(station, path, end.at.node)
 }
 
 proof fn end_protects(
@@ -79,7 +77,6 @@ proof fn way_ends_well(
     and not runs_to(station.plan, path.route, last.node)
 
   nodes_are_the_plans(station, path, last.node)
-  prove approaches.is_accounted_for(station, steps, approach)
   prove approaches.names_if_end(steps, approach.ends, last)
   if approach.ends.first_where(end => end.at == last) is some(end) {
     end_protects(shown, station, rules, path, sides, steps, approach, end)

@@ -161,6 +161,7 @@ proof fn stays_earned(
         earns(ground, sides, after, from, leg, now, was)
       }
     } else {
+      // This is the second of those cases.
       earns(ground, sides, after, next.leg, leg, now, next.distance_m)
     }
   }
