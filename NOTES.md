@@ -11,6 +11,8 @@ SPEC.md is a short brief. Where it's silent, the safer reading was taken.
 - **What if a side approach leads back to the route, or round in a circle?** It's reported as open.
 - **Who is independent?** Someone who has never been a designer in that project. So a person's role
   in a project can't be changed, even after they've been removed from it.
+- **May an outsider know how many stations, routes or approvals other projects have added?** Ids are
+  counted across all projects, so the gaps in a project's own ids show that, and nothing of the designs.
 
 ## What must always hold
 1. Every side approach of my route ends in a named protection, or is reported as open.

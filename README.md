@@ -113,32 +113,63 @@ Every call has a bearer token. Below, P is `/projects/:project`, S is `P/station
 
 ## What's proved, and what's tested
 
-Proved, for every layout, route and set of rules, of the functions in src/rail/ whenever they return:
-- The search enters every side approach, and follows every way on from each node that doesn't end it.
-  Each approach names at least one end, and the end of every way from it, and is open unless all of
-  those protect.
-- The search passes through a node only as a vehicle could, and so never between a switch's branches.
-- A switch, a signal or a buffer stop is named as protection exactly when the rules above say so. A
-  signal isn't taken to be further away than it is by any searched way.
-- A protecting switch is set away from the branch that it protects, and a protecting signal is listed
-  as at stop.
+### Proved
+These hold for every layout, route and set of rules, of the calls that return. Which legs a node has,
+and how a vehicle passes it, is taken from two tables in src/rail/layout.stet.
+
+**Layouts and routes**
+- A layout of up to 2,000 nodes has no flaw exactly when every track joins two legs, and every leg has
+  one track. A route has none exactly when a train could run it, as described above.
+- A route's side approaches are exactly the unused legs of the switches and crossings on its tracks.
+
+**The search**
+- It enters every side approach, and follows every way on from each node that doesn't end it. It
+  passes through a node only as a vehicle could, and so never between a switch's branches.
+- It goes no further than it has to, and each distance is by the shortest way that it searched.
+- A switch, a signal or a buffer stop is named as protection exactly when the rules above say so.
+
+**A route's report**
+- It has every side approach and no other. Each names at least one end, and the end of every way from
+  it, and none that it doesn't lead to. It's open exactly when one of those doesn't protect, or a way
+  goes round in a circle.
+- The route's own switches lie the way that it runs, each protecting switch lies away from the branch
+  that it protects, and each protecting signal is at stop. Nothing else is set or held at stop.
+- With those settings made, no vehicle from a boundary or from the route itself can roll in by an
+  approach that isn't open. That takes a vehicle to stop at a signal that's at stop.
+
+**Conflicts**
+- Each route is either compared with the others, by the settings above, or named as broken.
+- A page lists exactly the conflicting pairs from its `after` up to its `next`, or to the end, in
+  order. A pair's switches are exactly those that it needs both ways. Reading all of a station's
+  routes in order of id, and putting the page in the reply, are only tested.
+
+**Edits and approvals**
 - An edit touches exactly those nodes and tracks of a route and its search that it changes or removes.
-- A page of conflicts that isn't full has every conflicting pair after its cursor, and a pair's
-  switches are exactly those that it needs both ways.
+  If it touches none, the route runs as it did, and a new search finds just what the old one did.
+- Of the approved routes that were read, exactly the touched ones are chosen for withdrawal. Reading
+  them, passing the right two layouts and saving the withdrawals are only tested.
+- An approval is only saved if it has the fingerprint of a report of the route, the layout and the
+  rules that its handler has just read, and has a waiver if an approach is open. That the fingerprint
+  changes whenever the design does is only tested.
 
-It's also proved that the test of a checker's decision passes exactly when it has the report's
-fingerprint, and has a waiver if an approach is open.
+### Checked at run time
+The database refuses a commit that would break any of these:
+- Only a current checker gives an approval, and nobody's duty in a project changes.
+- A route has at most one standing approval. A withdrawal is final, and leaves the approval's checker,
+  fingerprint, waiver and date as they were.
+- A change to a route's start, tracks or speed, or to the rules, leaves no approval of the old design
+  standing. The database can't check that of a layout edit.
 
-Checked by the database on every write: only a current checker gives an approval, nobody's duty in a
-project changes, a route has at most one standing approval, and a withdrawal is final.
-
-Only tested:
-- On random stations: that the search ends, goes no further than it should and finds circles, against
-  a slow model; that no vehicle can roll in by a protected approach; that an edit changes the reports
-  of exactly the routes that it touches; and paging through conflicts.
-- By examples: following a route's tracks, and the settings of its own switches.
-- Through the server: all of HTTP and SQL. That includes putting reports together, saving withdrawals,
-  approvals that race with edits, and keeping projects and duties apart.
+### Only tested
+- That the search ends, and doesn't panic. On random stations it's also compared with a slow model,
+  which reads only what the designer entered.
+- All of HTTP, JSON and SQL, through the server:
+  - Random histories of layout edits, route edits, rule changes, approvals and restarts run against a
+    model. After each step, an approval has to stand exactly if its design is still the one that was
+    read. At the end, the approvals' records and the conflicts are compared too.
+  - Approvals race with edits, and a layout edit meets crashes and a lost database.
+  - Each call of the API is made by every kind of caller. For a fixed list of requests, an outsider's
+    replies don't change as a project's designs are entered, approved and edited.
 - test/largest.py runs the largest layout through the built program, and slow/most-routes.sh does so
   with 1,000 routes. There a layout edit took about 1 s, and the slowest read, a page of 100 routes
   with 198 approaches each, about 9 s.

@@ -18,6 +18,7 @@ pub fn search(station: Layout, rules: Rules, path: Path) -> Map<Leg, Step> {
   // It goes on by just the ways that a vehicle can take, and so never from branch to branch.
   claim every leg, step in result { goes_on_by_exits(station, leg, step) }
 
+  // It comes to a leg only from a side approach, or through a node that lets it go on.
   claim every leg, step in result {
     has_way_in(station, path.side_approaches(station), result, leg, step.distance_m)
   }
@@ -25,8 +26,8 @@ pub fn search(station: Layout, rules: Rules, path: Path) -> Map<Leg, Step> {
   // Each finding is what the rules make of the node, at the end of the search.
   claim every leg, step in result { is_judged(station, rules, path, result, leg, step) }
 
-  // It goes no further than it has to. Any search that leaves nothing out comes to all of these
-  // legs, so none is here only because a circle of them vouch for each other.
+  // It goes no further than it has to: any search that leaves nothing out comes to all of these
+  // legs, and finds them no further away. So a circle of legs can't be each other's only way in.
   claim every rival: Map<Leg, Step> {
     if is_complete(station, rules, path, path.side_approaches(station), rival) {
       is_within(result, rival)
