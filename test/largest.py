@@ -2,8 +2,8 @@
 """Runs the largest layout through each route of the built program, and prints the times.
 
 The layout has as many nodes as are allowed, with the longest names. Every side approach joins one
-stem, which is open at its far end, so every route searches nearly all of it. The argument is the
-number of routes, which slow/ raises to the limit.
+stem, which comes in several shapes and is open in each, so every route searches nearly all of it.
+The argument is the number of routes, which slow/ raises to the limit.
 """
 import json, os, subprocess, sys, time, urllib.error, urllib.request
 
@@ -31,52 +31,89 @@ def long(name):
     return name.rjust(100, "_")
 
 
-def largest_layout(is_comb):
+class Plan:
+    def __init__(self):
+        self.nodes, self.tracks = {}, {}
+
+    def room(self):
+        return 2_000 - len(self.nodes)
+
+    def node(self, kind):
+        name = long(f"n{len(self.nodes)}")
+        self.nodes[name] = kind
+        return name
+
+    def join(self, one, other):
+        name = long(f"t{len(self.tracks)}")
+        self.tracks[name] = {"from": one, "to": other, "length_m": 1_000_000}
+        return name
+
+
+# A shape fills the rest of the plan from the stem on, and returns how many ends the stem has.
+
+
+def line(plan, stem):
+    while plan.room() > 1:
+        joint = plan.node("joint")
+        plan.join(stem, joint + ".a")
+        stem = joint + ".b"
+    plan.join(stem, plan.node("boundary") + ".end")
+    return 1
+
+
+def comb(plan, stem):
+    """This has the most ends."""
+    traps = 0
+    while plan.room() > 2:
+        fork, trap = plan.node("powered_switch"), plan.node("powered_switch")
+        plan.join(stem, fork + ".toe")
+        plan.join(fork + ".right", trap + ".left")
+        plan.join(trap + ".toe", trap + ".right")
+        stem, traps = fork + ".left", traps + 1
+    return traps + line(plan, stem)
+
+
+def cross_twice(plan, stem):
+    """Goes both ways over as many crossings as leave room for one more node."""
+    crossings = [plan.node("crossing") for _ in range(plan.room() - 1)]
+    for entry, leaving in (".a", ".b"), (".c", ".d"):
+        for crossing in crossings:
+            plan.join(stem, crossing + entry)
+            stem = crossing + leaving
+    return stem
+
+
+def balloon(plan, stem):
+    """This has the deepest search, which turns in a loop and comes back to each of the sides."""
+    stem, turn = cross_twice(plan, stem), plan.node("hand_switch")
+    plan.join(stem, turn + ".toe")
+    plan.join(turn + ".left", turn + ".right")
+    return 199
+
+
+def largest_layout(shape):
     """Returns the layout, a short and a long route, and how many ends the stem has."""
-    nodes, tracks = {}, {}
-
-    def node(kind):
-        name = long(f"n{len(nodes)}")
-        nodes[name] = kind
-        return name
-
-    def join(one, other):
-        name = long(f"t{len(tracks)}")
-        tracks[name] = {"from": one, "to": other, "length_m": 1_000_000}
-        return name
-
+    plan = Plan()
+    node, join = plan.node, plan.join
     first, switch, second = node("main_signal"), node("hand_switch"), node("main_signal")
     join(node("boundary") + ".end", first + ".approach")
     short = [join(first + ".beyond", switch + ".toe"), join(switch + ".left", second + ".approach")]
 
-    line, stem, crossed = second + ".beyond", switch + ".right", []
+    ahead, stem, crossed = second + ".beyond", switch + ".right", []
     for _ in range(99):
         crossing = node("crossing")
-        crossed.append(join(line, crossing + ".a"))
-        line = crossing + ".b"
+        crossed.append(join(ahead, crossing + ".a"))
+        ahead = crossing + ".b"
         for side in ".c", ".d":
             merge = node("hand_switch")
             join(stem, merge + ".left")
             join(crossing + side, merge + ".right")
             stem = merge + ".toe"
-    crossed.append(join(line, node("boundary") + ".end"))
+    crossed.append(join(ahead, node("boundary") + ".end"))
 
-    ends = 1
-    while len(nodes) < 1_999:
-        if is_comb and len(nodes) < 1_998:
-            fork, trap = node("powered_switch"), node("powered_switch")
-            join(stem, fork + ".toe")
-            join(fork + ".right", trap + ".left")
-            join(trap + ".toe", trap + ".right")
-            stem, ends = fork + ".left", ends + 1
-        else:
-            joint = node("joint")
-            join(stem, joint + ".a")
-            stem = joint + ".b"
-    join(stem, node("boundary") + ".end")
-
+    ends = shape(plan, stem)
     routes = [{"start": first, "tracks": short}, {"start": second, "tracks": crossed}]
-    return {"nodes": nodes, "tracks": tracks}, *routes, ends
+    return {"nodes": plan.nodes, "tracks": plan.tracks}, *routes, ends
 
 
 def add_member(project, duty):
@@ -85,8 +122,8 @@ def add_member(project, duty):
     return call(ADMIN, "POST", f"/accounts/{account}/token")["token"]
 
 
-def review(project, designer, checker, is_comb, count):
-    layout, short, crossing, ends = largest_layout(is_comb)
+def review(project, designer, checker, shape, count):
+    layout, short, crossing, ends = largest_layout(shape)
     entered = {"name": "Largest", "layout": layout}
     added = call(designer, "POST", f"{project}/stations", entered, timed="add the station")
     station = f"{project}/stations/{added['id']}"
@@ -130,6 +167,21 @@ def review(project, designer, checker, is_comb, count):
     assert refused["error"] == "a layout has at most 2000 nodes"
 
 
+def add_station(project, designer, layout, route, count):
+    """Returns the path of a station that has this many copies of the route, and their ids."""
+    added = call(designer, "POST", f"{project}/stations", {"name": "Largest", "layout": layout})
+    station = f"{project}/stations/{added['id']}"
+    bodies = [{"name": f"r{n}", "speed_kmh": 1_000, **route} for n in range(count)]
+    return station, [call(designer, "POST", f"{station}/routes", body)["id"] for body in bodies]
+
+
+def list_longest(project, designer, checker, shape, count):
+    layout, _, crossing, _ = largest_layout(shape)
+    station, _ = add_station(project, designer, layout, crossing, count)
+    listed = call(checker, "GET", f"{station}/routes", timed=f"list {count} in a {shape.__name__}")
+    assert [len(row["open_approaches"]) for row in listed["items"]] == [198] * count
+
+
 def wait_until_up():
     for _ in range(600):
         try:
@@ -146,8 +198,9 @@ try:
     people = add_member(project, "designer"), add_member(project, "checker")
     rules = {"protecting_kinds": ["powered_switch"], "min_signal_distance_m": 0, "max_signal_speed_kmh": 1}
     call(people[0], "PUT", f"{project}/rules", rules)
-    review(project, *people, is_comb=False, count=1)  # the deepest search
-    review(project, *people, is_comb=True, count=ROUTES)  # the most ends
+    review(project, *people, line, count=1)
+    review(project, *people, comb, count=ROUTES)
+    list_longest(project, *people, balloon, count=100)
 finally:
     server.terminate()
     server.wait()
