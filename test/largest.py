@@ -176,9 +176,16 @@ def add_station(project, designer, layout, route, count):
 
 
 def list_longest(project, designer, checker, shape, count):
+    """The list and the conflicts both search once from each route, so they should take alike."""
     layout, _, crossing, _ = largest_layout(shape)
     station, _ = add_station(project, designer, layout, crossing, count)
+    began = time.monotonic()
+    call(checker, "GET", f"{station}/conflicts", timed=f"compare {count} in a {shape.__name__}")
+    allowed = 2 + 10 * (time.monotonic() - began)
+
+    began = time.monotonic()
     listed = call(checker, "GET", f"{station}/routes", timed=f"list {count} in a {shape.__name__}")
+    assert time.monotonic() - began < allowed, "the list takes far longer than its searches"
     assert [len(row["open_approaches"]) for row in listed["items"]] == [198] * count
 
 
@@ -200,7 +207,9 @@ try:
     call(people[0], "PUT", f"{project}/rules", rules)
     review(project, *people, line, count=1)
     review(project, *people, comb, count=ROUTES)
-    list_longest(project, *people, balloon, count=100)
+    review(project, *people, balloon, count=1)
+    for shape in line, comb, balloon:
+        list_longest(project, *people, shape, count=100)
 finally:
     server.terminate()
     server.wait()
