@@ -6,6 +6,7 @@ import server/http
 import server/verbs { Verbs }
 import ./access { Member }
 import ./projects
+import ./rail/approaches
 import ./rail/conflicts { Conflict, Needs, Pair }
 import ./rail/search
 import ./rail/settings
@@ -45,8 +46,26 @@ fn show_route(member: Member, request: http.Request, station: Int, route: Int) -
   request.compute(() => review(layout, rules, saved))
 }
 
-data Summary { route: format.Flat<Saved>, flaw: Text?, open_approaches: List<Leg>? }
+data Summary { route: format.Flat<Saved>, flaw: Text? = none, open_approaches: List<Leg>? = none }
 Summary is Json { writes_null = true }
+
+fn summary(layout: Layout, rules: Rules, saved: Saved) -> Summary {
+  // The list has just the open approaches of the route's full report.
+  claim (result.open_approaches is none) == (Path(layout, saved.route()) fails _)
+  claim every leg: Leg {
+    if result.open_approaches is some(open) and Path(layout, saved.route()) returns path {
+      if report.report(layout, rules, path) returns shown {
+        open.has(leg)
+          == any approach in shown.approaches { approach.is_open and approach.side == leg }
+      }
+    }
+  }
+
+  route = format.Flat(saved)
+  path = Path(layout, saved.route()) catch flaw { return Summary { route, flaw: flaw.message } }
+  steps = search.search(layout, rules, path)
+  Summary { route, open_approaches: approaches.open_sides(layout, path, steps) }
+}
 
 fn list_routes(
   member: Member,
@@ -62,11 +81,7 @@ fn list_routes(
     )
   })
 
-  items = request.compute(() => page.items.map(saved => {
-    Review { route, flaw, report: found } = review(layout, rules, saved)
-    Summary { route, flaw, open_approaches: found.map(each => each.open_approaches()) }
-  }))
-
+  items = request.compute(() => page.items.map(saved => summary(layout, rules, saved)))
   Page { items, next: page.next }
 }
 

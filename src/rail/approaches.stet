@@ -1,5 +1,5 @@
 // Says where each of a route's side approaches ends.
-part proofs/approaches
+part proofs/approaches, proofs/open_sides
 
 import json { Json }
 import ./layout { Layout, Leg }
@@ -25,12 +25,14 @@ pub fn approaches(station: Layout, path: Path, steps: Map<Leg, Step>) -> List<Ap
 pub spec fn is_accounted_for(station: Layout, steps: Map<Leg, Step>, found: Approach) -> Bool {
   link = station.links.get(found.side) else return false
   not found.ends.is_empty()
-    and (every way: List<Leg> {
-      if is_way(steps, link.far_end, way) { names_if_end(steps, found.ends, way[way.size - 1]) }
+    and (every way: Way {
+      if is_way(steps, link.far_end, way.legs) {
+        names_if_end(steps, found.ends, way.legs[way.legs.size - 1])
+      }
     })
     and (every end in found.ends { is_true_end(steps, link.far_end, end) })
-    and (every way: List<Leg> {
-      if is_way(steps, link.far_end, way) and ends_in_circle(way) { found.is_open }
+    and (every way: Way {
+      if is_way(steps, link.far_end, way.legs) and ends_in_circle(way.legs) { found.is_open }
     })
     and found.is_open == any end in found.ends { end.finding.effect != :protects }
 }
@@ -53,7 +55,8 @@ spec fn ends_in_circle(way: [Leg]) -> Bool {
   any at in 0..way.size - 1 { way[at] == way[way.size - 1] }
 }
 
-spec data Way { legs: List<Leg> }
+// Unlike a List, this has no limit on its size, so a proof can always extend one.
+pub spec data Way { legs: List<Leg> }
 
 // Some way from this very approach ends there, for the reason that's given.
 spec fn is_true_end(steps: Map<Leg, Step>, first: Leg, end: End) -> Bool {
@@ -76,16 +79,18 @@ fn approach(station: Layout, steps: Map<Leg, Step>, side: Leg) -> Approach {
   var walk = Walk {}
   first = station.link(side).far_end
   walk.follow(steps, first, proof_only([first]))
-  prove every way: List<Leg> {
-    if is_way(steps, first, way) { names_if_end(steps, walk.ends, way[way.size - 1]) }
+  prove every way: Way {
+    if is_way(steps, first, way.legs) {
+      names_if_end(steps, walk.ends, way.legs[way.legs.size - 1])
+    }
   } by {
-    stays_inside(steps, walk, first, way, way.size - 1)
+    stays_inside(steps, walk, first, way.legs, way.legs.size - 1)
   }
 
-  prove every way: List<Leg> {
-    if is_way(steps, first, way) and ends_in_circle(way) { has_circled(walk.ends) }
+  prove every way: Way {
+    if is_way(steps, first, way.legs) and ends_in_circle(way.legs) { has_circled(walk.ends) }
   } by {
-    finds_circle(steps, walk, first, way)
+    finds_circle(steps, walk, first, way.legs)
   }
 
   Approach { side, is_open: walk.ends.any(end => end.finding.effect != :protects), ends: walk.ends }
@@ -143,4 +148,71 @@ fn Walk.follow(edit self, steps: Map<Leg, Step>, at: Leg, way: ProofOnly<List<Le
 
   @ranks = proof_only(@ranks.with_entry(at, @finished.size))
   @finished.add(at)
+}
+
+// Returns just the sides that are open. Naming the ends takes a walk for each approach, but this
+// looks at each leg once, however many approaches lead to it.
+pub fn open_sides(station: Layout, path: Path, steps: Map<Leg, Step>) -> List<Leg> {
+  claim every side in result { path.side_approaches(station).has(side) }
+  claim every found: Approach {
+    if path.side_approaches(station).has(found.side) and is_accounted_for(station, steps, found) {
+      result.has(found.side) == found.is_open
+    }
+  }
+
+  sides = path.side_approaches(station)
+  var sweep = Sweep {}, open = List<Leg>()
+  for at, side in sides {
+    invariant are_shielded(steps, sweep) and are_exposed_since(steps, Set<Leg>(), sweep)
+    invariant every done in open { sides[..at].has(done) }
+    invariant every done in sides[..at] { is_answered(station, sweep, open, done) }
+
+    if not sweep.is_shielded(steps, station.link(side).far_end) { open.push(side) }
+  }
+
+  prove every found: Approach {
+    if sides.has(found.side) and is_accounted_for(station, steps, found) {
+      open.has(found.side) == found.is_open
+    }
+  } by {
+    agrees_with_walk(station, steps, sweep, open, found)
+  }
+
+  open
+}
+
+// `shielded` has the legs of `seen` from which every way is known to end in protection.
+type Sweep {
+  seen: Set<Leg> = Set(),
+  shielded: Set<Leg> = Set(),
+  ranks: ProofOnly<SpecMap<Leg, Int>> = proof_only(SpecMap<Leg, Int>()),
+}
+
+fn Sweep.is_shielded(edit self, steps: Map<Leg, Step>, at: Leg) -> Bool {
+  proved require are_shielded(steps, self)
+  claim are_shielded(steps, self) and keeps_answers(old self, self)
+  claim are_exposed_since(steps, old @seen, self)
+  claim @seen.has(at) and result == @shielded.has(at)
+  claim if result { adds_only_shielded(old @seen, self) }
+
+  // A leg that's seen and isn't shielded is either open, or on the way here, which is a circle.
+  if @seen.has(at) { return @shielded.has(at) }
+  @seen.add(at)
+  step = steps.get(at) else panic("the search has a step for every leg that it goes on to")
+  if step.finding.effect == :open { return false }
+  if step.finding.effect == :goes_on {
+    spec entered = self
+    for index, next in step.onward {
+      invariant are_shielded(steps, self) and keeps_answers(entered, self)
+      invariant adds_only_shielded(entered.seen, self)
+      invariant every done in step.onward[..index] { @shielded.has(done) }
+
+      // allow(may-not-terminate): each level adds a leg to `seen`, and a layout has at most 8,000.
+      if not @is_shielded(steps, next) { return false }
+    }
+  }
+
+  @ranks = proof_only(@ranks.with_entry(at, @shielded.size))
+  @shielded.add(at)
+  true
 }

@@ -112,6 +112,8 @@ test "the search agrees with a slow model" (seed: u64) {
       (approach.is_open, Set.of(protections.map(end => end.at)))
     })
 
+    expect approaches.open_sides(world.station, path, steps)
+      == found.filter(approach => approach.is_open).map(approach => approach.side)
     expect model.nearest == Map.of_pairs(steps.map((leg, step) => (leg, step.distance_m)))
   }
 }

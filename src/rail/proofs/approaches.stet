@@ -62,27 +62,36 @@ spec fn has_circled(ends: [End]) -> Bool {
 }
 
 spec fn is_ranked(steps: Map<Leg, Step>, walk: Walk) -> Bool {
-  has_circled(walk.ends) or every leg in walk.finished {
-    walk.ranks.get(leg) is some(rank)
-      and rank < walk.finished.size
+  has_circled(walk.ends) or are_ranked(steps, walk.finished, walk.ranks)
+}
+
+spec fn are_ranked(steps: Map<Leg, Step>, finished: Set<Leg>, ranks: SpecMap<Leg, Int>) -> Bool {
+  every leg in finished {
+    ranks.get(leg) is some(rank)
+      and rank < finished.size
       and steps.get(leg) is some(step)
       and (step.finding.effect != :goes_on or every next in step.onward {
-        walk.finished.has(next) and walk.ranks.get(next) is some(lower) and lower < rank
+        finished.has(next) and ranks.get(next) is some(lower) and lower < rank
       })
   }
 }
 
-proof fn descends(steps: Map<Leg, Step>, walk: Walk, first: Leg, way: [Leg], at: Int) {
-  require is_ranked(steps, walk), not has_circled(walk.ends), walk.finished.has(first)
+proof fn descends(
+  steps: Map<Leg, Step>,
+  finished: Set<Leg>,
+  ranks: SpecMap<Leg, Int>,
+  first: Leg,
+  way: [Leg],
+  at: Int,
+) {
+  require are_ranked(steps, finished, ranks), finished.has(first)
   require is_way(steps, first, way), 0 <= at < way.size
-  claim walk.finished.has(way[at])
+  claim finished.has(way[at])
   claim every before in 0..at {
-    walk.ranks.get(way[before]) is some(higher)
-      and walk.ranks.get(way[at]) is some(rank)
-      and rank < higher
+    ranks.get(way[before]) is some(higher) and ranks.get(way[at]) is some(rank) and rank < higher
   }
 
-  if at > 0 { descends(steps, walk, first, way, at - 1) }
+  if at > 0 { descends(steps, finished, ranks, first, way, at - 1) }
 }
 
 proof fn finds_circle(steps: Map<Leg, Step>, walk: Walk, first: Leg, way: [Leg]) {
@@ -92,5 +101,7 @@ proof fn finds_circle(steps: Map<Leg, Step>, walk: Walk, first: Leg, way: [Leg])
     ends_in_circle(way)
   claim has_circled(walk.ends)
 
-  if not has_circled(walk.ends) { descends(steps, walk, first, way, way.size - 1) }
+  if not has_circled(walk.ends) {
+    descends(steps, walk.finished, walk.ranks, first, way, way.size - 1)
+  }
 }
