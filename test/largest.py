@@ -6,12 +6,13 @@ stem, which comes in several shapes and is open in each, so every route searches
 The argument is the number of routes, which slow/ raises to the limit.
 """
 import json, os, subprocess, sys, time, urllib.error, urllib.request
+from concurrent.futures import ThreadPoolExecutor
 
 ROUTES = int(sys.argv[1]) if len(sys.argv) > 1 else 100
 ADMIN = "the-admin-token-for-this-script"
 
 
-def call(token, method, path, body=None, expect=None, timed=None):
+def send(token, method, path, body=None, expect=None, timed=None):
     headers = {"authorization": f"Bearer {token}", "content-type": "application/json"}
     data = None if body is None else json.dumps(body).encode()
     request = urllib.request.Request(os.environ["URL"] + path, data, headers, method=method)
@@ -24,11 +25,17 @@ def call(token, method, path, body=None, expect=None, timed=None):
     if timed:
         print(f"{timed}: {time.monotonic() - began:.2f} s, {len(text):,} bytes", flush=True)
     assert reply.status == expect if expect else reply.status < 300, (path, reply.status, text[:300])
+    return text
+
+
+def call(*arguments, **options):
+    text = send(*arguments, **options)
     return json.loads(text) if text else None
 
 
 def long(name):
-    return name.rjust(100, "_")
+    """A quote takes two bytes in JSON, which is the most that one of a name's bytes can."""
+    return name.rjust(100, '"')
 
 
 class Plan:
@@ -62,7 +69,6 @@ def line(plan, stem):
 
 
 def comb(plan, stem):
-    """This has the most ends."""
     traps = 0
     while plan.room() > 2:
         fork, trap = plan.node("powered_switch"), plan.node("powered_switch")
@@ -70,6 +76,18 @@ def comb(plan, stem):
         plan.join(fork + ".right", trap + ".left")
         plan.join(trap + ".toe", trap + ".right")
         stem, traps = fork + ".left", traps + 1
+    return traps + line(plan, stem)
+
+
+def ladder(plan, stem):
+    """This has the most ends and settings, since every switch protects the branch of another."""
+    traps = 0
+    while plan.room() > 2:
+        one, other = plan.node("powered_switch"), plan.node("powered_switch")
+        plan.join(stem, one + ".toe")
+        plan.join(one + ".left", other + ".toe")
+        plan.join(one + ".right", other + ".right")
+        stem, traps = other + ".left", traps + 2
     return traps + line(plan, stem)
 
 
@@ -189,6 +207,23 @@ def list_longest(project, designer, checker, shape, count):
     assert [len(row["open_approaches"]) for row in listed["items"]] == [198] * count
 
 
+def compare_most(project, designer, checker, shape, count):
+    layout, short, _, _ = largest_layout(shape)
+    station, _ = add_station(project, designer, layout, short, count)
+    url = f"{station}/conflicts"
+    compared = call(checker, "GET", url, timed=f"compare {count} short in a {shape.__name__}")
+    assert compared == {"items": [], "broken_route_ids": []}
+
+
+def read_together(project, designer, checker, shape):
+    layout, _, crossing, _ = largest_layout(shape)
+    station, [route_id] = add_station(project, designer, layout, crossing, 1)
+    url = f"{station}/routes/{route_id}"
+    report = send(checker, "GET", url, timed=f"read the longest route in a {shape.__name__}")
+    with ThreadPoolExecutor(16) as readers:
+        assert all(readers.map(lambda _: send(checker, "GET", url) == report, range(32)))
+
+
 def wait_until_up():
     for _ in range(600):
         try:
@@ -208,6 +243,8 @@ try:
     review(project, *people, line, count=1)
     review(project, *people, comb, count=ROUTES)
     review(project, *people, balloon, count=1)
+    compare_most(project, *people, ladder, count=1_000)
+    read_together(project, *people, ladder)
     for shape in line, comb, balloon:
         list_longest(project, *people, shape, count=100)
 finally:
