@@ -243,9 +243,10 @@ try:
     review(project, *people, line, count=1)
     review(project, *people, comb, count=ROUTES)
     review(project, *people, balloon, count=1)
-    compare_most(project, *people, ladder, count=1_000)
-    read_together(project, *people, ladder)
-    for shape in line, comb, balloon:
+    review(project, *people, ladder, count=1)
+    for shape in line, comb, ladder, balloon:
+        compare_most(project, *people, shape, count=1_000 if shape is ladder else ROUTES)
+        read_together(project, *people, shape)
         list_longest(project, *people, shape, count=100)
 finally:
     server.terminate()
