@@ -19,9 +19,12 @@ import ./stations
 import ./wire { Paging }
 
 pub fn add_routes(edit router: http.Router<Text>) {
-  router.read("GET /projects/:project/stations/:station/routes", list_routes)
-  router.read("GET /projects/:project/stations/:station/routes/:route", show_route)
-  router.read("GET /projects/:project/stations/:station/conflicts", list_conflicts)
+  // At the limits a report is about 90 MB of JSON, and the conflicts compare two million settings.
+  router.with(http.Options { cpu: 2s, memory: 512 << 20 }, large => {
+    large.read("GET /projects/:project/stations/:station/routes", list_routes)
+    large.read("GET /projects/:project/stations/:station/routes/:route", show_route)
+    large.read("GET /projects/:project/stations/:station/conflicts", list_conflicts)
+  })
 }
 
 // A layout edit can break a route. It then has a flaw in place of a report.
