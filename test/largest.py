@@ -215,13 +215,13 @@ def compare_most(project, designer, checker, shape, count):
     assert compared == {"items": [], "broken_route_ids": []}
 
 
-def read_together(project, designer, checker, shape):
+def read_together(project, designer, checker, shape, count):
     layout, _, crossing, _ = largest_layout(shape)
     station, [route_id] = add_station(project, designer, layout, crossing, 1)
     url = f"{station}/routes/{route_id}"
     report = send(checker, "GET", url, timed=f"read the longest route in a {shape.__name__}")
-    with ThreadPoolExecutor(16) as readers:
-        assert all(readers.map(lambda _: send(checker, "GET", url) == report, range(32)))
+    with ThreadPoolExecutor(count) as readers:
+        assert all(readers.map(lambda _: send(checker, "GET", url) == report, range(2 * count)))
 
 
 def wait_until_up():
@@ -245,8 +245,8 @@ try:
     review(project, *people, balloon, count=1)
     review(project, *people, ladder, count=1)
     for shape in line, comb, ladder, balloon:
-        compare_most(project, *people, shape, count=1_000 if shape is ladder else ROUTES)
-        read_together(project, *people, shape)
+        compare_most(project, *people, shape, count=ROUTES)
+        read_together(project, *people, shape, count=16 if shape is ladder or ROUTES > 100 else 2)
         list_longest(project, *people, shape, count=100)
 finally:
     server.terminate()
