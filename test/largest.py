@@ -207,12 +207,23 @@ def list_longest(project, designer, checker, shape, count):
     assert [len(row["open_approaches"]) for row in listed["items"]] == [198] * count
 
 
-def compare_most(project, designer, checker, shape, count):
+def review_most(project, designer, checker, shape, count):
+    """Compares and approves this many routes, and then edits the layout under them."""
     layout, short, _, _ = largest_layout(shape)
-    station, _ = add_station(project, designer, layout, short, count)
+    station, ids = add_station(project, designer, layout, short, count)
     url = f"{station}/conflicts"
     compared = call(checker, "GET", url, timed=f"compare {count} short in a {shape.__name__}")
     assert compared == {"items": [], "broken_route_ids": []}
+
+    report = call(checker, "GET", f"{station}/routes/{ids[0]}")["report"]
+    for route_id in ids:
+        decision = {"fingerprint": report["fingerprint"], "waiver": "Agreed."}
+        call(checker, "POST", f"{station}/routes/{route_id}/approval", decision)
+
+    layout["tracks"][report["searched"][-1]["track"]]["length_m"] = 999
+    body = {"name": "Largest", "revision": 1, "layout": layout}
+    edited = call(designer, "PUT", station, body, timed=f"withdraw {count} in a {shape.__name__}")
+    assert edited["withdrawn_route_ids"] == ids
 
 
 def read_together(project, designer, checker, shape, count):
@@ -245,7 +256,7 @@ try:
     review(project, *people, balloon, count=1)
     review(project, *people, ladder, count=1)
     for shape in line, comb, ladder, balloon:
-        compare_most(project, *people, shape, count=ROUTES)
+        review_most(project, *people, shape, count=ROUTES)
         read_together(project, *people, shape, count=16 if shape is ladder or ROUTES > 100 else 2)
         list_longest(project, *people, shape, count=100)
 finally:
