@@ -50,9 +50,9 @@ class Plan:
         self.nodes[name] = kind
         return name
 
-    def join(self, one, other):
+    def join(self, one, other, length_m=1_000_000):
         name = long(f"t{len(self.tracks)}")
-        self.tracks[name] = {"from": one, "to": other, "length_m": 1_000_000}
+        self.tracks[name] = {"from": one, "to": other, "length_m": length_m}
         return name
 
 
@@ -91,12 +91,12 @@ def ladder(plan, stem):
     return traps + line(plan, stem)
 
 
-def cross_twice(plan, stem):
+def cross_twice(plan, stem, length_m=1_000_000):
     """Goes both ways over as many crossings as leave room for one more node."""
     crossings = [plan.node("crossing") for _ in range(plan.room() - 1)]
     for entry, leaving in (".a", ".b"), (".c", ".d"):
         for crossing in crossings:
-            plan.join(stem, crossing + entry)
+            plan.join(stem, crossing + entry, length_m)
             stem = crossing + leaving
     return stem
 
@@ -107,6 +107,27 @@ def balloon(plan, stem):
     plan.join(stem, turn + ".toe")
     plan.join(turn + ".left", turn + ".right")
     return 199
+
+
+def shortcuts(plan, stem):
+    """This has the slowest search. One switch after another turns out to be needed both ways, and
+    each opens a shorter way to a long line, whose distances then all have to be found again."""
+    split = plan.node("hand_switch")
+    plan.join(stem, split + ".toe")
+    near, far, stem = split + ".left", split + ".right", plan.node("boundary") + ".end"
+    for length_m in range(200, 0, -1):
+        one, other, merge = (plan.node("hand_switch") for _ in range(3))
+        contested = plan.node("powered_switch")
+        plan.join(near, one + ".toe", 0)
+        plan.join(far, other + ".toe", 1_000)
+        plan.join(one + ".right", contested + ".left", length_m)
+        plan.join(other + ".right", contested + ".right", 1_000)
+        plan.join(contested + ".toe", merge + ".right", 0)
+        plan.join(stem, merge + ".left", 0)
+        near, far, stem = one + ".left", other + ".left", merge + ".toe"
+    for end in near, far:
+        plan.join(end, plan.node("boundary") + ".end")
+    return 2 + line(plan, cross_twice(plan, stem, 0))
 
 
 def largest_layout(shape):
@@ -259,6 +280,9 @@ try:
         review_most(project, *people, shape, count=ROUTES)
         read_together(project, *people, shape, count=16 if shape is ladder or ROUTES > 100 else 2)
         list_longest(project, *people, shape, count=100)
+
+    # These few routes take about as long to search as 1,000 do in any other shape.
+    review_most(project, *people, shortcuts, count=50)
 finally:
     server.terminate()
     server.wait()
