@@ -23,7 +23,7 @@ pub fn add_routes(edit router: http.Router<Text>) {
   router.read("GET /projects/:project/stations", list_stations)
   router.query("GET /projects/:project/stations/:station", show_station)
 
-  // An edit searches from every approved route, which takes about a second at the limits.
+  // An edit searches from every approved route, which takes several seconds at the limits.
   router.with(http.Options { max_body: 4_000_000, cpu: 10s }, large => {
     large.change("POST /projects/:project/stations", add_station)
     large.change("PUT /projects/:project/stations/:station", edit_station)
@@ -97,7 +97,7 @@ fn withdraw_touched(
     "select * from {routes.of_station(member, station)} where is_approved order by id"
   )
 
-  due = withdrawals(before, after, rules, approved)
+  due = withdrawals(edit tx, before, after, rules, approved)
   for Withdrawal { route_id, touched } in due {
     member.withdraw(edit tx, "route_id = {route_id}", :layout_edit, touched)
   }
@@ -107,21 +107,33 @@ fn withdraw_touched(
 
 data Withdrawal { route_id: Int, touched: Parts }
 
-fn withdrawals(before: Layout, after: Plan, rules: Rules, approved: [Saved]) -> List<Withdrawal> {
+fn withdrawals(
+  edit tx: Tx,
+  before: Layout,
+  after: Plan,
+  rules: Rules,
+  approved: [Saved],
+) -> List<Withdrawal> {
   claim every saved in approved {
-    if is_touched(before, after, rules, saved) {
+    if succeeds and is_touched(before, after, rules, saved) {
       any due in result { due.route_id == saved.id }
     }
   }
 
-  claim every due in result {
-    any saved in approved {
-      saved.id == due.route_id and is_touched(before, after, rules, saved)
+  claim if succeeds {
+    every due in result {
+      any saved in approved {
+        saved.id == due.route_id and is_touched(before, after, rules, saved)
+      }
     }
   }
 
   var due = List<Withdrawal>()
   for saved in approved {
+    // The searches together can take longer than the database lets a transaction sit idle, so each
+    // begins with a statement. Waiting for it also gives other requests a turn.
+    _ = tx.one<Int>("select 1")
+
     path = Path(before, saved.route()) catch _ { panic("an edit that breaks a route withdraws it") }
     touched = edits.touched_by_edit(before, after, rules, path)
     if touched.is_empty() { continue }
