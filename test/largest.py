@@ -3,12 +3,13 @@
 
 The layout has as many nodes as are allowed, with the longest names. Every side approach joins one
 stem, which comes in several shapes and is open in each, so every route searches nearly all of it.
-The argument is the number of routes, which slow/ raises to the limit.
+The argument is the number of routes, which slow/ raises to the limit. It then tries more shapes too.
 """
 import json, os, subprocess, sys, time, urllib.error, urllib.request
 from concurrent.futures import ThreadPoolExecutor
 
 ROUTES = int(sys.argv[1]) if len(sys.argv) > 1 else 100
+IS_SLOW = ROUTES > 100
 ADMIN = "the-admin-token-for-this-script"
 
 
@@ -276,9 +277,9 @@ try:
     review(project, *people, comb, count=ROUTES)
     review(project, *people, balloon, count=1)
     review(project, *people, ladder, count=1)
-    for shape in line, comb, ladder, balloon:
-        review_most(project, *people, shape, count=ROUTES)
-        read_together(project, *people, shape, count=16 if shape is ladder or ROUTES > 100 else 2)
+    for shape in [line, comb, ladder, balloon] if IS_SLOW else [ladder, balloon]:
+        review_most(project, *people, shape, count=ROUTES if IS_SLOW else 20)
+        read_together(project, *people, shape, count=16 if IS_SLOW or shape is ladder else 2)
         list_longest(project, *people, shape, count=100)
 
     # These few routes take about as long to search as 1,000 do in any other shape.
