@@ -112,6 +112,13 @@ test "only staff add projects and hand out tokens, and a new token ends the last
   })
 }
 
+test "the admin's token is a setting, so the API doesn't say that it has replaced it" {
+  with_server(() => {
+    refused = admin().post("/accounts/1/token", "")
+    expect refused.status() == 409 and refused.text_at("code") == "token_is_a_setting"
+  })
+}
+
 test "people see the projects that they are in" {
   with_server(() => {
     (north, _) = (add_team("north"), add_team("south"))
