@@ -119,6 +119,28 @@ test "the admin's token is a setting, so the API doesn't say that it has replace
   })
 }
 
+test "whoever asks for whose token, each account is left with just its latest" {
+  requests = [(each(0, 1), each(0..3)), (each(0, 1), each(0..3))]
+  with_server(() => {
+    _ = admin().post("/accounts", `{"name":"sam","role":"staff"}`)
+    sam = with_token("sam", admin().post("/accounts/2/token", "").text_at("token"))
+
+    // Each account's tokens, oldest first.
+    var held: List<List<TestClient>> = [[admin()], [sam], [add_person("ann").client]]
+    for (asker, owner) in requests {
+      reply = held[asker][held[asker].size - 1].post("/accounts/{owner + 1}/token", "")
+      expect reply.status() == 201 or owner == 0
+      if reply.status() == 201 { held[owner].push(with_token("new", reply.text_at("token"))) }
+    }
+
+    for clients in held {
+      for at, client in clients {
+        expect client.get("/projects").status() == if at == clients.size - 1 { 200 } else { 401 }
+      }
+    }
+  })
+}
+
 test "people see the projects that they are in" {
   with_server(() => {
     (north, _) = (add_team("north"), add_team("south"))
