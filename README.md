@@ -88,7 +88,7 @@ Every call has a bearer token. Below, P is `/projects/:project`, S is `P/station
 
 | Call | Who | What it does |
 |-|-|-|
-| `POST /accounts`, `POST /accounts/:id/token` | staff | Adds a `member` or `staff` account, or replaces its token |
+| `POST /accounts`, `POST /accounts/:id/token` | staff | Adds a `member` or `staff` account, or replaces its token. Account 1's is replaced by changing `ADMIN_TOKEN` |
 | `POST /projects` | staff | Adds a project |
 | `GET /projects` | any account | Lists the caller's projects, or all of them for staff |
 | `GET P/members`, `PUT` or `DELETE P/members/:account` | staff | Lists, adds or removes designers and checkers |

@@ -153,5 +153,13 @@ pub Migrations is db.Schema {
           where approval.project_id = new.id and approval.withdrawn_at is null)
         """,
     ),
+    // The admin's only token is ADMIN_TOKEN, so changing that shuts out everyone who had one.
+    db.step(
+      "admin_has_no_stored_token",
+      """
+        update account set token_hash = null where id = 1;
+        alter table account add check (id <> 1 or token_hash is null)
+        """,
+    ),
   ]
 }
