@@ -404,6 +404,23 @@ test "any change to the rules or the route makes a checker's reading stale" {
   })
 }
 
+test "rules that are put back in another order don't make a checker's reading stale" {
+  with_server(() => {
+    team = add_team()
+    route = team.add_route(team.add_station(), "A N2 N3")
+    (decision, url) = (team.decision(route), "{team.project}/rules")
+    reordered = Set.of([Kind.buffer_stop, Kind.main_signal, Kind.powered_switch])
+    for rules in [
+      stricter_rules(),
+      json.encode(Rules { ..usual_rules(), protecting_kinds: reordered }),
+    ] {
+      expect team.designer.client.put(url, rules).status() == 204
+    }
+
+    expect team.checker.client.post("{route}/approval", decision).status() == 201
+  })
+}
+
 test "the database itself keeps checkers independent, and a withdrawal final" {
   with_server(() => {
     team = add_team()
