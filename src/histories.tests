@@ -89,8 +89,12 @@ fn History.begin(seed: u64) -> History {
   history
 }
 
+// The kinds are a set, so they're sent in any order.
 fn History.set_rules(edit self, rules: Rules) {
-  expect @team.designer.client.put("{@team.project}/rules", json.encode(rules)).status() == 204
+  var kinds = rules.protecting_kinds.keys()
+  @rng.shuffle(edit kinds)
+  body = json.encode(Rules { ..copy rules, protecting_kinds: Set.of(kinds) })
+  expect @team.designer.client.put("{@team.project}/rules", body).status() == 204
   @rules = rules
   _ = @withdraw_changed("rules_edit")
 }
@@ -109,7 +113,7 @@ fn History.edit_rules(edit self) {
 
 // One edit in four goes back to an earlier revision.
 fn History.edit_layout(edit self, at: Int) {
-  Station { url, plans } = @stations[at]
+  plans = @stations[at].plans
   is_undo = @rng.chance(0.25)
   plan = if is_undo {
     copy plans[@rng.below(plans.size)]
@@ -117,6 +121,11 @@ fn History.edit_layout(edit self, at: Int) {
     edited(plans[plans.size - 1], edit @rng)
   }
 
+  @set_layout(at, plan)
+}
+
+fn History.set_layout(edit self, at: Int, plan: Plan) {
+  Station { url, plans } = @stations[at]
   body = json.object().put("name", "A{plans.size}").put("revision", plans.size).put("layout", plan)
   reply = @team.designer.client.put(url, body.finish())
   @stations[at].plans.push(plan)
@@ -309,4 +318,36 @@ test "an approval stands exactly as long as its design is the one that was read"
     for entered in history.routes { history.check_approvals(entered) }
     for station in 0..history.stations.size { history.check_conflicts(station) }
   })
+}
+
+test "a reading is good again once the design is put back, however that's written" (seed: u64) {
+  set_time_limit(120s)
+  with_server(() => {
+    var history = History.begin(seed)
+    for at in 0..history.routes.size { history.read(at) }
+
+    (rules, plan) = (copy history.rules, copy history.stations[0].plan())
+    history.set_rules(Rules { ..copy rules, min_signal_distance_m: 999 })
+    history.edit_layout(0)
+    history.set_rules(rules)
+    history.set_layout(0, rewritten(plan, edit history.rng))
+    for at in 0..history.routes.size { history.approve(at) }
+  })
+}
+
+// The same layout, in another order and with some tracks written from their other ends.
+fn rewritten(plan: Plan, edit rng: Rng) -> Plan {
+  var nodes = plan.nodes.keys(), tracks = plan.tracks.keys()
+  rng.shuffle(edit nodes)
+  rng.shuffle(edit tracks)
+  var same = Plan {
+    nodes: Map.of(nodes, node => (node, plan.nodes[node])),
+    tracks: Map.of(tracks, track => (track, plan.tracks[track])),
+  }
+
+  for _, edit track in same.tracks {
+    if rng.chance(0.5) { swap(edit track.from, edit track.to) }
+  }
+
+  same
 }
