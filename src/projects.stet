@@ -76,5 +76,7 @@ pub fn rules_of(member: Member, edit tx: Tx) -> Rules {
 fn set_rules(designer: Designer, edit tx: Tx, rules: Rules) {
   if rules == rules_of(designer.member, edit tx) { return }
   designer.member.withdraw(edit tx, "true", :rules_edit)
-  tx.must_change("update {designer.own_project()} set rules = {json.AsText(rules)}")
+
+  // A fingerprint hashes the rules as they're saved, so equal rules have to be saved alike.
+  tx.must_change("update {designer.own_project()} set rules = {json.AsText(rules.in_order())}")
 }

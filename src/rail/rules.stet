@@ -16,6 +16,14 @@ pub data Rules {
 
 pub Rules is Json { is_saved = true }
 
+// The same rules, with their kinds in one fixed order.
+pub fn Rules.in_order(self) -> Rules {
+  claim result == self
+
+  kinds = Kind.all.filter(kind => @protecting_kinds.has(kind))
+  Rules { ..copy self, protecting_kinds: Set.of(kinds) }
+}
+
 pub type Effect = protects | open | goes_on
 
 // What the search makes of a node that it has come to.
