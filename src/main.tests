@@ -734,6 +734,9 @@ test "nothing that outsiders are sent depends on a project's designs, or on whet
       probes.append(route_probes("/projects/{station}/routes/2", decision))
     }
 
+    new_station = json.object().put("name", "Aston").put("layout", plan_of(crossover)).finish()
+    probes.push(("POST", "/projects/1/stations", new_station))
+    probes.push(("PUT", "/projects/1/rules", json.encode(usual_rules())))
     for url in [
       "/projects",
       "/projects/1/rules",

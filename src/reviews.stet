@@ -136,6 +136,10 @@ fn needs_of(layout: Layout, rules: Rules, all: [Saved]) -> (List<Needs>, List<In
     any saved in all { are_needs_of(needs, layout, rules, saved) }
   }
 
+  claim every id in result.1 {
+    any saved in all { saved.id == id and Path(layout, saved.route()) fails _ }
+  }
+
   claim if are_by_id(all) { conflicts.are_in_order(result.0) }
 
   var needs = List<Needs>(), broken_route_ids = List<Int>()
