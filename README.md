@@ -115,7 +115,7 @@ Every call has a bearer token. Below, P is `/projects/:project`, S is `P/station
 
 ### Proved
 These hold for every layout, route and set of rules, of the calls that return. Which legs a node has,
-and how a vehicle passes it, is taken from two tables in src/rail/layout.stet.
+and how a vehicle passes it, is taken from the tables in src/rail/layout.stet.
 
 **Layouts and routes**
 - A layout of up to 2,000 nodes has no flaw exactly when every track joins two legs, and every leg has
@@ -127,6 +127,7 @@ and how a vehicle passes it, is taken from two tables in src/rail/layout.stet.
   passes through a node only as a vehicle could, and so never between a switch's branches.
 - It goes no further than it has to, and each distance is by the shortest way that it searched.
 - A switch, a signal or a buffer stop is named as protection exactly when the rules above say so.
+  The reason that's given for one that isn't, such as `too_close`, is only tested.
 
 **A route's report**
 - It has every side approach and no other. Each names at least one end, and the end of every way from
@@ -135,10 +136,13 @@ and how a vehicle passes it, is taken from two tables in src/rail/layout.stet.
 - The route's own switches lie the way that it runs, each protecting switch lies away from the branch
   that it protects, and each protecting signal is at stop. Nothing else is set or held at stop.
 - With those settings made, no vehicle from a boundary or from the route itself can roll in by an
-  approach that isn't open. That takes a vehicle to stop at a signal that's at stop.
+  approach that isn't open. That takes a vehicle to obey a signal at stop, and never to reverse. It
+  says nothing of one that's already parked between the route and its protection (see NOTES.md).
+- The open approaches in a station's list of routes are exactly those of each route's report.
 
 **Conflicts**
-- Each route is either compared with the others, by the settings above, or named as broken.
+- Each route that a train can run is compared with the others, by the settings above. Just the rest
+  are named as broken.
 - A page lists exactly the conflicting pairs from its `after` up to its `next`, or to the end, in
   order. A pair's switches are exactly those that it needs both ways. Reading all of a station's
   routes in order of id, and putting the page in the reply, are only tested.
@@ -159,6 +163,7 @@ The database refuses a commit that would break any of these:
   fingerprint, waiver and date as they were.
 - A change to a route's start, tracks or speed, or to the rules, leaves no approval of the old design
   standing. The database can't check that of a layout edit.
+- The admin has no token but `ADMIN_TOKEN`.
 
 ### Only tested
 - That the search ends, and doesn't panic. On random stations it's also compared with a slow model,
@@ -170,6 +175,7 @@ The database refuses a commit that would break any of these:
   - Approvals race with edits, and a layout edit meets crashes and a lost database.
   - Each call of the API is made by every kind of caller. For a fixed list of requests, an outsider's
     replies don't change as a project's designs are entered, approved and edited.
-- test/largest.py runs the largest layout through the built program, and slow/most-routes.sh does so
-  with 1,000 routes. There a layout edit took about 1 s, and the slowest read, a page of 100 routes
-  with 198 approaches each, about 9 s.
+- test/largest.py runs the largest layouts through the built program, and slow/most-routes.sh does so
+  with 1,000 routes. At worst, a layout edit there took 8 s, a page of conflicts 5 s and 400 MB, and
+  any other call under 1 s. A layout that's contrived to slow the search takes about 0.1 s for each
+  route, and a request has 30 s.

@@ -1,7 +1,7 @@
 #!/usr/bin/env python3
-"""Runs the largest layout through each route of the built program, and prints the times.
+"""Runs the largest layouts through each route of the built program, and prints the times.
 
-The layout has as many nodes as are allowed, with the longest names. Every side approach joins one
+A layout has as many nodes as are allowed, with the longest names. Every side approach joins one
 stem, which comes in several shapes and is open in each, so every route searches nearly all of it.
 The argument is the number of routes, which slow/ raises to the limit. It then tries more shapes too.
 """
