@@ -56,7 +56,7 @@ spec fn ends_in_circle(way: [Leg]) -> Bool {
 }
 
 // Unlike a List, this has no limit on its size, so a proof can always extend one.
-pub spec data Way { legs: List<Leg> }
+spec data Way { legs: List<Leg> }
 
 // Some way from this very approach ends there, for the reason that's given.
 spec fn is_true_end(steps: Map<Leg, Step>, first: Leg, end: End) -> Bool {

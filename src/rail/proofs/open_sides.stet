@@ -56,8 +56,6 @@ proof fn ends_in_protection(steps: Map<Leg, Step>, sweep: Sweep, first: Leg, end
   } by {
     descends(steps, sweep.shielded, sweep.ranks, first, way.legs, way.legs.size - 1)
   }
-
-  prove end.finding.effect == :protects by { unfold is_true_end(steps, first, end) 1 }
 }
 
 // Any other leg that was seen is an open end, or leads on to another such leg. So a way through
@@ -96,18 +94,9 @@ proof fn leads_out(
   decreases unused.size
 
   last = way[way.size - 1]
-  if ends_in_circle(way) or steps[last].finding.effect == :open {
-    opens_its_approach(station, steps, found, Way { legs: way })
-  } else if steps[last].onward.first_where(leg => is_exposed(sweep, leg)) is some(next) {
+  has_ended = ends_in_circle(way) or steps[last].finding.effect == :open
+  if not has_ended and steps[last].onward.first_where(leg => is_exposed(sweep, leg)) is some(next) {
     way_goes_on(steps, way, next)
     leads_out(station, steps, sweep, found, way + [next], unused.filter(leg => leg != last))
   }
-}
-
-proof fn opens_its_approach(station: Layout, steps: Map<Leg, Step>, found: Approach, way: Way) {
-  require is_accounted_for(station, steps, found)
-  require station.links.get(found.side) is some(link) and is_way(steps, link.far_end, way.legs)
-  require ends_in_circle(way.legs)
-    or steps.get(way.legs[way.legs.size - 1]) is some(step) and step.finding.effect == :open
-  claim found.is_open
 }

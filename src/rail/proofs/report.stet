@@ -77,7 +77,6 @@ proof fn way_ends_well(
     and not runs_to(station.plan, path.route, last.node)
 
   nodes_are_the_plans(station, path, last.node)
-  prove approaches.is_way(steps, way[0], approaches.Way { legs: way }.legs)
   prove approaches.names_if_end(steps, approach.ends, last)
   if approach.ends.first_where(end => end.at == last) is some(end) {
     end_protects(shown, station, rules, path, sides, steps, approach, end)
