@@ -1,35 +1,7 @@
 # Notes
 
 ## Open questions
-SPEC.md is a short brief. Each answer is what the service does today.
-
-- **Should the search allow for a vehicle that reverses, or is parked?** It doesn't. An approach that
-  ends at a buffer stop that counts is protected, even if wagons stand there, or a vehicle can get in
-  over the other branch of a switch that doesn't count, and then roll back. A project can leave
-  `buffer_stop` out of its rules. The alternative is to report such an approach as open.
-- **Can a route with an open approach be approved?** Yes, but only if the checker writes a waiver.
-- **What does a change to the project's rules do to approvals?** It withdraws all of the project's,
-  since each was given under the old rules.
-- **What if one route needs a switch both ways, for two of its own approaches?** That switch protects
-  neither, and the search goes on past its toe.
-- **What if a side approach leads back to the route, or round in a circle?** It's reported as open.
-- **Who is independent?** Someone who has never been a designer in that project. So a person's role
-  in a project can't be changed, even after they've been removed from it.
-- **Should two designers be kept from overwriting each other's rules or route?** Only a layout has a
-  `revision`. Otherwise the later write wins unannounced, and can undo a stricter rule.
-- **May a designer delete or rename an approved route?** Yes. Deleting it erases its approvals and
-  waivers, and a rename keeps its approval, even under a name that another route had. The alternative
-  is to keep the history, and have a rename withdraw the approval.
-- **Should routes that clash over a signal or a track be listed too?** Only switches are compared, so
-  two routes that aren't listed may still be unsafe to set together.
-- **Are staff trusted with every design?** They issue everyone's tokens, so they can act as any
-  designer or checker, or give one person both accounts.
-- **Should names be limited to what prints plainly?** Only characters below a space are refused, so
-  two names can look alike, or reorder the text around them. A stricter rule has to spare saved names.
-- **Should a project's work be limited?** There's no rate limit, and no limit on an approval's history.
-  A station that's contrived to slow the search, with some 400 routes, gets 504 for its conflicts.
-- **May an outsider know how many stations, routes or approvals other projects have added?** Ids are
-  counted across all projects, so the gaps in a project's own ids show that, and nothing of the designs.
+None. The owner's answers are the rules below, and the limits in README.md.
 
 ## What must always hold
 1. Every side approach of my route ends in a named protection, or is reported as open.
@@ -41,18 +13,49 @@ SPEC.md is a short brief. Each answer is what the service does today.
    touches.
 6. Only an independent checker approves a route, and only the design that they were shown.
 7. Nobody outside my project sees or changes its designs.
+8. A buffer stop is never named as protection when the way to it passes a switch from a branch to its
+   toe.
+9. Of two edits that began from the same revision of my rules or my route, at most one is saved.
+10. Once an approval is given, its record stays readable in its project. Nothing changes it but its
+    one withdrawal.
 
 ## Other rules
+
+### The search
+- A buffer stop that counts is a `headshunt`, which is open, if the way to it passes any switch from a
+  branch to its toe, wherever that switch's other branch leads.
+- A switch that one route needs both ways, for two of its own approaches, protects neither, and the
+  search goes on past its toe.
+- A side approach that leads back to the route, or round in a circle, is open.
+
+### Edits
 - An edit touches a node by changing its kind or removing it, and a track by changing its length or
   its ends or removing it. Renaming either is a removal. Writing a track's ends the other way round
   isn't a change.
+- A project's rules, each station and each route have a `revision`, which starts at 1. Every `PUT`
+  that's accepted adds 1, even if it changes nothing else. An edit from any other revision is `stale`,
+  even if it also has a flaw or a name that's taken.
+- A revision is no part of the design, so it changes no fingerprint and withdraws no approval.
+- A route's name is unique in its station. Deleting a route frees its name and its place among the
+  1,000, but never its id. Stations and projects can't be deleted.
+- The rules' `protecting_kinds` are saved in one fixed order, however they were entered.
+
+### Approvals
+- A checker is independent if they have never been a designer in that project. So a person's duty in
+  a project can't be changed, even after they've been removed from it.
 - A touched route loses its approval even if its protection comes out the same, and undoing the edit
   doesn't bring the approval back.
+- A change to the rules withdraws all of the project's approvals.
 - Changing a route's start, tracks or speed withdraws its approval. Renaming a route or a station
   doesn't, and nor does adding a route that conflicts with it.
+- Deleting a route withdraws its standing approval, as `route_deleted`. All of its approvals stay in
+  the station's list.
+- An approval's `route_name` is the name that the route had when it was approved. One from before
+  names were recorded has the name that its route had at the upgrade.
+- An approval from before headshunts were reported stands, so a route may be approved with an open
+  headshunt and no waiver.
 - An approval stands after its checker leaves the project. Any of the project's checkers can revoke it.
 - A withdrawal records at most 20 of the nodes and 20 of the tracks that were touched.
-- Deleting a route deletes its approvals' history. Stations and projects can't be deleted.
-- A route's name is unique in its station.
-- The rules' `protecting_kinds` are saved in one fixed order, however they were entered.
+
+### Staff
 - Staff see projects' names and members, and their designs only as members.

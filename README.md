@@ -6,7 +6,7 @@ their project's rules. Checkers get each route's required settings and open appr
 of routes that need one switch set both ways, and then approve routes. A layout edit withdraws
 approval from the routes that it touches.
 
-It's an HTTP service on Postgres 14 or later, written in Stet. NOTES.md has the open questions.
+It's an HTTP service on Postgres 14 or later, written in Stet. NOTES.md has the rules.
 
 ## Running it
 
@@ -111,6 +111,20 @@ Every call has a bearer token. Below, P is `/projects/:project`, S is `P/station
 - A project has up to 1,000 stations, a station up to 2,000 nodes and 1,000 routes, and a route up to
   100 tracks. A name has up to 100 bytes, and a track is up to 1,000 km long.
 
+## Limits
+- The search doesn't allow for a vehicle that's parked between a route and its protection, or for one
+  that reverses anywhere but in a headshunt.
+- Conflicts compare only switches. Two routes that aren't listed may still clash over a signal or a
+  track, and be unsafe to set together.
+- Staff are trusted with every design. They issue everyone's tokens, so they can act as any designer
+  or checker, or give one person both accounts.
+- A name may have any character but those below a space, so two names can look alike, or reorder the
+  text around them.
+- There's no rate limit, and no limit on the history of approvals. A station that's contrived to slow
+  the search, with some 400 routes, gets 504 for its conflicts.
+- Ids are counted across all projects. The gaps in a project's own ids show how many stations, routes
+  and approvals others have added, and nothing of their designs.
+
 ## What's proved, and what's tested
 
 ### Proved
@@ -137,7 +151,7 @@ and how a vehicle passes it, is taken from the tables in src/rail/layout.stet.
   that it protects, and each protecting signal is at stop. Nothing else is set or held at stop.
 - With those settings made, no vehicle from a boundary or from the route itself can roll in by an
   approach that isn't open. That takes a vehicle to obey a signal at stop, and never to reverse. It
-  says nothing of one that's already parked between the route and its protection (see NOTES.md).
+  says nothing of one that's already parked between the route and its protection.
 - The open approaches in a station's list of routes are exactly those of each route's report.
 
 **Conflicts**
