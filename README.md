@@ -73,12 +73,14 @@ boundary. It passes no node twice. Each leg that it passes and doesn't use is a 
 The rules list the `protecting_kinds` that count, which for a new project is none. A signal also has
 to be at least `min_signal_distance_m` from the route, which may be no faster than
 `max_signal_speed_kmh`. A distance is along the tracks, by the shortest unprotected way from any of
-the route's approaches. The search has a finding for each node that it comes to:
+the route's approaches. A buffer stop that counts protects only if the way to it passes no switch from
+a branch to its toe. Otherwise it's a headshunt, where wagons from the other branch can reverse. The
+search has a finding for each node that it comes to:
 
 | The way | Finding |
 |-|-|
 | is protected | `diverts` (a switch met at a branch), `stops` (a signal), `buffer_stop` |
-| is open | `boundary`, `dead_end` (a buffer stop that doesn't count), `rejoins_route`, `circles` |
+| is open | `boundary`, `dead_end` (a buffer stop that doesn't count), `headshunt`, `rejoins_route`, `circles` |
 | goes on | `leads_on` (a joint, a crossing, or a switch met at its toe), `not_counted`, `needed_both_ways`, `faces_away`, `too_close`, `too_fast` |
 
 ## The API

@@ -9,7 +9,7 @@ import server/scenarios { Reply, TestClient, anonymous, as_user }
 import server/test_db
 import ./rail/layout { Kind }
 import ./rail/rules { Rules }
-import ./rail/samples { crossover, plan_of, route_of, usual_rules }
+import ./rail/samples { crossover, headshunt, plan_of, route_of, usual_rules }
 
 with scenarios
 
@@ -339,6 +339,45 @@ test "a route with an open approach needs a waiver" {
   })
 }
 
+// Returns the paths of a new station, and of its route "A to East".
+fn Team.add_headshunt(self, entries: Str = headshunt) -> (Text, Text) {
+  station = @add_station(entries)
+  id = @designer.client.post("{station}/routes", a_to_east()).int_at("id")
+  (station, "{station}/routes/{id}")
+}
+
+fn a_to_east() -> Text { route_body("A T2 T3", speed_kmh: 120, name: "A to East") }
+
+test "a headshunt is open, so it needs a waiver" {
+  with_server(() => {
+    team = add_team()
+    (station, route) = team.add_headshunt()
+    expect team.checker.client.get(route).json_at("report.approaches")
+      == `[{"side":"W1.right","is_open":true,"ends":[{"at":"Stop.end","finding":"headshunt","distance_m":120}]}]`
+    expect team.checker.client.get("{station}/routes").json_at("items.0.open_approaches")
+      == `["W1.right"]`
+
+    refused = team.approve(route)
+    expect refused.status() == 409 and refused.text_at("code") == "needs_waiver"
+    expect team.approve(route, "Nothing is shunted here.").status() == 201
+  })
+}
+
+test "past a toe, a fork still leads to a headshunt, and a signal still stops" {
+  forked = """
+    {headshunt}, W3 powered_switch, B main_signal, North boundary,
+    T6 W2.toe W3.toe 30, T7 W3.left Stop.end 50, T8 W3.right B.beyond 60, T9 B.approach North.end 100
+    """
+  with_server(() => {
+    team = add_team()
+    shown = team.checker.client.get(team.add_headshunt(forked).1)
+    expect shown.json_at("report.approaches.0.is_open") == "true"
+    expect shown.json_at("report.approaches.0.ends")
+      == `[{"at":"Stop.end","finding":"headshunt","distance_m":120},{"at":"B.beyond","finding":"stops","distance_m":130}]`
+    expect shown.json_at("report.signals_at_stop") == `["B"]`
+  })
+}
+
 test "a checker can't approve what changed after they read it, but other edits don't matter" {
   with_server(() => {
     team = add_team()
@@ -624,7 +663,7 @@ test "when edits and approvals all race, just the untouched route ends up approv
     station = team.add_station()
     routes = ["A N2 N3", "B N4", "D S4"].map(words => team.add_route(station, words))
     expect team.edit_layout(station, 1, "W2 hand_switch").status() == 200
-    decisions = routes.map(route => team.decision(route))
+    decisions = routes.map(route => team.decision(route, "Agreed."))
     statuses = simulate(only: [], () => tasks.map_index(5, at => match at {
       0 => team.edit_layout(station, 2, "W2 hand_switch, S3 W2.toe D.approach 301").status()
       1 => team.designer.client.put(routes[1], route_body("B N4", speed_kmh: 81)).status()

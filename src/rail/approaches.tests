@@ -36,7 +36,10 @@ test "ways that part and join again aren't taken for a circle" {
     {junction}, P powered_switch, Q powered_switch, E buffer_stop,
     X W1.right P.toe 10, U P.left Q.left 10, V P.right Q.right 10, Z Q.toe E.end 10
     """
-  expect ends_of(diamond, "A N2 N3") == ["W1.right protected: E.end buffer_stop"]
+  expect ends_of(diamond, "A N2 N3") == ["W1.right open: E.end headshunt"]
+
+  signaled = "{diamond}, C main_signal, Z Q.toe C.beyond 30, Z2 C.approach E.end 10"
+  expect ends_of(signaled, "A N2 N3") == ["W1.right protected: C.beyond stops"]
 }
 
 test "an approach that goes round in a circle is open" {

@@ -42,14 +42,15 @@ fn is_on(plan: Plan, route: Route, node: Name) -> Bool {
 
 type Model { plan: Plan, rules: Rules, route: Route, nearest: Map<Leg, Int> = Map() }
 
-fn Model.protects(self, at: Leg) -> Bool {
+// `way` has the legs by which it came in to the nodes before this one.
+fn Model.protects(self, at: Leg, way: [Leg]) -> Bool {
   kind = @plan.nodes[at.node]
   branches = [Label.left, Label.right].count(label => @nearest.has(Leg { node: at.node, label }))
   @rules.protecting_kinds.has(kind) and match at.label {
     :left | :right => branches == 1
     :beyond => @nearest[at] >= @rules.min_signal_distance_m
       and @route.speed_kmh <= @rules.max_signal_speed_kmh
-    :end => true
+    :end => not way.any(passed => passed.label is (:left | :right))
     else => false
   }
 }
@@ -59,7 +60,7 @@ fn Model.walk(edit self, from: Leg, so_far_m: Int, way: List<Leg>, edit found: S
   (at, length_m) = across(@plan, from)
   @nearest[at] = min(so_far_m + length_m, @nearest.get(at) else Int.max_value())
   if is_on(@plan, @route, at.node) or way.has(at) { return true }
-  if @protects(at) {
+  if @protects(at, way) {
     found.add(at)
     return false
   }

@@ -33,6 +33,7 @@ pub table Finding  | effect: Effect {
   buffer_stop      | :protects
   boundary         | :open
   dead_end         | :open
+  headshunt        | :open
   rejoins_route    | :open
   circles          | :open
   leads_on         | :goes_on
@@ -55,6 +56,7 @@ pub data Encounter {
   kind: Kind,
   entry: Label,
   distance_m: Int,
+  is_past_toe: Bool,  // The way here passes a switch from a branch to its toe.
   is_on_route: Bool,
   is_reached_by_both_branches: Bool,
 }
@@ -72,9 +74,12 @@ pub fn Rules.judge(self, speed_kmh: Speed, met: Encounter) -> Finding {
       and met.entry == :beyond
       and speed_kmh <= @max_signal_speed_kmh
       and met.distance_m >= @min_signal_distance_m)
-  claim (result == :buffer_stop) == (counts and met.kind == :buffer_stop)
+  claim (result == :buffer_stop) == (counts and met.kind == :buffer_stop and not met.is_past_toe)
+  claim (result == :headshunt) == (counts and met.kind == :buffer_stop and met.is_past_toe)
   claim (result.effect == :open)
-    == (met.is_on_route or met.kind == :boundary or (met.kind == :buffer_stop and not counts))
+    == (met.is_on_route
+      or met.kind == :boundary
+      or (met.kind == :buffer_stop and result != :buffer_stop))
 
   if met.is_on_route { return :rejoins_route }
 
@@ -82,7 +87,8 @@ pub fn Rules.judge(self, speed_kmh: Speed, met: Encounter) -> Finding {
   match met.kind.shape {
     :crossing | :joint => :leads_on
     :track_end if met.kind == :boundary => :boundary
-    :track_end => if is_counted { :buffer_stop } else { :dead_end }
+    :track_end if not is_counted => :dead_end
+    :track_end => if met.is_past_toe { :headshunt } else { :buffer_stop }
     :switch if met.entry is not (:left | :right) => :leads_on
     :switch if not is_counted => :not_counted
     :switch => if met.is_reached_by_both_branches { :needed_both_ways } else { :diverts }

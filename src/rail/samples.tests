@@ -58,6 +58,20 @@ pub const crossover: Str = """
   X W1.right W2.right 40
   """
 
+// Wagons from the yard are shunted in at Stop, and come back. The route is "A T2 T3".
+//
+//   West --T1-- A --T2-- W1 --T3-- East
+//                          \
+//                           T4
+//                            \
+//             Yard --T5------ W2 --T6-- Stop
+pub const headshunt: Str = """
+  West boundary, East boundary, Yard boundary, A main_signal, W1 powered_switch, W2 hand_switch,
+  Stop buffer_stop,
+  T1 West.end A.approach 500, T2 A.beyond W1.toe 50, T3 W1.left East.end 600,
+  T4 W1.right W2.right 40, T5 Yard.end W2.left 200, T6 W2.toe Stop.end 80
+  """
+
 // The route "A N2 M N3" passes two switches, whose sides lead to the two branches of Y.
 //
 //   NW --N1-- A --N2-- W1 --M-- W2 --N3-- B --N4-- NE

@@ -1,6 +1,6 @@
 import json
 import ./layout { Kind }
-import ./samples { crossover, layout_of, route_of, triangle, usual_rules }
+import ./samples { crossover, headshunt, layout_of, route_of, triangle, usual_rules }
 
 fn searched(
   entries: Str,
@@ -25,7 +25,7 @@ test "a signal stops only the vehicles that it faces" {
 
 test "the search leaves a switch that doesn't count by its toe, and never by its other branch" {
   expect searched("{crossover}, W2 hand_switch", "A N2 N3")
-    == "W2.right 40 not_counted, D.approach 340 faces_away, SE.end 360 buffer_stop"
+    == "W2.right 40 not_counted, D.approach 340 faces_away, SE.end 360 headshunt"
 }
 
 test "a switch that's met at its toe is searched along both branches" {
@@ -51,6 +51,39 @@ test "only the kinds that the rules list count" {
 test "a switch that would be needed both ways protects neither branch" {
   expect searched(triangle, "A N2 M N3")
     == "Y.left 20 needed_both_ways, Y.right 70 needed_both_ways, C.beyond 50 stops"
+}
+
+test "a buffer stop past the toe of a switch is a headshunt, wherever the other branch leads" {
+  expect searched("{headshunt}, Yard {each("boundary", "buffer_stop")}", "A T2 T3")
+    == "W2.right 40 not_counted, Stop.end 120 headshunt"
+  expect searched("{triangle}, C distant_signal, SE buffer_stop", "A N2 M N3")
+    == "Y.left 20 needed_both_ways, Y.right 70 needed_both_ways, C.beyond 50 not_counted, SE.end 550 headshunt"
+}
+
+test "a switch that diverts and a buffer stop that doesn't count make no headshunt" {
+  uncounted = Rules {
+    ..usual_rules(),
+    protecting_kinds: Set.of([Kind.powered_switch, Kind.main_signal]),
+  }
+
+  expect searched("{headshunt}, W2 powered_switch", "A T2 T3") == "W2.right 40 diverts"
+  expect searched(headshunt, "A T2 T3", uncounted)
+    == "W2.right 40 not_counted, Stop.end 120 dead_end"
+}
+
+test "buffer stops on the branches of a switch that's met at its toe protect" {
+  sidings = "{headshunt}, Yard buffer_stop, T4 W1.right W2.toe 40, T6 W2.right Stop.end 80"
+  expect searched(sidings, "A T2 T3")
+    == "W2.toe 40 leads_on, Yard.end 240 buffer_stop, Stop.end 120 buffer_stop"
+}
+
+test "a toe on one way from a fork makes no headshunt of the other" {
+  forked = """
+    {headshunt}, F hand_switch, Spur buffer_stop,
+    T4 W1.right F.toe 10, F1 F.left W2.right 30, F2 F.right Spur.end 500
+    """
+  expect searched(forked, "A T2 T3")
+    == "F.toe 10 leads_on, W2.right 40 not_counted, Spur.end 510 buffer_stop, Stop.end 120 headshunt"
 }
 
 test "a signal's distance is by the shortest way, even if that was protected at first" {

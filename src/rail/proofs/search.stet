@@ -1,146 +1,196 @@
 // Why the search misses nothing: each leg that it has reached is either in the queue or settled.
 part of search
 
-spec fn is_contested(distances: Map<Leg, Int>, leg: Leg) -> Bool {
-  other_branch(leg) is some(other) and distances.has(other)
+spec fn is_contested(arrivals: Map<Leg, Arrival>, leg: Leg) -> Bool {
+  other_branch(leg) is some(other) and arrivals.has(other)
 }
 
-spec fn finding_at(ground: Ground, distances: Map<Leg, Int>, leg: Leg) -> Finding? {
-  distance_m = try distances.get(leg)
-  judged(ground.station, ground.rules, ground.path, leg, distance_m, is_contested(distances, leg))
+spec fn finding_at(ground: Ground, arrivals: Map<Leg, Arrival>, leg: Leg) -> Finding? {
+  Arrival { distance_m, is_past_toe } = try arrivals.get(leg)
+  judged(
+    ground.station,
+    ground.rules,
+    ground.path,
+    leg,
+    distance_m,
+    is_past_toe,
+    is_contested(arrivals, leg),
+  )
 }
 
-spec fn is_step_at(ground: Ground, distances: Map<Leg, Int>, leg: Leg, step: Step) -> Bool {
-  distances.get(leg) == step.distance_m
-    and finding_at(ground, distances, leg) == step.finding
+spec fn is_step_at(ground: Ground, arrivals: Map<Leg, Arrival>, leg: Leg, step: Step) -> Bool {
+  arrivals.get(leg) is some(arrival)
+    and arrival.distance_m == step.distance_m
+    and arrival.is_past_toe == step.is_past_toe
+    and finding_at(ground, arrivals, leg) == step.finding
     and goes_on_by_exits(ground.station, leg, step)
     and is_on_track(ground.station, leg, step)
 }
 
-spec fn is_reached(station: Layout, distances: Map<Leg, Int>, from: Leg, so_far_m: Int) -> Bool {
+spec fn is_reached(
+  station: Layout,
+  arrivals: Map<Leg, Arrival>,
+  from: Leg,
+  so_far_m: Int,
+  is_past_toe: Bool,
+) -> Bool {
   station.links.get(from) is some(link)
-    and distances.get(link.far_end) is some(distance_m)
-    and distance_m <= so_far_m + link.length_m
+    and arrivals.get(link.far_end) is some(arrival)
+    and arrival.distance_m <= so_far_m + link.length_m
+    and (arrival.is_past_toe or not is_past_toe)
+}
+
+spec fn is_passed(
+  station: Layout,
+  arrivals: Map<Leg, Arrival>,
+  leg: Leg,
+  arrival: Arrival,
+  exit: Label,
+) -> Bool {
+  is_reached(
+    station,
+    arrivals,
+    Leg { node: leg.node, label: exit },
+    arrival.distance_m,
+    leads_past_toe(leg, arrival),
+  )
+}
+
+spec fn leads_past_toe(leg: Leg, arrival: Arrival) -> Bool {
+  arrival.is_past_toe or leg.label is (:left | :right)
 }
 
 // The search ends at this leg, or has reached all that comes next.
-spec fn is_settled(ground: Ground, distances: Map<Leg, Int>, leg: Leg) -> Bool {
-  distance_m = distances.get(leg) else return false
-  finding = finding_at(ground, distances, leg) else return false
+spec fn is_settled(ground: Ground, arrivals: Map<Leg, Arrival>, leg: Leg) -> Bool {
+  arrival = arrivals.get(leg) else return false
+  finding = finding_at(ground, arrivals, leg) else return false
   finding.effect != :goes_on or every label in layout.exits(leg.label) {
-    is_reached(ground.station, distances, Leg { node: leg.node, label }, distance_m)
+    is_passed(ground.station, arrivals, leg, arrival, label)
   }
 }
 
 spec fn is_queued(frontier: Frontier, leg: Leg) -> Bool {
-  frontier.distances.get(leg) is some(distance_m)
-    and frontier.queue.items().has(Queued { leg, distance_m })
+  frontier.arrivals.get(leg) is some(arrival)
+    and frontier.queue.items().has(Queued { leg, distance_m: arrival.distance_m })
 }
 
 // No leg is lost or gets further away, and any whose finding may have changed is queued.
 spec fn advances(before: Frontier, after: Frontier) -> Bool {
-  (every leg, was in before.distances { after.distances.get(leg) is some(now) and now <= was })
-    and every leg, now in after.distances {
+  (every leg, was in before.arrivals { after.arrivals.get(leg) is some(now) and now.covers(was) })
+    and every leg, now in after.arrivals {
       is_queued(after, leg)
         or (not is_queued(before, leg)
-          and before.distances.get(leg) == now
-          and is_contested(before.distances, leg) == is_contested(after.distances, leg))
+          and before.arrivals.get(leg) == now
+          and is_contested(before.arrivals, leg) == is_contested(after.arrivals, leg))
     }
 }
 
 proof fn stays_settled(ground: Ground, before: Frontier, after: Frontier, leg: Leg) {
-  require advances(before, after), after.distances.has(leg)
+  require advances(before, after), after.arrivals.has(leg)
   claim is_queued(after, leg)
-    or finding_at(ground, before.distances, leg) == finding_at(ground, after.distances, leg)
-  claim if is_settled(ground, before.distances, leg) {
-    is_queued(after, leg) or is_settled(ground, after.distances, leg)
+    or finding_at(ground, before.arrivals, leg) == finding_at(ground, after.arrivals, leg)
+  claim if is_settled(ground, before.arrivals, leg) {
+    is_queued(after, leg) or is_settled(ground, after.arrivals, leg)
   }
 }
 
 // Why it goes no further than it has to: a node that lets the search go on still does when more has
 // been reached, or by a shorter way.
 
-spec fn lets_on(ground: Ground, distances: Map<Leg, Int>, leg: Leg) -> Bool {
-  finding_at(ground, distances, leg) is some(finding) and finding.effect == :goes_on
+spec fn lets_on(ground: Ground, arrivals: Map<Leg, Arrival>, leg: Leg) -> Bool {
+  finding_at(ground, arrivals, leg) is some(finding) and finding.effect == :goes_on
 }
 
-spec fn are_all_earned(ground: Ground, sides: [Leg], distances: Map<Leg, Int>) -> Bool {
+spec fn are_all_earned(ground: Ground, sides: [Leg], arrivals: Map<Leg, Arrival>) -> Bool {
   opaque
-  every leg, distance_m in distances { is_earned(ground, sides, distances, leg, distance_m) }
+  every leg, arrival in arrivals { is_earned(ground, sides, arrivals, leg, arrival.distance_m) }
 }
 
 spec fn is_earned(
   ground: Ground,
   sides: [Leg],
-  distances: Map<Leg, Int>,
+  arrivals: Map<Leg, Arrival>,
   leg: Leg,
   distance_m: Int,
 ) -> Bool {
   (any side in sides { leads_to(ground.station, side, leg, distance_m) })
-    or any before, so_far_m in distances {
-      lets_on(ground, distances, before)
-        and is_next(ground.station, before, leg, distance_m - so_far_m)
+    or any before, so_far in arrivals {
+      lets_on(ground, arrivals, before)
+        and is_next(ground.station, before, leg, distance_m - so_far.distance_m)
     }
 }
 
-spec fn is_least(ground: Ground, sides: [Leg], distances: Map<Leg, Int>) -> Bool {
+spec fn is_least(ground: Ground, sides: [Leg], arrivals: Map<Leg, Arrival>) -> Bool {
   opaque
   every rival: Map<Leg, Step> {
     if is_complete(ground.station, ground.rules, ground.path, sides, rival) {
-      is_below(distances, rival)
+      is_below(arrivals, rival)
     }
   }
 }
 
-spec fn is_below(distances: Map<Leg, Int>, rival: Map<Leg, Step>) -> Bool {
-  every leg, distance_m in distances {
-    rival.get(leg) is some(step) and step.distance_m <= distance_m
+spec fn is_below(arrivals: Map<Leg, Arrival>, rival: Map<Leg, Step>) -> Bool {
+  every leg, arrival in arrivals {
+    rival.get(leg) is some(step)
+      and step.distance_m <= arrival.distance_m
+      and (step.is_past_toe or not arrival.is_past_toe)
   }
 }
 
 spec fn has_only_passed(
   station: Layout,
-  before: Map<Leg, Int>,
-  after: Map<Leg, Int>,
-  next: Queued,
+  before: Map<Leg, Arrival>,
+  after: Map<Leg, Arrival>,
+  passed: Leg,
+  arrival: Arrival,
 ) -> Bool {
   opaque
-  (every leg, was in before { after.get(leg) is some(now) and now <= was })
+  (every leg, was in before { after.get(leg) is some(now) and now.covers(was) })
     and every leg, now in after {
-      before.get(leg) == now or is_next(station, next.leg, leg, now - next.distance_m)
+      (before.get(leg)?.distance_m == now.distance_m
+          or is_next(station, passed, leg, now.distance_m - arrival.distance_m))
+        and (not now.is_past_toe
+          or before.get(leg)?.is_past_toe == true
+          or (leads_past_toe(passed, arrival) and is_next(station, passed, leg, Int.max_value())))
     }
 }
 
-proof fn still_lets_on(ground: Ground, before: Map<Leg, Int>, after: Map<Leg, Int>, leg: Leg) {
-  require every kept, was in before { after.get(kept) is some(now) and now <= was }
+proof fn still_lets_on(
+  ground: Ground,
+  before: Map<Leg, Arrival>,
+  after: Map<Leg, Arrival>,
+  leg: Leg,
+) {
+  require every kept, was in before { after.get(kept) is some(now) and now.covers(was) }
   claim if lets_on(ground, before, leg) { lets_on(ground, after, leg) }
 }
 
 proof fn earns(
   ground: Ground,
   sides: [Leg],
-  distances: Map<Leg, Int>,
+  arrivals: Map<Leg, Arrival>,
   from: Leg,
   leg: Leg,
   distance_m: Int,
   so_far_m: Int,
 ) {
-  require lets_on(ground, distances, from), distances.get(from) is some(known) and known <= so_far_m
+  require lets_on(ground, arrivals, from),
+    arrivals.get(from) is some(known) and known.distance_m <= so_far_m
   require is_next(ground.station, from, leg, distance_m - so_far_m)
-  claim is_earned(ground, sides, distances, leg, distance_m)
+  claim is_earned(ground, sides, arrivals, leg, distance_m)
 }
 
 proof fn stays_earned(
   ground: Ground,
   sides: [Leg],
-  before: Map<Leg, Int>,
-  after: Map<Leg, Int>,
-  next: Queued,
+  before: Map<Leg, Arrival>,
+  after: Map<Leg, Arrival>,
+  passed: Leg,
+  arrival: Arrival,
 ) {
   require are_all_earned(ground, sides, before),
-    has_only_passed(ground.station, before, after, next)
-  require lets_on(ground, before, next.leg),
-    before.get(next.leg) is some(known) and known <= next.distance_m
+    has_only_passed(ground.station, before, after, passed, arrival)
+  require lets_on(ground, before, passed), before.get(passed) == arrival
   claim are_all_earned(ground, sides, after)
 
   prove every leg, _ in before {
@@ -149,20 +199,21 @@ proof fn stays_earned(
     still_lets_on(ground, before, after, leg)
   }
 
-  // A leg either keeps the way in that it had, or has just been reached through `next`.
-  prove every leg, now in after { is_earned(ground, sides, after, leg, now) } by {
-    if before.get(leg) == now {
-      prove is_earned(ground, sides, before, leg, now)
+  // A leg either keeps the way in that it had, or has just been reached through `passed`.
+  prove every leg, now in after { is_earned(ground, sides, after, leg, now.distance_m) } by {
+    if before.get(leg)?.distance_m == now.distance_m {
+      prove is_earned(ground, sides, before, leg, now.distance_m)
       prove every from, was in before {
-        if lets_on(ground, before, from) and is_next(ground.station, from, leg, now - was) {
-          is_earned(ground, sides, after, leg, now)
+        if lets_on(ground, before, from)
+            and is_next(ground.station, from, leg, now.distance_m - was.distance_m) {
+          is_earned(ground, sides, after, leg, now.distance_m)
         }
       } by {
-        earns(ground, sides, after, from, leg, now, was)
+        earns(ground, sides, after, from, leg, now.distance_m, was.distance_m)
       }
     } else {
       // This is the second of those cases.
-      earns(ground, sides, after, next.leg, leg, now, next.distance_m)
+      earns(ground, sides, after, passed, leg, now.distance_m, arrival.distance_m)
     }
   }
 }
@@ -170,13 +221,14 @@ proof fn stays_earned(
 proof fn stays_least(
   ground: Ground,
   sides: [Leg],
-  before: Map<Leg, Int>,
-  after: Map<Leg, Int>,
-  next: Queued,
+  before: Map<Leg, Arrival>,
+  after: Map<Leg, Arrival>,
+  passed: Leg,
+  arrival: Arrival,
 ) {
-  require is_least(ground, sides, before), has_only_passed(ground.station, before, after, next)
-  require lets_on(ground, before, next.leg),
-    before.get(next.leg) is some(known) and known <= next.distance_m
+  require is_least(ground, sides, before),
+    has_only_passed(ground.station, before, after, passed, arrival)
+  require lets_on(ground, before, passed), before.get(passed) == arrival
   claim is_least(ground, sides, after)
 
   prove every rival: Map<Leg, Step> {
@@ -185,29 +237,29 @@ proof fn stays_least(
     }
   } by {
     prove is_below(before, rival)
-    prove rival.get(next.leg) is some(step) and step.finding.effect == :goes_on
+    prove rival.get(passed) is some(step) and step.finding.effect == :goes_on
   }
 }
 
 proof fn steps_agree(
   ground: Ground,
   sides: [Leg],
-  distances: Map<Leg, Int>,
+  arrivals: Map<Leg, Arrival>,
   steps: Map<Leg, Step>,
 ) {
-  require every leg: Leg { steps.has(leg) == distances.has(leg) }
-  require every leg, step in steps { is_step_at(ground, distances, leg, step) }
-  require every leg, _ in distances { is_settled(ground, distances, leg) }
-  require are_all_earned(ground, sides, distances)
+  require every leg: Leg { steps.has(leg) == arrivals.has(leg) }
+  require every leg, step in steps { is_step_at(ground, arrivals, leg, step) }
+  require every leg, _ in arrivals { is_settled(ground, arrivals, leg) }
+  require are_all_earned(ground, sides, arrivals)
   claim every leg, step in steps { is_followed(ground.station, steps, leg, step) }
   claim every leg, step in steps {
     has_way_in(ground.station, sides, steps, leg, step.distance_m)
   }
 
-  prove every leg, distance_m in distances {
+  prove every leg, arrival in arrivals {
     steps.get(leg) is some(step)
-      and step.distance_m == distance_m
-      and finding_at(ground, distances, leg) == step.finding
+      and step.distance_m == arrival.distance_m
+      and finding_at(ground, arrivals, leg) == step.finding
   }
 }
 
