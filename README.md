@@ -154,6 +154,9 @@ and how a vehicle passes it, is taken from the tables in src/rail/layout.stet.
 - With those settings made, no vehicle from a boundary or from the route itself can roll in by an
   approach that isn't open. That takes a vehicle to obey a signal at stop, and never to reverse. It
   says nothing of one that's already parked between the route and its protection.
+- If a way that those settings don't bar leads from an approach to a buffer stop, and passes a switch
+  from a branch to its toe, that approach is open. Nothing in the report names that buffer stop as
+  protection.
 - The open approaches in a station's list of routes are exactly those of each route's report.
 
 **Conflicts**

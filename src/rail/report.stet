@@ -51,6 +51,14 @@ pub fn report(station: Layout, rules: Rules, path: Path) -> Report {
     if rolls_in(result, station, path.route, approach.side, roll) { approach.is_open }
   }
 
+  // An approach that leads to a headshunt is open, and no part of the report has that as
+  // protection.
+  claim every approach in result.approaches, roll: List<Leg> {
+    if rolls_from_headshunt(result, station, path.route, approach.side, roll) {
+      approach.is_open and never_protects(result, roll[roll.size - 1])
+    }
+  }
+
   steps = search.search(station, rules, path)
   shown = Report {
     fingerprint: fingerprint(station, rules, path, edits.footprint(path, steps)),
@@ -78,6 +86,14 @@ pub fn report(station: Layout, rules: Rules, path: Path) -> Report {
     if rolls_in(shown, station, path.route, approach.side, roll) { approach.is_open }
   } by {
     roll_is_open(shown, station, rules, path, sides, steps, approach, roll)
+  }
+
+  prove every approach in shown.approaches, roll: List<Leg> {
+    if rolls_from_headshunt(shown, station, path.route, approach.side, roll) {
+      approach.is_open and never_protects(shown, roll[roll.size - 1])
+    }
+  } by {
+    headshunt_is_open(shown, station, rules, path, sides, steps, approach, roll)
   }
 
   shown
@@ -133,6 +149,37 @@ spec fn rolls_in(shown: Report, station: Layout, route: Route, side: Leg, roll: 
   can_roll(shown, station, side, roll)
     and (station.plan.nodes.get(origin.node) == :boundary
       or runs_to(station.plan, route, origin.node))
+}
+
+// A vehicle can roll to this side from a buffer stop, and on the way goes from a switch's toe to a
+// branch. So it could have been shunted in over the other branch.
+spec fn rolls_from_headshunt(
+  shown: Report,
+  station: Layout,
+  route: Route,
+  side: Leg,
+  roll: [Leg],
+) -> Bool {
+  origin = roll.last() else return false
+  can_roll(shown, station, side, roll)
+    and keeps_off(station, route, roll)
+    and station.plan.nodes.get(origin.node) == :buffer_stop
+    and passes_toe(roll)
+}
+
+spec fn keeps_off(station: Layout, route: Route, roll: [Leg]) -> Bool {
+  every at in 0..roll.size - 1 { not runs_to(station.plan, route, roll[at].node) }
+}
+
+spec fn passes_toe(roll: [Leg]) -> Bool {
+  any at in 0..roll.size - 1 { roll[at].label is (:left | :right) }
+}
+
+spec fn never_protects(shown: Report, leg: Leg) -> Bool {
+  (every row in shown.searched { row.to != leg or row.finding.effect != :protects })
+    and every approach in shown.approaches, end in approach.ends {
+      end.at != leg or end.finding.effect != :protects
+    }
 }
 
 spec fn can_roll(shown: Report, station: Layout, side: Leg, roll: [Leg]) -> Bool {

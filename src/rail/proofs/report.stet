@@ -126,3 +126,73 @@ proof fn roll_is_open(
     way_ends_well(shown, station, rules, path, sides, steps, approach, roll)
   }
 }
+
+// Why a headshunt is open: the search follows any roll that keeps off the route, and stays past a
+// toe once it has passed one.
+
+proof fn lets_roll(
+  shown: Report,
+  station: Layout,
+  rules: Rules,
+  path: Path,
+  sides: [Leg],
+  steps: Map<Leg, Step>,
+  leg: Leg,
+) {
+  require is_report_of(shown, station, path, steps), is_searched(station, rules, path, sides, steps)
+  require steps.has(leg), leg.label != :end, not is_barred(shown, leg)
+  require not runs_to(station.plan, path.route, leg.node)
+  claim steps[leg].finding.effect == :goes_on
+
+  nodes_are_the_plans(station, path, leg.node)
+  step = steps[leg]
+  if step.finding.effect == :protects {
+    end = End { at: leg, finding: step.finding, distance_m: step.distance_m }
+    step_protects(shown, station, rules, path, sides, steps, end)
+  }
+}
+
+proof fn roll_is_searched(
+  shown: Report,
+  station: Layout,
+  rules: Rules,
+  path: Path,
+  sides: [Leg],
+  steps: Map<Leg, Step>,
+  side: Leg,
+  roll: List<Leg>,
+) {
+  require is_report_of(shown, station, path, steps), is_searched(station, rules, path, sides, steps)
+  require sides.has(side),
+    can_roll(shown, station, side, roll),
+    keeps_off(station, path.route, roll)
+  claim approaches.is_way(steps, roll[0], roll)
+  claim steps.get(roll[roll.size - 1]) is some(step) and (step.is_past_toe or not passes_toe(roll))
+  decreases roll.size
+
+  if roll.size > 1 {
+    roll_is_searched(shown, station, rules, path, sides, steps, side, roll[..roll.size - 1])
+    lets_roll(shown, station, rules, path, sides, steps, roll[roll.size - 2])
+  }
+}
+
+proof fn headshunt_is_open(
+  shown: Report,
+  station: Layout,
+  rules: Rules,
+  path: Path,
+  sides: [Leg],
+  steps: Map<Leg, Step>,
+  approach: Approach,
+  roll: List<Leg>,
+) {
+  require is_report_of(shown, station, path, steps), is_searched(station, rules, path, sides, steps)
+  require shown.approaches.has(approach), sides.has(approach.side)
+  require rolls_from_headshunt(shown, station, path.route, approach.side, roll)
+  claim approach.is_open and never_protects(shown, roll[roll.size - 1])
+
+  roll_is_searched(shown, station, rules, path, sides, steps, approach.side, roll)
+  last = roll[roll.size - 1]
+  prove steps[last].finding.effect == :open
+  prove approaches.names_if_end(steps, approach.ends, last)
+}
