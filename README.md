@@ -29,7 +29,7 @@ DEE=$(api $ADMIN_TOKEN POST /accounts/2/token | field '["token"]')
 CHEN=$(api $ADMIN_TOKEN POST /accounts/3/token | field '["token"]')
 
 api $DEE PUT /projects/1/rules '{"protecting_kinds": ["powered_switch", "main_signal"],
-  "min_signal_distance_m": 50, "max_signal_speed_kmh": 160}'
+  "min_signal_distance_m": 50, "max_signal_speed_kmh": 160, "revision": 1}'
 
 #  West -- A -- W1 -------- East
 #                 \
@@ -94,7 +94,7 @@ Every call has a bearer token. Below, P is `/projects/:project`, S is `P/station
 | `POST /projects` | staff | Adds a project |
 | `GET /projects` | any account | Lists the caller's projects, or all of them for staff |
 | `GET P/members`, `PUT` or `DELETE P/members/:account` | staff | Lists, adds or removes designers and checkers |
-| `PUT P/rules` | designer | Sets the rules |
+| `PUT P/rules` | designer | Takes what `GET P/rules` gave, edited, with its `revision`. Replies with the new one |
 | `POST P/stations` | designer | Adds a station |
 | `PUT S` | designer | Takes what `GET S` gave, edited, with its `revision`. Replies with `withdrawn_route_ids` |
 | `POST S/routes`, `PUT` or `DELETE R` | designer | Adds, edits or deletes a route |

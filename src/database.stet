@@ -161,5 +161,9 @@ pub Migrations is db.Schema {
         alter table account add check (id <> 1 or token_hash is null)
         """,
     ),
+    db.step(
+      "add_rules_revision",
+      "alter table project add column rules_revision bigint not null default 1",
+    ),
   ]
 }

@@ -5,7 +5,7 @@ import json
 import keys { FakeKeys }
 import random { Rng }
 import server/scenarios { kill, start }
-import ./main { Team, add_team, admin_token, with_server }
+import ./main { Team, add_team, admin_token, rules_body, with_server }
 import ./rail/layout { Kind, Layout, Plan }
 import ./rail/model { Design, design_of }
 import ./rail/path { Route }
@@ -45,6 +45,7 @@ type History {
   rng: Rng,
   team: Team,
   rules: Rules,
+  rules_revision: Int = 1,
   stations: List<Station> = [],
   routes: List<Entered> = [],
 }
@@ -93,8 +94,10 @@ fn History.begin(seed: u64) -> History {
 fn History.set_rules(edit self, rules: Rules) {
   var kinds = rules.protecting_kinds.keys()
   @rng.shuffle(edit kinds)
-  body = json.encode(Rules { ..copy rules, protecting_kinds: Set.of(kinds) })
-  expect @team.designer.client.put("{@team.project}/rules", body).status() == 204
+  body = rules_body(Rules { ..copy rules, protecting_kinds: Set.of(kinds) }, @rules_revision)
+  @rules_revision += 1
+  expect @team.designer.client.put("{@team.project}/rules", body).int_at("revision")
+    == @rules_revision
   @rules = rules
   _ = @withdraw_changed("rules_edit")
 }
@@ -108,7 +111,9 @@ fn History.edit_rules(edit self) {
     else => {}
   }
 
-  @set_rules(rules)
+  if @rng.chance(0.75) { return @set_rules(rules) }
+  stale = rules_body(rules, @rng.below(@rules_revision))
+  expect @team.designer.client.put("{@team.project}/rules", stale).text_at("code") == "stale"
 }
 
 // One edit in four goes back to an earlier revision.

@@ -55,9 +55,24 @@ pub fn add_team(name: Str = "north") -> Team {
   team
 }
 
+pub fn rules_body(rules: Rules, revision: Int) -> Text {
+  json.object()
+    .put("protecting_kinds", rules.protecting_kinds)
+    .put("min_signal_distance_m", rules.min_signal_distance_m)
+    .put("max_signal_speed_kmh", rules.max_signal_speed_kmh)
+    .put("revision", revision)
+    .finish()
+}
+
+// The edit begins from the current revision.
+fn Team.set_rules(self, rules: Rules) -> Reply {
+  url = "{@project}/rules"
+  @designer.client.put(url, rules_body(rules, @designer.client.get(url).int_at("revision")))
+}
+
 // Returns the path of a new station, under the usual rules.
 fn Team.add_station(self, entries: Str = crossover, name: Str = "Aston") -> Text {
-  expect @designer.client.put("{@project}/rules", json.encode(usual_rules())).status() == 204
+  expect @set_rules(usual_rules()).status() == 200
   body = json.object().put("name", name).put("layout", plan_of(entries)).finish()
   "{@project}/stations/{@designer.client.post("{@project}/stations", body).int_at("id")}"
 }
@@ -169,15 +184,71 @@ test "a designer never becomes a checker in the same project, even after leaving
 test "nothing counts as protection until a designer says so" {
   with_server(() => {
     (team, stranger) = (add_team(), add_person("stranger"))
-    (url, usual) = ("{team.project}/rules", json.encode(usual_rules()))
+    (url, usual) = ("{team.project}/rules", rules_body(usual_rules(), 1))
     expect team.checker.client.get(url).int_at("protecting_kinds.size") == 0
     expect team.checker.client.put(url, usual).status() == 403
     expect stranger.client.put(url, usual).status() == 404 and admin().get(url).status() == 404
-    expect team.designer.client.put(url, `{"protecting_kinds":[]}`).status() == 400
-    expect team.designer.client.put(url, usual).status() == 204
-    expect team.checker.client.get(url).body == usual
+    expect team.designer.client.put(url, `{"protecting_kinds":[],"revision":1}`).status() == 400
+    expect team.designer.client.put(url, usual).status() == 200
+    expect team.checker.client.get(url).body == rules_body(usual_rules(), 2)
     expect admin().delete("{team.project}/members/{team.checker.id}").status() == 204
     expect team.checker.client.get(url).status() == 404
+  })
+}
+
+test "rules from an old revision change nothing, and a revision alone withdraws nothing" {
+  with_server(() => {
+    (team, other) = (add_team(), add_person("other"))
+    expect join(team.project, other, "designer").status() == 204
+    (url, (_, route)) = ("{team.project}/rules", team.add_headshunt())
+    expect other.client.get(url).int_at("revision") == 2
+
+    raised = Rules { ..usual_rules(), min_signal_distance_m: 100 }
+    saved = team.designer.client.put(url, rules_body(raised, 2))
+    expect saved.status() == 200 and saved.body == `{"revision":3}`
+    expect team.approve(route, "Agreed.").status() == 201
+    decision = team.decision(route)
+
+    for revision in [2, 4, 0, -1, Int.max_value()] {
+      for rules in [usual_rules(), raised] {
+        refused = other.client.put(url, rules_body(rules, revision))
+        expect refused.status() == 409 and refused.text_at("code") == "stale"
+      }
+    }
+
+    expect other.client.put(url, json.encode(usual_rules())).status() == 400
+    shown = other.client.get(url).body
+    expect shown == rules_body(raised, 3) and team.is_approved(route)
+    expect other.client.put(url, shown).int_at("revision") == 4
+    expect team.decision(route) == decision and team.is_approved(route)
+  })
+}
+
+test "rules with an unknown field, or a kind that can't protect, are refused" {
+  with_server(() => {
+    team = add_team()
+    body = rules_body(usual_rules(), 1)
+    for bad in [body.replace("\{", `{"extra":1,`), body.replace("main_signal", "joint")] {
+      expect team.designer.client.put("{team.project}/rules", bad).status() == 400
+    }
+  })
+}
+
+// One of them may change nothing but the revision.
+test "of two edits from the same revision of the rules, only one is saved" {
+  distances: List<layout.Meters> = [each(50, 60), 100]
+  with_server(() => {
+    team = add_team()
+    expect team.set_rules(usual_rules()).status() == 200
+    url = "{team.project}/rules"
+    edits = distances.map(min_signal_distance_m => Rules { ..usual_rules(), min_signal_distance_m })
+    statuses = simulate(only: [], () => {
+      tasks.map_index(2, at => team.designer.client.put(url, rules_body(edits[at], 2)).status())
+    })
+
+    expect statuses.sorted() == [200, 409]
+    expect team.checker.client.get(url).body
+      == rules_body(edits[if statuses[0] == 200 { 0 } else { 1 }], 3)
   })
 }
 
@@ -437,7 +508,7 @@ test "any change to the rules or the route makes a checker's reading stale" {
     team = add_team()
     route = team.add_route(team.add_station(), "A N2 N3")
     (decision, designer) = (team.decision(route), team.designer.client)
-    expect designer.put("{team.project}/rules", json.encode(rules)).status() == 204
+    expect team.set_rules(rules).status() == 200
     expect designer.put(route, body).status() == 204
     expect team.checker.client.post("{route}/approval", decision).text_at("code") == "stale"
   })
@@ -447,13 +518,10 @@ test "rules that are put back in another order don't make a checker's reading st
   with_server(() => {
     team = add_team()
     route = team.add_route(team.add_station(), "A N2 N3")
-    (decision, url) = (team.decision(route), "{team.project}/rules")
+    decision = team.decision(route)
     reordered = Set.of([Kind.buffer_stop, Kind.main_signal, Kind.powered_switch])
-    for rules in [
-      stricter_rules(),
-      json.encode(Rules { ..usual_rules(), protecting_kinds: reordered }),
-    ] {
-      expect team.designer.client.put(url, rules).status() == 204
+    for rules in [stricter_rules(), Rules { ..usual_rules(), protecting_kinds: reordered }] {
+      expect team.set_rules(rules).status() == 200
     }
 
     expect team.checker.client.post("{route}/approval", decision).status() == 201
@@ -615,21 +683,17 @@ test "new rules withdraw their own project's approvals, and the same rules withd
     routes = teams.map(team => team.add_route(team.add_station(), "A N2 N3"))
     for at, team in teams { expect team.approve(routes[at]).status() == 201 }
 
-    (url, designer) = ("{teams[0].project}/rules", teams[0].designer.client)
-    expect designer.put(url, json.encode(usual_rules())).status() == 204
+    expect teams[0].set_rules(usual_rules()).status() == 200
     reordered = Set.of([Kind.buffer_stop, Kind.main_signal, Kind.powered_switch])
-    expect designer.put(url, json.encode(Rules { ..usual_rules(), protecting_kinds: reordered }))
-        .status()
-      == 204
+    expect teams[0].set_rules(Rules { ..usual_rules(), protecting_kinds: reordered }).status()
+      == 200
     expect teams[0].is_approved(routes[0])
-    expect designer.put(url, stricter_rules()).status() == 204
+    expect teams[0].set_rules(stricter_rules()).status() == 200
     expect not teams[0].is_approved(routes[0]) and teams[1].is_approved(routes[1])
   })
 }
 
-fn stricter_rules() -> Text {
-  json.encode(Rules { ..usual_rules(), min_signal_distance_m: 51 })
-}
+fn stricter_rules() -> Rules { Rules { ..usual_rules(), min_signal_distance_m: 51 } }
 
 test "an approval that races with an edit never outlives it" {
   (edited, edit_at) = (each("layout", "route", "rules"), each(0, 1))
@@ -646,11 +710,11 @@ test "an approval that races with an edit never outlives it" {
       match edited {
         "layout" => team.edit_layout(station, 1, "W2 hand_switch").status()
         "route" => designer.put(route, route_body("A N2 N3", speed_kmh: 81)).status()
-        else => designer.put("{team.project}/rules", stricter_rules()).status()
+        else => designer.put("{team.project}/rules", rules_body(stricter_rules(), 2)).status()
       }
     }))
 
-    expect statuses[edit_at] == if edited == "layout" { 200 } else { 204 }
+    expect statuses[edit_at] == if edited == "route" { 204 } else { 200 }
     expect statuses[1 - edit_at] is 201 | 409
     expect not team.is_approved(route)
   })
@@ -775,7 +839,7 @@ test "nothing that outsiders are sent depends on a project's designs, or on whet
 
     new_station = json.object().put("name", "Aston").put("layout", plan_of(crossover)).finish()
     probes.push(("POST", "/projects/1/stations", new_station))
-    probes.push(("PUT", "/projects/1/rules", json.encode(usual_rules())))
+    probes.push(("PUT", "/projects/1/rules", rules_body(usual_rules(), 1)))
     for url in [
       "/projects",
       "/projects/1/rules",
@@ -804,7 +868,7 @@ test "nothing that outsiders are sent depends on a project's designs, or on whet
     expect north.is_approved(route)
 
     expect north.edit_layout(station, 1, "B distant_signal").status() == 200
-    expect north.designer.client.put("{north.project}/rules", stricter_rules()).status() == 204
+    expect north.set_rules(stricter_rules()).status() == 200
     expect replies_to(outsiders, probes) == before
   })
 }

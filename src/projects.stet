@@ -1,5 +1,6 @@
 // Staff set up projects, and say who designs and who checks in each. Its designers set its rules.
 import error
+import format
 import json { Json }
 import sql { Row }
 import server/db { Page, Tx }
@@ -9,7 +10,7 @@ import server/verbs { Verbs }
 import ./access { Designer, Duty, Member }
 import ./names { Name }
 import ./rail/rules { Rules }
-import ./wire { Added, Paging }
+import ./wire { Added, Paging, Revised }
 
 pub fn add_routes(edit router: http.Router<Text>) {
   router.read("GET /projects", list_projects)
@@ -17,7 +18,7 @@ pub fn add_routes(edit router: http.Router<Text>) {
   router.read("GET /projects/:project/members", list_members)
   router.change("PUT /projects/:project/members/:account", add_member)
   router.change("DELETE /projects/:project/members/:account", remove_member)
-  router.query("GET /projects/:project/rules", rules_of)
+  router.query("GET /projects/:project/rules", show_rules)
   router.change("PUT /projects/:project/rules", set_rules)
 }
 
@@ -70,13 +71,30 @@ fn remove_member(staff: Staff<Text>, edit tx: Tx, project: Int, account: Int) {
 }
 
 pub fn rules_of(member: Member, edit tx: Tx) -> Rules {
-  row.required(tx.one<json.AsText<Rules>>("select rules from {member.own_project()}")).value
+  saved = row.required(tx.one<Text>("select rules from {member.own_project()}"))
+  json.decode<Rules>(saved) catch _ { panic("rules are checked before they're saved") }
 }
 
-fn set_rules(designer: Designer, edit tx: Tx, rules: Rules) {
-  if rules == rules_of(designer.member, edit tx) { return }
-  designer.member.withdraw(edit tx, "true", :rules_edit)
+// The revision is kept out of Rules, since that's hashed into fingerprints.
+data RulesAtRevision is Json { rules: format.Flat<Rules>, revision: Int }
 
-  // A fingerprint hashes the rules as they're saved, so equal rules have to be saved alike.
-  tx.must_change("update {designer.own_project()} set rules = {json.AsText(rules.in_order())}")
+fn show_rules(member: Member, edit tx: Tx) -> RulesAtRevision {
+  revision = row.required(tx.one<Int>("select rules_revision from {member.own_project()}"))
+  RulesAtRevision { rules: format.Flat(rules_of(member, edit tx)), revision }
+}
+
+fn set_rules(designer: Designer, edit tx: Tx, edited: RulesAtRevision) -> Revised {
+  before = show_rules(designer.member, edit tx)
+  revision = wire.next_revision("the rules are", before.revision, edited.revision)
+  tx.must_change("update {designer.own_project()} set rules_revision = {revision}")
+
+  // A fingerprint hashes the rules as they're saved. So equal rules have to be saved alike, and
+  // those that haven't changed are left in whatever order they have.
+  rules = edited.rules.value
+  if rules != before.rules.value {
+    designer.member.withdraw(edit tx, "true", :rules_edit)
+    tx.must_change("update {designer.own_project()} set rules = {json.AsText(rules.in_order())}")
+  }
+
+  Revised { revision }
 }

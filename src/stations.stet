@@ -66,15 +66,10 @@ fn add_station(designer: Designer, edit tx: Tx, new: NewStation) -> Created<Adde
 
 data Edited is Json { revision: Int, withdrawn_route_ids: List<Int> }
 
-// The edit has the revision that it began from, so that it can't undo another designer's unseen.
 fn edit_station(designer: Designer, edit tx: Tx, station: Int, edited: Station) -> Edited {
   before = show_station(designer.member, edit tx, station)
-  if edited.revision != before.revision {
-    fail error.conflict("the station is now at revision {before.revision}", code: "stale")
-  }
-
+  revision = wire.next_revision("the station is", before.revision, edited.revision)
   plan = checked(edited.layout.value).plan
-  revision = before.revision + 1
   tx.must_change("""
     update {designer.stations()}
     set name = {edited.name}, revision = {revision}, layout = {json.AsText(plan)} where id = {station}

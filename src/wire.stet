@@ -8,6 +8,20 @@ import ./rail/layout { Flaw }
 
 pub data Added is Json, Row { id: Int }
 
+pub data Revised is Json { revision: Int }
+
+// An edit has the revision that it began from, so that it can't undo another designer's unseen.
+pub fn next_revision(of: Literal, current: Int, began_from: Int) -> Int {
+  claim succeeds == (began_from == current)
+  claim if succeeds { result == began_from + 1 }
+
+  if began_from != current {
+    fail error.conflict("{of} now at revision {current}", code: "stale")
+  }
+
+  current + 1
+}
+
 // Reads a list's `after` and `limit` from the query string.
 pub type Paging = owned.Wanted<100>
 

@@ -272,7 +272,7 @@ try:
     project = f"/projects/{call(ADMIN, 'POST', '/projects', {'name': 'Largest'})['id']}"
     people = add_member(project, "designer"), add_member(project, "checker")
     rules = {"protecting_kinds": ["powered_switch"], "min_signal_distance_m": 0, "max_signal_speed_kmh": 1}
-    call(people[0], "PUT", f"{project}/rules", rules)
+    call(people[0], "PUT", f"{project}/rules", {**rules, "revision": 1})
     review(project, *people, line, count=1)
     review(project, *people, comb, count=ROUTES)
     review(project, *people, balloon, count=1)
