@@ -97,10 +97,11 @@ Every call has a bearer token. Below, P is `/projects/:project`, S is `P/station
 | `PUT P/rules` | designer | Takes what `GET P/rules` gave, edited, with its `revision`. Replies with the new one |
 | `POST P/stations` | designer | Adds a station |
 | `PUT S` | designer | Takes what `GET S` gave, edited, with its `revision`. Replies with `withdrawn_route_ids` |
-| `POST S/routes`, `PUT` or `DELETE R` | designer | Adds, edits or deletes a route |
+| `POST S/routes`, `DELETE R` | designer | Adds or deletes a route |
+| `PUT R` | designer | Takes what `POST S/routes` does, and the route's `revision`. Replies with the new one |
 | `GET P/rules`, `GET P/stations`, `GET S` | either | Shows the design |
-| `GET S/routes` | either | Lists the routes, each with `is_approved` and its `open_approaches` |
-| `GET R` | either | Has the `report`: `switches`, `signals_at_stop`, each of the `approaches` with its ends, all that was `searched`, and a `fingerprint` |
+| `GET S/routes` | either | Lists the routes, each with its `revision`, `is_approved` and its `open_approaches` |
+| `GET R` | either | Has the route, its `revision` and the `report`: `switches`, `signals_at_stop`, each of the `approaches` with its ends, all that was `searched`, and a `fingerprint` |
 | `GET S/conflicts` | either | Lists the pairs of routes that need a switch set both ways, for running or for protection |
 | `POST R/approval` | checker | Approves the report with that `fingerprint`. An open approach needs a written `waiver` |
 | `DELETE R/approval` | checker | Revokes the approval |
@@ -109,7 +110,8 @@ Every call has a bearer token. Below, P is `/projects/:project`, S is `P/station
 - A list has `items`, and a `next` to pass as `after` if there are more. Its `limit` is at most 100.
 - A design with a flaw gets 422, which names it. If a layout edit breaks a route, the route is kept,
   with a `flaw` in place of its report, and the conflicts list it under `broken_route_ids`.
-- A write from an old `revision` or `fingerprint` gets 409. A write may have an `idempotency-key`.
+- A write from any but the current `revision` or `fingerprint` gets 409 `stale`. A write may have an
+  `idempotency-key`.
 - A project has up to 1,000 stations, a station up to 2,000 nodes and 1,000 routes, and a route up to
   100 tracks. A name has up to 100 bytes, and a track is up to 1,000 km long.
 

@@ -165,5 +165,9 @@ pub Migrations is db.Schema {
       "add_rules_revision",
       "alter table project add column rules_revision bigint not null default 1",
     ),
+    db.step(
+      "add_route_revision",
+      "alter table route add column revision bigint not null default 1",
+    ),
   ]
 }

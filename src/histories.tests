@@ -31,6 +31,7 @@ type Entered {
   id: Int,
   station: Int,
   route: Route,
+  revision: Int = 1,
   last_read: Reading? = none,
   approved: Design? = none,
   causes: List<Text> = [],
@@ -143,13 +144,17 @@ fn History.random_route(edit self, station: Int) -> Route? {
 }
 
 // Every body has a new name.
-fn History.body_of(edit self, route: Route) -> Text {
-  json.object()
+fn History.body_of(edit self, route: Route, revision: Int? = none) -> Text {
+  body = json.object()
     .put("name", "route {@rng.below(1 << 40)}")
     .put("start", route.start)
     .put("tracks", route.tracks)
     .put("speed_kmh", route.speed_kmh)
-    .finish()
+  if revision is some(began_from) {
+    body.put("revision", began_from).finish()
+  } else {
+    body.finish()
+  }
 }
 
 fn History.add_route(edit self, station: Int) {
@@ -170,10 +175,12 @@ fn History.edit_route(edit self, at: Int) {
     else => {}
   }
 
-  body = @body_of(changed.route)
+  is_stale = @rng.chance(0.2)
+  body = @body_of(changed.route, if is_stale { changed.revision - 1 } else { changed.revision })
   status = @team.designer.client.put(@url(changed), body).status()
-  expect status == if @design(changed) is none { 422 } else { 204 }
-  if status == 204 { @routes[at] = changed }
+  expect status == if is_stale { 409 } else if @design(changed) is none { 422 } else { 200 }
+  changed.revision += 1
+  if status == 200 { @routes[at] = changed }
   _ = @withdraw_changed("route_edit")
 }
 
@@ -224,6 +231,7 @@ fn History.check_lists(self) {
     expect listed.int_at("items.size") == routes.size
     for at, entered in routes {
       expect listed.int_at("items.{at}.id") == entered.id
+      expect listed.int_at("items.{at}.revision") == entered.revision
       expect listed.json_at("items.{at}.is_approved") == "{entered.approved is not none}"
       open_sides = json.decode<Set<layout.Leg>?>(listed.json_at("items.{at}.open_approaches"))
       expect open_sides == @design(entered).map(design => copy design.open_sides)

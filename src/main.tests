@@ -83,15 +83,19 @@ fn Team.edit_layout(self, station: Str, revision: Int, change: Str) -> Reply {
   @designer.client.put(station, body.finish())
 }
 
-// A route's name is its words, as in "A N2 N3".
-fn route_body(words: Str, speed_kmh: Int = 80, name: Str? = none) -> Text {
+// A route's name is its words, as in "A N2 N3". Only an edit has a revision.
+fn route_body(words: Str, speed_kmh: Int = 80, name: Str? = none, revision: Int? = none) -> Text {
   route = route_of(words)
-  json.object()
+  body = json.object()
     .put("name", name else words)
     .put("start", route.start)
     .put("tracks", route.tracks)
     .put("speed_kmh", speed_kmh)
-    .finish()
+  if revision is some(began_from) {
+    body.put("revision", began_from).finish()
+  } else {
+    body.finish()
+  }
 }
 
 // Returns the new route's path.
@@ -301,11 +305,61 @@ test "a designer enters routes that a train can run, each under its own name" {
     refused = designer.post("{station}/routes", route_body("C S2 X"))
     expect refused.status() == 422
     expect refused.text_at("error") == "a train that comes in at W2.left can't go on to X"
-    expect designer.put(route, route_body("C S2 X")).status() == 422
-    expect designer.put(route, route_body("B N4")).status() == 204
+    expect designer.put(route, route_body("C S2 X", revision: 1)).status() == 422
+    expect designer.put(route, route_body("B N4", revision: 1)).status() == 200
 
     expect designer.delete("{team.add_station()}/routes/1").status() == 404
     expect designer.delete(route).status() == 204 and designer.delete(route).status() == 404
+  })
+}
+
+test "a route's edit from an old revision changes nothing" {
+  with_server(() => {
+    team = add_team()
+    ((station, route), designer) = (team.add_headshunt(), team.designer.client)
+    other = team.add_route(station, "A T2 T4 T6")
+    expect designer.get(route).int_at("revision") == 1
+    decision = team.decision(route)
+    expect team.approve(route, "Agreed.").status() == 201
+    renamed = designer.put(route, route_body("A T2 T3", 120, "Main", revision: 1))
+    expect renamed.status() == 200 and renamed.body == `{"revision":2}`
+
+    shown = designer.get(route)
+    for revision in [1, 3, 0, -1, Int.max_value()] {
+      for words in ["A T2 T3", "A T2"] {
+        refused = designer.put(route, route_body(words, 40, "A to East", revision))
+        expect refused.status() == 409 and refused.text_at("code") == "stale"
+      }
+    }
+
+    expect designer.put(route, route_body("A T2 T3", 40)).status() == 400
+    expect designer.put(route, route_body("A T2 T3", 40, "A T2 T4 T6", revision: 2)).status() == 409
+    expect designer.get(route).body == shown.body
+    expect shown.int_at("speed_kmh") == 120 and team.is_approved(route)
+
+    expect designer.put(route, route_body("A T2 T3", 120, "Main", revision: 2)).int_at("revision")
+      == 3
+    expect team.decision(route) == decision and team.is_approved(route)
+    expect designer.get("{station}/routes").int_at("items.0.revision") == 3
+    expect designer.get(other).int_at("revision") == 1
+    expect designer.post("{station}/routes", route_body("A T2 T3", revision: 1)).status() == 400
+  })
+}
+
+// One of them may change nothing but the revision.
+test "of two edits from the same revision of a route, only one is saved" {
+  speeds = [each(80, 81), 40]
+  with_server(() => {
+    team = add_team()
+    route = team.add_route(team.add_station(), "A N2 N3")
+    statuses = simulate(only: [], () => tasks.map_index(2, at => {
+      team.designer.client.put(route, route_body("A N2 N3", speeds[at], revision: 1)).status()
+    }))
+
+    expect statuses.sorted() == [200, 409]
+    shown = team.checker.client.get(route)
+    expect statuses.find(200) == speeds.find(shown.int_at("speed_kmh"))
+    expect shown.int_at("revision") == 2
   })
 }
 
@@ -496,12 +550,12 @@ test "any change to the rules or the route makes a checker's reading stale" {
   (rules, body) = each(
     (
       Rules { ..usual_rules(), protecting_kinds: Set.of([Kind.powered_switch]) },
-      route_body("A N2 N3"),
+      route_body("A N2 N3", revision: 1),
     ),
-    (Rules { ..usual_rules(), min_signal_distance_m: 51 }, route_body("A N2 N3")),
-    (Rules { ..usual_rules(), max_signal_speed_kmh: 161 }, route_body("A N2 N3")),
-    (usual_rules(), route_body("A N2 N3", speed_kmh: 81)),
-    (usual_rules(), route_body("A N2 N3 N4")),
+    (Rules { ..usual_rules(), min_signal_distance_m: 51 }, route_body("A N2 N3", revision: 1)),
+    (Rules { ..usual_rules(), max_signal_speed_kmh: 161 }, route_body("A N2 N3", revision: 1)),
+    (usual_rules(), route_body("A N2 N3", speed_kmh: 81, revision: 1)),
+    (usual_rules(), route_body("A N2 N3 N4", revision: 1)),
   )
 
   with_server(() => {
@@ -509,7 +563,7 @@ test "any change to the rules or the route makes a checker's reading stale" {
     route = team.add_route(team.add_station(), "A N2 N3")
     (decision, designer) = (team.decision(route), team.designer.client)
     expect team.set_rules(rules).status() == 200
-    expect designer.put(route, body).status() == 204
+    expect designer.put(route, body).status() == 200
     expect team.checker.client.post("{route}/approval", decision).text_at("code") == "stale"
   })
 }
@@ -669,9 +723,13 @@ test "editing a route withdraws its approval, but renaming it doesn't" {
     station = team.add_station()
     (route, other) = (team.add_route(station, "A N2 N3"), team.add_route(station, "B N4"))
     expect team.approve(route).status() == 201 and team.approve(other).status() == 201
-    expect team.designer.client.put(route, route_body("A N2 N3", name: "A to B")).status() == 204
+    expect team.designer.client.put(route, route_body("A N2 N3", name: "A to B", revision: 1))
+        .status()
+      == 200
     expect team.is_approved(route)
-    expect team.designer.client.put(route, route_body("A N2 N3", speed_kmh: 81)).status() == 204
+    expect team.designer.client.put(route, route_body("A N2 N3", speed_kmh: 81, revision: 2))
+        .status()
+      == 200
     expect not team.is_approved(route) and team.is_approved(other)
     expect team.designer.client.delete(other).status() == 204
   })
@@ -709,12 +767,12 @@ test "an approval that races with an edit never outlives it" {
 
       match edited {
         "layout" => team.edit_layout(station, 1, "W2 hand_switch").status()
-        "route" => designer.put(route, route_body("A N2 N3", speed_kmh: 81)).status()
+        "route" => designer.put(route, route_body("A N2 N3", speed_kmh: 81, revision: 1)).status()
         else => designer.put("{team.project}/rules", rules_body(stricter_rules(), 2)).status()
       }
     }))
 
-    expect statuses[edit_at] == if edited == "route" { 204 } else { 200 }
+    expect statuses[edit_at] == 200
     expect statuses[1 - edit_at] is 201 | 409
     expect not team.is_approved(route)
   })
@@ -730,11 +788,12 @@ test "when edits and approvals all race, just the untouched route ends up approv
     decisions = routes.map(route => team.decision(route, "Agreed."))
     statuses = simulate(only: [], () => tasks.map_index(5, at => match at {
       0 => team.edit_layout(station, 2, "W2 hand_switch, S3 W2.toe D.approach 301").status()
-      1 => team.designer.client.put(routes[1], route_body("B N4", speed_kmh: 81)).status()
+      1 => team.designer.client.put(routes[1], route_body("B N4", speed_kmh: 81, revision: 1))
+        .status()
       else => team.checker.client.post("{routes[at - 2]}/approval", decisions[at - 2]).status()
     }))
 
-    expect statuses[0] == 200 and statuses[1] == 204 and statuses[4] == 201
+    expect statuses[0] == 200 and statuses[1] == 200 and statuses[4] == 201
     expect statuses[2] is 201 | 409 and statuses[3] is 201 | 409
     expect routes.map(route => team.is_approved(route)) == [false, false, true]
   })
@@ -763,7 +822,7 @@ fn set_up_project(name: Str) -> Customer {
   station = team.add_station(name: "{name} West")
   _ = designer.put(station, designer.get(station).body)
   routes = ["A N2 N3", "C S2 S3", "A N2 X S3"].map(words => team.add_route(station, words))
-  _ = designer.put(routes[0], route_body("A N2 N3", name: "{name} main"))
+  _ = designer.put(routes[0], route_body("A N2 N3", name: "{name} main", revision: 1))
   _ = team.approve(routes[0], "{name} agreed")
   _ = checker.delete("{routes[0]}/approval")
   _ = team.approve(routes[0], "{name} agreed again")
@@ -814,7 +873,7 @@ fn route_probes(route: Str, decision: Str) -> List<Probe> {
   [
     ("GET", route, ""),
     ("GET", "{route}/approvals", ""),
-    ("PUT", route, route_body("A N2 N3")),
+    ("PUT", route, route_body("A N2 N3", revision: 1)),
     ("POST", "{route}/approval", decision),
     ("DELETE", "{route}/approval", ""),
     ("DELETE", route, ""),

@@ -1,5 +1,6 @@
 // Designers enter a station's train routes.
 import error
+import format
 import json { Json }
 import sql { Row }
 import server/db { Tx }
@@ -10,7 +11,7 @@ import ./access { Designer, Member }
 import ./names { Name }
 import ./rail/path { Path, Route, Speed, TrackNames }
 import ./stations
-import ./wire { Added }
+import ./wire { Added, Revised }
 
 const max_routes = 1_000
 
@@ -23,6 +24,7 @@ pub fn add_routes(edit router: http.Router<Text>) {
 pub data Saved is Json, Row {
   id: Int,
   name: Name,
+  revision: Int,
   start: Name,
   tracks: TrackNames,
   speed_kmh: Speed,
@@ -64,8 +66,12 @@ fn add_route(designer: Designer, edit tx: Tx, station: Int, new: Entered) -> Cre
     """)))
 }
 
-fn edit_route(designer: Designer, edit tx: Tx, station: Int, route: Int, edited: Entered) {
+data Edit is Json { route: format.Flat<Entered>, revision: Int }
+
+fn edit_route(designer: Designer, edit tx: Tx, station: Int, route: Int, sent: Edit) -> Revised {
   before = find(designer.member, edit tx, station, route)
+  revision = wire.next_revision("the route is", before.revision, sent.revision)
+  edited = sent.route.value
   check_runs(designer.member, edit tx, station, edited.route())
   if edited.route() != before.route() {
     designer.member.withdraw(edit tx, "route_id = {route}", :route_edit)
@@ -74,9 +80,11 @@ fn edit_route(designer: Designer, edit tx: Tx, station: Int, route: Int, edited:
   tx.must_change("""
     update {designer.routes()}
     set name = {edited.name}, start = {edited.start}, tracks = {edited.tracks}::text[],
-      speed_kmh = {edited.speed_kmh}
+      speed_kmh = {edited.speed_kmh}, revision = {revision}
     where station_id = {station} and id = {route}
     """)
+
+  Revised { revision }
 }
 
 fn delete_route(designer: Designer, edit tx: Tx, station: Int, route: Int) {

@@ -193,7 +193,7 @@ def review(project, designer, checker, shape, count):
     assert call(checker, "GET", f"{station}/conflicts", timed="list the conflicts")["items"] == []
 
     for route_id in ids[1 : count // 10]:
-        body = {"name": f"r{route_id}", "speed_kmh": 1_000, **crossing}
+        body = {"name": f"r{route_id}", "revision": 1, "speed_kmh": 1_000, **crossing}
         call(designer, "PUT", f"{station}/routes/{route_id}", body)
     call(checker, "GET", f"{station}/routes", timed="list a page of the longest routes")
 
