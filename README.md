@@ -105,7 +105,7 @@ Every call has a bearer token. Below, P is `/projects/:project`, S is `P/station
 | `GET S/conflicts` | either | Lists the pairs of routes that need a switch set both ways, for running or for protection |
 | `POST R/approval` | checker | Approves the report with that `fingerprint`. An open approach needs a written `waiver` |
 | `DELETE R/approval` | checker | Revokes the approval |
-| `GET R/approvals` | either | Lists the route's approvals, newest first, and why each was withdrawn |
+| `GET R/approvals` | either | Lists the route's approvals, newest first, each with its `route_id`, the `route_name` that was approved, and why it was withdrawn |
 
 - A list has `items`, and a `next` to pass as `after` if there are more. Its `limit` is at most 100.
 - A design with a flaw gets 422, which names it. If a layout edit breaks a route, the route is kept,
@@ -180,8 +180,8 @@ and how a vehicle passes it, is taken from the tables in src/rail/layout.stet.
 ### Checked at run time
 The database refuses a commit that would break any of these:
 - Only a current checker gives an approval, and nobody's duty in a project changes.
-- A route has at most one standing approval. A withdrawal is final, and leaves the approval's checker,
-  fingerprint, waiver and date as they were.
+- A route has at most one standing approval. A withdrawal is final, and is the only change to an
+  approval. It leaves its station, route, route's name, checker, fingerprint, waiver and date as they were.
 - A change to a route's start, tracks or speed, or to the rules, leaves no approval of the old design
   standing. The database can't check that of a layout edit.
 - The admin has no token but `ADMIN_TOKEN`.

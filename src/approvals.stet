@@ -12,7 +12,7 @@ import ./projects
 import ./rail/edits { Parts }
 import ./rail/path { Path }
 import ./rail/report { Report }
-import ./routes
+import ./routes { Saved }
 import ./stations
 import ./wire { Added, Paging }
 
@@ -52,13 +52,16 @@ fn approve(
 ) -> Created<Added> {
   // What's saved is the decision that was sent, once it has passed the test against a report of
   // the route, the layout and the rules as this transaction read them.
-  claim before save(_, _, route_id, given) {
-    route_id == route
+  claim before save(_, _, station_id, approved, given) {
+    station_id == station
       and given == decision
       and any report.report(layout, rules, path) returned current {
         refusal(current, given) is none
           and (any routes.find(_, _, in_station, id) returned saved {
-            in_station == station and id == route and saved.route() == path.route
+            in_station == station
+              and id == route
+              and saved == approved
+              and saved.route() == path.route
           })
           and (any stations.layout_of(_, _, id) returned found {
             id == station and identical(found, layout)
@@ -83,13 +86,14 @@ fn approve(
     none => {}
   }
 
-  Created(save(checker, edit tx, route, decision))
+  Created(save(checker, edit tx, station, saved, decision))
 }
 
-fn save(checker: Checker, edit tx: Tx, route: Int, decision: Decision) -> Added {
+fn save(checker: Checker, edit tx: Tx, station: Int, route: Saved, decision: Decision) -> Added {
   row.required(tx.execute_one<Added>("""
-    insert into {checker.approvals()} (route_id, checker_id, fingerprint, waiver)
-    values ({route}, {checker.member.account_id}, {decision.fingerprint}, {decision.waiver})
+    insert into {checker.approvals()} (station_id, route_id, route_name, checker_id, fingerprint, waiver)
+    values ({station}, {route.id}, {route.name}, {checker.member.account_id},
+      {decision.fingerprint}, {decision.waiver})
     returning id
     """))
 }
@@ -102,6 +106,8 @@ fn revoke(checker: Checker, edit tx: Tx, station: Int, route: Int) {
 
 data Approval {
   id: Int,
+  route_id: Int,
+  route_name: Text,  // This is the name that the route had when it was approved.
   checker_id: Int,
   fingerprint: Text,
   waiver: Text?,

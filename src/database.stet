@@ -169,5 +169,29 @@ pub Migrations is db.Schema {
       "add_route_revision",
       "alter table route add column revision bigint not null default 1",
     ),
+    // An approval records its route's station and name. Filling those in is an update that the old
+    // rule forbids, so that's replaced by one that covers them too.
+    db_rules.drop("approval_is_only_withdrawn"),
+    db.step(
+      "add_approved_route",
+      """
+        alter table approval add column station_id bigint, add column route_name text;
+        update approval set station_id = route.station_id, route_name = route.name
+          from route where route.id = approval.route_id;
+        set constraints all immediate;
+        alter table approval alter column station_id set not null, alter column route_name set not null,
+          add foreign key (project_id, station_id) references station (project_id, id)
+        """,
+    ).block_rollback(),
+    db_rules.on_update(
+      "approval_is_withdrawn_once",
+      "approval",
+      """
+        old.withdrawn_at is null and new.withdrawn_at is not null
+          and new.id = old.id and new.project_id = old.project_id and new.station_id = old.station_id
+          and new.route_id = old.route_id and new.route_name = old.route_name
+          and new.checker_id = old.checker_id
+        """,
+    ),
   ]
 }

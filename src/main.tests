@@ -31,7 +31,10 @@ pub data Person { id: Int, client: TestClient }
 
 fn add_person(name: Str) -> Person {
   body = json.object().put("name", name).put("role", "member").finish()
-  id = admin().post("/accounts", body).int_at("id")
+  signed_in(admin().post("/accounts", body).int_at("id"), name)
+}
+
+fn signed_in(id: Int, name: Str) -> Person {
   Person { id, client: with_token(name, admin().post("/accounts/{id}/token", "").text_at("token")) }
 }
 
@@ -336,6 +339,7 @@ test "a route's edit from an old revision changes nothing" {
     expect designer.put(route, route_body("A T2 T3", 40, "A T2 T4 T6", revision: 2)).status() == 409
     expect designer.get(route).body == shown.body
     expect shown.int_at("speed_kmh") == 120 and team.is_approved(route)
+    expect designer.get("{route}/approvals").text_at("items.0.route_name") == "A to East"
 
     expect designer.put(route, route_body("A T2 T3", 120, "Main", revision: 2)).int_at("revision")
       == 3
@@ -634,6 +638,10 @@ test "the database itself keeps an approved route, its rules and its record as t
       expect withdraw_in_sql("fingerprint = ''") fails _
       expect withdraw_in_sql("waiver = 'Agreed.'") fails _
       expect withdraw_in_sql("approved_at = approved_at - interval '1 day'") fails _
+      expect withdraw_in_sql("route_name = 'A to B'") fails _
+      expect withdraw_in_sql("station_id = 2") fails _
+      expect withdraw_in_sql("route_id = 2") fails _
+      expect withdraw_in_sql("id = 2") fails _
       expect withdraw_in_sql("touched = null") == 1
       for change in changes { expect db.execute(change) == 1 }
     }
@@ -651,7 +659,8 @@ fn withdraw_in_sql(also: sql.Fragment<AlsoSet>) -> Int {
 
 fn approve_in_sql(person: Person) -> Int {
   db.execute("""
-    insert into approval (project_id, route_id, checker_id, fingerprint) values (1, 1, {person.id}, '')
+    insert into approval (project_id, station_id, route_id, route_name, checker_id, fingerprint)
+    values (1, 1, 1, 'A N2 N3', {person.id}, '')
     """)
 }
 
@@ -810,6 +819,64 @@ test "whatever fails, an edit and its withdrawals are saved together or not at a
     is_saved = team.checker.client.get(station).text_at("layout.nodes.W2") == "locked_switch"
     expect is_saved or reply.end is not :status(200)
     expect routes.map(route => team.is_approved(route)) == [not is_saved, not is_saved, true]
+  })
+}
+
+// ## Upgrades
+
+// What the program saved before it had headshunts and revisions. It found this route protected, and
+// gave it this fingerprint. The rules' kinds aren't in the order in which they'd now be saved.
+const old_rows: Sql = """
+  insert into account (name, role) values ('designer', 'member'), ('checker', 'member');
+  insert into project (name, rules) values ('north', '\{
+    "protecting_kinds": ["buffer_stop", "main_signal", "powered_switch"],
+    "min_signal_distance_m": 50, "max_signal_speed_kmh": 160}');
+  insert into member (project_id, account_id, duty) values (1, 2, 'designer'), (1, 3, 'checker');
+  insert into station (project_id, name, layout) values (1, 'Empty', '\{"nodes": \{}, "tracks": \{}}'),
+    (1, 'Aston', '\{
+    "nodes": \{"West": "boundary", "East": "boundary", "Yard": "boundary", "A": "main_signal",
+      "W1": "powered_switch", "W2": "hand_switch", "Stop": "buffer_stop"},
+    "tracks": \{"T1": \{"from": "West.end", "to": "A.approach", "length_m": 500},
+      "T2": \{"from": "A.beyond", "to": "W1.toe", "length_m": 50},
+      "T3": \{"from": "W1.left", "to": "East.end", "length_m": 600},
+      "T4": \{"from": "W1.right", "to": "W2.right", "length_m": 40},
+      "T5": \{"from": "Yard.end", "to": "W2.left", "length_m": 200},
+      "T6": \{"from": "W2.toe", "to": "Stop.end", "length_m": 80}}}');
+  insert into route (project_id, station_id, name, start, tracks, speed_kmh)
+    values (1, 2, 'A to East', 'A', array['T2', 'T3'], 120);
+  insert into approval (project_id, route_id, checker_id, fingerprint, withdrawn_at, withdrawn_by,
+      withdrawn_because)
+    values (1, 1, 3, 'earlier', now(), 3, 'revoked'),
+      (1, 1, 3, '925761c1acb8d5a6c17e7dc1a57fbf2eea0d6fefccf9d0a0e3ec603640e3c132', null, null, null)
+  """
+
+const old_step_count = 18
+
+test "what was saved before starts at revision 1, and keeps its fingerprints and approvals" {
+  steps = database.Migrations.steps[..old_step_count]
+  test_db.run(main, steps, inserts: [old_rows], () => {
+    team = Team {
+      project: "/projects/1",
+      designer: signed_in(2, "designer"),
+      checker: signed_in(3, "checker"),
+    }
+
+    (rules, route, designer) =
+      ("/projects/1/rules", "/projects/1/stations/2/routes/1", team.designer.client)
+    expect designer.get(rules).int_at("revision") == 1
+    expect team.set_rules(usual_rules()).int_at("revision") == 2
+
+    (shown, history) = (designer.get(route), designer.get("{route}/approvals"))
+    expect shown.int_at("revision") == 1 and team.is_approved(route)
+    expect shown.text_at("report.approaches.0.ends.0.finding") == "headshunt"
+    expect shown.text_at("report.fingerprint") == history.text_at("items.0.fingerprint")
+    expect history.text_at("items.1.withdrawn_because") == "revoked"
+    for at in 0..2 {
+      expect history.text_at("items.{at}.route_name") == "A to East"
+    }
+
+    expect designer.put(route, route_body("A T2 T3", 120, "Main", revision: 1)).status() == 200
+    expect designer.get("{route}/approvals").body == history.body
   })
 }
 
