@@ -97,7 +97,7 @@ Every call has a bearer token. Below, P is `/projects/:project`, S is `P/station
 | `PUT P/rules` | designer | Takes what `GET P/rules` gave, edited, with its `revision`. Replies with the new one |
 | `POST P/stations` | designer | Adds a station |
 | `PUT S` | designer | Takes what `GET S` gave, edited, with its `revision`. Replies with `withdrawn_route_ids` |
-| `POST S/routes`, `DELETE R` | designer | Adds or deletes a route |
+| `POST S/routes`, `DELETE R` | designer | Adds or deletes a route. A deleted route's approvals are kept |
 | `PUT R` | designer | Takes what `POST S/routes` does, and the route's `revision`. Replies with the new one |
 | `GET P/rules`, `GET P/stations`, `GET S` | either | Shows the design |
 | `GET S/routes` | either | Lists the routes, each with its `revision`, `is_approved` and its `open_approaches` |
@@ -106,6 +106,7 @@ Every call has a bearer token. Below, P is `/projects/:project`, S is `P/station
 | `POST R/approval` | checker | Approves the report with that `fingerprint`. An open approach needs a written `waiver` |
 | `DELETE R/approval` | checker | Revokes the approval |
 | `GET R/approvals` | either | Lists the route's approvals, newest first, each with its `route_id`, the `route_name` that was approved, and why it was withdrawn |
+| `GET S/approvals` | either | Lists all of the station's approvals in the same way, deleted routes' too |
 
 - A list has `items`, and a `next` to pass as `after` if there are more. Its `limit` is at most 100.
 - A design with a flaw gets 422, which names it. If a layout edit breaks a route, the route is kept,
@@ -180,10 +181,11 @@ and how a vehicle passes it, is taken from the tables in src/rail/layout.stet.
 ### Checked at run time
 The database refuses a commit that would break any of these:
 - Only a current checker gives an approval, and nobody's duty in a project changes.
-- A route has at most one standing approval. A withdrawal is final, and is the only change to an
-  approval. It leaves its station, route, route's name, checker, fingerprint, waiver and date as they were.
-- A change to a route's start, tracks or speed, or to the rules, leaves no approval of the old design
-  standing. The database can't check that of a layout edit.
+- A route has at most one standing approval, which is given under the name that the route then has.
+- An approval is never deleted. Its one withdrawal is final, and leaves its station, route, route's
+  name, checker, fingerprint, waiver and date as they were. Nothing else changes it.
+- Deleting a route, or changing its start, tracks or speed, or the rules, leaves no approval of the old
+  design standing. The database can't check that of a layout edit.
 - The admin has no token but `ADMIN_TOKEN`.
 
 ### Only tested

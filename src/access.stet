@@ -182,7 +182,7 @@ pub fn Member.approvals(self) -> sql.Rows<Approvals> { Approvals.readable(@proje
 
 pub fn Checker.approvals(self) -> sql.Writable<Approvals> { Approvals.writable(@member.project) }
 
-pub type Cause = revoked | layout_edit | route_edit | rules_edit
+pub type Cause = revoked | layout_edit | route_edit | rules_edit | route_deleted
 pub Cause is Json
 pub Cause is Row
 

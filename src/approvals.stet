@@ -1,4 +1,4 @@
-// Checkers approve routes. A withdrawn approval is kept, with the reason.
+// Checkers approve routes. A withdrawn approval is kept, with the reason, even if its route isn't.
 import error
 import json { Json }
 import sql { Row }
@@ -17,6 +17,7 @@ import ./stations
 import ./wire { Added, Paging }
 
 pub fn add_routes(edit router: http.Router<Text>) {
+  router.query("GET /projects/:project/stations/:station/approvals", list_station_approvals)
   router.query("GET /projects/:project/stations/:station/routes/:route/approvals", list_approvals)
   router.change("DELETE /projects/:project/stations/:station/routes/:route/approval", revoke)
   router.with(http.Options { cpu: 2s }, searching => {
@@ -130,4 +131,14 @@ fn list_approvals(
 ) -> Page<Approval> {
   _ = routes.find(member, edit tx, station, route)
   tx.page<Approval>(member.approvals().where("route_id = {route}"), "id desc", paging.page())
+}
+
+fn list_station_approvals(
+  member: Member,
+  edit tx: Tx,
+  station: Int,
+  paging: Paging,
+) -> Page<Approval> {
+  _ = error.found(tx.find<Added>(member.stations(), station))
+  tx.page<Approval>(member.approvals().where("station_id = {station}"), "id desc", paging.page())
 }

@@ -193,5 +193,33 @@ pub Migrations is db.Schema {
           and new.checker_id = old.checker_id
         """,
     ),
+    // An approval outlives its route, so these rules take the place of its foreign key.
+    db_rules.on_delete("approval_is_remembered", "approval", "false"),
+    db_rules.on_insert(
+      "approval_names_its_route",
+      "approval",
+      """
+        exists (select 1 from route
+          where route.project_id = new.project_id and route.station_id = new.station_id
+            and route.id = new.route_id and route.name = new.route_name)
+        """,
+    ),
+    db_rules.on_delete(
+      "route_delete_withdraws",
+      "route",
+      """
+        not exists (select 1 from approval
+          where approval.project_id = old.project_id and approval.route_id = old.id
+            and approval.withdrawn_at is null)
+        """,
+    ),
+    db.step(
+      "approval_outlives_route",
+      "alter table approval drop constraint approval_project_id_route_id_fkey",
+    ),
+    db.step(
+      "index_approval_by_station",
+      "create index concurrently if not exists approval_by_station on approval (project_id, station_id, id)",
+    ),
   ]
 }

@@ -598,8 +598,13 @@ test "the database itself keeps checkers independent, and a withdrawal final" {
       expect db.execute("""
         update approval set withdrawn_at = null, withdrawn_by = null, withdrawn_because = null
         """) fails _
+      expect db.execute("delete from approval") fails _
       expect approve_in_sql(team.designer) fails _
+      expect approve_in_sql(team.checker, route_name: "Another") fails _
       expect approve_in_sql(team.checker) == 1
+      expect db.execute("delete from route") fails _
+      expect team.designer.client.delete(route).status() == 204
+      expect approve_in_sql(team.checker) fails _
     }
   })
 }
@@ -657,10 +662,10 @@ fn withdraw_in_sql(also: sql.Fragment<AlsoSet>) -> Int {
     """)
 }
 
-fn approve_in_sql(person: Person) -> Int {
+fn approve_in_sql(person: Person, route_name: Str = "A N2 N3") -> Int {
   db.execute("""
     insert into approval (project_id, station_id, route_id, route_name, checker_id, fingerprint)
-    values (1, 1, 1, 'A N2 N3', {person.id}, '')
+    values (1, 1, 1, {route_name}, {person.id}, '')
     """)
 }
 
@@ -707,7 +712,7 @@ test "a withdrawal says who touched what, and undoing the edit doesn't undo it" 
   })
 }
 
-test "a withdrawal records 20 of the nodes and 20 of the tracks, and goes with its route" {
+test "a withdrawal records 20 of the nodes and 20 of the tracks, and outlives its route" {
   with_server(() => {
     team = add_team()
     joints = List.filled_by(25, n => "J{n} joint, X{n} J{n}.b J{n + 1}.a 1").join(", ")
@@ -722,7 +727,77 @@ test "a withdrawal records 20 of the nodes and 20 of the tracks, and goes with i
     expect history.int_at("items.0.touched.nodes.size") == 20
     expect history.int_at("items.0.touched.tracks.size") == 20
     expect team.designer.client.delete(route).status() == 204
-    expect test_db.rows("select id from approval").is_empty()
+    expect team.checker.client.get("{station}/approvals").body == history.body
+  })
+}
+
+test "a deleted route is gone, but its approvals stay in its station's list" {
+  with_server(() => {
+    (team, outsider) = (add_team("north"), add_team("south").checker.client)
+    ((station, route), twin) = (team.add_headshunt(), team.add_station())
+    (designer, checker) = (team.designer.client, team.checker.client)
+    decision = team.decision(route, "Agreed.")
+    expect team.approve(route, "First").status() == 201
+    expect checker.delete("{route}/approval").status() == 204
+    expect team.approve(route, "Second").status() == 201
+    first = checker.get("{route}/approvals").json_at("items.1")
+    expect designer.delete("{twin}/routes/1").status() == 404 and team.is_approved(route)
+
+    expect designer.delete(route).status() == 204
+    for (method, url, body) in route_probes(route, decision) {
+      person = if url.ends_with("/approval") { checker } else { designer }
+      expect person.call(method, url, body).status() == 404
+    }
+
+    url = "{station}/approvals"
+    kept = checker.get(url)
+    expect kept.int_at("items.size") == 2 and designer.get(url).body == kept.body
+    expect kept.text_at("items.0.waiver") == "Second" and kept.json_at("items.1") == first
+    expect kept.text_at("items.0.withdrawn_because") == "route_deleted"
+    expect kept.int_at("items.0.withdrawn_by") == team.designer.id
+    expect kept.text_at("items.1.withdrawn_because") == "revoked"
+    expect kept.int_at("items.1.withdrawn_by") == team.checker.id
+    for at in 0..2 {
+      expect kept.int_at("items.{at}.route_id") == 1
+      expect kept.text_at("items.{at}.route_name") == "A to East"
+    }
+
+    page = checker.get("{url}?limit=1")
+    expect page.json_at("items") == "[{kept.json_at("items.0")}]"
+    rest = checker.get("{url}?limit=1&after={page.text_at("next")}")
+    expect rest.json_at("items") == "[{first}]" and not rest.contains("next")
+
+    expect outsider.get(url).status() == 404
+      and outsider.get(url).body == outsider.get(station).body
+    expect checker.get("{twin}/approvals").int_at("items.size") == 0
+    expect checker.get("{team.project}/stations/9/approvals").status() == 404
+
+    expect designer.post("{station}/routes", a_to_east()).int_at("id") == 2
+    again = "{station}/routes/2"
+    expect checker.get(again).int_at("revision") == 1 and not team.is_approved(again)
+    expect checker.get("{again}/approvals").int_at("items.size") == 0
+    expect checker.get(url).body == kept.body
+  })
+}
+
+test "an approval that races with a deletion is refused, or else kept as withdrawn" {
+  delete_at = each(0, 1)
+  with_server(() => {
+    team = add_team()
+    station = team.add_station()
+    route = team.add_route(station, "A N2 N3")
+    (decision, checker) = (team.decision(route), team.checker.client)
+    statuses = simulate(only: [], () => tasks.map_index(2, at => {
+      if at == delete_at { return team.designer.client.delete(route).status() }
+      checker.post("{route}/approval", decision).status()
+    }))
+
+    expect statuses[delete_at] == 204 and statuses[1 - delete_at] is 201 | 404
+    kept = checker.get("{station}/approvals")
+    expect kept.int_at("items.size") == statuses.count(status => status == 201)
+    if statuses.has(201) {
+      expect kept.text_at("items.0.withdrawn_because") == "route_deleted"
+    }
   })
 }
 
@@ -877,6 +952,9 @@ test "what was saved before starts at revision 1, and keeps its fingerprints and
 
     expect designer.put(route, route_body("A T2 T3", 120, "Main", revision: 1)).status() == 200
     expect designer.get("{route}/approvals").body == history.body
+    expect designer.get("/projects/1/stations/2/approvals").body == history.body
+    expect designer.delete(route).status() == 204
+    expect designer.get("/projects/1/stations/2/approvals").int_at("items.size") == 2
   })
 }
 
@@ -897,6 +975,7 @@ fn set_up_project(name: Str) -> Customer {
     "{team.project}/stations",
     "{station}/routes",
     "{station}/conflicts",
+    "{station}/approvals",
     "{routes[0]}/approvals",
   ] {
     _ = checker.get("{list}?after={checker.get("{list}?limit=1").text_at("next")}")
@@ -931,6 +1010,7 @@ fn station_probes(station: Str) -> List<Probe> {
     ("GET", station, ""),
     ("GET", "{station}/routes", ""),
     ("GET", "{station}/conflicts", ""),
+    ("GET", "{station}/approvals", ""),
     ("PUT", station, body.finish()),
     ("POST", "{station}/routes", route_body("A N2 N3")),
   ]
@@ -974,6 +1054,7 @@ test "nothing that outsiders are sent depends on a project's designs, or on whet
       "/projects/2/stations",
       "/projects/2/stations/1/routes",
       "/projects/2/stations/1/conflicts",
+      "/projects/2/stations/1/approvals",
       own_route,
       "{own_route}/approvals",
     ] {

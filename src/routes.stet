@@ -87,7 +87,10 @@ fn edit_route(designer: Designer, edit tx: Tx, station: Int, route: Int, sent: E
   Revised { revision }
 }
 
+// Its approvals are kept, in the station's list.
 fn delete_route(designer: Designer, edit tx: Tx, station: Int, route: Int) {
+  _ = find(designer.member, edit tx, station, route)
+  designer.member.withdraw(edit tx, "route_id = {route}", :route_deleted)
   tx.must_change("delete from {designer.routes()} where station_id = {station} and id = {route}")
 }
 
