@@ -1,7 +1,7 @@
 // Draws a history of edits and approvals, runs it on the real server, and compares each reply with
 // a model. The model has no notion of touching. An approval simply stands for as long as its
 // route's design, by the slow search, is still the one that the checker read.
-import json
+import json { Json }
 import keys { FakeKeys }
 import random { Rng }
 import server/scenarios { kill, start }
@@ -19,8 +19,8 @@ with scenarios
 with Keys, KeyChecks =
   FakeKeys.with_keys([("DATABASE_URL", "".bytes), ("ADMIN_TOKEN", admin_token.bytes)])
 
-// `plans` has every revision of the layout, oldest first.
-type Station { url: Text, plans: List<Plan> }
+// `plans` has every revision of the layout, and `given` every approval, oldest first.
+type Station { url: Text, plans: List<Plan>, given: List<Given> = [] }
 
 fn Station.plan(self) -> read Plan { @plans[@plans.size - 1] }
 
@@ -30,6 +30,7 @@ data Reading { fingerprint: Text, design: Design }
 type Entered {
   id: Int,
   station: Int,
+  name: Text,
   route: Route,
   revision: Int = 1,
   last_read: Reading? = none,
@@ -42,6 +43,9 @@ fn Entered.withdraw(edit self, cause: Str) {
   @causes.push(cause)
 }
 
+// What an approval has to go on showing, whatever becomes of its route.
+data Given is Json { route_id: Int, route_name: Text, fingerprint: Text, waiver: Text? }
+
 type History {
   rng: Rng,
   team: Team,
@@ -49,6 +53,7 @@ type History {
   rules_revision: Int = 1,
   stations: List<Station> = [],
   routes: List<Entered> = [],
+  deleted: List<Entered> = [],
 }
 
 fn History.url(self, entered: Entered) -> Text {
@@ -131,7 +136,7 @@ fn History.edit_layout(edit self, at: Int) {
 }
 
 fn History.set_layout(edit self, at: Int, plan: Plan) {
-  Station { url, plans } = @stations[at]
+  Station { url, plans, .. } = @stations[at]
   body = json.object().put("name", "A{plans.size}").put("revision", plans.size).put("layout", plan)
   reply = @team.designer.client.put(url, body.finish())
   @stations[at].plans.push(plan)
@@ -143,10 +148,11 @@ fn History.random_route(edit self, station: Int) -> Route? {
   if paths.is_empty() { none } else { copy paths[@rng.below(paths.size)].route }
 }
 
-// Every body has a new name.
-fn History.body_of(edit self, route: Route, revision: Int? = none) -> Text {
+fn History.new_name(edit self) -> Text { "route {@rng.below(1 << 40)}" }
+
+fn body_of(name: Str, route: Route, revision: Int? = none) -> Text {
   body = json.object()
-    .put("name", "route {@rng.below(1 << 40)}")
+    .put("name", name)
     .put("start", route.start)
     .put("tracks", route.tracks)
     .put("speed_kmh", route.speed_kmh)
@@ -159,9 +165,10 @@ fn History.body_of(edit self, route: Route, revision: Int? = none) -> Text {
 
 fn History.add_route(edit self, station: Int) {
   route = @random_route(station) else return
-  body = @body_of(route)
+  name = @new_name()
+  body = body_of(name, route)
   id = @team.designer.client.post("{@stations[station].url}/routes", body).int_at("id")
-  @routes.push(Entered { id, station, route })
+  @routes.push(Entered { id, station, name, route })
 }
 
 fn History.edit_route(edit self, at: Int) {
@@ -176,7 +183,12 @@ fn History.edit_route(edit self, at: Int) {
   }
 
   is_stale = @rng.chance(0.2)
-  body = @body_of(changed.route, if is_stale { changed.revision - 1 } else { changed.revision })
+  changed.name = @new_name()
+  body = body_of(
+    changed.name,
+    changed.route,
+    if is_stale { changed.revision - 1 } else { changed.revision },
+  )
   status = @team.designer.client.put(@url(changed), body).status()
   expect status == if is_stale { 409 } else if @design(changed) is none { 422 } else { 200 }
   changed.revision += 1
@@ -186,7 +198,8 @@ fn History.edit_route(edit self, at: Int) {
 
 fn History.delete_route(edit self, at: Int) {
   expect @team.designer.client.delete(@url(@routes[at])).status() == 204
-  @routes.remove(at)
+  if @routes[at].approved is not none { @routes[at].withdraw("route_deleted") }
+  @deleted.push(@routes.remove(at))
 }
 
 // ## What checkers do
@@ -213,7 +226,14 @@ fn History.approve(edit self, at: Int) {
   body = json.object().put("fingerprint", reading.fingerprint).put("waiver", waiver).finish()
   reply = @team.checker.client.post("{@url(entered)}/approval", body)
   expect (if reply.status() == 201 { "saved" } else { reply.text_at("code") }) == expected
-  if expected == "saved" { @routes[at].approved = reading.design }
+  if expected != "saved" { return }
+  @routes[at].approved = reading.design
+  @stations[entered.station].given.push(Given {
+    route_id: entered.id,
+    route_name: entered.name,
+    fingerprint: reading.fingerprint,
+    waiver,
+  })
 }
 
 fn History.revoke(edit self, at: Int) {
@@ -253,6 +273,26 @@ fn History.check_approvals(self, entered: Entered) {
   )
   if entered.approved is not none {
     expect @report(entered)?.fingerprint == listed.text_at("items.0.fingerprint")
+  }
+}
+
+data Listed is Json { route_id: Int, withdrawn_because: Text? }
+
+fn History.check_record(self, station: Int) {
+  var items = List<Text>(), after = ""
+  loop {
+    reply = @team.checker.client.get("{@stations[station].url}/approvals?limit=5&after={after}")
+    for at in 0..reply.int_at("items.size") { items.push(reply.json_at("items.{at}")) }
+    after = json.parse(reply.body).at("next").opt_text() else break
+  }
+
+  items.reverse()
+  expect items.map(item => json.decode<Given>(item)) == @stations[station].given
+  listed = items.map(item => json.decode<Listed>(item))
+  for entered in @routes + @deleted {
+    if entered.station != station { continue }
+    own = listed.filter(item => item.route_id == entered.id)
+    expect own.filter_map(item => copy item.withdrawn_because) == entered.causes
   }
 }
 
@@ -329,7 +369,10 @@ test "an approval stands exactly as long as its design is the one that was read"
     }
 
     for entered in history.routes { history.check_approvals(entered) }
-    for station in 0..history.stations.size { history.check_conflicts(station) }
+    for station in 0..history.stations.size {
+      history.check_record(station)
+      history.check_conflicts(station)
+    }
   })
 }
 

@@ -92,6 +92,17 @@ def ladder(plan, stem):
     return traps + line(plan, stem)
 
 
+def sidings(plan, stem):
+    """This has the most headshunts, since the stem itself is past the toes that merge the sides."""
+    stops = 0
+    while plan.room() > 2:
+        fork = plan.node("hand_switch")
+        plan.join(stem, fork + ".toe")
+        plan.join(fork + ".right", plan.node("buffer_stop") + ".end")
+        stem, stops = fork + ".left", stops + 1
+    return stops + line(plan, stem)
+
+
 def cross_twice(plan, stem, length_m=1_000_000):
     """Goes both ways over as many crossings as leave room for one more node."""
     crossings = [plan.node("crossing") for _ in range(plan.room() - 1)]
@@ -206,6 +217,16 @@ def review(project, designer, checker, shape, count):
     refused = call(designer, "PUT", station, {**entered, "revision": 2}, expect=422)
     assert refused["error"] == "a layout has at most 2000 nodes"
 
+    # A deleted route makes room for another, and leaves its approval.
+    call(designer, "DELETE", f"{station}/routes/{ids[0]}", timed="delete the longest route")
+    add_route("crossing", crossing)
+    approved, page = [], {"next": ""}
+    while "next" in page:
+        url = f"{station}/approvals?after={page['next']}"
+        page = call(checker, "GET", url, timed=not approved and "list the approvals")
+        approved += [approval["route_id"] for approval in page["items"]]
+    assert approved == ids[::-1]
+
 
 def add_station(project, designer, layout, route, count):
     """Returns the path of a station that has this many copies of the route, and their ids."""
@@ -271,13 +292,15 @@ try:
     wait_until_up()
     project = f"/projects/{call(ADMIN, 'POST', '/projects', {'name': 'Largest'})['id']}"
     people = add_member(project, "designer"), add_member(project, "checker")
-    rules = {"protecting_kinds": ["powered_switch"], "min_signal_distance_m": 0, "max_signal_speed_kmh": 1}
-    call(people[0], "PUT", f"{project}/rules", {**rules, "revision": 1})
+    rules = {"protecting_kinds": ["powered_switch", "buffer_stop"], "revision": 1}
+    rules |= {"min_signal_distance_m": 0, "max_signal_speed_kmh": 1}
+    call(people[0], "PUT", f"{project}/rules", rules)
     review(project, *people, line, count=1)
     review(project, *people, comb, count=ROUTES)
     review(project, *people, balloon, count=1)
     review(project, *people, ladder, count=1)
-    for shape in [line, comb, ladder, balloon] if IS_SLOW else [ladder, balloon]:
+    review(project, *people, sidings, count=1)
+    for shape in [line, comb, ladder, balloon, sidings] if IS_SLOW else [ladder, balloon]:
         review_most(project, *people, shape, count=ROUTES if IS_SLOW else 20)
         read_together(project, *people, shape, count=16 if IS_SLOW or shape is ladder else 2)
         list_longest(project, *people, shape, count=100)
