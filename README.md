@@ -14,6 +14,9 @@ It's an HTTP service on Postgres 14 or later, written in Stet. NOTES.md has the 
     stet run        # serves http://127.0.0.1:8080, on a development database
     stet release    # writes a release to out/, which runs on the Postgres that DATABASE_URL names
 
+Stop any release from before revisions before you start this one. It can't save an approval once the
+database has been migrated, it ignores revisions, and it won't start again.
+
 With the server running, and the same `ADMIN_TOKEN`, this sets up a project and reviews one route:
 
 ```sh
@@ -177,6 +180,8 @@ and how a vehicle passes it, is taken from the tables in src/rail/layout.stet.
 - An approval is only saved if it has the fingerprint of a report of the route, the layout and the
   rules that its handler has just read, and has a waiver if an approach is open. That the fingerprint
   changes whenever the design does is only tested.
+- The test of an edit's revision passes exactly when that's the current one, and then adds 1. That
+  each `PUT` makes that test, and saves the new revision with its edit, is only tested.
 
 ### Checked at run time
 The database refuses a commit that would break any of these:
@@ -192,10 +197,13 @@ The database refuses a commit that would break any of these:
 - That the search ends, and doesn't panic. On random stations it's also compared with a slow model,
   which reads only what the designer entered.
 - All of HTTP, JSON and SQL, through the server:
-  - Random histories of layout edits, route edits, rule changes, approvals and restarts run against a
-    model. After each step, an approval has to stand exactly if its design is still the one that was
-    read. At the end, the approvals' records and the conflicts are compared too.
-  - Approvals race with edits, and a layout edit meets crashes and a lost database.
+  - Random histories of layout edits, route edits, deletions, rule changes, stale edits, approvals and
+    restarts run against a model. After each step, an approval has to stand exactly if its design is
+    still the one that was read. At the end, each route's and station's approvals and the conflicts
+    are compared too.
+  - Edits from one revision race with each other, approvals race with edits and deletions, and a layout
+    edit meets crashes and a lost database.
+  - Rows from before headshunts and revisions are migrated, and keep their fingerprints and approvals.
   - Each call of the API is made by every kind of caller. For a fixed list of requests, an outsider's
     replies don't change as a project's designs are entered, approved and edited.
 - test/largest.py runs the largest layouts through the built program, and slow/most-routes.sh does so

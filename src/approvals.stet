@@ -92,7 +92,8 @@ fn approve(
 
 fn save(checker: Checker, edit tx: Tx, station: Int, route: Saved, decision: Decision) -> Added {
   row.required(tx.execute_one<Added>("""
-    insert into {checker.approvals()} (station_id, route_id, route_name, checker_id, fingerprint, waiver)
+    insert into {checker.approvals()}
+      (station_id, route_id, route_name, checker_id, fingerprint, waiver)
     values ({station}, {route.id}, {route.name}, {checker.member.account_id},
       {decision.fingerprint}, {decision.waiver})
     returning id
