@@ -145,11 +145,6 @@ proof fn lets_roll(
   claim steps[leg].finding.effect == :goes_on
 
   nodes_are_the_plans(station, path, leg.node)
-  step = steps[leg]
-  if step.finding.effect == :protects {
-    end = End { at: leg, finding: step.finding, distance_m: step.distance_m }
-    step_protects(shown, station, rules, path, sides, steps, end)
-  }
 }
 
 proof fn roll_is_searched(

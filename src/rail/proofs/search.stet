@@ -202,7 +202,6 @@ proof fn stays_earned(
   // A leg either keeps the way in that it had, or has just been reached through `passed`.
   prove every leg, now in after { is_earned(ground, sides, after, leg, now.distance_m) } by {
     if before.get(leg)?.distance_m == now.distance_m {
-      prove is_earned(ground, sides, before, leg, now.distance_m)
       prove every from, was in before {
         if lets_on(ground, before, from)
             and is_next(ground.station, from, leg, now.distance_m - was.distance_m) {
