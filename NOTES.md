@@ -9,8 +9,8 @@ None. The owner's answers are the rules below, and the limits in README.md.
 3. Nothing is named as protection unless my project's rules count it and it really keeps vehicles
    off: a switch is set away from the route, and a signal faces the vehicles that it has to stop.
 4. If two routes need one switch set both ways, I'm told of that pair.
-5. A layout edit withdraws approval from exactly those routes whose track or protection search it
-   touches.
+5. A layout edit withdraws approval from exactly those routes whose track, overlap or protection
+   search it touches.
 6. Only an independent checker approves a route, and only the design that they were shown.
 7. Nobody outside my project sees or changes its designs.
 8. A buffer stop is never named as protection when the way to it passes a switch from a branch to its
@@ -18,6 +18,10 @@ None. The owner's answers are the rules below, and the limits in README.md.
 9. Of two edits that began from the same revision of my rules or my route, at most one is saved.
 10. Once an approval is given, its record stays readable in its project. Nothing changes it but its
     one withdrawal.
+11. Every side approach of my overlap ends in a named protection, or is reported as open.
+12. A route whose overlap is shorter than my rules require is never approved without a waiver.
+13. No approval outlasts a change to its route's overlap, or to anything that the search from it came
+    to.
 
 ## Other rules
 
@@ -26,7 +30,17 @@ None. The owner's answers are the rules below, and the limits in README.md.
   branch to its toe, wherever that switch's other branch leads.
 - A switch that one route needs both ways, for two of its own approaches, protects neither, and the
   search goes on past its toe.
-- A side approach that leads back to the route, or round in a circle, is open.
+- A side approach that leads back to the route or its overlap, or round in a circle, is open.
+
+### Overlaps
+- A route and its overlap have one search, at the route's speed. The overlap's nodes count as the
+  route's, so they never protect, and adding an overlap can open one of the route's own approaches.
+- An overlap's settings, and those that protect it, count in conflicts like any others, even against a
+  route that starts at the end signal.
+- An overlap that ends at a buffer stop or a boundary can be short, like any other.
+- One waiver covers both a short overlap and any open approaches.
+- A design with no overlap and no `overlap_lengths` has the fingerprint that it had before there were
+  overlaps.
 
 ### Edits
 - An edit touches a node by changing its kind or removing it, and a track by changing its length or
@@ -38,16 +52,19 @@ None. The owner's answers are the rules below, and the limits in README.md.
 - A revision is no part of the design, so it changes no fingerprint and withdraws no approval.
 - A route's name is unique in its station. Deleting a route frees its name and its place among the
   1,000, but never its id. Stations and projects can't be deleted.
-- The rules' `protecting_kinds` are saved in one fixed order, however they were entered.
+- The rules' `protecting_kinds` are saved in one fixed order, and their `overlap_lengths` by rising
+  `above_kmh`, however they were entered. Another order isn't a change.
+- Two `overlap_lengths` with one `above_kmh` are refused even if their lengths are the same.
 
 ### Approvals
 - A checker is independent if they have never been a designer in that project. So a person's duty in
   a project can't be changed, even after they've been removed from it.
 - A touched route loses its approval even if its protection comes out the same, and undoing the edit
   doesn't bring the approval back.
-- A change to the rules withdraws all of the project's approvals.
-- Changing a route's start, tracks or speed withdraws its approval. Renaming a route or a station
-  doesn't, and nor does adding a route that conflicts with it.
+- A change to the rules withdraws all of the project's approvals, even a change to `overlap_lengths`
+  that leaves what a route requires as it was.
+- Changing a route's start, tracks, overlap or speed withdraws its approval. Renaming a route or a
+  station doesn't, and nor does adding a route that conflicts with it.
 - Deleting a route withdraws its standing approval, as `route_deleted`. All of its approvals stay in
   the station's list.
 - An approval's `route_name` is the name that the route had when it was approved. One from before
