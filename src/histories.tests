@@ -145,6 +145,7 @@ fn History.set_layout(edit self, at: Int, plan: Plan) {
 
 fn History.random_route(edit self, station: Int) -> Route? {
   paths = random_paths(edit @rng, Layout(@stations[station].plan()))
+    .filter(path => path.route.overlap.is_empty())
   if paths.is_empty() { none } else { copy paths[@rng.below(paths.size)].route }
 }
 

@@ -62,7 +62,7 @@ pub fn touched_by_edit(before: Layout, after: Plan, rules: Rules, path: Path) ->
   parts
 }
 
-// What the train runs over, and what the search ran over or stopped at.
+// What the route and its overlap run over, and what the search ran over or stopped at.
 pub fn footprint(path: Path, steps: Map<Leg, Step>) -> Parts {
   claim every node: Name {
     result.nodes.has(node) == (path.nodes.has(node) or any leg, _ in steps { leg.node == node })
@@ -70,10 +70,10 @@ pub fn footprint(path: Path, steps: Map<Leg, Step>) -> Parts {
 
   claim every track: Name {
     result.tracks.has(track)
-      == (path.route.tracks.has(track) or any _, step in steps { step.track == track })
+      == (path.route.all_tracks().has(track) or any _, step in steps { step.track == track })
   }
 
-  var parts = Parts { nodes: path.nodes, tracks: Set.of(path.route.tracks) }
+  var parts = Parts { nodes: path.nodes, tracks: Set.of(path.route.tracks + path.route.overlap) }
   for leg, step in steps {
     parts.nodes.add(leg.node)
     parts.tracks.add(step.track)

@@ -1,13 +1,14 @@
 // Checks the search on random stations, against a slow model and against vehicles that roll. Both
 // read the plan and the route as they were entered, and share no code with the search.
+import random
 import /src/names { Name }
 import ./approaches
 import ./layout { Kind, Label, Leg, Plan }
-import ./path { Route }
+import ./path { Path, Route }
 import ./rules { Rules }
 import ./search
 import ./settings { Setting }
-import ./worlds { world_of }
+import ./worlds { random_routes, world_of }
 
 fn across(plan: Plan, leg: Leg) -> (Leg, Int) {
   for _, track in plan.tracks {
@@ -32,9 +33,12 @@ fn through(leg: Leg) -> List<Leg> {
     .map(label => Leg { node: leg.node, label })
 }
 
-// Whether one of the route's tracks ends at this node.
+fn reserved(route: Route) -> List<Name> { route.tracks + route.overlap }
+
+// Whether one of the route's tracks, or its overlap's, ends at this node.
 fn is_on(plan: Plan, route: Route, node: Name) -> Bool {
-  route.tracks.any(name => plan.tracks[name].from.node == node or plan.tracks[name].to.node == node)
+  reserved(route)
+    .any(name => plan.tracks[name].from.node == node or plan.tracks[name].to.node == node)
 }
 
 // ## The slow model
@@ -87,12 +91,12 @@ fn Model.answer(edit self, sides: [Leg]) -> List<(Bool, Set<Leg>)> {
   }
 }
 
-// The legs of a route's inner nodes whose tracks aren't the route's.
+// The legs of the inner nodes of a route and its overlap, whose tracks aren't theirs.
 fn sides_of(plan: Plan, route: Route) -> Set<Leg> {
-  ends = route.tracks.flat_map(name => [plan.tracks[name].from.node, plan.tracks[name].to.node])
+  ends = reserved(route).flat_map(name => [plan.tracks[name].from.node, plan.tracks[name].to.node])
   var sides = Set<Leg>()
   for name, track in plan.tracks {
-    if route.tracks.has(name) { continue }
+    if reserved(route).has(name) { continue }
     sides.extend([track.from, track.to].filter(leg => ends.count(node => node == leg.node) == 2))
   }
 
@@ -142,7 +146,7 @@ pub fn design_of(plan: Plan, rules: Rules, route: Route) -> Design? {
 
   for name, track in plan.tracks {
     ends = [track.from, track.to]
-    if not route.tracks.has(name) and not ends.any(end => model.nearest.has(end)) { continue }
+    if not reserved(route).has(name) and not ends.any(end => model.nearest.has(end)) { continue }
     design.tracks[name] = (Set.of(ends), track.length_m)
     for end in ends { design.nodes[end.node] = plan.nodes[end.node] }
   }
@@ -154,15 +158,29 @@ fn can_run(plan: Plan, route: Route) -> Bool {
   stop_signals = [Kind.main_signal, Kind.shunt_signal]
   if not stop_signals.has(plan.nodes.get(route.start) else return false) { return false }
   var at = Leg { node: route.start, label: :approach }, passed = Set.of([route.start])
-  for name in route.tracks {
+  for index, name in reserved(route) {
     track = plan.tracks.get(name) else return false
     exit = through(at).first_where(leg => leg == track.from or leg == track.to) else return false
     at = across(plan, exit).0
     if passed.has(at.node) { return false }
     passed.add(at.node)
+    is_at_signal = at.label == :approach and stop_signals.has(plan.nodes[at.node])
+    if index + 1 == route.tracks.size and not is_at_signal {
+      return at.label == :end and route.overlap.is_empty()
+    }
   }
 
-  at.label == :end or (at.label == :approach and stop_signals.has(plan.nodes[at.node]))
+  never_last = [Kind.powered_switch, Kind.locked_switch, Kind.hand_switch, Kind.crossing]
+  reserved(route).size <= 100 and not never_last.has(plan.nodes[at.node])
+}
+
+test "a route has a flaw just if the model's train can't run it" (seed: u64) {
+  station = world_of(seed).station
+  var rng = random.new(seed +% 1)
+  for route in random_routes(edit rng, station) {
+    path: Path? = Path(station, route) catch _ { none }
+    expect (path is not none) == can_run(station.plan, route)
+  }
 }
 
 // ## Vehicles that roll

@@ -1,20 +1,29 @@
-// Follows a route through a layout, and finds where other tracks come in from the side.
+// Follows a route and its overlap through a layout, and finds where other tracks come in from the
+// side.
 part proofs/path
 
 import json { Json }
 import /src/names { Name }
 import ./layout { Flaw, Label, Layout, Leg, Plan }
 
+const max_tracks = 100
+
 pub type Speed = Int where 1 <= it <= 1_000
 pub type TrackNames = List<Name> where 1 <= it.size <= 100, "must have 1 to 100 tracks"
 
-// A route as a designer enters it: the signal that it starts at, and its tracks in order.
-pub data Route is Json { start: Name, tracks: TrackNames, speed_kmh: Speed }
+// A route as a designer enters it: the signal that it starts at, and its tracks in order. Its
+// overlap is the tracks onward from its end signal, which are reserved in case a train slides past.
+pub data Route { start: Name, tracks: TrackNames, speed_kmh: Speed, overlap: List<Name> = [] }
 
-// The train's way through a node between the route's two ends.
+// A fingerprint hashes this, so a route with no overlap is written as it was before there were any.
+pub Route is Json { omits_defaults = true }
+
+pub spec fn Route.all_tracks(self) -> [Name] { @tracks + @overlap }
+
+// The train's way through a node between the path's two ends.
 pub data Passage { node: Name, entry: Label, exit: Label }
 
-// A route that a train can run. `nodes` includes those at its ends.
+// A route that a train can run, on to the end of any overlap. `nodes` includes those at its ends.
 pub type Path {
   pub readonly route: Route,
   pub readonly nodes: Set<Name>,
@@ -43,19 +52,26 @@ spec fn has_no_node_twice(start: Name, passages: [Passage], last: Name) -> Bool 
 // This is the path that its route takes through this plan.
 pub spec fn Path.follows(self, plan: Plan) -> Bool { is_run(plan, @route, @passages, @end) }
 
-// A train that keeps to the route's tracks, as the plan has them, makes just these passages, and
-// comes in to its last node by `end`.
+// A train that keeps to the route's tracks and then its overlap's, as the plan has them, makes just
+// these passages, and comes in to its last node by `end`.
 spec fn is_run(plan: Plan, route: Route, passages: [Passage], end: Leg) -> Bool {
-  passages.size == route.tracks.size - 1
+  passages.size == route.all_tracks().size - 1
+    and route.all_tracks().size <= 100
     and plan.nodes.get(route.start) is some(:main_signal | :shunt_signal)
     and leads_through(plan, route, passages)
     and leads_to(plan, route, passages, passages.size, end)
     and has_no_node_twice(route.start, passages, end.node)
-    and match plan.nodes.get(end.node) {
-      some(:main_signal | :shunt_signal) => end.label == :approach
-      some(:buffer_stop | :boundary) => true
-      else => false
-    }
+    and is_route_end(plan, arrival_in(route, passages, end, route.tracks.size))
+    and plan.nodes.get(end.node) is some(kind)
+    and kind.shape is (:joint | :signal | :track_end)
+}
+
+spec fn is_route_end(plan: Plan, end: Leg) -> Bool {
+  match plan.nodes.get(end.node) {
+    some(:main_signal | :shunt_signal) => end.label == :approach
+    some(:buffer_stop | :boundary) => true
+    else => false
+  }
 }
 
 spec fn leads_through(plan: Plan, route: Route, passages: [Passage]) -> Bool {
@@ -68,7 +84,7 @@ spec fn leads_through(plan: Plan, route: Route, passages: [Passage]) -> Bool {
 // The route's track at this index joins `to` with the leg by which the train left the node before.
 spec fn leads_to(plan: Plan, route: Route, passages: [Passage], at: Int, to: Leg) -> Bool {
   from = departure(route, passages, at)
-  route.tracks.get(at) is some(name)
+  route.all_tracks().get(at) is some(name)
     and plan.tracks.get(name) is some(track)
     and ((track.from == from and track.to == to) or (track.to == from and track.from == to))
 }
@@ -98,9 +114,13 @@ pub fn Path.new(station: Layout, route: Route) -> Path {
     fail Flaw { message: "{route.start} isn't a main or a shunt signal" }
   }
 
+  if route.tracks.size + route.overlap.size > max_tracks {
+    fail Flaw { message: "a route and its overlap have at most {max_tracks} tracks" }
+  }
+
   var arrival = Leg { node: route.start, label: :approach }
   var nodes = Set.of([route.start]), passages = List<Passage>()
-  for index, track in route.tracks {
+  for index, track in route.tracks + route.overlap {
     invariant passages.size == max(index - 1, 0) and layout.has_leg(station.plan, arrival)
     invariant has_just(nodes, route.start, passages, arrival.node)
     invariant leads_through(station.plan, route, passages)
@@ -110,6 +130,9 @@ pub fn Path.new(station: Layout, route: Route) -> Path {
       leads_to(station.plan, route, passages, index - 1, arrival)
         and has_no_node_twice(route.start, passages, arrival.node)
     }
+
+    invariant index < route.tracks.size
+      or is_route_end(station.plan, arrival_in(route, passages, arrival, route.tracks.size))
 
     invariant every run: List<Passage>, end: Leg {
       if is_run(station.plan, route, run, end) {
@@ -124,16 +147,18 @@ pub fn Path.new(station: Layout, route: Route) -> Path {
 
     arrival = station.link(Leg { node: arrival.node, label: exit }).far_end
     if nodes.has(arrival.node) {
-      fail Flaw { message: "the route comes to {arrival.node} twice" }
+      part = if index < route.tracks.size { "the route" } else { "with its overlap, the route" }
+      fail Flaw { message: "{part} comes to {arrival.node} twice" }
     }
 
     nodes.add(arrival.node)
+    if index == route.tracks.size - 1 { check_route_end(station, route, arrival) }
   }
 
-  if not can_end_at(station, arrival) {
-    fail Flaw {
-      message: "the route ends at {arrival}, which is no stop signal that faces it or end of track",
-    }
+  // A route's own end has been checked, so only an overlap can end at either of these.
+  shape = station.kind(arrival.node).shape
+  if shape is (:switch | :crossing) {
+    fail Flaw { message: "the overlap ends at {arrival.node}, which is a {shape.name}" }
   }
 
   Path { route, nodes, passages, end: proof_only(arrival) }
@@ -152,6 +177,20 @@ fn exit_onto(station: Layout, arrival: Leg, track: Name) -> Label {
   fail Flaw { message: "a train that comes in at {arrival} can't go on to {track}" }
 }
 
+fn check_route_end(station: Layout, route: Route, arrival: Leg) {
+  if not can_end_at(station, arrival) {
+    fail Flaw {
+      message: "the route ends at {arrival}, which is no stop signal that faces it or end of track",
+    }
+  }
+
+  if arrival.label == :end and not route.overlap.is_empty() {
+    fail Flaw {
+      message: "the route ends at {arrival}, which is no signal, so it can't have an overlap",
+    }
+  }
+}
+
 fn can_end_at(station: Layout, arrival: Leg) -> Bool {
   match station.kind(arrival.node) {
     :main_signal | :shunt_signal => arrival.label == :approach
@@ -160,7 +199,8 @@ fn can_end_at(station: Layout, arrival: Leg) -> Bool {
   }
 }
 
-// The legs along the route that the train doesn't use, in the order in which it passes them.
+// The legs along the route and its overlap that the train doesn't use, in the order in which it
+// passes them.
 pub fn Path.side_approaches(self, station: Layout) -> List<Leg> {
   claim every passage in @passages, label: Label {
     if is_unused(station, passage, label) { result.has(Leg { node: passage.node, label }) }
@@ -172,7 +212,7 @@ pub fn Path.side_approaches(self, station: Layout) -> List<Leg> {
     }
   }
 
-  // No switch or crossing on the route's tracks is overlooked, and no side approach is made up.
+  // No switch or crossing on those tracks is overlooked, and no side approach is made up.
   claim every leg: Leg {
     if @follows(station.plan) { result.has(leg) == is_side(station.plan, @route, leg) }
   } by {
@@ -198,7 +238,8 @@ spec fn is_unused(station: Layout, passage: Passage, label: Label) -> Bool {
     and label != passage.exit
 }
 
-// A leg of a switch or a crossing that the route runs to, where none of the route's tracks ends.
+// A leg of a switch or a crossing that the route or its overlap runs to, where none of their tracks
+// ends.
 pub spec fn is_side(plan: Plan, route: Route, leg: Leg) -> Bool {
   layout.has_leg(plan, leg)
     and plan.nodes.get(leg.node) is some(kind)
@@ -208,11 +249,11 @@ pub spec fn is_side(plan: Plan, route: Route, leg: Leg) -> Bool {
 }
 
 pub spec fn runs_to(plan: Plan, route: Route, node: Name) -> Bool {
-  any name in route.tracks {
+  any name in route.all_tracks() {
     plan.tracks.get(name) is some(track) and (track.from.node == node or track.to.node == node)
   }
 }
 
 spec fn runs_by(plan: Plan, route: Route, leg: Leg) -> Bool {
-  any name in route.tracks { plan.tracks.get(name) is some(track) and track.ends_at(leg) }
+  any name in route.all_tracks() { plan.tracks.get(name) is some(track) and track.ends_at(leg) }
 }

@@ -28,11 +28,13 @@ pub fn plan_of(entries: Str) -> Plan {
 
 pub fn layout_of(entries: Str) -> Layout { Layout(plan_of(entries)) }
 
-// Reads a start signal and its tracks, as in "A N2 N3".
+// Reads a start signal, its tracks and any overlap, as in "A N2 N3" or "A N2 N3 + N4".
 pub fn route_of(words: Str, speed_kmh: Speed = 80) -> Route {
-  names = words.words().map(word => name(word))
+  (own, beyond) = words.cut('+')
+  names = own.words().map(word => name(word))
+  overlap = (beyond else "").words().map(word => name(word))
   tracks = TrackNames.of(copy names[1..]) else panic("a sample route has tracks")
-  Route { start: names[0], tracks, speed_kmh }
+  Route { start: names[0], tracks, speed_kmh, overlap }
 }
 
 pub fn usual_rules() -> Rules {
@@ -85,4 +87,17 @@ pub const triangle: Str = """
   N1 NW.end A.approach 500, N2 A.beyond W1.toe 50, M W1.left W2.right 100, N3 W2.toe B.approach 300,
   N4 B.beyond NE.end 500, L W1.right Y.left 20, R W2.left Y.right 70, Y1 Y.toe C.beyond 30,
   Y2 C.approach SE.end 500
+  """
+
+// A line with a passing loop. The route "A T2 T3" ends at B, and "T4 T5" is an overlap for it.
+//
+//   West --T1-- A --T2-- W1 ------T3------ B --T4-- W2 --T5-- J --T6-- East
+//                          \                       /
+//                           T7-- D ---T8--- C ---T9
+pub const passing_loop: Str = """
+  West boundary, East boundary, A main_signal, B main_signal, C main_signal, D main_signal,
+  W1 powered_switch, W2 powered_switch, J joint,
+  T1 West.end A.approach 500, T2 A.beyond W1.toe 50, T3 W1.left B.approach 600,
+  T4 B.beyond W2.left 80, T5 W2.toe J.a 120, T6 J.b East.end 500,
+  T7 W1.right D.beyond 60, T8 D.approach C.approach 500, T9 C.beyond W2.right 70
   """

@@ -1,6 +1,6 @@
 import json
 import ./layout { Kind }
-import ./samples { crossover, headshunt, layout_of, route_of, triangle, usual_rules }
+import ./samples { crossover, headshunt, layout_of, passing_loop, route_of, triangle, usual_rules }
 
 fn searched(
   entries: Str,
@@ -89,6 +89,14 @@ test "a toe on one way from a fork makes no headshunt of the other" {
 test "a signal's distance is by the shortest way, even if that was protected at first" {
   nearer = "{triangle}, Y1 Y.toe C.beyond 29, J joint, R W2.left J.a 70, R2 J.b Y.right 5"
   expect searched(nearer, "A N2 M N3").ends_with("C.beyond 49 too_close, SE.end 549 boundary")
+}
+
+test "one search goes out from a route and its overlap, whose nodes never protect" {
+  near = "{passing_loop}, T7 W1.right D.beyond 30"
+  expect searched(near, "A T2 T3")
+    == "D.beyond 30 too_close, C.approach 530 faces_away, W2.right 600 diverts"
+  expect searched(near, "A T2 T3 + T4 T5")
+    == "D.beyond 30 too_close, C.beyond 70 stops, C.approach 530 faces_away, W2.right 600 rejoins_route"
 }
 
 test "rules can't count what can't protect" {

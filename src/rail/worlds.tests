@@ -24,15 +24,32 @@ pub fn world_of(seed: u64) -> World {
 }
 
 pub fn random_paths(edit rng: Rng, station: Layout) -> List<Path> {
-  var paths = List<Path>()
+  random_routes(edit rng, station).filter_map(route => Path(station, route) catch _ { none })
+}
+
+// Many of these have a flaw. Each is there without an overlap, and then with a few.
+pub fn random_routes(edit rng: Rng, station: Layout) -> List<Route> {
+  var routes = List<Route>()
   for start, _ in station.plan.nodes {
+    if not station.links.has(Leg { node: start, label: :beyond }) { continue }
     for _ in 0..3 {
-      route = random_route(edit rng, station, start) else continue
-      paths.push(Path(station, route) catch _ { continue })
+      var arrival = Leg { node: start, label: :approach }
+      tracks = random_run(edit rng, station, edit arrival, 1 + rng.below(6))
+      route = Route {
+        start,
+        tracks: TrackNames.of(tracks) else panic("a signal has a track beyond it"),
+        speed_kmh: 60 + 20 * rng.below(4),
+      }
+
+      routes.push(route)
+      onward = random_run(edit rng, station, edit arrival, 4)
+      for count in 1..=onward.size {
+        routes.push(Route { ..copy route, overlap: onward[..count] })
+      }
     }
   }
 
-  paths
+  routes
 }
 
 fn random_length(edit rng: Rng) -> Meters { 10 * rng.below(6) }
@@ -55,16 +72,17 @@ fn random_plan(edit rng: Rng) -> Plan {
   plan
 }
 
-fn random_route(edit rng: Rng, station: Layout, start: Name) -> Route? {
-  var link = copy try station.links.get(Leg { node: start, label: :beyond })
-  var tracks: List<Name> = [link.track]
-  for _ in 0..rng.below(6) {
-    label = rng.choice(layout.exits(link.far_end.label)) else break
-    link = station.link(Leg { node: link.far_end.node, label })
+// Takes a train over this many tracks, or to the end of the line, and returns them.
+fn random_run(edit rng: Rng, station: Layout, edit arrival: Leg, count: Int) -> List<Name> {
+  var tracks = List<Name>()
+  for _ in 0..count {
+    label = rng.choice(layout.exits(arrival.label)) else break
+    link = station.link(Leg { node: arrival.node, label })
     tracks.push(link.track)
+    arrival = link.far_end
   }
 
-  Route { start, tracks: try TrackNames.of(tracks), speed_kmh: 60 + 20 * rng.below(4) }
+  tracks
 }
 
 // Returns the plan after one random edit, which leaves it without a flaw.

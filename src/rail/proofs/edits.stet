@@ -4,7 +4,7 @@ part of edits
 
 spec fn is_kept(before: Plan, after: Plan, path: Path, steps: Map<Leg, Step>) -> Bool {
   (every node in path.nodes { before.nodes.get(node) == after.nodes.get(node) })
-    and (every track in path.route.tracks { is_track_kept(before, after, track) })
+    and (every track in path.route.all_tracks() { is_track_kept(before, after, track) })
     and every leg, step in steps {
       before.nodes.get(leg.node) == after.nodes.get(leg.node)
         and is_track_kept(before, after, step.track)

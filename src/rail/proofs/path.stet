@@ -15,7 +15,7 @@ spec fn arrival_in(route: Route, run: [Passage], end: Leg, count: Int) -> Leg {
 }
 
 proof fn track_joins(station: Layout, path: Path, at: Int) {
-  require path.follows(station.plan), 0 <= at < path.route.tracks.size
+  require path.follows(station.plan), 0 <= at < path.route.all_tracks().size
   claim leads_to(
     station.plan,
     path.route,
@@ -63,7 +63,7 @@ proof fn passage_uses(station: Layout, path: Path, at: Int, leg: Leg) {
 
   track_joins(station, path, at)
   track_joins(station, path, at + 1)
-  prove every other, name in path.route.tracks {
+  prove every other, name in path.route.all_tracks() {
     if station.plan.tracks.get(name) is some(track) and track.ends_at(leg) {
       leg.label == passage.entry or leg.label == passage.exit
     }
