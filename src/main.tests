@@ -388,7 +388,7 @@ test "a checker gets a route's settings, and where each approach ends" {
     expect shown.json_at("report.switches.W2") == `{"position":"right","purpose":"running"}`
     expect shown.json_at("report.signals_at_stop") == `["C"]`
     expect shown.json_at("report.approaches.0")
-      == `{"side":"W1.left","is_open":true,"ends":[{"at":"NE.end","finding":"boundary","distance_m":800}]}`
+      == `{"side":"W1.left","is_in_overlap":false,"is_open":true,"ends":[{"at":"NE.end","finding":"boundary","distance_m":800}]}`
     expect shown.json_at("report.approaches.1.ends.0.at") == `"C.beyond"`
     expect shown.json_at("report.searched.0")
       == `{"track":"N3","to":"B.approach","distance_m":300,"finding":"faces_away"}`
@@ -482,7 +482,7 @@ test "a headshunt is open, so it needs a waiver" {
     team = add_team()
     (station, route) = team.add_headshunt()
     expect team.checker.client.get(route).json_at("report.approaches")
-      == `[{"side":"W1.right","is_open":true,"ends":[{"at":"Stop.end","finding":"headshunt","distance_m":120}]}]`
+      == `[{"side":"W1.right","is_in_overlap":false,"is_open":true,"ends":[{"at":"Stop.end","finding":"headshunt","distance_m":120}]}]`
     expect team.checker.client.get("{station}/routes").json_at("items.0.open_approaches")
       == `["W1.right"]`
 

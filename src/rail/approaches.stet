@@ -1,4 +1,4 @@
-// Says where each of a route's side approaches ends.
+// Says where each side approach of a route and its overlap ends.
 part proofs/approaches, proofs/open_sides
 
 import json { Json }
@@ -10,14 +10,19 @@ import ./search { Step }
 pub data End is Json { at: Leg, finding: Finding, distance_m: Int }
 
 // An approach that forks has several ends, and is open unless all of them protect.
-pub data Approach is Json { side: Leg, is_open: Bool, ends: List<End> }
+pub data Approach is Json { side: Leg, is_in_overlap: Bool, is_open: Bool, ends: List<End> }
 
 pub fn approaches(station: Layout, path: Path, steps: Map<Leg, Step>) -> List<Approach> {
   proved require search.never_trails_off(steps)
   claim result.map(found => found.side) == path.side_approaches(station)
   claim every found in result { is_accounted_for(station, steps, found) }
+  claim every found in result {
+    found.is_in_overlap == path.passes_in_overlap(found.side.node)
+  }
 
-  path.side_approaches(station).map(side => approach(station, steps, side))
+  path.side_approaches(station).map(side => {
+    approach(station, steps, side, path.passes_in_overlap(side.node))
+  })
 }
 
 // The approach names at least one end, and the end of every way that the search took from it. It
@@ -72,9 +77,10 @@ spec fn is_way_to(steps: Map<Leg, Step>, first: Leg, way: [Leg], end: End) -> Bo
     and (step.finding == end.finding or (end.finding == :circles and ends_in_circle(way)))
 }
 
-fn approach(station: Layout, steps: Map<Leg, Step>, side: Leg) -> Approach {
+fn approach(station: Layout, steps: Map<Leg, Step>, side: Leg, is_in_overlap: Bool) -> Approach {
   proved require search.never_trails_off(steps)
-  claim result.side == side and is_accounted_for(station, steps, result)
+  claim result.side == side and result.is_in_overlap == is_in_overlap
+  claim is_accounted_for(station, steps, result)
 
   var walk = Walk {}
   first = station.link(side).far_end
@@ -93,7 +99,8 @@ fn approach(station: Layout, steps: Map<Leg, Step>, side: Leg) -> Approach {
     finds_circle(steps, walk, first, way.legs)
   }
 
-  Approach { side, is_open: walk.ends.any(end => end.finding.effect != :protects), ends: walk.ends }
+  is_open = walk.ends.any(end => end.finding.effect != :protects)
+  Approach { side, is_in_overlap, is_open, ends: walk.ends }
 }
 
 // `finished` has the legs of `seen` from which every way has been followed to its end.

@@ -119,6 +119,10 @@ test "the search agrees with a slow model" (seed: u64) {
 
     expect approaches.open_sides(world.station, path, steps)
       == found.filter(approach => approach.is_open).map(approach => approach.side)
+    own_sides = sides_of(world.station.plan, Route { ..copy path.route, overlap: [] })
+    expect found.map(approach => approach.is_in_overlap)
+      == List.filled_by(found.size, at => at >= own_sides.size)
+    expect Set.of(sides[..own_sides.size]) == own_sides
     expect model.nearest == Map.of_pairs(steps.map((leg, step) => (leg, step.distance_m)))
   }
 }
@@ -237,4 +241,19 @@ test "the random stations reach every finding" {
   }
 
   expect findings == Set.of(rules.Finding.all)
+}
+
+test "the random overlaps' approaches come to every kind of end" {
+  var findings = Set<rules.Finding>()
+  for seed in 0..1_000 {
+    world = world_of(u64(seed))
+    for path in world.paths {
+      steps = search.search(world.station, world.rules, path)
+      for approach in approaches.approaches(world.station, path, steps) {
+        if approach.is_in_overlap { findings.extend(approach.ends.map(end => end.finding)) }
+      }
+    }
+  }
+
+  expect findings == Set.of(rules.Finding.all.filter(finding => finding.effect != :goes_on))
 }

@@ -20,8 +20,9 @@ pub Route is Json { omits_defaults = true }
 
 pub spec fn Route.all_tracks(self) -> [Name] { @tracks + @overlap }
 
-// The train's way through a node between the path's two ends.
-pub data Passage { node: Name, entry: Label, exit: Label }
+// The train's way through a node between the path's two ends. It's in the overlap if it leads on to
+// one of the overlap's tracks.
+pub data Passage { node: Name, entry: Label, exit: Label, is_in_overlap: Bool }
 
 // A route that a train can run, on to the end of any overlap. `nodes` includes those at its ends.
 pub type Path {
@@ -78,6 +79,7 @@ spec fn leads_through(plan: Plan, route: Route, passages: [Passage]) -> Bool {
   every at, passage in passages {
     leads_to(plan, route, passages, at, Leg { node: passage.node, label: passage.entry })
       and layout.exits(passage.entry).has(passage.exit)
+      and passage.is_in_overlap == (at + 1 >= route.tracks.size)
   }
 }
 
@@ -141,13 +143,14 @@ pub fn Path.new(station: Layout, route: Route) -> Path {
     }
 
     exit = exit_onto(station, arrival, track)
+    is_in_overlap = index >= route.tracks.size
     if index > 0 {
-      passages.push(Passage { node: arrival.node, entry: arrival.label, exit })
+      passages.push(Passage { node: arrival.node, entry: arrival.label, exit, is_in_overlap })
     }
 
     arrival = station.link(Leg { node: arrival.node, label: exit }).far_end
     if nodes.has(arrival.node) {
-      part = if index < route.tracks.size { "the route" } else { "with its overlap, the route" }
+      part = if is_in_overlap { "with its overlap, the route" } else { "the route" }
       fail Flaw { message: "{part} comes to {arrival.node} twice" }
     }
 
@@ -229,6 +232,10 @@ pub fn Path.side_approaches(self, station: Layout) -> List<Leg> {
   }
 
   sides
+}
+
+pub fn Path.passes_in_overlap(self, node: Name) -> Bool {
+  @passages.any(passage => passage.is_in_overlap and passage.node == node)
 }
 
 spec fn is_unused(station: Layout, passage: Passage, label: Label) -> Bool {

@@ -6,7 +6,7 @@ import ./path { Passage, Path }
 import ./search { Step }
 
 pub type Position = left | right
-pub type Purpose = running | protection
+pub type Purpose = running | overlap | protection
 pub data Setting is Json { position: Position, purpose: Purpose }
 
 pub fn Position.opposite(self) -> Position {
@@ -17,8 +17,8 @@ pub spec fn branch(position: Position) -> Label {
   if position == :left { :left } else { :right }
 }
 
-// The route's own switches lie the way that it runs, each switch that's named as protection lies
-// away from the branch that it protects, and nothing else is set.
+// The switches of the route and its overlap lie the way that those run, each switch that's named as
+// protection lies away from the branch that it protects, and nothing else is set.
 pub spec fn are_just_those_needed(
   settings: Map<Name, Setting>,
   path: Path,
@@ -26,7 +26,10 @@ pub spec fn are_just_those_needed(
 ) -> Bool {
   (every passage in path.passages, position: Position {
     if runs_over(passage, position) {
-      settings.get(passage.node) == Setting { position, purpose: :running }
+      settings.get(passage.node) is some(setting)
+        and setting.position == position
+        and setting.purpose != :protection
+        and (setting.purpose == :overlap) == passage.is_in_overlap
     }
   })
     and (every leg, step in steps {
@@ -41,7 +44,7 @@ pub spec fn are_just_those_needed(
 
 spec fn is_needed(path: Path, steps: Map<Leg, Step>, switch: Name, setting: Setting) -> Bool {
   match setting.purpose {
-    :running => any passage in path.passages {
+    :running | :overlap => any passage in path.passages {
       passage.node == switch and runs_over(passage, setting.position)
     }
     :protection => any leg, step in steps { leg.node == switch and step.finding == :diverts }
@@ -64,7 +67,8 @@ pub fn switch_settings(path: Path, steps: Map<Leg, Step>) -> Map<Name, Setting> 
       else => continue
     }
 
-    settings[passage.node] = Setting { position, purpose: :running }
+    purpose: Purpose = if passage.is_in_overlap { :overlap } else { :running }
+    settings[passage.node] = Setting { position, purpose }
   }
 
   for leg, step in steps {

@@ -1,4 +1,4 @@
-import ./samples { crossover, layout_of, route_of, triangle, usual_rules }
+import ./samples { crossover, layout_of, passing_loop, route_of, triangle, usual_rules }
 
 fn settings_of(entries: Str, route: Str) -> List<Text> {
   station = layout_of(entries)
@@ -23,4 +23,10 @@ test "a route's own switches are set for it, whichever way it runs through them"
 test "a switch that's searched past needs no setting" {
   expect settings_of(triangle, "A N2 M N3")
     == ["W1 left for running", "W2 right for running", "C at stop"]
+}
+
+test "an overlap's switches lie the way that it runs, and its sides are protected" {
+  expect settings_of(passing_loop, "A T2 T3") == ["W1 left for running", "D at stop"]
+  expect settings_of(passing_loop, "A T2 T3 + T4 T5")
+    == ["W1 left for running", "W2 left for overlap", "D at stop", "C at stop"]
 }
