@@ -221,5 +221,19 @@ pub Migrations is db.Schema {
       "index_approval_by_station",
       "create index concurrently if not exists approval_by_station on approval (project_id, station_id, id)",
     ),
+    // An older build would ignore overlaps, and so keep approvals that an edit has to withdraw.
+    db.step(
+      "add_overlap",
+      "alter table route add column overlap text[] not null default array[]::text[]",
+    ).block_rollback(),
+    db_rules.on_update(
+      "overlap_edit_withdraws",
+      "route",
+      """
+        new.overlap = old.overlap or not exists (select 1 from approval
+          where approval.project_id = new.project_id and approval.route_id = new.id
+            and approval.withdrawn_at is null)
+        """,
+    ),
   ]
 }

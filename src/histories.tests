@@ -6,6 +6,7 @@ import keys { FakeKeys }
 import random { Rng }
 import server/scenarios { kill, start }
 import ./main { Team, add_team, admin_token, rules_body, with_server }
+import ./names { Name }
 import ./rail/layout { Kind, Layout, Plan }
 import ./rail/model { Design, design_of }
 import ./rail/path { Route }
@@ -145,8 +146,25 @@ fn History.set_layout(edit self, at: Int, plan: Plan) {
 
 fn History.random_route(edit self, station: Int) -> Route? {
   paths = random_paths(edit @rng, Layout(@stations[station].plan()))
-    .filter(path => path.route.overlap.is_empty())
   if paths.is_empty() { none } else { copy paths[@rng.below(paths.size)].route }
+}
+
+// This may have a flaw. It's one track longer or shorter than the route's overlap, or else none.
+fn History.other_overlap(edit self, entered: Entered) -> List<Name> {
+  Route { tracks, overlap, .. } = entered.route
+  if not overlap.is_empty() and @rng.chance(0.5) {
+    return overlap[..if @rng.chance(0.5) { 0 } else { overlap.size - 1 }]
+  }
+
+  station = Layout(@stations[entered.station].plan())
+  last = station.plan.tracks.get(overlap.last() else tracks[tracks.size - 1]) else return []
+  joined = station.links.filter_map((leg, link) => {
+    is_next =
+      [last.from.node, last.to.node].has(leg.node) and not (tracks + overlap).has(link.track)
+    if is_next { copy link.track } else { none }
+  })
+
+  overlap + [copy (@rng.choice(joined) else return [])]
 }
 
 fn History.new_name(edit self) -> Text { "route {@rng.below(1 << 40)}" }
@@ -156,6 +174,7 @@ fn body_of(name: Str, route: Route, revision: Int? = none) -> Text {
     .put("name", name)
     .put("start", route.start)
     .put("tracks", route.tracks)
+    .put("overlap", route.overlap)
     .put("speed_kmh", route.speed_kmh)
   if revision is some(began_from) {
     body.put("revision", began_from).finish()
@@ -174,12 +193,13 @@ fn History.add_route(edit self, station: Int) {
 
 fn History.edit_route(edit self, at: Int) {
   var changed = copy @routes[at]
-  match @rng.below(3) {
+  match @rng.below(4) {
     0 => changed.route = Route {
       ..(@random_route(changed.station) else return),
       speed_kmh: changed.route.speed_kmh,
     }
     1 => changed.route.speed_kmh = 60 + 20 * @rng.below(4)
+    2 => changed.route.overlap = @other_overlap(changed)
     else => {}
   }
 
@@ -253,6 +273,7 @@ fn History.check_lists(self) {
     for at, entered in routes {
       expect listed.int_at("items.{at}.id") == entered.id
       expect listed.int_at("items.{at}.revision") == entered.revision
+      expect listed.json_at("items.{at}.overlap") == json.encode(entered.route.overlap)
       expect listed.json_at("items.{at}.is_approved") == "{entered.approved is not none}"
       open_sides = json.decode<Set<layout.Leg>?>(listed.json_at("items.{at}.open_approaches"))
       expect open_sides == @design(entered).map(design => copy design.open_sides)

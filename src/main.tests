@@ -9,7 +9,7 @@ import server/scenarios { Reply, TestClient, anonymous, as_user }
 import server/test_db
 import ./rail/layout { Kind }
 import ./rail/rules { Rules }
-import ./rail/samples { crossover, headshunt, plan_of, route_of, usual_rules }
+import ./rail/samples { crossover, headshunt, passing_loop, plan_of, route_of, usual_rules }
 
 with scenarios
 
@@ -86,14 +86,16 @@ fn Team.edit_layout(self, station: Str, revision: Int, change: Str) -> Reply {
   @designer.client.put(station, body.finish())
 }
 
-// A route's name is its words, as in "A N2 N3". Only an edit has a revision.
+// A route's name is its words, as in "A N2 N3". Only an edit has a revision, and an empty overlap
+// is left out.
 fn route_body(words: Str, speed_kmh: Int = 80, name: Str? = none, revision: Int? = none) -> Text {
   route = route_of(words)
-  body = json.object()
+  var body = json.object()
     .put("name", name else words)
     .put("start", route.start)
     .put("tracks", route.tracks)
     .put("speed_kmh", speed_kmh)
+  if not route.overlap.is_empty() { body = body.put("overlap", route.overlap) }
   if revision is some(began_from) {
     body.put("revision", began_from).finish()
   } else {
@@ -560,6 +562,7 @@ test "any change to the rules or the route makes a checker's reading stale" {
     (Rules { ..usual_rules(), max_signal_speed_kmh: 161 }, route_body("A N2 N3", revision: 1)),
     (usual_rules(), route_body("A N2 N3", speed_kmh: 81, revision: 1)),
     (usual_rules(), route_body("A N2 N3 N4", revision: 1)),
+    (usual_rules(), route_body("A N2 N3 + N4", revision: 1)),
   )
 
   with_server(() => {
@@ -634,6 +637,7 @@ test "the database itself keeps an approved route, its rules and its record as t
         "update route set speed_kmh = 81",
         "update route set start = 'B'",
         "update route set tracks = array['N2']",
+        "update route set overlap = array['N4']",
         "update route set station_id = 2",
         "update project set rules = jsonb_set(rules, array['min_signal_distance_m'], '51')",
       ]
@@ -838,7 +842,7 @@ test "new rules withdraw their own project's approvals, and the same rules withd
 fn stricter_rules() -> Rules { Rules { ..usual_rules(), min_signal_distance_m: 51 } }
 
 test "an approval that races with an edit never outlives it" {
-  (edited, edit_at) = (each("layout", "route", "rules"), each(0, 1))
+  (edited, edit_at) = (each("layout", "route", "overlap", "rules"), each(0, 1))
   with_server(() => {
     team = add_team()
     station = team.add_station()
@@ -852,6 +856,7 @@ test "an approval that races with an edit never outlives it" {
       match edited {
         "layout" => team.edit_layout(station, 1, "W2 hand_switch").status()
         "route" => designer.put(route, route_body("A N2 N3", speed_kmh: 81, revision: 1)).status()
+        "overlap" => designer.put(route, route_body("A N2 N3 + N4", revision: 1)).status()
         else => designer.put("{team.project}/rules", rules_body(stricter_rules(), 2)).status()
       }
     }))
@@ -894,6 +899,227 @@ test "whatever fails, an edit and its withdrawals are saved together or not at a
     is_saved = team.checker.client.get(station).text_at("layout.nodes.W2") == "locked_switch"
     expect is_saved or reply.end is not :status(200)
     expect routes.map(route => team.is_approved(route)) == [not is_saved, not is_saved, true]
+  })
+}
+
+// ## Overlaps
+
+fn overlap_rules() -> Rules {
+  Rules { ..usual_rules(), protecting_kinds: Set.of([Kind.powered_switch, Kind.main_signal]) }
+}
+
+fn a_to_b(overlap: Str = "T4 T5", speed_kmh: Int = 120, revision: Int? = none) -> Text {
+  route_body("A T2 T3 + {overlap}", speed_kmh, "A to B", revision)
+}
+
+// Returns the paths of a new station, and of its route "A to B".
+fn Team.add_passing_loop(self, entries: Str = passing_loop) -> (Text, Text) {
+  station = @add_station(entries)
+  expect @set_rules(overlap_rules()).status() == 200
+  id = @designer.client.post("{station}/routes", a_to_b()).int_at("id")
+  (station, "{station}/routes/{id}")
+}
+
+fn Team.set_layout(self, station: Str, entries: Str) -> Reply {
+  revision = @designer.client.get(station).int_at("revision")
+  body =
+    json.object().put("name", "Aston").put("revision", revision).put("layout", plan_of(entries))
+  @designer.client.put(station, body.finish())
+}
+
+test "an overlap's switch is set, and its side is protected" {
+  with_server(() => {
+    team = add_team()
+    (station, route) = team.add_passing_loop()
+    shown = team.checker.client.get(route)
+    expect shown.json_at("overlap") == `["T4","T5"]`
+    expect team.checker.client.get("{station}/routes").json_at("items.0.overlap") == `["T4","T5"]`
+    expect shown.json_at("report.switches")
+      == `{"W1":{"position":"left","purpose":"running"},"W2":{"position":"left","purpose":"overlap"}}`
+    expect shown.int_at("report.approaches.size") == 2
+    expect shown.json_at("report.approaches.0")
+      == `{"side":"W1.right","is_in_overlap":false,"is_open":false,"ends":[{"at":"D.beyond","finding":"stops","distance_m":60}]}`
+    expect shown.json_at("report.approaches.1")
+      == `{"side":"W2.right","is_in_overlap":true,"is_open":false,"ends":[{"at":"C.beyond","finding":"stops","distance_m":70}]}`
+    expect shown.json_at("report.signals_at_stop") == `["D","C"]`
+    expect team.approve(route).status() == 201
+  })
+}
+
+test "a way that comes to the overlap rejoins the route" {
+  with_server(() => {
+    team = add_team()
+    (_, route) = team.add_passing_loop("{passing_loop}, T7 W1.right D.beyond 30")
+    shown = team.checker.client.get(route)
+    expect shown.json_at("report.searched.0")
+      == `{"track":"T7","to":"D.beyond","distance_m":30,"finding":"too_close"}`
+    expect shown.json_at("report.approaches.0")
+      == `{"side":"W1.right","is_in_overlap":false,"is_open":true,"ends":[{"at":"W2.right","finding":"rejoins_route","distance_m":600}]}`
+    expect shown.json_at("report.approaches.1")
+      == `{"side":"W2.right","is_in_overlap":true,"is_open":false,"ends":[{"at":"C.beyond","finding":"stops","distance_m":70}]}`
+
+    expect team.designer.client.put(route, a_to_b("", revision: 1)).status() == 200
+    expect team.checker.client.get(route).json_at("report.approaches")
+      == `[{"side":"W1.right","is_in_overlap":false,"is_open":false,"ends":[{"at":"W2.right","finding":"diverts","distance_m":600}]}]`
+  })
+}
+
+test "a switch that a route and its overlap need both ways protects neither" {
+  yard = """
+    West boundary, East boundary, Yard boundary, A main_signal, B main_signal, J joint,
+    W1 powered_switch, W2 powered_switch, W3 powered_switch,
+    T1 West.end A.approach 500, T2 A.beyond W1.toe 50, T3 W1.left B.approach 600,
+    T4 B.beyond W2.left 80, T5 W2.toe J.a 120, T6 J.b East.end 500,
+    T7 W1.right W3.left 300, T8 W3.toe Yard.end 100, T9 W3.right W2.right 200
+    """
+  with_server(() => {
+    team = add_team()
+    ((station, route), checker) = (team.add_passing_loop(yard), team.checker.client)
+    shown = checker.get(route)
+    for at in 0..2 {
+      expect shown.text_at("report.searched.{at}.finding") == "needed_both_ways"
+      expect shown.json_at("report.approaches.{at}.is_open") == "true"
+      expect shown.json_at("report.approaches.{at}.ends")
+        == `[{"at":"Yard.end","finding":"boundary","distance_m":300}]`
+    }
+
+    expect not shown.json_at("report.switches").contains("W3")
+    expect checker.get("{station}/routes").json_at("items.0.open_approaches")
+      == `["W1.right","W2.right"]`
+
+    expect team.designer.client.put(route, a_to_b("", revision: 1)).status() == 200
+    without = checker.get(route)
+    expect without.json_at("report.switches.W3") == `{"position":"right","purpose":"protection"}`
+    expect without.json_at("report.approaches")
+      == `[{"side":"W1.right","is_in_overlap":false,"is_open":false,"ends":[{"at":"W3.left","finding":"diverts","distance_m":300}]}]`
+  })
+}
+
+test "an open approach of the overlap alone needs a waiver" {
+  with_server(() => {
+    team = add_team()
+    (station, route) = team.add_passing_loop("{passing_loop}, C distant_signal")
+    expect team.checker.client.get("{station}/routes").json_at("items.0.open_approaches")
+      == `["W2.right"]`
+    expect team.approve(route).text_at("code") == "needs_waiver"
+    expect team.approve(route, "Agreed.").status() == 201
+  })
+}
+
+test "an overlap's settings conflict like any others" {
+  with_server(() => {
+    team = add_team()
+    ((station, route), checker) = (team.add_passing_loop(), team.checker.client)
+    for words in ["C T9 T5 T6", "B T4 T5 T6"] { _ = team.add_route(station, words) }
+    listed = checker.get("{station}/conflicts")
+    expect listed.json_at("items.0")
+      == `{"first_route_id":1,"second_route_id":2,"switches":[{"switch":"W2","first":{"position":"left","purpose":"overlap"},"second":{"position":"right","purpose":"running"}}]}`
+    expect listed.int_at("items.size") == 2 and listed.int_at("items.1.first_route_id") == 2
+
+    expect team.designer.client.put(route, a_to_b("", revision: 1)).status() == 200
+    expect checker.get("{station}/conflicts").json_at("items") == "[{listed.json_at("items.1")}]"
+  })
+}
+
+test "an overlap conflicts even with a route that starts at its route's end signal" {
+  with_server(() => {
+    team = add_team()
+    station = team.add_station(
+      "{crossover}, NW main_signal, N1 NW.beyond A.approach 9, N0 NW.approach E.end 9, E boundary"
+    )
+    for words in ["NW N1 + N2 N3", "A N2 X S3"] { _ = team.add_route(station, words) }
+    listed = team.checker.client.get("{station}/conflicts")
+    expect listed.text_at("items.0.switches.0.first.purpose") == "overlap"
+    expect listed.text_at("items.0.switches.1.first.purpose") == "protection"
+  })
+}
+
+test "an overlap with a flaw is refused, and the reply names it" {
+  with_server(() => {
+    team = add_team()
+    ((station, route), designer) = (team.add_passing_loop(), team.designer.client)
+    for (words, flaw) in [
+      ("A T2 T3 + T4", "the overlap ends at W2, which is a switch"),
+      ("A T2 T3 + T5", "a train that comes in at B.approach can't go on to T5"),
+      ("A T2 T3 + T4 T9", "a train that comes in at W2.left can't go on to T9"),
+      (
+        "C T9 T5 T6 + T1",
+        "the route ends at East.end, which is no signal, so it can't have an overlap",
+      ),
+      ("A T2 T3 + {"T4 ".repeat(101)}", "a route and its overlap have at most 100 tracks"),
+    ] {
+      for refused in [
+        designer.post("{station}/routes", route_body(words, name: "New")),
+        designer.put(route, route_body(words, name: "New", revision: 1)),
+      ] {
+        expect refused.status() == 422 and refused.text_at("error") == flaw
+      }
+    }
+
+    expect designer.put(route, a_to_b("T4 T5 T6", revision: 1)).status() == 200
+    expect designer.get(route).json_at("overlap") == `["T4","T5","T6"]`
+  })
+}
+
+test "an edit past an overlap and its search, or a new name, keeps the approval" {
+  with_server(() => {
+    team = add_team()
+    (station, route) = team.add_passing_loop()
+    decision = team.decision(route)
+    expect team.approve(route).status() == 201
+    for change in ["T6 J.b East.end 501", "T8 D.approach C.approach 501"] {
+      expect team.set_layout(station, "{passing_loop}, {change}").status() == 200
+      expect team.is_approved(route) and team.decision(route) == decision
+    }
+
+    renamed = route_body("A T2 T3 + T4 T5", 120, "Main", revision: 1)
+    expect team.designer.client.put(route, renamed).status() == 200
+    expect team.is_approved(route) and team.decision(route) == decision
+  })
+}
+
+test "a layout edit to an overlap or its search withdraws the approval" {
+  change = each("T9 C.beyond W2.right 71", "C shunt_signal", "T5 W2.toe J.a 121", "W2 hand_switch")
+  with_server(() => {
+    team = add_team()
+    ((station, route), checker) = (team.add_passing_loop(), team.checker.client)
+    decision = team.decision(route)
+    expect team.approve(route).status() == 201
+    expect team.set_layout(station, "{passing_loop}, {change}").json_at("withdrawn_route_ids")
+      == "[1]"
+    expect checker.get("{route}/approvals").text_at("items.0.withdrawn_because") == "layout_edit"
+    refused = checker.post("{route}/approval", decision)
+    expect refused.status() == 409 and refused.text_at("code") == "stale"
+  })
+}
+
+test "a layout edit that gives an overlap a flaw breaks its route" {
+  with_server(() => {
+    team = add_team()
+    ((station, route), checker) = (team.add_passing_loop(), team.checker.client)
+    expect team.approve(route).status() == 201
+    expect team.set_layout(station, passing_loop.replace("T5", "T50")).status() == 200
+    expect checker.get("{route}/approvals").text_at("items.0.withdrawn_because") == "layout_edit"
+    expect checker.get(route).text_at("flaw")
+      == "a train that comes in at W2.left can't go on to T5"
+    expect checker.get("{station}/conflicts").json_at("broken_route_ids") == "[1]"
+  })
+}
+
+test "removing, adding or changing an overlap withdraws the approval" {
+  with_server(() => {
+    team = add_team()
+    ((_, route), checker) = (team.add_passing_loop(), team.checker.client)
+    for at, (overlap, shown) in [
+      ("", "[]"),
+      ("T4 T5 T6", `["T4","T5","T6"]`),
+      ("T4 T5", `["T4","T5"]`),
+    ] {
+      expect team.approve(route, "Agreed.").status() == 201
+      expect team.designer.client.put(route, a_to_b(overlap, revision: at + 1)).status() == 200
+      expect checker.get("{route}/approvals").text_at("items.0.withdrawn_because") == "route_edit"
+      expect checker.get(route).json_at("overlap") == shown
+    }
   })
 }
 

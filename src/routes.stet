@@ -27,12 +27,13 @@ pub data Saved is Json, Row {
   revision: Int,
   start: Name,
   tracks: TrackNames,
+  overlap: List<Name>,
   speed_kmh: Speed,
   is_approved: Bool,
 }
 
 pub fn Saved.route(self) -> Route {
-  Route { start: @start, tracks: @tracks, speed_kmh: @speed_kmh }
+  Route { start: @start, tracks: @tracks, speed_kmh: @speed_kmh, overlap: @overlap }
 }
 
 pub fn of_station(member: Member, station: Int) -> sql.Rows<Saved> {
@@ -47,10 +48,16 @@ pub fn find(member: Member, edit tx: Tx, station: Int, route: Int) -> Saved {
   error.found(tx.find<Saved>(of_station(member, station), route))
 }
 
-data Entered is Json { name: Name, start: Name, tracks: TrackNames, speed_kmh: Speed }
+data Entered is Json {
+  name: Name,
+  start: Name,
+  tracks: TrackNames,
+  overlap: List<Name> = [],  // One with too many tracks has a flaw, so its size isn't limited here.
+  speed_kmh: Speed,
+}
 
 fn Entered.route(self) -> Route {
-  Route { start: @start, tracks: @tracks, speed_kmh: @speed_kmh }
+  Route { start: @start, tracks: @tracks, speed_kmh: @speed_kmh, overlap: @overlap }
 }
 
 fn add_route(designer: Designer, edit tx: Tx, station: Int, new: Entered) -> Created<Added> {
@@ -61,8 +68,10 @@ fn add_route(designer: Designer, edit tx: Tx, station: Int, new: Entered) -> Cre
   }
 
   Created(row.required(tx.execute_one<Added>("""
-    insert into {designer.routes()} (station_id, name, start, tracks, speed_kmh)
-    values ({station}, {new.name}, {new.start}, {new.tracks}::text[], {new.speed_kmh}) returning id
+    insert into {designer.routes()} (station_id, name, start, tracks, overlap, speed_kmh)
+    values ({station}, {new.name}, {new.start}, {new.tracks}::text[], {new.overlap}::text[],
+      {new.speed_kmh})
+    returning id
     """)))
 }
 
@@ -80,7 +89,7 @@ fn edit_route(designer: Designer, edit tx: Tx, station: Int, route: Int, sent: E
   tx.must_change("""
     update {designer.routes()}
     set name = {edited.name}, start = {edited.start}, tracks = {edited.tracks}::text[],
-      speed_kmh = {edited.speed_kmh}, revision = {revision}
+      overlap = {edited.overlap}::text[], speed_kmh = {edited.speed_kmh}, revision = {revision}
     where station_id = {station} and id = {route}
     """)
 
