@@ -9,7 +9,9 @@ import server/scenarios { Reply, TestClient, anonymous, as_user }
 import server/test_db
 import ./rail/layout { Kind }
 import ./rail/rules { Rules }
-import ./rail/samples { crossover, headshunt, passing_loop, plan_of, route_of, usual_rules }
+import ./rail/samples {
+  crossover, headshunt, lengths_of, passing_loop, plan_of, route_of, usual_rules,
+}
 
 with scenarios
 
@@ -63,6 +65,7 @@ pub fn rules_body(rules: Rules, revision: Int) -> Text {
     .put("protecting_kinds", rules.protecting_kinds)
     .put("min_signal_distance_m", rules.min_signal_distance_m)
     .put("max_signal_speed_kmh", rules.max_signal_speed_kmh)
+    .put("overlap_lengths", rules.overlap_lengths)
     .put("revision", revision)
     .finish()
 }
@@ -195,6 +198,7 @@ test "nothing counts as protection until a designer says so" {
     (team, stranger) = (add_team(), add_person("stranger"))
     (url, usual) = ("{team.project}/rules", rules_body(usual_rules(), 1))
     expect team.checker.client.get(url).int_at("protecting_kinds.size") == 0
+    expect team.checker.client.get(url).json_at("overlap_lengths") == "[]"
     expect team.checker.client.put(url, usual).status() == 403
     expect stranger.client.put(url, usual).status() == 404 and admin().get(url).status() == 404
     expect team.designer.client.put(url, `{"protecting_kinds":[],"revision":1}`).status() == 400
@@ -225,7 +229,7 @@ test "rules from an old revision change nothing, and a revision alone withdraws 
       }
     }
 
-    expect other.client.put(url, json.encode(usual_rules())).status() == 400
+    expect other.client.put(url, rules_body(raised, 3).replace(`,"revision":3`, "")).status() == 400
     shown = other.client.get(url).body
     expect shown == rules_body(raised, 3) and team.is_approved(route)
     expect other.client.put(url, shown).int_at("revision") == 4
@@ -240,6 +244,35 @@ test "rules with an unknown field, or a kind that can't protect, are refused" {
     for bad in [body.replace("\{", `{"extra":1,`), body.replace("main_signal", "joint")] {
       expect team.designer.client.put("{team.project}/rules", bad).status() == 400
     }
+  })
+}
+
+test "the rules need their overlap lengths, within the limits and one for each speed" {
+  with_server(() => {
+    team = add_team()
+    (url, designer) = ("{team.project}/rules", team.designer.client)
+    body = rules_body(usual_rules(), 1)
+    most = List.filled_by(10, n => (999 - 111 * n, if n == 0 { 1_000_000 } else { n - 1 }))
+    for pairs in [
+      [(60, 200), (40, 100), (60, 100)],
+      [(60, 200), (60, 200)],
+      [(-1, 0)],
+      [(1_000, 0)],
+      [(0, -1)],
+      [(0, 1_000_001)],
+      most + [(1, 1)],
+    ] {
+      entries = pairs.map(((above, length)) => "\{\"above_kmh\":{above},\"length_m\":{length}}")
+      expect designer.put(url, body.replace("[]", "[{entries.join(",")}]")).status() == 400
+    }
+
+    for bad in ["", `"overlap_lengths":null,`, `"overlap_lengths":[{"above_kmh":60}],`] {
+      expect designer.put(url, body.replace(`"overlap_lengths":[],`, bad)).status() == 400
+    }
+
+    expect team.set_rules(Rules { ..usual_rules(), overlap_lengths: lengths_of(most) }).status()
+      == 200
+    expect designer.get(url).json_at("overlap_lengths") == json.encode(lengths_of(most.reversed()))
   })
 }
 
@@ -560,6 +593,10 @@ test "any change to the rules or the route makes a checker's reading stale" {
     ),
     (Rules { ..usual_rules(), min_signal_distance_m: 51 }, route_body("A N2 N3", revision: 1)),
     (Rules { ..usual_rules(), max_signal_speed_kmh: 161 }, route_body("A N2 N3", revision: 1)),
+    (
+      Rules { ..usual_rules(), overlap_lengths: lengths_of([(999, 0)]) },
+      route_body("A N2 N3", revision: 1),
+    ),
     (usual_rules(), route_body("A N2 N3", speed_kmh: 81, revision: 1)),
     (usual_rules(), route_body("A N2 N3 N4", revision: 1)),
     (usual_rules(), route_body("A N2 N3 + N4", revision: 1)),
@@ -904,8 +941,12 @@ test "whatever fails, an edit and its withdrawals are saved together or not at a
 
 // ## Overlaps
 
-fn overlap_rules() -> Rules {
-  Rules { ..usual_rules(), protecting_kinds: Set.of([Kind.powered_switch, Kind.main_signal]) }
+fn overlap_rules(lengths: [(Int, Int)] = [(40, 100), (60, 200)]) -> Rules {
+  Rules {
+    ..usual_rules(),
+    protecting_kinds: Set.of([Kind.powered_switch, Kind.main_signal]),
+    overlap_lengths: lengths_of(lengths),
+  }
 }
 
 fn a_to_b(overlap: Str = "T4 T5", speed_kmh: Int = 120, revision: Int? = none) -> Text {
@@ -1123,6 +1164,23 @@ test "removing, adding or changing an overlap withdraws the approval" {
   })
 }
 
+test "overlap lengths in another order keep an approval, and another length withdraws it" {
+  with_server(() => {
+    team = add_team()
+    ((_, route), checker) = (team.add_passing_loop(), team.checker.client)
+    decision = team.decision(route)
+    expect team.approve(route).status() == 201
+    expect team.set_rules(overlap_rules([(60, 200), (40, 100)])).status() == 200
+    expect team.is_approved(route) and team.decision(route) == decision
+    expect checker.get("{team.project}/rules").json_at("overlap_lengths")
+      == `[{"above_kmh":40,"length_m":100},{"above_kmh":60,"length_m":200}]`
+
+    expect team.set_rules(overlap_rules([(40, 100), (60, 250)])).status() == 200
+    expect checker.get("{route}/approvals").text_at("items.0.withdrawn_because") == "rules_edit"
+    expect team.decision(route) != decision
+  })
+}
+
 // ## Upgrades
 
 // What the program saved before it had headshunts and revisions. It found this route protected, and
@@ -1181,6 +1239,53 @@ test "what was saved before starts at revision 1, and keeps its fingerprints and
     expect designer.get("/projects/1/stations/2/approvals").body == history.body
     expect designer.delete(route).status() == 204
     expect designer.get("/projects/1/stations/2/approvals").int_at("items.size") == 2
+  })
+}
+
+// What the program saved before it had overlaps, with the fingerprint that it gave this route.
+const rows_without_overlaps: Sql = """
+  insert into account (name, role) values ('designer', 'member'), ('checker', 'member');
+  insert into project (name, rules) values ('north', '\{
+    "protecting_kinds": ["powered_switch", "main_signal"],
+    "min_signal_distance_m": 50, "max_signal_speed_kmh": 160}');
+  insert into member (project_id, account_id, duty) values (1, 2, 'designer'), (1, 3, 'checker');
+  insert into station (project_id, name, layout) values (1, 'Aston', '\{
+    "nodes": \{"West": "boundary", "East": "boundary", "A": "main_signal", "B": "main_signal",
+      "C": "main_signal", "D": "main_signal", "W1": "powered_switch", "W2": "powered_switch",
+      "J": "joint"},
+    "tracks": \{"T1": \{"from": "West.end", "to": "A.approach", "length_m": 500},
+      "T2": \{"from": "A.beyond", "to": "W1.toe", "length_m": 50},
+      "T3": \{"from": "W1.left", "to": "B.approach", "length_m": 600},
+      "T4": \{"from": "B.beyond", "to": "W2.left", "length_m": 80},
+      "T5": \{"from": "W2.toe", "to": "J.a", "length_m": 120},
+      "T6": \{"from": "J.b", "to": "East.end", "length_m": 500},
+      "T7": \{"from": "W1.right", "to": "D.beyond", "length_m": 60},
+      "T8": \{"from": "D.approach", "to": "C.approach", "length_m": 500},
+      "T9": \{"from": "C.beyond", "to": "W2.right", "length_m": 70}}}');
+  insert into route (project_id, station_id, name, start, tracks, speed_kmh)
+    values (1, 1, 'A to B', 'A', array['T2', 'T3'], 120);
+  insert into approval (project_id, station_id, route_id, route_name, checker_id, fingerprint)
+    values (1, 1, 1, 'A to B', 3, '17289eba6e91e158b52b5bf16f855b31523acab77e2eda0bc509595e29711b7d')
+  """
+
+const steps_before_overlaps = 28
+
+test "what was saved before has no overlaps or lengths, and keeps its fingerprint and approval" {
+  steps = database.Migrations.steps[..steps_before_overlaps]
+  test_db.run(main, steps, inserts: [rows_without_overlaps], () => {
+    (rules, route) = ("/projects/1/rules", "/projects/1/stations/1/routes/1")
+    designer = signed_in(2, "designer").client
+    approved = designer.get("{route}/approvals").text_at("items.0.fingerprint")
+    for revision in 1..=2 {
+      (shown, shown_rules) = (designer.get(route), designer.get(rules))
+      expect shown.json_at("overlap") == "[]" and shown_rules.json_at("overlap_lengths") == "[]"
+      expect shown.text_at("report.fingerprint") == approved
+        and shown.json_at("is_approved") == "true"
+
+      same = a_to_b("", revision: revision).replace("\{", `{"overlap":[],`)
+      expect designer.put(route, same).status() == 200
+      expect designer.put(rules, shown_rules.body).status() == 200
+    }
   })
 }
 

@@ -1,6 +1,5 @@
 // Staff set up projects, and say who designs and who checks in each. Its designers set its rules.
 import error
-import format
 import json { Json }
 import sql { Row }
 import server/db { Page, Tx }
@@ -9,7 +8,9 @@ import server/row
 import server/verbs { Verbs }
 import ./access { Designer, Duty, Member }
 import ./names { Name }
-import ./rail/rules { Rules }
+import ./rail/layout { Meters }
+import ./rail/path { Speed }
+import ./rail/rules { OverlapLengths, ProtectingKinds, Rules }
 import ./wire { Added, Paging, Revised }
 
 pub fn add_routes(edit router: http.Router<Text>) {
@@ -75,12 +76,36 @@ pub fn rules_of(member: Member, edit tx: Tx) -> Rules {
   json.decode<Rules>(saved) catch _ { panic("rules are checked before they're saved") }
 }
 
-// The revision is kept out of Rules, since that's hashed into fingerprints.
-data RulesAtRevision is Json { rules: format.Flat<Rules>, revision: Int }
+// The revision is kept out of Rules, since that's hashed into fingerprints. No field has a default
+// here, so that a rule can't be loosened by leaving it out.
+data RulesAtRevision is Json {
+  protecting_kinds: ProtectingKinds,
+  min_signal_distance_m: Meters,
+  max_signal_speed_kmh: Speed,
+  overlap_lengths: OverlapLengths,
+  revision: Int,
+}
+
+fn RulesAtRevision.rules(self) -> Rules {
+  Rules {
+    protecting_kinds: @protecting_kinds,
+    min_signal_distance_m: @min_signal_distance_m,
+    max_signal_speed_kmh: @max_signal_speed_kmh,
+    overlap_lengths: @overlap_lengths,
+  }
+}
 
 fn show_rules(member: Member, edit tx: Tx) -> RulesAtRevision {
   revision = row.required(tx.one<Int>("select rules_revision from {member.own_project()}"))
-  RulesAtRevision { rules: format.Flat(rules_of(member, edit tx)), revision }
+  Rules { protecting_kinds, min_signal_distance_m, max_signal_speed_kmh, overlap_lengths } =
+    rules_of(member, edit tx)
+  RulesAtRevision {
+    protecting_kinds,
+    min_signal_distance_m,
+    max_signal_speed_kmh,
+    overlap_lengths,
+    revision,
+  }
 }
 
 fn set_rules(designer: Designer, edit tx: Tx, edited: RulesAtRevision) -> Revised {
@@ -90,10 +115,10 @@ fn set_rules(designer: Designer, edit tx: Tx, edited: RulesAtRevision) -> Revise
 
   // A fingerprint hashes the rules as they're saved. So equal rules have to be saved alike, and
   // those that haven't changed are left in whatever order they have.
-  rules = edited.rules.value
-  if rules != before.rules.value {
+  rules = edited.rules().in_order()
+  if rules != before.rules() {
     designer.member.withdraw(edit tx, "true", :rules_edit)
-    tx.must_change("update {designer.own_project()} set rules = {json.AsText(rules.in_order())}")
+    tx.must_change("update {designer.own_project()} set rules = {json.AsText(rules)}")
   }
 
   Revised { revision }

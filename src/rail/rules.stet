@@ -1,4 +1,4 @@
-// A project's rules about what counts as protection, and what they make of one node.
+// A project's rules about protection and overlaps, and what they make of one node.
 import json { Json }
 import ./layout { Kind, Label, Meters }
 import ./path { Speed }
@@ -7,21 +7,37 @@ pub type ProtectingKinds = Set<Kind>
   where it.all(kind => kind.can_protect),
     "can only have switches, main and shunt signals, and buffer stops"
 
-// No field has a default, so that a rule can't be loosened by leaving it out.
+pub type Threshold = Int where 0 <= it <= 999
+
+// A route that's faster than this, and ends at a signal, requires at least this much overlap.
+pub data OverlapLength is Json { above_kmh: Threshold, length_m: Meters }
+
+pub type OverlapLengths = List<OverlapLength>
+  where it.size <= 10 and every j in 0..it.size, i in 0..j { it[i].above_kmh != it[j].above_kmh },
+    "must have at most 10 entries, and no two with one above_kmh"
+
 pub data Rules {
   protecting_kinds: ProtectingKinds,
   min_signal_distance_m: Meters,  // A vehicle that overruns a signal needs this much room.
   max_signal_speed_kmh: Speed,    // Signals don't protect a faster route.
+  overlap_lengths: OverlapLengths = [],
 }
 
-pub Rules is Json { is_saved = true }
+// A fingerprint hashes this, so rules with no lengths are written as they were before there were
+// any.
+pub Rules is Json {
+  is_saved = true
+  omits_defaults = true
+}
 
-// The same rules, with their kinds in one fixed order.
+// The same rules, with their kinds in one fixed order, and their lengths by rising speed.
 pub fn Rules.in_order(self) -> Rules {
-  claim result == self
+  claim result == Rules { ..copy self, overlap_lengths: result.overlap_lengths }
+  claim is_permutation(result.overlap_lengths, @overlap_lengths)
 
   kinds = Kind.all.filter(kind => @protecting_kinds.has(kind))
-  Rules { ..copy self, protecting_kinds: Set.of(kinds) }
+  overlap_lengths = @overlap_lengths.sorted_by(entry => entry.above_kmh)
+  Rules { ..copy self, protecting_kinds: Set.of(kinds), overlap_lengths }
 }
 
 pub type Effect = protects | open | goes_on

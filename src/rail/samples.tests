@@ -2,7 +2,7 @@
 import /src/names { Name }
 import ./layout { Kind, Layout, Leg, Meters, Plan, Track }
 import ./path { Route, Speed, TrackNames }
-import ./rules { Rules }
+import ./rules { OverlapLength, OverlapLengths, Rules }
 
 pub fn name(text: Str) -> Name { Name.of(copy text) else panic("a sample's name is valid") }
 
@@ -43,6 +43,12 @@ pub fn usual_rules() -> Rules {
     min_signal_distance_m: 50,
     max_signal_speed_kmh: 160,
   }
+}
+
+// Each pair is an `above_kmh` and a `length_m`.
+pub fn lengths_of(pairs: [(Int, Int)]) -> OverlapLengths {
+  entries = pairs.map(((above_kmh, length_m)) => OverlapLength { above_kmh, length_m })
+  OverlapLengths.of(entries) else panic("a sample's lengths are valid")
 }
 
 // Two lines with a crossover. Each signal is for trains that run from left to right.
