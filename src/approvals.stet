@@ -10,6 +10,7 @@ import server/verbs { Verbs }
 import ./access { Checker, Member }
 import ./projects
 import ./rail/edits { Parts }
+import ./rail/overlaps
 import ./rail/path { Path }
 import ./rail/report { Report }
 import ./routes { Saved }
@@ -31,17 +32,24 @@ type Waiver = Text
 
 data Decision is Json { fingerprint: Text, waiver: Waiver? = none }
 
-type Refusal = stale | needs_waiver
+// All but `stale` need a waiver.
+type Refusal = stale | open | short | open_and_short
 
 fn refusal(current: Report, decision: Decision) -> Refusal? {
   claim (result is none)
     == (decision.fingerprint == current.fingerprint
       and (decision.waiver is not none
-        or every approach in current.approaches { not approach.is_open }))
+        or (not current.is_overlap_short
+          and every approach in current.approaches { not approach.is_open })))
 
   if decision.fingerprint != current.fingerprint { return :stale }
-  if decision.waiver is none and not current.open_approaches().is_empty() { return :needs_waiver }
-  none
+  if decision.waiver is not none { return none }
+  is_open = not current.open_approaches().is_empty()
+  if current.is_overlap_short {
+    return if is_open { :open_and_short } else { :short }
+  }
+
+  if is_open { :open } else { none }
 }
 
 fn approve(
@@ -52,12 +60,14 @@ fn approve(
   decision: Decision,
 ) -> Created<Added> {
   // What's saved is the decision that was sent, once it has passed the test against a report of
-  // the route, the layout and the rules as this transaction read them.
+  // the route, the layout and the rules as this transaction read them. Whatever that test is, a
+  // short overlap has a waiver.
   claim before save(_, _, station_id, approved, given) {
     station_id == station
       and given == decision
       and any report.report(layout, rules, path) returned current {
         refusal(current, given) is none
+          and (given.waiver is not none or not overlaps.falls_short(layout.plan, rules, path.route))
           and (any routes.find(_, _, in_station, id) returned saved {
             in_station == station
               and id == route
@@ -83,12 +93,16 @@ fn approve(
   current = report.report(layout, projects.rules_of(checker.member, edit tx), path)
   match refusal(current, decision) {
     some(:stale) => fail error.conflict("the design has changed since it was read", code: "stale")
-    some(:needs_waiver) => fail error.conflict("an approach is open", code: "needs_waiver")
+    some(:open) => fail needs_waiver("an approach is open")
+    some(:short) => fail needs_waiver("the overlap is short")
+    some(:open_and_short) => fail needs_waiver("an approach is open, and the overlap is short")
     none => {}
   }
 
   Created(save(checker, edit tx, station, saved, decision))
 }
+
+fn needs_waiver(why: Literal) -> error.Error { error.conflict("{why}", code: "needs_waiver") }
 
 fn save(checker: Checker, edit tx: Tx, station: Int, route: Saved, decision: Decision) -> Added {
   row.required(tx.execute_one<Added>("""

@@ -968,6 +968,15 @@ fn Team.set_layout(self, station: Str, entries: Str) -> Reply {
   @designer.client.put(station, body.finish())
 }
 
+// The route has to be the station's first, and the list has to agree with its report.
+fn Team.overlap_of(self, station: Str, route: Str) -> Text {
+  shown = @checker.client.get(route)
+  is_short = shown.json_at("report.is_overlap_short")
+  expect @checker.client.get("{station}/routes").json_at("items.0.is_overlap_short") == is_short
+  lengths = "{shown.int_at("report.overlap_m")} of {shown.int_at("report.required_overlap_m")}"
+  if json.decode<Bool>(is_short) { "{lengths}, short" } else { lengths }
+}
+
 test "an overlap's switch is set, and its side is protected" {
   with_server(() => {
     team = add_team()
@@ -983,7 +992,40 @@ test "an overlap's switch is set, and its side is protected" {
     expect shown.json_at("report.approaches.1")
       == `{"side":"W2.right","is_in_overlap":true,"is_open":false,"ends":[{"at":"C.beyond","finding":"stops","distance_m":70}]}`
     expect shown.json_at("report.signals_at_stop") == `["D","C"]`
+    expect team.overlap_of(station, route) == "200 of 200"
     expect team.approve(route).status() == 201
+  })
+}
+
+test "a short overlap needs a waiver, even if no approach is open" {
+  with_server(() => {
+    team = add_team()
+    (station, route) = team.add_passing_loop("{passing_loop}, T5 W2.toe J.a 119")
+    expect team.overlap_of(station, route) == "199 of 200, short"
+    expect team.checker.client.get("{station}/routes").json_at("items.0.open_approaches") == "[]"
+    refused = team.approve(route)
+    expect refused.status() == 409 and refused.text_at("code") == "needs_waiver"
+    expect refused.text_at("error") == "the overlap is short"
+    expect team.approve(route, "It's uphill.").status() == 201
+  })
+}
+
+test "a route with no overlap is short of whatever its speed requires" {
+  with_server(() => {
+    team = add_team()
+    (station, route) = team.add_passing_loop()
+    for at, (speed_kmh, measured, status) in [
+      (61, "0 of 200, short", 409),
+      (60, "0 of 100, short", 409),
+      (41, "0 of 100, short", 409),
+      (40, "0 of 0", 201),
+    ] {
+      expect team.designer.client.put(route, a_to_b("", speed_kmh, at + 1)).status() == 200
+      expect team.overlap_of(station, route) == measured
+      expect team.checker.client.get(route).json_at("report.switches")
+        == `{"W1":{"position":"left","purpose":"running"}}`
+      expect team.approve(route).status() == status
+    }
   })
 }
 
@@ -1036,13 +1078,17 @@ test "a switch that a route and its overlap need both ways protects neither" {
   })
 }
 
-test "an open approach of the overlap alone needs a waiver" {
+test "an open approach of the overlap alone needs a waiver, and the refusal gives every reason" {
   with_server(() => {
     team = add_team()
     (station, route) = team.add_passing_loop("{passing_loop}, C distant_signal")
     expect team.checker.client.get("{station}/routes").json_at("items.0.open_approaches")
       == `["W2.right"]`
     expect team.approve(route).text_at("code") == "needs_waiver"
+    expect team.approve(route).text_at("error") == "an approach is open"
+    expect team.set_rules(overlap_rules([(0, 201)])).status() == 200
+    expect team.approve(route).text_at("code") == "needs_waiver"
+    expect team.approve(route).text_at("error") == "an approach is open, and the overlap is short"
     expect team.approve(route, "Agreed.").status() == 201
   })
 }
@@ -1052,6 +1098,7 @@ test "an overlap's settings conflict like any others" {
     team = add_team()
     ((station, route), checker) = (team.add_passing_loop(), team.checker.client)
     for words in ["C T9 T5 T6", "B T4 T5 T6"] { _ = team.add_route(station, words) }
+    expect checker.get("{station}/routes/2").int_at("report.required_overlap_m") == 0
     listed = checker.get("{station}/conflicts")
     expect listed.json_at("items.0")
       == `{"first_route_id":1,"second_route_id":2,"switches":[{"switch":"W2","first":{"position":"left","purpose":"overlap"},"second":{"position":"right","purpose":"running"}}]}`
@@ -1099,6 +1146,7 @@ test "an overlap with a flaw is refused, and the reply names it" {
 
     expect designer.put(route, a_to_b("T4 T5 T6", revision: 1)).status() == 200
     expect designer.get(route).json_at("overlap") == `["T4","T5","T6"]`
+    expect team.overlap_of(station, route) == "700 of 200"
   })
 }
 
@@ -1144,6 +1192,7 @@ test "a layout edit that gives an overlap a flaw breaks its route" {
     expect checker.get(route).text_at("flaw")
       == "a train that comes in at W2.left can't go on to T5"
     expect checker.get("{station}/conflicts").json_at("broken_route_ids") == "[1]"
+    expect checker.get("{station}/routes").json_at("items.0.is_overlap_short") == "null"
   })
 }
 
@@ -1167,7 +1216,7 @@ test "removing, adding or changing an overlap withdraws the approval" {
 test "overlap lengths in another order keep an approval, and another length withdraws it" {
   with_server(() => {
     team = add_team()
-    ((_, route), checker) = (team.add_passing_loop(), team.checker.client)
+    ((station, route), checker) = (team.add_passing_loop(), team.checker.client)
     decision = team.decision(route)
     expect team.approve(route).status() == 201
     expect team.set_rules(overlap_rules([(60, 200), (40, 100)])).status() == 200
@@ -1178,6 +1227,7 @@ test "overlap lengths in another order keep an approval, and another length with
     expect team.set_rules(overlap_rules([(40, 100), (60, 250)])).status() == 200
     expect checker.get("{route}/approvals").text_at("items.0.withdrawn_because") == "rules_edit"
     expect team.decision(route) != decision
+    expect team.overlap_of(station, route) == "200 of 250, short"
   })
 }
 

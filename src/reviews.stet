@@ -8,6 +8,7 @@ import ./access { Member }
 import ./projects
 import ./rail/approaches
 import ./rail/conflicts { Conflict, Needs, Pair }
+import ./rail/overlaps
 import ./rail/search
 import ./rail/settings
 import ./rail/layout { Layout, Leg }
@@ -49,7 +50,13 @@ fn show_route(member: Member, request: http.Request, station: Int, route: Int) -
   request.compute(() => review(layout, rules, saved))
 }
 
-data Summary { route: format.Flat<Saved>, flaw: Text? = none, open_approaches: List<Leg>? = none }
+data Summary {
+  route: format.Flat<Saved>,
+  flaw: Text? = none,
+  open_approaches: List<Leg>? = none,
+  is_overlap_short: Bool? = none,
+}
+
 Summary is Json { writes_null = true }
 
 fn summary(layout: Layout, rules: Rules, saved: Saved) -> Summary {
@@ -64,10 +71,20 @@ fn summary(layout: Layout, rules: Rules, saved: Saved) -> Summary {
     }
   }
 
+  claim if Path(layout, saved.route()) fails _ {
+    result.is_overlap_short is none
+  } else {
+    result.is_overlap_short == overlaps.falls_short(layout.plan, rules, saved.route())
+  }
+
   route = format.Flat(saved)
   path = Path(layout, saved.route()) catch flaw { return Summary { route, flaw: flaw.message } }
   steps = search.search(layout, rules, path)
-  Summary { route, open_approaches: approaches.open_sides(layout, path, steps) }
+  Summary {
+    route,
+    open_approaches: approaches.open_sides(layout, path, steps),
+    is_overlap_short: overlaps.measure(layout, rules, path).is_short(),
+  }
 }
 
 fn list_routes(

@@ -29,7 +29,7 @@ pub type Path {
   pub readonly route: Route,
   pub readonly nodes: Set<Name>,
   pub readonly passages: List<Passage>,
-  pub readonly end: ProofOnly<Leg>,
+  pub readonly end: Leg,
 }
   claim has_just(@nodes, @route.start, @passages, @end.node)
   claim has_no_node_twice(@route.start, @passages, @end.node)
@@ -164,7 +164,7 @@ pub fn Path.new(station: Layout, route: Route) -> Path {
     fail Flaw { message: "the overlap ends at {arrival.node}, which is a {shape.name}" }
   }
 
-  Path { route, nodes, passages, end: proof_only(arrival) }
+  Path { route, nodes, passages, end: arrival }
 }
 
 fn exit_onto(station: Layout, arrival: Leg, track: Name) -> Label {
@@ -200,6 +200,19 @@ fn can_end_at(station: Layout, arrival: Leg) -> Bool {
     :buffer_stop | :boundary => true
     else => false
   }
+}
+
+pub fn Path.has_end_signal(self, station: Layout) -> Bool {
+  claim if @follows(station.plan) { result == ends_at_signal(station.plan, @route) }
+
+  not @route.overlap.is_empty() or station.kind(@end.node).shape == :signal
+}
+
+// A route that a train can run ends at a signal unless its last track leads to an end of the line.
+pub spec fn ends_at_signal(plan: Plan, route: Route) -> Bool {
+  plan.tracks.get(route.tracks[route.tracks.size - 1]) is some(last)
+    and last.from.label != :end
+    and last.to.label != :end
 }
 
 // The legs along the route and its overlap that the train doesn't use, in the order in which it

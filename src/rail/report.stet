@@ -7,7 +7,8 @@ import sha256
 import /src/names { Name }
 import ./approaches { Approach, End }
 import ./edits { Parts }
-import ./layout { Layout, Leg }
+import ./layout { Layout, Leg, Meters }
+import ./overlaps
 import ./path { Path, Route, is_side, nodes_are_the_plans, runs_to }
 import ./rules { Finding, Rules }
 import ./search { Step }
@@ -17,6 +18,9 @@ pub data Searched is Json { track: Name, to: Leg, distance_m: Int, finding: Find
 
 pub data Report is Json {
   fingerprint: Text,
+  overlap_m: Int,
+  required_overlap_m: Meters,
+  is_overlap_short: Bool,
   switches: Map<Name, Setting>,
   signals_at_stop: List<Name>,
   approaches: List<Approach>,
@@ -30,7 +34,11 @@ pub fn report(station: Layout, rules: Rules, path: Path) -> Report {
     == fingerprint(station, rules, path, edits.footprint(path, search.search(station, rules, path)))
 
   // The rest is what a checker relies on, said of the layout and the report alone.
-  // The approaches are those of the route's tracks, and each names an end or is open.
+  claim result.overlap_m == overlaps.length_of(station.plan, path.route)
+  claim overlaps.is_required(station.plan, rules, path.route, result.required_overlap_m)
+  claim result.is_overlap_short == overlaps.falls_short(station.plan, rules, path.route)
+
+  // The approaches are those of the route and its overlap, and each names an end or is open.
   claim every leg: Leg {
     is_side(station.plan, path.route, leg)
       == any approach in result.approaches { approach.side == leg }
@@ -60,8 +68,12 @@ pub fn report(station: Layout, rules: Rules, path: Path) -> Report {
   }
 
   steps = search.search(station, rules, path)
+  overlap = overlaps.measure(station, rules, path)
   shown = Report {
     fingerprint: fingerprint(station, rules, path, edits.footprint(path, steps)),
+    overlap_m: overlap.length_m,
+    required_overlap_m: overlap.required_m,
+    is_overlap_short: overlap.is_short(),
     switches: settings.switch_settings(path, steps),
     signals_at_stop: settings.signals_at_stop(steps),
     approaches: approaches.approaches(station, path, steps),

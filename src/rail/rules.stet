@@ -40,6 +40,25 @@ pub fn Rules.in_order(self) -> Rules {
   Rules { ..copy self, protecting_kinds: Set.of(kinds), overlap_lengths }
 }
 
+// The overlap that a route of this speed requires, if it ends at a signal.
+pub fn Rules.overlap_at(self, speed_kmh: Speed) -> Meters {
+  claim @is_greatest_below(speed_kmh, result)
+
+  var greatest: Meters = 0
+  for entry in @overlap_lengths {
+    if entry.above_kmh < speed_kmh { greatest = max(greatest, entry.length_m) }
+  }
+
+  greatest
+}
+
+pub spec fn Rules.is_greatest_below(self, speed_kmh: Int, length_m: Int) -> Bool {
+  (every entry in @overlap_lengths { entry.above_kmh >= speed_kmh or entry.length_m <= length_m })
+    and (length_m == 0 or any entry in @overlap_lengths {
+      entry.above_kmh < speed_kmh and entry.length_m == length_m
+    })
+}
+
 pub type Effect = protects | open | goes_on
 
 // What the search makes of a node that it has come to.
