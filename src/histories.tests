@@ -13,7 +13,7 @@ import ./rail/path { Route }
 import ./rail/report { Report }
 import ./rail/rules { Rules }
 import ./rail/samples { usual_rules }
-import ./rail/worlds { edited, random_paths, world_of }
+import ./rail/worlds { edited, random_overlap_lengths, random_paths, world_of }
 
 with scenarios
 
@@ -97,11 +97,13 @@ fn History.begin(seed: u64) -> History {
   history
 }
 
-// The kinds are a set, so they're sent in any order.
+// The order of the kinds and of the lengths means nothing, so they're sent in any.
 fn History.set_rules(edit self, rules: Rules) {
   var kinds = rules.protecting_kinds.keys()
   @rng.shuffle(edit kinds)
-  body = rules_body(Rules { ..copy rules, protecting_kinds: Set.of(kinds) }, @rules_revision)
+  overlap_lengths = @rng.sample(rules.overlap_lengths, rules.overlap_lengths.size)
+  shuffled = Rules { ..copy rules, protecting_kinds: Set.of(kinds), overlap_lengths }
+  body = rules_body(shuffled, @rules_revision)
   @rules_revision += 1
   expect @team.designer.client.put("{@team.project}/rules", body).int_at("revision")
     == @rules_revision
@@ -111,10 +113,11 @@ fn History.set_rules(edit self, rules: Rules) {
 
 fn History.edit_rules(edit self) {
   var rules = copy @rules
-  match @rng.below(4) {
+  match @rng.below(5) {
     0 => rules.protecting_kinds = usual_rules().protecting_kinds
     1 => rules.min_signal_distance_m = 10 * @rng.below(6)
     2 => rules.max_signal_speed_kmh = 60 + 20 * @rng.below(4)
+    3 => rules.overlap_lengths = random_overlap_lengths(edit @rng)
     else => {}
   }
 
@@ -241,6 +244,7 @@ fn History.approve(edit self, at: Int) {
     none => "flawed"
     some(design) if design != reading.design => "stale"
     some(design) if waiver is none and not design.open_sides.is_empty() => "needs_waiver"
+    some(design) if waiver is none and design.is_short() => "needs_waiver"
     some(_) => "saved"
   }
 
@@ -276,7 +280,9 @@ fn History.check_lists(self) {
       expect listed.json_at("items.{at}.overlap") == json.encode(entered.route.overlap)
       expect listed.json_at("items.{at}.is_approved") == "{entered.approved is not none}"
       open_sides = json.decode<Set<layout.Leg>?>(listed.json_at("items.{at}.open_approaches"))
-      expect open_sides == @design(entered).map(design => copy design.open_sides)
+      design = @design(entered)
+      expect open_sides == design.map(found => copy found.open_sides)
+      expect listed.json_at("items.{at}.is_overlap_short") == json.encode(design?.is_short())
     }
   }
 }

@@ -4,6 +4,7 @@ import random
 import /src/names { Name }
 import ./approaches
 import ./layout { Kind, Label, Leg, Plan }
+import ./overlaps
 import ./path { Path, Route }
 import ./rules { Rules }
 import ./search
@@ -136,6 +137,26 @@ pub data Design {
   nodes: Map<Name, Kind>,
   tracks: Map<Name, (Set<Leg>, Int)>,
   open_sides: Set<Leg>,
+}
+
+// Returns the overlap's length, and then the length that's required.
+pub fn Design.overlap(self) -> (Int, Int) {
+  (last_ends, _) = @tracks[@route.tracks[@route.tracks.size - 1]]
+  runs_out = last_ends.any(end => @nodes[end.node] is (:buffer_stop | :boundary))
+  due = @rules.overlap_lengths.filter(entry => not runs_out and @route.speed_kmh > entry.above_kmh)
+  (@route.overlap.sum(name => @tracks[name].1), due.map(entry => Int(entry.length_m)).max() else 0)
+}
+
+pub fn Design.is_short(self) -> Bool { @overlap().0 < @overlap().1 }
+
+test "an overlap measures what the model says" (seed: u64) {
+  world = world_of(seed)
+  for path in world.paths {
+    design = design_of(world.station.plan, world.rules, path.route) else panic("it has no flaw")
+    found = overlaps.measure(world.station, world.rules, path)
+    expect (found.length_m, Int(found.required_m)) == design.overlap()
+    expect found.is_short() == design.is_short()
+  }
 }
 
 // This is none if the route is broken.

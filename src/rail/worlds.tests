@@ -4,8 +4,8 @@ import random { Rng }
 import /src/names { Name }
 import ./layout { Kind, Layout, Leg, Meters, Plan, Track }
 import ./path { Path, Route, TrackNames }
-import ./rules { ProtectingKinds, Rules }
-import ./samples { name }
+import ./rules { OverlapLengths, ProtectingKinds, Rules }
+import ./samples { lengths_of, name }
 
 pub data World { station: Layout, rules: Rules, paths: List<Path> }
 
@@ -17,6 +17,7 @@ pub fn world_of(seed: u64) -> World {
     protecting_kinds: ProtectingKinds.of(counted) else panic("they can all protect"),
     min_signal_distance_m: random_length(edit rng),
     max_signal_speed_kmh: 100,
+    overlap_lengths: random_overlap_lengths(edit rng),
   }
 
   paths = random_paths(edit rng, station)
@@ -53,6 +54,16 @@ pub fn random_routes(edit rng: Rng, station: Layout) -> List<Route> {
 }
 
 fn random_length(edit rng: Rng) -> Meters { 10 * rng.below(6) }
+
+// They're by rising speed, as they're saved. Each speed is also that of some routes.
+pub fn random_overlap_lengths(edit rng: Rng) -> OverlapLengths {
+  var pairs = List<(Int, Int)>()
+  for above_kmh in [60, 80, 100] {
+    if rng.chance(0.5) { pairs.push((above_kmh, random_length(edit rng))) }
+  }
+
+  lengths_of(pairs)
+}
 
 fn random_plan(edit rng: Rng) -> Plan {
   var plan = Plan { nodes: Map(), tracks: Map() }, legs = List<Leg>()
