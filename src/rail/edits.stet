@@ -4,7 +4,8 @@ part proofs/edits
 import json { Json }
 import /src/names { Name }
 import ./layout { Layout, Leg, Plan, Track }
-import ./path { Path, is_side, nodes_are_the_plans, runs_to }
+import ./overlaps
+import ./path { Path, Route, is_side, nodes_are_the_plans, runs_to }
 import ./rules { Rules }
 import ./search { Step }
 
@@ -29,8 +30,13 @@ pub fn touched_by_edit(before: Layout, after: Plan, rules: Rules, path: Path) ->
     touched(footprint(path, search.search(before, rules, path)), before.plan, after),
   )
 
-  // If it touches nothing, the train runs as it did, and a new search finds all that it did before.
+  // If it touches nothing, the train runs as it did, its overlap is as long, and a new search finds
+  // all that it did before.
   claim if result.is_empty() { path.follows(after) }
+  claim if result.is_empty() {
+    overlaps.length_of(after, path.route) == overlaps.length_of(before.plan, path.route)
+  }
+
   claim every edited: Layout, again: Path {
     if result.is_empty()
         and identical(edited.plan, after)

@@ -274,6 +274,12 @@ pub spec fn runs_to(plan: Plan, route: Route, node: Name) -> Bool {
   }
 }
 
+pub spec fn overlap_runs_to(plan: Plan, route: Route, node: Name) -> Bool {
+  any name in route.overlap {
+    plan.tracks.get(name) is some(track) and (track.from.node == node or track.to.node == node)
+  }
+}
+
 spec fn runs_by(plan: Plan, route: Route, leg: Leg) -> Bool {
   any name in route.all_tracks() { plan.tracks.get(name) is some(track) and track.ends_at(leg) }
 }

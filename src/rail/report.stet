@@ -9,7 +9,9 @@ import ./approaches { Approach, End }
 import ./edits { Parts }
 import ./layout { Layout, Leg, Meters }
 import ./overlaps
-import ./path { Path, Route, is_side, nodes_are_the_plans, runs_to }
+import ./path {
+  Path, Route, is_side, nodes_are_the_plans, overlap_is_the_plans, overlap_runs_to, runs_to,
+}
 import ./rules { Finding, Rules }
 import ./search { Step }
 import ./settings { Setting }
@@ -49,6 +51,10 @@ pub fn report(station: Layout, rules: Rules, path: Path) -> Report {
       and (approach.is_open or every end in approach.ends { end.finding.effect == :protects })
   }
 
+  claim every approach in result.approaches {
+    approach.is_in_overlap == overlap_runs_to(station.plan, path.route, approach.side.node)
+  }
+
   // What's named as protection counts under the rules, and is set to keep vehicles off.
   claim every approach in result.approaches, end in approach.ends {
     if end.finding.effect == :protects { is_protection(result, station, rules, path.route, end) }
@@ -86,6 +92,12 @@ pub fn report(station: Layout, rules: Rules, path: Path) -> Report {
   prove is_report_of(shown, station, path, steps)
   prove every leg: Leg {
     sides.has(leg) == any approach in shown.approaches { approach.side == leg }
+  }
+
+  prove every approach in shown.approaches {
+    approach.is_in_overlap == overlap_runs_to(station.plan, path.route, approach.side.node)
+  } by {
+    overlap_is_the_plans(station, path, approach.side.node)
   }
 
   prove every approach in shown.approaches, end in approach.ends {

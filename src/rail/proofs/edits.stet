@@ -53,6 +53,22 @@ proof fn stays_complete(
   links_back(one, other, steps)
 }
 
+proof fn runs_alike(before: Plan, after: Plan, route: Route, node: Name) {
+  require every track in route.all_tracks() { is_track_kept(before, after, track) }
+  claim runs_to(before, route, node) == runs_to(after, route, node)
+}
+
+proof fn side_is_kept(before: Plan, after: Plan, route: Route, leg: Leg) {
+  require every track in route.all_tracks() { is_track_kept(before, after, track) }
+  require if runs_to(before, route, leg.node) {
+    before.nodes.get(leg.node) == after.nodes.get(leg.node)
+  }
+
+  claim is_side(before, route, leg) == is_side(after, route, leg)
+
+  runs_alike(before, after, route, leg.node)
+}
+
 proof fn keeps_sides(
   before: Layout,
   after: Layout,
@@ -74,6 +90,14 @@ proof fn keeps_sides(
   } by {
     nodes_are_the_plans(before, path, node)
     nodes_are_the_plans(after, again, node)
+    runs_alike(before.plan, after.plan, path.route, node)
+  }
+
+  prove every leg: Leg {
+    is_side(before.plan, path.route, leg) == is_side(after.plan, path.route, leg)
+  } by {
+    nodes_are_the_plans(before, path, leg.node)
+    side_is_kept(before.plan, after.plan, path.route, leg)
   }
 }
 
