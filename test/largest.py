@@ -142,7 +142,7 @@ def shortcuts(plan, stem):
     return 2 + line(plan, cross_twice(plan, stem, 0))
 
 
-def largest_layout(shape):
+def largest_layout(shape, crossings=99):
     """Returns the layout, a short and a long route, and how many ends the stem has."""
     plan = Plan()
     node, join = plan.node, plan.join
@@ -151,7 +151,7 @@ def largest_layout(shape):
     short = [join(first + ".beyond", switch + ".toe"), join(switch + ".left", second + ".approach")]
 
     ahead, stem, crossed = second + ".beyond", switch + ".right", []
-    for _ in range(99):
+    for _ in range(crossings):
         crossing = node("crossing")
         crossed.append(join(ahead, crossing + ".a"))
         ahead = crossing + ".b"
@@ -269,6 +269,31 @@ def review_most(project, designer, checker, shape, count):
     assert edited["withdrawn_route_ids"] == ids
 
 
+def review_overlap(project, designer, checker, shape, count):
+    """The short route has the long one as its overlap, and the two have as many tracks as allowed."""
+    layout, short, crossing, ends = largest_layout(shape, crossings=97)
+    route = {**short, "overlap": crossing["tracks"]}
+    station, ids = add_station(project, designer, layout, route, count)
+    report = call(checker, "GET", f"{station}/routes/{ids[0]}", timed="read the longest overlap")["report"]
+    sides = [(approach["is_in_overlap"], len(approach["ends"])) for approach in report["approaches"]]
+    assert sides == [(False, ends)] + [(True, ends)] * 194
+    assert (report["overlap_m"], report["required_overlap_m"]) == (98_000_000, 1_000_000)
+
+    decision = {"fingerprint": report["fingerprint"], "waiver": "Agreed."}
+    for route_id in ids[:20]:
+        timed = route_id == ids[0] and "approve the longest overlap"
+        call(checker, "POST", f"{station}/routes/{route_id}/approval", decision, timed=timed)
+
+    listed = call(checker, "GET", f"{station}/routes", timed=f"list {count} overlaps")["items"]
+    assert all(row["overlap"] == route["overlap"] and not row["is_overlap_short"] for row in listed)
+    assert call(checker, "GET", f"{station}/conflicts", timed=f"compare {count} overlaps")["items"] == []
+
+    layout["tracks"][route["overlap"][-1]]["length_m"] = 999
+    body = {"name": "Largest", "revision": 1, "layout": layout}
+    edited = call(designer, "PUT", station, body, timed="edit the end of the overlaps")
+    assert edited["withdrawn_route_ids"] == ids[:20]
+
+
 def read_together(project, designer, checker, shape, count):
     layout, _, crossing, _ = largest_layout(shape)
     station, [route_id] = add_station(project, designer, layout, crossing, 1)
@@ -294,12 +319,14 @@ try:
     people = add_member(project, "designer"), add_member(project, "checker")
     rules = {"protecting_kinds": ["powered_switch", "buffer_stop"], "revision": 1}
     rules |= {"min_signal_distance_m": 0, "max_signal_speed_kmh": 1}
+    rules["overlap_lengths"] = [{"above_kmh": 999 - n, "length_m": 1_000_000} for n in range(10)]
     call(people[0], "PUT", f"{project}/rules", rules)
     review(project, *people, line, count=1)
     review(project, *people, comb, count=ROUTES)
     review(project, *people, balloon, count=1)
     review(project, *people, ladder, count=1)
     review(project, *people, sidings, count=1)
+    review_overlap(project, *people, ladder, count=ROUTES if IS_SLOW else 3)
     for shape in [line, comb, ladder, balloon, sidings] if IS_SLOW else [ladder, balloon]:
         review_most(project, *people, shape, count=ROUTES if IS_SLOW else 20)
         read_together(project, *people, shape, count=16 if IS_SLOW or shape is ladder else 2)
