@@ -53,11 +53,6 @@ proof fn stays_complete(
   links_back(one, other, steps)
 }
 
-proof fn runs_alike(before: Plan, after: Plan, route: Route, node: Name) {
-  require every track in route.all_tracks() { is_track_kept(before, after, track) }
-  claim runs_to(before, route, node) == runs_to(after, route, node)
-}
-
 proof fn side_is_kept(before: Plan, after: Plan, route: Route, leg: Leg) {
   require every track in route.all_tracks() { is_track_kept(before, after, track) }
   require if runs_to(before, route, leg.node) {
@@ -65,8 +60,6 @@ proof fn side_is_kept(before: Plan, after: Plan, route: Route, leg: Leg) {
   }
 
   claim is_side(before, route, leg) == is_side(after, route, leg)
-
-  runs_alike(before, after, route, leg.node)
 }
 
 proof fn keeps_sides(
@@ -89,14 +82,11 @@ proof fn keeps_sides(
       and path.nodes.has(node) == again.nodes.has(node)
   } by {
     nodes_are_the_plans(before, path, node)
-    nodes_are_the_plans(after, again, node)
-    runs_alike(before.plan, after.plan, path.route, node)
   }
 
   prove every leg: Leg {
     is_side(before.plan, path.route, leg) == is_side(after.plan, path.route, leg)
   } by {
-    nodes_are_the_plans(before, path, leg.node)
     side_is_kept(before.plan, after.plan, path.route, leg)
   }
 }

@@ -41,29 +41,6 @@ pub proof fn overlap_is_the_plans(station: Layout, path: Path, node: Name) {
   claim if path.passages.any(passage => passage.node == node) {
     path.passes_in_overlap(node) == overlap_runs_to(station.plan, path.route, node)
   }
-
-  prove every at, passage in path.passages {
-    passage.is_in_overlap == overlap_runs_to(station.plan, path.route, passage.node)
-  } by {
-    passage_is_marked(station, path, at)
-  }
-}
-
-proof fn passage_is_marked(station: Layout, path: Path, at: Int) {
-  require path.follows(station.plan), 0 <= at < path.passages.size
-
-  spec passage = path.passages[at]
-  claim passage.is_in_overlap == overlap_runs_to(station.plan, path.route, passage.node)
-
-  track_joins(station, path, at + 1)
-  prove every other, name in path.route.overlap {
-    if station.plan.tracks.get(name) is some(track)
-        and (track.from.node == passage.node or track.to.node == passage.node) {
-      passage.is_in_overlap
-    }
-  } by {
-    track_joins(station, path, path.route.tracks.size + other)
-  }
 }
 
 proof fn used_legs_are_the_plans(station: Layout, path: Path, leg: Leg) {
