@@ -14,8 +14,9 @@ It's an HTTP service on Postgres 14 or later, written in Stet. NOTES.md has the 
     stet run        # serves http://127.0.0.1:8080, on a development database
     stet release    # writes a release to out/, which runs on the Postgres that DATABASE_URL names
 
-Stop any release from before revisions before you start this one. It can't save an approval once the
-database has been migrated, it ignores revisions, and it won't start again.
+Stop any release from before overlaps before you start this one. It ignores overlaps and their lengths,
+so it would give and keep approvals that it shouldn't. It won't start again once the database has been
+migrated.
 
 With the server running, and the same `ADMIN_TOKEN`, this sets up a project and reviews one route:
 
@@ -32,7 +33,8 @@ DEE=$(api $ADMIN_TOKEN POST /accounts/2/token | field '["token"]')
 CHEN=$(api $ADMIN_TOKEN POST /accounts/3/token | field '["token"]')
 
 api $DEE PUT /projects/1/rules '{"protecting_kinds": ["powered_switch", "main_signal"],
-  "min_signal_distance_m": 50, "max_signal_speed_kmh": 160, "revision": 1}'
+  "min_signal_distance_m": 50, "max_signal_speed_kmh": 160,
+  "overlap_lengths": [{"above_kmh": 60, "length_m": 200}], "revision": 1}'
 
 #  West -- A -- W1 -------- East
 #                 \
@@ -73,6 +75,17 @@ A layout's tracks join the legs of its nodes, and every leg has exactly one trac
 A route starts at a main or shunt signal, and ends at another that faces it, or at a buffer stop or a
 boundary. It passes no node twice. Each leg that it passes and doesn't use is a side approach.
 
+A route that ends at a signal may have an `overlap`: the tracks onward from that signal, in order, which
+are reserved in case a train slides past it. An overlap runs as a train could, and ends anywhere but at
+a switch or a crossing. The two together pass no node twice. The overlap's switches are set with the
+purpose `overlap`. Its side approaches come after the route's own, and have `is_in_overlap`. To the
+search, it's part of the route.
+
+The rules' `overlap_lengths` have up to 10 entries, each with its own `above_kmh` from 0 to 999, and a
+`length_m` of up to 1,000,000. A new project has none. A route that ends at a signal requires the greatest
+length among those whose `above_kmh` is strictly below its speed, and any other requires 0. A route
+whose overlap is shorter than that can be saved, but needs a waiver.
+
 The rules list the `protecting_kinds` that count, which for a new project is none. A signal also has
 to be at least `min_signal_distance_m` from the route, which may be no faster than
 `max_signal_speed_kmh`. A distance is along the tracks, by the shortest unprotected way from any of
@@ -100,24 +113,25 @@ Every call has a bearer token. Below, P is `/projects/:project`, S is `P/station
 | `PUT P/rules` | designer | Takes what `GET P/rules` gave, edited, with its `revision`. Replies with the new one |
 | `POST P/stations` | designer | Adds a station |
 | `PUT S` | designer | Takes what `GET S` gave, edited, with its `revision`. Replies with `withdrawn_route_ids` |
-| `POST S/routes`, `DELETE R` | designer | Adds or deletes a route. A deleted route's approvals are kept |
+| `POST S/routes`, `DELETE R` | designer | Adds or deletes a route. Leaving out its `overlap` means none, in a `PUT` too. A deleted route's approvals are kept |
 | `PUT R` | designer | Takes what `POST S/routes` does, and the route's `revision`. Replies with the new one |
 | `GET P/rules`, `GET P/stations`, `GET S` | either | Shows the design |
-| `GET S/routes` | either | Lists the routes, each with its `revision`, `is_approved` and its `open_approaches` |
-| `GET R` | either | Has the route, its `revision` and the `report`: `switches`, `signals_at_stop`, each of the `approaches` with its ends, all that was `searched`, and a `fingerprint` |
-| `GET S/conflicts` | either | Lists the pairs of routes that need a switch set both ways, for running or for protection |
-| `POST R/approval` | checker | Approves the report with that `fingerprint`. An open approach needs a written `waiver` |
+| `GET S/routes` | either | Lists the routes, each with its `revision`, `overlap`, `is_approved`, `open_approaches` and `is_overlap_short` |
+| `GET R` | either | Has the route, its `revision` and the `report`: `switches`, `signals_at_stop`, each of the `approaches` with its ends, all that was `searched`, `overlap_m`, `required_overlap_m`, `is_overlap_short` and a `fingerprint` |
+| `GET S/conflicts` | either | Lists the pairs of routes that need a switch set both ways, for running, an overlap or protection |
+| `POST R/approval` | checker | Approves the report with that `fingerprint`. An open approach or a short overlap needs a written `waiver` |
 | `DELETE R/approval` | checker | Revokes the approval |
 | `GET R/approvals` | either | Lists the route's approvals, newest first, each with its `route_id`, the `route_name` that was approved, and why it was withdrawn |
 | `GET S/approvals` | either | Lists all of the station's approvals in the same way, deleted routes' too |
 
 - A list has `items`, and a `next` to pass as `after` if there are more. Its `limit` is at most 100.
-- A design with a flaw gets 422, which names it. If a layout edit breaks a route, the route is kept,
-  with a `flaw` in place of its report, and the conflicts list it under `broken_route_ids`.
+- A design with a flaw gets 422, which names it. If a layout edit breaks a route or its overlap, the
+  route is kept, with a `flaw` in place of its report, and the conflicts list it under
+  `broken_route_ids`.
 - A write from any but the current `revision` or `fingerprint` gets 409 `stale`. A write may have an
   `idempotency-key`.
 - A project has up to 1,000 stations, a station up to 2,000 nodes and 1,000 routes, and a route up to
-  100 tracks. A name has up to 100 bytes, and a track is up to 1,000 km long.
+  100 tracks, counting its overlap's. A name has up to 100 bytes, and a track is up to 1,000 km long.
 
 ## Limits
 - The search doesn't allow for a vehicle that's parked between a route and its protection, or for one
@@ -137,11 +151,13 @@ Every call has a bearer token. Below, P is `/projects/:project`, S is `P/station
 
 ### Proved
 These hold for every layout, route and set of rules, of the calls that return. Which legs a node has,
-and how a vehicle passes it, is taken from the tables in src/rail/layout.stet.
+and how a vehicle passes it, is taken from the tables in src/rail/layout.stet. What's said of a route's
+tracks, nodes, switches and side approaches is proved of its overlap's too.
 
 **Layouts and routes**
 - A layout of up to 2,000 nodes has no flaw exactly when every track joins two legs, and every leg has
-  one track. A route has none exactly when a train could run it, as described above.
+  one track. A route and its overlap have none exactly when a train could run them, and they end and
+  fit as described above.
 - A route's side approaches are exactly the unused legs of the switches and crossings on its tracks.
 
 **The search**
@@ -163,7 +179,12 @@ and how a vehicle passes it, is taken from the tables in src/rail/layout.stet.
 - If a way that those settings don't bar leads from an approach to a buffer stop, and passes a switch
   from a branch to its toe, that approach is open. Nothing in the report names that buffer stop as
   protection.
-- The open approaches in a station's list of routes are exactly those of each route's report.
+- An approach has `is_in_overlap` exactly if the overlap runs to its node, and just the switches that
+  the overlap passes have the purpose `overlap`. The order of the approaches is only tested.
+- `overlap_m` is the sum of the overlap's tracks, and `required_overlap_m` is as described above. The
+  overlap is short exactly if the route ends at a signal, and some entry below its speed asks for more.
+- The open approaches in a station's list of routes are exactly those of each route's report, and the
+  two agree on whether its overlap is short.
 
 **Conflicts**
 - Each route that a train can run is compared with the others, by the settings above. Just the rest
@@ -174,12 +195,14 @@ and how a vehicle passes it, is taken from the tables in src/rail/layout.stet.
 
 **Edits and approvals**
 - An edit touches exactly those nodes and tracks of a route and its search that it changes or removes.
-  If it touches none, the route runs as it did, and a new search finds just what the old one did.
+  If it touches none, the route runs as it did, its overlap is as long, and a new search finds just
+  what the old one did.
 - Of the approved routes that were read, exactly the touched ones are chosen for withdrawal. Reading
   them, passing the right two layouts and saving the withdrawals are only tested.
 - An approval is only saved if it has the fingerprint of a report of the route, the layout and the
-  rules that its handler has just read, and has a waiver if an approach is open. That the fingerprint
-  changes whenever the design does is only tested.
+  rules that its handler has just read, and has a waiver if an approach is open or the overlap is
+  short. That the fingerprint changes whenever the design does is only tested, and so is saving an
+  overlap or its lengths and reading them back.
 - The test of an edit's revision passes exactly when that's the current one, and then adds 1. That
   each `PUT` makes that test, and saves the new revision with its edit, is only tested.
 
@@ -189,13 +212,13 @@ The database refuses a commit that would break any of these:
 - A route has at most one standing approval, which is given under the name that the route then has.
 - An approval is never deleted. Its one withdrawal is final, and leaves its station, route, route's
   name, checker, fingerprint, waiver and date as they were. Nothing else changes it.
-- Deleting a route, or changing its start, tracks or speed, or the rules, leaves no approval of the old
-  design standing. The database can't check that of a layout edit.
+- Deleting a route, or changing its start, tracks, overlap or speed, or the rules, leaves no approval of
+  the old design standing. The database can't check that of a layout edit.
 - The admin has no token but `ADMIN_TOKEN`.
 
 ### Only tested
-- That the search ends, and doesn't panic. On random stations it's also compared with a slow model,
-  which reads only what the designer entered.
+- That the search ends, and doesn't panic. On random stations, with and without overlaps, it's also
+  compared with a slow model, which reads only what the designer entered.
 - All of HTTP, JSON and SQL, through the server:
   - Random histories of layout edits, route edits, deletions, rule changes, stale edits, approvals and
     restarts run against a model. After each step, an approval has to stand exactly if its design is
@@ -203,7 +226,8 @@ The database refuses a commit that would break any of these:
     are compared too.
   - Edits from one revision race with each other, approvals race with edits and deletions, and a layout
     edit meets crashes and a lost database.
-  - Rows from before headshunts and revisions are migrated, and keep their fingerprints and approvals.
+  - Rows from before headshunts and revisions, and from before overlaps, are migrated, and keep their
+    fingerprints and approvals.
   - Each call of the API is made by every kind of caller. For a fixed list of requests, an outsider's
     replies don't change as a project's designs are entered, approved and edited.
 - test/largest.py runs the largest layouts through the built program, and slow/most-routes.sh does so
