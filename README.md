@@ -82,9 +82,9 @@ purpose `overlap`. Its side approaches come after the route's own, and have `is_
 search, it's part of the route.
 
 The rules' `overlap_lengths` have up to 10 entries, each with its own `above_kmh` from 0 to 999, and a
-`length_m` of up to 1,000,000. A new project has none. A route that ends at a signal requires the greatest
-length among those whose `above_kmh` is strictly below its speed, and any other requires 0. A route
-whose overlap is shorter than that can be saved, but needs a waiver.
+`length_m` of up to 1,000,000. A new project has none. A route that ends at a signal requires the
+greatest length among those whose `above_kmh` is strictly below its speed, or 0 if there's none. Any
+other route requires 0. A route whose overlap is shorter than that can be saved, but needs a waiver.
 
 The rules list the `protecting_kinds` that count, which for a new project is none. A signal also has
 to be at least `min_signal_distance_m` from the route, which may be no faster than
