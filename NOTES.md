@@ -1,7 +1,9 @@
 # Notes
 
 ## Open questions
-None. The owner's answers are the rules below, and the limits in README.md.
+- Should `POST S/approvals` skip a route whose overlap is short, but which has no open approach? Its
+  ticket gives `needs_waiver` only for an open approach, and approves "the rest". But the call takes no
+  waiver, so that would break rule 12. Such a route is skipped as `needs_waiver`.
 
 ## What must always hold
 1. Every side approach of my route ends in a named protection, or is reported as open.
@@ -22,6 +24,9 @@ None. The owner's answers are the rules below, and the limits in README.md.
 12. A route whose overlap is shorter than my rules require is never approved without a waiver.
 13. No approval outlasts a change to its route's overlap, or to anything that the search from it came
     to.
+14. When I approve many routes in one call, every route that I send comes back exactly once, as
+    approved or as skipped, and the reply is true of what was saved.
+15. One call's approvals are saved together, or not at all.
 
 ## Other rules
 
@@ -72,6 +77,10 @@ None. The owner's answers are the rules below, and the limits in README.md.
 - An approval from before headshunts were reported stands, so a route may be approved with an open
   headshunt and no waiver.
 - An approval stands after its checker leaves the project. Any of the project's checkers can revoke it.
+- `POST S/approvals` refuses a `waiver` even if it's null. A bad body gets 400 even if the station is
+  unknown.
+- A repeat of that call under its `idempotency-key` gets the first reply, which says what was saved
+  then, even if some of those approvals have since been withdrawn.
 - A withdrawal records at most 20 of the nodes and 20 of the tracks that were touched.
 
 ### Staff
