@@ -10,9 +10,11 @@ import server/verbs { Verbs }
 import ./access { Checker, Member }
 import ./projects
 import ./rail/edits { Parts }
+import ./rail/layout { Layout }
 import ./rail/overlaps
 import ./rail/path { Path }
 import ./rail/report { Report }
+import ./rail/rules { Rules }
 import ./routes { Saved }
 import ./stations
 import ./wire { Added, Paging }
@@ -23,6 +25,7 @@ pub fn add_routes(edit router: http.Router<Text>) {
   router.change("DELETE /projects/:project/stations/:station/routes/:route/approval", revoke)
   router.with(http.Options { cpu: 2s }, searching => {
     searching.change("POST /projects/:project/stations/:station/routes/:route/approval", approve)
+    searching.change("POST /projects/:project/stations/:station/approvals", approve_many)
   })
 }
 
@@ -103,6 +106,62 @@ fn approve(
 }
 
 fn needs_waiver(why: Literal) -> error.Error { error.conflict("{why}", code: "needs_waiver") }
+
+data Entry is Json { route_id: Int, fingerprint: Text }
+
+type Entries = List<Entry>
+  where 1 <= it.size <= 50
+      and every j in 0..it.size, i in 0..j { it[i].route_id != it[j].route_id },
+    "must have 1 to 50 entries, and no route twice"
+
+data Batch is Json { routes: Entries }
+
+type Skip = not_found | approved | flawed | stale | needs_waiver
+
+data Approved { route_id: Int, approval_id: Int }
+data Skipped { route_id: Int, code: Skip }
+data Outcome is Json { approved: List<Approved>, skipped: List<Skipped> }
+
+fn approve_many(checker: Checker, edit tx: Tx, station: Int, batch: Batch) -> Outcome {
+  claim before save(_, _, station_id, approved, given) {
+    station_id == station
+      and given.waiver is none
+      and any reason_to_skip(_, _, saved, fingerprint) returned none {
+        saved == approved and fingerprint == given.fingerprint
+      }
+  }
+
+  layout = stations.layout_of(checker.member, edit tx, station)
+  rules = projects.rules_of(checker.member, edit tx)
+  var approved = List<Approved>(), skipped = List<Skipped>()
+  for Entry { route_id, fingerprint } in batch.routes {
+    // The searches together can take longer than the database lets a transaction sit idle, so each
+    // route is read just before its own. Waiting for it also gives other requests a turn.
+    saved = routes.look_up(checker.member, edit tx, station, route_id) else {
+      skipped.push(Skipped { route_id, code: :not_found })
+      continue
+    }
+
+    if reason_to_skip(layout, rules, saved, fingerprint) is some(code) {
+      skipped.push(Skipped { route_id, code })
+      continue
+    }
+
+    added = save(checker, edit tx, station, saved, Decision { fingerprint })
+    approved.push(Approved { route_id, approval_id: added.id })
+  }
+
+  Outcome { approved, skipped }
+}
+
+fn reason_to_skip(layout: Layout, rules: Rules, saved: Saved, fingerprint: Str) -> Skip? {
+  if saved.is_approved { return :approved }
+  path = Path(layout, saved.route()) catch _ { return :flawed }
+  match try refusal(report.report(layout, rules, path), Decision { fingerprint }) {
+    :stale => :stale
+    :open | :short | :open_and_short => :needs_waiver
+  }
+}
 
 fn save(checker: Checker, edit tx: Tx, station: Int, route: Saved, decision: Decision) -> Added {
   row.required(tx.execute_one<Added>("""

@@ -18,9 +18,9 @@ import ./routes
 import ./stations
 import ./wire
 
-// An approval can only be added by the handler whose claim says when it may.
+// An approval can only be added by the functions whose claims say when it may.
 claim never uses access.Checker.approvals except [approvals.save]
-claim never uses approvals.save except [approvals.approve]
+claim never uses approvals.save except [approvals.approve, approvals.approve_many]
 
 fn add_routes(edit router: http.Router<Text>) {
   accounts.add_routes(edit router)

@@ -1,5 +1,5 @@
 // These tests run the real server beside an empty database, on a simulated network and clock.
-import json
+import json { Json }
 import keys { FakeKeys }
 import sql
 import tasks
@@ -10,7 +10,7 @@ import server/test_db
 import ./rail/layout { Kind }
 import ./rail/rules { Rules }
 import ./rail/samples {
-  crossover, headshunt, lengths_of, passing_loop, plan_of, route_of, usual_rules,
+  crossover, headshunt, lengths_of, passing_loop, plan_of, route_of, trapped_yard, usual_rules,
 }
 
 with scenarios
@@ -1231,6 +1231,209 @@ test "overlap lengths in another order keep an approval, and another length with
   })
 }
 
+// ## Approving many routes
+
+// What a checker sends of a route whose report they have read.
+pub data Seen is Json { route_id: Int, fingerprint: Text }
+
+fn Team.read(self, route: Str) -> Seen {
+  shown = @checker.client.get(route)
+  Seen { route_id: shown.int_at("id"), fingerprint: shown.text_at("report.fingerprint") }
+}
+
+pub fn batch_of(entries: [Seen]) -> Text { json.object().put("routes", entries).finish() }
+
+// A station and its three routes, as its checker first read them.
+data Yard { team: Team, station: Text, to_b: Seen, to_east: Seen, to_yard: Seen }
+
+fn Team.add_yard(self) -> Yard {
+  station = @add_station(trapped_yard)
+  expect @set_rules(overlap_rules([])).status() == 200
+  seen = [
+    route_body("A T2 T3", 120, "A to B"),
+    route_body("B T7", 120, "B to East"),
+    route_body("A T2 T4 T6", 40, "A to Yard"),
+  ].map(body => {
+    @read("{station}/routes/{@designer.client.post("{station}/routes", body).int_at("id")}")
+  })
+
+  Yard { team: self, station, to_b: seen[0], to_east: seen[1], to_yard: seen[2] }
+}
+
+fn Yard.all(self) -> List<Seen> { [@to_b, @to_east, @to_yard] }
+
+fn Yard.url(self, route: Seen) -> Text { "{@station}/routes/{route.route_id}" }
+
+fn Yard.send(self, entries: [Seen]) -> Reply {
+  @team.checker.client.post("{@station}/approvals", batch_of(entries))
+}
+
+fn Yard.approvals(self) -> Reply { @team.checker.client.get("{@station}/approvals") }
+
+fn Yard.are_approved(self) -> List<Bool> {
+  listed = @team.checker.client.get("{@station}/routes")
+  List.filled_by(listed.int_at("items.size"), at => {
+    json.decode<Bool>(listed.json_at("items.{at}.is_approved"))
+  })
+}
+
+fn Yard.lengthen_t4(self) -> Reply {
+  @team.set_layout(@station, "{trapped_yard}, T4 W1.right W2.right 41")
+}
+
+// Returns the ids of the routes that were approved, and then of those skipped, as in "2, 1; 3
+// stale".
+pub fn outcome_of(reply: Reply) -> Text {
+  expect reply.status() == 200
+  approved =
+    List.filled_by(reply.int_at("approved.size"), at => { reply.json_at("approved.{at}.route_id") })
+
+  skipped = List.filled_by(reply.int_at("skipped.size"), at => {
+    "{reply.int_at("skipped.{at}.route_id")} {reply.text_at("skipped.{at}.code")}"
+  })
+
+  "{approved.join(", ")}; {skipped.join(", ")}"
+}
+
+test "one call approves the protected routes, in the order sent, and skips an open one" {
+  with_server(() => {
+    yard = add_team().add_yard()
+    reply = yard.send([yard.to_east, yard.to_yard, yard.to_b])
+    expect reply.status() == 200
+    expect reply.body
+      == `{"approved":[{"route_id":2,"approval_id":1},{"route_id":1,"approval_id":2}],"skipped":[{"route_id":3,"code":"needs_waiver"}]}`
+    expect yard.are_approved() == [true, true, false]
+
+    listed = yard.approvals()
+    expect listed.int_at("items.size") == 2
+    for at, (id, name, seen) in [(2, "A to B", yard.to_b), (1, "B to East", yard.to_east)] {
+      expect listed.int_at("items.{at}.id") == id
+      expect listed.int_at("items.{at}.route_id") == seen.route_id
+      expect listed.int_at("items.{at}.checker_id") == yard.team.checker.id
+      expect listed.text_at("items.{at}.route_name") == name
+      expect listed.text_at("items.{at}.fingerprint") == seen.fingerprint
+      expect listed.json_at("items.{at}.waiver") == "null"
+    }
+  })
+}
+
+test "one call leaves a standing approval as it is, whatever fingerprint is sent" {
+  with_server(() => {
+    yard = add_team().add_yard()
+    expect yard.team.approve(yard.url(yard.to_yard), "Agreed.").status() == 201
+    first = yard.approvals().json_at("items.0")
+    expect outcome_of(yard.send(yard.all())) == "1, 2; 3 approved"
+
+    again = yard.send(yard.all())
+    expect outcome_of(again) == "; 1 approved, 2 approved, 3 approved"
+    expect again.json_at("approved") == "[]"
+    expect outcome_of(yard.send([Seen { route_id: 1, fingerprint: "" }])) == "; 1 approved"
+
+    listed = yard.approvals()
+    expect listed.int_at("items.size") == 3 and listed.json_at("items.2") == first
+    expect listed.text_at("items.2.waiver") == "Agreed."
+  })
+}
+
+test "one call skips what has changed since it was read, before it asks for a waiver" {
+  with_server(() => {
+    yard = add_team().add_yard()
+    expect yard.lengthen_t4().status() == 200
+    expect outcome_of(yard.send(yard.all())) == "2; 1 stale, 3 stale"
+    fresh = [yard.to_b, yard.to_yard].map(route => yard.team.read(yard.url(route)))
+    expect outcome_of(yard.send(fresh)) == "1; 3 needs_waiver"
+  })
+}
+
+test "one call skips a broken route and a deleted one" {
+  with_server(() => {
+    yard = add_team().add_yard()
+    expect yard.team.set_layout(yard.station, trapped_yard.replace("T7", "T70")).status() == 200
+    expect yard.team.designer.client.delete(yard.url(yard.to_yard)).status() == 204
+    expect outcome_of(yard.send(yard.all())) == "1; 2 flawed, 3 not_found"
+  })
+}
+
+test "one call skips a route whose overlap is short, though no approach is open" {
+  with_server(() => {
+    yard = add_team().add_yard()
+    (team, to_b) = (yard.team, yard.url(yard.to_b))
+    expect team.set_rules(overlap_rules([(60, 400)])).status() == 200
+    expect team.overlap_of(yard.station, to_b) == "0 of 400, short"
+    expect outcome_of(yard.send([yard.to_b])) == "; 1 stale"
+    fresh = yard.all().map(route => team.read(yard.url(route)))
+    expect outcome_of(yard.send(fresh)) == "2; 1 needs_waiver, 3 needs_waiver"
+    expect yard.are_approved() == [false, true, false]
+
+    expect team.designer.client.put(to_b, a_to_b("T7", revision: 1)).status() == 200
+    expect outcome_of(yard.send([team.read(to_b)])) == "1; "
+  })
+}
+
+test "one call finds no route of another station or another project" {
+  with_server(() => {
+    (north, south) = (add_team("north"), add_team("south"))
+    yards = [north.add_yard(), north.add_yard(), south.add_yard()]
+    expect outcome_of(yards[0].send(yards.map(yard => copy yard.to_b)))
+      == "1; 4 not_found, 7 not_found"
+    expect yards.map(yard => yard.are_approved()[0]) == [true, false, false]
+  })
+}
+
+test "one call takes 1 to 50 different routes and no waiver, from the project's checkers" {
+  with_server(() => {
+    (yard, outsider) = (add_team("north").add_yard(), add_team("south").checker.client)
+    (url, checker) = ("{yard.station}/approvals", yard.team.checker.client)
+    ids = [Int.min_value(), Int.max_value(), 0] + List.filled_by(47, n => 100 + n)
+    unknown = ids.map(route_id => Seen { route_id, fingerprint: yard.to_b.fingerprint })
+    one = batch_of([yard.to_b])
+    for bad in [
+      `{}`,
+      batch_of([]),
+      batch_of(unknown + [yard.to_b]),
+      batch_of([yard.to_b, yard.to_b]),
+      batch_of([yard.to_b, yard.to_east, Seen { route_id: 1, fingerprint: "" }]),
+      `{"routes":[{"route_id":1}]}`,
+    ] {
+      expect checker.post(url, bad).status() == 400
+    }
+
+    for waiver in [`"waiver":"Agreed.",`, `"waiver":null,`] {
+      for field in [`"routes"`, `"route_id"`] {
+        expect checker.post(url, one.replace(field, waiver + field)).status() == 400
+      }
+    }
+
+    expect yard.team.designer.client.post(url, one).status() == 403
+    expect outsider.post(url, one).status() == 404
+    expect checker.post("{yard.team.project}/stations/9/approvals", one).status() == 404
+    expect checker.post("{yard.team.project}/stations/9/approvals", batch_of([])).status() == 400
+    expect yard.approvals().int_at("items.size") == 0
+
+    expect outcome_of(yard.send(unknown[..49] + [yard.to_b]))
+      == "1; {ids[..49].map(id => "{id} not_found").join(", ")}"
+  })
+}
+
+test "one call's approvals are withdrawn and revoked one at a time" {
+  with_server(() => {
+    yard = add_team().add_yard()
+    expect outcome_of(yard.send([yard.to_b, yard.to_east])) == "1, 2; "
+    expect yard.lengthen_t4().json_at("withdrawn_route_ids") == "[1]"
+    expect yard.are_approved() == [false, true, false]
+    expect yard.team.checker.client.delete("{yard.url(yard.to_east)}/approval").status() == 204
+    expect yard.send([yard.to_east]).body
+      == `{"approved":[{"route_id":2,"approval_id":3}],"skipped":[]}`
+
+    listed = yard.approvals()
+    expect listed.int_at("items.size") == 3
+    for at, cause in ["null", `"revoked"`, `"layout_edit"`] {
+      expect listed.int_at("items.{at}.id") == 3 - at
+      expect listed.json_at("items.{at}.withdrawn_because") == cause
+    }
+  })
+}
+
 // ## Upgrades
 
 // What the program saved before it had headshunts and revisions. It found this route protected, and
@@ -1352,6 +1555,7 @@ fn set_up_project(name: Str) -> Customer {
   _ = team.approve(routes[0], "{name} agreed")
   _ = checker.delete("{routes[0]}/approval")
   _ = team.approve(routes[0], "{name} agreed again")
+  _ = checker.post("{station}/approvals", batch_of(routes[1..].map(route => team.read(route))))
   for list in [
     "{team.project}/stations",
     "{station}/routes",
@@ -1367,8 +1571,9 @@ fn set_up_project(name: Str) -> Customer {
     refused: [
       (
         checker,
-        "POST PUT DELETE /projects/:project/* except /projects/:project/stations/:station/routes/:route/approval",
+        "POST PUT DELETE /projects/:project/* except /projects/:project/stations/:station/routes/:route/approval /projects/:project/stations/:station/approvals",
       ),
+      (designer, "POST /projects/:project/stations/:station/approvals"),
       (designer, "POST DELETE /projects/:project/stations/:station/routes/:route/approval"),
     ],
     staff: [admin()],
@@ -1422,6 +1627,11 @@ test "nothing that outsiders are sent depends on a project's designs, or on whet
     var probes = station_probes("/projects/1/stations/2") + station_probes("/projects/2/stations/2")
     for station in ["1/stations/2", "2/stations/2", "2/stations/1"] {
       probes.append(route_probes("/projects/{station}/routes/2", decision))
+    }
+
+    batch = batch_of([Seen { ..south.read(own_route), route_id: 2 }])
+    for station in ["1/stations/2", "2/stations/2", "2/stations/1"] {
+      probes.push(("POST", "/projects/{station}/approvals", batch))
     }
 
     new_station = json.object().put("name", "Aston").put("layout", plan_of(crossover)).finish()

@@ -45,7 +45,11 @@ pub fn of_station(member: Member, station: Int) -> sql.Rows<Saved> {
 }
 
 pub fn find(member: Member, edit tx: Tx, station: Int, route: Int) -> Saved {
-  error.found(tx.find<Saved>(of_station(member, station), route))
+  error.found(look_up(member, edit tx, station, route))
+}
+
+pub fn look_up(member: Member, edit tx: Tx, station: Int, route: Int) -> Saved? {
+  tx.find<Saved>(of_station(member, station), route)
 }
 
 data Entered is Json {

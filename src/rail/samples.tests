@@ -80,6 +80,20 @@ pub const headshunt: Str = """
   T4 W1.right W2.right 40, T5 Yard.end W2.left 200, T6 W2.toe Stop.end 80
   """
 
+// A line with a yard. W2 protects the route "A T2 T3", and both sides of "A T2 T4 T6" are open.
+//
+//   West --T1-- A --T2-- W1 --T3-- B --T7-- East
+//                          \
+//                           T4
+//                            \
+//             Stop --T5------ W2 --T6-- Yard
+pub const trapped_yard: Str = """
+  West boundary, East boundary, Yard boundary, A main_signal, B main_signal, W1 powered_switch,
+  W2 powered_switch, Stop buffer_stop,
+  T1 West.end A.approach 500, T2 A.beyond W1.toe 50, T3 W1.left B.approach 600,
+  T4 W1.right W2.right 40, T5 Stop.end W2.left 30, T6 W2.toe Yard.end 200, T7 B.beyond East.end 400
+  """
+
 // The route "A N2 M N3" passes two switches, whose sides lead to the two branches of Y.
 //
 //   NW --N1-- A --N2-- W1 --M-- W2 --N3-- B --N4-- NE
