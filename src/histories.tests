@@ -5,7 +5,7 @@ import json { Json }
 import keys { FakeKeys }
 import random { Rng }
 import server/scenarios { kill, start }
-import ./main { Team, add_team, admin_token, rules_body, with_server }
+import ./main { Seen, Team, add_team, admin_token, batch_of, outcome_of, rules_body, with_server }
 import ./names { Name }
 import ./rail/layout { Kind, Layout, Plan }
 import ./rail/model { Design, design_of }
@@ -234,24 +234,21 @@ fn History.read(edit self, at: Int) {
   @routes[at].last_read = Reading { fingerprint, design }
 }
 
-// The checker approves what they last read, however long ago that was.
-fn History.approve(edit self, at: Int) {
-  entered = @routes[at]
-  reading = entered.last_read else return
-  waiver: Str? = if @rng.chance(0.8) { "Agreed." } else { none }
-  expected = match @design(entered) {
+// Returns the code that an approval of this reading is refused with, or else "saved".
+fn History.verdict(self, entered: Entered, reading: Reading?, waiver: Str?) -> Text {
+  match @design(entered) {
     _ if entered.approved is not none => "approved"
     none => "flawed"
-    some(design) if design != reading.design => "stale"
+    some(design) if reading?.design != design => "stale"
     some(design) if waiver is none and not design.open_sides.is_empty() => "needs_waiver"
     some(design) if waiver is none and design.is_short() => "needs_waiver"
     some(_) => "saved"
   }
+}
 
-  body = json.object().put("fingerprint", reading.fingerprint).put("waiver", waiver).finish()
-  reply = @team.checker.client.post("{@url(entered)}/approval", body)
-  expect (if reply.status() == 201 { "saved" } else { reply.text_at("code") }) == expected
-  if expected != "saved" { return }
+fn History.record_approval(edit self, at: Int, waiver: Str?) {
+  entered = @routes[at]
+  reading = entered.last_read else panic("only a route that was read is approved")
   @routes[at].approved = reading.design
   @stations[entered.station].given.push(Given {
     route_id: entered.id,
@@ -259,6 +256,55 @@ fn History.approve(edit self, at: Int) {
     fingerprint: reading.fingerprint,
     waiver,
   })
+}
+
+// The checker approves what they last read, however long ago that was.
+fn History.approve(edit self, at: Int) {
+  entered = @routes[at]
+  reading = entered.last_read else return
+  waiver: Str? = if @rng.chance(0.8) { "Agreed." } else { none }
+  expected = @verdict(entered, entered.last_read, waiver)
+  body = json.object().put("fingerprint", reading.fingerprint).put("waiver", waiver).finish()
+  reply = @team.checker.client.post("{@url(entered)}/approval", body)
+  expect (if reply.status() == 201 { "saved" } else { reply.text_at("code") }) == expected
+  if expected == "saved" { @record_approval(at, waiver) }
+}
+
+// The checker sends routes in any order, with some that are deleted or are the other station's.
+fn History.approve_many(edit self, station: Int) {
+  for at in 0..@routes.size {
+    if @routes[at].station == station and @rng.chance(0.7) { @read(at) }
+  }
+
+  known = @routes + @deleted
+  sent = @rng.sample(known, max(1, known.size - @rng.below(3)))
+  var approved = List<Text>(), skipped = List<Text>()
+  for entered in sent {
+    at = @routes.find_where(other => other.id == entered.id and other.station == station) else {
+      skipped.push("{entered.id} not_found")
+      continue
+    }
+
+    match @verdict(entered, entered.last_read, none) {
+      "saved" => {
+        approved.push("{entered.id}")
+        @record_approval(at, none)
+      }
+      code => skipped.push("{entered.id} {code}")
+    }
+  }
+
+  entries = sent.map(entered => {
+    Seen { route_id: entered.id, fingerprint: entered.last_read?.fingerprint else "" }
+  })
+
+  url = "{@stations[station].url}/approvals"
+  reply = @team.checker.client.post(url, batch_of(entries))
+  expect outcome_of(reply) == "{approved.join(", ")}; {skipped.join(", ")}"
+  for at, id in approved {
+    latest = @team.checker.client.get("{@stations[station].url}/routes/{id}/approvals?limit=1")
+    expect latest.int_at("items.0.id") == reply.int_at("approved.{at}.approval_id")
+  }
 }
 
 fn History.revoke(edit self, at: Int) {
@@ -361,7 +407,7 @@ fn History.take_step(edit self) {
   station = @rng.below(@stations.size)
   if @routes.is_empty() { return @add_route(station) }
   at = @rng.below(@routes.size)
-  match @rng.below(24) {
+  match @rng.below(28) {
     0..=8 => @edit_layout(station)
     9..=11 => @edit_route(at)
     12 => @edit_rules()
@@ -373,6 +419,7 @@ fn History.take_step(edit self) {
       start([])
     }
     17..=19 => @approve(at)
+    20..=23 => @approve_many(station)
     else => @review_all()
   }
 }
@@ -390,6 +437,7 @@ test "an approval stands exactly as long as its design is the one that was read"
   set_time_limit(120s)
   with_server(() => {
     var history = History.begin(seed)
+    history.approve_many(0)
     history.review_all()
     for _ in 0..30 {
       history.take_step()

@@ -1434,6 +1434,113 @@ test "one call's approvals are withdrawn and revoked one at a time" {
   })
 }
 
+// Returns each approval in a reply, as its route's id and its own.
+fn approvals_in(reply: Reply, list: Str, id: Str) -> List<(Int, Int)> {
+  List.filled_by(reply.int_at("{list}.size"), at => {
+    (reply.int_at("{list}.{at}.route_id"), reply.int_at("{list}.{at}.{id}"))
+  })
+}
+
+fn Yard.saved(self) -> List<(Int, Int)> { approvals_in(@approvals(), "items", "id").sorted() }
+
+test "calls that race approve each route once, and each says just what it saved" {
+  with_server(() => {
+    (yard, other) = (add_team().add_yard(), add_person("other"))
+    expect join(yard.team.project, other, "checker").status() == 204
+    decision = yard.team.decision(yard.url(yard.to_east))
+    replies = simulate(only: [], () => tasks.map_index(3, at => match at {
+      0 => yard.send(yard.all())
+      1 => other.client.post("{yard.station}/approvals", batch_of(yard.all().reversed()))
+      else => other.client.post("{yard.url(yard.to_east)}/approval", decision)
+    }))
+
+    var told = replies[..2].flat_map(reply => approvals_in(reply, "approved", "approval_id"))
+    if replies[2].status() == 201 {
+      told.push((2, replies[2].int_at("id")))
+    } else {
+      expect replies[2].text_at("code") == "approved"
+    }
+
+    expect told.sorted() == yard.saved() and yard.are_approved() == [true, true, false]
+    expect [
+      ("1, 2; 3 needs_waiver", "; 3 needs_waiver, 2 approved, 1 approved"),
+      ("1; 2 approved, 3 needs_waiver", "; 3 needs_waiver, 2 approved, 1 approved"),
+      ("; 1 approved, 2 approved, 3 needs_waiver", "2, 1; 3 needs_waiver"),
+      ("; 1 approved, 2 approved, 3 needs_waiver", "1; 3 needs_waiver, 2 approved"),
+    ].any(pair => pair.0 == outcome_of(replies[0]) and pair.1 == outcome_of(replies[1]))
+  })
+}
+
+test "one call that races with an edit leaves just the untouched routes approved" {
+  ((edited, if_edit_is_first), edit_at) = (
+    each(
+      ("layout", "2; 1 stale"),
+      ("route", "2; 1 stale"),
+      ("deletion", "2; 1 not_found"),
+      ("rules", "; 2 stale, 1 stale"),
+    ),
+    each(0, 1),
+  )
+
+  with_server(() => {
+    yard = add_team().add_yard()
+    (to_b, designer) = (yard.url(yard.to_b), yard.team.designer.client)
+    longer = designer.get(yard.station).body.replace(`"length_m":40}`, `"length_m":41}`)
+    replies = simulate(only: [], () => tasks.map_index(2, at => {
+      if at != edit_at { return yard.send([yard.to_east, yard.to_b]) }
+      match edited {
+        "layout" => designer.put(yard.station, longer)
+        "route" => designer.put(to_b, a_to_b("", 121, revision: 1))
+        "deletion" => designer.delete(to_b)
+        else => designer.put("{yard.team.project}/rules", rules_body(stricter_rules(), 3))
+      }
+    }))
+
+    reply = replies[1 - edit_at]
+    expect replies[edit_at].status() == if edited == "deletion" { 204 } else { 200 }
+    expect outcome_of(reply) == "2, 1; " or outcome_of(reply) == if_edit_is_first
+    expect approvals_in(reply, "approved", "approval_id").sorted() == yard.saved()
+    expect test_db.rows("select id from approval where withdrawn_at is null and route_id = 1")
+      .is_empty()
+    expect yard.team.is_approved(yard.url(yard.to_east)) == (edited != "rules")
+  })
+}
+
+test "whatever fails, one call's approvals are saved together or not at all" {
+  with_server(() => {
+    yard = add_team().add_yard()
+    (url, body) = ("{yard.station}/approvals", batch_of([yard.to_b, yard.to_yard, yard.to_east]))
+    checker = yard.team.checker.client.with_header("idempotency-key", "k")
+    reply = simulate(() => checker.post(url, body))
+    saved = yard.saved()
+    expect saved.is_empty() or saved.map(approval => approval.0) == [1, 2]
+    if reply.end is :status(200) {
+      expect approvals_in(reply, "approved", "approval_id") == saved
+    }
+
+    again = checker.post(url, body)
+    expect outcome_of(again) == "1, 2; 3 needs_waiver"
+    expect approvals_in(again, "approved", "approval_id") == yard.saved()
+
+    // A repeat gets the first reply, and doesn't undo what has happened since.
+    expect yard.team.checker.client.delete("{yard.url(yard.to_b)}/approval").status() == 204
+    expect checker.post(url, body).body == again.body
+    expect yard.are_approved() == [false, true, false]
+  })
+}
+
+test "if the database refuses a call's last approval, its first isn't saved either" {
+  with_server(() => {
+    yard = add_team().add_yard()
+    with db.Pool = db.new_pool(), db.Db = test_db.of_scene() {
+      _ = db.execute("alter table approval add check (route_id <> 2)")
+    }
+
+    expect yard.send(yard.all()).status() == 400
+    expect yard.saved().is_empty()
+  })
+}
+
 // ## Upgrades
 
 // What the program saved before it had headshunts and revisions. It found this route protected, and
