@@ -157,10 +157,9 @@ fn approve_many(checker: Checker, edit tx: Tx, station: Int, batch: Batch) -> Ou
 fn reason_to_skip(layout: Layout, rules: Rules, saved: Saved, fingerprint: Str) -> Skip? {
   if saved.is_approved { return :approved }
   path = Path(layout, saved.route()) catch _ { return :flawed }
-  match try refusal(report.report(layout, rules, path), Decision { fingerprint }) {
-    :stale => :stale
-    :open | :short | :open_and_short => :needs_waiver
-  }
+  current = report.gist(layout, rules, path)
+  if fingerprint != current.fingerprint { return :stale }
+  if current.is_open or current.is_overlap_short { :needs_waiver } else { none }
 }
 
 fn save(checker: Checker, edit tx: Tx, station: Int, route: Saved, decision: Decision) -> Added {

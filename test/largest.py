@@ -7,6 +7,7 @@ The argument is the number of routes, which slow/ raises to the limit. It then t
 """
 import json, os, subprocess, sys, time, urllib.error, urllib.request
 from concurrent.futures import ThreadPoolExecutor
+from contextlib import contextmanager
 
 ROUTES = int(sys.argv[1]) if len(sys.argv) > 1 else 100
 IS_SLOW = ROUTES > 100
@@ -312,15 +313,25 @@ def wait_until_up():
     sys.exit("the server didn't start")
 
 
-server = subprocess.Popen([os.environ["PROGRAM"]], env={**os.environ, "ADMIN_TOKEN": ADMIN})
-try:
-    wait_until_up()
-    project = f"/projects/{call(ADMIN, 'POST', '/projects', {'name': 'Largest'})['id']}"
-    people = add_member(project, "designer"), add_member(project, "checker")
-    rules = {"protecting_kinds": ["powered_switch", "buffer_stop"], "revision": 1}
-    rules |= {"min_signal_distance_m": 0, "max_signal_speed_kmh": 1}
-    rules["overlap_lengths"] = [{"above_kmh": 999 - n, "length_m": 1_000_000} for n in range(10)]
-    call(people[0], "PUT", f"{project}/rules", rules)
+@contextmanager
+def serving():
+    """Runs the server, and yields a project with its designer's and its checker's tokens."""
+    server = subprocess.Popen([os.environ["PROGRAM"]], env={**os.environ, "ADMIN_TOKEN": ADMIN})
+    try:
+        wait_until_up()
+        project = f"/projects/{call(ADMIN, 'POST', '/projects', {'name': 'Largest'})['id']}"
+        people = add_member(project, "designer"), add_member(project, "checker")
+        rules = {"protecting_kinds": ["powered_switch", "buffer_stop"], "revision": 1}
+        rules |= {"min_signal_distance_m": 0, "max_signal_speed_kmh": 1}
+        rules["overlap_lengths"] = [{"above_kmh": 999 - n, "length_m": 1_000_000} for n in range(10)]
+        call(people[0], "PUT", f"{project}/rules", rules)
+        yield project, people
+    finally:
+        server.terminate()
+        server.wait()
+
+
+def main(project, people):
     review(project, *people, line, count=1)
     review(project, *people, comb, count=ROUTES)
     review(project, *people, balloon, count=1)
@@ -334,6 +345,8 @@ try:
 
     # These few routes take about as long to search as 1,000 do in any other shape.
     review_most(project, *people, shortcuts, count=50)
-finally:
-    server.terminate()
-    server.wait()
+
+
+if __name__ == "__main__":
+    with serving() as started:
+        main(*started)

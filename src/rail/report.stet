@@ -226,6 +226,26 @@ pub fn Report.open_approaches(self) -> List<Leg> {
   @approaches.filter(approach => approach.is_open).map(approach => approach.side)
 }
 
+// What an approval hangs on. It takes far less work than a report, which names every approach's
+// ends.
+pub data Gist { fingerprint: Text, is_open: Bool, is_overlap_short: Bool }
+
+pub fn gist(station: Layout, rules: Rules, path: Path) -> Gist {
+  proved require path.follows(station.plan)
+  claim result.is_overlap_short == overlaps.falls_short(station.plan, rules, path.route)
+  claim if report(station, rules, path) returns shown {
+    result.fingerprint == shown.fingerprint
+      and result.is_open == any approach in shown.approaches { approach.is_open }
+  }
+
+  steps = search.search(station, rules, path)
+  Gist {
+    fingerprint: fingerprint(station, rules, path, edits.footprint(path, steps)),
+    is_open: not approaches.open_sides(station, path, steps).is_empty(),
+    is_overlap_short: overlaps.measure(station, rules, path).is_short(),
+  }
+}
+
 // A hash of all that the report depends on and nothing else, so that an edit elsewhere in the
 // station doesn't make a checker start again.
 fn fingerprint(station: Layout, rules: Rules, path: Path, parts: Parts) -> Text {

@@ -1,0 +1,76 @@
+#!/usr/bin/env python3
+"""Approves 50 routes in one call to the built program, in largest.py's layouts, and prints the times."""
+import random, sys
+from concurrent.futures import ThreadPoolExecutor
+
+sys.dont_write_bytecode = True
+from largest import add_station, balloon, call, comb, ladder, largest_layout, line, serving, shortcuts, sidings
+
+MOST = 50
+
+
+def stub(plan, stem):
+    """This leaves the layout small."""
+    plan.join(stem, plan.node("boundary") + ".end")
+
+
+def trap_the_end(layout):
+    """Turns the boundary that ends the stem into a switch that diverts."""
+    last = list(layout["nodes"])[-1]
+    layout["nodes"][last] = "powered_switch"
+    list(layout["tracks"].values())[-1]["to"] = last + ".left"
+    layout["tracks"]["loop"] = {"from": last + ".toe", "to": last + ".right", "length_m": 1}
+
+
+def add_entries(project, designer, checker, layout, route):
+    """Returns the path that approves a new station's routes, and what to send of each."""
+    station, ids = add_station(project, designer, layout, route, MOST)
+    fingerprint = call(checker, "GET", f"{station}/routes/{ids[0]}")["report"]["fingerprint"]
+    return f"{station}/approvals", [{"route_id": id, "fingerprint": fingerprint} for id in ids]
+
+
+def saved(checker, url, entries):
+    """Returns the station's approvals, in the order of these entries."""
+    ids = [entry["route_id"] for entry in entries]
+    listed = sorted(call(checker, "GET", url)["items"], key=lambda row: ids.index(row["route_id"]))
+    return [{"route_id": row["route_id"], "approval_id": row["id"]} for row in listed]
+
+
+def skipped(entries, code):
+    return [{"route_id": entry["route_id"], "code": code} for entry in entries]
+
+
+def approve_longest(project, designer, checker, shape, is_protected):
+    layout, _, crossing, _ = largest_layout(shape)
+    if is_protected:
+        trap_the_end(layout)
+    url, entries = add_entries(project, designer, checker, layout, crossing)
+    reply = call(checker, "POST", url, {"routes": entries}, timed=f"send {MOST} in a {shape.__name__}")
+    assert reply["approved"] == saved(checker, url, entries)
+    assert len(reply["approved"]) == (MOST if is_protected else 0)
+    assert reply["skipped"] == ([] if is_protected else skipped(entries, "needs_waiver"))
+
+
+def approve_together(project, designer, checker, count):
+    """Several calls send the same routes at once, each in an order of its own."""
+    layout, _, crossing, _ = largest_layout(stub, crossings=2)
+    trap_the_end(layout)
+    url, entries = add_entries(project, designer, checker, layout, crossing)
+    orders = [random.Random(seed).sample(entries, MOST) for seed in range(count)]
+    with ThreadPoolExecutor(count) as callers:
+        send = lambda order: call(checker, "POST", url, {"routes": order}, timed=f"one of {count} at once")
+        replies = list(callers.map(send, orders))
+    assert sorted(len(reply["approved"]) for reply in replies) == [0] * (count - 1) + [MOST]
+    for order, reply in zip(orders, replies):
+        if reply["approved"]:
+            assert reply == {"approved": saved(checker, url, order), "skipped": []}
+        else:
+            assert reply["skipped"] == skipped(order, "approved")
+
+
+with serving() as (project, people):
+    approve_together(project, *people, count=2)
+    for shape in line, comb, ladder:
+        approve_longest(project, *people, shape, is_protected=True)
+    for shape in balloon, sidings, shortcuts:
+        approve_longest(project, *people, shape, is_protected=False)
