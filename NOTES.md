@@ -79,6 +79,7 @@
 - An approval stands after its checker leaves the project. Any of the project's checkers can revoke it.
 - `POST S/approvals` refuses a `waiver` even if it's null. A bad body gets 400 even if the station is
   unknown.
+- That call's approvals are numbered in the order of their routes' ids, however they were sent.
 - A repeat of that call under its `idempotency-key` gets the first reply, which says what was saved
   then, even if some of those approvals have since been withdrawn.
 - A withdrawal records at most 20 of the nodes and 20 of the tracks that were touched.

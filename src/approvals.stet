@@ -117,6 +117,7 @@ type Entries = List<Entry>
 data Batch is Json { routes: Entries }
 
 type Skip = not_found | approved | flawed | stale | needs_waiver
+type Verdict = approved(approval_id: Int) | skipped(Skip)
 
 data Approved { route_id: Int, approval_id: Int }
 data Skipped { route_id: Int, code: Skip }
@@ -133,22 +134,40 @@ fn approve_many(checker: Checker, edit tx: Tx, station: Int, batch: Batch) -> Ou
 
   layout = stations.layout_of(checker.member, edit tx, station)
   rules = projects.rules_of(checker.member, edit tx)
+
+  // Every call saves in order of id, so that two calls for the same routes can't deadlock.
+  var verdicts = Map<Int, Verdict>()
+  for entry in batch.routes.sorted_by(sent => sent.route_id) {
+    verdicts[entry.route_id] = approve_entry(checker, edit tx, station, layout, rules, entry)
+  }
+
+  outcome(batch.routes, verdicts)
+}
+
+// The searches together can take longer than the database lets a transaction sit idle, so each
+// route is read just before its own. Waiting for it also gives other requests a turn.
+fn approve_entry(
+  checker: Checker,
+  edit tx: Tx,
+  station: Int,
+  layout: Layout,
+  rules: Rules,
+  entry: Entry,
+) -> Verdict {
+  Entry { route_id, fingerprint } = entry
+  saved =
+    routes.look_up(checker.member, edit tx, station, route_id) else return :skipped(:not_found)
+  if reason_to_skip(layout, rules, saved, fingerprint) is some(code) { return :skipped(code) }
+  :approved(save(checker, edit tx, station, saved, Decision { fingerprint }).id)
+}
+
+fn outcome(entries: [Entry], verdicts: Map<Int, Verdict>) -> Outcome {
   var approved = List<Approved>(), skipped = List<Skipped>()
-  for Entry { route_id, fingerprint } in batch.routes {
-    // The searches together can take longer than the database lets a transaction sit idle, so each
-    // route is read just before its own. Waiting for it also gives other requests a turn.
-    saved = routes.look_up(checker.member, edit tx, station, route_id) else {
-      skipped.push(Skipped { route_id, code: :not_found })
-      continue
+  for Entry { route_id, .. } in entries {
+    match verdicts[route_id] {
+      :approved(approval_id) => approved.push(Approved { route_id, approval_id })
+      :skipped(code) => skipped.push(Skipped { route_id, code })
     }
-
-    if reason_to_skip(layout, rules, saved, fingerprint) is some(code) {
-      skipped.push(Skipped { route_id, code })
-      continue
-    }
-
-    added = save(checker, edit tx, station, saved, Decision { fingerprint })
-    approved.push(Approved { route_id, approval_id: added.id })
   }
 
   Outcome { approved, skipped }

@@ -278,7 +278,7 @@ fn History.approve_many(edit self, station: Int) {
 
   known = @routes + @deleted
   sent = @rng.sample(known, max(1, known.size - @rng.below(3)))
-  var approved = List<Text>(), skipped = List<Text>()
+  var approved = List<Int>(), skipped = List<Text>()
   for entered in sent {
     at = @routes.find_where(other => other.id == entered.id and other.station == station) else {
       skipped.push("{entered.id} not_found")
@@ -286,10 +286,7 @@ fn History.approve_many(edit self, station: Int) {
     }
 
     match @verdict(entered, entered.last_read, none) {
-      "saved" => {
-        approved.push("{entered.id}")
-        @record_approval(at, none)
-      }
+      "saved" => approved.push(at)
       code => skipped.push("{entered.id} {code}")
     }
   }
@@ -300,8 +297,10 @@ fn History.approve_many(edit self, station: Int) {
 
   url = "{@stations[station].url}/approvals"
   reply = @team.checker.client.post(url, batch_of(entries))
-  expect outcome_of(reply) == "{approved.join(", ")}; {skipped.join(", ")}"
-  for at, id in approved {
+  ids = approved.map(at => "{@routes[at].id}")
+  expect outcome_of(reply) == "{ids.join(", ")}; {skipped.join(", ")}"
+  for at in approved.sorted_by(at => @routes[at].id) { @record_approval(at, none) }
+  for at, id in ids {
     latest = @team.checker.client.get("{@stations[station].url}/routes/{id}/approvals?limit=1")
     expect latest.int_at("items.0.id") == reply.int_at("approved.{at}.approval_id")
   }

@@ -1301,12 +1301,12 @@ test "one call approves the protected routes, in the order sent, and skips an op
     reply = yard.send([yard.to_east, yard.to_yard, yard.to_b])
     expect reply.status() == 200
     expect reply.body
-      == `{"approved":[{"route_id":2,"approval_id":1},{"route_id":1,"approval_id":2}],"skipped":[{"route_id":3,"code":"needs_waiver"}]}`
+      == `{"approved":[{"route_id":2,"approval_id":2},{"route_id":1,"approval_id":1}],"skipped":[{"route_id":3,"code":"needs_waiver"}]}`
     expect yard.are_approved() == [true, true, false]
 
     listed = yard.approvals()
     expect listed.int_at("items.size") == 2
-    for at, (id, name, seen) in [(2, "A to B", yard.to_b), (1, "B to East", yard.to_east)] {
+    for at, (id, name, seen) in [(2, "B to East", yard.to_east), (1, "A to B", yard.to_b)] {
       expect listed.int_at("items.{at}.id") == id
       expect listed.int_at("items.{at}.route_id") == seen.route_id
       expect listed.int_at("items.{at}.checker_id") == yard.team.checker.id

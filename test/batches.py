@@ -1,6 +1,6 @@
 #!/usr/bin/env python3
 """Approves 50 routes in one call to the built program, in largest.py's layouts, and prints the times."""
-import random, sys
+import random, sys, time
 from concurrent.futures import ThreadPoolExecutor
 
 sys.dont_write_bytecode = True
@@ -57,9 +57,11 @@ def approve_together(project, designer, checker, count):
     trap_the_end(layout)
     url, entries = add_entries(project, designer, checker, layout, crossing)
     orders = [random.Random(seed).sample(entries, MOST) for seed in range(count)]
+    began = time.monotonic()
     with ThreadPoolExecutor(count) as callers:
         send = lambda order: call(checker, "POST", url, {"routes": order}, timed=f"one of {count} at once")
         replies = list(callers.map(send, orders))
+    assert time.monotonic() - began < count, "each deadlock takes Postgres a second to notice"
     assert sorted(len(reply["approved"]) for reply in replies) == [0] * (count - 1) + [MOST]
     for order, reply in zip(orders, replies):
         if reply["approved"]:
@@ -69,7 +71,7 @@ def approve_together(project, designer, checker, count):
 
 
 with serving() as (project, people):
-    approve_together(project, *people, count=2)
+    approve_together(project, *people, count=8)
     for shape in line, comb, ladder:
         approve_longest(project, *people, shape, is_protected=True)
     for shape in balloon, sidings, shortcuts:
