@@ -124,25 +124,105 @@ data Skipped { route_id: Int, code: Skip }
 data Outcome is Json { approved: List<Approved>, skipped: List<Skipped> }
 
 fn approve_many(checker: Checker, edit tx: Tx, station: Int, batch: Batch) -> Outcome {
+  // What's saved is an entry that was sent, with no waiver, once there's no reason to skip it by
+  // the route, the layout and the rules as this transaction read them.
   claim before save(_, _, station_id, approved, given) {
-    station_id == station
-      and given.waiver is none
-      and any reason_to_skip(_, _, saved, fingerprint) returned none {
-        saved == approved and fingerprint == given.fingerprint
+    station_id == station and given.waiver is none and any entry in batch.routes {
+      entry.fingerprint == given.fingerprint
+        and was_read(station, entry.route_id, approved)
+        and was_judged(station, approved, entry.fingerprint, none)
+    }
+  }
+
+  // Each route comes back once, in the order that was sent.
+  claim if succeeds { answers(result, batch.routes) }
+
+  // The reply has every approval that was saved and no other, and each skip's own reason.
+  claim if succeeds { save never failed }
+  claim every save(_, _, _, _, _) returned added {
+    fails or any row in result.approved { row.approval_id == added.id }
+  }
+
+  claim if succeeds {
+    every row in result.approved { was_saved(station, row.route_id, row.approval_id) }
+  }
+
+  claim if succeeds {
+    every row in result.skipped {
+      any entry in batch.routes {
+        entry.route_id == row.route_id and was_skipped(station, entry, row.code)
       }
+    }
   }
 
   layout = stations.layout_of(checker.member, edit tx, station)
   rules = projects.rules_of(checker.member, edit tx)
 
   // Every call saves in order of id, so that two calls for the same routes can't deadlock.
+  by_id = batch.routes.sorted_by(sent => sent.route_id)
+  proof permutation_distinct(by_id, batch.routes, sent => sent.route_id)
   var verdicts = Map<Int, Verdict>()
-  for entry in batch.routes.sorted_by(sent => sent.route_id) {
+  for at, entry in by_id {
+    invariant every done in by_id[..at] {
+      match verdicts.get(done.route_id) {
+        some(:approved(id)) => was_saved(station, done.route_id, id)
+        some(:skipped(code)) => was_skipped(station, done, code)
+        none => false
+      }
+    }
+
+    invariant every save(_, _, _, _, _) returned added {
+      any done in by_id[..at] { verdicts.get(done.route_id) == :approved(added.id) }
+    }
+
     verdicts[entry.route_id] = approve_entry(checker, edit tx, station, layout, rules, entry)
   }
 
   outcome(batch.routes, verdicts)
 }
+
+spec fn was_saved(station: Int, route: Int, approval_id: Int) -> Bool {
+  any save(_, _, _, saved, _) returned added {
+    added.id == approval_id and was_read(station, route, saved)
+  }
+}
+
+spec fn was_skipped(station: Int, entry: Entry, code: Skip) -> Bool {
+  any routes.look_up(_, _, in_station, id) returned found {
+    in_station == station and id == entry.route_id and match found {
+      some(saved) => was_judged(station, saved, entry.fingerprint, code)
+      none => code == :not_found
+    }
+  }
+}
+
+spec fn was_read(station: Int, route: Int, saved: Saved) -> Bool {
+  any routes.look_up(_, _, in_station, id) returned some(found) {
+    in_station == station and id == route and found == saved
+  }
+}
+
+spec fn was_judged(station: Int, saved: Saved, fingerprint: Str, reason: Skip?) -> Bool {
+  any reason_to_skip(layout, rules, route, sent) returned given {
+    route == saved
+      and sent == fingerprint
+      and given == reason
+      and (any stations.layout_of(_, _, id) returned found {
+        id == station and identical(found, layout)
+      })
+      and any projects.rules_of(_, _) returned found { identical(found, rules) }
+  }
+}
+
+spec fn answers(reply: Outcome, entries: [Entry]) -> Bool {
+  sent = ids_of(entries)
+  approved = reply.approved.map(row => row.route_id)
+  skipped = reply.skipped.map(row => row.route_id)
+  approved == sent.filter(id => approved.has(id))
+    and skipped == sent.filter(id => not approved.has(id))
+}
+
+spec fn ids_of(entries: [Entry]) -> [Int] { entries.map(entry => entry.route_id) }
 
 // The searches together can take longer than the database lets a transaction sit idle, so each
 // route is read just before its own. Waiting for it also gives other requests a turn.
@@ -162,8 +242,31 @@ fn approve_entry(
 }
 
 fn outcome(entries: [Entry], verdicts: Map<Int, Verdict>) -> Outcome {
+  claim answers(result, entries)
+  claim every row in result.approved {
+    verdicts.get(row.route_id) == :approved(row.approval_id)
+      and any entry in entries { entry.route_id == row.route_id }
+  }
+
+  claim every row in result.skipped {
+    verdicts.get(row.route_id) == :skipped(row.code)
+      and any entry in entries { entry.route_id == row.route_id }
+  }
+
+  claim every entry in entries {
+    if verdicts.get(entry.route_id) is some(:approved(id)) {
+      any row in result.approved { row.approval_id == id }
+    }
+  }
+
   var approved = List<Approved>(), skipped = List<Skipped>()
-  for Entry { route_id, .. } in entries {
+  for at, entry in entries {
+    invariant approved.map(row => row.route_id)
+      == ids_of(entries[..at]).filter(id => verdicts.get(id) is some(:approved(_)))
+    invariant skipped.map(row => row.route_id)
+      == ids_of(entries[..at]).filter(id => verdicts.get(id) is not some(:approved(_)))
+
+    route_id = entry.route_id
     match verdicts[route_id] {
       :approved(approval_id) => approved.push(Approved { route_id, approval_id })
       :skipped(code) => skipped.push(Skipped { route_id, code })
@@ -174,6 +277,27 @@ fn outcome(entries: [Entry], verdicts: Map<Int, Verdict>) -> Outcome {
 }
 
 fn reason_to_skip(layout: Layout, rules: Rules, saved: Saved, fingerprint: Str) -> Skip? {
+  claim if saved.is_approved {
+    result == :approved
+  } else if Path(layout, saved.route()) fails _ {
+    result == :flawed
+  }
+
+  claim if not saved.is_approved and Path(layout, saved.route()) returns path {
+    if report.report(layout, rules, path) returns shown {
+      if fingerprint != shown.fingerprint {
+        result == :stale
+      } else if shown.is_overlap_short or any approach in shown.approaches { approach.is_open } {
+        result == :needs_waiver
+      } else {
+        result is none
+      }
+    }
+  }
+
+  // Whatever a report says, a short overlap is never let through, since this takes no waiver.
+  claim if result is none { not overlaps.falls_short(layout.plan, rules, saved.route()) }
+
   if saved.is_approved { return :approved }
   path = Path(layout, saved.route()) catch _ { return :flawed }
   current = report.gist(layout, rules, path)

@@ -239,9 +239,15 @@ pub fn gist(station: Layout, rules: Rules, path: Path) -> Gist {
   }
 
   steps = search.search(station, rules, path)
+  open = approaches.open_sides(station, path, steps)
+  prove if not open.is_empty() and report(station, rules, path) returns shown {
+    is_side(station.plan, path.route, open[0])
+      and any approach in shown.approaches { approach.side == open[0] and approach.is_open }
+  }
+
   Gist {
     fingerprint: fingerprint(station, rules, path, edits.footprint(path, steps)),
-    is_open: not approaches.open_sides(station, path, steps).is_empty(),
+    is_open: not open.is_empty(),
     is_overlap_short: overlaps.measure(station, rules, path).is_short(),
   }
 }
