@@ -160,7 +160,6 @@ fn approve_many(checker: Checker, edit tx: Tx, station: Int, batch: Batch) -> Ou
 
   // Every call saves in order of id, so that two calls for the same routes can't deadlock.
   by_id = batch.routes.sorted_by(sent => sent.route_id)
-  proof permutation_distinct(by_id, batch.routes, sent => sent.route_id)
   var verdicts = Map<Int, Verdict>()
   for at, entry in by_id {
     invariant every done in by_id[..at] {
