@@ -120,6 +120,7 @@ Every call has a bearer token. Below, P is `/projects/:project`, S is `P/station
 | `GET R` | either | Has the route, its `revision` and the `report`: `switches`, `signals_at_stop`, each of the `approaches` with its ends, all that was `searched`, `overlap_m`, `required_overlap_m`, `is_overlap_short` and a `fingerprint` |
 | `GET S/conflicts` | either | Lists the pairs of routes that need a switch set both ways, for running, an overlap or protection |
 | `POST R/approval` | checker | Approves the report with that `fingerprint`. An open approach or a short overlap needs a written `waiver` |
+| `POST S/approvals` | checker | Approves many routes at once, as described below |
 | `DELETE R/approval` | checker | Revokes the approval |
 | `GET R/approvals` | either | Lists the route's approvals, newest first, each with its `route_id`, the `route_name` that was approved, and why it was withdrawn |
 | `GET S/approvals` | either | Lists all of the station's approvals in the same way, deleted routes' too |
@@ -132,6 +133,26 @@ Every call has a bearer token. Below, P is `/projects/:project`, S is `P/station
   `idempotency-key`.
 - A project has up to 1,000 stations, a station up to 2,000 nodes and 1,000 routes, and a route up to
   100 tracks, counting its overlap's. A name has up to 100 bytes, and a track is up to 1,000 km long.
+
+### Approving many routes
+`POST S/approvals` takes 1 to 50 different routes, and no waiver:
+
+    {"routes": [{"route_id": 4, "fingerprint": "…"}, {"route_id": 5, "fingerprint": "…"}]}
+
+The reply is 200, even if nothing is approved. Both of its lists are in the order that was sent:
+
+    {"approved": [{"route_id": 4, "approval_id": 17}], "skipped": [{"route_id": 5, "code": "stale"}]}
+
+An entry is skipped with the first code that fits. The rest get ordinary approvals, which are saved
+together or not at all.
+
+| Code | Why |
+|-|-|
+| `not_found` | The station has no such route |
+| `approved` | The route has a standing approval, which is left as it is |
+| `flawed` | The route is broken |
+| `stale` | The fingerprint isn't the route's current one |
+| `needs_waiver` | An approach is open, or the overlap is short. Use `POST R/approval` |
 
 ## Limits
 - The search doesn't allow for a vehicle that's parked between a route and its protection, or for one
@@ -203,6 +224,11 @@ tracks, nodes, switches and side approaches is proved of its overlap's too.
   rules that its handler has just read, and has a waiver if an approach is open or the overlap is
   short. That the fingerprint changes whenever the design does is only tested, and so is saving an
   overlap or its lengths and reading them back.
+- When a call that approves many routes succeeds, each route that was sent comes back exactly once, in
+  the order sent. Its approvals are just those that the call asked the database to add, none with a
+  waiver. A route is skipped exactly when one of the codes above fits what was read of it, and has the
+  first that does. Reading and adding the rows, saving them together and writing the reply as JSON are
+  only tested.
 - The test of an edit's revision passes exactly when that's the current one, and then adds 1. That
   each `PUT` makes that test, and saves the new revision with its edit, is only tested.
 
@@ -220,17 +246,20 @@ The database refuses a commit that would break any of these:
 - That the search ends, and doesn't panic. On random stations, with and without overlaps, it's also
   compared with a slow model, which reads only what the designer entered.
 - All of HTTP, JSON and SQL, through the server:
-  - Random histories of layout edits, route edits, deletions, rule changes, stale edits, approvals and
-    restarts run against a model. After each step, an approval has to stand exactly if its design is
-    still the one that was read. At the end, each route's and station's approvals and the conflicts
-    are compared too.
-  - Edits from one revision race with each other, approvals race with edits and deletions, and a layout
-    edit meets crashes and a lost database.
+  - Random histories of layout edits, route edits, deletions, rule changes, stale edits, approvals of
+    one route or many, and restarts run against a model. After each step, an approval has to stand
+    exactly if its design is still the one that was read. At the end, each route's and station's
+    approvals and the conflicts are compared too.
+  - Edits from one revision race with each other, and approvals of one route or many race with each
+    other, edits and deletions. A layout edit and a call that approves many routes each meet crashes
+    and a lost database.
   - Rows from before headshunts and revisions, and from before overlaps, are migrated, and keep their
     fingerprints and approvals.
   - Each call of the API is made by every kind of caller. For a fixed list of requests, an outsider's
     replies don't change as a project's designs are entered, approved and edited.
 - test/largest.py runs the largest layouts through the built program, and slow/most-routes.sh does so
   with 1,000 routes. At worst, a layout edit there took 9 s, a page of conflicts 5 s and 400 MB, and
-  any other call under 1 s. A layout that's contrived to slow the search takes about 0.1 s for each
-  route, and a request has 30 s.
+  any other call but the next under 1 s. A layout that's contrived to slow the search takes about 0.1 s
+  for each route, and a request has 30 s.
+- test/batches.py approves 50 of the longest routes in one call, which took up to 4 s, or 15 s in the
+  contrived layout. It also sends eight calls for the same routes at once.
