@@ -257,9 +257,9 @@ The database refuses a commit that would break any of these:
     fingerprints and approvals.
   - Each call of the API is made by every kind of caller. For a fixed list of requests, an outsider's
     replies don't change as a project's designs are entered, approved and edited.
-- test/largest.py runs the largest layouts through the built program, and slow/most-routes.sh does so
-  with 1,000 routes. At worst, a layout edit there took 9 s, a page of conflicts 5 s and 400 MB, and
-  any other call but the next under 1 s. A layout that's contrived to slow the search takes about 0.1 s
-  for each route, and a request has 30 s.
-- test/batches.py approves 50 of the longest routes in one call, which took up to 4 s, or 15 s in the
+- test/largest.py and test/many_routes.py run the largest layouts through the built program, and
+  slow/most-routes.sh does so with 1,000 routes. At worst, a layout edit there took 9 s, a page of
+  conflicts 5 s and 400 MB, and any other of their calls under 1 s. A layout that's contrived to slow
+  the search takes about 0.1 s for each route, and a request has 30 s.
+- test/batches.py approves 50 of the longest routes in one call, which took about 1 s, or 9 s in the
   contrived layout. It also sends eight calls for the same routes at once.

@@ -3,7 +3,8 @@
 
 A layout has as many nodes as are allowed, with the longest names. Every side approach joins one
 stem, which comes in several shapes and is open in each, so every route searches nearly all of it.
-The argument is the number of routes, which slow/ raises to the limit. It then tries more shapes too.
+The argument is the number of routes, which slow/ raises to the limit. It then tries more shapes too,
+and runs the half that's otherwise left to many_routes.py.
 """
 import json, os, subprocess, sys, time, urllib.error, urllib.request
 from concurrent.futures import ThreadPoolExecutor
@@ -331,13 +332,16 @@ def serving():
         server.wait()
 
 
-def main(project, people):
+def review_each_shape(project, people):
     review(project, *people, line, count=1)
     review(project, *people, comb, count=ROUTES)
     review(project, *people, balloon, count=1)
     review(project, *people, ladder, count=1)
     review(project, *people, sidings, count=1)
     review_overlap(project, *people, ladder, count=ROUTES if IS_SLOW else 3)
+
+
+def review_many_routes(project, people):
     for shape in [line, comb, ladder, balloon, sidings] if IS_SLOW else [ladder, balloon]:
         review_most(project, *people, shape, count=ROUTES if IS_SLOW else 20)
         read_together(project, *people, shape, count=16 if IS_SLOW or shape is ladder else 2)
@@ -349,4 +353,6 @@ def main(project, people):
 
 if __name__ == "__main__":
     with serving() as started:
-        main(*started)
+        review_each_shape(*started)
+        if IS_SLOW:
+            review_many_routes(*started)
