@@ -260,6 +260,7 @@ The database refuses a commit that would break any of these:
 - test/largest.py and test/many_routes.py run the largest layouts through the built program, and
   slow/most-routes.sh does so with 1,000 routes. At worst, a layout edit there took 9 s, a page of
   conflicts 5 s and 400 MB, and any other of their calls under 1 s. A layout that's contrived to slow
-  the search takes about 0.1 s for each route, and a request has 30 s.
+  the search takes about 0.1 s for each route, and a request has 30 s. On a slower machine, the
+  slowest edit took 21 s and the slowest page 8 s.
 - test/batches.py approves 50 of the longest routes in one call, which took about 1 s, or 9 s in the
   contrived layout. It also sends eight calls for the same routes at once.
