@@ -171,9 +171,13 @@ together or not at all.
 ## What's proved, and what's tested
 
 ### Proved
-These hold for every layout, route and set of rules, of the calls that return. Which legs a node has,
-and how a vehicle passes it, is taken from the tables in src/rail/layout.stet. What's said of a route's
-tracks, nodes, switches and side approaches is proved of its overlap's too.
+These hold for every layout, route and set of rules, whenever a call finishes. What's said of a route's
+tracks, nodes, switches and side approaches is proved of its overlap's too. Which legs a node has, and
+how a vehicle passes it, is taken from the tables in src/rail/layout.stet.
+
+The proofs are about working out an answer from a design. The work around that is only tested: checking
+who may call, reading the right layout, routes and rules and passing them on whole, saving the answer,
+and putting it in the reply.
 
 **Layouts and routes**
 - A layout of up to 2,000 nodes has no flaw exactly when every track joins two legs, and every leg has
@@ -185,52 +189,52 @@ tracks, nodes, switches and side approaches is proved of its overlap's too.
 - It enters every side approach, and follows every way on from each node that doesn't end it. It
   passes through a node only as a vehicle could, and so never between a switch's branches.
 - It goes no further than it has to, and each distance is by the shortest way that it searched.
-- A switch, a signal or a buffer stop is named as protection exactly when the rules above say so.
-  The reason that's given for one that isn't, such as `too_close`, is only tested.
+- A node that it comes to is named as protection exactly when the rules count its kind, it isn't on
+  the route, and it's one of these:
+  - a switch that's met at one branch, and not at the other too
+  - a signal that faces the vehicles, is far enough away, and is allowed at the route's speed
+  - a buffer stop that isn't a headshunt.
+
+  The reason that's given for any other, such as `too_close`, is only tested.
 
 **A route's report**
-- It has every side approach and no other. Each names at least one end, and the end of every way from
-  it, and none that it doesn't lead to. It's open exactly when one of those doesn't protect, or a way
-  goes round in a circle.
+- It has every side approach and no other. Each names just the ends that it leads to, and has at least
+  one. An approach is open exactly when one of its ends doesn't protect, or it goes round in a circle.
 - The route's own switches lie the way that it runs, each protecting switch lies away from the branch
   that it protects, and each protecting signal is at stop. Nothing else is set or held at stop.
 - With those settings made, no vehicle from a boundary or from the route itself can roll in by an
-  approach that isn't open. That takes a vehicle to obey a signal at stop, and never to reverse. It
+  approach that isn't open. This assumes that vehicles obey a signal at stop, and never reverse. It
   says nothing of one that's already parked between the route and its protection.
-- If a way that those settings don't bar leads from an approach to a buffer stop, and passes a switch
-  from a branch to its toe, that approach is open. Nothing in the report names that buffer stop as
-  protection.
+- An approach that leads to a headshunt is open, and nothing in the report names that buffer stop as
+  protection. This is about ways that those settings don't bar, and that don't cross the route itself.
 - An approach has `is_in_overlap` exactly if the overlap runs to its node, and just the switches that
   the overlap passes have the purpose `overlap`. The order of the approaches is only tested.
 - `overlap_m` is the sum of the overlap's tracks, and `required_overlap_m` is as described above. The
   overlap is short exactly if the route ends at a signal, and some entry below its speed asks for more.
-- The open approaches in a station's list of routes are exactly those of each route's report, and the
-  two agree on whether its overlap is short.
+- A station's list of routes agrees with each route's report on which approaches are open, and on
+  whether the overlap is short.
 
 **Conflicts**
 - Each route that a train can run is compared with the others, by the settings above. Just the rest
   are named as broken.
 - A page lists exactly the conflicting pairs from its `after` up to its `next`, or to the end, in
-  order. A pair's switches are exactly those that it needs both ways. Reading all of a station's
-  routes in order of id, and putting the page in the reply, are only tested.
+  order. A pair's switches are exactly those that it needs both ways.
 
 **Edits and approvals**
-- An edit touches exactly those nodes and tracks of a route and its search that it changes or removes.
-  If it touches none, the route runs as it did, its overlap is as long, and a new search finds just
-  what the old one did.
-- Of the approved routes that were read, exactly the touched ones are chosen for withdrawal. Reading
-  them, passing the right two layouts and saving the withdrawals are only tested.
-- An approval is only saved if it has the fingerprint of a report of the route, the layout and the
-  rules that its handler has just read, and has a waiver if an approach is open or the overlap is
-  short. That the fingerprint changes whenever the design does is only tested, and so is saving an
-  overlap or its lengths and reading them back.
+- A layout edit touches exactly those nodes and tracks of a route and its search that it changes or
+  removes. If it touches none, the route runs as it did, its overlap is as long, and a new search finds
+  just what the old one did.
+- Exactly the approved routes that it touches are chosen to lose their approval. That the edit is
+  compared with the layout that was approved is only tested.
+- An approval is only saved if it has the fingerprint of the route's current report, and has a waiver
+  if an approach is open or the overlap is short. That the fingerprint changes whenever the design does
+  is only tested.
 - When a call that approves many routes succeeds, each route that was sent comes back exactly once, in
-  the order sent. Its approvals are just those that the call asked the database to add, none with a
-  waiver. A route is skipped exactly when one of the codes above fits what was read of it, and has the
-  first that does. Reading and adding the rows, saving them together and writing the reply as JSON are
-  only tested.
-- The test of an edit's revision passes exactly when that's the current one, and then adds 1. That
-  each `PUT` makes that test, and saves the new revision with its edit, is only tested.
+  the order sent. A route is skipped exactly when one of the codes above fits, and has the first that
+  does. The reply names just the approvals that the call adds, and none has a waiver. That they're
+  saved together or not at all is only tested.
+- The check of an edit's `revision` passes exactly when that's the current one, and then adds 1. That
+  each `PUT` makes that check is only tested.
 
 ### Checked at run time
 The database refuses a commit that would break any of these:
