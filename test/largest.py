@@ -27,7 +27,8 @@ def send(token, method, path, body=None, expect=None, timed=None):
     text = reply.read()
     if timed:
         print(f"{timed}: {time.monotonic() - began:.2f} s, {len(text):,} bytes", flush=True)
-    assert reply.status == expect if expect else reply.status < 300, (path, reply.status, text[:300])
+    allowed = expect if isinstance(expect, tuple) else [expect] if expect else range(300)
+    assert reply.status in allowed, (path, reply.status, text[:300])
     return text
 
 
@@ -314,19 +315,24 @@ def wait_until_up():
     sys.exit("the server didn't start")
 
 
+def add_project(rules):
+    """Returns a new project, with its designer's and its checker's tokens."""
+    project = f"/projects/{call(ADMIN, 'POST', '/projects', {'name': 'Largest'})['id']}"
+    people = add_member(project, "designer"), add_member(project, "checker")
+    call(people[0], "PUT", f"{project}/rules", {**rules, "revision": 1})
+    return project, people
+
+
 @contextmanager
-def serving():
-    """Runs the server, and yields a project with its designer's and its checker's tokens."""
-    server = subprocess.Popen([os.environ["PROGRAM"]], env={**os.environ, "ADMIN_TOKEN": ADMIN})
+def serving(**settings):
+    """Runs the server, and yields a project as add_project does."""
+    server = subprocess.Popen([os.environ["PROGRAM"]], env={**os.environ, "ADMIN_TOKEN": ADMIN, **settings})
     try:
         wait_until_up()
-        project = f"/projects/{call(ADMIN, 'POST', '/projects', {'name': 'Largest'})['id']}"
-        people = add_member(project, "designer"), add_member(project, "checker")
-        rules = {"protecting_kinds": ["powered_switch", "buffer_stop"], "revision": 1}
+        rules = {"protecting_kinds": ["powered_switch", "buffer_stop"]}
         rules |= {"min_signal_distance_m": 0, "max_signal_speed_kmh": 1}
         rules["overlap_lengths"] = [{"above_kmh": 999 - n, "length_m": 1_000_000} for n in range(10)]
-        call(people[0], "PUT", f"{project}/rules", rules)
-        yield project, people
+        yield add_project(rules)
     finally:
         server.terminate()
         server.wait()
