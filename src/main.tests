@@ -1,11 +1,12 @@
 // These tests run the real server beside an empty database, on a simulated network and clock.
 import json { Json }
 import keys { FakeKeys }
+import random
 import sql
 import tasks
 import server/access_test { Customer }
 import server/db { Schema }
-import server/scenarios { Reply, TestClient, anonymous, as_user }
+import server/scenarios { Reply, TestClient, anonymous, as_user, set_peer, wait }
 import server/test_db
 import ./rail/layout { Kind }
 import ./rail/rules { Rules }
@@ -1538,6 +1539,88 @@ test "if the database refuses a call's last approval, its first isn't saved eith
 
     expect yard.send(yard.all()).status() == 400
     expect yard.saved().is_empty()
+  })
+}
+
+// ## Edits while checkers work
+
+// An edit that touches "A to B" and leaves "B to East", or one of the rules, which touches both.
+fn Yard.edit_design(self, edited: Str) -> Reply {
+  if edited == "layout" { @lengthen_t4() } else { @team.set_rules(stricter_rules()) }
+}
+
+// A copy of "A to B", as its checker read it.
+fn Yard.add_copy(self, number: Int) -> Seen {
+  body = route_body("A T2 T3", 120, "Copy {number}")
+  @team.read(
+    "{@station}/routes/{@team.designer.client.post("{@station}/routes", body).int_at("id")}"
+  )
+}
+
+// Approves the route, alone or as one of many, and returns "saved" or the refusal's code.
+fn Yard.approve(self, route: Seen, is_batch: Bool) -> Text {
+  if is_batch {
+    reply = @send([route])
+    expect reply.status() == 200
+    return if reply.int_at("approved.size") == 1 {
+      "saved"
+    } else {
+      reply.text_at("skipped.0.code")
+    }
+  }
+
+  body = json.object().put("fingerprint", route.fingerprint).finish()
+  reply = @team.checker.client.post("{@url(route)}/approval", body)
+  expect reply.status() is 201 | 409
+  if reply.status() == 201 { "saved" } else { reply.text_at("code") }
+}
+
+fn Yard.revoke(self, route: Seen) -> Int {
+  @team.checker.client.delete("{@url(route)}/approval").status()
+}
+
+shared port Progress = EditProgress { finish, has_finished }
+shared type EditProgress { is_over: Bool = false }
+
+fn EditProgress.finish(edit self) { @is_over = true }
+fn EditProgress.has_finished(self) -> Bool { @is_over }
+
+// The database is slow enough that an edit takes seconds. Each checker has a route of their own.
+test "however others approve and revoke, an edit is saved and they get their usual answers" (
+  seed: u64,
+) with Progress = EditProgress {} {
+  set_time_limit(120s)
+  var rng = random.new(seed)
+  edited = if rng.chance(0.5) { "layout" } else { "rules" }
+  checkers = List.filled_by(1 + rng.below(6), _ => {
+    (rng.below(2), rng.chance(0.5), Duration.from_ms(rng.below(2_000)))
+  })
+
+  with_server(() => {
+    yards = [add_team("north").add_yard(), add_team("south").add_yard()]
+    routes = List.filled_by(checkers.size, at => yards[checkers[at].0].add_copy(at))
+    expect outcome_of(yards[0].send([yards[0].to_b])) == "1; "
+    set_peer("sql", :slow(Duration.from_ms(200 + rng.below(400))))
+    _ = tasks.map_index(checkers.size + 1, at => {
+      (project, is_batch, pause) = checkers.get(at) else {
+        expect yards[0].edit_design(edited).status() == 200
+        return Progress.finish()
+      }
+
+      // Only the edited project's checkers may find that the edit came first.
+      while not Progress.has_finished() {
+        verdict = yards[project].approve(routes[at], is_batch)
+        if project == 0 and verdict == "stale" { return }
+        expect verdict == "saved"
+        wait(pause)
+        if project == 0 and Progress.has_finished() { return }
+        status = yards[project].revoke(routes[at])
+        expect status == 204 or (project == 0 and status == 404)
+      }
+    })
+
+    set_peer("sql", :ok)
+    expect not yards.any(yard => yard.are_approved().has(true))
   })
 }
 
