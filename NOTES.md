@@ -27,6 +27,8 @@
 14. When I approve many routes in one call, every route that I send comes back exactly once, as
     approved or as skipped, and the reply is true of what was saved.
 15. One call's approvals are saved together, or not at all.
+16. Other people's approving and revoking never keeps my edit from being saved, and no approval
+    outlasts an edit that touches its route.
 
 ## Other rules
 
@@ -60,6 +62,8 @@
 - The rules' `protecting_kinds` are saved in one fixed order, and their `overlap_lengths` by rising
   `above_kmh`, however they were entered. Another order isn't a change.
 - Two `overlap_lengths` with one `above_kmh` are refused even if their lengths are the same.
+- An approval that arrives during an edit waits for it, and is then judged by the new design.
+- A designer who is removed during their edit gets 404, and it isn't saved.
 
 ### Approvals
 - A checker is independent if they have never been a designer in that project. So a person's duty in

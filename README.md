@@ -14,9 +14,8 @@ It's an HTTP service on Postgres 14 or later, written in Stet. NOTES.md has the 
     stet run        # serves http://127.0.0.1:8080, on a development database
     stet release    # writes a release to out/, which runs on the Postgres that DATABASE_URL names
 
-Stop any release from before overlaps before you start this one. It ignores overlaps and their lengths,
-so it would give and keep approvals that it shouldn't. It won't start again once the database has been
-migrated.
+Any number of copies can share a database, but stop any earlier release before you start this one. Its
+writes don't take turns with this one's, so an approval could outlast an edit that touches its route.
 
 With the server running, and the same `ADMIN_TOKEN`, this sets up a project and reviews one route:
 
@@ -131,6 +130,9 @@ Every call has a bearer token. Below, P is `/projects/:project`, S is `P/station
   `broken_route_ids`.
 - A write from any but the current `revision` or `fingerprint` gets 409 `stale`. A write may have an
   `idempotency-key`.
+- A project's writes take turns. A designer's waits for those that are under way, and then runs alone.
+  Checkers' run side by side, up to four on each copy of the server. A write that has taken 10 minutes,
+  counting its wait, gets 503. Reads and other projects' calls don't wait for a turn.
 - A project has up to 1,000 stations, a station up to 2,000 nodes and 1,000 routes, and a route up to
   100 tracks, counting its overlap's. A name has up to 100 bytes, and a track is up to 1,000 km long.
 
@@ -233,6 +235,8 @@ and putting it in the reply.
   the order sent. A route is skipped exactly when one of the codes above fits, and has the first that
   does. The reply names just the approvals that the call adds, and none has a waiver. That they're
   saved together or not at all is only tested.
+- Whatever writes a design or an approval has first asked for its project's lock, in the same
+  transaction. That the lock keeps edits and approvals apart, and that each gets its turn, is only tested.
 - The check of an edit's `revision` passes exactly when that's the current one, and then adds 1. That
   each `PUT` makes that check is only tested.
 
@@ -257,6 +261,8 @@ The database refuses a commit that would break any of these:
   - Edits from one revision race with each other, and approvals of one route or many race with each
     other, edits and deletions. A layout edit and a call that approves many routes each meet crashes
     and a lost database.
+  - Layout and rules edits meet checkers who keep approving and revoking, in the same project and in
+    another, on a slow database. While an edit is held up, its project's writes wait, and another's don't.
   - Rows from before headshunts and revisions, and from before overlaps, are migrated, and keep their
     fingerprints and approvals.
   - Each call of the API is made by every kind of caller. For a fixed list of requests, an outsider's
@@ -268,3 +274,6 @@ The database refuses a commit that would break any of these:
   slowest edit took 21 s and the slowest page 8 s.
 - test/batches.py approves 50 of the longest routes in one call, which took about 1 s, or 9 s in the
   contrived layout. It also sends eight calls for the same routes at once.
+- test/busy_edits.py edits a double track with 850 approved routes while checkers work, on a database
+  that's 3 ms away, which took 0.1 s. test/slow_edits.py makes a 6 s edit among 42 busy checkers, on two
+  copies of the server.

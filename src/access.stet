@@ -84,8 +84,13 @@ pub Checker is verbs.Caller<Text> {
 }
 
 fn let_in(by: SignedIn<Text>, given: InProject, edit tx: Tx) -> Member {
-  (project, found) = Members.admit_in(edit tx, by.owner(), given.project)
+  // The project's lock is left to turns.stet, which lets checkers share it.
+  (project, found) = Members.admit_in(edit tx, by.owner(), given.project, lock: false)
   Member { project, account_id: found.account_id, duty: found.duty }
+}
+
+pub fn Member.project_id(self) -> Int {
+  @project.id.to_int() else panic("a project's id is a number")
 }
 
 // ## Tables
@@ -181,6 +186,14 @@ pub fn Designer.routes(self) -> sql.Writable<Routes> { Routes.writable(@member.p
 pub fn Member.approvals(self) -> sql.Rows<Approvals> { Approvals.readable(@project) }
 
 pub fn Checker.approvals(self) -> sql.Writable<Approvals> { Approvals.writable(@member.project) }
+
+// Checkers work side by side, so each locks routes before asking whether they're approved. The
+// order is fixed, so that two calls can't deadlock.
+pub fn Checker.lock_routes(self, edit tx: Tx, ids: [Int]) {
+  tx.execute("""
+    select id from {Routes.writable(@member.project)} where id = any({ids}) order by id for update
+    """)
+}
 
 pub type Cause = revoked | layout_edit | route_edit | rules_edit | route_deleted
 pub Cause is Json

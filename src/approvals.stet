@@ -17,15 +17,28 @@ import ./rail/report { Report }
 import ./rail/rules { Rules }
 import ./routes { Saved }
 import ./stations
+import ./turns
 import ./wire { Added, Paging }
 
 pub fn add_routes(edit router: http.Router<Text>) {
   router.query("GET /projects/:project/stations/:station/approvals", list_station_approvals)
   router.query("GET /projects/:project/stations/:station/routes/:route/approvals", list_approvals)
-  router.change("DELETE /projects/:project/stations/:station/routes/:route/approval", revoke)
+  turns.change(
+    edit router,
+    "DELETE /projects/:project/stations/:station/routes/:route/approval",
+    revoke,
+  )
   router.with(http.Options { cpu: 2s }, searching => {
-    searching.change("POST /projects/:project/stations/:station/routes/:route/approval", approve)
-    searching.change("POST /projects/:project/stations/:station/approvals", approve_many)
+    turns.change(
+      edit searching,
+      "POST /projects/:project/stations/:station/routes/:route/approval",
+      approve,
+    )
+    turns.change(
+      edit searching,
+      "POST /projects/:project/stations/:station/approvals",
+      approve_many,
+    )
   })
 }
 
@@ -86,6 +99,7 @@ fn approve(
 
   claim if succeeds { save returned _ }
 
+  checker.lock_routes(edit tx, [route])
   saved = routes.find(checker.member, edit tx, station, route)
   if saved.is_approved {
     fail error.conflict("the route is already approved", code: "approved")
@@ -158,8 +172,9 @@ fn approve_many(checker: Checker, edit tx: Tx, station: Int, batch: Batch) -> Ou
   layout = stations.layout_of(checker.member, edit tx, station)
   rules = projects.rules_of(checker.member, edit tx)
 
-  // Every call saves in order of id, so that two calls for the same routes can't deadlock.
+  // The approvals are numbered in the order of their routes' ids.
   by_id = batch.routes.sorted_by(sent => sent.route_id)
+  checker.lock_routes(edit tx, by_id.map(sent => sent.route_id))
   var verdicts = Map<Int, Verdict>()
   for at, entry in by_id {
     invariant every done in by_id[..at] {
@@ -316,6 +331,7 @@ fn save(checker: Checker, edit tx: Tx, station: Int, route: Saved, decision: Dec
 
 // Any of the project's checkers may, since the one who gave it may have left.
 fn revoke(checker: Checker, edit tx: Tx, station: Int, route: Int) {
+  checker.lock_routes(edit tx, [route])
   if not routes.find(checker.member, edit tx, station, route).is_approved { fail error.not_found() }
   checker.member.withdraw(edit tx, "route_id = {route}", :revoked)
 }

@@ -8,6 +8,8 @@ import system
 import server/config
 import server/db { Db, Tx }
 import server/http
+import server/slots
+import server/verbs
 import ./access { Role }
 import ./accounts
 import ./approvals
@@ -16,11 +18,22 @@ import ./projects
 import ./reviews
 import ./routes
 import ./stations
+import ./turns
 import ./wire
 
 // An approval can only be added by the functions whose claims say when it may.
 claim never uses access.Checker.approvals except [approvals.save]
 claim never uses approvals.save except [approvals.approve, approvals.approve_many]
+
+// A design or an approval is only written once its transaction has asked for the project's lock.
+claim before access.Designer.own_project(_) inside verbs.change_once { turns.Turn.lock returned _ }
+claim before access.Designer.stations(_) inside verbs.change_once { turns.Turn.lock returned _ }
+claim before access.Designer.routes(_) inside verbs.change_once { turns.Turn.lock returned _ }
+claim before access.Checker.approvals(_) inside verbs.change_once { turns.Turn.lock returned _ }
+
+claim before access.Member.withdraw(_, _, _, _, _) inside verbs.change_once {
+  turns.Turn.lock returned _
+}
 
 fn add_routes(edit router: http.Router<Text>) {
   accounts.add_routes(edit router)
@@ -47,23 +60,25 @@ fn main() {
   // Check the settings first, since a migration can't be undone.
   http_config.validate(host)
 
-  // Transactions behave as if they ran one at a time, across all copies of the server. So what a
-  // handler has checked is still true when it commits.
-  var opened = db.open_from_settings(db.all_serializable())
+  // What a handler has checked is still true when it commits, because a project's writes take
+  // turns. A long serializable transaction would keep losing to short ones, even of other projects.
+  var opened = db.open_from_settings(db.all_read_committed())
   opened.migrate<database.Migrations>()
 
-  // Up to four cores serve requests. They share what's created above, and the database's
-  // connections.
-  cores.each(config.core_count(port), _ => {
-    with Db = opened {
-      http.serve(
-        host,
-        port,
-        http_config,
-        request => access.sign_in(request, admin_token),
-        wire.errors,
-        add_routes,
-      )
-    }
-  })
+  // Up to four cores serve requests. They share what's created above, the database's
+  // connections, and the projects' queues.
+  with slots.Slots = slots.SlotTable.new() {
+    cores.each(config.core_count(port), _ => {
+      with Db = opened {
+        http.serve(
+          host,
+          port,
+          http_config,
+          request => access.sign_in(request, admin_token),
+          wire.errors,
+          add_routes,
+        )
+      }
+    })
+  }
 }

@@ -1624,6 +1624,74 @@ test "however others approve and revoke, an edit is saved and they get their usu
   })
 }
 
+// Keeps any edit from withdrawing an approval of this route until `meanwhile` is over.
+fn holding_up(route: Seen, meanwhile: fn()) {
+  var direct = test_db.of_scene()
+  direct.idle_transaction_timeout = none
+  with db.Pool = db.new_pool(), db.Db = direct {
+    db.transaction_no_retry(tx => {
+      _ = tx.all<Int>("select id from approval where route_id = {route.route_id} for update")
+      meanwhile()
+    })
+  }
+}
+
+// More calls wait than there are connections, and for longer than a request usually has.
+test "a project's writes wait for its edit, and other projects' don't" {
+  edited = each("layout", "rules")
+  with_server(() => {
+    (north, south) = (add_team("north").add_yard(), add_team("south").add_yard())
+    copies = List.filled_by(20, at => north.add_copy(at))
+    expect outcome_of(north.send([north.to_b, north.to_east])) == "1, 2; "
+    _ = tasks.map_index(copies.size + 3, at => {
+      if at == 0 {
+        return holding_up(north.to_b, () => {
+          wait(3s)
+          expect south.approve(south.to_b, is_batch: false) == "saved"
+          expect south.revoke(south.to_b) == 204 and south.edit_design(edited).status() == 200
+          expect south.team.checker.client.delete("{north.url(north.to_b)}/approval").status()
+            == 404
+          expect north.are_approved()[0]
+          wait(40s)
+        })
+      }
+
+      wait(if at == 1 { 1s } else { 2s })
+      match at {
+        1 => expect north.edit_design(edited).status() == 200
+        2 => expect north.revoke(north.to_east) == if edited == "layout" { 204 } else { 404 }
+        else => expect north.approve(copies[at - 3], is_batch: at % 2 == 0) == "stale"
+      }
+    })
+
+    expect not north.are_approved().has(true)
+  })
+}
+
+test "of two revocations that race, one is saved" {
+  with_server(() => {
+    yard = add_team().add_yard()
+    expect outcome_of(yard.send([yard.to_b])) == "1; "
+    statuses = simulate(only: [], () => tasks.map_index(2, _ => yard.revoke(yard.to_b)))
+    expect statuses.sorted() == [204, 404]
+  })
+}
+
+test "an approval that races with its checker's removal is saved, or else gets 404" {
+  with_server(() => {
+    yard = add_team().add_yard()
+    Team { project, designer, checker } = yard.team
+    statuses = simulate(only: [], () => tasks.map_index(2, at => {
+      if at == 0 { return yard.send([yard.to_b]).status() }
+      admin().delete("{project}/members/{checker.id}").status()
+    }))
+
+    expect statuses[0] is 200 | 404 and statuses[1] == 204
+    expect designer.client.get("{yard.station}/approvals").int_at("items.size")
+      == if statuses[0] == 200 { 1 } else { 0 }
+  })
+}
+
 // ## Upgrades
 
 // What the program saved before it had headshunts and revisions. It found this route protected, and

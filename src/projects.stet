@@ -11,6 +11,7 @@ import ./names { Name }
 import ./rail/layout { Meters }
 import ./rail/path { Speed }
 import ./rail/rules { OverlapLengths, ProtectingKinds, Rules }
+import ./turns
 import ./wire { Added, Paging, Revised }
 
 pub fn add_routes(edit router: http.Router<Text>) {
@@ -20,7 +21,7 @@ pub fn add_routes(edit router: http.Router<Text>) {
   router.change("PUT /projects/:project/members/:account", add_member)
   router.change("DELETE /projects/:project/members/:account", remove_member)
   router.query("GET /projects/:project/rules", show_rules)
-  router.change("PUT /projects/:project/rules", set_rules)
+  turns.change(edit router, "PUT /projects/:project/rules", set_rules)
 }
 
 data Project is Json, Row { id: Int, name: Text }

@@ -6,19 +6,23 @@ import sql { Row }
 import server/db { Tx }
 import server/http { Created }
 import server/row
-import server/verbs { Verbs }
 import ./access { Designer, Member }
 import ./names { Name }
 import ./rail/path { Path, Route, Speed, TrackNames }
 import ./stations
+import ./turns
 import ./wire { Added, Revised }
 
 const max_routes = 1_000
 
 pub fn add_routes(edit router: http.Router<Text>) {
-  router.change("POST /projects/:project/stations/:station/routes", add_route)
-  router.change("PUT /projects/:project/stations/:station/routes/:route", edit_route)
-  router.change("DELETE /projects/:project/stations/:station/routes/:route", delete_route)
+  turns.change(edit router, "POST /projects/:project/stations/:station/routes", add_route)
+  turns.change(edit router, "PUT /projects/:project/stations/:station/routes/:route", edit_route)
+  turns.change(
+    edit router,
+    "DELETE /projects/:project/stations/:station/routes/:route",
+    delete_route,
+  )
 }
 
 pub data Saved is Json, Row {

@@ -14,10 +14,15 @@ import ./rail/layout { Layout, Plan }
 import ./rail/path { Path }
 import ./rail/rules { Rules }
 import ./routes { Saved }
+import ./turns
 import ./wire { Added, Paging }
 
 const max_stations = 1_000
 const parts_in_history = 20
+
+// The project's other writes wait for an edit, so it has to end. Only its own searches count, so
+// that other people's work can't use this up.
+const max_search_time = 30s
 
 pub fn add_routes(edit router: http.Router<Text>) {
   router.read("GET /projects/:project/stations", list_stations)
@@ -25,8 +30,8 @@ pub fn add_routes(edit router: http.Router<Text>) {
 
   // An edit searches from every approved route, which takes several seconds at the limits.
   router.with(http.Options { max_body: 4_000_000, cpu: 10s }, large => {
-    large.change("POST /projects/:project/stations", add_station)
-    large.change("PUT /projects/:project/stations/:station", edit_station)
+    turns.change(edit large, "POST /projects/:project/stations", add_station)
+    turns.change(edit large, "PUT /projects/:project/stations/:station", edit_station)
   })
 }
 
@@ -123,14 +128,21 @@ fn withdrawals(
     }
   }
 
-  var due = List<Withdrawal>()
+  var due = List<Withdrawal>(), search_time = 0s, next_pause = 0s
   for saved in approved {
-    // The searches together can take longer than the database lets a transaction sit idle, so each
-    // begins with a statement. Waiting for it also gives other requests a turn.
-    _ = tx.one<Int>("select 1")
+    if search_time > max_search_time { fail error.unavailable("the edit's searches took too long") }
 
+    // The searches together can take longer than the database lets a transaction sit idle, so they
+    // pause for a statement. Waiting for it also gives other requests a turn.
+    if search_time >= next_pause {
+      _ = tx.one<Int>("select 1")
+      next_pause = search_time + 10ms
+    }
+
+    began = Clock.monotonic()
     path = Path(before, saved.route()) catch _ { panic("an edit that breaks a route withdraws it") }
     touched = edits.touched_by_edit(before, after, rules, path)
+    search_time += Clock.monotonic() - began
     if touched.is_empty() { continue }
     due.push(Withdrawal { route_id: saved.id, touched: touched.first(parts_in_history) })
   }

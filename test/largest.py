@@ -6,7 +6,7 @@ stem, which comes in several shapes and is open in each, so every route searches
 The argument is the number of routes, which slow/ raises to the limit. It then tries more shapes too,
 and runs the half that's otherwise left to many_routes.py.
 """
-import json, os, subprocess, sys, time, urllib.error, urllib.request
+import json, os, subprocess, sys, time, urllib.error, urllib.parse, urllib.request
 from concurrent.futures import ThreadPoolExecutor
 from contextlib import contextmanager
 
@@ -18,7 +18,7 @@ ADMIN = "the-admin-token-for-this-script"
 def send(token, method, path, body=None, expect=None, timed=None):
     headers = {"authorization": f"Bearer {token}", "content-type": "application/json"}
     data = None if body is None else json.dumps(body).encode()
-    request = urllib.request.Request(os.environ["URL"] + path, data, headers, method=method)
+    request = urllib.request.Request(urllib.parse.urljoin(os.environ["URL"], path), data, headers, method=method)
     began = time.monotonic()
     try:
         reply = urllib.request.urlopen(request, timeout=120)
@@ -306,10 +306,10 @@ def read_together(project, designer, checker, shape, count):
         assert all(readers.map(lambda _: send(checker, "GET", url) == report, range(2 * count)))
 
 
-def wait_until_up():
+def wait_until_up(url):
     for _ in range(600):
         try:
-            return urllib.request.urlopen(os.environ["URL"] + "/healthz", timeout=5)
+            return urllib.request.urlopen(url + "/healthz", timeout=5)
         except OSError:
             time.sleep(0.1)
     sys.exit("the server didn't start")
@@ -326,9 +326,10 @@ def add_project(rules):
 @contextmanager
 def serving(**settings):
     """Runs the server, and yields a project as add_project does."""
-    server = subprocess.Popen([os.environ["PROGRAM"]], env={**os.environ, "ADMIN_TOKEN": ADMIN, **settings})
+    settings = {**os.environ, "ADMIN_TOKEN": ADMIN, **settings}
+    server = subprocess.Popen([settings["PROGRAM"]], env=settings)
     try:
-        wait_until_up()
+        wait_until_up(settings["URL"])
         rules = {"protecting_kinds": ["powered_switch", "buffer_stop"]}
         rules |= {"min_signal_distance_m": 0, "max_signal_speed_kmh": 1}
         rules["overlap_lengths"] = [{"above_kmh": 999 - n, "length_m": 1_000_000} for n in range(10)]

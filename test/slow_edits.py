@@ -1,0 +1,79 @@
+#!/usr/bin/env python3
+"""Edits the layout that's contrived to slow the search, with two copies of the server on one database."""
+import os, sys, threading, time
+from concurrent.futures import ThreadPoolExecutor
+
+sys.dont_write_bytecode = True
+from largest import add_station, call, largest_layout, line, serving, shortcuts
+
+OTHER_PORT = str(int(os.environ["PORT"]) + 1)
+COPIES = [os.environ["URL"], f"http://127.0.0.1:{OTHER_PORT}"]
+
+
+class Station:
+    """The largest layout of a shape, with copies of its short route."""
+
+    def __init__(self, project, people, shape, count, approved):
+        self.designer, self.checker = people
+        self.layout, short, _, _ = largest_layout(shape)
+        self.url, self.ids = add_station(project, self.designer, self.layout, short, count)
+        report = call(self.checker, "GET", f"{self.url}/routes/{self.ids[0]}")["report"]
+        self.decision = {"fingerprint": report["fingerprint"], "waiver": "Agreed."}
+        self.last_searched = self.layout["tracks"][report["searched"][-1]["track"]]
+        with ThreadPoolExecutor(4) as checkers:
+            list(checkers.map(self.approve, self.ids[:approved]))
+
+    def approve(self, id, copy=COPIES[0], expect=201):
+        return call(self.checker, "POST", f"{copy}{self.url}/routes/{id}/approval", self.decision, expect)
+
+    def revoke(self, id, copy=COPIES[0], expect=204):
+        call(self.checker, "DELETE", f"{copy}{self.url}/routes/{id}/approval", expect=expect)
+
+    def save(self, name, revision, timed, expect=200):
+        body = {"name": name, "revision": revision, "layout": self.layout}
+        return call(self.designer, "PUT", self.url, body, expect, timed)
+
+    def approved(self):
+        ids, page = [], {"next": ""}
+        while "next" in page:
+            page = call(self.checker, "GET", f"{self.url}/approvals?after={page['next']}")
+            ids += [row["route_id"] for row in page["items"] if row["withdrawn_at"] is None]
+        return sorted(ids)
+
+
+def edit_among_checkers(own, other):
+    """Each copy has more busy checkers in the edited project than it has connections."""
+    station = Station(*own, shortcuts, count=50, approved=50)
+    beside, elsewhere = Station(*own, line, count=40, approved=0), Station(*other, line, count=2, approved=0)
+    is_over = threading.Event()
+
+    def work(where, at):
+        """Returns the longest that an approval and its revocation took."""
+        longest = 0
+        while not is_over.is_set():
+            began = time.monotonic()
+            where.approve(where.ids[at], COPIES[at % 2])
+            where.revoke(where.ids[at], COPIES[at % 2])
+            longest = max(longest, time.monotonic() - began)
+        return longest
+
+    station.last_searched["length_m"] = 999
+    with ThreadPoolExecutor(42) as checkers:
+        waiting = [checkers.submit(work, beside, at) for at in range(40)]
+        outside = [checkers.submit(work, elsewhere, at) for at in range(2)]
+        try:
+            time.sleep(1)
+            began = time.monotonic()
+            edited = station.save("Largest", 1, "edit among 42 checkers")
+            took = time.monotonic() - began
+        finally:
+            is_over.set()
+    longest = [max(checker.result() for checker in group) for group in (waiting, outside)]
+    print("its own checkers took up to {:.2f} s, and another project's {:.2f} s".format(*longest))
+    assert longest[1] < took * 0.75, "another project waited for the edit"
+    assert edited["withdrawn_route_ids"] == station.ids and station.approved() == []
+
+
+if __name__ == "__main__":
+    with serving() as own, serving(PORT=OTHER_PORT, URL=COPIES[1]) as other:
+        edit_among_checkers(own, other)
