@@ -1668,6 +1668,25 @@ test "a project's writes wait for its edit, and other projects' don't" {
   })
 }
 
+// To check its rules, the database locks rows of st_rule_turns until the commit. All projects share
+// those, by a hash, so an edit that locked some for each route would hold up other projects'
+// writes.
+test "an edit takes no more of the locks that projects share if it withdraws more approvals" {
+  edited = each("layout", "rules")
+  with_server(() => {
+    locked = [1, 10].map(count => {
+      yard = add_team("project {count}").add_yard()
+      copies = List.filled_by(count, at => yard.add_copy(at))
+      expect yard.send(copies).int_at("approved.size") == count
+      before = test_db.rows("select id, turns from st_rule_turns")
+      expect yard.edit_design(edited).status() == 200
+      test_db.rows("select id, turns from st_rule_turns").count(row => not before.has(row))
+    })
+
+    expect locked[0] > 0 and locked[1] == locked[0]
+  })
+}
+
 test "of two revocations that race, one is saved" {
   with_server(() => {
     yard = add_team().add_yard()
