@@ -16,6 +16,7 @@ It's an HTTP service on Postgres 14 or later, written in Stet. NOTES.md has the 
 
 Any number of copies can share a database, but stop any earlier release before you start this one. Its
 writes don't take turns with this one's, so an approval could outlast an edit that touches its route.
+It won't start again once the database has been migrated.
 
 With the server running, and the same `ADMIN_TOKEN`, this sets up a project and reviews one route:
 

@@ -235,5 +235,31 @@ pub Migrations is db.Schema {
             and approval.withdrawn_at is null)
         """,
     ),
+    // A rule takes a lock for each value that it matches with `=`, from a set that all projects
+    // share. So these match a route with `between`, and an edit that withdraws many approvals takes
+    // just its project's. An older build's writes wouldn't take turns with this one's.
+    db_rules.on_update(
+      "route_change_withdraws",
+      "route",
+      """
+        (new.station_id = old.station_id and new.start = old.start and new.tracks = old.tracks
+            and new.overlap = old.overlap and new.speed_kmh = old.speed_kmh)
+          or not exists (select 1 from approval
+            where approval.project_id = new.project_id and approval.route_id between new.id and new.id
+              and approval.withdrawn_at is null)
+        """,
+    ).block_rollback(),
+    db_rules.on_delete(
+      "route_removal_withdraws",
+      "route",
+      """
+        not exists (select 1 from approval
+          where approval.project_id = old.project_id and approval.route_id between old.id and old.id
+            and approval.withdrawn_at is null)
+        """,
+    ),
+    db_rules.drop("route_edit_withdraws"),
+    db_rules.drop("overlap_edit_withdraws"),
+    db_rules.drop("route_delete_withdraws"),
   ]
 }
