@@ -1235,7 +1235,7 @@ test "overlap lengths in another order keep an approval, and another length with
 // ## Approving many routes
 
 // What a checker sends of a route whose report they have read.
-pub data Seen is Json { route_id: Int, fingerprint: Text }
+pub data Seen is Json { route_id: Int, fingerprint: Text, route_name: Text? = none }
 
 fn Team.read(self, route: Str) -> Seen {
   shown = @checker.client.get(route)
@@ -1542,6 +1542,76 @@ test "if the database refuses a call's last approval, its first isn't saved eith
   })
 }
 
+// ## The name that a checker saw
+
+fn Seen.named(self, route_name: Str) -> Seen { Seen { ..copy self, route_name } }
+
+fn Yard.rename(self, route: Seen, name: Str) {
+  shown = @team.designer.client.get(@url(route))
+  body = json.object()
+    .put("name", name)
+    .put("start", shown.text_at("start"))
+    .put("tracks", json.decode<List<Text>>(shown.json_at("tracks")))
+    .put("speed_kmh", shown.int_at("speed_kmh"))
+    .put("revision", shown.int_at("revision"))
+  expect @team.designer.client.put(@url(route), body.finish()).status() == 200
+}
+
+test "an approval that sends any but the route's current name is stale" {
+  with_server(() => {
+    yard = add_team().add_yard()
+    yard.rename(yard.to_yard, "Old")
+    yard.rename(yard.to_b, "A to Yard")
+    for name in ["A to B", "a to yard", "A to Yard ", "", "A to Yard\u{0}", "x".repeat(101)] {
+      for is_batch in [false, true] {
+        expect yard.approve(yard.to_b.named(name), is_batch) == "stale"
+      }
+    }
+
+    expect yard.approve(yard.to_yard.named("A to Yard"), is_batch: false) == "stale"
+    expect yard.approvals().int_at("items.size") == 0
+    expect yard.approve(yard.to_b.named("A to Yard"), is_batch: false) == "saved"
+    expect yard.approvals().text_at("items.0.route_name") == "A to Yard"
+    expect yard.approve(yard.to_b.named("A to B"), is_batch: false) == "approved"
+    expect yard.team.approve(yard.url(yard.to_east)).status() == 201
+  })
+}
+
+test "one call skips a route that's been renamed since it was read" {
+  with_server(() => {
+    yard = add_team().add_yard()
+    yard.rename(yard.to_b, "Main")
+    yard.rename(yard.to_yard, "Old")
+    to_east = yard.to_east.named("B to East")
+    expect outcome_of(yard.send([
+      yard.to_b.named("A to B"),
+      to_east,
+      yard.to_yard.named("A to Yard"),
+    ])) == "2; 1 stale, 3 stale"
+
+    yard.rename(yard.to_east, "Exit")
+    expect outcome_of(yard.send([yard.to_b.named("Main"), to_east, yard.to_yard.named("Old")]))
+      == "1; 2 approved, 3 needs_waiver"
+  })
+}
+
+test "an approval that races with a rename never records the new name" {
+  is_batch = each(false, true)
+  with_server(() => {
+    yard = add_team().add_yard()
+    renamed = route_body("A T2 T3", 120, "Main", revision: 1)
+    replies = simulate(only: [], () => tasks.map_index(2, at => {
+      if at == 0 { return yard.approve(yard.to_b.named("A to B"), is_batch) }
+      "{yard.team.designer.client.put(yard.url(yard.to_b), renamed).status()}"
+    }))
+
+    expect replies[0] is "saved" | "stale" and replies[1] == "200"
+    listed = yard.approvals()
+    expect listed.int_at("items.size") == if replies[0] == "saved" { 1 } else { 0 }
+    expect not listed.contains("Main")
+  })
+}
+
 // ## Edits while checkers work
 
 // An edit that touches "A to B" and leaves "B to East", or one of the rules, which touches both.
@@ -1569,8 +1639,8 @@ fn Yard.approve(self, route: Seen, is_batch: Bool) -> Text {
     }
   }
 
-  body = json.object().put("fingerprint", route.fingerprint).finish()
-  reply = @team.checker.client.post("{@url(route)}/approval", body)
+  body = json.object().put("fingerprint", route.fingerprint).put("route_name", route.route_name)
+  reply = @team.checker.client.post("{@url(route)}/approval", body.finish())
   expect reply.status() is 201 | 409
   if reply.status() == 201 { "saved" } else { reply.text_at("code") }
 }
