@@ -25,7 +25,8 @@ type Station { url: Text, plans: List<Plan>, given: List<Given> = [] }
 
 fn Station.plan(self) -> read Plan { @plans[@plans.size - 1] }
 
-data Reading { fingerprint: Text, design: Design }
+// It has the route's name only if the checker is to send that.
+data Reading { fingerprint: Text, design: Design, route_name: Text? }
 
 // `causes` says why each earlier approval was withdrawn, oldest first.
 type Entered {
@@ -231,7 +232,8 @@ fn History.delete_route(edit self, at: Int) {
 fn History.read(edit self, at: Int) {
   design = @design(@routes[at]) else return
   fingerprint = @team.checker.client.get(@url(@routes[at])).text_at("report.fingerprint")
-  @routes[at].last_read = Reading { fingerprint, design }
+  route_name = if @rng.chance(0.7) { copy @routes[at].name } else { none }
+  @routes[at].last_read = Reading { fingerprint, design, route_name }
 }
 
 // Returns the code that an approval of this reading is refused with, or else "saved".
@@ -240,6 +242,7 @@ fn History.verdict(self, entered: Entered, reading: Reading?, waiver: Str?) -> T
     _ if entered.approved is not none => "approved"
     none => "flawed"
     some(design) if reading?.design != design => "stale"
+    some(_) if reading?.route_name is some(name) and name != entered.name => "stale"
     some(design) if waiver is none and not design.open_sides.is_empty() => "needs_waiver"
     some(design) if waiver is none and design.is_short() => "needs_waiver"
     some(_) => "saved"
@@ -252,7 +255,7 @@ fn History.record_approval(edit self, at: Int, waiver: Str?) {
   @routes[at].approved = reading.design
   @stations[entered.station].given.push(Given {
     route_id: entered.id,
-    route_name: entered.name,
+    route_name: reading.route_name else entered.name,
     fingerprint: reading.fingerprint,
     waiver,
   })
@@ -264,7 +267,11 @@ fn History.approve(edit self, at: Int) {
   reading = entered.last_read else return
   waiver: Str? = if @rng.chance(0.8) { "Agreed." } else { none }
   expected = @verdict(entered, entered.last_read, waiver)
-  body = json.object().put("fingerprint", reading.fingerprint).put("waiver", waiver).finish()
+  body = json.object()
+    .put("fingerprint", reading.fingerprint)
+    .put("route_name", reading.route_name)
+    .put("waiver", waiver)
+    .finish()
   reply = @team.checker.client.post("{@url(entered)}/approval", body)
   expect (if reply.status() == 201 { "saved" } else { reply.text_at("code") }) == expected
   if expected == "saved" { @record_approval(at, waiver) }
@@ -292,7 +299,11 @@ fn History.approve_many(edit self, station: Int) {
   }
 
   entries = sent.map(entered => {
-    Seen { route_id: entered.id, fingerprint: entered.last_read?.fingerprint else "" }
+    Seen {
+      route_id: entered.id,
+      fingerprint: entered.last_read?.fingerprint else "",
+      route_name: entered.last_read?.route_name,
+    }
   })
 
   url = "{@stations[station].url}/approvals"
@@ -447,6 +458,23 @@ test "an approval stands exactly as long as its design is the one that was read"
     for station in 0..history.stations.size {
       history.check_record(station)
       history.check_conflicts(station)
+    }
+  })
+}
+
+test "a reading with a name is good only until the route is renamed" (seed: u64) {
+  set_time_limit(120s)
+  with_server(() => {
+    var history = History.begin(seed)
+    for at in 0..history.routes.size {
+      history.read(at)
+      history.edit_route(at)
+      if history.rng.chance(0.5) { history.approve(at) }
+    }
+
+    for station in 0..history.stations.size {
+      history.approve_many(station)
+      history.check_record(station)
     }
   })
 }
