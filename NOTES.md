@@ -1,9 +1,7 @@
 # Notes
 
 ## Open questions
-- Should `POST S/approvals` skip a route whose overlap is short, but which has no open approach? Its
-  ticket gives `needs_waiver` only for an open approach, and approves "the rest". But the call takes no
-  waiver, so that would break rule 12. Such a route is skipped as `needs_waiver`.
+None.
 
 ## What must always hold
 1. Every side approach of my route ends in a named protection, or is reported as open.
@@ -29,6 +27,7 @@
 15. One call's approvals are saved together, or not at all.
 16. Other people's approving and revoking never keeps my edit from being saved, and no approval
     outlasts an edit that touches its route.
+17. If a checker sends a route's name, the approval never records another.
 
 ## Other rules
 
@@ -78,6 +77,7 @@
   the station's list.
 - An approval's `route_name` is the name that the route had when it was approved. One from before
   names were recorded has the name that its route had at the upgrade.
+- A `route_name` that no route could have, such as an empty one, is `stale`, and not a bad request.
 - An approval from before headshunts were reported stands, so a route may be approved with an open
   headshunt and no waiver.
 - An approval stands after its checker leaves the project. Any of the project's checkers can revoke it.

@@ -57,7 +57,7 @@ api $CHEN GET $S/routes/1     # W2 has to lie left, which protects the approach 
 api $CHEN GET $S/routes       # both of the second route's approaches are open
 api $CHEN GET $S/conflicts    # the two routes need W1 and W2 set both ways
 SEEN=$(api $CHEN GET $S/routes/1 | field '["report"]["fingerprint"]')
-api $CHEN POST $S/routes/1/approval "{\"fingerprint\": \"$SEEN\"}"
+api $CHEN POST $S/routes/1/approval "{\"fingerprint\": \"$SEEN\", \"route_name\": \"A to East\"}"
 ```
 
 ## Layouts, routes and rules
@@ -119,7 +119,7 @@ Every call has a bearer token. Below, P is `/projects/:project`, S is `P/station
 | `GET S/routes` | either | Lists the routes, each with its `revision`, `overlap`, `is_approved`, `open_approaches` and `is_overlap_short` |
 | `GET R` | either | Has the route, its `revision` and the `report`: `switches`, `signals_at_stop`, each of the `approaches` with its ends, all that was `searched`, `overlap_m`, `required_overlap_m`, `is_overlap_short` and a `fingerprint` |
 | `GET S/conflicts` | either | Lists the pairs of routes that need a switch set both ways, for running, an overlap or protection |
-| `POST R/approval` | checker | Approves the report with that `fingerprint`. An open approach or a short overlap needs a written `waiver` |
+| `POST R/approval` | checker | Approves the report with that `fingerprint`, of the route with that `route_name`. An open approach or a short overlap needs a written `waiver` |
 | `POST S/approvals` | checker | Approves many routes at once, as described below |
 | `DELETE R/approval` | checker | Revokes the approval |
 | `GET R/approvals` | either | Lists the route's approvals, newest first, each with its `route_id`, the `route_name` that was approved, and why it was withdrawn |
@@ -131,6 +131,8 @@ Every call has a bearer token. Below, P is `/projects/:project`, S is `P/station
   `broken_route_ids`.
 - A write from any but the current `revision` or `fingerprint` gets 409 `stale`. A write may have an
   `idempotency-key`.
+- A name is no part of a fingerprint, so send the `route_name` that you read with each approval. If it
+  isn't exactly the route's current name, that's `stale` too. If it's left out or null, it isn't checked.
 - A project's writes take turns. A designer's waits for those that are under way, and then runs alone.
   Checkers' run side by side, up to four on each copy of the server. A write that has taken 10 minutes,
   counting its wait, gets 503. Reads and other projects' calls don't wait for a turn.
@@ -140,7 +142,8 @@ Every call has a bearer token. Below, P is `/projects/:project`, S is `P/station
 ### Approving many routes
 `POST S/approvals` takes 1 to 50 different routes, and no waiver:
 
-    {"routes": [{"route_id": 4, "fingerprint": "…"}, {"route_id": 5, "fingerprint": "…"}]}
+    {"routes": [{"route_id": 4, "fingerprint": "…", "route_name": "A to B"},
+                {"route_id": 5, "fingerprint": "…", "route_name": "B to East"}]}
 
 The reply is 200, even if nothing is approved. Both of its lists are in the order that was sent:
 
@@ -154,7 +157,7 @@ together or not at all.
 | `not_found` | The station has no such route |
 | `approved` | The route has a standing approval, which is left as it is |
 | `flawed` | The route is broken |
-| `stale` | The fingerprint isn't the route's current one |
+| `stale` | The fingerprint or the `route_name` isn't the route's current one |
 | `needs_waiver` | An approach is open, or the overlap is short. Use `POST R/approval` |
 
 ## Limits
@@ -232,6 +235,8 @@ and putting it in the reply.
 - An approval is only saved if it has the fingerprint of the route's current report, and has a waiver
   if an approach is open or the overlap is short. That the fingerprint changes whenever the design does
   is only tested.
+- If a checker sends a route's name, alone or among many, the approval is only saved for a route that
+  was read with exactly that name. That it isn't renamed before the commit is checked at run time.
 - When a call that approves many routes succeeds, each route that was sent comes back exactly once, in
   the order sent. A route is skipped exactly when one of the codes above fits, and has the first that
   does. The reply names just the approvals that the call adds, and none has a waiver. That they're

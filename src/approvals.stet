@@ -46,19 +46,26 @@ type Waiver = Text
   where not unicode.trim(it).is_empty() and it.size <= 10_000,
     "must give a reason, in at most 10,000 bytes"
 
-data Decision is Json { fingerprint: Text, waiver: Waiver? = none }
+data Decision is Json { fingerprint: Text, route_name: Text? = none, waiver: Waiver? = none }
+
+// A name is no part of a fingerprint, so a checker may send the one that they read.
+fn is_renamed(route: Saved, name_read: Text?) -> Bool {
+  name_read is some(name) and name != route.name
+}
 
 // All but `stale` need a waiver.
 type Refusal = stale | open | short | open_and_short
 
-fn refusal(current: Report, decision: Decision) -> Refusal? {
+fn refusal(route: Saved, current: Report, decision: Decision) -> Refusal? {
   claim (result is none)
     == (decision.fingerprint == current.fingerprint
+      and (decision.route_name is none or decision.route_name == route.name)
       and (decision.waiver is not none
         or (not current.is_overlap_short
           and every approach in current.approaches { not approach.is_open })))
 
   if decision.fingerprint != current.fingerprint { return :stale }
+  if is_renamed(route, decision.route_name) { return :stale }
   if decision.waiver is not none { return none }
   is_open = not current.open_approaches().is_empty()
   if current.is_overlap_short {
@@ -82,7 +89,7 @@ fn approve(
     station_id == station
       and given == decision
       and any report.report(layout, rules, path) returned current {
-        refusal(current, given) is none
+        refusal(approved, current, given) is none
           and (given.waiver is not none or not overlaps.falls_short(layout.plan, rules, path.route))
           and (any routes.find(_, _, in_station, id) returned saved {
             in_station == station
@@ -97,6 +104,10 @@ fn approve(
       }
   }
 
+  claim before save(_, _, _, approved, _) {
+    if decision.route_name is some(name) { approved.name == name }
+  }
+
   claim if succeeds { save returned _ }
 
   checker.lock_routes(edit tx, [route])
@@ -108,7 +119,7 @@ fn approve(
   layout = stations.layout_of(checker.member, edit tx, station)
   path = Path(layout, saved.route()) catch flaw { fail wire.refusal(flaw) }
   current = report.report(layout, projects.rules_of(checker.member, edit tx), path)
-  match refusal(current, decision) {
+  match refusal(saved, current, decision) {
     some(:stale) => fail error.conflict("the design has changed since it was read", code: "stale")
     some(:open) => fail needs_waiver("an approach is open")
     some(:short) => fail needs_waiver("the overlap is short")
@@ -121,7 +132,7 @@ fn approve(
 
 fn needs_waiver(why: Literal) -> error.Error { error.conflict("{why}", code: "needs_waiver") }
 
-data Entry is Json { route_id: Int, fingerprint: Text }
+data Entry is Json { route_id: Int, fingerprint: Text, route_name: Text? = none }
 
 type Entries = List<Entry>
   where 1 <= it.size <= 50
@@ -144,7 +155,8 @@ fn approve_many(checker: Checker, edit tx: Tx, station: Int, batch: Batch) -> Ou
     station_id == station and given.waiver is none and any entry in batch.routes {
       entry.fingerprint == given.fingerprint
         and was_read(station, entry.route_id, approved)
-        and was_judged(station, approved, entry.fingerprint, none)
+        and was_judged(station, approved, entry, none)
+        and if entry.route_name is some(name) { approved.name == name }
     }
   }
 
@@ -204,7 +216,7 @@ spec fn was_saved(station: Int, route: Int, approval_id: Int) -> Bool {
 spec fn was_skipped(station: Int, entry: Entry, code: Skip) -> Bool {
   any routes.look_up(_, _, in_station, id) returned found {
     in_station == station and id == entry.route_id and match found {
-      some(saved) => was_judged(station, saved, entry.fingerprint, code)
+      some(saved) => was_judged(station, saved, entry, code)
       none => code == :not_found
     }
   }
@@ -216,10 +228,10 @@ spec fn was_read(station: Int, route: Int, saved: Saved) -> Bool {
   }
 }
 
-spec fn was_judged(station: Int, saved: Saved, fingerprint: Str, reason: Skip?) -> Bool {
+spec fn was_judged(station: Int, saved: Saved, entry: Entry, reason: Skip?) -> Bool {
   any reason_to_skip(layout, rules, route, sent) returned given {
     route == saved
-      and sent == fingerprint
+      and sent == entry
       and given == reason
       and (any stations.layout_of(_, _, id) returned found {
         id == station and identical(found, layout)
@@ -248,10 +260,10 @@ fn approve_entry(
   rules: Rules,
   entry: Entry,
 ) -> Verdict {
-  Entry { route_id, fingerprint } = entry
+  Entry { route_id, fingerprint, .. } = entry
   saved =
     routes.look_up(checker.member, edit tx, station, route_id) else return :skipped(:not_found)
-  if reason_to_skip(layout, rules, saved, fingerprint) is some(code) { return :skipped(code) }
+  if reason_to_skip(layout, rules, saved, entry) is some(code) { return :skipped(code) }
   :approved(save(checker, edit tx, station, saved, Decision { fingerprint }).id)
 }
 
@@ -290,7 +302,7 @@ fn outcome(entries: [Entry], verdicts: Map<Int, Verdict>) -> Outcome {
   Outcome { approved, skipped }
 }
 
-fn reason_to_skip(layout: Layout, rules: Rules, saved: Saved, fingerprint: Str) -> Skip? {
+fn reason_to_skip(layout: Layout, rules: Rules, saved: Saved, entry: Entry) -> Skip? {
   claim if saved.is_approved {
     result == :approved
   } else if Path(layout, saved.route()) fails _ {
@@ -299,7 +311,8 @@ fn reason_to_skip(layout: Layout, rules: Rules, saved: Saved, fingerprint: Str) 
 
   claim if not saved.is_approved and Path(layout, saved.route()) returns path {
     if report.report(layout, rules, path) returns shown {
-      if fingerprint != shown.fingerprint {
+      if entry.fingerprint != shown.fingerprint
+          or (entry.route_name is not none and entry.route_name != saved.name) {
         result == :stale
       } else if shown.is_overlap_short or any approach in shown.approaches { approach.is_open } {
         result == :needs_waiver
@@ -315,7 +328,8 @@ fn reason_to_skip(layout: Layout, rules: Rules, saved: Saved, fingerprint: Str) 
   if saved.is_approved { return :approved }
   path = Path(layout, saved.route()) catch _ { return :flawed }
   current = report.gist(layout, rules, path)
-  if fingerprint != current.fingerprint { return :stale }
+  if entry.fingerprint != current.fingerprint { return :stale }
+  if is_renamed(saved, entry.route_name) { return :stale }
   if current.is_open or current.is_overlap_short { :needs_waiver } else { none }
 }
 

@@ -1577,6 +1577,16 @@ test "an approval that sends any but the route's current name is stale" {
   })
 }
 
+test "a null name isn't checked" {
+  with_server(() => {
+    yard = add_team().add_yard()
+    yard.rename(yard.to_b, "Main")
+    body = batch_of([yard.to_b.named("A to B")]).replace(`"A to B"`, "null")
+    expect outcome_of(yard.team.checker.client.post("{yard.station}/approvals", body)) == "1; "
+    expect yard.approvals().text_at("items.0.route_name") == "Main"
+  })
+}
+
 test "one call skips a route that's been renamed since it was read" {
   with_server(() => {
     yard = add_team().add_yard()
@@ -1901,7 +1911,9 @@ fn set_up_project(name: Str) -> Customer {
   _ = designer.put(routes[0], route_body("A N2 N3", name: "{name} main", revision: 1))
   _ = team.approve(routes[0], "{name} agreed")
   _ = checker.delete("{routes[0]}/approval")
-  _ = team.approve(routes[0], "{name} agreed again")
+  named = team.decision(routes[0], "{name} agreed again")
+    .replace("\{", "\{\"route_name\":\"{name} main\",")
+  _ = checker.post("{routes[0]}/approval", named)
   _ = checker.post("{station}/approvals", batch_of(routes[1..].map(route => team.read(route))))
   for list in [
     "{team.project}/stations",
