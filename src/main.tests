@@ -1622,6 +1622,68 @@ test "an approval that races with a rename never records the new name" {
   })
 }
 
+// ## Waivers
+
+// Returns whether "A to Yard" is approved with this waiver, and leaves it unapproved.
+fn Yard.accepts(self, waiver: Str) -> Bool {
+  before = @approvals().body
+  status = @team.approve(@url(@to_yard), waiver).status()
+  if status == 400 {
+    expect @approvals().body == before
+    return false
+  }
+
+  expect status == 201 and @approvals().text_at("items.0.waiver") == waiver
+  expect @revoke(@to_yard) == 204
+  true
+}
+
+test "a waiver needs a letter or a digit, and is saved as it was sent" {
+  with_server(() => {
+    yard = add_team().add_yard()
+    for waiver in [
+      "\u{200B}",
+      "\u{FEFF}",
+      "\u{1}",
+      "\u{3164}",
+      "\u{2800}",
+      "\u{301}",
+      ". -",
+      ".",
+      "",
+    ] {
+      expect not yard.accepts(waiver)
+    }
+
+    for waiver in ["Agreed.", "42", "了承", "\u{200B}Agreed", " \u{663}\n"] {
+      expect yard.accepts(waiver)
+    }
+
+    expect yard.accepts("é".repeat(5_000)) and not yard.accepts("é".repeat(5_000) + ".")
+  })
+}
+
+test "an approval that was saved with an invisible waiver stands, and can be read and revoked" {
+  with_server(() => {
+    yard = add_team().add_yard()
+    (route, checker) = (yard.url(yard.to_yard), yard.team.checker)
+    with db.Pool = db.new_pool(), db.Db = test_db.of_scene() {
+      _ = db.execute("""
+        insert into approval (project_id, station_id, route_id, route_name, checker_id, fingerprint, waiver)
+        values (1, 1, 3, 'A to Yard', {checker.id}, {yard.to_yard.fingerprint}, chr(8203))
+        """)
+    }
+
+    expect yard.team.is_approved(route)
+    for listed in [yard.approvals(), checker.client.get("{route}/approvals")] {
+      expect listed.text_at("items.0.waiver") == "\u{200B}"
+    }
+
+    expect yard.revoke(yard.to_yard) == 204
+    expect yard.approvals().text_at("items.0.waiver") == "\u{200B}"
+  })
+}
+
 // ## Edits while checkers work
 
 // An edit that touches "A to B" and leaves "B to East", or one of the rules, which touches both.
