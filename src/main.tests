@@ -4,6 +4,7 @@ import keys { FakeKeys }
 import random
 import sql
 import tasks
+import unicode
 import server/access_test { Customer }
 import server/db { Schema }
 import server/scenarios { Reply, TestClient, anonymous, as_user, set_peer, wait }
@@ -1660,6 +1661,42 @@ test "a waiver needs a letter or a digit, and is saved as it was sent" {
     }
 
     expect yard.accepts("é".repeat(5_000)) and not yard.accepts("é".repeat(5_000) + ".")
+  })
+}
+
+// Returns the characters that have one of Unicode's properties, as ranges from first to last.
+fn ranges_of(property: Str) -> List<(Int, Int)> {
+  bounds = unicode.property_ranges(property) else panic("Unicode has that property")
+  List.filled_by(bounds.size / 2, at => (bounds[2 * at], bounds[2 * at + 1]))
+}
+
+fn random_char(edit rng: random.Rng, properties: [Str]) -> Char {
+  ranges = ranges_of(properties[rng.below(properties.size)])
+  (first, last) = ranges[rng.below(ranges.size)]
+  Char.of(u32(first + rng.below(last - first + 1))) else panic("none of these is a surrogate")
+}
+
+// Postgres can't save a NUL, so a waiver that has one is refused even if it has a letter.
+test "no marks, signs or invisible characters make a waiver, and any letter or digit does" (
+  seed: u64,
+) {
+  set_time_limit(120s)
+  var rng = random.new(seed), unreadable = ""
+  for _ in 0..=rng.below(4) {
+    unreadable.push_char(random_char(edit rng, [
+      "DI", "Cc", "Cf", "Co", "Cn", "Z", "M", "P", "S", "Nl", "No",
+    ]))
+  }
+
+  fillers = ["\u{115F}", "\u{1160}", "\u{3164}", "\u{FFA0}"]  // These are letters, but invisible.
+  readable = "{random_char(edit rng, ["L", "Nd"])}"
+  with_server(() => {
+    yard = add_team().add_yard()
+    expect not yard.accepts(unreadable) and not yard.accepts(unreadable + fillers.join(""))
+    for waiver in [unreadable + readable, readable + unreadable] {
+      expect yard.accepts(waiver)
+        == (not fillers.any(filler => filler == readable) and not unreadable.has(0))
+    }
   })
 }
 
