@@ -28,6 +28,7 @@ None.
 16. Other people's approving and revoking never keeps my edit from being saved, and no approval
     outlasts an edit that touches its route.
 17. If a checker sends a route's name, the approval never records another.
+18. Every new waiver has something that an auditor can read.
 
 ## Other rules
 
@@ -78,6 +79,10 @@ None.
 - An approval's `route_name` is the name that the route had when it was approved. One from before
   names were recorded has the name that its route had at the upgrade.
 - A `route_name` that no route could have, such as an empty one, is `stale`, and not a bad request.
+- A waiver's letter or digit is one of Unicode's categories L or Nd, so "²" or "Ⅷ" alone isn't one. The
+  rule also applies to a waiver that the route doesn't need. A waiver with a NUL gets 400, since the
+  database can't save it.
+- An approval from before waivers needed a letter or a digit stands, with its waiver as it was.
 - An approval from before headshunts were reported stands, so a route may be approved with an open
   headshunt and no waiver.
 - An approval stands after its checker leaves the project. Any of the project's checkers can revoke it.

@@ -133,6 +133,8 @@ Every call has a bearer token. Below, P is `/projects/:project`, S is `P/station
   `idempotency-key`.
 - A name is no part of a fingerprint, so send the `route_name` that you read with each approval. If it
   isn't exactly the route's current name, that's `stale` too. If it's left out or null, it isn't checked.
+- A `waiver` has up to 10,000 bytes, with at least one letter or digit of any script that Unicode doesn't
+  mark as default ignorable. Any other gets 400. It's saved exactly as it was sent.
 - A project's writes take turns. A designer's waits for those that are under way, and then runs alone.
   Checkers' run side by side, up to four on each copy of the server. A write that has taken 10 minutes,
   counting its wait, gets 503. Reads and other projects' calls don't wait for a turn.
@@ -269,6 +271,7 @@ The database refuses a commit that would break any of these:
     and a lost database.
   - Layout and rules edits meet checkers who keep approving and revoking, in the same project and in
     another, on a slow database. While an edit is held up, its project's writes wait, and another's don't.
+  - Waivers are drawn from all kinds of character, and only those with a letter or a digit are accepted.
   - Rows from before headshunts and revisions, and from before overlaps, are migrated, and keep their
     fingerprints and approvals.
   - Each call of the API is made by every kind of caller. For a fixed list of requests, an outsider's

@@ -42,9 +42,15 @@ pub fn add_routes(edit router: http.Router<Text>) {
   })
 }
 
+// This is only for new waivers. One that was saved earlier may have nothing to read.
 type Waiver = Text
-  where not unicode.trim(it).is_empty() and it.size <= 10_000,
+  where it.size <= 10_000 and it.chars.any(is_readable),
     "must give a reason, in at most 10,000 bytes"
+
+// A few letters are invisible, such as the Hangul filler U+3164.
+fn is_readable(char: Char) -> Bool {
+  (unicode.is_letter(char) or unicode.is_digit(char)) and not unicode.is_default_ignorable(char)
+}
 
 data Decision is Json { fingerprint: Text, route_name: Text? = none, waiver: Waiver? = none }
 
