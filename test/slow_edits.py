@@ -41,9 +41,18 @@ class Station:
         return sorted(ids)
 
 
-def edit_among_checkers(own, other):
-    """Each copy has more busy checkers in the edited project than it has connections."""
-    station = Station(*own, shortcuts, count=50, approved=50)
+def rename(station):
+    """Returns how long it took."""
+    began = time.monotonic()
+    edited = station.save("Renamed", 1, f"rename a station with {len(station.ids)} approved routes")
+    took = time.monotonic() - began
+    assert edited == {"revision": 2, "withdrawn_route_ids": []}
+    assert call(station.checker, "GET", station.url)["name"] == "Renamed" and station.approved() == station.ids
+    return took
+
+
+def edit_among_checkers(station, own, other):
+    """Returns how long it took. Each copy has more busy checkers in the project than it has connections."""
     beside, elsewhere = Station(*own, line, count=40, approved=0), Station(*other, line, count=2, approved=0)
     is_over = threading.Event()
 
@@ -64,7 +73,7 @@ def edit_among_checkers(own, other):
         try:
             time.sleep(1)
             began = time.monotonic()
-            edited = station.save("Largest", 1, "edit among 42 checkers")
+            edited = station.save("Largest", 2, "edit among 42 checkers")
             took = time.monotonic() - began
         finally:
             is_over.set()
@@ -72,8 +81,10 @@ def edit_among_checkers(own, other):
     print("its own checkers took up to {:.2f} s, and another project's {:.2f} s".format(*longest))
     assert longest[1] < took * 0.75, "another project waited for the edit"
     assert edited["withdrawn_route_ids"] == station.ids and station.approved() == []
+    return took
 
 
 if __name__ == "__main__":
     with serving() as own, serving(PORT=OTHER_PORT, URL=COPIES[1]) as other:
-        edit_among_checkers(own, other)
+        station = Station(*own, shortcuts, count=50, approved=50)
+        assert rename(station) < edit_among_checkers(station, own, other) / 2, "a rename searches"
