@@ -13,6 +13,7 @@ import ./rail/edits { Parts }
 import ./rail/layout { Layout, Plan }
 import ./rail/path { Path }
 import ./rail/rules { Rules }
+import ./rail/search
 import ./routes { Saved }
 import ./turns
 import ./wire { Added, Paging }
@@ -127,6 +128,9 @@ fn withdrawals(
       }
     }
   }
+
+  // However slow the search is, it can't hold up an edit that changes no node or track.
+  claim if edits.is_all_kept(before.plan, after) { search.search never called }
 
   var due = List<Withdrawal>(), search_time = 0s, next_pause = 0s
   for saved in approved {

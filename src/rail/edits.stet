@@ -115,6 +115,12 @@ pub fn touched(parts: Parts, before: Plan, after: Plan) -> Parts {
   found
 }
 
+// No node or track is added, changed or removed, though they may be written in another way.
+pub spec fn is_all_kept(before: Plan, after: Plan) -> Bool {
+  (every node: Name { before.nodes.get(node) == after.nodes.get(node) })
+    and every track: Name { is_track_kept(before, after, track) }
+}
+
 spec fn is_track_kept(before: Plan, after: Plan, name: Name) -> Bool {
   was = before.tracks.get(name) else return not after.tracks.has(name)
   after.tracks.get(name) is some(now)
