@@ -173,6 +173,11 @@ together or not at all.
   text around them.
 - There's no rate limit, and no limit on the history of approvals. A station that's contrived to slow
   the search, with some 400 routes, gets 504 for its conflicts.
+- A layout edit searches from each of the station's approved routes. If that takes over 30 s, it gets 503
+  and saves nothing. That happens in the contrived layout, with over about 200 approved routes. To get
+  such an edit saved, have a checker revoke approvals until about 100 are left, make the edit, and then
+  have those routes approved again. An edit that changes no node or track, such as a new name, needs no
+  search, and is saved whatever the layout.
 - Ids are counted across all projects. The gaps in a project's own ids show how many stations, routes
   and approvals others have added, and nothing of their designs.
 
@@ -234,6 +239,7 @@ and putting it in the reply.
   just what the old one did.
 - Exactly the approved routes that it touches are chosen to lose their approval. That the edit is
   compared with the layout that was approved is only tested.
+- An edit that changes no node or track is given no search to wait for.
 - An approval is only saved if it has the fingerprint of the route's current report, and has a waiver
   if an approach is open or the overlap is short. That the fingerprint changes whenever the design does
   is only tested.
@@ -279,10 +285,11 @@ The database refuses a commit that would break any of these:
 - test/largest.py and test/many_routes.py run the largest layouts through the built program, and
   slow/most-routes.sh does so with 1,000 routes. At worst, a layout edit there took 9 s, a page of
   conflicts 5 s and 400 MB, and any other of their calls under 1 s. A layout that's contrived to slow
-  the search takes about 0.1 s for each route, and a request has 30 s. On a slower machine, the
+  the search takes about 0.13 s for each route, and a read has 30 s. On a slower machine, the
   slowest edit took 21 s and the slowest page 8 s.
 - test/batches.py approves 50 of the longest routes in one call, which took about 1 s, or 9 s in the
   contrived layout. It also sends eight calls for the same routes at once.
 - test/busy_edits.py edits a double track with 850 approved routes while checkers work, on a database
   that's 3 ms away, which took 0.1 s. test/slow_edits.py makes a 6 s edit among 42 busy checkers, on two
-  copies of the server.
+  copies of the server. slow/slowest-edits.py renames the contrived layout under 600 approved routes, runs
+  out of time editing it, and takes the way out.

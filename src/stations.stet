@@ -132,6 +132,8 @@ fn withdrawals(
   // However slow the search is, it can't hold up an edit that changes no node or track.
   claim if edits.is_all_kept(before.plan, after) { search.search never called }
 
+  if edits.changes_nothing(before.plan, after) { return [] }
+
   var due = List<Withdrawal>(), search_time = 0s, next_pause = 0s
   for saved in approved {
     if search_time > max_search_time { fail error.unavailable("the edit's searches took too long") }

@@ -101,6 +101,8 @@ pub fn touched(parts: Parts, before: Plan, after: Plan) -> Parts {
       == (parts.tracks.has(track) and not is_track_kept(before, after, track))
   }
 
+  claim if is_all_kept(before, after) { result.is_empty() }
+
   var found = Parts { nodes: Set(), tracks: Set() }
   for node in parts.nodes {
     if before.nodes.get(node) != after.nodes.get(node) { found.nodes.add(node) }
@@ -113,6 +115,17 @@ pub fn touched(parts: Parts, before: Plan, after: Plan) -> Parts {
   }
 
   found
+}
+
+pub fn changes_nothing(before: Plan, after: Plan) -> Bool {
+  claim result == is_all_kept(before, after)
+
+  all = Parts {
+    nodes: Set.of(before.nodes.keys() + after.nodes.keys()),
+    tracks: Set.of(before.tracks.keys() + after.tracks.keys()),
+  }
+
+  touched(all, before, after).is_empty()
 }
 
 // No node or track is added, changed or removed, though they may be written in another way.

@@ -1,5 +1,5 @@
 import random
-import ./samples { crossover, layout_of, route_of, usual_rules }
+import ./samples { crossover, layout_of, plan_of, route_of, usual_rules }
 import ./worlds { edited, world_of }
 import ./model { design_of }
 import ./report
@@ -32,6 +32,15 @@ test "an edit just past a protection, or past the route's ends, doesn't touch it
 }
 
 expect touched_by("X W2.right W1.right 40") == ""
+
+test "a layout that's only written another way has no change, and one with any other edit has" {
+  reordered = crossover.split(',').list().reversed().join(",")
+  expect changes_nothing(plan_of(crossover), plan_of("{reordered}, X W2.right W1.right 40"))
+  for change in ["X W1.right W2.right 41", "W2 locked_switch", "J joint", "K J.a J.b 1"] {
+    (before, after) = (plan_of(crossover), plan_of("{crossover}, {change}"))
+    expect not changes_nothing(before, after) and not changes_nothing(after, before)
+  }
+}
 
 test "an edit changes what a checker is shown of exactly the routes that it touches" (seed: u64) {
   world = world_of(seed)
