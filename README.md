@@ -181,6 +181,19 @@ together or not at all.
 - Ids are counted across all projects. The gaps in a project's own ids show how many stations, routes
   and approvals others have added, and nothing of their designs.
 
+### Memory
+Allow the server 2.5 GB, besides Postgres, if many people may read the largest reports at once. These are
+its peaks on four cores and a 24 GB machine, as slow/many-readers.py measures them with an 88 MB report:
+
+| Readers at once | 1 | 8 | 32 | 64 | 128 |
+|-|-|-|-|-|-|
+| Peak | 0.25 GB | 1.0 GB | 1.7 GB | 2.2 GB | 2.4 GB |
+| Peak with `STET_MEMORY=2G` | 0.25 GB | 1.0 GB | 1.3 GB | 1.4 GB | 1.5 GB |
+
+Up to 32 readers all got their reports. With 64 or more, some were refused or ran out of time, and more of
+them under that setting. These readers were quick. A slow one keeps its report in memory for longer, so
+set `STET_MEMORY` to what the server may have.
+
 ## What's proved, and what's tested
 
 ### Proved
@@ -239,7 +252,7 @@ and putting it in the reply.
   just what the old one did.
 - Exactly the approved routes that it touches are chosen to lose their approval. That the edit is
   compared with the layout that was approved is only tested.
-- An edit that changes no node or track is given no search to wait for.
+- Choosing them takes no search if the edit changes no node or track.
 - An approval is only saved if it has the fingerprint of the route's current report, and has a waiver
   if an approach is open or the overlap is short. That the fingerprint changes whenever the design does
   is only tested.

@@ -2,6 +2,9 @@
 
 ## 2027-01-09, at bc8d8a6: one bug
 
+The bug has since been fixed, and the owner has decided the questions of both reviews. README.md and
+NOTES.md say what holds today.
+
 This looked where the review below didn't. All of it ran through the built program, on Postgres 15.
 
 ### Bug: an edit that takes a few seconds is never saved while someone else keeps writing
