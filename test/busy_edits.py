@@ -1,6 +1,6 @@
 #!/usr/bin/env python3
 """Edits a long double track while checkers work, on a database that's 3 ms away, and prints the times."""
-import os, socket, sys, threading, time, urllib.parse
+import itertools, os, socket, sys, threading, time, urllib.parse
 from concurrent.futures import ThreadPoolExecutor
 from contextlib import contextmanager, suppress
 
@@ -114,14 +114,15 @@ class Station:
 
 @contextmanager
 def meanwhile(step, pause):
-    """Moves the database away, and calls `step` with a count, after each pause, until the block ends."""
+    """Moves the database away, and calls `step` with a count, between pauses, until the block ends."""
     is_over = threading.Event()
 
     def work():
-        count = 0
-        while not is_over.wait(pause if count else 0.05):
+        time.sleep(0.02)  # so that the block's first call is under way
+        for count in itertools.count():
             step(count)
-            count += 1
+            if is_over.wait(pause):
+                return
 
     is_far.set()
     with ThreadPoolExecutor(1) as checker:

@@ -57,13 +57,13 @@ def edit_among_checkers(station, own, other):
     is_over = threading.Event()
 
     def work(where, at):
-        """Returns the longest that an approval and its revocation took."""
+        """Returns the longest that an approval or a revocation took."""
         longest = 0
         while not is_over.is_set():
-            began = time.monotonic()
-            where.approve(where.ids[at], COPIES[at % 2])
-            where.revoke(where.ids[at], COPIES[at % 2])
-            longest = max(longest, time.monotonic() - began)
+            for act in where.approve, where.revoke:
+                began = time.monotonic()
+                act(where.ids[at], COPIES[at % 2])
+                longest = max(longest, time.monotonic() - began)
         return longest
 
     station.last_searched["length_m"] = 999
@@ -79,7 +79,7 @@ def edit_among_checkers(station, own, other):
             is_over.set()
     longest = [max(checker.result() for checker in group) for group in (waiting, outside)]
     print("its own checkers took up to {:.2f} s, and another project's {:.2f} s".format(*longest))
-    assert longest[1] < took * 0.75, "another project waited for the edit"
+    assert longest[1] < took / 2, "another project waited for the edit"
     assert edited["withdrawn_route_ids"] == station.ids and station.approved() == []
     return took
 
