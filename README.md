@@ -262,8 +262,8 @@ and putting it in the reply.
   the order sent. A route is skipped exactly when one of the codes above fits, and has the first that
   does. The reply names just the approvals that the call adds, and none has a waiver. That they're
   saved together or not at all is only tested.
-- Whatever writes a design or an approval has first asked for its project's lock, in the same
-  transaction. That the lock keeps edits and approvals apart, and that each gets its turn, is only tested.
+- Whatever a designer or a checker writes, its transaction has first asked for a project's lock. That
+  it's the right lock, that it keeps edits and approvals apart, and that each gets its turn are only tested.
 - The check of an edit's `revision` passes exactly when that's the current one, and then adds 1. That
   each `PUT` makes that check is only tested.
 
@@ -296,7 +296,7 @@ The database refuses a commit that would break any of these:
   - Each call of the API is made by every kind of caller. For a fixed list of requests, an outsider's
     replies don't change as a project's designs are entered, approved and edited.
 - test/largest.py and test/many_routes.py run the largest layouts through the built program, and
-  slow/most-routes.sh does so with 1,000 routes. At worst, a layout edit there took 9 s, a page of
+  slow/most-routes.sh does so with 1,000 routes. At worst, a layout edit there took 11 s, a page of
   conflicts 5 s and 400 MB, and any other of their calls under 1 s. A layout that's contrived to slow
   the search takes about 0.13 s for each route, and a read has 30 s. On a slower machine, the
   slowest edit took 21 s and the slowest page 8 s.
