@@ -1890,6 +1890,33 @@ test "an approval that races with its checker's removal is saved, or else gets 4
   })
 }
 
+// ## Removals
+
+fn Team.remove(self, person: Person) -> Int {
+  admin().delete("{@project}/members/{person.id}").status()
+}
+
+test "a designer's removal doesn't wait for their edit, which gets 404 and isn't saved" {
+  edited = each("layout", "rules")
+  with_server(() => {
+    yard = add_team().add_yard()
+    expect outcome_of(yard.send([yard.to_b])) == "1; "
+    _ = tasks.map_index(2, at => {
+      if at == 0 {
+        return holding_up(yard.to_b, () => {
+          wait(2s)
+          expect yard.team.remove(yard.team.designer) == 204
+        })
+      }
+
+      wait(1s)
+      expect yard.edit_design(edited).status() == 404
+    })
+
+    expect yard.team.read(yard.url(yard.to_b)) == yard.to_b and yard.are_approved()[0]
+  })
+}
+
 // ## Upgrades
 
 // What the program saved before it had headshunts and revisions. It found this route protected, and

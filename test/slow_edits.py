@@ -41,6 +41,17 @@ class Station:
         return sorted(ids)
 
 
+def add_a_to_b(project, designer):
+    """Returns the path of a route that needs no waiver, in a small station of its own."""
+    nodes = {"West": "boundary", "A": "main_signal", "B": "main_signal", "East": "boundary"}
+    legs = [("West.end", "A.approach"), ("A.beyond", "B.approach"), ("B.beyond", "East.end")]
+    tracks = {f"T{n}": {"from": one, "to": other, "length_m": 500} for n, (one, other) in enumerate(legs)}
+    added = call(designer, "POST", f"{project}/stations", {"name": "Small", "layout": {"nodes": nodes, "tracks": tracks}})
+    routes = f"{project}/stations/{added['id']}/routes"
+    body = {"name": "A to B", "start": "A", "tracks": ["T1"], "speed_kmh": 100}
+    return f"{routes}/{call(designer, 'POST', routes, body)['id']}"
+
+
 def rename(station):
     """Returns how long it took."""
     began = time.monotonic()
