@@ -6,7 +6,7 @@ import sql
 import tasks
 import unicode
 import server/access_test { Customer }
-import server/db { Schema }
+import server/db { Schema, Tx }
 import server/scenarios { Reply, TestClient, anonymous, as_user, set_peer, wait }
 import server/test_db
 import ./rail/layout { Kind }
@@ -1914,6 +1914,107 @@ test "a designer's removal doesn't wait for their edit, which gets 404 and isn't
     })
 
     expect yard.team.read(yard.url(yard.to_b)) == yard.to_b and yard.are_approved()[0]
+  })
+}
+
+// A call of each kind that a member saves with, and some that are refused. "A to B" is approved.
+fn Yard.writes(self) -> List<(Person, Probe)> {
+  Team { project, designer, checker } = @team
+  (to_b, to_east) = (@url(@to_b), @url(@to_east))
+  longer = designer.client.get(@station).body.replace(`"length_m":40}`, `"length_m":41}`)
+  new_station = json.object().put("name", "Bray").put("layout", plan_of(crossover)).finish()
+  designs: List<Probe> = [
+    ("PUT", "{project}/rules", rules_body(stricter_rules(), 3)),
+    ("POST", "{project}/stations", new_station),
+    ("PUT", @station, longer),
+    ("POST", "{@station}/routes", route_body("A T2 T3")),
+    ("PUT", to_b, a_to_b("", 121, revision: 1)),
+    ("DELETE", to_b, ""),
+    ("PUT", to_b, a_to_b("", 121, revision: 0)),
+    ("POST", "{@station}/routes", a_to_b("")),
+  ]
+
+  checks: List<Probe> = [
+    ("POST", "{to_east}/approval", @team.decision(to_east)),
+    ("POST", "{@station}/approvals", batch_of(@all())),
+    ("DELETE", "{to_b}/approval", ""),
+    ("POST", "{to_b}/approval", @team.decision(to_b)),
+  ]
+
+  designs.map(write => (designer, write)) + checks.map(write => (checker, write))
+}
+
+// The designs and the approvals, as they are at one moment.
+fn saved_rows() -> List<List<Text?>> {
+  test_db.rows("""
+    select project::text from project union all select station::text from station
+    union all select route::text from route union all select approval::text from approval order by 1
+    """)
+}
+
+// Holds the first project's turn until `meanwhile` is over, as another copy of the server may.
+fn in_another_turn(meanwhile: fn(edit Tx)) {
+  var direct = test_db.of_scene()
+  direct.idle_transaction_timeout = none
+  with db.Pool = db.new_pool(), db.Db = direct {
+    db.transaction_no_retry(tx => {
+      turns.Turn { project_id: 1, is_alone: true }.lock(edit tx)
+      meanwhile(edit tx)
+    })
+  }
+}
+
+// The database is slow enough that the removal can fall between any two of the write's statements.
+test "whenever someone is removed, their write is saved before that's answered, or gets 404" (
+  seed: u64,
+) {
+  set_time_limit(120s)
+  var rng = random.new(seed)
+  (write_after, remove_after) = (1_000 + rng.below(300), 1_000 + rng.below(2_000))
+  with_server(() => {
+    yard = add_team().add_yard()
+    expect outcome_of(yard.send([yard.to_b])) == "1; "
+    (writes, before) = (yard.writes(), saved_rows())
+    (person, (method, url, body)) = writes[rng.below(writes.size)]
+    set_peer("sql", :slow(100ms))
+    ends = tasks.map_index(2, at => {
+      wait(Duration.from_ms([write_after, remove_after][at]))
+      status = if at == 0 {
+        person.client.call(method, url, body).status()
+      } else {
+        yard.team.remove(person)
+      }
+
+      (status, saved_rows())
+    })
+
+    set_peer("sql", :ok)
+    ((written, _), (removed, when_removed)) = (ends[0], ends[1])
+    expect removed == 204 and saved_rows() == when_removed
+    expect written is 200 | 201 | 204 | 404 | 409
+    expect (saved_rows() != before) == (written < 300)
+  })
+}
+
+test "whatever someone sent, it gets 404 if they're removed while it waits for its turn" {
+  with_server(() => {
+    yard = add_team().add_yard()
+    expect outcome_of(yard.send([yard.to_b])) == "1; "
+    (writes, before) = (yard.writes(), saved_rows())
+    (person, (method, url, body)) = writes[each(0..writes.size)]
+    _ = tasks.map_index(2, task => {
+      if task == 0 {
+        return in_another_turn(_ => {
+          wait(2s)
+          expect yard.team.remove(person) == 204
+        })
+      }
+
+      wait(1s)
+      expect person.client.call(method, url, body).status() == 404
+    })
+
+    expect saved_rows() == before
   })
 }
 
