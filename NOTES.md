@@ -29,6 +29,8 @@ None.
     outlasts an edit that touches its route.
 17. If a checker sends a route's name, the approval never records another.
 18. Every new waiver has something that an auditor can read.
+19. Once someone's removal from my project has been answered, nothing more that they sent is saved
+    there, unless staff add them again.
 
 ## Other rules
 
@@ -63,7 +65,6 @@ None.
   `above_kmh`, however they were entered. Another order isn't a change.
 - Two `overlap_lengths` with one `above_kmh` are refused even if their lengths are the same.
 - An approval that arrives during an edit waits for it, and is then judged by the new design.
-- A designer who is removed during their edit gets 404, and it isn't saved.
 
 ### Approvals
 - A checker is independent if they have never been a designer in that project. So a person's duty in
@@ -95,3 +96,6 @@ None.
 
 ### Staff
 - Staff see projects' names and members, and their designs only as members.
+- If a designer or a checker is removed while their write is under way or waiting for its turn, it gets
+  404 and saves nothing, and the removal doesn't wait for it. Only a write that's already committing is
+  saved, and the removal is answered after that.

@@ -138,6 +138,7 @@ Every call has a bearer token. Below, P is `/projects/:project`, S is `P/station
 - A project's writes take turns. A designer's waits for those that are under way, and then runs alone.
   Checkers' run side by side, up to four on each copy of the server. A write that has taken 10 minutes,
   counting its wait, gets 503. Reads and other projects' calls don't wait for a turn.
+- Nor does a member's removal. Once that's answered, nothing more that they sent is saved.
 - A project has up to 1,000 stations, a station up to 2,000 nodes and 1,000 routes, and a route up to
   100 tracks, counting its overlap's. A name has up to 100 bytes, and a track is up to 1,000 km long.
 
@@ -290,6 +291,8 @@ The database refuses a commit that would break any of these:
     and a lost database.
   - Layout and rules edits meet checkers who keep approving and revoking, in the same project and in
     another, on a slow database. While an edit is held up, its project's writes wait, and another's don't.
+  - Each kind of write meets its caller's removal, as it waits for its turn and at random moments on a
+    slow database. A removal also meets an edit that's held up in its commit.
   - Waivers are drawn from all kinds of character, and only those with a letter or a digit are accepted.
   - Rows from before headshunts and revisions, and from before overlaps, are migrated, and keep their
     fingerprints and approvals.
@@ -306,3 +309,4 @@ The database refuses a commit that would break any of these:
   that's 3 ms away, which took 0.1 s. test/slow_edits.py makes a 6 s edit among 42 busy checkers, on two
   copies of the server. slow/slowest-edits.py renames the contrived layout under 600 approved routes, runs
   out of time editing it, and takes the way out.
+- test/removals.py removes people during such a 6 s edit, which took about 0.01 s.

@@ -6,7 +6,7 @@ import sql
 import tasks
 import unicode
 import server/access_test { Customer }
-import server/db { Schema, Tx }
+import server/db { Schema }
 import server/scenarios { Reply, TestClient, anonymous, as_user, set_peer, wait }
 import server/test_db
 import ./rail/layout { Kind }
@@ -1803,11 +1803,16 @@ test "however others approve and revoke, an edit is saved and they get their usu
   })
 }
 
-// Keeps any edit from withdrawing an approval of this route until `meanwhile` is over.
-fn holding_up(route: Seen, meanwhile: fn()) {
+// The scene's database, for a transaction that may sit idle for as long as it likes.
+fn patient_db() -> db.Database {
   var direct = test_db.of_scene()
   direct.idle_transaction_timeout = none
-  with db.Pool = db.new_pool(), db.Db = direct {
+  direct
+}
+
+// Keeps any edit from withdrawing an approval of this route until `meanwhile` is over.
+fn holding_up(route: Seen, meanwhile: fn()) {
+  with db.Pool = db.new_pool(), db.Db = patient_db() {
     db.transaction_no_retry(tx => {
       _ = tx.all<Int>("select id from approval where route_id = {route.route_id} for update")
       meanwhile()
@@ -1953,13 +1958,11 @@ fn saved_rows() -> List<List<Text?>> {
 }
 
 // Holds the first project's turn until `meanwhile` is over, as another copy of the server may.
-fn in_another_turn(meanwhile: fn(edit Tx)) {
-  var direct = test_db.of_scene()
-  direct.idle_transaction_timeout = none
-  with db.Pool = db.new_pool(), db.Db = direct {
+fn in_another_turn(meanwhile: fn()) {
+  with db.Pool = db.new_pool(), db.Db = patient_db() {
     db.transaction_no_retry(tx => {
       turns.Turn { project_id: 1, is_alone: true }.lock(edit tx)
-      meanwhile(edit tx)
+      meanwhile()
     })
   }
 }
@@ -1977,19 +1980,18 @@ test "whenever someone is removed, their write is saved before that's answered, 
     (writes, before) = (yard.writes(), saved_rows())
     (person, (method, url, body)) = writes[rng.below(writes.size)]
     set_peer("sql", :slow(100ms))
-    ends = tasks.map_index(2, at => {
-      wait(Duration.from_ms([write_after, remove_after][at]))
-      status = if at == 0 {
+    (written, (removed, when_removed)) = tasks.all(
+      () => {
+        wait(Duration.from_ms(write_after))
         person.client.call(method, url, body).status()
-      } else {
-        yard.team.remove(person)
-      }
-
-      (status, saved_rows())
-    })
+      },
+      () => {
+        wait(Duration.from_ms(remove_after))
+        (yard.team.remove(person), saved_rows())
+      },
+    )
 
     set_peer("sql", :ok)
-    ((written, _), (removed, when_removed)) = (ends[0], ends[1])
     expect removed == 204 and saved_rows() == when_removed
     expect written is 200 | 201 | 204 | 404 | 409
     expect (saved_rows() != before) == (written < 300)
@@ -2004,7 +2006,7 @@ test "whatever someone sent, it gets 404 if they're removed while it waits for i
     (person, (method, url, body)) = writes[each(0..writes.size)]
     _ = tasks.map_index(2, task => {
       if task == 0 {
-        return in_another_turn(_ => {
+        return in_another_turn(() => {
           wait(2s)
           expect yard.team.remove(person) == 204
         })
@@ -2015,6 +2017,49 @@ test "whatever someone sent, it gets 404 if they're removed while it waits for i
     })
 
     expect saved_rows() == before
+  })
+}
+
+// Keeps any write to an approval from finishing its commit until `meanwhile` is over.
+fn holding_up_commits(meanwhile: fn()) {
+  with db.Pool = db.new_pool(), db.Db = patient_db() {
+    _ = db.execute("""
+      create function hold() returns trigger language plpgsql
+      as 'begin perform pg_advisory_xact_lock(0); return null; end'
+      """)
+    _ = db.execute("""
+      create constraint trigger hold after insert or update on approval initially deferred
+      for each row execute function hold()
+      """)
+    db.transaction_no_retry(tx => {
+      tx.execute("select pg_advisory_xact_lock(0)")
+      meanwhile()
+    })
+  }
+}
+
+test "a removal waits for its member's write that's already committing, and for no other" {
+  with_server(() => {
+    (yard, south) = (add_team("north").add_yard(), add_team("south"))
+    expect join(south.project, yard.team.designer, "designer").status() == 204
+    expect outcome_of(yard.send([yard.to_b])) == "1; "
+    (_, edited, when_removed) = tasks.all(
+      () => holding_up_commits(() => {
+        wait(3s)
+        expect south.remove(yard.team.designer) == 204 and yard.are_approved()[0]
+      }),
+      () => {
+        wait(1s)
+        yard.lengthen_t4().status()
+      },
+      () => {
+        wait(2s)
+        expect yard.team.remove(yard.team.designer) == 204
+        saved_rows()
+      },
+    )
+
+    expect edited == 200 and saved_rows() == when_removed
   })
 }
 

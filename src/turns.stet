@@ -1,6 +1,6 @@
 // A project's writes take turns. A designer's runs alone, and checkers' run beside each other. So
 // the design and the approvals that an edit reads stay as they are until it's saved, and it never
-// has to start again.
+// has to start again. A member's removal takes no turn, so each write looks for one as it ends.
 import error
 import type_parts
 import server/db { Tx }
@@ -10,19 +10,24 @@ import server/repeats
 import server/row_ids
 import server/slots
 import server/verbs { Caller, Outcome }
-import ./access { Checker, Designer }
+import ./access { Checker, Designer, Member }
 
 // A handler's first parameter, if the handler writes a project's design or its approvals.
-pub trait Writer: Caller<Text> { turn(self) -> Turn }
+pub trait Writer: Caller<Text> {
+  turn(self) -> Turn
+  as_member(self) -> read Member
+}
 
 pub data Turn { project_id: Int, is_alone: Bool }
 
 pub Designer is Writer {
   fn turn(self) -> Turn { Turn { project_id: @member.project_id(), is_alone: true } }
+  fn as_member(self) -> read Member { @member }
 }
 
 pub Checker is Writer {
   fn turn(self) -> Turn { Turn { project_id: @member.project_id(), is_alone: false } }
+  fn as_member(self) -> read Member { @member }
 }
 
 // This is long, since it includes the wait for a turn.
@@ -45,9 +50,15 @@ pub fn change<W: Writer, A: record of Input, O: row_ids.Searchable + Outcome of 
       turn.queue(() => {
         verbs.change_once<http.Router<Text>, W, A, O>(call, key, :optional, (writer, tx) => {
           turn.lock(edit tx)
-          handler(writer, edit tx, ..call.inputs<A>())
+          outcome = handler(writer, edit tx, ..call.inputs<A>())
+          writer.as_member().keep_until_commit(edit tx)
+          outcome
         })
-      })
+      }) catch error.Error(refusal) {
+        // A refusal may come of what others did after the caller was removed.
+        if refusal.had_no_effect() and is_shut_out<W>(call) { fail error.not_found() }
+        fail refusal
+      }
     })
   })
 }
@@ -56,6 +67,11 @@ pub fn change<W: Writer, A: record of Input, O: row_ids.Searchable + Outcome of 
 fn turn_of<W: Writer>(call: http.Call<W.By>) -> Turn {
   given = call.inputs<W.Given>()
   W.Tx.by_itself(tx => W.admit(call.verified(), given, edit tx).turn())
+}
+
+fn is_shut_out<W: Writer>(call: http.Call<W.By>) -> Bool {
+  _ = turn_of<W>(call) catch e { return e.status == 404 }
+  false
 }
 
 // Calls wait here before they take a connection to the database, which leaves those to other

@@ -4,50 +4,42 @@ import sys, time
 from concurrent.futures import ThreadPoolExecutor
 
 sys.dont_write_bytecode = True
-from largest import ADMIN, add_member, add_project, call, serving, shortcuts
+from largest import ADMIN, add_member, call, largest_layout, serving, shortcuts
 from slow_edits import Station, add_a_to_b
 
-RULES = {"protecting_kinds": ["powered_switch", "buffer_stop"], "overlap_lengths": []}
-RULES |= {"min_signal_distance_m": 0, "max_signal_speed_kmh": 1}
 
-
-def slow_station():
-    project, people = add_project(RULES)
-    return project, Station(project, people, shortcuts, count=50, approved=50)
-
-
-def remove(project, at):
-    """Removes one of the project's members, who are in the order that they joined."""
-    account = call(ADMIN, "GET", f"{project}/members")["items"][at]["account_id"]
+def remove_newest(project):
+    account = call(ADMIN, "GET", f"{project}/members")["items"][-1]["account_id"]
     call(ADMIN, "DELETE", f"{project}/members/{account}", expect=204, timed="remove a member")
 
 
-def remove_its_designer(is_touching):
-    project, station = slow_station()
-    behind_the_start = next(iter(station.layout["tracks"].values()))
-    (station.last_searched if is_touching else behind_the_start)["length_m"] = 999
+def remove_its_designer(project, station, track):
+    designer, layout = add_member(project, "designer"), largest_layout(shortcuts)[0]
+    layout["tracks"][track]["length_m"] = 999
+    body = {"name": "Edited", "revision": 1, "layout": layout}
     read = lambda: (call(station.checker, "GET", station.url)["revision"], station.approved())
-    with ThreadPoolExecutor(1) as designer:
-        editing = designer.submit(station.save, "Edited", 1, "edit as its designer is removed", 404)
+    with ThreadPoolExecutor(1) as designers:
+        editing = designers.submit(call, designer, "PUT", station.url, body, 404, "edit as its designer is removed")
         time.sleep(0.5)
-        remove(project, 0)
+        remove_newest(project)
         assert read() == (1, station.ids)
         editing.result()
     assert read() == (1, station.ids)
 
 
-def remove_others():
-    (project, station), (elsewhere, _) = slow_station(), add_project(RULES)
+def remove_others(project, station):
     route, second = add_a_to_b(project, station.designer), add_member(project, "designer")
+    elsewhere = f"/projects/{call(ADMIN, 'POST', '/projects', {'name': 'Elsewhere'})['id']}"
+    add_member(elsewhere, "designer")
     station.last_searched["length_m"] = 999
     with ThreadPoolExecutor(2) as designers:
         editing = designers.submit(station.save, "Edited", 1, "edit as others are removed")
         time.sleep(0.5)
         deleting = designers.submit(call, second, "DELETE", route, expect=(204, 404))
         time.sleep(0.2)
-        remove(project, 2)
+        remove_newest(project)
         seen = call(station.checker, "GET", route, expect=(200, 404))
-        remove(elsewhere, 0)
+        remove_newest(elsewhere)
         assert not editing.done(), "a removal waited for the edit"
         assert editing.result()["withdrawn_route_ids"] == station.ids
 
@@ -57,7 +49,11 @@ def remove_others():
     call(station.checker, "GET", route, expect=404 if is_deleted else 200)
 
 
-with serving():
-    remove_its_designer(is_touching=True)
-    remove_its_designer(is_touching=False)
-    remove_others()
+# The first two edits leave the station as it was, so one does for all three.
+with serving() as (project, people):
+    station = Station(project, people, shortcuts, count=50, approved=50)
+    [searched] = [name for name, track in station.layout["tracks"].items() if track is station.last_searched]
+    behind_the_start = next(iter(station.layout["tracks"]))
+    remove_its_designer(project, station, searched)
+    remove_its_designer(project, station, behind_the_start)
+    remove_others(project, station)
