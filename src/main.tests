@@ -2171,6 +2171,36 @@ test "what was saved before has no overlaps or lengths, and keeps its fingerprin
   })
 }
 
+data Dated is Json { approved_at: Moment, withdrawn_at: Moment? }
+
+test "an approval that was dated as withdrawn before it was given stays so, and holds nothing up" {
+  backward: Sql = """
+    update approval set withdrawn_at = approved_at - interval '2 seconds', withdrawn_by = 3,
+      withdrawn_because = 'revoked'
+    """
+  steps = database.Migrations.steps[..steps_before_overlaps]
+  test_db.run(main, steps, inserts: [rows_without_overlaps, backward], () => {
+    team = Team {
+      project: "/projects/1",
+      designer: signed_in(2, "designer"),
+      checker: signed_in(3, "checker"),
+    }
+
+    (station, checker) = ("/projects/1/stations/1", team.checker.client)
+    route = "{station}/routes/1"
+    saved = checker.get("{route}/approvals").json_at("items.0")
+    dated = json.decode<Dated>(saved)
+    expect dated.withdrawn_at == dated.approved_at - 2s
+    expect checker.get("{station}/approvals").json_at("items") == "[{saved}]"
+
+    expect team.approve(route).status() == 201
+    expect checker.delete("{route}/approval").status() == 204
+    for list in [route, station] {
+      expect checker.get("{list}/approvals").json_at("items.1") == saved
+    }
+  })
+}
+
 // ## Access
 
 fn set_up_project(name: Str) -> Customer {
