@@ -2063,6 +2063,95 @@ test "a removal waits for its member's write that's already committing, and for 
   })
 }
 
+// ## Dates
+
+data Dated is Json { route_id: Int, approved_at: Moment, withdrawn_at: Moment? }
+
+// When each of these routes' approvals was given and withdrawn, from the oldest approval on.
+fn Yard.dates(self, routes: [Seen]) -> List<Moment> {
+  listed = json.decode<List<Dated>>(
+    @team.checker.client.get("{@station}/approvals?limit=100").json_at("items")
+  )
+  var dates = List<Moment>()
+  for approval in reverse listed {
+    if not routes.any(route => route.route_id == approval.route_id) { continue }
+    dates.push(approval.approved_at)
+    if approval.withdrawn_at is some(date) { dates.push(date) }
+  }
+
+  dates
+}
+
+// Each caller's pauses are their own, so on a slow database they overtake each other.
+test "however approvals, revocations and edits race, a route's dates never go back" (seed: u64) {
+  set_time_limit(120s)
+  var rng = random.new(seed)
+  callers = List.filled_by(4, _ => List.filled_by(4, _ => (rng.below(300), rng.below(7))))
+  with_server(() => {
+    yard = add_team().add_yard()
+    set_peer("sql", :slow(100ms))
+    tasks.each_index(
+      callers.size,
+      at => for (pause, kind) in callers[at] {
+        wait(Duration.from_ms(pause))
+        match kind {
+          0..=2 => _ = yard.approve(yard.to_b, is_batch: kind > 0)
+          3..=5 => expect yard.revoke(yard.to_b) is 204 | 404
+          else => {
+            expect yard.lengthen_t4().status() is 200 | 409
+            expect yard.team.set_layout(yard.station, trapped_yard).status() is 200 | 409
+          }
+        }
+      },
+    )
+
+    set_peer("sql", :ok)
+    expect yard.dates([yard.to_b]).is_sorted()
+  })
+}
+
+// Holds every route until `meanwhile` is over, as another checker's call may.
+fn holding_routes(meanwhile: fn()) {
+  with db.Pool = db.new_pool(), db.Db = patient_db() {
+    db.transaction_no_retry(tx => {
+      _ = tx.all<Int>("select id from route for update")
+      meanwhile()
+    })
+  }
+}
+
+test "whatever a call approves or withdraws has one date, from after all that it waited for" {
+  with_server(() => {
+    yard = add_team().add_yard()
+    (twin, spare) = (yard.add_copy(1), yard.add_copy(2))
+    expect outcome_of(yard.send([yard.to_b, twin])) == "1, 4; "
+    routes = yard.all() + [twin, spare]
+    writes =
+      yard.writes() + [(yard.team.checker, ("POST", "{yard.station}/approvals", batch_of(routes)))]
+    (person, (method, url, body)) = writes[each(0..writes.size)]
+    is_behind_a_checker = person.id == yard.team.checker.id and each(false, true)
+
+    before = yard.dates(routes)
+    waited_until = Clock.now() + 3s
+    _ = tasks.all(
+      () => if is_behind_a_checker {
+        holding_routes(() => wait(3s))
+      } else {
+        in_another_turn(() => wait(3s))
+      },
+      () => {
+        wait(1s)
+        set_peer("sql", :slow(10ms))
+        person.client.call(method, url, body)
+      },
+    )
+
+    added = yard.dates(routes).filter(date => not before.has(date))
+    expect added.size == yard.dates(routes).size - before.size
+    expect added.all(date => date == added[0] and waited_until <= date <= Clock.now())
+  })
+}
+
 // ## Upgrades
 
 // What the program saved before it had headshunts and revisions. It found this route protected, and
@@ -2170,8 +2259,6 @@ test "what was saved before has no overlaps or lengths, and keeps its fingerprin
     }
   })
 }
-
-data Dated is Json { approved_at: Moment, withdrawn_at: Moment? }
 
 test "an approval that was dated as withdrawn before it was given stays so, and holds nothing up" {
   backward: Sql = """
