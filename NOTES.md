@@ -31,6 +31,8 @@ None.
 18. Every new waiver has something that an auditor can read.
 19. Once someone's removal from my project has been answered, nothing more that they sent is saved
     there, unless staff add them again.
+20. By its dates, no new approval is withdrawn before it's given, or given before its route's last one
+    was withdrawn. This assumes that the database's clock doesn't go back.
 
 ## Other rules
 
@@ -92,6 +94,9 @@ None.
 - That call's approvals are numbered in the order of their routes' ids, however they were sent.
 - A repeat of that call under its `idempotency-key` gets the first reply, which says what was saved
   then, even if some of those approvals have since been withdrawn.
+- All that one call approves or withdraws has one date, by the database's clock, from after the call
+  has waited for any others.
+- Records from before dates were kept in order still have the dates that they had.
 - A withdrawal records at most 20 of the nodes and 20 of the tracks that were touched.
 
 ### Staff

@@ -14,9 +14,10 @@ It's an HTTP service on Postgres 14 or later, written in Stet. NOTES.md has the 
     stet run        # serves http://127.0.0.1:8080, on a development database
     stet release    # writes a release to out/, which runs on the Postgres that DATABASE_URL names
 
-Any number of copies can share a database, but stop any earlier release before you start this one. Its
-writes don't take turns with this one's, so an approval could outlast an edit that touches its route.
-It won't start again once the database has been migrated.
+Any number of copies can share a database, but stop any earlier release before you start this one. It
+could save a removed member's write, or date an approval out of order. If it's from before writes took
+turns, an approval could also outlast an edit that touches its route, and that release won't start
+again once the database has been migrated.
 
 With the server running, and the same `ADMIN_TOKEN`, this sets up a project and reviews one route:
 
@@ -293,6 +294,8 @@ The database refuses a commit that would break any of these:
     another, on a slow database. While an edit is held up, its project's writes wait, and another's don't.
   - Each kind of write meets its caller's removal, as it waits for its turn and at random moments on a
     slow database. A removal also meets an edit that's held up in its commit.
+  - A route's dates stay in order as random approvals, revocations and edits race. Each kind of write
+    is dated after its wait.
   - Waivers are drawn from all kinds of character, and only those with a letter or a digit are accepted.
   - Rows from before headshunts and revisions, and from before overlaps, are migrated, and keep their
     fingerprints and approvals.
@@ -309,4 +312,5 @@ The database refuses a commit that would break any of these:
   that's 3 ms away, which took 0.1 s. test/slow_edits.py makes a 6 s edit among 42 busy checkers, on two
   copies of the server. slow/slowest-edits.py renames the contrived layout under 600 approved routes, runs
   out of time editing it, and takes the way out.
-- test/removals.py removes people during such a 6 s edit, which took about 0.01 s.
+- test/removals.py removes people during such a 6 s edit, which took about 0.01 s. test/dates.py
+  races approvals and revocations of one route across two copies, alone and behind that edit.

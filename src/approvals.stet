@@ -193,6 +193,7 @@ fn approve_many(checker: Checker, edit tx: Tx, station: Int, batch: Batch) -> Ou
   // The approvals are numbered in the order of their routes' ids.
   by_id = batch.routes.sorted_by(sent => sent.route_id)
   checker.lock_routes(edit tx, by_id.map(sent => sent.route_id))
+  date = access.read_clock(edit tx)
   var verdicts = Map<Int, Verdict>()
   for at, entry in by_id {
     invariant every done in by_id[..at] {
@@ -207,7 +208,7 @@ fn approve_many(checker: Checker, edit tx: Tx, station: Int, batch: Batch) -> Ou
       any done in by_id[..at] { verdicts.get(done.route_id) == :approved(added.id) }
     }
 
-    verdicts[entry.route_id] = approve_entry(checker, edit tx, station, layout, rules, entry)
+    verdicts[entry.route_id] = approve_entry(checker, edit tx, station, layout, rules, entry, date)
   }
 
   outcome(batch.routes, verdicts)
@@ -265,12 +266,13 @@ fn approve_entry(
   layout: Layout,
   rules: Rules,
   entry: Entry,
+  date: Moment,
 ) -> Verdict {
   Entry { route_id, fingerprint, .. } = entry
   saved =
     routes.look_up(checker.member, edit tx, station, route_id) else return :skipped(:not_found)
   if reason_to_skip(layout, rules, saved, entry) is some(code) { return :skipped(code) }
-  :approved(save(checker, edit tx, station, saved, Decision { fingerprint }).id)
+  :approved(save(checker, edit tx, station, saved, Decision { fingerprint }, date).id)
 }
 
 fn outcome(entries: [Entry], verdicts: Map<Int, Verdict>) -> Outcome {
@@ -339,12 +341,19 @@ fn reason_to_skip(layout: Layout, rules: Rules, saved: Saved, entry: Entry) -> S
   if current.is_open or current.is_overlap_short { :needs_waiver } else { none }
 }
 
-fn save(checker: Checker, edit tx: Tx, station: Int, route: Saved, decision: Decision) -> Added {
+fn save(
+  checker: Checker,
+  edit tx: Tx,
+  station: Int,
+  route: Saved,
+  decision: Decision,
+  date: Moment? = none,
+) -> Added {
   row.required(tx.execute_one<Added>("""
     insert into {checker.approvals()}
-      (station_id, route_id, route_name, checker_id, fingerprint, waiver)
+      (station_id, route_id, route_name, checker_id, fingerprint, waiver, approved_at)
     values ({station}, {route.id}, {route.name}, {checker.member.account_id},
-      {decision.fingerprint}, {decision.waiver})
+      {decision.fingerprint}, {decision.waiver}, coalesce({date}, statement_timestamp()))
     returning id
     """))
 }

@@ -99,8 +99,9 @@ fn withdraw_touched(
   )
 
   due = withdrawals(edit tx, before, after, rules, approved)
+  date = access.read_clock(edit tx)
   for Withdrawal { route_id, touched } in due {
-    member.withdraw(edit tx, "route_id = {route_id}", :layout_edit, touched)
+    member.withdraw(edit tx, "route_id = {route_id}", :layout_edit, touched, date)
   }
 
   due.map(withdrawal => withdrawal.route_id)
