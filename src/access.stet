@@ -172,13 +172,14 @@ pub fn visible_projects(user: MaybeStaff<Text>) -> sql.Rows<Projects> {
   Projects.readable_in(Members.tenants_of(user.caller.owner()))
 }
 
-// Fails with 404 if they've been removed since they were let in, and otherwise makes their removal
-// wait for the commit. The lock isn't shared, or a stream of their calls could hold that off.
+// The transaction fails with 404 if they've been removed since they were let in, and otherwise
+// their removal waits for it. This only locks their row, but as an update it's sent along with the
+// commit, so their other calls hardly wait. A stream of shared locks could hold a removal off.
 pub fn Member.keep_until_commit(self, edit tx: Tx) {
-  _ = error.found(tx.one<Int>("""
-    select account_id from {Members.writable(@project)}
-    where account_id = {@account_id} and not is_removed for no key update
-    """))
+  tx.must_change("""
+    update {Members.writable(@project)} set is_removed = false
+    where account_id = {@account_id} and not is_removed
+    """)
 }
 
 pub fn Member.own_project(self) -> sql.Rows<Projects> { Projects.readable(@project) }
