@@ -103,4 +103,5 @@ None.
 - Staff see projects' names and members, and their designs only as members.
 - If a designer or a checker is removed while their write is under way or waiting for its turn, it gets
   404 and saves nothing, and the removal doesn't wait for it. Only a write that's already committing is
-  saved, and the removal is answered after that.
+  saved, and the removal is answered after that. If staff add them again before the write ends, it may
+  be saved after all.

@@ -312,5 +312,5 @@ The database refuses a commit that would break any of these:
   that's 3 ms away, which took 0.1 s. test/slow_edits.py makes a 6 s edit among 42 busy checkers, on two
   copies of the server. slow/slowest-edits.py renames the contrived layout under 600 approved routes, runs
   out of time editing it, and takes the way out.
-- test/removals.py removes people during such a 6 s edit, which took about 0.01 s. test/dates.py
-  races approvals and revocations of one route across two copies, alone and behind that edit.
+- test/removals.py removes people during such a 6 s edit, and each removal took about 0.01 s.
+  test/dates.py races approvals and revocations of one route across two copies, alone and behind that edit.
