@@ -14,10 +14,7 @@ It's an HTTP service on Postgres 14 or later, written in Stet. NOTES.md has the 
     stet run        # serves http://127.0.0.1:8080, on a development database
     stet release    # writes a release to out/, which runs on the Postgres that DATABASE_URL names
 
-Any number of copies can share a database, but stop any earlier release before you start this one. It
-could save a removed member's write, or date an approval out of order. If it's from before writes took
-turns, an approval could also outlast an edit that touches its route, and that release won't start
-again once the database has been migrated.
+Any number of copies can share a database.
 
 With the server running, and the same `ADMIN_TOKEN`, this sets up a project and reviews one route:
 
@@ -91,8 +88,8 @@ The rules list the `protecting_kinds` that count, which for a new project is non
 to be at least `min_signal_distance_m` from the route, which may be no faster than
 `max_signal_speed_kmh`. A distance is along the tracks, by the shortest unprotected way from any of
 the route's approaches. A buffer stop that counts protects only if the way to it passes no switch from
-a branch to its toe. Otherwise it's a headshunt, where wagons from the other branch can reverse. The
-search has a finding for each node that it comes to:
+a branch to its toe. Otherwise it's a headshunt, where wagons from the other branch can reverse,
+wherever that branch leads. The search has a finding for each node that it comes to:
 
 | The way | Finding |
 |-|-|
@@ -195,6 +192,23 @@ its peaks on four cores and a 24 GB machine, as slow/many-readers.py measures th
 Up to 32 readers all got their reports. With 64 or more, some were refused or ran out of time, and more of
 them under that setting. These readers were quick. A slow one keeps its report in memory for longer, so
 set `STET_MEMORY` to what the server may have.
+
+## Upgrading
+Stop any earlier release before you start this one. It could save a removed member's write, or date an
+approval out of order. If it's from before writes took turns, an approval could also outlast an edit that
+touches its route, and that release won't start again once the database has been migrated.
+
+The server migrates its database as it starts. Saved designs keep their fingerprints, and approvals
+stand. A record that's older than one of today's rules is treated like this:
+
+| If it's from before | Then |
+|-|-|
+| rules and routes had revisions | They start at revision 1. |
+| there were overlaps | A route has no overlap, and the rules have no `overlap_lengths`. Such a design has the fingerprint that it had then. |
+| headshunts were reported | The approval stands, so a route may be approved with an open headshunt and no waiver. |
+| approvals recorded names | Its `route_name` is the name that its route had at the upgrade. |
+| waivers needed a letter or a digit | The approval stands, with its waiver as it was. |
+| dates were kept in order | It keeps its dates, even if they say that it was withdrawn before it was given. |
 
 ## What's proved, and what's tested
 
