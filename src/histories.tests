@@ -5,7 +5,10 @@ import json { Json }
 import keys { FakeKeys }
 import random { Rng }
 import server/scenarios { kill, start }
-import ./main { Seen, Team, add_team, admin_token, batch_of, outcome_of, rules_body, with_server }
+import ./main {
+  Seen, Team, add_team, admin_token, batch_of, outcome_of, route_body, rules_body, station_body,
+  with_server,
+}
 import ./names { Name }
 import ./rail/layout { Kind, Layout, Plan }
 import ./rail/model { Design, design_of }
@@ -89,8 +92,7 @@ fn History.begin(seed: u64) -> History {
   history.set_rules(world.rules)
   for station in 0..2 {
     url = "{history.team.project}/stations"
-    body = json.object().put("name", "Aston").put("layout", world.station.plan).finish()
-    id = history.team.designer.client.post(url, body).int_at("id")
+    id = history.team.designer.client.post(url, station_body(world.station.plan)).int_at("id")
     history.stations.push(Station { url: "{url}/{id}", plans: [world.station.plan] })
     for _ in 0..3 { history.add_route(station) }
   }
@@ -142,8 +144,7 @@ fn History.edit_layout(edit self, at: Int) {
 
 fn History.set_layout(edit self, at: Int, plan: Plan) {
   Station { url, plans, .. } = @stations[at]
-  body = json.object().put("name", "A{plans.size}").put("revision", plans.size).put("layout", plan)
-  reply = @team.designer.client.put(url, body.finish())
+  reply = @team.designer.client.put(url, station_body(plan, "A{plans.size}", plans.size))
   @stations[at].plans.push(plan)
   expect reply.json_at("withdrawn_route_ids") == json.encode(@withdraw_changed("layout_edit"))
 }
@@ -173,24 +174,10 @@ fn History.other_overlap(edit self, entered: Entered) -> List<Name> {
 
 fn History.new_name(edit self) -> Text { "route {@rng.below(1 << 40)}" }
 
-fn body_of(name: Str, route: Route, revision: Int? = none) -> Text {
-  body = json.object()
-    .put("name", name)
-    .put("start", route.start)
-    .put("tracks", route.tracks)
-    .put("overlap", route.overlap)
-    .put("speed_kmh", route.speed_kmh)
-  if revision is some(began_from) {
-    body.put("revision", began_from).finish()
-  } else {
-    body.finish()
-  }
-}
-
 fn History.add_route(edit self, station: Int) {
   route = @random_route(station) else return
   name = @new_name()
-  body = body_of(name, route)
+  body = route_body(route, name)
   id = @team.designer.client.post("{@stations[station].url}/routes", body).int_at("id")
   @routes.push(Entered { id, station, name, route })
 }
@@ -209,9 +196,9 @@ fn History.edit_route(edit self, at: Int) {
 
   is_stale = @rng.chance(0.2)
   changed.name = @new_name()
-  body = body_of(
-    changed.name,
+  body = route_body(
     changed.route,
+    changed.name,
     if is_stale { changed.revision - 1 } else { changed.revision },
   )
   status = @team.designer.client.put(@url(changed), body).status()

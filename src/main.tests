@@ -9,7 +9,8 @@ import server/access_test { Customer }
 import server/db { Schema }
 import server/scenarios { Reply, TestClient, anonymous, as_user, set_peer, wait }
 import server/test_db
-import ./rail/layout { Kind }
+import ./rail/layout { Kind, Plan }
+import ./rail/path { Route, Speed }
 import ./rail/rules { Rules }
 import ./rail/samples {
   crossover, headshunt, lengths_of, passing_loop, plan_of, route_of, trapped_yard, usual_rules,
@@ -78,39 +79,65 @@ fn Team.set_rules(self, rules: Rules) -> Reply {
   @designer.client.put(url, rules_body(rules, @designer.client.get(url).int_at("revision")))
 }
 
-// Returns the path of a new station, under the usual rules.
-fn Team.add_station(self, entries: Str = crossover, name: Str = "Aston") -> Text {
-  expect @set_rules(usual_rules()).status() == 200
-  body = json.object().put("name", name).put("layout", plan_of(entries)).finish()
-  "{@project}/stations/{@designer.client.post("{@project}/stations", body).int_at("id")}"
+// Only an edit has a revision.
+pub fn station_body(plan: Plan, name: Str = "Aston", revision: Int? = none) -> Text {
+  var body = json.object().put("name", name).put("layout", plan)
+  if revision is not none { body = body.put("revision", revision) }
+  body.finish()
 }
 
-fn Team.edit_layout(self, station: Str, revision: Int, change: Str) -> Reply {
-  plan = plan_of("{crossover}, {change}")
-  body = json.object().put("name", "Aston").put("revision", revision).put("layout", plan)
-  @designer.client.put(station, body.finish())
+// Sets the project's rules, and returns the path of a new station.
+fn Team.add_station(
+  self,
+  entries: Str = crossover,
+  rules: Rules = usual_rules(),
+  name: Str = "Aston",
+) -> Text {
+  expect @set_rules(rules).status() == 200
+  added = @designer.client.post("{@project}/stations", station_body(plan_of(entries), name))
+  "{@project}/stations/{added.int_at("id")}"
 }
 
-// A route's name is its words, as in "A N2 N3". Only an edit has a revision, and an empty overlap
-// is left out.
-fn route_body(words: Str, speed_kmh: Int = 80, name: Str? = none, revision: Int? = none) -> Text {
-  route = route_of(words)
+// The edit begins from the current revision, unless it's given another.
+fn Team.set_layout(self, station: Str, entries: Str, revision: Int? = none) -> Reply {
+  began_from = revision else @designer.client.get(station).int_at("revision")
+  @designer.client.put(station, station_body(plan_of(entries), revision: began_from))
+}
+
+// A route is named by its start and its tracks, as in "A N2 N3", unless it's given a name. An empty
+// overlap is left out, and only an edit has a revision.
+pub fn route_body(route: Route, name: Str? = none, revision: Int? = none) -> Text {
   var body = json.object()
-    .put("name", name else words)
+    .put("name", name else "{route.start} {route.tracks.join(" ")}")
     .put("start", route.start)
     .put("tracks", route.tracks)
-    .put("speed_kmh", speed_kmh)
+    .put("speed_kmh", route.speed_kmh)
   if not route.overlap.is_empty() { body = body.put("overlap", route.overlap) }
-  if revision is some(began_from) {
-    body.put("revision", began_from).finish()
-  } else {
-    body.finish()
-  }
+  if revision is not none { body = body.put("revision", revision) }
+  body.finish()
 }
 
-// Returns the new route's path.
-fn Team.add_route(self, station: Str, words: Str) -> Text {
-  "{station}/routes/{@designer.client.post("{station}/routes", route_body(words)).int_at("id")}"
+// Returns the new route's path. `words` are what `route_of` reads.
+fn Team.add_route(
+  self,
+  station: Str,
+  words: Str,
+  speed_kmh: Speed = 80,
+  name: Str? = none,
+) -> Text {
+  added = @designer.client.post("{station}/routes", route_body(route_of(words, speed_kmh), name))
+  "{station}/routes/{added.int_at("id")}"
+}
+
+fn Team.set_route(
+  self,
+  route: Str,
+  words: Str,
+  speed_kmh: Speed = 80,
+  name: Str? = none,
+  revision: Int? = none,
+) -> Reply {
+  @designer.client.put(route, route_body(route_of(words, speed_kmh), name, revision))
 }
 
 // An approval of the route as it is now.
@@ -215,7 +242,8 @@ test "rules from an old revision change nothing, and a revision alone withdraws 
   with_server(() => {
     (team, other) = (add_team(), add_person("other"))
     expect join(team.project, other, "designer").status() == 204
-    (url, (_, route)) = ("{team.project}/rules", team.add_headshunt())
+    (url, station) = ("{team.project}/rules", team.add_station(headshunt))
+    route = team.add_route(station, "A T2 T3", 120, "A to East")
     expect other.client.get(url).int_at("revision") == 2
 
     raised = Rules { ..usual_rules(), min_signal_distance_m: 100 }
@@ -315,7 +343,7 @@ test "a layout with a flaw is refused, and the reply names it" {
   with_server(() => {
     team = add_team()
     station = team.add_station()
-    refused = team.edit_layout(station, 1, "J joint")
+    refused = team.set_layout(station, "{crossover}, J joint")
     expect refused.status() == 422 and refused.text_at("error") == "J.a has no track"
     expect team.checker.client.get(station).int_at("revision") == 1
   })
@@ -325,8 +353,10 @@ test "of two edits from the same revision, only one is saved" {
   with_server(() => {
     team = add_team()
     station = team.add_station()
-    statuses =
-      tasks.map_index(2, i => team.edit_layout(station, 1, "X W1.right W2.right {i}").status())
+    statuses = tasks.map_index(
+      2,
+      i => team.set_layout(station, "{crossover}, X W1.right W2.right {i}", revision: 1).status(),
+    )
     expect statuses.sorted() == [200, 409]
     expect statuses.find(200) == team.checker.client.get(station).int_at("layout.tracks.X.length_m")
   })
@@ -339,14 +369,16 @@ test "a designer enters routes that a train can run, each under its own name" {
     team = add_team()
     (station, designer) = (team.add_station(), team.designer.client)
     route = team.add_route(station, "A N2 N3")
-    expect designer.post("{station}/routes", route_body("A N2 N3")).status() == 409
-    expect team.checker.client.post("{station}/routes", route_body("B N4")).status() == 403
+    same = route_body(route_of("A N2 N3"))
+    expect designer.post("{station}/routes", same).status() == 409
+    expect team.checker.client.post("{station}/routes", route_body(route_of("B N4"))).status()
+      == 403
 
-    refused = designer.post("{station}/routes", route_body("C S2 X"))
+    refused = designer.post("{station}/routes", route_body(route_of("C S2 X")))
     expect refused.status() == 422
     expect refused.text_at("error") == "a train that comes in at W2.left can't go on to X"
-    expect designer.put(route, route_body("C S2 X", revision: 1)).status() == 422
-    expect designer.put(route, route_body("B N4", revision: 1)).status() == 200
+    expect team.set_route(route, "C S2 X", revision: 1).status() == 422
+    expect team.set_route(route, "B N4", revision: 1).status() == 200
 
     expect designer.delete("{team.add_station()}/routes/1").status() == 404
     expect designer.delete(route).status() == 204 and designer.delete(route).status() == 404
@@ -356,45 +388,46 @@ test "a designer enters routes that a train can run, each under its own name" {
 test "a route's edit from an old revision changes nothing" {
   with_server(() => {
     team = add_team()
-    ((station, route), designer) = (team.add_headshunt(), team.designer.client)
+    (station, designer) = (team.add_station(headshunt), team.designer.client)
+    route = team.add_route(station, "A T2 T3", 120, "A to East")
     other = team.add_route(station, "A T2 T4 T6")
     expect designer.get(route).int_at("revision") == 1
     decision = team.decision(route)
     expect team.approve(route, "Agreed.").status() == 201
-    renamed = designer.put(route, route_body("A T2 T3", 120, "Main", revision: 1))
+    renamed = team.set_route(route, "A T2 T3", 120, "Main", revision: 1)
     expect renamed.status() == 200 and renamed.body == `{"revision":2}`
 
     shown = designer.get(route)
     for revision in [1, 3, 0, -1, Int.max_value()] {
       for words in ["A T2 T3", "A T2"] {
-        refused = designer.put(route, route_body(words, 40, "A to East", revision))
+        refused = team.set_route(route, words, 40, "A to East", revision)
         expect refused.status() == 409 and refused.text_at("code") == "stale"
       }
     }
 
-    expect designer.put(route, route_body("A T2 T3", 40)).status() == 400
-    expect designer.put(route, route_body("A T2 T3", 40, "A T2 T4 T6", revision: 2)).status() == 409
+    expect team.set_route(route, "A T2 T3", 40).status() == 400
+    expect team.set_route(route, "A T2 T3", 40, "A T2 T4 T6", revision: 2).status() == 409
     expect designer.get(route).body == shown.body
     expect shown.int_at("speed_kmh") == 120 and team.is_approved(route)
     expect designer.get("{route}/approvals").text_at("items.0.route_name") == "A to East"
 
-    expect designer.put(route, route_body("A T2 T3", 120, "Main", revision: 2)).int_at("revision")
-      == 3
+    expect team.set_route(route, "A T2 T3", 120, "Main", revision: 2).int_at("revision") == 3
     expect team.decision(route) == decision and team.is_approved(route)
     expect designer.get("{station}/routes").int_at("items.0.revision") == 3
     expect designer.get(other).int_at("revision") == 1
-    expect designer.post("{station}/routes", route_body("A T2 T3", revision: 1)).status() == 400
+    expect designer.post("{station}/routes", route_body(route_of("A T2 T3"), revision: 1)).status()
+      == 400
   })
 }
 
 // One of them may change nothing but the revision.
 test "of two edits from the same revision of a route, only one is saved" {
-  speeds = [each(80, 81), 40]
+  speeds: List<Speed> = [each(80, 81), 40]
   with_server(() => {
     team = add_team()
     route = team.add_route(team.add_station(), "A N2 N3")
     statuses = simulate(only: [], () => tasks.map_index(2, at => {
-      team.designer.client.put(route, route_body("A N2 N3", speeds[at], revision: 1)).status()
+      team.set_route(route, "A N2 N3", speeds[at], revision: 1).status()
     }))
 
     expect statuses.sorted() == [200, 409]
@@ -409,8 +442,8 @@ test "a retry doesn't add a route twice, even if a reply is lost" {
     team = add_team()
     routes = "{team.add_station()}/routes"
     designer = team.designer.client.with_header("idempotency-key", "k")
-    _ = simulate(only: [:lost_reply], () => designer.post(routes, route_body("B N4")))
-    expect designer.post(routes, route_body("B N4")).status() == 201
+    _ = simulate(only: [:lost_reply], () => designer.post(routes, route_body(route_of("B N4"))))
+    expect designer.post(routes, route_body(route_of("B N4"))).status() == 201
     expect test_db.rows("select id from route").size == 1
   })
 }
@@ -437,7 +470,7 @@ test "a station's list has each route's open approaches, or what broke it" {
     team = add_team()
     station = team.add_station()
     for words in ["A N2 X S3", "C S2 S3", "A N2 N3"] { _ = team.add_route(station, words) }
-    expect team.edit_layout(station, 1, "B distant_signal").status() == 200
+    expect team.set_layout(station, "{crossover}, B distant_signal").status() == 200
 
     first = team.checker.client.get("{station}/routes?limit=2")
     expect first.json_at("items.0.open_approaches") == `["W1.left"]`
@@ -464,7 +497,7 @@ test "a checker pages through the conflicts, and is told which routes couldn't b
     expect rest.text_at("items.0.switches.1.switch") == "W1" and not rest.contains("next")
     expect rest.json_at("items.0.switches.1.first") == `{"position":"left","purpose":"protection"}`
 
-    expect team.edit_layout(station, 1, "B distant_signal").status() == 200
+    expect team.set_layout(station, "{crossover}, B distant_signal").status() == 200
     broken = checker.get("{station}/conflicts")
     expect broken.int_at("items.size") == 1 and broken.json_at("broken_route_ids") == "[1]"
   })
@@ -505,19 +538,11 @@ test "a route with an open approach needs a waiver" {
   })
 }
 
-// Returns the paths of a new station, and of its route "A to East".
-fn Team.add_headshunt(self, entries: Str = headshunt) -> (Text, Text) {
-  station = @add_station(entries)
-  id = @designer.client.post("{station}/routes", a_to_east()).int_at("id")
-  (station, "{station}/routes/{id}")
-}
-
-fn a_to_east() -> Text { route_body("A T2 T3", speed_kmh: 120, name: "A to East") }
-
 test "a headshunt is open, so it needs a waiver" {
   with_server(() => {
     team = add_team()
-    (station, route) = team.add_headshunt()
+    station = team.add_station(headshunt)
+    route = team.add_route(station, "A T2 T3", 120, "A to East")
     expect team.checker.client.get(route).json_at("report.approaches")
       == `[{"side":"W1.right","is_in_overlap":false,"is_open":true,"ends":[{"at":"Stop.end","finding":"headshunt","distance_m":120}]}]`
     expect team.checker.client.get("{station}/routes").json_at("items.0.open_approaches")
@@ -536,7 +561,7 @@ test "past a toe, a fork still leads to a headshunt, and a signal still stops" {
     """
   with_server(() => {
     team = add_team()
-    shown = team.checker.client.get(team.add_headshunt(forked).1)
+    shown = team.checker.client.get(team.add_route(team.add_station(forked), "A T2 T3", 120))
     expect shown.json_at("report.approaches.0.is_open") == "true"
     expect shown.json_at("report.approaches.0.ends")
       == `[{"at":"Stop.end","finding":"headshunt","distance_m":120},{"at":"B.beyond","finding":"stops","distance_m":130}]`
@@ -550,11 +575,11 @@ test "a checker can't approve what changed after they read it, but other edits d
     station = team.add_station()
     route = team.add_route(station, "A N2 N3")
     (url, decision, checker) = ("{route}/approval", team.decision(route), team.checker.client)
-    expect team.edit_layout(station, 1, "X W1.right W2.right 41").status() == 200
+    expect team.set_layout(station, "{crossover}, X W1.right W2.right 41").status() == 200
     expect checker.post(url, decision).text_at("code") == "stale"
-    expect team.edit_layout(station, 2, "B distant_signal").status() == 200
+    expect team.set_layout(station, "{crossover}, B distant_signal").status() == 200
     expect checker.post(url, decision).status() == 422
-    expect team.edit_layout(station, 3, "D shunt_signal").status() == 200
+    expect team.set_layout(station, "{crossover}, D shunt_signal").status() == 200
     expect checker.post(url, decision).status() == 201
   })
 }
@@ -588,20 +613,15 @@ test "a route can't be read, approved or edited against another station's layout
 }
 
 test "any change to the rules or the route makes a checker's reading stale" {
-  (rules, body) = each(
-    (
-      Rules { ..usual_rules(), protecting_kinds: Set.of([Kind.powered_switch]) },
-      route_body("A N2 N3", revision: 1),
-    ),
-    (Rules { ..usual_rules(), min_signal_distance_m: 51 }, route_body("A N2 N3", revision: 1)),
-    (Rules { ..usual_rules(), max_signal_speed_kmh: 161 }, route_body("A N2 N3", revision: 1)),
-    (
-      Rules { ..usual_rules(), overlap_lengths: lengths_of([(999, 0)]) },
-      route_body("A N2 N3", revision: 1),
-    ),
-    (usual_rules(), route_body("A N2 N3", speed_kmh: 81, revision: 1)),
-    (usual_rules(), route_body("A N2 N3 N4", revision: 1)),
-    (usual_rules(), route_body("A N2 N3 + N4", revision: 1)),
+  (usual, same) = (usual_rules(), route_of("A N2 N3"))
+  (rules, edited) = each(
+    (Rules { ..usual_rules(), protecting_kinds: Set.of([Kind.powered_switch]) }, same),
+    (Rules { ..usual_rules(), min_signal_distance_m: 51 }, same),
+    (Rules { ..usual_rules(), max_signal_speed_kmh: 161 }, same),
+    (Rules { ..usual_rules(), overlap_lengths: lengths_of([(999, 0)]) }, same),
+    (usual, route_of("A N2 N3", 81)),
+    (usual, route_of("A N2 N3 N4")),
+    (usual, route_of("A N2 N3 + N4")),
   )
 
   with_server(() => {
@@ -609,7 +629,7 @@ test "any change to the rules or the route makes a checker's reading stale" {
     route = team.add_route(team.add_station(), "A N2 N3")
     (decision, designer) = (team.decision(route), team.designer.client)
     expect team.set_rules(rules).status() == 200
-    expect designer.put(route, body).status() == 200
+    expect designer.put(route, route_body(edited, revision: 1)).status() == 200
     expect team.checker.client.post("{route}/approval", decision).text_at("code") == "stale"
   })
 }
@@ -731,7 +751,7 @@ test "a layout edit withdraws approval from exactly the routes that it touches" 
     elsewhere = team.add_route(twin, "A N2 N3")
     for route in routes + [elsewhere] { expect team.approve(route, "Agreed.").status() == 201 }
 
-    expect team.edit_layout(station, 1, change).json_at("withdrawn_route_ids")
+    expect team.set_layout(station, "{crossover}, {change}").json_at("withdrawn_route_ids")
       == json.encode(withdrawn)
     for at, route in routes { expect team.is_approved(route) == not withdrawn.has(at + 1) }
     expect team.is_approved(elsewhere)
@@ -744,8 +764,9 @@ test "a withdrawal says who touched what, and undoing the edit doesn't undo it" 
     station = team.add_station()
     route = team.add_route(station, "A N2 N3")
     expect team.approve(route).status() == 201
-    expect team.edit_layout(station, 1, "W2 hand_switch, D shunt_signal").status() == 200
-    expect team.edit_layout(station, 2, "W2 powered_switch").json_at("withdrawn_route_ids") == "[]"
+    expect team.set_layout(station, "{crossover}, W2 hand_switch, D shunt_signal").status() == 200
+    expect team.set_layout(station, "{crossover}, W2 powered_switch").json_at("withdrawn_route_ids")
+      == "[]"
     expect not team.is_approved(route)
 
     history = team.checker.client.get("{route}/approvals")
@@ -764,7 +785,7 @@ test "a withdrawal records 20 of the nodes and 20 of the tracks, and outlives it
     )
     route = team.add_route(station, "A N2 N3")
     expect team.approve(route, "Agreed.").status() == 201
-    expect team.edit_layout(station, 1, "X W1.right W2.right 40").status() == 200
+    expect team.set_layout(station, "{crossover}, X W1.right W2.right 40").status() == 200
 
     history = team.checker.client.get("{route}/approvals")
     expect history.int_at("items.0.touched.nodes.size") == 20
@@ -777,7 +798,8 @@ test "a withdrawal records 20 of the nodes and 20 of the tracks, and outlives it
 test "a deleted route is gone, but its approvals stay in its station's list" {
   with_server(() => {
     (team, outsider) = (add_team("north"), add_team("south").checker.client)
-    ((station, route), twin) = (team.add_headshunt(), team.add_station())
+    (station, twin) = (team.add_station(headshunt), team.add_station())
+    route = team.add_route(station, "A T2 T3", 120, "A to East")
     (designer, checker) = (team.designer.client, team.checker.client)
     decision = team.decision(route, "Agreed.")
     expect team.approve(route, "First").status() == 201
@@ -815,8 +837,8 @@ test "a deleted route is gone, but its approvals stay in its station's list" {
     expect checker.get("{twin}/approvals").int_at("items.size") == 0
     expect checker.get("{team.project}/stations/9/approvals").status() == 404
 
-    expect designer.post("{station}/routes", a_to_east()).int_at("id") == 2
-    again = "{station}/routes/2"
+    again = team.add_route(station, "A T2 T3", 120, "A to East")
+    expect again == "{station}/routes/2"
     expect checker.get(again).int_at("revision") == 1 and not team.is_approved(again)
     expect checker.get("{again}/approvals").int_at("items.size") == 0
     expect checker.get(url).body == kept.body
@@ -850,13 +872,9 @@ test "editing a route withdraws its approval, but renaming it doesn't" {
     station = team.add_station()
     (route, other) = (team.add_route(station, "A N2 N3"), team.add_route(station, "B N4"))
     expect team.approve(route).status() == 201 and team.approve(other).status() == 201
-    expect team.designer.client.put(route, route_body("A N2 N3", name: "A to B", revision: 1))
-        .status()
-      == 200
+    expect team.set_route(route, "A N2 N3", name: "A to B", revision: 1).status() == 200
     expect team.is_approved(route)
-    expect team.designer.client.put(route, route_body("A N2 N3", speed_kmh: 81, revision: 2))
-        .status()
-      == 200
+    expect team.set_route(route, "A N2 N3", speed_kmh: 81, revision: 2).status() == 200
     expect not team.is_approved(route) and team.is_approved(other)
     expect team.designer.client.delete(other).status() == 204
   })
@@ -893,9 +911,9 @@ test "an approval that races with an edit never outlives it" {
       }
 
       match edited {
-        "layout" => team.edit_layout(station, 1, "W2 hand_switch").status()
-        "route" => designer.put(route, route_body("A N2 N3", speed_kmh: 81, revision: 1)).status()
-        "overlap" => designer.put(route, route_body("A N2 N3 + N4", revision: 1)).status()
+        "layout" => team.set_layout(station, "{crossover}, W2 hand_switch", revision: 1).status()
+        "route" => team.set_route(route, "A N2 N3", speed_kmh: 81, revision: 1).status()
+        "overlap" => team.set_route(route, "A N2 N3 + N4", revision: 1).status()
         else => designer.put("{team.project}/rules", rules_body(stricter_rules(), 2)).status()
       }
     }))
@@ -912,12 +930,15 @@ test "when edits and approvals all race, just the untouched route ends up approv
     team = add_team()
     station = team.add_station()
     routes = ["A N2 N3", "B N4", "D S4"].map(words => team.add_route(station, words))
-    expect team.edit_layout(station, 1, "W2 hand_switch").status() == 200
+    expect team.set_layout(station, "{crossover}, W2 hand_switch").status() == 200
     decisions = routes.map(route => team.decision(route, "Agreed."))
     statuses = simulate(only: [], () => tasks.map_index(5, at => match at {
-      0 => team.edit_layout(station, 2, "W2 hand_switch, S3 W2.toe D.approach 301").status()
-      1 => team.designer.client.put(routes[1], route_body("B N4", speed_kmh: 81, revision: 1))
-        .status()
+      0 => team.set_layout(
+        station,
+        "{crossover}, W2 hand_switch, S3 W2.toe D.approach 301",
+        revision: 2,
+      ).status()
+      1 => team.set_route(routes[1], "B N4", speed_kmh: 81, revision: 1).status()
       else => team.checker.client.post("{routes[at - 2]}/approval", decisions[at - 2]).status()
     }))
 
@@ -934,7 +955,7 @@ test "whatever fails, an edit and its withdrawals are saved together or not at a
     routes = ["A N2 N3", "C S2 S3", "B N4"].map(words => team.add_route(station, words))
     for route in routes { expect team.approve(route).status() == 201 }
 
-    reply = simulate(() => team.edit_layout(station, 1, "W2 locked_switch"))
+    reply = simulate(() => team.set_layout(station, "{crossover}, W2 locked_switch", revision: 1))
     is_saved = team.checker.client.get(station).text_at("layout.nodes.W2") == "locked_switch"
     expect is_saved or reply.end is not :status(200)
     expect routes.map(route => team.is_approved(route)) == [not is_saved, not is_saved, true]
@@ -951,23 +972,14 @@ fn overlap_rules(lengths: [(Int, Int)] = [(40, 100), (60, 200)]) -> Rules {
   }
 }
 
-fn a_to_b(overlap: Str = "T4 T5", speed_kmh: Int = 120, revision: Int? = none) -> Text {
-  route_body("A T2 T3 + {overlap}", speed_kmh, "A to B", revision)
+fn a_to_b(overlap: Str, speed_kmh: Speed = 120, revision: Int? = none) -> Text {
+  route_body(route_of("A T2 T3 + {overlap}", speed_kmh), "A to B", revision)
 }
 
 // Returns the paths of a new station, and of its route "A to B".
 fn Team.add_passing_loop(self, entries: Str = passing_loop) -> (Text, Text) {
-  station = @add_station(entries)
-  expect @set_rules(overlap_rules()).status() == 200
-  id = @designer.client.post("{station}/routes", a_to_b()).int_at("id")
-  (station, "{station}/routes/{id}")
-}
-
-fn Team.set_layout(self, station: Str, entries: Str) -> Reply {
-  revision = @designer.client.get(station).int_at("revision")
-  body =
-    json.object().put("name", "Aston").put("revision", revision).put("layout", plan_of(entries))
-  @designer.client.put(station, body.finish())
+  station = @add_station(entries, overlap_rules())
+  (station, @add_route(station, "A T2 T3 + T4 T5", 120, "A to B"))
 }
 
 // The route has to be the station's first, and the list has to agree with its report.
@@ -1124,6 +1136,22 @@ test "an overlap conflicts even with a route that starts at its route's end sign
   })
 }
 
+test "an empty overlap is the same as none" {
+  with_server(() => {
+    team = add_team()
+    ((station, route), designer) = (team.add_passing_loop(), team.designer.client)
+    (new, edited) = (route_body(route_of("A T2 T3", 120)), a_to_b("", revision: 1))
+    expect designer.post("{station}/routes", new.replace("\{", `{"overlap":[],`)).status() == 201
+    expect designer.put(route, edited.replace("\{", `{"overlap":[],`)).status() == 200
+
+    left_out = designer.get(team.add_route(station, "A T2 T3", 120, "Left out"))
+    for shown in [designer.get(route), designer.get("{station}/routes/2")] {
+      expect shown.json_at("overlap") == "[]"
+      expect shown.json_at("report") == left_out.json_at("report")
+    }
+  })
+}
+
 test "an overlap with a flaw is refused, and the reply names it" {
   with_server(() => {
     team = add_team()
@@ -1139,8 +1167,8 @@ test "an overlap with a flaw is refused, and the reply names it" {
       ("A T2 T3 + {"T4 ".repeat(101)}", "a route and its overlap have at most 100 tracks"),
     ] {
       for refused in [
-        designer.post("{station}/routes", route_body(words, name: "New")),
-        designer.put(route, route_body(words, name: "New", revision: 1)),
+        designer.post("{station}/routes", route_body(route_of(words), name: "New")),
+        team.set_route(route, words, name: "New", revision: 1),
       ] {
         expect refused.status() == 422 and refused.text_at("error") == flaw
       }
@@ -1163,8 +1191,7 @@ test "an edit past an overlap and its search, or a new name, keeps the approval"
       expect team.is_approved(route) and team.decision(route) == decision
     }
 
-    renamed = route_body("A T2 T3 + T4 T5", 120, "Main", revision: 1)
-    expect team.designer.client.put(route, renamed).status() == 200
+    expect team.set_route(route, "A T2 T3 + T4 T5", 120, "Main", revision: 1).status() == 200
     expect team.is_approved(route) and team.decision(route) == decision
   })
 }
@@ -1249,17 +1276,14 @@ pub fn batch_of(entries: [Seen]) -> Text { json.object().put("routes", entries).
 data Yard { team: Team, station: Text, to_b: Seen, to_east: Seen, to_yard: Seen }
 
 fn Team.add_yard(self) -> Yard {
-  station = @add_station(trapped_yard)
-  expect @set_rules(overlap_rules([])).status() == 200
-  seen = [
-    route_body("A T2 T3", 120, "A to B"),
-    route_body("B T7", 120, "B to East"),
-    route_body("A T2 T4 T6", 40, "A to Yard"),
-  ].map(body => {
-    @read("{station}/routes/{@designer.client.post("{station}/routes", body).int_at("id")}")
-  })
-
-  Yard { team: self, station, to_b: seen[0], to_east: seen[1], to_yard: seen[2] }
+  station = @add_station(trapped_yard, overlap_rules([]))
+  Yard {
+    team: self,
+    station,
+    to_b: @read(@add_route(station, "A T2 T3", 120, "A to B")),
+    to_east: @read(@add_route(station, "B T7", 120, "B to East")),
+    to_yard: @read(@add_route(station, "A T2 T4 T6", 40, "A to Yard")),
+  }
 }
 
 fn Yard.all(self) -> List<Seen> { [@to_b, @to_east, @to_yard] }
@@ -1494,7 +1518,7 @@ test "one call that races with an edit leaves just the untouched routes approved
         "layout" => designer.put(yard.station, longer)
         "route" => designer.put(to_b, a_to_b("", 121, revision: 1))
         "deletion" => designer.delete(to_b)
-        else => designer.put("{yard.team.project}/rules", rules_body(stricter_rules(), 3))
+        else => designer.put("{yard.team.project}/rules", rules_body(stricter_rules(), 2))
       }
     }))
 
@@ -1547,15 +1571,10 @@ test "if the database refuses a call's last approval, its first isn't saved eith
 
 fn Seen.named(self, route_name: Str) -> Seen { Seen { ..copy self, route_name } }
 
-fn Yard.rename(self, route: Seen, name: Str) {
-  shown = @team.designer.client.get(@url(route))
-  body = json.object()
-    .put("name", name)
-    .put("start", shown.text_at("start"))
-    .put("tracks", json.decode<List<Text>>(shown.json_at("tracks")))
-    .put("speed_kmh", shown.int_at("speed_kmh"))
-    .put("revision", shown.int_at("revision"))
-  expect @team.designer.client.put(@url(route), body.finish()).status() == 200
+fn Yard.rename(self, seen: Seen, name: Str) {
+  shown = @team.designer.client.get(@url(seen))
+  body = route_body(json.decode<Route>(shown.body), name, shown.int_at("revision"))
+  expect @team.designer.client.put(@url(seen), body).status() == 200
 }
 
 test "an approval that sends any but the route's current name is stale" {
@@ -1610,10 +1629,9 @@ test "an approval that races with a rename never records the new name" {
   is_batch = each(false, true)
   with_server(() => {
     yard = add_team().add_yard()
-    renamed = route_body("A T2 T3", 120, "Main", revision: 1)
     replies = simulate(only: [], () => tasks.map_index(2, at => {
       if at == 0 { return yard.approve(yard.to_b.named("A to B"), is_batch) }
-      "{yard.team.designer.client.put(yard.url(yard.to_b), renamed).status()}"
+      "{yard.team.set_route(yard.url(yard.to_b), "A T2 T3", 120, "Main", revision: 1).status()}"
     }))
 
     expect replies[0] is "saved" | "stale" and replies[1] == "200"
@@ -1730,10 +1748,7 @@ fn Yard.edit_design(self, edited: Str) -> Reply {
 
 // A copy of "A to B", as its checker read it.
 fn Yard.add_copy(self, number: Int) -> Seen {
-  body = route_body("A T2 T3", 120, "Copy {number}")
-  @team.read(
-    "{@station}/routes/{@team.designer.client.post("{@station}/routes", body).int_at("id")}"
-  )
+  @team.read(@team.add_route(@station, "A T2 T3", 120, "Copy {number}"))
 }
 
 // Approves the route, alone or as one of many, and returns "saved" or the refusal's code.
@@ -1927,12 +1942,11 @@ fn Yard.writes(self) -> List<(Person, Probe)> {
   Team { project, designer, checker } = @team
   (to_b, to_east) = (@url(@to_b), @url(@to_east))
   longer = designer.client.get(@station).body.replace(`"length_m":40}`, `"length_m":41}`)
-  new_station = json.object().put("name", "Bray").put("layout", plan_of(crossover)).finish()
   designs: List<Probe> = [
-    ("PUT", "{project}/rules", rules_body(stricter_rules(), 3)),
-    ("POST", "{project}/stations", new_station),
+    ("PUT", "{project}/rules", rules_body(stricter_rules(), 2)),
+    ("POST", "{project}/stations", station_body(plan_of(crossover), "Bray")),
     ("PUT", @station, longer),
-    ("POST", "{@station}/routes", route_body("A T2 T3")),
+    ("POST", "{@station}/routes", route_body(route_of("A T2 T3"))),
     ("PUT", to_b, a_to_b("", 121, revision: 1)),
     ("DELETE", to_b, ""),
     ("PUT", to_b, a_to_b("", 121, revision: 0)),
@@ -2205,7 +2219,7 @@ test "what was saved before starts at revision 1, and keeps its fingerprints and
       expect history.text_at("items.{at}.route_name") == "A to East"
     }
 
-    expect designer.put(route, route_body("A T2 T3", 120, "Main", revision: 1)).status() == 200
+    expect team.set_route(route, "A T2 T3", 120, "Main", revision: 1).status() == 200
     expect designer.get("{route}/approvals").body == history.body
     expect designer.get("/projects/1/stations/2/approvals").body == history.body
     expect designer.delete(route).status() == 204
@@ -2297,7 +2311,7 @@ fn set_up_project(name: Str) -> Customer {
   station = team.add_station(name: "{name} West")
   _ = designer.put(station, designer.get(station).body)
   routes = ["A N2 N3", "C S2 S3", "A N2 X S3"].map(words => team.add_route(station, words))
-  _ = designer.put(routes[0], route_body("A N2 N3", name: "{name} main", revision: 1))
+  _ = team.set_route(routes[0], "A N2 N3", name: "{name} main", revision: 1)
   _ = team.approve(routes[0], "{name} agreed")
   _ = checker.delete("{routes[0]}/approval")
   named = team.decision(routes[0], "{name} agreed again")
@@ -2339,14 +2353,13 @@ test "each route keeps projects apart" {
 type Probe = (Text, Text, Text)
 
 fn station_probes(station: Str) -> List<Probe> {
-  body = json.object().put("name", "Aston").put("revision", 1).put("layout", plan_of(crossover))
   [
     ("GET", station, ""),
     ("GET", "{station}/routes", ""),
     ("GET", "{station}/conflicts", ""),
     ("GET", "{station}/approvals", ""),
-    ("PUT", station, body.finish()),
-    ("POST", "{station}/routes", route_body("A N2 N3")),
+    ("PUT", station, station_body(plan_of(crossover), revision: 1)),
+    ("POST", "{station}/routes", route_body(route_of("A N2 N3"))),
   ]
 }
 
@@ -2354,7 +2367,7 @@ fn route_probes(route: Str, decision: Str) -> List<Probe> {
   [
     ("GET", route, ""),
     ("GET", "{route}/approvals", ""),
-    ("PUT", route, route_body("A N2 N3", revision: 1)),
+    ("PUT", route, route_body(route_of("A N2 N3"), revision: 1)),
     ("POST", "{route}/approval", decision),
     ("DELETE", "{route}/approval", ""),
     ("DELETE", route, ""),
@@ -2382,8 +2395,7 @@ test "nothing that outsiders are sent depends on a project's designs, or on whet
       probes.push(("POST", "/projects/{station}/approvals", batch))
     }
 
-    new_station = json.object().put("name", "Aston").put("layout", plan_of(crossover)).finish()
-    probes.push(("POST", "/projects/1/stations", new_station))
+    probes.push(("POST", "/projects/1/stations", station_body(plan_of(crossover))))
     probes.push(("PUT", "/projects/1/rules", rules_body(usual_rules(), 1)))
     for url in [
       "/projects",
@@ -2413,7 +2425,7 @@ test "nothing that outsiders are sent depends on a project's designs, or on whet
     expect replies_to(outsiders, probes) == before
     expect north.is_approved(route)
 
-    expect north.edit_layout(station, 1, "B distant_signal").status() == 200
+    expect north.set_layout(station, "{crossover}, B distant_signal").status() == 200
     expect north.set_rules(stricter_rules()).status() == 200
     expect replies_to(outsiders, probes) == before
   })
