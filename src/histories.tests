@@ -6,7 +6,7 @@ import keys { FakeKeys }
 import random { Rng }
 import server/scenarios { kill, start }
 import ./main {
-  Seen, Team, add_team, admin_token, batch_of, outcome_of, route_body, rules_body, station_body,
+  Seen, Team, add_team, admin_token, batch_body, outcome_of, route_body, rules_body, station_body,
   with_server,
 }
 import ./names { Name }
@@ -28,8 +28,8 @@ type Station { url: Text, plans: List<Plan>, given: List<Given> = [] }
 
 fn Station.plan(self) -> read Plan { @plans[@plans.size - 1] }
 
-// It has the route's name only if the checker is to send that.
-data Reading { fingerprint: Text, design: Design, route_name: Text? }
+// `seen` has the route's name only if the checker is to send that.
+data Reading { seen: Seen, design: Design }
 
 // `causes` says why each earlier approval was withdrawn, oldest first.
 type Entered {
@@ -218,9 +218,9 @@ fn History.delete_route(edit self, at: Int) {
 
 fn History.read(edit self, at: Int) {
   design = @design(@routes[at]) else return
-  fingerprint = @team.checker.client.get(@url(@routes[at])).text_at("report.fingerprint")
-  route_name = if @rng.chance(0.7) { copy @routes[at].name } else { none }
-  @routes[at].last_read = Reading { fingerprint, design, route_name }
+  var seen = @team.read(@url(@routes[at]))
+  if @rng.chance(0.7) { seen.route_name = @routes[at].name }
+  @routes[at].last_read = Reading { seen, design }
 }
 
 // Returns the code that an approval of this reading is refused with, or else "saved".
@@ -229,7 +229,7 @@ fn History.verdict(self, entered: Entered, reading: Reading?, waiver: Str?) -> T
     _ if entered.approved is not none => "approved"
     none => "flawed"
     some(design) if reading?.design != design => "stale"
-    some(_) if reading?.route_name is some(name) and name != entered.name => "stale"
+    some(_) if reading?.seen.route_name is some(name) and name != entered.name => "stale"
     some(design) if waiver is none and not design.open_sides.is_empty() => "needs_waiver"
     some(design) if waiver is none and design.is_short() => "needs_waiver"
     some(_) => "saved"
@@ -242,8 +242,8 @@ fn History.record_approval(edit self, at: Int, waiver: Str?) {
   @routes[at].approved = reading.design
   @stations[entered.station].given.push(Given {
     route_id: entered.id,
-    route_name: reading.route_name else entered.name,
-    fingerprint: reading.fingerprint,
+    route_name: reading.seen.route_name else entered.name,
+    fingerprint: reading.seen.fingerprint,
     waiver,
   })
 }
@@ -254,12 +254,7 @@ fn History.approve(edit self, at: Int) {
   reading = entered.last_read else return
   waiver: Str? = if @rng.chance(0.8) { "Agreed." } else { none }
   expected = @verdict(entered, entered.last_read, waiver)
-  body = json.object()
-    .put("fingerprint", reading.fingerprint)
-    .put("route_name", reading.route_name)
-    .put("waiver", waiver)
-    .finish()
-  reply = @team.checker.client.post("{@url(entered)}/approval", body)
+  reply = @team.approve(reading.seen, waiver)
   expect (if reply.status() == 201 { "saved" } else { reply.text_at("code") }) == expected
   if expected == "saved" { @record_approval(at, waiver) }
 }
@@ -286,15 +281,11 @@ fn History.approve_many(edit self, station: Int) {
   }
 
   entries = sent.map(entered => {
-    Seen {
-      route_id: entered.id,
-      fingerprint: entered.last_read?.fingerprint else "",
-      route_name: entered.last_read?.route_name,
-    }
+    copy entered.last_read?.seen else Seen { route_id: entered.id, fingerprint: "" }
   })
 
   url = "{@stations[station].url}/approvals"
-  reply = @team.checker.client.post(url, batch_of(entries))
+  reply = @team.checker.client.post(url, batch_body(entries))
   ids = approved.map(at => "{@routes[at].id}")
   expect outcome_of(reply) == "{ids.join(", ")}; {skipped.join(", ")}"
   for at in approved.sorted_by(at => @routes[at].id) { @record_approval(at, none) }
@@ -305,7 +296,7 @@ fn History.approve_many(edit self, station: Int) {
 }
 
 fn History.revoke(edit self, at: Int) {
-  status = @team.checker.client.delete("{@url(@routes[at])}/approval").status()
+  status = @team.revoke(@url(@routes[at]))
   expect status == if @routes[at].approved is none { 404 } else { 204 }
   if status == 204 { @routes[at].withdraw("revoked") }
 }

@@ -43,12 +43,16 @@ fn signed_in(id: Int, name: Str) -> Person {
   Person { id, client: with_token(name, admin().post("/accounts/{id}/token", "").text_at("token")) }
 }
 
-fn join(project: Str, person: Person, duty: Str) -> Reply {
-  admin().put("{project}/members/{person.id}", json.object().put("duty", duty).finish())
-}
-
 // `project` is the project's path.
 pub data Team { project: Text, designer: Person, checker: Person }
+
+fn Team.join(self, person: Person, duty: Str) -> Int {
+  admin().put("{@project}/members/{person.id}", json.object().put("duty", duty).finish()).status()
+}
+
+fn Team.remove(self, person: Person) -> Int {
+  admin().delete("{@project}/members/{person.id}").status()
+}
 
 pub fn add_team(name: Str = "north") -> Team {
   id = admin().post("/projects", json.object().put("name", name).finish()).int_at("id")
@@ -58,8 +62,8 @@ pub fn add_team(name: Str = "north") -> Team {
     checker: add_person("{name}'s checker"),
   }
 
-  expect join(team.project, team.designer, "designer").status() == 204
-  expect join(team.project, team.checker, "checker").status() == 204
+  expect team.join(team.designer, "designer") == 204
+  expect team.join(team.checker, "checker") == 204
   team
 }
 
@@ -140,15 +144,36 @@ fn Team.set_route(
   @designer.client.put(route, route_body(route_of(words, speed_kmh), name, revision))
 }
 
-// An approval of the route as it is now.
-fn Team.decision(self, route: Str, waiver: Str? = none) -> Text {
-  fingerprint = @checker.client.get(route).text_at("report.fingerprint")
-  json.object().put("fingerprint", fingerprint).put("waiver", waiver).finish()
+// A route as a checker read it, and what they send of it.
+pub data Seen { route_id: Int, fingerprint: Text, route_name: Text? = none, url: Text = "" }
+pub Seen is Json { skip url }
+
+fn Seen.named(self, route_name: Str) -> Seen { Seen { ..copy self, route_name } }
+
+pub fn approval_body(seen: Seen, waiver: Str? = none) -> Text {
+  json.object()
+    .put("fingerprint", seen.fingerprint)
+    .put("route_name", seen.route_name)
+    .put("waiver", waiver)
+    .finish()
 }
 
-fn Team.approve(self, route: Str, waiver: Str? = none) -> Reply {
-  @checker.client.post("{route}/approval", @decision(route, waiver))
+pub fn batch_body(entries: [Seen]) -> Text { json.object().put("routes", entries).finish() }
+
+pub fn Team.read(self, route: Str) -> Seen {
+  shown = @checker.client.get(route)
+  Seen {
+    route_id: shown.int_at("id"),
+    fingerprint: shown.text_at("report.fingerprint"),
+    url: route,
+  }
 }
+
+pub fn Team.approve(self, seen: Seen, waiver: Str? = none) -> Reply {
+  @checker.client.post("{seen.url}/approval", approval_body(seen, waiver))
+}
+
+pub fn Team.revoke(self, route: Str) -> Int { @checker.client.delete("{route}/approval").status() }
 
 fn Team.is_approved(self, route: Str) -> Bool {
   @checker.client.get(route).json_at("is_approved") == "true"
@@ -202,21 +227,22 @@ test "people see the projects that they are in" {
     (north, _) = (add_team("north"), add_team("south"))
     expect admin().get("/projects").int_at("items.size") == 2
     expect north.checker.client.get("/projects").json_at("items") == `[{"id":1,"name":"north"}]`
-    expect admin().delete("{north.project}/members/{north.checker.id}").status() == 204
+    expect north.remove(north.checker) == 204
     expect north.checker.client.get("/projects").int_at("items.size") == 0
-    expect join("/projects/9", north.checker, "checker").status() == 404
+    unknown = Team { ..copy north, project: "/projects/9" }
+    expect unknown.join(north.checker, "checker") == 404
   })
 }
 
 test "a designer never becomes a checker in the same project, even after leaving it" {
   with_server(() => {
     (north, south) = (add_team("north"), add_team("south"))
-    expect join(north.project, north.designer, "checker").status() == 409
-    expect admin().delete("{north.project}/members/{north.designer.id}").status() == 204
-    expect join(north.project, north.designer, "checker").status() == 409
+    expect north.join(north.designer, "checker") == 409
+    expect north.remove(north.designer) == 204
+    expect north.join(north.designer, "checker") == 409
     expect admin().get("{north.project}/members").json_at("items.0.is_removed") == "true"
-    expect join(north.project, north.designer, "designer").status() == 204
-    expect join(south.project, north.designer, "checker").status() == 204
+    expect north.join(north.designer, "designer") == 204
+    expect south.join(north.designer, "checker") == 204
   })
 }
 
@@ -233,7 +259,7 @@ test "nothing counts as protection until a designer says so" {
     expect team.designer.client.put(url, `{"protecting_kinds":[],"revision":1}`).status() == 400
     expect team.designer.client.put(url, usual).status() == 200
     expect team.checker.client.get(url).body == rules_body(usual_rules(), 2)
-    expect admin().delete("{team.project}/members/{team.checker.id}").status() == 204
+    expect team.remove(team.checker) == 204
     expect team.checker.client.get(url).status() == 404
   })
 }
@@ -241,7 +267,7 @@ test "nothing counts as protection until a designer says so" {
 test "rules from an old revision change nothing, and a revision alone withdraws nothing" {
   with_server(() => {
     (team, other) = (add_team(), add_person("other"))
-    expect join(team.project, other, "designer").status() == 204
+    expect team.join(other, "designer") == 204
     (url, station) = ("{team.project}/rules", team.add_station(headshunt))
     route = team.add_route(station, "A T2 T3", 120, "A to East")
     expect other.client.get(url).int_at("revision") == 2
@@ -249,8 +275,8 @@ test "rules from an old revision change nothing, and a revision alone withdraws 
     raised = Rules { ..usual_rules(), min_signal_distance_m: 100 }
     saved = team.designer.client.put(url, rules_body(raised, 2))
     expect saved.status() == 200 and saved.body == `{"revision":3}`
-    expect team.approve(route, "Agreed.").status() == 201
-    decision = team.decision(route)
+    expect team.approve(team.read(route), "Agreed.").status() == 201
+    seen = team.read(route)
 
     for revision in [2, 4, 0, -1, Int.max_value()] {
       for rules in [usual_rules(), raised] {
@@ -263,7 +289,7 @@ test "rules from an old revision change nothing, and a revision alone withdraws 
     shown = other.client.get(url).body
     expect shown == rules_body(raised, 3) and team.is_approved(route)
     expect other.client.put(url, shown).int_at("revision") == 4
-    expect team.decision(route) == decision and team.is_approved(route)
+    expect team.read(route) == seen and team.is_approved(route)
   })
 }
 
@@ -392,8 +418,8 @@ test "a route's edit from an old revision changes nothing" {
     route = team.add_route(station, "A T2 T3", 120, "A to East")
     other = team.add_route(station, "A T2 T4 T6")
     expect designer.get(route).int_at("revision") == 1
-    decision = team.decision(route)
-    expect team.approve(route, "Agreed.").status() == 201
+    seen = team.read(route)
+    expect team.approve(seen, "Agreed.").status() == 201
     renamed = team.set_route(route, "A T2 T3", 120, "Main", revision: 1)
     expect renamed.status() == 200 and renamed.body == `{"revision":2}`
 
@@ -412,7 +438,7 @@ test "a route's edit from an old revision changes nothing" {
     expect designer.get("{route}/approvals").text_at("items.0.route_name") == "A to East"
 
     expect team.set_route(route, "A T2 T3", 120, "Main", revision: 2).int_at("revision") == 3
-    expect team.decision(route) == decision and team.is_approved(route)
+    expect team.read(route) == seen and team.is_approved(route)
     expect designer.get("{station}/routes").int_at("items.0.revision") == 3
     expect designer.get(other).int_at("revision") == 1
     expect designer.post("{station}/routes", route_body(route_of("A T2 T3"), revision: 1)).status()
@@ -509,15 +535,16 @@ test "a checker approves a route once, and can take that back" {
   with_server(() => {
     team = add_team()
     (route, checker) = (team.add_route(team.add_station(), "A N2 N3"), team.checker.client)
-    expect team.designer.client.post("{route}/approval", team.decision(route)).status() == 403
+    body = approval_body(team.read(route))
+    expect team.designer.client.post("{route}/approval", body).status() == 403
     expect not team.is_approved(route)
-    expect tasks.map_index(2, _ => team.approve(route).status()).sorted() == [201, 409]
+    expect tasks.map_index(2, _ => team.approve(team.read(route)).status()).sorted() == [201, 409]
     expect team.is_approved(route)
 
     expect team.designer.client.delete("{route}/approval").status() == 403
-    expect checker.delete("{route}/approval").status() == 204 and not team.is_approved(route)
-    expect checker.delete("{route}/approval").status() == 404
-    expect team.approve(route).status() == 201
+    expect team.revoke(route) == 204 and not team.is_approved(route)
+    expect team.revoke(route) == 404
+    expect team.approve(team.read(route)).status() == 201
 
     history = team.designer.client.get("{route}/approvals")
     expect history.json_at("items.0.withdrawn_at") == "null"
@@ -530,9 +557,9 @@ test "a route with an open approach needs a waiver" {
   with_server(() => {
     team = add_team()
     route = team.add_route(team.add_station(), "A N2 X S3")
-    expect team.approve(route).text_at("code") == "needs_waiver"
-    expect team.approve(route, " ").status() == 400
-    expect team.approve(route, "The line is one way.").status() == 201
+    expect team.approve(team.read(route)).text_at("code") == "needs_waiver"
+    expect team.approve(team.read(route), " ").status() == 400
+    expect team.approve(team.read(route), "The line is one way.").status() == 201
     expect team.checker.client.get("{route}/approvals").text_at("items.0.waiver")
       == "The line is one way."
   })
@@ -548,9 +575,9 @@ test "a headshunt is open, so it needs a waiver" {
     expect team.checker.client.get("{station}/routes").json_at("items.0.open_approaches")
       == `["W1.right"]`
 
-    refused = team.approve(route)
+    refused = team.approve(team.read(route))
     expect refused.status() == 409 and refused.text_at("code") == "needs_waiver"
-    expect team.approve(route, "Nothing is shunted here.").status() == 201
+    expect team.approve(team.read(route), "Nothing is shunted here.").status() == 201
   })
 }
 
@@ -574,13 +601,13 @@ test "a checker can't approve what changed after they read it, but other edits d
     team = add_team()
     station = team.add_station()
     route = team.add_route(station, "A N2 N3")
-    (url, decision, checker) = ("{route}/approval", team.decision(route), team.checker.client)
+    seen = team.read(route)
     expect team.set_layout(station, "{crossover}, X W1.right W2.right 41").status() == 200
-    expect checker.post(url, decision).text_at("code") == "stale"
+    expect team.approve(seen).text_at("code") == "stale"
     expect team.set_layout(station, "{crossover}, B distant_signal").status() == 200
-    expect checker.post(url, decision).status() == 422
+    expect team.approve(seen).status() == 422
     expect team.set_layout(station, "{crossover}, D shunt_signal").status() == 200
-    expect checker.post(url, decision).status() == 201
+    expect team.approve(seen).status() == 201
   })
 }
 
@@ -588,14 +615,14 @@ test "an approval stands after its checker leaves, and another checker can revok
   with_server(() => {
     (team, next) = (add_team(), add_person("next"))
     route = team.add_route(team.add_station(), "A N2 N3")
-    decision = team.decision(route)
-    expect team.approve(route).status() == 201
-    expect admin().delete("{team.project}/members/{team.checker.id}").status() == 204
-    expect join(team.project, next, "checker").status() == 204
+    seen = team.read(route)
+    expect team.approve(seen).status() == 201
+    expect team.remove(team.checker) == 204
+    expect team.join(next, "checker") == 204
     expect next.client.get(route).json_at("is_approved") == "true"
-    expect team.checker.client.delete("{route}/approval").status() == 404
+    expect team.revoke(route) == 404
     expect next.client.delete("{route}/approval").status() == 204
-    expect team.checker.client.post("{route}/approval", decision).status() == 404
+    expect team.approve(seen).status() == 404
     expect next.client.get("{route}/approvals").int_at("items.0.withdrawn_by") == next.id
   })
 }
@@ -605,7 +632,7 @@ test "a route can't be read, approved or edited against another station's layout
     team = add_team()
     (station, twin) = (team.add_station(), team.add_station())
     route = team.add_route(station, "A N2 N3")
-    for (method, url, body) in route_probes("{twin}/routes/1", team.decision(route)) {
+    for (method, url, body) in route_probes("{twin}/routes/1", approval_body(team.read(route))) {
       person = if url.ends_with("/approval") { team.checker } else { team.designer }
       expect person.client.call(method, url, body).status() == 404
     }
@@ -627,10 +654,10 @@ test "any change to the rules or the route makes a checker's reading stale" {
   with_server(() => {
     team = add_team()
     route = team.add_route(team.add_station(), "A N2 N3")
-    (decision, designer) = (team.decision(route), team.designer.client)
+    (seen, designer) = (team.read(route), team.designer.client)
     expect team.set_rules(rules).status() == 200
     expect designer.put(route, route_body(edited, revision: 1)).status() == 200
-    expect team.checker.client.post("{route}/approval", decision).text_at("code") == "stale"
+    expect team.approve(seen).text_at("code") == "stale"
   })
 }
 
@@ -638,13 +665,13 @@ test "rules that are put back in another order don't make a checker's reading st
   with_server(() => {
     team = add_team()
     route = team.add_route(team.add_station(), "A N2 N3")
-    decision = team.decision(route)
+    seen = team.read(route)
     reordered = Set.of([Kind.buffer_stop, Kind.main_signal, Kind.powered_switch])
     for rules in [stricter_rules(), Rules { ..usual_rules(), protecting_kinds: reordered }] {
       expect team.set_rules(rules).status() == 200
     }
 
-    expect team.checker.client.post("{route}/approval", decision).status() == 201
+    expect team.approve(seen).status() == 201
   })
 }
 
@@ -652,8 +679,8 @@ test "the database itself keeps checkers independent, and a withdrawal final" {
   with_server(() => {
     team = add_team()
     route = team.add_route(team.add_station(), "A N2 N3")
-    expect team.approve(route).status() == 201
-    expect team.checker.client.delete("{route}/approval").status() == 204
+    expect team.approve(team.read(route)).status() == 201
+    expect team.revoke(route) == 204
     with db.Pool = db.new_pool(), db.Db = test_db.of_scene() {
       expect db.execute("update member set duty = 'checker'") fails _
       expect db.execute("delete from member where duty = 'designer'") fails _
@@ -675,10 +702,10 @@ test "the database itself takes no approval from a checker who has left" {
   with_server(() => {
     team = add_team()
     _ = team.add_route(team.add_station(), "A N2 N3")
-    expect admin().delete("{team.project}/members/{team.checker.id}").status() == 204
+    expect team.remove(team.checker) == 204
     with db.Pool = db.new_pool(), db.Db = test_db.of_scene() {
       expect approve_in_sql(team.checker) fails _
-      expect join(team.project, team.checker, "checker").status() == 204
+      expect team.join(team.checker, "checker") == 204
       expect approve_in_sql(team.checker) == 1
       expect approve_in_sql(team.checker) fails _
     }
@@ -690,7 +717,7 @@ test "the database itself keeps an approved route, its rules and its record as t
     team = add_team()
     route = team.add_route(team.add_station(), "A N2 N3")
     _ = team.add_station()
-    expect team.approve(route).status() == 201
+    expect team.approve(team.read(route)).status() == 201
     with db.Pool = db.new_pool(), db.Db = test_db.of_scene() {
       changes: List<sql.Statement> = [
         "update route set speed_kmh = 81",
@@ -749,7 +776,9 @@ test "a layout edit withdraws approval from exactly the routes that it touches" 
     (station, twin) = (team.add_station(), team.add_station())
     routes = ["A N2 N3", "C S2 S3", "A N2 X S3"].map(words => team.add_route(station, words))
     elsewhere = team.add_route(twin, "A N2 N3")
-    for route in routes + [elsewhere] { expect team.approve(route, "Agreed.").status() == 201 }
+    for route in routes + [elsewhere] {
+      expect team.approve(team.read(route), "Agreed.").status() == 201
+    }
 
     expect team.set_layout(station, "{crossover}, {change}").json_at("withdrawn_route_ids")
       == json.encode(withdrawn)
@@ -763,7 +792,7 @@ test "a withdrawal says who touched what, and undoing the edit doesn't undo it" 
     team = add_team()
     station = team.add_station()
     route = team.add_route(station, "A N2 N3")
-    expect team.approve(route).status() == 201
+    expect team.approve(team.read(route)).status() == 201
     expect team.set_layout(station, "{crossover}, W2 hand_switch, D shunt_signal").status() == 200
     expect team.set_layout(station, "{crossover}, W2 powered_switch").json_at("withdrawn_route_ids")
       == "[]"
@@ -784,7 +813,7 @@ test "a withdrawal records 20 of the nodes and 20 of the tracks, and outlives it
       "{crossover}, {joints}, J25 boundary, X W1.right J0.a 1, X24 J24.b J25.end 1, Y W2.right K.end 1, K boundary"
     )
     route = team.add_route(station, "A N2 N3")
-    expect team.approve(route, "Agreed.").status() == 201
+    expect team.approve(team.read(route), "Agreed.").status() == 201
     expect team.set_layout(station, "{crossover}, X W1.right W2.right 40").status() == 200
 
     history = team.checker.client.get("{route}/approvals")
@@ -801,15 +830,15 @@ test "a deleted route is gone, but its approvals stay in its station's list" {
     (station, twin) = (team.add_station(headshunt), team.add_station())
     route = team.add_route(station, "A T2 T3", 120, "A to East")
     (designer, checker) = (team.designer.client, team.checker.client)
-    decision = team.decision(route, "Agreed.")
-    expect team.approve(route, "First").status() == 201
-    expect checker.delete("{route}/approval").status() == 204
-    expect team.approve(route, "Second").status() == 201
+    seen = team.read(route)
+    expect team.approve(seen, "First").status() == 201
+    expect team.revoke(route) == 204
+    expect team.approve(team.read(route), "Second").status() == 201
     first = checker.get("{route}/approvals").json_at("items.1")
     expect designer.delete("{twin}/routes/1").status() == 404 and team.is_approved(route)
 
     expect designer.delete(route).status() == 204
-    for (method, url, body) in route_probes(route, decision) {
+    for (method, url, body) in route_probes(route, approval_body(seen, "Agreed.")) {
       person = if url.ends_with("/approval") { checker } else { designer }
       expect person.call(method, url, body).status() == 404
     }
@@ -851,10 +880,10 @@ test "an approval that races with a deletion is refused, or else kept as withdra
     team = add_team()
     station = team.add_station()
     route = team.add_route(station, "A N2 N3")
-    (decision, checker) = (team.decision(route), team.checker.client)
+    (seen, checker) = (team.read(route), team.checker.client)
     statuses = simulate(only: [], () => tasks.map_index(2, at => {
       if at == delete_at { return team.designer.client.delete(route).status() }
-      checker.post("{route}/approval", decision).status()
+      team.approve(seen).status()
     }))
 
     expect statuses[delete_at] == 204 and statuses[1 - delete_at] is 201 | 404
@@ -871,7 +900,8 @@ test "editing a route withdraws its approval, but renaming it doesn't" {
     team = add_team()
     station = team.add_station()
     (route, other) = (team.add_route(station, "A N2 N3"), team.add_route(station, "B N4"))
-    expect team.approve(route).status() == 201 and team.approve(other).status() == 201
+    expect team.approve(team.read(route)).status() == 201
+      and team.approve(team.read(other)).status() == 201
     expect team.set_route(route, "A N2 N3", name: "A to B", revision: 1).status() == 200
     expect team.is_approved(route)
     expect team.set_route(route, "A N2 N3", speed_kmh: 81, revision: 2).status() == 200
@@ -884,7 +914,7 @@ test "new rules withdraw their own project's approvals, and the same rules withd
   with_server(() => {
     teams = [add_team("north"), add_team("south")]
     routes = teams.map(team => team.add_route(team.add_station(), "A N2 N3"))
-    for at, team in teams { expect team.approve(routes[at]).status() == 201 }
+    for at, team in teams { expect team.approve(team.read(routes[at])).status() == 201 }
 
     expect teams[0].set_rules(usual_rules()).status() == 200
     reordered = Set.of([Kind.buffer_stop, Kind.main_signal, Kind.powered_switch])
@@ -904,11 +934,9 @@ test "an approval that races with an edit never outlives it" {
     team = add_team()
     station = team.add_station()
     route = team.add_route(station, "A N2 N3")
-    (decision, designer) = (team.decision(route), team.designer.client)
+    (seen, designer) = (team.read(route), team.designer.client)
     statuses = simulate(only: [], () => tasks.map_index(2, at => {
-      if at != edit_at {
-        return team.checker.client.post("{route}/approval", decision).status()
-      }
+      if at != edit_at { return team.approve(seen).status() }
 
       match edited {
         "layout" => team.set_layout(station, "{crossover}, W2 hand_switch", revision: 1).status()
@@ -931,7 +959,7 @@ test "when edits and approvals all race, just the untouched route ends up approv
     station = team.add_station()
     routes = ["A N2 N3", "B N4", "D S4"].map(words => team.add_route(station, words))
     expect team.set_layout(station, "{crossover}, W2 hand_switch").status() == 200
-    decisions = routes.map(route => team.decision(route, "Agreed."))
+    seen = routes.map(route => team.read(route))
     statuses = simulate(only: [], () => tasks.map_index(5, at => match at {
       0 => team.set_layout(
         station,
@@ -939,7 +967,7 @@ test "when edits and approvals all race, just the untouched route ends up approv
         revision: 2,
       ).status()
       1 => team.set_route(routes[1], "B N4", speed_kmh: 81, revision: 1).status()
-      else => team.checker.client.post("{routes[at - 2]}/approval", decisions[at - 2]).status()
+      else => team.approve(seen[at - 2], "Agreed.").status()
     }))
 
     expect statuses[0] == 200 and statuses[1] == 200 and statuses[4] == 201
@@ -953,7 +981,7 @@ test "whatever fails, an edit and its withdrawals are saved together or not at a
     team = add_team()
     station = team.add_station()
     routes = ["A N2 N3", "C S2 S3", "B N4"].map(words => team.add_route(station, words))
-    for route in routes { expect team.approve(route).status() == 201 }
+    for route in routes { expect team.approve(team.read(route)).status() == 201 }
 
     reply = simulate(() => team.set_layout(station, "{crossover}, W2 locked_switch", revision: 1))
     is_saved = team.checker.client.get(station).text_at("layout.nodes.W2") == "locked_switch"
@@ -1007,7 +1035,7 @@ test "an overlap's switch is set, and its side is protected" {
       == `{"side":"W2.right","is_in_overlap":true,"is_open":false,"ends":[{"at":"C.beyond","finding":"stops","distance_m":70}]}`
     expect shown.json_at("report.signals_at_stop") == `["D","C"]`
     expect team.overlap_of(station, route) == "200 of 200"
-    expect team.approve(route).status() == 201
+    expect team.approve(team.read(route)).status() == 201
   })
 }
 
@@ -1017,10 +1045,10 @@ test "a short overlap needs a waiver, even if no approach is open" {
     (station, route) = team.add_passing_loop("{passing_loop}, T5 W2.toe J.a 119")
     expect team.overlap_of(station, route) == "199 of 200, short"
     expect team.checker.client.get("{station}/routes").json_at("items.0.open_approaches") == "[]"
-    refused = team.approve(route)
+    refused = team.approve(team.read(route))
     expect refused.status() == 409 and refused.text_at("code") == "needs_waiver"
     expect refused.text_at("error") == "the overlap is short"
-    expect team.approve(route, "It's uphill.").status() == 201
+    expect team.approve(team.read(route), "It's uphill.").status() == 201
   })
 }
 
@@ -1038,7 +1066,7 @@ test "a route with no overlap is short of whatever its speed requires" {
       expect team.overlap_of(station, route) == measured
       expect team.checker.client.get(route).json_at("report.switches")
         == `{"W1":{"position":"left","purpose":"running"}}`
-      expect team.approve(route).status() == status
+      expect team.approve(team.read(route)).status() == status
     }
   })
 }
@@ -1098,12 +1126,13 @@ test "an open approach of the overlap alone needs a waiver, and the refusal give
     (station, route) = team.add_passing_loop("{passing_loop}, C distant_signal")
     expect team.checker.client.get("{station}/routes").json_at("items.0.open_approaches")
       == `["W2.right"]`
-    expect team.approve(route).text_at("code") == "needs_waiver"
-    expect team.approve(route).text_at("error") == "an approach is open"
+    expect team.approve(team.read(route)).text_at("code") == "needs_waiver"
+    expect team.approve(team.read(route)).text_at("error") == "an approach is open"
     expect team.set_rules(overlap_rules([(0, 201)])).status() == 200
-    expect team.approve(route).text_at("code") == "needs_waiver"
-    expect team.approve(route).text_at("error") == "an approach is open, and the overlap is short"
-    expect team.approve(route, "Agreed.").status() == 201
+    expect team.approve(team.read(route)).text_at("code") == "needs_waiver"
+    expect team.approve(team.read(route)).text_at("error")
+      == "an approach is open, and the overlap is short"
+    expect team.approve(team.read(route), "Agreed.").status() == 201
   })
 }
 
@@ -1184,15 +1213,15 @@ test "an edit past an overlap and its search, or a new name, keeps the approval"
   with_server(() => {
     team = add_team()
     (station, route) = team.add_passing_loop()
-    decision = team.decision(route)
-    expect team.approve(route).status() == 201
+    seen = team.read(route)
+    expect team.approve(seen).status() == 201
     for change in ["T6 J.b East.end 501", "T8 D.approach C.approach 501"] {
       expect team.set_layout(station, "{passing_loop}, {change}").status() == 200
-      expect team.is_approved(route) and team.decision(route) == decision
+      expect team.is_approved(route) and team.read(route) == seen
     }
 
     expect team.set_route(route, "A T2 T3 + T4 T5", 120, "Main", revision: 1).status() == 200
-    expect team.is_approved(route) and team.decision(route) == decision
+    expect team.is_approved(route) and team.read(route) == seen
   })
 }
 
@@ -1201,12 +1230,12 @@ test "a layout edit to an overlap or its search withdraws the approval" {
   with_server(() => {
     team = add_team()
     ((station, route), checker) = (team.add_passing_loop(), team.checker.client)
-    decision = team.decision(route)
-    expect team.approve(route).status() == 201
+    seen = team.read(route)
+    expect team.approve(seen).status() == 201
     expect team.set_layout(station, "{passing_loop}, {change}").json_at("withdrawn_route_ids")
       == "[1]"
     expect checker.get("{route}/approvals").text_at("items.0.withdrawn_because") == "layout_edit"
-    refused = checker.post("{route}/approval", decision)
+    refused = team.approve(seen)
     expect refused.status() == 409 and refused.text_at("code") == "stale"
   })
 }
@@ -1215,7 +1244,7 @@ test "a layout edit that gives an overlap a flaw breaks its route" {
   with_server(() => {
     team = add_team()
     ((station, route), checker) = (team.add_passing_loop(), team.checker.client)
-    expect team.approve(route).status() == 201
+    expect team.approve(team.read(route)).status() == 201
     expect team.set_layout(station, passing_loop.replace("T5", "T50")).status() == 200
     expect checker.get("{route}/approvals").text_at("items.0.withdrawn_because") == "layout_edit"
     expect checker.get(route).text_at("flaw")
@@ -1234,7 +1263,7 @@ test "removing, adding or changing an overlap withdraws the approval" {
       ("T4 T5 T6", `["T4","T5","T6"]`),
       ("T4 T5", `["T4","T5"]`),
     ] {
-      expect team.approve(route, "Agreed.").status() == 201
+      expect team.approve(team.read(route), "Agreed.").status() == 201
       expect team.designer.client.put(route, a_to_b(overlap, revision: at + 1)).status() == 200
       expect checker.get("{route}/approvals").text_at("items.0.withdrawn_because") == "route_edit"
       expect checker.get(route).json_at("overlap") == shown
@@ -1246,31 +1275,21 @@ test "overlap lengths in another order keep an approval, and another length with
   with_server(() => {
     team = add_team()
     ((station, route), checker) = (team.add_passing_loop(), team.checker.client)
-    decision = team.decision(route)
-    expect team.approve(route).status() == 201
+    seen = team.read(route)
+    expect team.approve(seen).status() == 201
     expect team.set_rules(overlap_rules([(60, 200), (40, 100)])).status() == 200
-    expect team.is_approved(route) and team.decision(route) == decision
+    expect team.is_approved(route) and team.read(route) == seen
     expect checker.get("{team.project}/rules").json_at("overlap_lengths")
       == `[{"above_kmh":40,"length_m":100},{"above_kmh":60,"length_m":200}]`
 
     expect team.set_rules(overlap_rules([(40, 100), (60, 250)])).status() == 200
     expect checker.get("{route}/approvals").text_at("items.0.withdrawn_because") == "rules_edit"
-    expect team.decision(route) != decision
+    expect team.read(route) != seen
     expect team.overlap_of(station, route) == "200 of 250, short"
   })
 }
 
 // ## Approving many routes
-
-// What a checker sends of a route whose report they have read.
-pub data Seen is Json { route_id: Int, fingerprint: Text, route_name: Text? = none }
-
-fn Team.read(self, route: Str) -> Seen {
-  shown = @checker.client.get(route)
-  Seen { route_id: shown.int_at("id"), fingerprint: shown.text_at("report.fingerprint") }
-}
-
-pub fn batch_of(entries: [Seen]) -> Text { json.object().put("routes", entries).finish() }
 
 // A station and its three routes, as its checker first read them.
 data Yard { team: Team, station: Text, to_b: Seen, to_east: Seen, to_yard: Seen }
@@ -1288,10 +1307,8 @@ fn Team.add_yard(self) -> Yard {
 
 fn Yard.all(self) -> List<Seen> { [@to_b, @to_east, @to_yard] }
 
-fn Yard.url(self, route: Seen) -> Text { "{@station}/routes/{route.route_id}" }
-
-fn Yard.send(self, entries: [Seen]) -> Reply {
-  @team.checker.client.post("{@station}/approvals", batch_of(entries))
+fn Yard.approve_many(self, entries: [Seen]) -> Reply {
+  @team.checker.client.post("{@station}/approvals", batch_body(entries))
 }
 
 fn Yard.approvals(self) -> Reply { @team.checker.client.get("{@station}/approvals") }
@@ -1324,7 +1341,7 @@ pub fn outcome_of(reply: Reply) -> Text {
 test "one call approves the protected routes, in the order sent, and skips an open one" {
   with_server(() => {
     yard = add_team().add_yard()
-    reply = yard.send([yard.to_east, yard.to_yard, yard.to_b])
+    reply = yard.approve_many([yard.to_east, yard.to_yard, yard.to_b])
     expect reply.status() == 200
     expect reply.body
       == `{"approved":[{"route_id":2,"approval_id":2},{"route_id":1,"approval_id":1}],"skipped":[{"route_id":3,"code":"needs_waiver"}]}`
@@ -1346,14 +1363,14 @@ test "one call approves the protected routes, in the order sent, and skips an op
 test "one call leaves a standing approval as it is, whatever fingerprint is sent" {
   with_server(() => {
     yard = add_team().add_yard()
-    expect yard.team.approve(yard.url(yard.to_yard), "Agreed.").status() == 201
+    expect yard.team.approve(yard.to_yard, "Agreed.").status() == 201
     first = yard.approvals().json_at("items.0")
-    expect outcome_of(yard.send(yard.all())) == "1, 2; 3 approved"
+    expect outcome_of(yard.approve_many(yard.all())) == "1, 2; 3 approved"
 
-    again = yard.send(yard.all())
+    again = yard.approve_many(yard.all())
     expect outcome_of(again) == "; 1 approved, 2 approved, 3 approved"
     expect again.json_at("approved") == "[]"
-    expect outcome_of(yard.send([Seen { route_id: 1, fingerprint: "" }])) == "; 1 approved"
+    expect outcome_of(yard.approve_many([Seen { route_id: 1, fingerprint: "" }])) == "; 1 approved"
 
     listed = yard.approvals()
     expect listed.int_at("items.size") == 3 and listed.json_at("items.2") == first
@@ -1365,9 +1382,9 @@ test "one call skips what has changed since it was read, before it asks for a wa
   with_server(() => {
     yard = add_team().add_yard()
     expect yard.lengthen_t4().status() == 200
-    expect outcome_of(yard.send(yard.all())) == "2; 1 stale, 3 stale"
-    fresh = [yard.to_b, yard.to_yard].map(route => yard.team.read(yard.url(route)))
-    expect outcome_of(yard.send(fresh)) == "1; 3 needs_waiver"
+    expect outcome_of(yard.approve_many(yard.all())) == "2; 1 stale, 3 stale"
+    fresh = [yard.to_b, yard.to_yard].map(route => yard.team.read(route.url))
+    expect outcome_of(yard.approve_many(fresh)) == "1; 3 needs_waiver"
   })
 }
 
@@ -1375,24 +1392,24 @@ test "one call skips a broken route and a deleted one" {
   with_server(() => {
     yard = add_team().add_yard()
     expect yard.team.set_layout(yard.station, trapped_yard.replace("T7", "T70")).status() == 200
-    expect yard.team.designer.client.delete(yard.url(yard.to_yard)).status() == 204
-    expect outcome_of(yard.send(yard.all())) == "1; 2 flawed, 3 not_found"
+    expect yard.team.designer.client.delete(yard.to_yard.url).status() == 204
+    expect outcome_of(yard.approve_many(yard.all())) == "1; 2 flawed, 3 not_found"
   })
 }
 
 test "one call skips a route whose overlap is short, though no approach is open" {
   with_server(() => {
     yard = add_team().add_yard()
-    (team, to_b) = (yard.team, yard.url(yard.to_b))
+    (team, to_b) = (yard.team, yard.to_b.url)
     expect team.set_rules(overlap_rules([(60, 400)])).status() == 200
     expect team.overlap_of(yard.station, to_b) == "0 of 400, short"
-    expect outcome_of(yard.send([yard.to_b])) == "; 1 stale"
-    fresh = yard.all().map(route => team.read(yard.url(route)))
-    expect outcome_of(yard.send(fresh)) == "2; 1 needs_waiver, 3 needs_waiver"
+    expect outcome_of(yard.approve_many([yard.to_b])) == "; 1 stale"
+    fresh = yard.all().map(route => team.read(route.url))
+    expect outcome_of(yard.approve_many(fresh)) == "2; 1 needs_waiver, 3 needs_waiver"
     expect yard.are_approved() == [false, true, false]
 
     expect team.designer.client.put(to_b, a_to_b("T7", revision: 1)).status() == 200
-    expect outcome_of(yard.send([team.read(to_b)])) == "1; "
+    expect outcome_of(yard.approve_many([team.read(to_b)])) == "1; "
   })
 }
 
@@ -1400,7 +1417,7 @@ test "one call finds no route of another station or another project" {
   with_server(() => {
     (north, south) = (add_team("north"), add_team("south"))
     yards = [north.add_yard(), north.add_yard(), south.add_yard()]
-    expect outcome_of(yards[0].send(yards.map(yard => copy yard.to_b)))
+    expect outcome_of(yards[0].approve_many(yards.map(yard => copy yard.to_b)))
       == "1; 4 not_found, 7 not_found"
     expect yards.map(yard => yard.are_approved()[0]) == [true, false, false]
   })
@@ -1412,13 +1429,13 @@ test "one call takes 1 to 50 different routes and no waiver, from the project's 
     (url, checker) = ("{yard.station}/approvals", yard.team.checker.client)
     ids = [Int.min_value(), Int.max_value(), 0] + List.filled_by(47, n => 100 + n)
     unknown = ids.map(route_id => Seen { route_id, fingerprint: yard.to_b.fingerprint })
-    one = batch_of([yard.to_b])
+    one = batch_body([yard.to_b])
     for bad in [
       `{}`,
-      batch_of([]),
-      batch_of(unknown + [yard.to_b]),
-      batch_of([yard.to_b, yard.to_b]),
-      batch_of([yard.to_b, yard.to_east, Seen { route_id: 1, fingerprint: "" }]),
+      batch_body([]),
+      batch_body(unknown + [yard.to_b]),
+      batch_body([yard.to_b, yard.to_b]),
+      batch_body([yard.to_b, yard.to_east, Seen { route_id: 1, fingerprint: "" }]),
       `{"routes":[{"route_id":1}]}`,
     ] {
       expect checker.post(url, bad).status() == 400
@@ -1433,10 +1450,10 @@ test "one call takes 1 to 50 different routes and no waiver, from the project's 
     expect yard.team.designer.client.post(url, one).status() == 403
     expect outsider.post(url, one).status() == 404
     expect checker.post("{yard.team.project}/stations/9/approvals", one).status() == 404
-    expect checker.post("{yard.team.project}/stations/9/approvals", batch_of([])).status() == 400
+    expect checker.post("{yard.team.project}/stations/9/approvals", batch_body([])).status() == 400
     expect yard.approvals().int_at("items.size") == 0
 
-    expect outcome_of(yard.send(unknown[..49] + [yard.to_b]))
+    expect outcome_of(yard.approve_many(unknown[..49] + [yard.to_b]))
       == "1; {ids[..49].map(id => "{id} not_found").join(", ")}"
   })
 }
@@ -1444,11 +1461,11 @@ test "one call takes 1 to 50 different routes and no waiver, from the project's 
 test "one call's approvals are withdrawn and revoked one at a time" {
   with_server(() => {
     yard = add_team().add_yard()
-    expect outcome_of(yard.send([yard.to_b, yard.to_east])) == "1, 2; "
+    expect outcome_of(yard.approve_many([yard.to_b, yard.to_east])) == "1, 2; "
     expect yard.lengthen_t4().json_at("withdrawn_route_ids") == "[1]"
     expect yard.are_approved() == [false, true, false]
-    expect yard.team.checker.client.delete("{yard.url(yard.to_east)}/approval").status() == 204
-    expect yard.send([yard.to_east]).body
+    expect yard.team.revoke(yard.to_east.url) == 204
+    expect yard.approve_many([yard.to_east]).body
       == `{"approved":[{"route_id":2,"approval_id":3}],"skipped":[]}`
 
     listed = yard.approvals()
@@ -1472,12 +1489,11 @@ fn Yard.saved(self) -> List<(Int, Int)> { approvals_in(@approvals(), "items", "i
 test "calls that race approve each route once, and each says just what it saved" {
   with_server(() => {
     (yard, other) = (add_team().add_yard(), add_person("other"))
-    expect join(yard.team.project, other, "checker").status() == 204
-    decision = yard.team.decision(yard.url(yard.to_east))
+    expect yard.team.join(other, "checker") == 204
     replies = simulate(only: [], () => tasks.map_index(3, at => match at {
-      0 => yard.send(yard.all())
-      1 => other.client.post("{yard.station}/approvals", batch_of(yard.all().reversed()))
-      else => other.client.post("{yard.url(yard.to_east)}/approval", decision)
+      0 => yard.approve_many(yard.all())
+      1 => other.client.post("{yard.station}/approvals", batch_body(yard.all().reversed()))
+      else => other.client.post("{yard.to_east.url}/approval", approval_body(yard.to_east))
     }))
 
     var told = replies[..2].flat_map(reply => approvals_in(reply, "approved", "approval_id"))
@@ -1510,10 +1526,10 @@ test "one call that races with an edit leaves just the untouched routes approved
 
   with_server(() => {
     yard = add_team().add_yard()
-    (to_b, designer) = (yard.url(yard.to_b), yard.team.designer.client)
+    (to_b, designer) = (yard.to_b.url, yard.team.designer.client)
     longer = designer.get(yard.station).body.replace(`"length_m":40}`, `"length_m":41}`)
     replies = simulate(only: [], () => tasks.map_index(2, at => {
-      if at != edit_at { return yard.send([yard.to_east, yard.to_b]) }
+      if at != edit_at { return yard.approve_many([yard.to_east, yard.to_b]) }
       match edited {
         "layout" => designer.put(yard.station, longer)
         "route" => designer.put(to_b, a_to_b("", 121, revision: 1))
@@ -1528,14 +1544,14 @@ test "one call that races with an edit leaves just the untouched routes approved
     expect approvals_in(reply, "approved", "approval_id").sorted() == yard.saved()
     expect test_db.rows("select id from approval where withdrawn_at is null and route_id = 1")
       .is_empty()
-    expect yard.team.is_approved(yard.url(yard.to_east)) == (edited != "rules")
+    expect yard.team.is_approved(yard.to_east.url) == (edited != "rules")
   })
 }
 
 test "whatever fails, one call's approvals are saved together or not at all" {
   with_server(() => {
     yard = add_team().add_yard()
-    (url, body) = ("{yard.station}/approvals", batch_of([yard.to_b, yard.to_yard, yard.to_east]))
+    (url, body) = ("{yard.station}/approvals", batch_body([yard.to_b, yard.to_yard, yard.to_east]))
     checker = yard.team.checker.client.with_header("idempotency-key", "k")
     reply = simulate(() => checker.post(url, body))
     saved = yard.saved()
@@ -1549,7 +1565,7 @@ test "whatever fails, one call's approvals are saved together or not at all" {
     expect approvals_in(again, "approved", "approval_id") == yard.saved()
 
     // A repeat gets the first reply, and doesn't undo what has happened since.
-    expect yard.team.checker.client.delete("{yard.url(yard.to_b)}/approval").status() == 204
+    expect yard.team.revoke(yard.to_b.url) == 204
     expect checker.post(url, body).body == again.body
     expect yard.are_approved() == [false, true, false]
   })
@@ -1562,66 +1578,71 @@ test "if the database refuses a call's last approval, its first isn't saved eith
       _ = db.execute("alter table approval add check (route_id <> 2)")
     }
 
-    expect yard.send(yard.all()).status() == 400
+    expect yard.approve_many(yard.all()).status() == 400
     expect yard.saved().is_empty()
   })
 }
 
 // ## The name that a checker saw
 
-fn Seen.named(self, route_name: Str) -> Seen { Seen { ..copy self, route_name } }
-
-fn Yard.rename(self, seen: Seen, name: Str) {
-  shown = @team.designer.client.get(@url(seen))
+fn Team.rename(self, route: Str, name: Str) {
+  shown = @designer.client.get(route)
   body = route_body(json.decode<Route>(shown.body), name, shown.int_at("revision"))
-  expect @team.designer.client.put(@url(seen), body).status() == 200
+  expect @designer.client.put(route, body).status() == 200
 }
 
 test "an approval that sends any but the route's current name is stale" {
   with_server(() => {
     yard = add_team().add_yard()
-    yard.rename(yard.to_yard, "Old")
-    yard.rename(yard.to_b, "A to Yard")
+    yard.team.rename(yard.to_yard.url, "Old")
+    yard.team.rename(yard.to_b.url, "A to Yard")
     for name in ["A to B", "a to yard", "A to Yard ", "", "A to Yard\u{0}", "x".repeat(101)] {
       for is_batch in [false, true] {
-        expect yard.approve(yard.to_b.named(name), is_batch) == "stale"
+        expect yard.try_approving(yard.to_b.named(name), is_batch) == "stale"
       }
     }
 
-    expect yard.approve(yard.to_yard.named("A to Yard"), is_batch: false) == "stale"
+    expect yard.try_approving(yard.to_yard.named("A to Yard"), is_batch: false) == "stale"
     expect yard.approvals().int_at("items.size") == 0
-    expect yard.approve(yard.to_b.named("A to Yard"), is_batch: false) == "saved"
+    expect yard.try_approving(yard.to_b.named("A to Yard"), is_batch: false) == "saved"
     expect yard.approvals().text_at("items.0.route_name") == "A to Yard"
-    expect yard.approve(yard.to_b.named("A to B"), is_batch: false) == "approved"
-    expect yard.team.approve(yard.url(yard.to_east)).status() == 201
+    expect yard.try_approving(yard.to_b.named("A to B"), is_batch: false) == "approved"
+    expect yard.team.approve(yard.to_east).status() == 201
   })
 }
 
-test "a null name isn't checked" {
+test "a name that's null or left out isn't checked" {
   with_server(() => {
     yard = add_team().add_yard()
-    yard.rename(yard.to_b, "Main")
-    body = batch_of([yard.to_b.named("A to B")]).replace(`"A to B"`, "null")
-    expect outcome_of(yard.team.checker.client.post("{yard.station}/approvals", body)) == "1; "
+    (url, checker) = (yard.to_b.url, yard.team.checker.client)
+    yard.team.rename(url, "Main")
+    body = batch_body([yard.to_b.named("A to B")]).replace(`"A to B"`, "null")
+    expect outcome_of(checker.post("{yard.station}/approvals", body)) == "1; "
     expect yard.approvals().text_at("items.0.route_name") == "Main"
+
+    left_out = json.object().put("fingerprint", yard.to_b.fingerprint).finish()
+    expect yard.team.revoke(url) == 204 and checker.post("{url}/approval", left_out).status() == 201
   })
 }
 
 test "one call skips a route that's been renamed since it was read" {
   with_server(() => {
     yard = add_team().add_yard()
-    yard.rename(yard.to_b, "Main")
-    yard.rename(yard.to_yard, "Old")
+    yard.team.rename(yard.to_b.url, "Main")
+    yard.team.rename(yard.to_yard.url, "Old")
     to_east = yard.to_east.named("B to East")
-    expect outcome_of(yard.send([
+    expect outcome_of(yard.approve_many([
       yard.to_b.named("A to B"),
       to_east,
       yard.to_yard.named("A to Yard"),
     ])) == "2; 1 stale, 3 stale"
 
-    yard.rename(yard.to_east, "Exit")
-    expect outcome_of(yard.send([yard.to_b.named("Main"), to_east, yard.to_yard.named("Old")]))
-      == "1; 2 approved, 3 needs_waiver"
+    yard.team.rename(yard.to_east.url, "Exit")
+    expect outcome_of(yard.approve_many([
+      yard.to_b.named("Main"),
+      to_east,
+      yard.to_yard.named("Old"),
+    ])) == "1; 2 approved, 3 needs_waiver"
   })
 }
 
@@ -1630,8 +1651,11 @@ test "an approval that races with a rename never records the new name" {
   with_server(() => {
     yard = add_team().add_yard()
     replies = simulate(only: [], () => tasks.map_index(2, at => {
-      if at == 0 { return yard.approve(yard.to_b.named("A to B"), is_batch) }
-      "{yard.team.set_route(yard.url(yard.to_b), "A T2 T3", 120, "Main", revision: 1).status()}"
+      if at == 0 {
+        return yard.try_approving(yard.to_b.named("A to B"), is_batch)
+      }
+
+      "{yard.team.set_route(yard.to_b.url, "A T2 T3", 120, "Main", revision: 1).status()}"
     }))
 
     expect replies[0] is "saved" | "stale" and replies[1] == "200"
@@ -1646,14 +1670,14 @@ test "an approval that races with a rename never records the new name" {
 // Returns whether "A to Yard" is approved with this waiver, and leaves it unapproved.
 fn Yard.accepts(self, waiver: Str) -> Bool {
   before = @approvals().body
-  status = @team.approve(@url(@to_yard), waiver).status()
+  status = @team.approve(@to_yard, waiver).status()
   if status == 400 {
     expect @approvals().body == before
     return false
   }
 
   expect status == 201 and @approvals().text_at("items.0.waiver") == waiver
-  expect @revoke(@to_yard) == 204
+  expect @team.revoke(@to_yard.url) == 204
   true
 }
 
@@ -1721,7 +1745,7 @@ test "no marks, signs or invisible characters make a waiver, and any letter or d
 test "an approval that was saved with an invisible waiver stands, and can be read and revoked" {
   with_server(() => {
     yard = add_team().add_yard()
-    (route, checker) = (yard.url(yard.to_yard), yard.team.checker)
+    (route, checker) = (yard.to_yard.url, yard.team.checker)
     with db.Pool = db.new_pool(), db.Db = test_db.of_scene() {
       _ = db.execute("""
         insert into approval (project_id, station_id, route_id, route_name, checker_id, fingerprint, waiver)
@@ -1734,7 +1758,7 @@ test "an approval that was saved with an invisible waiver stands, and can be rea
       expect listed.text_at("items.0.waiver") == "\u{200B}"
     }
 
-    expect yard.revoke(yard.to_yard) == 204
+    expect yard.team.revoke(yard.to_yard.url) == 204
     expect yard.approvals().text_at("items.0.waiver") == "\u{200B}"
   })
 }
@@ -1751,10 +1775,10 @@ fn Yard.add_copy(self, number: Int) -> Seen {
   @team.read(@team.add_route(@station, "A T2 T3", 120, "Copy {number}"))
 }
 
-// Approves the route, alone or as one of many, and returns "saved" or the refusal's code.
-fn Yard.approve(self, route: Seen, is_batch: Bool) -> Text {
+// For the rules that hold of both ways to approve a route. Returns "saved", or the refusal's code.
+fn Yard.try_approving(self, seen: Seen, is_batch: Bool) -> Text {
   if is_batch {
-    reply = @send([route])
+    reply = @approve_many([seen])
     expect reply.status() == 200
     return if reply.int_at("approved.size") == 1 {
       "saved"
@@ -1763,14 +1787,9 @@ fn Yard.approve(self, route: Seen, is_batch: Bool) -> Text {
     }
   }
 
-  body = json.object().put("fingerprint", route.fingerprint).put("route_name", route.route_name)
-  reply = @team.checker.client.post("{@url(route)}/approval", body.finish())
+  reply = @team.approve(seen)
   expect reply.status() is 201 | 409
   if reply.status() == 201 { "saved" } else { reply.text_at("code") }
-}
-
-fn Yard.revoke(self, route: Seen) -> Int {
-  @team.checker.client.delete("{@url(route)}/approval").status()
 }
 
 shared port Progress = EditProgress { finish, has_finished }
@@ -1793,7 +1812,7 @@ test "however others approve and revoke, an edit is saved and they get their usu
   with_server(() => {
     yards = [add_team("north").add_yard(), add_team("south").add_yard()]
     routes = List.filled_by(checkers.size, at => yards[checkers[at].0].add_copy(at))
-    expect outcome_of(yards[0].send([yards[0].to_b])) == "1; "
+    expect outcome_of(yards[0].approve_many([yards[0].to_b])) == "1; "
     set_peer("sql", :slow(Duration.from_ms(200 + rng.below(400))))
     _ = tasks.map_index(checkers.size + 1, at => {
       (project, is_batch, pause) = checkers.get(at) else {
@@ -1803,12 +1822,12 @@ test "however others approve and revoke, an edit is saved and they get their usu
 
       // Only the edited project's checkers may find that the edit came first.
       while not Progress.has_finished() {
-        verdict = yards[project].approve(routes[at], is_batch)
+        verdict = yards[project].try_approving(routes[at], is_batch)
         if project == 0 and verdict == "stale" { return }
         expect verdict == "saved"
         wait(pause)
         if project == 0 and Progress.has_finished() { return }
-        status = yards[project].revoke(routes[at])
+        status = yards[project].team.revoke(routes[at].url)
         expect status == 204 or (project == 0 and status == 404)
       }
     })
@@ -1841,15 +1860,15 @@ test "a project's writes wait for its edit, and other projects' don't" {
   with_server(() => {
     (north, south) = (add_team("north").add_yard(), add_team("south").add_yard())
     copies = List.filled_by(20, at => north.add_copy(at))
-    expect outcome_of(north.send([north.to_b, north.to_east])) == "1, 2; "
+    expect outcome_of(north.approve_many([north.to_b, north.to_east])) == "1, 2; "
     _ = tasks.map_index(copies.size + 3, at => {
       if at == 0 {
         return holding_up(north.to_b, () => {
           wait(3s)
-          expect south.approve(south.to_b, is_batch: false) == "saved"
-          expect south.revoke(south.to_b) == 204 and south.edit_design(edited).status() == 200
-          expect south.team.checker.client.delete("{north.url(north.to_b)}/approval").status()
-            == 404
+          expect south.try_approving(south.to_b, is_batch: false) == "saved"
+          expect south.team.revoke(south.to_b.url) == 204
+            and south.edit_design(edited).status() == 200
+          expect south.team.revoke(north.to_b.url) == 404
           expect north.are_approved()[0]
           wait(40s)
         })
@@ -1858,8 +1877,9 @@ test "a project's writes wait for its edit, and other projects' don't" {
       wait(if at == 1 { 1s } else { 2s })
       match at {
         1 => expect north.edit_design(edited).status() == 200
-        2 => expect north.revoke(north.to_east) == if edited == "layout" { 204 } else { 404 }
-        else => expect north.approve(copies[at - 3], is_batch: at % 2 == 0) == "stale"
+        2 => expect north.team.revoke(north.to_east.url)
+          == if edited == "layout" { 204 } else { 404 }
+        else => expect north.try_approving(copies[at - 3], is_batch: at % 2 == 0) == "stale"
       }
     })
 
@@ -1876,7 +1896,7 @@ test "an edit takes no more of the locks that projects share if it withdraws mor
     locked = [1, 10].map(count => {
       yard = add_team("project {count}").add_yard()
       copies = List.filled_by(count, at => yard.add_copy(at))
-      expect yard.send(copies).int_at("approved.size") == count
+      expect yard.approve_many(copies).int_at("approved.size") == count
       before = test_db.rows("select id, turns from st_rule_turns")
       expect yard.edit_design(edited).status() == 200
       test_db.rows("select id, turns from st_rule_turns").count(row => not before.has(row))
@@ -1889,8 +1909,8 @@ test "an edit takes no more of the locks that projects share if it withdraws mor
 test "of two revocations that race, one is saved" {
   with_server(() => {
     yard = add_team().add_yard()
-    expect outcome_of(yard.send([yard.to_b])) == "1; "
-    statuses = simulate(only: [], () => tasks.map_index(2, _ => yard.revoke(yard.to_b)))
+    expect outcome_of(yard.approve_many([yard.to_b])) == "1; "
+    statuses = simulate(only: [], () => tasks.map_index(2, _ => yard.team.revoke(yard.to_b.url)))
     expect statuses.sorted() == [204, 404]
   })
 }
@@ -1898,10 +1918,10 @@ test "of two revocations that race, one is saved" {
 test "an approval that races with its checker's removal is saved, or else gets 404" {
   with_server(() => {
     yard = add_team().add_yard()
-    Team { project, designer, checker } = yard.team
+    Team { designer, checker, .. } = yard.team
     statuses = simulate(only: [], () => tasks.map_index(2, at => {
-      if at == 0 { return yard.send([yard.to_b]).status() }
-      admin().delete("{project}/members/{checker.id}").status()
+      if at == 0 { return yard.approve_many([yard.to_b]).status() }
+      yard.team.remove(checker)
     }))
 
     expect statuses[0] is 200 | 404 and statuses[1] == 204
@@ -1912,15 +1932,11 @@ test "an approval that races with its checker's removal is saved, or else gets 4
 
 // ## Removals
 
-fn Team.remove(self, person: Person) -> Int {
-  admin().delete("{@project}/members/{person.id}").status()
-}
-
 test "a designer's removal doesn't wait for their edit, which gets 404 and isn't saved" {
   edited = each("layout", "rules")
   with_server(() => {
     yard = add_team().add_yard()
-    expect outcome_of(yard.send([yard.to_b])) == "1; "
+    expect outcome_of(yard.approve_many([yard.to_b])) == "1; "
     _ = tasks.map_index(2, at => {
       if at == 0 {
         return holding_up(yard.to_b, () => {
@@ -1933,14 +1949,14 @@ test "a designer's removal doesn't wait for their edit, which gets 404 and isn't
       expect yard.edit_design(edited).status() == 404
     })
 
-    expect yard.team.read(yard.url(yard.to_b)) == yard.to_b and yard.are_approved()[0]
+    expect yard.team.read(yard.to_b.url) == yard.to_b and yard.are_approved()[0]
   })
 }
 
 // A call of each kind that a member saves with, and some that are refused. "A to B" is approved.
 fn Yard.writes(self) -> List<(Person, Probe)> {
   Team { project, designer, checker } = @team
-  (to_b, to_east) = (@url(@to_b), @url(@to_east))
+  (to_b, to_east) = (@to_b.url, @to_east.url)
   longer = designer.client.get(@station).body.replace(`"length_m":40}`, `"length_m":41}`)
   designs: List<Probe> = [
     ("PUT", "{project}/rules", rules_body(stricter_rules(), 2)),
@@ -1954,10 +1970,10 @@ fn Yard.writes(self) -> List<(Person, Probe)> {
   ]
 
   checks: List<Probe> = [
-    ("POST", "{to_east}/approval", @team.decision(to_east)),
-    ("POST", "{@station}/approvals", batch_of(@all())),
+    ("POST", "{to_east}/approval", approval_body(@to_east)),
+    ("POST", "{@station}/approvals", batch_body(@all())),
     ("DELETE", "{to_b}/approval", ""),
-    ("POST", "{to_b}/approval", @team.decision(to_b)),
+    ("POST", "{to_b}/approval", approval_body(@to_b)),
   ]
 
   designs.map(write => (designer, write)) + checks.map(write => (checker, write))
@@ -1990,7 +2006,7 @@ test "whenever someone is removed, their write is saved before that's answered, 
   (write_after, remove_after) = (1_000 + rng.below(300), 1_000 + rng.below(2_000))
   with_server(() => {
     yard = add_team().add_yard()
-    expect outcome_of(yard.send([yard.to_b])) == "1; "
+    expect outcome_of(yard.approve_many([yard.to_b])) == "1; "
     (writes, before) = (yard.writes(), saved_rows())
     (person, (method, url, body)) = writes[rng.below(writes.size)]
     set_peer("sql", :slow(100ms))
@@ -2015,7 +2031,7 @@ test "whenever someone is removed, their write is saved before that's answered, 
 test "whatever someone sent, it gets 404 if they're removed while it waits for its turn" {
   with_server(() => {
     yard = add_team().add_yard()
-    expect outcome_of(yard.send([yard.to_b])) == "1; "
+    expect outcome_of(yard.approve_many([yard.to_b])) == "1; "
     (writes, before) = (yard.writes(), saved_rows())
     (person, (method, url, body)) = writes[each(0..writes.size)]
     _ = tasks.map_index(2, task => {
@@ -2055,8 +2071,8 @@ fn holding_up_commits(meanwhile: fn()) {
 test "a removal waits for its member's write that's already committing, and for no other" {
   with_server(() => {
     (yard, south) = (add_team("north").add_yard(), add_team("south"))
-    expect join(south.project, yard.team.designer, "designer").status() == 204
-    expect outcome_of(yard.send([yard.to_b])) == "1; "
+    expect south.join(yard.team.designer, "designer") == 204
+    expect outcome_of(yard.approve_many([yard.to_b])) == "1; "
     (_, edited, when_removed) = tasks.all(
       () => holding_up_commits(() => {
         wait(3s)
@@ -2109,8 +2125,8 @@ test "however approvals, revocations and edits race, a route's dates never go ba
       at => for (pause, kind) in callers[at] {
         wait(Duration.from_ms(pause))
         match kind {
-          0..=2 => _ = yard.approve(yard.to_b, is_batch: kind > 0)
-          3..=5 => expect yard.revoke(yard.to_b) is 204 | 404
+          0..=2 => _ = yard.try_approving(yard.to_b, is_batch: kind > 0)
+          3..=5 => expect yard.team.revoke(yard.to_b.url) is 204 | 404
           else => {
             expect yard.lengthen_t4().status() is 200 | 409
             expect yard.team.set_layout(yard.station, trapped_yard).status() is 200 | 409
@@ -2138,10 +2154,10 @@ test "whatever a call approves or withdraws has one date, from after all that it
   with_server(() => {
     yard = add_team().add_yard()
     (twin, spare) = (yard.add_copy(1), yard.add_copy(2))
-    expect outcome_of(yard.send([yard.to_b, twin])) == "1, 4; "
+    expect outcome_of(yard.approve_many([yard.to_b, twin])) == "1, 4; "
     routes = yard.all() + [twin, spare]
-    writes =
-      yard.writes() + [(yard.team.checker, ("POST", "{yard.station}/approvals", batch_of(routes)))]
+    writes = yard.writes()
+      + [(yard.team.checker, ("POST", "{yard.station}/approvals", batch_body(routes)))]
     (person, (method, url, body)) = writes[each(0..writes.size)]
     is_behind_a_checker = person.id == yard.team.checker.id and each(false, true)
 
@@ -2294,8 +2310,8 @@ test "an approval that was dated as withdrawn before it was given stays so, and 
     expect dated.withdrawn_at == dated.approved_at - 2s
     expect checker.get("{station}/approvals").json_at("items") == "[{saved}]"
 
-    expect team.approve(route).status() == 201
-    expect checker.delete("{route}/approval").status() == 204
+    expect team.approve(team.read(route)).status() == 201
+    expect team.revoke(route) == 204
     for list in [route, station] {
       expect checker.get("{list}/approvals").json_at("items.1") == saved
     }
@@ -2312,12 +2328,10 @@ fn set_up_project(name: Str) -> Customer {
   _ = designer.put(station, designer.get(station).body)
   routes = ["A N2 N3", "C S2 S3", "A N2 X S3"].map(words => team.add_route(station, words))
   _ = team.set_route(routes[0], "A N2 N3", name: "{name} main", revision: 1)
-  _ = team.approve(routes[0], "{name} agreed")
-  _ = checker.delete("{routes[0]}/approval")
-  named = team.decision(routes[0], "{name} agreed again")
-    .replace("\{", "\{\"route_name\":\"{name} main\",")
-  _ = checker.post("{routes[0]}/approval", named)
-  _ = checker.post("{station}/approvals", batch_of(routes[1..].map(route => team.read(route))))
+  _ = team.approve(team.read(routes[0]), "{name} agreed")
+  _ = team.revoke(routes[0])
+  _ = team.approve(team.read(routes[0]).named("{name} main"), "{name} agreed again")
+  _ = checker.post("{station}/approvals", batch_body(routes[1..].map(route => team.read(route))))
   for list in [
     "{team.project}/stations",
     "{station}/routes",
@@ -2363,12 +2377,12 @@ fn station_probes(station: Str) -> List<Probe> {
   ]
 }
 
-fn route_probes(route: Str, decision: Str) -> List<Probe> {
+fn route_probes(route: Str, approval: Str) -> List<Probe> {
   [
     ("GET", route, ""),
     ("GET", "{route}/approvals", ""),
     ("PUT", route, route_body(route_of("A N2 N3"), revision: 1)),
-    ("POST", "{route}/approval", decision),
+    ("POST", "{route}/approval", approval),
     ("DELETE", "{route}/approval", ""),
     ("DELETE", route, ""),
   ]
@@ -2378,19 +2392,19 @@ fn route_probes(route: Str, decision: Str) -> List<Probe> {
 test "nothing that outsiders are sent depends on a project's designs, or on whether it has any" {
   with_server(() => {
     (north, south, leaver) = (add_team("north"), add_team("south"), add_person("leaver"))
-    expect join(north.project, leaver, "designer").status() == 204
-    expect admin().delete("{north.project}/members/{leaver.id}").status() == 204
+    expect north.join(leaver, "designer") == 204
+    expect north.remove(leaver) == 204
     own_route = south.add_route(south.add_station(), "A N2 N3")
-    decision = south.decision(own_route)  // This fits the same route in the north, too.
+    seen = south.read(own_route)  // This fits the same route in the north, too.
 
     // The north's station and route will both have the id 2. They're asked for under either
     // project.
     var probes = station_probes("/projects/1/stations/2") + station_probes("/projects/2/stations/2")
     for station in ["1/stations/2", "2/stations/2", "2/stations/1"] {
-      probes.append(route_probes("/projects/{station}/routes/2", decision))
+      probes.append(route_probes("/projects/{station}/routes/2", approval_body(seen)))
     }
 
-    batch = batch_of([Seen { ..south.read(own_route), route_id: 2 }])
+    batch = batch_body([Seen { ..copy seen, route_id: 2 }])
     for station in ["1/stations/2", "2/stations/2", "2/stations/1"] {
       probes.push(("POST", "/projects/{station}/approvals", batch))
     }
@@ -2421,7 +2435,7 @@ test "nothing that outsiders are sent depends on a project's designs, or on whet
     expect replies_to(outsiders, probes) == before
 
     _ = north.add_route(station, "A N2 X S3")
-    expect north.approve(route).status() == 201
+    expect north.approve(north.read(route)).status() == 201
     expect replies_to(outsiders, probes) == before
     expect north.is_approved(route)
 
