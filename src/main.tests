@@ -26,6 +26,11 @@ with Keys, KeyChecks =
 
 pub fn with_server(scene: fn()) { test_db.run(main, database.Migrations.steps, scene) }
 
+// The database has had only its first migrations, and holds these rows, when the server starts.
+pub fn with_upgraded_server(step_count: Size, inserts: [Sql], scene: fn()) {
+  test_db.run(main, database.Migrations.steps[..step_count], inserts: inserts, scene)
+}
+
 fn with_token(name: Str, token: Str) -> TestClient {
   as_user(name).with_header("authorization", "Bearer {token}")
 }
@@ -1837,18 +1842,37 @@ test "however others approve and revoke, an edit is saved and they get their usu
   })
 }
 
-// The scene's database, for a transaction that may sit idle for as long as it likes.
-fn patient_db() -> db.Database {
-  var direct = test_db.of_scene()
-  direct.idle_transaction_timeout = none
-  direct
-}
+// What a test can hold in the database, to stop the server's writes at a known step.
+type Hold =
+  | turn               // the first project's turn, as another copy of the server may
+  | routes             // every route, as another checker's call may
+  | approvals_of(Int)  // one route's approvals, so that an edit stops as it withdraws one
+  | commits            // the commit of any write to an approval
 
-// Keeps any edit from withdrawing an approval of this route until `meanwhile` is over.
-fn holding_up(route: Seen, meanwhile: fn()) {
-  with db.Pool = db.new_pool(), db.Db = patient_db() {
+fn holding(hold: Hold, meanwhile: fn()) {
+  var patient = test_db.of_scene()
+  patient.idle_transaction_timeout = none
+  with db.Pool = db.new_pool(), db.Db = patient {
+    if hold is :commits {
+      _ = db.execute("""
+        create function hold() returns trigger language plpgsql
+        as 'begin perform pg_advisory_xact_lock(0); return null; end'
+        """)
+      _ = db.execute("""
+        create constraint trigger hold after insert or update on approval initially deferred
+        for each row execute function hold()
+        """)
+    }
+
     db.transaction_no_retry(tx => {
-      _ = tx.all<Int>("select id from approval where route_id = {route.route_id} for update")
+      match hold {
+        :turn => turns.Turn { project_id: 1, is_alone: true }.lock(edit tx)
+        :routes => _ = tx.all<Int>("select id from route for update")
+        :approvals_of(id) =>
+          _ = tx.all<Int>("select id from approval where route_id = {id} for update")
+        :commits => tx.execute("select pg_advisory_xact_lock(0)")
+      }
+
       meanwhile()
     })
   }
@@ -1863,7 +1887,7 @@ test "a project's writes wait for its edit, and other projects' don't" {
     expect outcome_of(north.approve_many([north.to_b, north.to_east])) == "1, 2; "
     _ = tasks.map_index(copies.size + 3, at => {
       if at == 0 {
-        return holding_up(north.to_b, () => {
+        return holding(:approvals_of(north.to_b.route_id), () => {
           wait(3s)
           expect south.try_approving(south.to_b, is_batch: false) == "saved"
           expect south.team.revoke(south.to_b.url) == 204
@@ -1939,7 +1963,7 @@ test "a designer's removal doesn't wait for their edit, which gets 404 and isn't
     expect outcome_of(yard.approve_many([yard.to_b])) == "1; "
     _ = tasks.map_index(2, at => {
       if at == 0 {
-        return holding_up(yard.to_b, () => {
+        return holding(:approvals_of(yard.to_b.route_id), () => {
           wait(2s)
           expect yard.team.remove(yard.team.designer) == 204
         })
@@ -1987,16 +2011,6 @@ fn saved_rows() -> List<List<Text?>> {
     """)
 }
 
-// Holds the first project's turn until `meanwhile` is over, as another copy of the server may.
-fn in_another_turn(meanwhile: fn()) {
-  with db.Pool = db.new_pool(), db.Db = patient_db() {
-    db.transaction_no_retry(tx => {
-      turns.Turn { project_id: 1, is_alone: true }.lock(edit tx)
-      meanwhile()
-    })
-  }
-}
-
 // The database is slow enough that the removal can fall between any two of the write's statements.
 test "whenever someone is removed, their write is saved before that's answered, or gets 404" (
   seed: u64,
@@ -2036,7 +2050,7 @@ test "whatever someone sent, it gets 404 if they're removed while it waits for i
     (person, (method, url, body)) = writes[each(0..writes.size)]
     _ = tasks.map_index(2, task => {
       if task == 0 {
-        return in_another_turn(() => {
+        return holding(:turn, () => {
           wait(2s)
           expect yard.team.remove(person) == 204
         })
@@ -2050,31 +2064,13 @@ test "whatever someone sent, it gets 404 if they're removed while it waits for i
   })
 }
 
-// Keeps any write to an approval from finishing its commit until `meanwhile` is over.
-fn holding_up_commits(meanwhile: fn()) {
-  with db.Pool = db.new_pool(), db.Db = patient_db() {
-    _ = db.execute("""
-      create function hold() returns trigger language plpgsql
-      as 'begin perform pg_advisory_xact_lock(0); return null; end'
-      """)
-    _ = db.execute("""
-      create constraint trigger hold after insert or update on approval initially deferred
-      for each row execute function hold()
-      """)
-    db.transaction_no_retry(tx => {
-      tx.execute("select pg_advisory_xact_lock(0)")
-      meanwhile()
-    })
-  }
-}
-
 test "a removal waits for its member's write that's already committing, and for no other" {
   with_server(() => {
     (yard, south) = (add_team("north").add_yard(), add_team("south"))
     expect south.join(yard.team.designer, "designer") == 204
     expect outcome_of(yard.approve_many([yard.to_b])) == "1; "
     (_, edited, when_removed) = tasks.all(
-      () => holding_up_commits(() => {
+      () => holding(:commits, () => {
         wait(3s)
         expect south.remove(yard.team.designer) == 204 and yard.are_approved()[0]
       }),
@@ -2140,16 +2136,6 @@ test "however approvals, revocations and edits race, a route's dates never go ba
   })
 }
 
-// Holds every route until `meanwhile` is over, as another checker's call may.
-fn holding_routes(meanwhile: fn()) {
-  with db.Pool = db.new_pool(), db.Db = patient_db() {
-    db.transaction_no_retry(tx => {
-      _ = tx.all<Int>("select id from route for update")
-      meanwhile()
-    })
-  }
-}
-
 test "whatever a call approves or withdraws has one date, from after all that it waited for" {
   with_server(() => {
     yard = add_team().add_yard()
@@ -2164,11 +2150,7 @@ test "whatever a call approves or withdraws has one date, from after all that it
     before = yard.dates(routes)
     waited_until = Clock.now() + 3s
     _ = tasks.all(
-      () => if is_behind_a_checker {
-        holding_routes(() => wait(3s))
-      } else {
-        in_another_turn(() => wait(3s))
-      },
+      () => holding(if is_behind_a_checker { :routes } else { :turn }, () => wait(3s)),
       () => {
         wait(1s)
         set_peer("sql", :slow(10ms))
@@ -2186,7 +2168,7 @@ test "whatever a call approves or withdraws has one date, from after all that it
 
 // What the program saved before it had headshunts and revisions. It found this route protected, and
 // gave it this fingerprint. The rules' kinds aren't in the order in which they'd now be saved.
-const old_rows: Sql = """
+const rows_before_headshunts: Sql = """
   insert into account (name, role) values ('designer', 'member'), ('checker', 'member');
   insert into project (name, rules) values ('north', '\{
     "protecting_kinds": ["buffer_stop", "main_signal", "powered_switch"],
@@ -2210,17 +2192,20 @@ const old_rows: Sql = """
       (1, 1, 3, '925761c1acb8d5a6c17e7dc1a57fbf2eea0d6fefccf9d0a0e3ec603640e3c132', null, null, null)
   """
 
-const old_step_count = 18
+const steps_before_headshunts = 18
+
+// Both sets of rows have these people.
+fn saved_team() -> Team {
+  Team {
+    project: "/projects/1",
+    designer: signed_in(2, "designer"),
+    checker: signed_in(3, "checker"),
+  }
+}
 
 test "what was saved before starts at revision 1, and keeps its fingerprints and approvals" {
-  steps = database.Migrations.steps[..old_step_count]
-  test_db.run(main, steps, inserts: [old_rows], () => {
-    team = Team {
-      project: "/projects/1",
-      designer: signed_in(2, "designer"),
-      checker: signed_in(3, "checker"),
-    }
-
+  with_upgraded_server(steps_before_headshunts, [rows_before_headshunts], () => {
+    team = saved_team()
     (rules, route, designer) =
       ("/projects/1/rules", "/projects/1/stations/2/routes/1", team.designer.client)
     expect designer.get(rules).int_at("revision") == 1
@@ -2244,7 +2229,7 @@ test "what was saved before starts at revision 1, and keeps its fingerprints and
 }
 
 // What the program saved before it had overlaps, with the fingerprint that it gave this route.
-const rows_without_overlaps: Sql = """
+const rows_before_overlaps: Sql = """
   insert into account (name, role) values ('designer', 'member'), ('checker', 'member');
   insert into project (name, rules) values ('north', '\{
     "protecting_kinds": ["powered_switch", "main_signal"],
@@ -2272,10 +2257,9 @@ const rows_without_overlaps: Sql = """
 const steps_before_overlaps = 28
 
 test "what was saved before has no overlaps or lengths, and keeps its fingerprint and approval" {
-  steps = database.Migrations.steps[..steps_before_overlaps]
-  test_db.run(main, steps, inserts: [rows_without_overlaps], () => {
+  with_upgraded_server(steps_before_overlaps, [rows_before_overlaps], () => {
     (rules, route) = ("/projects/1/rules", "/projects/1/stations/1/routes/1")
-    designer = signed_in(2, "designer").client
+    designer = saved_team().designer.client
     approved = designer.get("{route}/approvals").text_at("items.0.fingerprint")
     for revision in 1..=2 {
       (shown, shown_rules) = (designer.get(route), designer.get(rules))
@@ -2295,14 +2279,8 @@ test "an approval that was dated as withdrawn before it was given stays so, and 
     update approval set withdrawn_at = approved_at - interval '2 seconds', withdrawn_by = 3,
       withdrawn_because = 'revoked'
     """
-  steps = database.Migrations.steps[..steps_before_overlaps]
-  test_db.run(main, steps, inserts: [rows_without_overlaps, backward], () => {
-    team = Team {
-      project: "/projects/1",
-      designer: signed_in(2, "designer"),
-      checker: signed_in(3, "checker"),
-    }
-
+  with_upgraded_server(steps_before_overlaps, [rows_before_overlaps, backward], () => {
+    team = saved_team()
     (station, checker) = ("/projects/1/stations/1", team.checker.client)
     route = "{station}/routes/1"
     saved = checker.get("{route}/approvals").json_at("items.0")
