@@ -1,188 +1,28 @@
 // These tests run the real server beside an empty database, on a simulated network and clock.
 import json { Json }
-import keys { FakeKeys }
 import random
 import sql
 import tasks
 import unicode
 import server/access_test { Customer }
-import server/db { Schema }
-import server/scenarios { Reply, TestClient, anonymous, as_user, set_peer, wait }
+import server/scenarios { TestClient, anonymous, set_peer, wait }
 import server/test_db
-import ./rail/layout { Kind, Plan }
-import ./rail/path { Route, Speed }
+import ./rail/layout { Kind }
+import ./rail/path { Speed }
 import ./rail/rules { Rules }
 import ./rail/samples {
-  crossover, headshunt, lengths_of, passing_loop, plan_of, route_of, trapped_yard, usual_rules,
+  crossover, headshunt, lengths_of, overlap_rules, passing_loop, plan_of, route_of, stricter_rules,
+  trapped_yard, usual_rules,
 }
-
-with scenarios
-
-pub const admin_token: Str = "the admin's token for tests"
-
-// The test database accepts any client, so its password is empty.
-with Keys, KeyChecks =
-  FakeKeys.with_keys([("DATABASE_URL", "".bytes), ("ADMIN_TOKEN", admin_token.bytes)])
-
-pub fn with_server(scene: fn()) { test_db.run(main, database.Migrations.steps, scene) }
-
-// The database has had only its first migrations, and holds these rows, when the server starts.
-pub fn with_upgraded_server(step_count: Size, inserts: [Sql], scene: fn()) {
-  test_db.run(main, database.Migrations.steps[..step_count], inserts: inserts, scene)
+import ./scenes/helpers/bodies {
+  Probe, Seen, a_to_b, approval_body, approvals_in, batch_body, outcome_of, route_body, rules_body,
+  station_body,
 }
+import ./scenes/helpers/tables { approve_in_sql, holding, saved_rows }
+import ./scenes/helpers/teams { Team, add_person, add_team, admin, signed_in, with_token }
+import ./scenes/helpers/yards { Yard, add_yard }
 
-fn with_token(name: Str, token: Str) -> TestClient {
-  as_user(name).with_header("authorization", "Bearer {token}")
-}
-
-fn admin() -> TestClient { with_token("admin", admin_token) }
-
-pub data Person { id: Int, client: TestClient }
-
-fn add_person(name: Str) -> Person {
-  body = json.object().put("name", name).put("role", "member").finish()
-  signed_in(admin().post("/accounts", body).int_at("id"), name)
-}
-
-fn signed_in(id: Int, name: Str) -> Person {
-  Person { id, client: with_token(name, admin().post("/accounts/{id}/token", "").text_at("token")) }
-}
-
-// `project` is the project's path.
-pub data Team { project: Text, designer: Person, checker: Person }
-
-fn Team.join(self, person: Person, duty: Str) -> Int {
-  admin().put("{@project}/members/{person.id}", json.object().put("duty", duty).finish()).status()
-}
-
-fn Team.remove(self, person: Person) -> Int {
-  admin().delete("{@project}/members/{person.id}").status()
-}
-
-pub fn add_team(name: Str = "north") -> Team {
-  id = admin().post("/projects", json.object().put("name", name).finish()).int_at("id")
-  team = Team {
-    project: "/projects/{id}",
-    designer: add_person("{name}'s designer"),
-    checker: add_person("{name}'s checker"),
-  }
-
-  expect team.join(team.designer, "designer") == 204
-  expect team.join(team.checker, "checker") == 204
-  team
-}
-
-pub fn rules_body(rules: Rules, revision: Int) -> Text {
-  json.object()
-    .put("protecting_kinds", rules.protecting_kinds)
-    .put("min_signal_distance_m", rules.min_signal_distance_m)
-    .put("max_signal_speed_kmh", rules.max_signal_speed_kmh)
-    .put("overlap_lengths", rules.overlap_lengths)
-    .put("revision", revision)
-    .finish()
-}
-
-// The edit begins from the current revision.
-fn Team.set_rules(self, rules: Rules) -> Reply {
-  url = "{@project}/rules"
-  @designer.client.put(url, rules_body(rules, @designer.client.get(url).int_at("revision")))
-}
-
-// Only an edit has a revision.
-pub fn station_body(plan: Plan, name: Str = "Aston", revision: Int? = none) -> Text {
-  var body = json.object().put("name", name).put("layout", plan)
-  if revision is not none { body = body.put("revision", revision) }
-  body.finish()
-}
-
-// Sets the project's rules, and returns the path of a new station.
-fn Team.add_station(
-  self,
-  entries: Str = crossover,
-  rules: Rules = usual_rules(),
-  name: Str = "Aston",
-) -> Text {
-  expect @set_rules(rules).status() == 200
-  added = @designer.client.post("{@project}/stations", station_body(plan_of(entries), name))
-  "{@project}/stations/{added.int_at("id")}"
-}
-
-// The edit begins from the current revision, unless it's given another.
-fn Team.set_layout(self, station: Str, entries: Str, revision: Int? = none) -> Reply {
-  began_from = revision else @designer.client.get(station).int_at("revision")
-  @designer.client.put(station, station_body(plan_of(entries), revision: began_from))
-}
-
-// A route is named by its start and its tracks, as in "A N2 N3", unless it's given a name. An empty
-// overlap is left out, and only an edit has a revision.
-pub fn route_body(route: Route, name: Str? = none, revision: Int? = none) -> Text {
-  var body = json.object()
-    .put("name", name else "{route.start} {route.tracks.join(" ")}")
-    .put("start", route.start)
-    .put("tracks", route.tracks)
-    .put("speed_kmh", route.speed_kmh)
-  if not route.overlap.is_empty() { body = body.put("overlap", route.overlap) }
-  if revision is not none { body = body.put("revision", revision) }
-  body.finish()
-}
-
-// Returns the new route's path. `words` are what `route_of` reads.
-fn Team.add_route(
-  self,
-  station: Str,
-  words: Str,
-  speed_kmh: Speed = 80,
-  name: Str? = none,
-) -> Text {
-  added = @designer.client.post("{station}/routes", route_body(route_of(words, speed_kmh), name))
-  "{station}/routes/{added.int_at("id")}"
-}
-
-fn Team.set_route(
-  self,
-  route: Str,
-  words: Str,
-  speed_kmh: Speed = 80,
-  name: Str? = none,
-  revision: Int? = none,
-) -> Reply {
-  @designer.client.put(route, route_body(route_of(words, speed_kmh), name, revision))
-}
-
-// A route as a checker read it, and what they send of it.
-pub data Seen { route_id: Int, fingerprint: Text, route_name: Text? = none, url: Text = "" }
-pub Seen is Json { skip url }
-
-fn Seen.named(self, route_name: Str) -> Seen { Seen { ..copy self, route_name } }
-
-pub fn approval_body(seen: Seen, waiver: Str? = none) -> Text {
-  json.object()
-    .put("fingerprint", seen.fingerprint)
-    .put("route_name", seen.route_name)
-    .put("waiver", waiver)
-    .finish()
-}
-
-pub fn batch_body(entries: [Seen]) -> Text { json.object().put("routes", entries).finish() }
-
-pub fn Team.read(self, route: Str) -> Seen {
-  shown = @checker.client.get(route)
-  Seen {
-    route_id: shown.int_at("id"),
-    fingerprint: shown.text_at("report.fingerprint"),
-    url: route,
-  }
-}
-
-pub fn Team.approve(self, seen: Seen, waiver: Str? = none) -> Reply {
-  @checker.client.post("{seen.url}/approval", approval_body(seen, waiver))
-}
-
-pub fn Team.revoke(self, route: Str) -> Int { @checker.client.delete("{route}/approval").status() }
-
-fn Team.is_approved(self, route: Str) -> Bool {
-  @checker.client.get(route).json_at("is_approved") == "true"
-}
+with main
 
 // ## Accounts and projects
 
@@ -757,13 +597,6 @@ fn withdraw_in_sql(also: sql.Fragment<AlsoSet>) -> Int {
     """)
 }
 
-fn approve_in_sql(person: Person, route_name: Str = "A N2 N3") -> Int {
-  db.execute("""
-    insert into approval (project_id, station_id, route_id, route_name, checker_id, fingerprint)
-    values (1, 1, 1, {route_name}, {person.id}, '')
-    """)
-}
-
 // ## Withdrawals
 
 test "a layout edit withdraws approval from exactly the routes that it touches" {
@@ -931,8 +764,6 @@ test "new rules withdraw their own project's approvals, and the same rules withd
   })
 }
 
-fn stricter_rules() -> Rules { Rules { ..usual_rules(), min_signal_distance_m: 51 } }
-
 test "an approval that races with an edit never outlives it" {
   (edited, edit_at) = (each("layout", "route", "overlap", "rules"), each(0, 1))
   with_server(() => {
@@ -996,33 +827,6 @@ test "whatever fails, an edit and its withdrawals are saved together or not at a
 }
 
 // ## Overlaps
-
-fn overlap_rules(lengths: [(Int, Int)] = [(40, 100), (60, 200)]) -> Rules {
-  Rules {
-    ..usual_rules(),
-    protecting_kinds: Set.of([Kind.powered_switch, Kind.main_signal]),
-    overlap_lengths: lengths_of(lengths),
-  }
-}
-
-fn a_to_b(overlap: Str, speed_kmh: Speed = 120, revision: Int? = none) -> Text {
-  route_body(route_of("A T2 T3 + {overlap}", speed_kmh), "A to B", revision)
-}
-
-// Returns the paths of a new station, and of its route "A to B".
-fn Team.add_passing_loop(self, entries: Str = passing_loop) -> (Text, Text) {
-  station = @add_station(entries, overlap_rules())
-  (station, @add_route(station, "A T2 T3 + T4 T5", 120, "A to B"))
-}
-
-// The route has to be the station's first, and the list has to agree with its report.
-fn Team.overlap_of(self, station: Str, route: Str) -> Text {
-  shown = @checker.client.get(route)
-  is_short = shown.json_at("report.is_overlap_short")
-  expect @checker.client.get("{station}/routes").json_at("items.0.is_overlap_short") == is_short
-  lengths = "{shown.int_at("report.overlap_m")} of {shown.int_at("report.required_overlap_m")}"
-  if json.decode<Bool>(is_short) { "{lengths}, short" } else { lengths }
-}
 
 test "an overlap's switch is set, and its side is protected" {
   with_server(() => {
@@ -1296,56 +1100,9 @@ test "overlap lengths in another order keep an approval, and another length with
 
 // ## Approving many routes
 
-// A station and its three routes, as its checker first read them.
-data Yard { team: Team, station: Text, to_b: Seen, to_east: Seen, to_yard: Seen }
-
-fn Team.add_yard(self) -> Yard {
-  station = @add_station(trapped_yard, overlap_rules([]))
-  Yard {
-    team: self,
-    station,
-    to_b: @read(@add_route(station, "A T2 T3", 120, "A to B")),
-    to_east: @read(@add_route(station, "B T7", 120, "B to East")),
-    to_yard: @read(@add_route(station, "A T2 T4 T6", 40, "A to Yard")),
-  }
-}
-
-fn Yard.all(self) -> List<Seen> { [@to_b, @to_east, @to_yard] }
-
-fn Yard.approve_many(self, entries: [Seen]) -> Reply {
-  @team.checker.client.post("{@station}/approvals", batch_body(entries))
-}
-
-fn Yard.approvals(self) -> Reply { @team.checker.client.get("{@station}/approvals") }
-
-fn Yard.are_approved(self) -> List<Bool> {
-  listed = @team.checker.client.get("{@station}/routes")
-  List.filled_by(listed.int_at("items.size"), at => {
-    json.decode<Bool>(listed.json_at("items.{at}.is_approved"))
-  })
-}
-
-fn Yard.lengthen_t4(self) -> Reply {
-  @team.set_layout(@station, "{trapped_yard}, T4 W1.right W2.right 41")
-}
-
-// Returns the ids of the routes that were approved, and then of those skipped, as in "2, 1; 3
-// stale".
-pub fn outcome_of(reply: Reply) -> Text {
-  expect reply.status() == 200
-  approved =
-    List.filled_by(reply.int_at("approved.size"), at => { reply.json_at("approved.{at}.route_id") })
-
-  skipped = List.filled_by(reply.int_at("skipped.size"), at => {
-    "{reply.int_at("skipped.{at}.route_id")} {reply.text_at("skipped.{at}.code")}"
-  })
-
-  "{approved.join(", ")}; {skipped.join(", ")}"
-}
-
 test "one call approves the protected routes, in the order sent, and skips an open one" {
   with_server(() => {
-    yard = add_team().add_yard()
+    yard = add_yard(add_team())
     reply = yard.approve_many([yard.to_east, yard.to_yard, yard.to_b])
     expect reply.status() == 200
     expect reply.body
@@ -1367,7 +1124,7 @@ test "one call approves the protected routes, in the order sent, and skips an op
 
 test "one call leaves a standing approval as it is, whatever fingerprint is sent" {
   with_server(() => {
-    yard = add_team().add_yard()
+    yard = add_yard(add_team())
     expect yard.team.approve(yard.to_yard, "Agreed.").status() == 201
     first = yard.approvals().json_at("items.0")
     expect outcome_of(yard.approve_many(yard.all())) == "1, 2; 3 approved"
@@ -1385,7 +1142,7 @@ test "one call leaves a standing approval as it is, whatever fingerprint is sent
 
 test "one call skips what has changed since it was read, before it asks for a waiver" {
   with_server(() => {
-    yard = add_team().add_yard()
+    yard = add_yard(add_team())
     expect yard.lengthen_t4().status() == 200
     expect outcome_of(yard.approve_many(yard.all())) == "2; 1 stale, 3 stale"
     fresh = [yard.to_b, yard.to_yard].map(route => yard.team.read(route.url))
@@ -1395,7 +1152,7 @@ test "one call skips what has changed since it was read, before it asks for a wa
 
 test "one call skips a broken route and a deleted one" {
   with_server(() => {
-    yard = add_team().add_yard()
+    yard = add_yard(add_team())
     expect yard.team.set_layout(yard.station, trapped_yard.replace("T7", "T70")).status() == 200
     expect yard.team.designer.client.delete(yard.to_yard.url).status() == 204
     expect outcome_of(yard.approve_many(yard.all())) == "1; 2 flawed, 3 not_found"
@@ -1404,7 +1161,7 @@ test "one call skips a broken route and a deleted one" {
 
 test "one call skips a route whose overlap is short, though no approach is open" {
   with_server(() => {
-    yard = add_team().add_yard()
+    yard = add_yard(add_team())
     (team, to_b) = (yard.team, yard.to_b.url)
     expect team.set_rules(overlap_rules([(60, 400)])).status() == 200
     expect team.overlap_of(yard.station, to_b) == "0 of 400, short"
@@ -1421,7 +1178,7 @@ test "one call skips a route whose overlap is short, though no approach is open"
 test "one call finds no route of another station or another project" {
   with_server(() => {
     (north, south) = (add_team("north"), add_team("south"))
-    yards = [north.add_yard(), north.add_yard(), south.add_yard()]
+    yards = [add_yard(north), add_yard(north), add_yard(south)]
     expect outcome_of(yards[0].approve_many(yards.map(yard => copy yard.to_b)))
       == "1; 4 not_found, 7 not_found"
     expect yards.map(yard => yard.are_approved()[0]) == [true, false, false]
@@ -1430,7 +1187,7 @@ test "one call finds no route of another station or another project" {
 
 test "one call takes 1 to 50 different routes and no waiver, from the project's checkers" {
   with_server(() => {
-    (yard, outsider) = (add_team("north").add_yard(), add_team("south").checker.client)
+    (yard, outsider) = (add_yard(add_team("north")), add_team("south").checker.client)
     (url, checker) = ("{yard.station}/approvals", yard.team.checker.client)
     ids = [Int.min_value(), Int.max_value(), 0] + List.filled_by(47, n => 100 + n)
     unknown = ids.map(route_id => Seen { route_id, fingerprint: yard.to_b.fingerprint })
@@ -1465,7 +1222,7 @@ test "one call takes 1 to 50 different routes and no waiver, from the project's 
 
 test "one call's approvals are withdrawn and revoked one at a time" {
   with_server(() => {
-    yard = add_team().add_yard()
+    yard = add_yard(add_team())
     expect outcome_of(yard.approve_many([yard.to_b, yard.to_east])) == "1, 2; "
     expect yard.lengthen_t4().json_at("withdrawn_route_ids") == "[1]"
     expect yard.are_approved() == [false, true, false]
@@ -1482,18 +1239,9 @@ test "one call's approvals are withdrawn and revoked one at a time" {
   })
 }
 
-// Returns each approval in a reply, as its route's id and its own.
-fn approvals_in(reply: Reply, list: Str, id: Str) -> List<(Int, Int)> {
-  List.filled_by(reply.int_at("{list}.size"), at => {
-    (reply.int_at("{list}.{at}.route_id"), reply.int_at("{list}.{at}.{id}"))
-  })
-}
-
-fn Yard.saved(self) -> List<(Int, Int)> { approvals_in(@approvals(), "items", "id").sorted() }
-
 test "calls that race approve each route once, and each says just what it saved" {
   with_server(() => {
-    (yard, other) = (add_team().add_yard(), add_person("other"))
+    (yard, other) = (add_yard(add_team()), add_person("other"))
     expect yard.team.join(other, "checker") == 204
     replies = simulate(only: [], () => tasks.map_index(3, at => match at {
       0 => yard.approve_many(yard.all())
@@ -1530,7 +1278,7 @@ test "one call that races with an edit leaves just the untouched routes approved
   )
 
   with_server(() => {
-    yard = add_team().add_yard()
+    yard = add_yard(add_team())
     (to_b, designer) = (yard.to_b.url, yard.team.designer.client)
     longer = designer.get(yard.station).body.replace(`"length_m":40}`, `"length_m":41}`)
     replies = simulate(only: [], () => tasks.map_index(2, at => {
@@ -1555,7 +1303,7 @@ test "one call that races with an edit leaves just the untouched routes approved
 
 test "whatever fails, one call's approvals are saved together or not at all" {
   with_server(() => {
-    yard = add_team().add_yard()
+    yard = add_yard(add_team())
     (url, body) = ("{yard.station}/approvals", batch_body([yard.to_b, yard.to_yard, yard.to_east]))
     checker = yard.team.checker.client.with_header("idempotency-key", "k")
     reply = simulate(() => checker.post(url, body))
@@ -1578,7 +1326,7 @@ test "whatever fails, one call's approvals are saved together or not at all" {
 
 test "if the database refuses a call's last approval, its first isn't saved either" {
   with_server(() => {
-    yard = add_team().add_yard()
+    yard = add_yard(add_team())
     with db.Pool = db.new_pool(), db.Db = test_db.of_scene() {
       _ = db.execute("alter table approval add check (route_id <> 2)")
     }
@@ -1590,15 +1338,9 @@ test "if the database refuses a call's last approval, its first isn't saved eith
 
 // ## The name that a checker saw
 
-fn Team.rename(self, route: Str, name: Str) {
-  shown = @designer.client.get(route)
-  body = route_body(json.decode<Route>(shown.body), name, shown.int_at("revision"))
-  expect @designer.client.put(route, body).status() == 200
-}
-
 test "an approval that sends any but the route's current name is stale" {
   with_server(() => {
-    yard = add_team().add_yard()
+    yard = add_yard(add_team())
     yard.team.rename(yard.to_yard.url, "Old")
     yard.team.rename(yard.to_b.url, "A to Yard")
     for name in ["A to B", "a to yard", "A to Yard ", "", "A to Yard\u{0}", "x".repeat(101)] {
@@ -1618,7 +1360,7 @@ test "an approval that sends any but the route's current name is stale" {
 
 test "a name that's null or left out isn't checked" {
   with_server(() => {
-    yard = add_team().add_yard()
+    yard = add_yard(add_team())
     (url, checker) = (yard.to_b.url, yard.team.checker.client)
     yard.team.rename(url, "Main")
     body = batch_body([yard.to_b.named("A to B")]).replace(`"A to B"`, "null")
@@ -1632,7 +1374,7 @@ test "a name that's null or left out isn't checked" {
 
 test "one call skips a route that's been renamed since it was read" {
   with_server(() => {
-    yard = add_team().add_yard()
+    yard = add_yard(add_team())
     yard.team.rename(yard.to_b.url, "Main")
     yard.team.rename(yard.to_yard.url, "Old")
     to_east = yard.to_east.named("B to East")
@@ -1654,7 +1396,7 @@ test "one call skips a route that's been renamed since it was read" {
 test "an approval that races with a rename never records the new name" {
   is_batch = each(false, true)
   with_server(() => {
-    yard = add_team().add_yard()
+    yard = add_yard(add_team())
     replies = simulate(only: [], () => tasks.map_index(2, at => {
       if at == 0 {
         return yard.try_approving(yard.to_b.named("A to B"), is_batch)
@@ -1688,7 +1430,7 @@ fn Yard.accepts(self, waiver: Str) -> Bool {
 
 test "a waiver needs a letter or a digit, and is saved as it was sent" {
   with_server(() => {
-    yard = add_team().add_yard()
+    yard = add_yard(add_team())
     for waiver in [
       "\u{200B}",
       "\u{FEFF}",
@@ -1738,7 +1480,7 @@ test "no marks, signs or invisible characters make a waiver, and any letter or d
   fillers = ["\u{115F}", "\u{1160}", "\u{3164}", "\u{FFA0}"]  // These are letters, but invisible.
   readable = "{random_char(edit rng, ["L", "Nd"])}"
   with_server(() => {
-    yard = add_team().add_yard()
+    yard = add_yard(add_team())
     expect not yard.accepts(unreadable) and not yard.accepts(unreadable + fillers.join(""))
     for waiver in [unreadable + readable, readable + unreadable] {
       expect yard.accepts(waiver)
@@ -1749,7 +1491,7 @@ test "no marks, signs or invisible characters make a waiver, and any letter or d
 
 test "an approval that was saved with an invisible waiver stands, and can be read and revoked" {
   with_server(() => {
-    yard = add_team().add_yard()
+    yard = add_yard(add_team())
     (route, checker) = (yard.to_yard.url, yard.team.checker)
     with db.Pool = db.new_pool(), db.Db = test_db.of_scene() {
       _ = db.execute("""
@@ -1770,33 +1512,6 @@ test "an approval that was saved with an invisible waiver stands, and can be rea
 
 // ## Edits while checkers work
 
-// An edit that touches "A to B" and leaves "B to East", or one of the rules, which touches both.
-fn Yard.edit_design(self, edited: Str) -> Reply {
-  if edited == "layout" { @lengthen_t4() } else { @team.set_rules(stricter_rules()) }
-}
-
-// A copy of "A to B", as its checker read it.
-fn Yard.add_copy(self, number: Int) -> Seen {
-  @team.read(@team.add_route(@station, "A T2 T3", 120, "Copy {number}"))
-}
-
-// For the rules that hold of both ways to approve a route. Returns "saved", or the refusal's code.
-fn Yard.try_approving(self, seen: Seen, is_batch: Bool) -> Text {
-  if is_batch {
-    reply = @approve_many([seen])
-    expect reply.status() == 200
-    return if reply.int_at("approved.size") == 1 {
-      "saved"
-    } else {
-      reply.text_at("skipped.0.code")
-    }
-  }
-
-  reply = @team.approve(seen)
-  expect reply.status() is 201 | 409
-  if reply.status() == 201 { "saved" } else { reply.text_at("code") }
-}
-
 shared port Progress = EditProgress { finish, has_finished }
 shared type EditProgress { is_over: Bool = false }
 
@@ -1815,7 +1530,7 @@ test "however others approve and revoke, an edit is saved and they get their usu
   })
 
   with_server(() => {
-    yards = [add_team("north").add_yard(), add_team("south").add_yard()]
+    yards = [add_yard(add_team("north")), add_yard(add_team("south"))]
     routes = List.filled_by(checkers.size, at => yards[checkers[at].0].add_copy(at))
     expect outcome_of(yards[0].approve_many([yards[0].to_b])) == "1; "
     set_peer("sql", :slow(Duration.from_ms(200 + rng.below(400))))
@@ -1842,47 +1557,11 @@ test "however others approve and revoke, an edit is saved and they get their usu
   })
 }
 
-// What a test can hold in the database, to stop the server's writes at a known step.
-type Hold =
-  | turn               // the first project's turn, as another copy of the server may
-  | routes             // every route, as another checker's call may
-  | approvals_of(Int)  // one route's approvals, so that an edit stops as it withdraws one
-  | commits            // the commit of any write to an approval
-
-fn holding(hold: Hold, meanwhile: fn()) {
-  var patient = test_db.of_scene()
-  patient.idle_transaction_timeout = none
-  with db.Pool = db.new_pool(), db.Db = patient {
-    if hold is :commits {
-      _ = db.execute("""
-        create function hold() returns trigger language plpgsql
-        as 'begin perform pg_advisory_xact_lock(0); return null; end'
-        """)
-      _ = db.execute("""
-        create constraint trigger hold after insert or update on approval initially deferred
-        for each row execute function hold()
-        """)
-    }
-
-    db.transaction_no_retry(tx => {
-      match hold {
-        :turn => turns.Turn { project_id: 1, is_alone: true }.lock(edit tx)
-        :routes => _ = tx.all<Int>("select id from route for update")
-        :approvals_of(id) =>
-          _ = tx.all<Int>("select id from approval where route_id = {id} for update")
-        :commits => tx.execute("select pg_advisory_xact_lock(0)")
-      }
-
-      meanwhile()
-    })
-  }
-}
-
 // More calls wait than there are connections, and for longer than a request usually has.
 test "a project's writes wait for its edit, and other projects' don't" {
   edited = each("layout", "rules")
   with_server(() => {
-    (north, south) = (add_team("north").add_yard(), add_team("south").add_yard())
+    (north, south) = (add_yard(add_team("north")), add_yard(add_team("south")))
     copies = List.filled_by(20, at => north.add_copy(at))
     expect outcome_of(north.approve_many([north.to_b, north.to_east])) == "1, 2; "
     _ = tasks.map_index(copies.size + 3, at => {
@@ -1918,7 +1597,7 @@ test "an edit takes no more of the locks that projects share if it withdraws mor
   edited = each("layout", "rules")
   with_server(() => {
     locked = [1, 10].map(count => {
-      yard = add_team("project {count}").add_yard()
+      yard = add_yard(add_team("project {count}"))
       copies = List.filled_by(count, at => yard.add_copy(at))
       expect yard.approve_many(copies).int_at("approved.size") == count
       before = test_db.rows("select id, turns from st_rule_turns")
@@ -1932,7 +1611,7 @@ test "an edit takes no more of the locks that projects share if it withdraws mor
 
 test "of two revocations that race, one is saved" {
   with_server(() => {
-    yard = add_team().add_yard()
+    yard = add_yard(add_team())
     expect outcome_of(yard.approve_many([yard.to_b])) == "1; "
     statuses = simulate(only: [], () => tasks.map_index(2, _ => yard.team.revoke(yard.to_b.url)))
     expect statuses.sorted() == [204, 404]
@@ -1941,7 +1620,7 @@ test "of two revocations that race, one is saved" {
 
 test "an approval that races with its checker's removal is saved, or else gets 404" {
   with_server(() => {
-    yard = add_team().add_yard()
+    yard = add_yard(add_team())
     Team { designer, checker, .. } = yard.team
     statuses = simulate(only: [], () => tasks.map_index(2, at => {
       if at == 0 { return yard.approve_many([yard.to_b]).status() }
@@ -1959,7 +1638,7 @@ test "an approval that races with its checker's removal is saved, or else gets 4
 test "a designer's removal doesn't wait for their edit, which gets 404 and isn't saved" {
   edited = each("layout", "rules")
   with_server(() => {
-    yard = add_team().add_yard()
+    yard = add_yard(add_team())
     expect outcome_of(yard.approve_many([yard.to_b])) == "1; "
     _ = tasks.map_index(2, at => {
       if at == 0 {
@@ -1977,40 +1656,6 @@ test "a designer's removal doesn't wait for their edit, which gets 404 and isn't
   })
 }
 
-// A call of each kind that a member saves with, and some that are refused. "A to B" is approved.
-fn Yard.writes(self) -> List<(Person, Probe)> {
-  Team { project, designer, checker } = @team
-  (to_b, to_east) = (@to_b.url, @to_east.url)
-  longer = designer.client.get(@station).body.replace(`"length_m":40}`, `"length_m":41}`)
-  designs: List<Probe> = [
-    ("PUT", "{project}/rules", rules_body(stricter_rules(), 2)),
-    ("POST", "{project}/stations", station_body(plan_of(crossover), "Bray")),
-    ("PUT", @station, longer),
-    ("POST", "{@station}/routes", route_body(route_of("A T2 T3"))),
-    ("PUT", to_b, a_to_b("", 121, revision: 1)),
-    ("DELETE", to_b, ""),
-    ("PUT", to_b, a_to_b("", 121, revision: 0)),
-    ("POST", "{@station}/routes", a_to_b("")),
-  ]
-
-  checks: List<Probe> = [
-    ("POST", "{to_east}/approval", approval_body(@to_east)),
-    ("POST", "{@station}/approvals", batch_body(@all())),
-    ("DELETE", "{to_b}/approval", ""),
-    ("POST", "{to_b}/approval", approval_body(@to_b)),
-  ]
-
-  designs.map(write => (designer, write)) + checks.map(write => (checker, write))
-}
-
-// The designs and the approvals, as they are at one moment.
-fn saved_rows() -> List<List<Text?>> {
-  test_db.rows("""
-    select project::text from project union all select station::text from station
-    union all select route::text from route union all select approval::text from approval order by 1
-    """)
-}
-
 // The database is slow enough that the removal can fall between any two of the write's statements.
 test "whenever someone is removed, their write is saved before that's answered, or gets 404" (
   seed: u64,
@@ -2019,7 +1664,7 @@ test "whenever someone is removed, their write is saved before that's answered, 
   var rng = random.new(seed)
   (write_after, remove_after) = (1_000 + rng.below(300), 1_000 + rng.below(2_000))
   with_server(() => {
-    yard = add_team().add_yard()
+    yard = add_yard(add_team())
     expect outcome_of(yard.approve_many([yard.to_b])) == "1; "
     (writes, before) = (yard.writes(), saved_rows())
     (person, (method, url, body)) = writes[rng.below(writes.size)]
@@ -2044,7 +1689,7 @@ test "whenever someone is removed, their write is saved before that's answered, 
 
 test "whatever someone sent, it gets 404 if they're removed while it waits for its turn" {
   with_server(() => {
-    yard = add_team().add_yard()
+    yard = add_yard(add_team())
     expect outcome_of(yard.approve_many([yard.to_b])) == "1; "
     (writes, before) = (yard.writes(), saved_rows())
     (person, (method, url, body)) = writes[each(0..writes.size)]
@@ -2066,7 +1711,7 @@ test "whatever someone sent, it gets 404 if they're removed while it waits for i
 
 test "a removal waits for its member's write that's already committing, and for no other" {
   with_server(() => {
-    (yard, south) = (add_team("north").add_yard(), add_team("south"))
+    (yard, south) = (add_yard(add_team("north")), add_team("south"))
     expect south.join(yard.team.designer, "designer") == 204
     expect outcome_of(yard.approve_many([yard.to_b])) == "1; "
     (_, edited, when_removed) = tasks.all(
@@ -2114,7 +1759,7 @@ test "however approvals, revocations and edits race, a route's dates never go ba
   var rng = random.new(seed)
   callers = List.filled_by(4, _ => List.filled_by(4, _ => (rng.below(300), rng.below(7))))
   with_server(() => {
-    yard = add_team().add_yard()
+    yard = add_yard(add_team())
     set_peer("sql", :slow(100ms))
     tasks.each_index(
       callers.size,
@@ -2138,7 +1783,7 @@ test "however approvals, revocations and edits race, a route's dates never go ba
 
 test "whatever a call approves or withdraws has one date, from after all that it waited for" {
   with_server(() => {
-    yard = add_team().add_yard()
+    yard = add_yard(add_team())
     (twin, spare) = (yard.add_copy(1), yard.add_copy(2))
     expect outcome_of(yard.approve_many([yard.to_b, twin])) == "1, 4; "
     routes = yard.all() + [twin, spare]
@@ -2340,9 +1985,6 @@ test "each route keeps projects apart" {
   set_time_limit(5m)
   access_test.run(with_server, set_up_project)
 }
-
-// A request is a method, a path and a body.
-type Probe = (Text, Text, Text)
 
 fn station_probes(station: Str) -> List<Probe> {
   [

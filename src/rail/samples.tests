@@ -1,4 +1,4 @@
-// Layouts for the tests.
+// Layouts and rules for the tests.
 import /src/names { Name }
 import ./layout { Kind, Layout, Leg, Meters, Plan, Track }
 import ./path { Route, Speed, TrackNames }
@@ -42,6 +42,17 @@ pub fn usual_rules() -> Rules {
     protecting_kinds: Set.of([Kind.powered_switch, Kind.main_signal, Kind.buffer_stop]),
     min_signal_distance_m: 50,
     max_signal_speed_kmh: 160,
+  }
+}
+
+pub fn stricter_rules() -> Rules { Rules { ..usual_rules(), min_signal_distance_m: 51 } }
+
+// Buffer stops don't count in these. `lengths` are as for `lengths_of`.
+pub fn overlap_rules(lengths: [(Int, Int)] = [(40, 100), (60, 200)]) -> Rules {
+  Rules {
+    ..usual_rules(),
+    protecting_kinds: Set.of([Kind.powered_switch, Kind.main_signal]),
+    overlap_lengths: lengths_of(lengths),
   }
 }
 

@@ -2,26 +2,21 @@
 // a model. The model has no notion of touching. An approval simply stands for as long as its
 // route's design, by the slow search, is still the one that the checker read.
 import json { Json }
-import keys { FakeKeys }
 import random { Rng }
 import server/scenarios { kill, start }
-import ./main {
-  Seen, Team, add_team, admin_token, batch_body, outcome_of, route_body, rules_body, station_body,
-  with_server,
-}
-import ./names { Name }
-import ./rail/layout { Kind, Layout, Plan }
-import ./rail/model { Design, design_of }
-import ./rail/path { Route }
-import ./rail/report { Report }
-import ./rail/rules { Rules }
-import ./rail/samples { usual_rules }
-import ./rail/worlds { edited, random_overlap_lengths, random_paths, world_of }
+import /src/main { with_server }
+import /src/names { Name }
+import /src/rail/layout { Layout, Plan }
+import /src/rail/model { Design, design_of }
+import /src/rail/path { Route }
+import /src/rail/report { Report }
+import /src/rail/rules { Rules }
+import /src/rail/samples { usual_rules }
+import /src/rail/worlds { edited, random_overlap_lengths, random_paths, world_of }
+import ./helpers/bodies { Seen, batch_body, outcome_of, route_body, rules_body, station_body }
+import ./helpers/teams { Team, add_team }
 
-with scenarios
-
-with Keys, KeyChecks =
-  FakeKeys.with_keys([("DATABASE_URL", "".bytes), ("ADMIN_TOKEN", admin_token.bytes)])
+with main
 
 // `plans` has every revision of the layout, and `given` every approval, oldest first.
 type Station { url: Text, plans: List<Plan>, given: List<Given> = [] }
