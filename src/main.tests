@@ -5,319 +5,24 @@ import sql
 import tasks
 import unicode
 import server/access_test { Customer }
+import server/db
 import server/scenarios { TestClient, anonymous, set_peer, wait }
 import server/test_db
 import ./rail/layout { Kind }
-import ./rail/path { Speed }
 import ./rail/rules { Rules }
 import ./rail/samples {
   crossover, headshunt, lengths_of, overlap_rules, passing_loop, plan_of, route_of, stricter_rules,
   trapped_yard, usual_rules,
 }
 import ./scenes/helpers/bodies {
-  Probe, Seen, a_to_b, approval_body, approvals_in, batch_body, outcome_of, route_body, rules_body,
-  station_body,
+  Probe, Seen, a_to_b, approval_body, approvals_in, batch_body, outcome_of, route_body,
+  route_probes, rules_body, station_body,
 }
 import ./scenes/helpers/tables { approve_in_sql, holding, saved_rows }
-import ./scenes/helpers/teams { Team, add_person, add_team, admin, signed_in, with_token }
+import ./scenes/helpers/teams { Team, add_person, add_team, admin, signed_in }
 import ./scenes/helpers/yards { Yard, add_yard }
 
 with main
-
-// ## Accounts and projects
-
-test "only staff add projects and hand out tokens, and a new token ends the last one" {
-  with_server(() => {
-    ann = add_person("ann").client
-    expect admin().post("/projects", `{"name":"North line"}`).status() == 201
-    expect ann.post("/projects", `{"name":"North line"}`).status() == 403
-    expect anonymous().post("/projects", `{"name":"North line"}`).status() == 401
-    expect ann.post("/accounts/2/token", "").status() == 403
-    expect admin().post("/accounts/2/token", "").status() == 201
-    expect ann.post("/projects", `{"name":"North line"}`).status() == 401
-  })
-}
-
-test "the admin's token is a setting, so the API doesn't say that it has replaced it" {
-  with_server(() => {
-    refused = admin().post("/accounts/1/token", "")
-    expect refused.status() == 409 and refused.text_at("code") == "token_is_a_setting"
-  })
-}
-
-test "whoever asks for whose token, each account is left with just its latest" {
-  requests = [(each(0, 1), each(0..3)), (each(0, 1), each(0..3))]
-  with_server(() => {
-    _ = admin().post("/accounts", `{"name":"sam","role":"staff"}`)
-    sam = with_token("sam", admin().post("/accounts/2/token", "").text_at("token"))
-
-    // Each account's tokens, oldest first.
-    var held: List<List<TestClient>> = [[admin()], [sam], [add_person("ann").client]]
-    for (asker, owner) in requests {
-      reply = held[asker][held[asker].size - 1].post("/accounts/{owner + 1}/token", "")
-      expect reply.status() == 201 or owner == 0
-      if reply.status() == 201 { held[owner].push(with_token("new", reply.text_at("token"))) }
-    }
-
-    for clients in held {
-      for at, client in clients {
-        expect client.get("/projects").status() == if at == clients.size - 1 { 200 } else { 401 }
-      }
-    }
-  })
-}
-
-test "people see the projects that they are in" {
-  with_server(() => {
-    (north, _) = (add_team("north"), add_team("south"))
-    expect admin().get("/projects").int_at("items.size") == 2
-    expect north.checker.client.get("/projects").json_at("items") == `[{"id":1,"name":"north"}]`
-    expect north.remove(north.checker) == 204
-    expect north.checker.client.get("/projects").int_at("items.size") == 0
-    unknown = Team { ..copy north, project: "/projects/9" }
-    expect unknown.join(north.checker, "checker") == 404
-  })
-}
-
-test "a designer never becomes a checker in the same project, even after leaving it" {
-  with_server(() => {
-    (north, south) = (add_team("north"), add_team("south"))
-    expect north.join(north.designer, "checker") == 409
-    expect north.remove(north.designer) == 204
-    expect north.join(north.designer, "checker") == 409
-    expect admin().get("{north.project}/members").json_at("items.0.is_removed") == "true"
-    expect north.join(north.designer, "designer") == 204
-    expect south.join(north.designer, "checker") == 204
-  })
-}
-
-// ## Rules
-
-test "nothing counts as protection until a designer says so" {
-  with_server(() => {
-    (team, stranger) = (add_team(), add_person("stranger"))
-    (url, usual) = ("{team.project}/rules", rules_body(usual_rules(), 1))
-    expect team.checker.client.get(url).int_at("protecting_kinds.size") == 0
-    expect team.checker.client.get(url).json_at("overlap_lengths") == "[]"
-    expect team.checker.client.put(url, usual).status() == 403
-    expect stranger.client.put(url, usual).status() == 404 and admin().get(url).status() == 404
-    expect team.designer.client.put(url, `{"protecting_kinds":[],"revision":1}`).status() == 400
-    expect team.designer.client.put(url, usual).status() == 200
-    expect team.checker.client.get(url).body == rules_body(usual_rules(), 2)
-    expect team.remove(team.checker) == 204
-    expect team.checker.client.get(url).status() == 404
-  })
-}
-
-test "rules from an old revision change nothing, and a revision alone withdraws nothing" {
-  with_server(() => {
-    (team, other) = (add_team(), add_person("other"))
-    expect team.join(other, "designer") == 204
-    (url, station) = ("{team.project}/rules", team.add_station(headshunt))
-    route = team.add_route(station, "A T2 T3", 120, "A to East")
-    expect other.client.get(url).int_at("revision") == 2
-
-    raised = Rules { ..usual_rules(), min_signal_distance_m: 100 }
-    saved = team.designer.client.put(url, rules_body(raised, 2))
-    expect saved.status() == 200 and saved.body == `{"revision":3}`
-    expect team.approve(team.read(route), "Agreed.").status() == 201
-    seen = team.read(route)
-
-    for revision in [2, 4, 0, -1, Int.max_value()] {
-      for rules in [usual_rules(), raised] {
-        refused = other.client.put(url, rules_body(rules, revision))
-        expect refused.status() == 409 and refused.text_at("code") == "stale"
-      }
-    }
-
-    expect other.client.put(url, rules_body(raised, 3).replace(`,"revision":3`, "")).status() == 400
-    shown = other.client.get(url).body
-    expect shown == rules_body(raised, 3) and team.is_approved(route)
-    expect other.client.put(url, shown).int_at("revision") == 4
-    expect team.read(route) == seen and team.is_approved(route)
-  })
-}
-
-test "rules with an unknown field, or a kind that can't protect, are refused" {
-  with_server(() => {
-    team = add_team()
-    body = rules_body(usual_rules(), 1)
-    for bad in [body.replace("\{", `{"extra":1,`), body.replace("main_signal", "joint")] {
-      expect team.designer.client.put("{team.project}/rules", bad).status() == 400
-    }
-  })
-}
-
-test "the rules need their overlap lengths, within the limits and one for each speed" {
-  with_server(() => {
-    team = add_team()
-    (url, designer) = ("{team.project}/rules", team.designer.client)
-    body = rules_body(usual_rules(), 1)
-    most = List.filled_by(10, n => (999 - 111 * n, if n == 0 { 1_000_000 } else { n - 1 }))
-    for pairs in [
-      [(60, 200), (40, 100), (60, 100)],
-      [(60, 200), (60, 200)],
-      [(-1, 0)],
-      [(1_000, 0)],
-      [(0, -1)],
-      [(0, 1_000_001)],
-      most + [(1, 1)],
-    ] {
-      entries = pairs.map(((above, length)) => "\{\"above_kmh\":{above},\"length_m\":{length}}")
-      expect designer.put(url, body.replace("[]", "[{entries.join(",")}]")).status() == 400
-    }
-
-    for bad in ["", `"overlap_lengths":null,`, `"overlap_lengths":[{"above_kmh":60}],`] {
-      expect designer.put(url, body.replace(`"overlap_lengths":[],`, bad)).status() == 400
-    }
-
-    expect team.set_rules(Rules { ..usual_rules(), overlap_lengths: lengths_of(most) }).status()
-      == 200
-    expect designer.get(url).json_at("overlap_lengths") == json.encode(lengths_of(most.reversed()))
-  })
-}
-
-// One of them may change nothing but the revision.
-test "of two edits from the same revision of the rules, only one is saved" {
-  distances: List<layout.Meters> = [each(50, 60), 100]
-  with_server(() => {
-    team = add_team()
-    expect team.set_rules(usual_rules()).status() == 200
-    url = "{team.project}/rules"
-    edits = distances.map(min_signal_distance_m => Rules { ..usual_rules(), min_signal_distance_m })
-    statuses = simulate(only: [], () => {
-      tasks.map_index(2, at => team.designer.client.put(url, rules_body(edits[at], 2)).status())
-    })
-
-    expect statuses.sorted() == [200, 409]
-    expect team.checker.client.get(url).body
-      == rules_body(edits[if statuses[0] == 200 { 0 } else { 1 }], 3)
-  })
-}
-
-// ## Stations
-
-test "a station reads back as it was entered, and only a designer edits it" {
-  with_server(() => {
-    team = add_team()
-    station = team.add_station()
-    shown = team.checker.client.get(station)
-    expect shown.json_at("layout") == json.encode(plan_of(crossover))
-    expect team.checker.client.put(station, shown.body).status() == 403
-    expect team.designer.client.put(station, shown.body).int_at("revision") == 2
-    expect team.checker.client.get("{team.project}/stations").json_at("items")
-      == `[{"id":1,"name":"Aston","revision":2}]`
-  })
-}
-
-test "a layout with a flaw is refused, and the reply names it" {
-  with_server(() => {
-    team = add_team()
-    station = team.add_station()
-    refused = team.set_layout(station, "{crossover}, J joint")
-    expect refused.status() == 422 and refused.text_at("error") == "J.a has no track"
-    expect team.checker.client.get(station).int_at("revision") == 1
-  })
-}
-
-test "of two edits from the same revision, only one is saved" {
-  with_server(() => {
-    team = add_team()
-    station = team.add_station()
-    statuses = tasks.map_index(
-      2,
-      i => team.set_layout(station, "{crossover}, X W1.right W2.right {i}", revision: 1).status(),
-    )
-    expect statuses.sorted() == [200, 409]
-    expect statuses.find(200) == team.checker.client.get(station).int_at("layout.tracks.X.length_m")
-  })
-}
-
-// ## Routes
-
-test "a designer enters routes that a train can run, each under its own name" {
-  with_server(() => {
-    team = add_team()
-    (station, designer) = (team.add_station(), team.designer.client)
-    route = team.add_route(station, "A N2 N3")
-    same = route_body(route_of("A N2 N3"))
-    expect designer.post("{station}/routes", same).status() == 409
-    expect team.checker.client.post("{station}/routes", route_body(route_of("B N4"))).status()
-      == 403
-
-    refused = designer.post("{station}/routes", route_body(route_of("C S2 X")))
-    expect refused.status() == 422
-    expect refused.text_at("error") == "a train that comes in at W2.left can't go on to X"
-    expect team.set_route(route, "C S2 X", revision: 1).status() == 422
-    expect team.set_route(route, "B N4", revision: 1).status() == 200
-
-    expect designer.delete("{team.add_station()}/routes/1").status() == 404
-    expect designer.delete(route).status() == 204 and designer.delete(route).status() == 404
-  })
-}
-
-test "a route's edit from an old revision changes nothing" {
-  with_server(() => {
-    team = add_team()
-    (station, designer) = (team.add_station(headshunt), team.designer.client)
-    route = team.add_route(station, "A T2 T3", 120, "A to East")
-    other = team.add_route(station, "A T2 T4 T6")
-    expect designer.get(route).int_at("revision") == 1
-    seen = team.read(route)
-    expect team.approve(seen, "Agreed.").status() == 201
-    renamed = team.set_route(route, "A T2 T3", 120, "Main", revision: 1)
-    expect renamed.status() == 200 and renamed.body == `{"revision":2}`
-
-    shown = designer.get(route)
-    for revision in [1, 3, 0, -1, Int.max_value()] {
-      for words in ["A T2 T3", "A T2"] {
-        refused = team.set_route(route, words, 40, "A to East", revision)
-        expect refused.status() == 409 and refused.text_at("code") == "stale"
-      }
-    }
-
-    expect team.set_route(route, "A T2 T3", 40).status() == 400
-    expect team.set_route(route, "A T2 T3", 40, "A T2 T4 T6", revision: 2).status() == 409
-    expect designer.get(route).body == shown.body
-    expect shown.int_at("speed_kmh") == 120 and team.is_approved(route)
-    expect designer.get("{route}/approvals").text_at("items.0.route_name") == "A to East"
-
-    expect team.set_route(route, "A T2 T3", 120, "Main", revision: 2).int_at("revision") == 3
-    expect team.read(route) == seen and team.is_approved(route)
-    expect designer.get("{station}/routes").int_at("items.0.revision") == 3
-    expect designer.get(other).int_at("revision") == 1
-    expect designer.post("{station}/routes", route_body(route_of("A T2 T3"), revision: 1)).status()
-      == 400
-  })
-}
-
-// One of them may change nothing but the revision.
-test "of two edits from the same revision of a route, only one is saved" {
-  speeds: List<Speed> = [each(80, 81), 40]
-  with_server(() => {
-    team = add_team()
-    route = team.add_route(team.add_station(), "A N2 N3")
-    statuses = simulate(only: [], () => tasks.map_index(2, at => {
-      team.set_route(route, "A N2 N3", speeds[at], revision: 1).status()
-    }))
-
-    expect statuses.sorted() == [200, 409]
-    shown = team.checker.client.get(route)
-    expect statuses.find(200) == speeds.find(shown.int_at("speed_kmh"))
-    expect shown.int_at("revision") == 2
-  })
-}
-
-test "a retry doesn't add a route twice, even if a reply is lost" {
-  with_server(() => {
-    team = add_team()
-    routes = "{team.add_station()}/routes"
-    designer = team.designer.client.with_header("idempotency-key", "k")
-    _ = simulate(only: [:lost_reply], () => designer.post(routes, route_body(route_of("B N4"))))
-    expect designer.post(routes, route_body(route_of("B N4"))).status() == 201
-    expect test_db.rows("select id from route").size == 1
-  })
-}
 
 // ## Reviews
 
@@ -469,18 +174,6 @@ test "an approval stands after its checker leaves, and another checker can revok
     expect next.client.delete("{route}/approval").status() == 204
     expect team.approve(seen).status() == 404
     expect next.client.get("{route}/approvals").int_at("items.0.withdrawn_by") == next.id
-  })
-}
-
-test "a route can't be read, approved or edited against another station's layout" {
-  with_server(() => {
-    team = add_team()
-    (station, twin) = (team.add_station(), team.add_station())
-    route = team.add_route(station, "A N2 N3")
-    for (method, url, body) in route_probes("{twin}/routes/1", approval_body(team.read(route))) {
-      person = if url.ends_with("/approval") { team.checker } else { team.designer }
-      expect person.client.call(method, url, body).status() == 404
-    }
   })
 }
 
@@ -1994,17 +1687,6 @@ fn station_probes(station: Str) -> List<Probe> {
     ("GET", "{station}/approvals", ""),
     ("PUT", station, station_body(plan_of(crossover), revision: 1)),
     ("POST", "{station}/routes", route_body(route_of("A N2 N3"))),
-  ]
-}
-
-fn route_probes(route: Str, approval: Str) -> List<Probe> {
-  [
-    ("GET", route, ""),
-    ("GET", "{route}/approvals", ""),
-    ("PUT", route, route_body(route_of("A N2 N3"), revision: 1)),
-    ("POST", "{route}/approval", approval),
-    ("DELETE", "{route}/approval", ""),
-    ("DELETE", route, ""),
   ]
 }
 

@@ -60,6 +60,18 @@ pub fn approval_body(seen: Seen, waiver: Str? = none) -> Text {
 
 pub fn batch_body(entries: [Seen]) -> Text { json.object().put("routes", entries).finish() }
 
+// Each call that there is about one route.
+pub fn route_probes(route: Str, approval: Str) -> List<Probe> {
+  [
+    ("GET", route, ""),
+    ("GET", "{route}/approvals", ""),
+    ("PUT", route, route_body(route_of("A N2 N3"), revision: 1)),
+    ("POST", "{route}/approval", approval),
+    ("DELETE", "{route}/approval", ""),
+    ("DELETE", route, ""),
+  ]
+}
+
 // Returns the ids of the routes that were approved, and then of those skipped, as in "2, 1; 3
 // stale".
 pub fn outcome_of(reply: Reply) -> Text {
