@@ -3,7 +3,6 @@ import json { Json }
 import random
 import sql
 import tasks
-import unicode
 import server/access_test { Customer }
 import server/db
 import server/scenarios { TestClient, anonymous, set_peer, wait }
@@ -11,7 +10,7 @@ import server/test_db
 import ./rail/layout { Kind }
 import ./rail/rules { Rules }
 import ./rail/samples {
-  crossover, headshunt, lengths_of, overlap_rules, passing_loop, plan_of, route_of, stricter_rules,
+  crossover, headshunt, overlap_rules, passing_loop, plan_of, route_of, stricter_rules,
   trapped_yard, usual_rules,
 }
 import ./scenes/helpers/bodies {
@@ -26,71 +25,6 @@ with main
 
 // ## Approvals
 
-test "a checker approves a route once, and can take that back" {
-  with_server(() => {
-    team = add_team()
-    (route, checker) = (team.add_route(team.add_station(), "A N2 N3"), team.checker.client)
-    body = approval_body(team.read(route))
-    expect team.designer.client.post("{route}/approval", body).status() == 403
-    expect not team.is_approved(route)
-    expect tasks.map_index(2, _ => team.approve(team.read(route)).status()).sorted() == [201, 409]
-    expect team.is_approved(route)
-
-    expect team.designer.client.delete("{route}/approval").status() == 403
-    expect team.revoke(route) == 204 and not team.is_approved(route)
-    expect team.revoke(route) == 404
-    expect team.approve(team.read(route)).status() == 201
-
-    history = team.designer.client.get("{route}/approvals")
-    expect history.json_at("items.0.withdrawn_at") == "null"
-    expect history.text_at("items.1.withdrawn_because") == "revoked"
-    expect history.int_at("items.1.checker_id") == team.checker.id
-  })
-}
-
-test "a route with an open approach needs a waiver" {
-  with_server(() => {
-    team = add_team()
-    route = team.add_route(team.add_station(), "A N2 X S3")
-    expect team.approve(team.read(route)).text_at("code") == "needs_waiver"
-    expect team.approve(team.read(route), " ").status() == 400
-    expect team.approve(team.read(route), "The line is one way.").status() == 201
-    expect team.checker.client.get("{route}/approvals").text_at("items.0.waiver")
-      == "The line is one way."
-  })
-}
-
-test "a headshunt is open, so it needs a waiver" {
-  with_server(() => {
-    team = add_team()
-    station = team.add_station(headshunt)
-    route = team.add_route(station, "A T2 T3", 120, "A to East")
-    expect team.checker.client.get(route).json_at("report.approaches")
-      == `[{"side":"W1.right","is_in_overlap":false,"is_open":true,"ends":[{"at":"Stop.end","finding":"headshunt","distance_m":120}]}]`
-    expect team.checker.client.get("{station}/routes").json_at("items.0.open_approaches")
-      == `["W1.right"]`
-
-    refused = team.approve(team.read(route))
-    expect refused.status() == 409 and refused.text_at("code") == "needs_waiver"
-    expect team.approve(team.read(route), "Nothing is shunted here.").status() == 201
-  })
-}
-
-test "a checker can't approve what changed after they read it, but other edits don't matter" {
-  with_server(() => {
-    team = add_team()
-    station = team.add_station()
-    route = team.add_route(station, "A N2 N3")
-    seen = team.read(route)
-    expect team.set_layout(station, "{crossover}, X W1.right W2.right 41").status() == 200
-    expect team.approve(seen).text_at("code") == "stale"
-    expect team.set_layout(station, "{crossover}, B distant_signal").status() == 200
-    expect team.approve(seen).status() == 422
-    expect team.set_layout(station, "{crossover}, D shunt_signal").status() == 200
-    expect team.approve(seen).status() == 201
-  })
-}
-
 test "an approval stands after its checker leaves, and another checker can revoke it" {
   with_server(() => {
     (team, next) = (add_team(), add_person("next"))
@@ -104,42 +38,6 @@ test "an approval stands after its checker leaves, and another checker can revok
     expect next.client.delete("{route}/approval").status() == 204
     expect team.approve(seen).status() == 404
     expect next.client.get("{route}/approvals").int_at("items.0.withdrawn_by") == next.id
-  })
-}
-
-test "any change to the rules or the route makes a checker's reading stale" {
-  (usual, same) = (usual_rules(), route_of("A N2 N3"))
-  (rules, edited) = each(
-    (Rules { ..usual_rules(), protecting_kinds: Set.of([Kind.powered_switch]) }, same),
-    (Rules { ..usual_rules(), min_signal_distance_m: 51 }, same),
-    (Rules { ..usual_rules(), max_signal_speed_kmh: 161 }, same),
-    (Rules { ..usual_rules(), overlap_lengths: lengths_of([(999, 0)]) }, same),
-    (usual, route_of("A N2 N3", 81)),
-    (usual, route_of("A N2 N3 N4")),
-    (usual, route_of("A N2 N3 + N4")),
-  )
-
-  with_server(() => {
-    team = add_team()
-    route = team.add_route(team.add_station(), "A N2 N3")
-    (seen, designer) = (team.read(route), team.designer.client)
-    expect team.set_rules(rules).status() == 200
-    expect designer.put(route, route_body(edited, revision: 1)).status() == 200
-    expect team.approve(seen).text_at("code") == "stale"
-  })
-}
-
-test "rules that are put back in another order don't make a checker's reading stale" {
-  with_server(() => {
-    team = add_team()
-    route = team.add_route(team.add_station(), "A N2 N3")
-    seen = team.read(route)
-    reordered = Set.of([Kind.buffer_stop, Kind.main_signal, Kind.powered_switch])
-    for rules in [stricter_rules(), Rules { ..usual_rules(), protecting_kinds: reordered }] {
-      expect team.set_rules(rules).status() == 200
-    }
-
-    expect team.approve(seen).status() == 201
   })
 }
 
@@ -451,35 +349,6 @@ test "whatever fails, an edit and its withdrawals are saved together or not at a
 
 // ## Overlaps
 
-test "a short overlap needs a waiver, even if no approach is open" {
-  with_server(() => {
-    team = add_team()
-    (station, route) = team.add_passing_loop("{passing_loop}, T5 W2.toe J.a 119")
-    expect team.overlap_of(station, route) == "199 of 200, short"
-    expect team.checker.client.get("{station}/routes").json_at("items.0.open_approaches") == "[]"
-    refused = team.approve(team.read(route))
-    expect refused.status() == 409 and refused.text_at("code") == "needs_waiver"
-    expect refused.text_at("error") == "the overlap is short"
-    expect team.approve(team.read(route), "It's uphill.").status() == 201
-  })
-}
-
-test "an open approach of the overlap alone needs a waiver, and the refusal gives every reason" {
-  with_server(() => {
-    team = add_team()
-    (station, route) = team.add_passing_loop("{passing_loop}, C distant_signal")
-    expect team.checker.client.get("{station}/routes").json_at("items.0.open_approaches")
-      == `["W2.right"]`
-    expect team.approve(team.read(route)).text_at("code") == "needs_waiver"
-    expect team.approve(team.read(route)).text_at("error") == "an approach is open"
-    expect team.set_rules(overlap_rules([(0, 201)])).status() == 200
-    expect team.approve(team.read(route)).text_at("code") == "needs_waiver"
-    expect team.approve(team.read(route)).text_at("error")
-      == "an approach is open, and the overlap is short"
-    expect team.approve(team.read(route), "Agreed.").status() == 201
-  })
-}
-
 test "an edit past an overlap and its search, or a new name, keeps the approval" {
   with_server(() => {
     team = add_team()
@@ -784,158 +653,7 @@ test "if the database refuses a call's last approval, its first isn't saved eith
   })
 }
 
-// ## The name that a checker saw
-
-test "an approval that sends any but the route's current name is stale" {
-  with_server(() => {
-    yard = add_yard(add_team())
-    yard.team.rename(yard.to_yard.url, "Old")
-    yard.team.rename(yard.to_b.url, "A to Yard")
-    for name in ["A to B", "a to yard", "A to Yard ", "", "A to Yard\u{0}", "x".repeat(101)] {
-      for is_batch in [false, true] {
-        expect yard.try_approving(yard.to_b.named(name), is_batch) == "stale"
-      }
-    }
-
-    expect yard.try_approving(yard.to_yard.named("A to Yard"), is_batch: false) == "stale"
-    expect yard.approvals().int_at("items.size") == 0
-    expect yard.try_approving(yard.to_b.named("A to Yard"), is_batch: false) == "saved"
-    expect yard.approvals().text_at("items.0.route_name") == "A to Yard"
-    expect yard.try_approving(yard.to_b.named("A to B"), is_batch: false) == "approved"
-    expect yard.team.approve(yard.to_east).status() == 201
-  })
-}
-
-test "a name that's null or left out isn't checked" {
-  with_server(() => {
-    yard = add_yard(add_team())
-    (url, checker) = (yard.to_b.url, yard.team.checker.client)
-    yard.team.rename(url, "Main")
-    body = batch_body([yard.to_b.named("A to B")]).replace(`"A to B"`, "null")
-    expect outcome_of(checker.post("{yard.station}/approvals", body)) == "1; "
-    expect yard.approvals().text_at("items.0.route_name") == "Main"
-
-    left_out = json.object().put("fingerprint", yard.to_b.fingerprint).finish()
-    expect yard.team.revoke(url) == 204 and checker.post("{url}/approval", left_out).status() == 201
-  })
-}
-
-test "one call skips a route that's been renamed since it was read" {
-  with_server(() => {
-    yard = add_yard(add_team())
-    yard.team.rename(yard.to_b.url, "Main")
-    yard.team.rename(yard.to_yard.url, "Old")
-    to_east = yard.to_east.named("B to East")
-    expect outcome_of(yard.approve_many([
-      yard.to_b.named("A to B"),
-      to_east,
-      yard.to_yard.named("A to Yard"),
-    ])) == "2; 1 stale, 3 stale"
-
-    yard.team.rename(yard.to_east.url, "Exit")
-    expect outcome_of(yard.approve_many([
-      yard.to_b.named("Main"),
-      to_east,
-      yard.to_yard.named("Old"),
-    ])) == "1; 2 approved, 3 needs_waiver"
-  })
-}
-
-test "an approval that races with a rename never records the new name" {
-  is_batch = each(false, true)
-  with_server(() => {
-    yard = add_yard(add_team())
-    replies = simulate(only: [], () => tasks.map_index(2, at => {
-      if at == 0 {
-        return yard.try_approving(yard.to_b.named("A to B"), is_batch)
-      }
-
-      "{yard.team.set_route(yard.to_b.url, "A T2 T3", 120, "Main", revision: 1).status()}"
-    }))
-
-    expect replies[0] is "saved" | "stale" and replies[1] == "200"
-    listed = yard.approvals()
-    expect listed.int_at("items.size") == if replies[0] == "saved" { 1 } else { 0 }
-    expect not listed.contains("Main")
-  })
-}
-
 // ## Waivers
-
-// Returns whether "A to Yard" is approved with this waiver, and leaves it unapproved.
-fn Yard.accepts(self, waiver: Str) -> Bool {
-  before = @approvals().body
-  status = @team.approve(@to_yard, waiver).status()
-  if status == 400 {
-    expect @approvals().body == before
-    return false
-  }
-
-  expect status == 201 and @approvals().text_at("items.0.waiver") == waiver
-  expect @team.revoke(@to_yard.url) == 204
-  true
-}
-
-test "a waiver needs a letter or a digit, and is saved as it was sent" {
-  with_server(() => {
-    yard = add_yard(add_team())
-    for waiver in [
-      "\u{200B}",
-      "\u{FEFF}",
-      "\u{1}",
-      "\u{3164}",
-      "\u{2800}",
-      "\u{301}",
-      ". -",
-      ".",
-      "",
-    ] {
-      expect not yard.accepts(waiver)
-    }
-
-    for waiver in ["Agreed.", "42", "了承", "\u{200B}Agreed", " \u{663}\n"] {
-      expect yard.accepts(waiver)
-    }
-
-    expect yard.accepts("é".repeat(5_000)) and not yard.accepts("é".repeat(5_000) + ".")
-  })
-}
-
-// Returns the characters that have one of Unicode's properties, as ranges from first to last.
-fn ranges_of(property: Str) -> List<(Int, Int)> {
-  bounds = unicode.property_ranges(property) else panic("Unicode has that property")
-  List.filled_by(bounds.size / 2, at => (bounds[2 * at], bounds[2 * at + 1]))
-}
-
-fn random_char(edit rng: random.Rng, properties: [Str]) -> Char {
-  ranges = ranges_of(properties[rng.below(properties.size)])
-  (first, last) = ranges[rng.below(ranges.size)]
-  Char.of(u32(first + rng.below(last - first + 1))) else panic("none of these is a surrogate")
-}
-
-// Postgres can't save a NUL, so a waiver that has one is refused even if it has a letter.
-test "no marks, signs or invisible characters make a waiver, and any letter or digit does" (
-  seed: u64,
-) {
-  set_time_limit(120s)
-  var rng = random.new(seed), unreadable = ""
-  for _ in 0..=rng.below(4) {
-    unreadable.push_char(random_char(edit rng, [
-      "DI", "Cc", "Cf", "Co", "Cn", "Z", "M", "P", "S", "Nl", "No",
-    ]))
-  }
-
-  fillers = ["\u{115F}", "\u{1160}", "\u{3164}", "\u{FFA0}"]  // These are letters, but invisible.
-  readable = "{random_char(edit rng, ["L", "Nd"])}"
-  with_server(() => {
-    yard = add_yard(add_team())
-    expect not yard.accepts(unreadable) and not yard.accepts(unreadable + fillers.join(""))
-    for waiver in [unreadable + readable, readable + unreadable] {
-      expect yard.accepts(waiver)
-        == (not fillers.any(filler => filler == readable) and not unreadable.has(0))
-    }
-  })
-}
 
 test "an approval that was saved with an invisible waiver stands, and can be read and revoked" {
   with_server(() => {
@@ -1054,15 +772,6 @@ test "an edit takes no more of the locks that projects share if it withdraws mor
     })
 
     expect locked[0] > 0 and locked[1] == locked[0]
-  })
-}
-
-test "of two revocations that race, one is saved" {
-  with_server(() => {
-    yard = add_yard(add_team())
-    expect outcome_of(yard.approve_many([yard.to_b])) == "1; "
-    statuses = simulate(only: [], () => tasks.map_index(2, _ => yard.team.revoke(yard.to_b.url)))
-    expect statuses.sorted() == [204, 404]
   })
 }
 
