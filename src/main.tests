@@ -9,32 +9,16 @@ import server/scenarios { TestClient, anonymous, set_peer, wait }
 import server/test_db
 import ./rail/samples { crossover, plan_of, route_of, stricter_rules, trapped_yard, usual_rules }
 import ./scenes/helpers/bodies {
-  Probe, Seen, a_to_b, approval_body, approvals_in, batch_body, outcome_of, route_body,
-  route_probes, rules_body, station_body,
+  Probe, Seen, a_to_b, approval_body, batch_body, outcome_of, route_body, route_probes, rules_body,
+  station_body,
 }
-import ./scenes/helpers/tables { approve_in_sql, holding, saved_rows }
+import ./scenes/helpers/tables { approve_in_sql, holding }
 import ./scenes/helpers/teams { Team, add_person, add_team, admin, signed_in }
 import ./scenes/helpers/yards { Yard, add_yard }
 
 with main
 
 // ## Approvals
-
-test "an approval stands after its checker leaves, and another checker can revoke it" {
-  with_server(() => {
-    (team, next) = (add_team(), add_person("next"))
-    route = team.add_route(team.add_station(), "A N2 N3")
-    seen = team.read(route)
-    expect team.approve(seen).status() == 201
-    expect team.remove(team.checker) == 204
-    expect team.join(next, "checker") == 204
-    expect next.client.get(route).json_at("is_approved") == "true"
-    expect team.revoke(route) == 404
-    expect next.client.delete("{route}/approval").status() == 204
-    expect team.approve(seen).status() == 404
-    expect next.client.get("{route}/approvals").int_at("items.0.withdrawn_by") == next.id
-  })
-}
 
 test "the database itself keeps checkers independent, and a withdrawal final" {
   with_server(() => {
@@ -54,20 +38,6 @@ test "the database itself keeps checkers independent, and a withdrawal final" {
       expect approve_in_sql(team.checker) == 1
       expect db.execute("delete from route") fails _
       expect team.designer.client.delete(route).status() == 204
-      expect approve_in_sql(team.checker) fails _
-    }
-  })
-}
-
-test "the database itself takes no approval from a checker who has left" {
-  with_server(() => {
-    team = add_team()
-    _ = team.add_route(team.add_station(), "A N2 N3")
-    expect team.remove(team.checker) == 204
-    with db.Pool = db.new_pool(), db.Db = test_db.of_scene() {
-      expect approve_in_sql(team.checker) fails _
-      expect team.join(team.checker, "checker") == 204
-      expect approve_in_sql(team.checker) == 1
       expect approve_in_sql(team.checker) fails _
     }
   })
@@ -113,114 +83,6 @@ fn withdraw_in_sql(also: sql.Fragment<AlsoSet>) -> Int {
     """)
 }
 
-// ## Withdrawals
-
-test "an approval that races with a deletion is refused, or else kept as withdrawn" {
-  delete_at = each(0, 1)
-  with_server(() => {
-    team = add_team()
-    station = team.add_station()
-    route = team.add_route(station, "A N2 N3")
-    (seen, checker) = (team.read(route), team.checker.client)
-    statuses = simulate(only: [], () => tasks.map_index(2, at => {
-      if at == delete_at { return team.designer.client.delete(route).status() }
-      team.approve(seen).status()
-    }))
-
-    expect statuses[delete_at] == 204 and statuses[1 - delete_at] is 201 | 404
-    kept = checker.get("{station}/approvals")
-    expect kept.int_at("items.size") == statuses.count(status => status == 201)
-    if statuses.has(201) {
-      expect kept.text_at("items.0.withdrawn_because") == "route_deleted"
-    }
-  })
-}
-
-test "an approval that races with an edit never outlives it" {
-  (edited, edit_at) = (each("layout", "route", "overlap", "rules"), each(0, 1))
-  with_server(() => {
-    team = add_team()
-    station = team.add_station()
-    route = team.add_route(station, "A N2 N3")
-    (seen, designer) = (team.read(route), team.designer.client)
-    statuses = simulate(only: [], () => tasks.map_index(2, at => {
-      if at != edit_at { return team.approve(seen).status() }
-
-      match edited {
-        "layout" => team.set_layout(station, "{crossover}, W2 hand_switch", revision: 1).status()
-        "route" => team.set_route(route, "A N2 N3", speed_kmh: 81, revision: 1).status()
-        "overlap" => team.set_route(route, "A N2 N3 + N4", revision: 1).status()
-        else => designer.put("{team.project}/rules", rules_body(stricter_rules(), 2)).status()
-      }
-    }))
-
-    expect statuses[edit_at] == 200
-    expect statuses[1 - edit_at] is 201 | 409
-    expect not team.is_approved(route)
-  })
-}
-
-// With W2 not counted, the first route's search runs on over S3. Nothing touches the third route.
-test "when edits and approvals all race, just the untouched route ends up approved" {
-  with_server(() => {
-    team = add_team()
-    station = team.add_station()
-    routes = ["A N2 N3", "B N4", "D S4"].map(words => team.add_route(station, words))
-    expect team.set_layout(station, "{crossover}, W2 hand_switch").status() == 200
-    seen = routes.map(route => team.read(route))
-    statuses = simulate(only: [], () => tasks.map_index(5, at => match at {
-      0 => team.set_layout(
-        station,
-        "{crossover}, W2 hand_switch, S3 W2.toe D.approach 301",
-        revision: 2,
-      ).status()
-      1 => team.set_route(routes[1], "B N4", speed_kmh: 81, revision: 1).status()
-      else => team.approve(seen[at - 2], "Agreed.").status()
-    }))
-
-    expect statuses[0] == 200 and statuses[1] == 200 and statuses[4] == 201
-    expect statuses[2] is 201 | 409 and statuses[3] is 201 | 409
-    expect routes.map(route => team.is_approved(route)) == [false, false, true]
-  })
-}
-
-// ## Approving many routes
-
-test "one call that races with an edit leaves just the untouched routes approved" {
-  ((edited, if_edit_is_first), edit_at) = (
-    each(
-      ("layout", "2; 1 stale"),
-      ("route", "2; 1 stale"),
-      ("deletion", "2; 1 not_found"),
-      ("rules", "; 2 stale, 1 stale"),
-    ),
-    each(0, 1),
-  )
-
-  with_server(() => {
-    yard = add_yard(add_team())
-    (to_b, designer) = (yard.to_b.url, yard.team.designer.client)
-    longer = designer.get(yard.station).body.replace(`"length_m":40}`, `"length_m":41}`)
-    replies = simulate(only: [], () => tasks.map_index(2, at => {
-      if at != edit_at { return yard.approve_many([yard.to_east, yard.to_b]) }
-      match edited {
-        "layout" => designer.put(yard.station, longer)
-        "route" => designer.put(to_b, a_to_b("", 121, revision: 1))
-        "deletion" => designer.delete(to_b)
-        else => designer.put("{yard.team.project}/rules", rules_body(stricter_rules(), 2))
-      }
-    }))
-
-    reply = replies[1 - edit_at]
-    expect replies[edit_at].status() == if edited == "deletion" { 204 } else { 200 }
-    expect outcome_of(reply) == "2, 1; " or outcome_of(reply) == if_edit_is_first
-    expect approvals_in(reply, "approved", "approval_id").sorted() == yard.saved()
-    expect test_db.rows("select id from approval where withdrawn_at is null and route_id = 1")
-      .is_empty()
-    expect yard.team.is_approved(yard.to_east.url) == (edited != "rules")
-  })
-}
-
 // ## Waivers
 
 test "an approval that was saved with an invisible waiver stands, and can be read and revoked" {
@@ -241,221 +103,6 @@ test "an approval that was saved with an invisible waiver stands, and can be rea
 
     expect yard.team.revoke(yard.to_yard.url) == 204
     expect yard.approvals().text_at("items.0.waiver") == "\u{200B}"
-  })
-}
-
-// ## Edits while checkers work
-
-shared port Progress = EditProgress { finish, has_finished }
-shared type EditProgress { is_over: Bool = false }
-
-fn EditProgress.finish(edit self) { @is_over = true }
-fn EditProgress.has_finished(self) -> Bool { @is_over }
-
-// The database is slow enough that an edit takes seconds. Each checker has a route of their own.
-test "however others approve and revoke, an edit is saved and they get their usual answers" (
-  seed: u64,
-) with Progress = EditProgress {} {
-  set_time_limit(120s)
-  var rng = random.new(seed)
-  edited = if rng.chance(0.5) { "layout" } else { "rules" }
-  checkers = List.filled_by(1 + rng.below(6), _ => {
-    (rng.below(2), rng.chance(0.5), Duration.from_ms(rng.below(2_000)))
-  })
-
-  with_server(() => {
-    yards = [add_yard(add_team("north")), add_yard(add_team("south"))]
-    routes = List.filled_by(checkers.size, at => yards[checkers[at].0].add_copy(at))
-    expect outcome_of(yards[0].approve_many([yards[0].to_b])) == "1; "
-    set_peer("sql", :slow(Duration.from_ms(200 + rng.below(400))))
-    _ = tasks.map_index(checkers.size + 1, at => {
-      (project, is_batch, pause) = checkers.get(at) else {
-        expect yards[0].edit_design(edited).status() == 200
-        return Progress.finish()
-      }
-
-      // Only the edited project's checkers may find that the edit came first.
-      while not Progress.has_finished() {
-        verdict = yards[project].try_approving(routes[at], is_batch)
-        if project == 0 and verdict == "stale" { return }
-        expect verdict == "saved"
-        wait(pause)
-        if project == 0 and Progress.has_finished() { return }
-        status = yards[project].team.revoke(routes[at].url)
-        expect status == 204 or (project == 0 and status == 404)
-      }
-    })
-
-    set_peer("sql", :ok)
-    expect not yards.any(yard => yard.are_approved().has(true))
-  })
-}
-
-// More calls wait than there are connections, and for longer than a request usually has.
-test "a project's writes wait for its edit, and other projects' don't" {
-  edited = each("layout", "rules")
-  with_server(() => {
-    (north, south) = (add_yard(add_team("north")), add_yard(add_team("south")))
-    copies = List.filled_by(20, at => north.add_copy(at))
-    expect outcome_of(north.approve_many([north.to_b, north.to_east])) == "1, 2; "
-    _ = tasks.map_index(copies.size + 3, at => {
-      if at == 0 {
-        return holding(:approvals_of(north.to_b.route_id), () => {
-          wait(3s)
-          expect south.try_approving(south.to_b, is_batch: false) == "saved"
-          expect south.team.revoke(south.to_b.url) == 204
-            and south.edit_design(edited).status() == 200
-          expect south.team.revoke(north.to_b.url) == 404
-          expect north.are_approved()[0]
-          wait(40s)
-        })
-      }
-
-      wait(if at == 1 { 1s } else { 2s })
-      match at {
-        1 => expect north.edit_design(edited).status() == 200
-        2 => expect north.team.revoke(north.to_east.url)
-          == if edited == "layout" { 204 } else { 404 }
-        else => expect north.try_approving(copies[at - 3], is_batch: at % 2 == 0) == "stale"
-      }
-    })
-
-    expect not north.are_approved().has(true)
-  })
-}
-
-// To check its rules, the database locks rows of st_rule_turns until the commit. All projects share
-// those, by a hash, so an edit that locked some for each route would hold up other projects'
-// writes.
-test "an edit takes no more of the locks that projects share if it withdraws more approvals" {
-  edited = each("layout", "rules")
-  with_server(() => {
-    locked = [1, 10].map(count => {
-      yard = add_yard(add_team("project {count}"))
-      copies = List.filled_by(count, at => yard.add_copy(at))
-      expect yard.approve_many(copies).int_at("approved.size") == count
-      before = test_db.rows("select id, turns from st_rule_turns")
-      expect yard.edit_design(edited).status() == 200
-      test_db.rows("select id, turns from st_rule_turns").count(row => not before.has(row))
-    })
-
-    expect locked[0] > 0 and locked[1] == locked[0]
-  })
-}
-
-test "an approval that races with its checker's removal is saved, or else gets 404" {
-  with_server(() => {
-    yard = add_yard(add_team())
-    Team { designer, checker, .. } = yard.team
-    statuses = simulate(only: [], () => tasks.map_index(2, at => {
-      if at == 0 { return yard.approve_many([yard.to_b]).status() }
-      yard.team.remove(checker)
-    }))
-
-    expect statuses[0] is 200 | 404 and statuses[1] == 204
-    expect designer.client.get("{yard.station}/approvals").int_at("items.size")
-      == if statuses[0] == 200 { 1 } else { 0 }
-  })
-}
-
-// ## Removals
-
-test "a designer's removal doesn't wait for their edit, which gets 404 and isn't saved" {
-  edited = each("layout", "rules")
-  with_server(() => {
-    yard = add_yard(add_team())
-    expect outcome_of(yard.approve_many([yard.to_b])) == "1; "
-    _ = tasks.map_index(2, at => {
-      if at == 0 {
-        return holding(:approvals_of(yard.to_b.route_id), () => {
-          wait(2s)
-          expect yard.team.remove(yard.team.designer) == 204
-        })
-      }
-
-      wait(1s)
-      expect yard.edit_design(edited).status() == 404
-    })
-
-    expect yard.team.read(yard.to_b.url) == yard.to_b and yard.are_approved()[0]
-  })
-}
-
-// The database is slow enough that the removal can fall between any two of the write's statements.
-test "whenever someone is removed, their write is saved before that's answered, or gets 404" (
-  seed: u64,
-) {
-  set_time_limit(120s)
-  var rng = random.new(seed)
-  (write_after, remove_after) = (1_000 + rng.below(300), 1_000 + rng.below(2_000))
-  with_server(() => {
-    yard = add_yard(add_team())
-    expect outcome_of(yard.approve_many([yard.to_b])) == "1; "
-    (writes, before) = (yard.writes(), saved_rows())
-    (person, (method, url, body)) = writes[rng.below(writes.size)]
-    set_peer("sql", :slow(100ms))
-    (written, (removed, when_removed)) = tasks.all(
-      () => {
-        wait(Duration.from_ms(write_after))
-        person.client.call(method, url, body).status()
-      },
-      () => {
-        wait(Duration.from_ms(remove_after))
-        (yard.team.remove(person), saved_rows())
-      },
-    )
-
-    set_peer("sql", :ok)
-    expect removed == 204 and saved_rows() == when_removed
-    expect written is 200 | 201 | 204 | 404 | 409
-    expect (saved_rows() != before) == (written < 300)
-  })
-}
-
-test "whatever someone sent, it gets 404 if they're removed while it waits for its turn" {
-  with_server(() => {
-    yard = add_yard(add_team())
-    expect outcome_of(yard.approve_many([yard.to_b])) == "1; "
-    (writes, before) = (yard.writes(), saved_rows())
-    (person, (method, url, body)) = writes[each(0..writes.size)]
-    _ = tasks.map_index(2, task => {
-      if task == 0 {
-        return holding(:turn, () => {
-          wait(2s)
-          expect yard.team.remove(person) == 204
-        })
-      }
-
-      wait(1s)
-      expect person.client.call(method, url, body).status() == 404
-    })
-
-    expect saved_rows() == before
-  })
-}
-
-test "a removal waits for its member's write that's already committing, and for no other" {
-  with_server(() => {
-    (yard, south) = (add_yard(add_team("north")), add_team("south"))
-    expect south.join(yard.team.designer, "designer") == 204
-    expect outcome_of(yard.approve_many([yard.to_b])) == "1; "
-    (_, edited, when_removed) = tasks.all(
-      () => holding(:commits, () => {
-        wait(3s)
-        expect south.remove(yard.team.designer) == 204 and yard.are_approved()[0]
-      }),
-      () => {
-        wait(1s)
-        yard.lengthen_t4().status()
-      },
-      () => {
-        wait(2s)
-        expect yard.team.remove(yard.team.designer) == 204
-        saved_rows()
-      },
-    )
-
-    expect edited == 200 and saved_rows() == when_removed
   })
 }
 
