@@ -1,6 +1,7 @@
 // Runs the real server beside an empty database, on a simulated network and clock. A file of tests
 // in scenes/ gets all that by saying `with main`.
 import keys { FakeKeys }
+import sql
 import server/db { Schema }
 import server/scenarios
 import server/test_db

@@ -4,7 +4,6 @@ import /src/main { with_server }
 import /src/rail/samples { crossover, passing_loop, route_of }
 import ./helpers/bodies { a_to_b, route_body }
 import ./helpers/teams { add_team }
-import ./helpers/yards { Yard }
 
 with main
 

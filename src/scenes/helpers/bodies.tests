@@ -92,3 +92,6 @@ pub fn approvals_in(reply: Reply, list: Str, id: Str) -> List<(Int, Int)> {
     (reply.int_at("{list}.{at}.route_id"), reply.int_at("{list}.{at}.{id}"))
   })
 }
+
+// An approval in a list, with just its dates.
+pub data Dated is Json { route_id: Int, approved_at: Moment, withdrawn_at: Moment? }
