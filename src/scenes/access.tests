@@ -1,15 +1,14 @@
-// These tests run the real server beside an empty database, on a simulated network and clock.
+// Nobody outside a project sees or changes its designs.
 import server/access_test { Customer }
 import server/scenarios { TestClient, anonymous }
-import ./rail/samples { crossover, plan_of, route_of, stricter_rules, usual_rules }
-import ./scenes/helpers/bodies {
+import /src/main { with_server }
+import /src/rail/samples { crossover, plan_of, route_of, stricter_rules, usual_rules }
+import ./helpers/bodies {
   Probe, Seen, approval_body, batch_body, route_body, route_probes, rules_body, station_body,
 }
-import ./scenes/helpers/teams { add_person, add_team, admin }
+import ./helpers/teams { add_person, add_team, admin }
 
 with main
-
-// ## Access
 
 fn set_up_project(name: Str) -> Customer {
   team = add_team(name)
@@ -48,12 +47,6 @@ fn set_up_project(name: Str) -> Customer {
   }
 }
 
-// This finds each route by itself, and fails if one project's people can reach another's data.
-test "each route keeps projects apart" {
-  set_time_limit(5m)
-  access_test.run(with_server, set_up_project)
-}
-
 fn station_probes(station: Str) -> List<Probe> {
   [
     ("GET", station, ""),
@@ -63,6 +56,19 @@ fn station_probes(station: Str) -> List<Probe> {
     ("PUT", station, station_body(plan_of(crossover), revision: 1)),
     ("POST", "{station}/routes", route_body(route_of("A N2 N3"))),
   ]
+}
+
+fn replies_to(clients: [TestClient], probes: [Probe]) -> List<Text> {
+  clients.flat_map(client => probes.map(((method, path, body)) => {
+    reply = client.call(method, path, body)
+    "{client.name} {method} {path}: {reply.status()} {reply.body}"
+  }))
+}
+
+// This finds each route by itself, and fails if one project's people can reach another's data.
+test "each route keeps projects apart" {
+  set_time_limit(5m)
+  access_test.run(with_server, set_up_project)
 }
 
 // `two_worlds` would make up the requests, but takes many minutes on paths with three ids.
@@ -120,11 +126,4 @@ test "nothing that outsiders are sent depends on a project's designs, or on whet
     expect north.set_rules(stricter_rules()).status() == 200
     expect replies_to(outsiders, probes) == before
   })
-}
-
-fn replies_to(clients: [TestClient], probes: [Probe]) -> List<Text> {
-  clients.flat_map(client => probes.map(((method, path, body)) => {
-    reply = client.call(method, path, body)
-    "{client.name} {method} {path}: {reply.status()} {reply.body}"
-  }))
 }
