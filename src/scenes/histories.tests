@@ -13,7 +13,9 @@ import /src/rail/report { Report }
 import /src/rail/rules { Rules }
 import /src/rail/samples { usual_rules }
 import /src/rail/worlds { edited, random_overlap_lengths, random_paths, world_of }
-import ./helpers/bodies { Seen, batch_body, outcome_of, route_body, rules_body, station_body }
+import ./helpers/bodies {
+  Seen, batch_body, outcome_of, pages_of, route_body, rules_body, station_body,
+}
 import ./helpers/teams { Team, add_team }
 
 with main
@@ -336,11 +338,9 @@ fn History.check_approvals(self, entered: Entered) {
 data Listed is Json { route_id: Int, withdrawn_because: Text? }
 
 fn History.check_record(self, station: Int) {
-  var items = List<Text>(), after = ""
-  loop {
-    reply = @team.checker.client.get("{@stations[station].url}/approvals?limit=5&after={after}")
+  var items = List<Text>()
+  for reply in pages_of(@team.checker.client, "{@stations[station].url}/approvals", limit: 5) {
     for at in 0..reply.int_at("items.size") { items.push(reply.json_at("items.{at}")) }
-    after = json.parse(reply.body).at("next").opt_text() else break
   }
 
   items.reverse()
@@ -370,17 +370,14 @@ fn History.check_conflicts(self, station: Int) {
   }
 
   broken = routes.filter(entered => @design(entered) is none).map(entered => entered.id)
-  var listed = List<(Int, Int)>(), after = ""
-  loop {
-    reply = @team.checker.client.get("{@stations[station].url}/conflicts?limit=2&after={after}")
+  var listed = List<(Int, Int)>()
+  for reply in pages_of(@team.checker.client, "{@stations[station].url}/conflicts", limit: 2) {
     expect reply.json_at("broken_route_ids") == json.encode(broken)
     for at in 0..reply.int_at("items.size") {
       listed.push(
         (reply.int_at("items.{at}.first_route_id"), reply.int_at("items.{at}.second_route_id"))
       )
     }
-
-    after = json.parse(reply.body).at("next").opt_text() else break
   }
 
   expect listed == expected

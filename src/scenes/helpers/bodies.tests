@@ -1,6 +1,6 @@
 // Writes the bodies of requests, and reads those of replies.
 import json { Json }
-import server/scenarios { Reply }
+import server/scenarios { Reply, TestClient }
 import /src/rail/layout { Plan }
 import /src/rail/path { Route, Speed }
 import /src/rail/rules { Rules }
@@ -95,3 +95,13 @@ pub fn approvals_in(reply: Reply, list: Str, id: Str) -> List<(Int, Int)> {
 
 // An approval in a list, with just its dates.
 pub data Dated is Json { route_id: Int, approved_at: Moment, withdrawn_at: Moment? }
+
+// Reads a list from its first page to its last.
+pub fn pages_of(client: TestClient, list: Str, limit: Int) -> List<Reply> {
+  var pages = List<Reply>(), after = ""
+  loop {
+    page = client.get("{list}?limit={limit}&after={after}")
+    pages.push(page)
+    after = json.parse(page.body).at("next").opt_text() else return pages
+  }
+}
