@@ -4,8 +4,10 @@ import tasks
 import /src/main { with_server }
 import /src/rail/layout { Kind }
 import /src/rail/rules { Rules }
-import /src/rail/samples { crossover, lengths_of, route_of, stricter_rules, usual_rules }
-import ./helpers/bodies { approval_body, batch_body, outcome_of, route_body }
+import /src/rail/samples {
+  crossover, lengths_of, route_of, stricter_rules, trapped_yard, usual_rules,
+}
+import ./helpers/bodies { Seen, approval_body, batch_body, outcome_of, route_body }
 import ./helpers/teams { add_team }
 import ./helpers/yards { Yard, add_yard }
 
@@ -30,6 +32,31 @@ test "a checker approves a route once, and can take that back" {
     expect history.json_at("items.0.withdrawn_at") == "null"
     expect history.text_at("items.1.withdrawn_because") == "revoked"
     expect history.int_at("items.1.checker_id") == team.checker.id
+  })
+}
+
+test "a refusal gives the first reason that fits, and in words" {
+  with_server(() => {
+    yard = add_yard(add_team())
+    expect yard.team.approve(yard.to_b, "Seen on site.").status() == 201
+    for (route, entries, status, code, message) in [
+      (yard.to_b, "{trapped_yard}", 409, "approved", "the route is already approved"),
+      (yard.to_yard, "{trapped_yard}", 409, "stale", "the design has changed since it was read"),
+      (
+        yard.to_east,
+        trapped_yard.replace("T7", "T70"),
+        422,
+        "flawed",
+        "a train that comes in at B.approach can't go on to T7",
+      ),
+    ] {
+      expect yard.team.set_layout(yard.station, entries).status() == 200
+      wrong = Seen { ..copy route, fingerprint: "wrong", route_name: "Wrong" }
+      refused = yard.team.approve(wrong)
+      expect refused.status() == status and refused.text_at("code") == code
+      expect refused.text_at("error") == message
+      expect yard.try_approving(wrong, is_batch: true) == code
+    }
   })
 }
 

@@ -5,10 +5,11 @@ import server/db
 import server/scenarios { set_peer, wait }
 import server/test_db
 import /src/main { with_server }
-import ./helpers/bodies { outcome_of }
+import /src/rail/samples { plan_of, trapped_yard }
+import ./helpers/bodies { outcome_of, station_body }
 import ./helpers/tables { approve_in_sql, holding, saved_rows }
 import ./helpers/teams { Team, add_person, add_team }
-import ./helpers/yards { add_yard }
+import ./helpers/yards { Yard, add_yard }
 
 with main
 
@@ -27,6 +28,23 @@ test "an approval stands after its checker leaves, and another checker can revok
     expect next.client.delete("{route}/approval").status() == 204
     expect team.approve(seen).status() == 404
     expect next.client.get("{route}/approvals").int_at("items.0.withdrawn_by") == next.id
+  })
+}
+
+test "a removed designer's repeat gets 404, and its first reply once they're added again" {
+  with_server(() => {
+    Yard { team, station, .. } = add_yard(add_team())
+    keyed = team.designer.client.with_header("idempotency-key", "k")
+    renamed = station_body(plan_of(trapped_yard), "Bray", revision: 1)
+    first = keyed.put(station, renamed)
+    expect first.status() == 200 and first.int_at("revision") == 2
+
+    expect team.remove(team.designer) == 204
+    expect keyed.put(station, renamed).status() == 404
+    expect team.join(team.designer, "designer") == 204
+    again = keyed.put(station, renamed)
+    expect again.status() == 200 and again.body == first.body
+    expect team.checker.client.get(station).int_at("revision") == 2
   })
 }
 

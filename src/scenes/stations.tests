@@ -2,8 +2,9 @@
 import json
 import tasks
 import /src/main { with_server }
-import /src/rail/samples { crossover, plan_of }
+import /src/rail/samples { crossover, plan_of, trapped_yard }
 import ./helpers/teams { add_team }
+import ./helpers/yards { add_yard }
 
 with main
 
@@ -27,6 +28,20 @@ test "a layout with a flaw is refused, and the reply names it" {
     refused = team.set_layout(station, "{crossover}, J joint")
     expect refused.status() == 422 and refused.text_at("error") == "J.a has no track"
     expect team.checker.client.get(station).int_at("revision") == 1
+  })
+}
+
+test "an edit from an old revision is stale, even if it has a flaw" {
+  with_server(() => {
+    yard = add_yard(add_team())
+    expect yard.lengthen_t4().int_at("revision") == 2
+    without_t7 = trapped_yard.replace(", T7 B.beyond East.end 400", "")
+
+    stale = yard.team.set_layout(yard.station, without_t7, revision: 1)
+    expect stale.status() == 409 and stale.text_at("code") == "stale"
+    flawed = yard.team.set_layout(yard.station, without_t7, revision: 2)
+    expect flawed.status() == 422 and flawed.text_at("code") == "flawed"
+    expect flawed.text_at("error") == "East.end has no track"
   })
 }
 

@@ -120,6 +120,16 @@ test "a waiver needs a letter or a digit, and is saved as it was sent" {
   })
 }
 
+test "a waiver that isn't needed is checked first, and saved, like any other" {
+  with_server(() => {
+    yard = add_yard(add_team())
+    expect yard.team.approve(yard.to_b, ".").status() == 400
+    expect yard.team.approve(yard.to_b, "Seen on site.").status() == 201
+    expect yard.approvals().text_at("items.0.waiver") == "Seen on site."
+    expect yard.team.approve(yard.to_b, ".").status() == 400
+  })
+}
+
 // Postgres can't save a NUL, so a waiver that has one is refused even if it has a letter.
 test "no marks, signs or invisible characters make a waiver, and any letter or digit does" (
   seed: u64,

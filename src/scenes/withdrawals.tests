@@ -4,10 +4,11 @@ import /src/main { with_server }
 import /src/rail/layout { Kind }
 import /src/rail/rules { Rules }
 import /src/rail/samples {
-  crossover, headshunt, overlap_rules, passing_loop, stricter_rules, usual_rules,
+  crossover, headshunt, overlap_rules, passing_loop, stricter_rules, trapped_yard, usual_rules,
 }
 import ./helpers/bodies { a_to_b, approval_body, route_probes }
 import ./helpers/teams { add_team }
+import ./helpers/yards { add_yard }
 
 with main
 
@@ -67,6 +68,19 @@ test "an edit past an overlap and its search, or a new name, keeps the approval"
 
     expect team.set_route(route, "A T2 T3 + T4 T5", 120, "Main", revision: 1).status() == 200
     expect team.is_approved(route) and team.read(route) == seen
+  })
+}
+
+test "an edit that only adds a separate line changes no fingerprint, and withdraws nothing" {
+  with_server(() => {
+    yard = add_yard(add_team())
+    for route in [yard.to_b, yard.to_east] { expect yard.team.approve(route).status() == 201 }
+
+    line = "North boundary, South boundary, T8 North.end South.end 100"
+    edited = yard.team.set_layout(yard.station, "{trapped_yard}, {line}")
+    expect edited.status() == 200 and edited.body == `{"revision":2,"withdrawn_route_ids":[]}`
+    expect yard.all().map(route => yard.team.read(route.url)) == yard.all()
+    expect yard.are_approved() == [true, true, false]
   })
 }
 
