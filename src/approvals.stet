@@ -2,7 +2,6 @@
 import error
 import json { Json }
 import sql { Row }
-import unicode
 import server/db { Page, Tx }
 import server/http { Created }
 import server/row
@@ -11,10 +10,8 @@ import ./access { Checker, Member }
 import ./projects
 import ./rail/edits { Parts }
 import ./rail/layout { Layout }
-import ./rail/overlaps
-import ./rail/path { Path }
-import ./rail/report { Report }
 import ./rail/rules { Rules }
+import ./refusals { Decision, Refusal, Skip }
 import ./routes { Saved }
 import ./stations
 import ./turns
@@ -42,45 +39,6 @@ pub fn add_routes(edit router: http.Router<Text>) {
   })
 }
 
-// This is only for new waivers. One that was saved earlier may have nothing to read.
-type Waiver = Text
-  where it.size <= 10_000 and it.chars.any(is_readable),
-    "must give a reason, in at most 10,000 bytes"
-
-// A few letters are invisible, such as the Hangul filler U+3164.
-fn is_readable(char: Char) -> Bool {
-  (unicode.is_letter(char) or unicode.is_digit(char)) and not unicode.is_default_ignorable(char)
-}
-
-data Decision is Json { fingerprint: Text, route_name: Text? = none, waiver: Waiver? = none }
-
-// A name is no part of a fingerprint, so a checker may send the one that they read.
-fn is_renamed(route: Saved, name_read: Text?) -> Bool {
-  name_read is some(name) and name != route.name
-}
-
-// All but `stale` need a waiver.
-type Refusal = stale | open | short | open_and_short
-
-fn refusal(route: Saved, current: Report, decision: Decision) -> Refusal? {
-  claim (result is none)
-    == (decision.fingerprint == current.fingerprint
-      and (decision.route_name is none or decision.route_name == route.name)
-      and (decision.waiver is not none
-        or (not current.is_overlap_short
-          and every approach in current.approaches { not approach.is_open })))
-
-  if decision.fingerprint != current.fingerprint { return :stale }
-  if is_renamed(route, decision.route_name) { return :stale }
-  if decision.waiver is not none { return none }
-  is_open = not current.open_approaches().is_empty()
-  if current.is_overlap_short {
-    return if is_open { :open_and_short } else { :short }
-  }
-
-  if is_open { :open } else { none }
-}
-
 fn approve(
   checker: Checker,
   edit tx: Tx,
@@ -88,57 +46,36 @@ fn approve(
   route: Int,
   decision: Decision,
 ) -> Created<Added> {
-  // What's saved is the decision that was sent, once it has passed the test against a report of
-  // the route, the layout and the rules as this transaction read them. Whatever that test is, a
-  // short overlap has a waiver.
+  // What's saved is the decision that was sent, once there's no reason to refuse it.
   claim before save(_, _, station_id, approved, given) {
     station_id == station
       and given == decision
-      and any report.report(layout, rules, path) returned current {
-        refusal(approved, current, given) is none
-          and (given.waiver is not none or not overlaps.falls_short(layout.plan, rules, path.route))
-          and (any routes.find(_, _, in_station, id) returned saved {
-            in_station == station
-              and id == route
-              and saved == approved
-              and saved.route() == path.route
-          })
-          and (any stations.layout_of(_, _, id) returned found {
-            id == station and identical(found, layout)
-          })
-          and any projects.rules_of(_, _) returned found { identical(found, rules) }
-      }
-  }
-
-  claim before save(_, _, _, approved, _) {
-    if decision.route_name is some(name) { approved.name == name }
+      and was_read(station, route, approved)
+      and was_judged(station, approved, decision, none)
+      and if decision.route_name is some(name) { approved.name == name }
   }
 
   claim if succeeds { save returned _ }
 
   checker.lock_routes(edit tx, [route])
   saved = routes.find(checker.member, edit tx, station, route)
-  if saved.is_approved {
-    fail error.conflict("the route is already approved", code: "approved")
-  }
+
+  // The judge would say the same, but a large layout is slow to read.
+  if saved.is_approved { fail Refusal.approved.failure() }
 
   layout = stations.layout_of(checker.member, edit tx, station)
-  path = Path(layout, saved.route()) catch flaw { fail wire.refusal(flaw) }
-  current = report.report(layout, projects.rules_of(checker.member, edit tx), path)
-  match refusal(saved, current, decision) {
-    some(:stale) => fail error.conflict("the design has changed since it was read", code: "stale")
-    some(:open) => fail needs_waiver("an approach is open")
-    some(:short) => fail needs_waiver("the overlap is short")
-    some(:open_and_short) => fail needs_waiver("an approach is open, and the overlap is short")
-    none => {}
-  }
+  rules = projects.rules_of(checker.member, edit tx)
+  if refusals.judge(layout, rules, saved, decision) is some(refusal) { fail refusal.failure() }
 
   Created(save(checker, edit tx, station, saved, decision))
 }
 
-fn needs_waiver(why: Literal) -> error.Error { error.conflict("{why}", code: "needs_waiver") }
-
+// One route among many. This only says what may be sent, which is a decision with no waiver.
 data Entry is Json { route_id: Int, fingerprint: Text, route_name: Text? = none }
+
+fn Entry.decision(self) -> Decision {
+  Decision { fingerprint: @fingerprint, route_name: @route_name }
+}
 
 type Entries = List<Entry>
   where 1 <= it.size <= 50
@@ -147,7 +84,6 @@ type Entries = List<Entry>
 
 data Batch is Json { routes: Entries }
 
-type Skip = not_found | approved | flawed | stale | needs_waiver
 type Verdict = approved(approval_id: Int) | skipped(Skip)
 
 data Approved { route_id: Int, approval_id: Int }
@@ -155,13 +91,12 @@ data Skipped { route_id: Int, code: Skip }
 data Outcome is Json { approved: List<Approved>, skipped: List<Skipped> }
 
 fn approve_many(checker: Checker, edit tx: Tx, station: Int, batch: Batch) -> Outcome {
-  // What's saved is an entry that was sent, with no waiver, once there's no reason to skip it by
-  // the route, the layout and the rules as this transaction read them.
+  // What's saved is an entry that was sent, with no waiver, once there's no reason to refuse it.
   claim before save(_, _, station_id, approved, given) {
     station_id == station and given.waiver is none and any entry in batch.routes {
       entry.fingerprint == given.fingerprint
         and was_read(station, entry.route_id, approved)
-        and was_judged(station, approved, entry, none)
+        and was_judged(station, approved, entry.decision(), none)
         and if entry.route_name is some(name) { approved.name == name }
     }
   }
@@ -223,7 +158,7 @@ spec fn was_saved(station: Int, route: Int, approval_id: Int) -> Bool {
 spec fn was_skipped(station: Int, entry: Entry, code: Skip) -> Bool {
   any routes.look_up(_, _, in_station, id) returned found {
     in_station == station and id == entry.route_id and match found {
-      some(saved) => was_judged(station, saved, entry, code)
+      some(saved) => was_judged(station, saved, entry.decision(), code)
       none => code == :not_found
     }
   }
@@ -235,11 +170,13 @@ spec fn was_read(station: Int, route: Int, saved: Saved) -> Bool {
   }
 }
 
-spec fn was_judged(station: Int, saved: Saved, entry: Entry, reason: Skip?) -> Bool {
-  any reason_to_skip(layout, rules, route, sent) returned given {
+// The route was judged by the layout and the rules as this transaction read them. `code` is that
+// of its refusal, or none if there wasn't one.
+spec fn was_judged(station: Int, saved: Saved, decision: Decision, code: Skip?) -> Bool {
+  any refusals.judge(layout, rules, route, sent) returned given {
     route == saved
-      and sent == entry
-      and given == reason
+      and sent == decision
+      and given?.skip() == code
       and (any stations.layout_of(_, _, id) returned found {
         id == station and identical(found, layout)
       })
@@ -268,11 +205,14 @@ fn approve_entry(
   entry: Entry,
   date: Moment,
 ) -> Verdict {
-  Entry { route_id, fingerprint, .. } = entry
+  (route_id, decision) = (entry.route_id, entry.decision())
   saved =
     routes.look_up(checker.member, edit tx, station, route_id) else return :skipped(:not_found)
-  if reason_to_skip(layout, rules, saved, entry) is some(code) { return :skipped(code) }
-  :approved(save(checker, edit tx, station, saved, Decision { fingerprint }, date).id)
+  if refusals.judge(layout, rules, saved, decision) is some(refusal) {
+    return :skipped(refusal.skip())
+  }
+
+  :approved(save(checker, edit tx, station, saved, decision, date).id)
 }
 
 fn outcome(entries: [Entry], verdicts: Map<Int, Verdict>) -> Outcome {
@@ -308,37 +248,6 @@ fn outcome(entries: [Entry], verdicts: Map<Int, Verdict>) -> Outcome {
   }
 
   Outcome { approved, skipped }
-}
-
-fn reason_to_skip(layout: Layout, rules: Rules, saved: Saved, entry: Entry) -> Skip? {
-  claim if saved.is_approved {
-    result == :approved
-  } else if Path(layout, saved.route()) fails _ {
-    result == :flawed
-  }
-
-  claim if not saved.is_approved and Path(layout, saved.route()) returns path {
-    if report.report(layout, rules, path) returns shown {
-      if entry.fingerprint != shown.fingerprint
-          or (entry.route_name is not none and entry.route_name != saved.name) {
-        result == :stale
-      } else if shown.is_overlap_short or any approach in shown.approaches { approach.is_open } {
-        result == :needs_waiver
-      } else {
-        result is none
-      }
-    }
-  }
-
-  // Whatever a report says, a short overlap is never let through, since this takes no waiver.
-  claim if result is none { not overlaps.falls_short(layout.plan, rules, saved.route()) }
-
-  if saved.is_approved { return :approved }
-  path = Path(layout, saved.route()) catch _ { return :flawed }
-  current = report.gist(layout, rules, path)
-  if entry.fingerprint != current.fingerprint { return :stale }
-  if is_renamed(saved, entry.route_name) { return :stale }
-  if current.is_open or current.is_overlap_short { :needs_waiver } else { none }
 }
 
 fn save(

@@ -113,5 +113,5 @@ fn delete_route(designer: Designer, edit tx: Tx, station: Int, route: Int) {
 
 fn check_runs(member: Member, edit tx: Tx, station: Int, route: Route) {
   layout = stations.layout_of(member, edit tx, station)
-  _ = Path(layout, route) catch flaw { fail wire.refusal(flaw) }
+  _ = Path(layout, route) catch flaw { fail wire.flawed(flaw) }
 }

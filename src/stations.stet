@@ -164,5 +164,5 @@ spec fn is_touched(before: Layout, after: Plan, rules: Rules, saved: Saved) -> B
 }
 
 fn checked(plan: Plan) -> Layout {
-  Layout(plan) catch flaw { fail wire.refusal(flaw) }
+  Layout(plan) catch flaw { fail wire.flawed(flaw) }
 }

@@ -26,7 +26,7 @@ pub fn next_revision(of: Literal, current: Int, began_from: Int) -> Int {
 pub type Paging = owned.Wanted<100>
 
 // A flaw has the designer's own names in it, so it's sent to them and kept out of the log.
-pub fn refusal(flaw: Flaw) -> error.Error {
+pub fn flawed(flaw: Flaw) -> error.Error {
   refused = error.new(422, "the design has a flaw", code: "flawed")
   error.with_sentence(refused, `{flaw}`, [("flaw", flaw.message)])
 }
