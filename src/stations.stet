@@ -8,6 +8,7 @@ import server/row
 import server/verbs { Verbs }
 import ./access { Designer, Member }
 import ./names { Name }
+import ./pacing { Pacer }
 import ./projects
 import ./rail/edits { Parts }
 import ./rail/layout { Layout, Plan }
@@ -20,10 +21,6 @@ import ./wire { Added, Paging }
 
 const max_stations = 1_000
 const parts_in_history = 20
-
-// The project's other writes wait for an edit, so it has to end. Only its own searches count, so
-// that other people's work can't use this up.
-const max_search_time = 30s
 
 pub fn add_routes(edit router: http.Router<Text>) {
   router.read("GET /projects/:project/stations", list_stations)
@@ -109,6 +106,7 @@ fn withdraw_touched(
 
 data Withdrawal { route_id: Int, touched: Parts }
 
+// Exactly the approved routes that the edit touches lose their approval.
 fn withdrawals(
   edit tx: Tx,
   before: Layout,
@@ -133,28 +131,23 @@ fn withdrawals(
   // However slow the search is, it can't hold up an edit that changes no node or track.
   claim if edits.is_all_kept(before.plan, after) { search.search never called }
 
-  if edits.changes_nothing(before.plan, after) { return [] }
-
-  var due = List<Withdrawal>(), search_time = 0s, next_pause = 0s
-  for saved in approved {
-    if search_time > max_search_time { fail error.unavailable("the edit's searches took too long") }
-
-    // The searches together can take longer than the database lets a transaction sit idle, so they
-    // pause for a statement. Waiting for it also gives other requests a turn.
-    if search_time >= next_pause {
-      _ = tx.one<Int>("select 1")
-      next_pause = search_time + 10ms
-    }
-
-    began = Clock.monotonic()
+  var due = List<Withdrawal>(), pacer = Pacer()
+  for saved in routes_to_search(before.plan, after, approved) {
+    pacer.before_search(edit tx)
     path = Path(before, saved.route()) catch _ { panic("an edit that breaks a route withdraws it") }
     touched = edits.touched_by_edit(before, after, rules, path)
-    search_time += Clock.monotonic() - began
     if touched.is_empty() { continue }
     due.push(Withdrawal { route_id: saved.id, touched: touched.first(parts_in_history) })
   }
 
   due
+}
+
+// An edit that changes no node or track, such as a new name, can't touch any route.
+fn routes_to_search(before: Plan, after: Plan, approved: [Saved]) -> [Saved] {
+  claim result == if edits.is_all_kept(before, after) { approved[..0] } else { approved }
+
+  if edits.changes_nothing(before, after) { approved[..0] } else { approved }
 }
 
 spec fn is_touched(before: Layout, after: Plan, rules: Rules, saved: Saved) -> Bool {
