@@ -9,9 +9,9 @@ import server/auth
 import server/db { Tx }
 import server/http { MaybeStaff, SignedIn, Staff }
 import server/owned
-import server/row
 import server/tables
 import server/verbs
+import ./dates { Date }
 import ./rail/edits { Parts }
 
 // ## Callers
@@ -206,12 +206,6 @@ pub fn Checker.lock_routes(self, edit tx: Tx, ids: [Int]) {
     """)
 }
 
-// A call that approves or withdraws in several statements reads this once it has its locks, so that
-// they share a date. `now()` won't do, since that's from before whatever the call waited for.
-pub fn read_clock(edit tx: Tx) -> Moment {
-  row.required(tx.one<Moment>("select clock_timestamp()"))
-}
-
 pub type Cause = revoked | layout_edit | route_edit | rules_edit | route_deleted
 pub Cause is Json
 pub Cause is Row
@@ -222,12 +216,12 @@ pub fn Member.withdraw(
   edit tx: Tx,
   which: sql.Fragment<Approvals>,
   cause: Cause,
+  date: Date,
   touched: Parts? = none,
-  date: Moment? = none,
 ) {
   tx.execute("""
     update {Approvals.writable(@project)}
-    set withdrawn_at = coalesce({date}, statement_timestamp()), withdrawn_by = {@account_id},
+    set withdrawn_at = {date.in_sql()}, withdrawn_by = {@account_id},
       withdrawn_because = {cause}, touched = {touched.map(parts => json.AsText(parts))}
     where withdrawn_at is null and ({which})
     """)

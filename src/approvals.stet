@@ -7,6 +7,7 @@ import server/http { Created }
 import server/row
 import server/verbs { Verbs }
 import ./access { Checker, Member }
+import ./dates { Date }
 import ./projects
 import ./rail/edits { Parts }
 import ./rail/layout { Layout }
@@ -67,7 +68,7 @@ fn approve(
   rules = projects.rules_of(checker.member, edit tx)
   if refusals.judge(layout, rules, saved, decision) is some(refusal) { fail refusal.failure() }
 
-  Created(save(checker, edit tx, station, saved, decision))
+  Created(save(checker, edit tx, station, saved, decision, :of_statement))
 }
 
 // One route among many. This only says what may be sent, which is a decision with no waiver.
@@ -128,7 +129,7 @@ fn approve_many(checker: Checker, edit tx: Tx, station: Int, batch: Batch) -> Ou
   // The approvals are numbered in the order of their routes' ids.
   by_id = batch.routes.sorted_by(sent => sent.route_id)
   checker.lock_routes(edit tx, by_id.map(sent => sent.route_id))
-  date = access.read_clock(edit tx)
+  date = dates.read_clock(edit tx)
   var verdicts = Map<Int, Verdict>()
   for at, entry in by_id {
     invariant every done in by_id[..at] {
@@ -203,7 +204,7 @@ fn approve_entry(
   layout: Layout,
   rules: Rules,
   entry: Entry,
-  date: Moment,
+  date: Date,
 ) -> Verdict {
   (route_id, decision) = (entry.route_id, entry.decision())
   saved =
@@ -256,13 +257,13 @@ fn save(
   station: Int,
   route: Saved,
   decision: Decision,
-  date: Moment? = none,
+  date: Date,
 ) -> Added {
   row.required(tx.execute_one<Added>("""
     insert into {checker.approvals()}
       (station_id, route_id, route_name, checker_id, fingerprint, waiver, approved_at)
     values ({station}, {route.id}, {route.name}, {checker.member.account_id},
-      {decision.fingerprint}, {decision.waiver}, coalesce({date}, statement_timestamp()))
+      {decision.fingerprint}, {decision.waiver}, {date.in_sql()})
     returning id
     """))
 }
@@ -271,7 +272,7 @@ fn save(
 fn revoke(checker: Checker, edit tx: Tx, station: Int, route: Int) {
   checker.lock_routes(edit tx, [route])
   if not routes.find(checker.member, edit tx, station, route).is_approved { fail error.not_found() }
-  checker.member.withdraw(edit tx, "route_id = {route}", :revoked)
+  checker.member.withdraw(edit tx, "route_id = {route}", :revoked, :of_statement)
 }
 
 data Approval {

@@ -118,7 +118,7 @@ fn set_rules(designer: Designer, edit tx: Tx, edited: RulesAtRevision) -> Revise
   // those that haven't changed are left in whatever order they have.
   rules = edited.rules().in_order()
   if rules != before.rules() {
-    designer.member.withdraw(edit tx, "true", :rules_edit)
+    designer.member.withdraw(edit tx, "true", :rules_edit, :of_statement)
     tx.must_change("update {designer.own_project()} set rules = {json.AsText(rules)}")
   }
 

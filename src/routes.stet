@@ -91,7 +91,7 @@ fn edit_route(designer: Designer, edit tx: Tx, station: Int, route: Int, sent: E
   edited = sent.route.value
   check_runs(designer.member, edit tx, station, edited.route())
   if edited.route() != before.route() {
-    designer.member.withdraw(edit tx, "route_id = {route}", :route_edit)
+    designer.member.withdraw(edit tx, "route_id = {route}", :route_edit, :of_statement)
   }
 
   tx.must_change("""
@@ -107,7 +107,7 @@ fn edit_route(designer: Designer, edit tx: Tx, station: Int, route: Int, sent: E
 // Its approvals are kept, in the station's list.
 fn delete_route(designer: Designer, edit tx: Tx, station: Int, route: Int) {
   _ = find(designer.member, edit tx, station, route)
-  designer.member.withdraw(edit tx, "route_id = {route}", :route_deleted)
+  designer.member.withdraw(edit tx, "route_id = {route}", :route_deleted, :of_statement)
   tx.must_change("delete from {designer.routes()} where station_id = {station} and id = {route}")
 }
 

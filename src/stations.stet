@@ -7,6 +7,7 @@ import server/http { Created }
 import server/row
 import server/verbs { Verbs }
 import ./access { Designer, Member }
+import ./dates
 import ./names { Name }
 import ./pacing { Pacer }
 import ./projects
@@ -96,9 +97,9 @@ fn withdraw_touched(
   )
 
   due = withdrawals(edit tx, before, after, rules, approved)
-  date = access.read_clock(edit tx)
+  date = dates.read_clock(edit tx)
   for Withdrawal { route_id, touched } in due {
-    member.withdraw(edit tx, "route_id = {route_id}", :layout_edit, touched, date)
+    member.withdraw(edit tx, "route_id = {route_id}", :layout_edit, date, touched)
   }
 
   due.map(withdrawal => withdrawal.route_id)
