@@ -87,26 +87,12 @@ data RulesAtRevision is Json {
   revision: Int,
 }
 
-fn RulesAtRevision.rules(self) -> Rules {
-  Rules {
-    protecting_kinds: @protecting_kinds,
-    min_signal_distance_m: @min_signal_distance_m,
-    max_signal_speed_kmh: @max_signal_speed_kmh,
-    overlap_lengths: @overlap_lengths,
-  }
-}
-
+// Rules that have no overlap lengths are saved without that field.
 fn show_rules(member: Member, edit tx: Tx) -> RulesAtRevision {
-  revision = row.required(tx.one<Int>("select rules_revision from {member.own_project()}"))
-  Rules { protecting_kinds, min_signal_distance_m, max_signal_speed_kmh, overlap_lengths } =
-    rules_of(member, edit tx)
-  RulesAtRevision {
-    protecting_kinds,
-    min_signal_distance_m,
-    max_signal_speed_kmh,
-    overlap_lengths,
-    revision,
-  }
+  row.required(tx.one<json.AsText<RulesAtRevision>>("""
+    select jsonb_build_object('overlap_lengths', '[]'::jsonb, 'revision', rules_revision) || rules
+    from {member.own_project()}
+    """)).value
 }
 
 fn set_rules(designer: Designer, edit tx: Tx, edited: RulesAtRevision) -> Revised {
@@ -116,8 +102,8 @@ fn set_rules(designer: Designer, edit tx: Tx, edited: RulesAtRevision) -> Revise
 
   // A fingerprint hashes the rules as they're saved. So equal rules have to be saved alike, and
   // those that haven't changed are left in whatever order they have.
-  rules = edited.rules().in_order()
-  if rules != before.rules() {
+  rules = wire.part_of<Rules>(edited).in_order()
+  if rules != wire.part_of<Rules>(before) {
     designer.member.withdraw(edit tx, "true", :rules_edit, :of_statement)
     tx.must_change("update {designer.own_project()} set rules = {json.AsText(rules)}")
   }

@@ -64,12 +64,8 @@ data Entered is Json {
   speed_kmh: Speed,
 }
 
-fn Entered.route(self) -> Route {
-  Route { start: @start, tracks: @tracks, speed_kmh: @speed_kmh, overlap: @overlap }
-}
-
 fn add_route(designer: Designer, edit tx: Tx, station: Int, new: Entered) -> Created<Added> {
-  check_runs(designer.member, edit tx, station, new.route())
+  check_runs(designer.member, edit tx, station, wire.part_of<Route>(new))
   count = tx.one<Int>("select count(*) from {designer.routes()} where station_id = {station}")
   if row.required(count) >= max_routes {
     fail error.conflict("a station has at most {max_routes} routes", code: "over_quota")
@@ -89,8 +85,9 @@ fn edit_route(designer: Designer, edit tx: Tx, station: Int, route: Int, sent: E
   before = find(designer.member, edit tx, station, route)
   revision = wire.next_revision("the route is", before.revision, sent.revision)
   edited = sent.route.value
-  check_runs(designer.member, edit tx, station, edited.route())
-  if edited.route() != before.route() {
+  after = wire.part_of<Route>(edited)
+  check_runs(designer.member, edit tx, station, after)
+  if after != before.route() {
     designer.member.withdraw(edit tx, "route_id = {route}", :route_edit, :of_statement)
   }
 

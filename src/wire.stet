@@ -22,6 +22,12 @@ pub fn next_revision(of: Literal, current: Int, began_from: Int) -> Int {
   current + 1
 }
 
+// Returns those of a request's fields that a T has, by their names. A request that held the T as a
+// `Flat` would take the T's defaults, and could name another of its faults in a 400.
+pub fn part_of<T: Json + Owned>(request: any Json) -> T {
+  json.decode<T>(json.encode(request)) catch _ { panic("a request has all of its part's fields") }
+}
+
 // Reads a list's `after` and `limit` from the query string.
 pub type Paging = owned.Wanted<100>
 
