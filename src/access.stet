@@ -154,6 +154,13 @@ Approvals is tables.OfTenant {
   tenant_column = "project_id"
 }
 
+data Found is Row { id: Int }
+
+// Fails with 404 unless one of these rows has this id.
+pub fn must_exist(edit tx: Tx, rows: any sql.Readable, id: Int) {
+  _ = error.found(tx.find<Found>(rows, id))
+}
+
 pub fn accounts_for_staff(staff: Staff<Text>) -> sql.Writable<Accounts, sql.Everyone> {
   Accounts.whole().for_staff(staff)
 }

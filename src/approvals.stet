@@ -309,6 +309,6 @@ fn list_station_approvals(
   station: Int,
   paging: Paging,
 ) -> Page<Approval> {
-  _ = error.found(tx.find<Added>(member.stations(), station))
+  access.must_exist(edit tx, member.stations(), station)
   tx.page<Approval>(member.approvals().where("station_id = {station}"), "id desc", paging.page())
 }

@@ -52,8 +52,8 @@ fn list_members(staff: Staff<Text>, project: Int, paging: Paging) -> Page<Listed
 data NewMember is Json { duty: Duty }
 
 fn add_member(staff: Staff<Text>, edit tx: Tx, project: Int, account: Int, new: NewMember) {
-  _ = error.found(tx.find<Added>(access.projects_for_staff(staff), project))
-  _ = error.found(tx.find<Added>(access.accounts_for_staff(staff), account))
+  access.must_exist(edit tx, access.projects_for_staff(staff), project)
+  access.must_exist(edit tx, access.accounts_for_staff(staff), account)
   duty = row.required(tx.execute_one<Duty>("""
     insert into {access.members_for_staff(staff)} (project_id, account_id, duty)
     values ({project}, {account}, {new.duty})

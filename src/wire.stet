@@ -6,6 +6,7 @@ import server/http
 import server/owned
 import ./rail/layout { Flaw }
 
+// The reply to a call that adds a row.
 pub data Added is Json, Row { id: Int }
 
 pub data Revised is Json { revision: Int }
