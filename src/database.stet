@@ -6,7 +6,8 @@ import server/idempotency_sql
 pub type Migrations {}
 
 // At startup the server runs any of these that it hasn't run before. To change a table, add a step
-// at the end, and never edit one that has run.
+// at the end, and never edit one that has run. So a rule that's been dropped is still here, and is
+// marked with the one that replaced it. Every other rule is in force.
 pub Migrations is db.Schema {
   steps = [
     // Another app has another id, so neither starts on the other's database. Only change it if you
@@ -115,6 +116,7 @@ pub Migrations is db.Schema {
             and member.duty = 'checker' and not member.is_removed)
         """,
     ),
+    // This is dropped below, and replaced by approval_is_withdrawn_once.
     db_rules.on_update(
       "approval_is_only_withdrawn",
       "approval",
@@ -132,8 +134,7 @@ pub Migrations is db.Schema {
           and new.approved_at = old.approved_at
         """,
     ),
-    // An edit that forgot to withdraw would leave an approval of a design that nobody checked. A
-    // layout has no such rule, since only the search can say which routes its edit touches.
+    // This is dropped below, and replaced by route_change_withdraws.
     db_rules.on_update(
       "route_edit_withdraws",
       "route",
@@ -145,6 +146,9 @@ pub Migrations is db.Schema {
               and approval.withdrawn_at is null)
         """,
     ),
+    // An edit that forgot to withdraw would leave an approval of a design that nobody checked. A
+    // route has such a rule too, in route_change_withdraws. A layout has none, since only the
+    // search can say which routes its edit touches.
     db_rules.on_update(
       "rules_edit_withdraws",
       "project",
@@ -193,7 +197,8 @@ pub Migrations is db.Schema {
           and new.checker_id = old.checker_id
         """,
     ),
-    // An approval outlives its route, so these rules take the place of its foreign key.
+    // An approval outlives its route. So these two rules, and route_removal_withdraws, take the
+    // place of its foreign key to the route, which is dropped below.
     db_rules.on_delete("approval_is_remembered", "approval", "false"),
     db_rules.on_insert(
       "approval_names_its_route",
@@ -204,6 +209,7 @@ pub Migrations is db.Schema {
             and route.id = new.route_id and route.name = new.route_name)
         """,
     ),
+    // This is dropped below, and replaced by route_removal_withdraws.
     db_rules.on_delete(
       "route_delete_withdraws",
       "route",
@@ -226,6 +232,7 @@ pub Migrations is db.Schema {
       "add_overlap",
       "alter table route add column overlap text[] not null default array[]::text[]",
     ).block_rollback(),
+    // This is dropped below, and replaced by route_change_withdraws.
     db_rules.on_update(
       "overlap_edit_withdraws",
       "route",
@@ -235,6 +242,9 @@ pub Migrations is db.Schema {
             and approval.withdrawn_at is null)
         """,
     ),
+    // Changing or deleting a route has to withdraw its approval. These two replace the three that
+    // are dropped after them.
+    //
     // A rule takes a lock for each value that it matches with `=`, from a set that all projects
     // share. So these match a route with `between`, and an edit that withdraws many approvals takes
     // just its project's. An older build's writes wouldn't take turns with this one's.
