@@ -75,6 +75,10 @@ fn approve(
 data Entry is Json { route_id: Int, fingerprint: Text, route_name: Text? = none }
 
 fn Entry.decision(self) -> Decision {
+  // The claims of `approve_many` rest on this.
+  claim result.fingerprint == @fingerprint and result.route_name == @route_name
+  claim result.waiver is none
+
   Decision { fingerprint: @fingerprint, route_name: @route_name }
 }
 
