@@ -10,7 +10,9 @@ from pathlib import Path
 
 sys.dont_write_bytecode = True
 sys.path.insert(0, os.path.join(os.path.dirname(__file__), "..", "test"))
-from largest import add_station, ladder, largest_layout, send, serving
+from support.api import send, serving
+from support.layouts import ladder, largest_layout
+from support.stations import add_station
 
 
 def peak_mb():

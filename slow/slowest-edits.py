@@ -9,8 +9,9 @@ from concurrent.futures import ThreadPoolExecutor
 
 sys.dont_write_bytecode = True
 sys.path.insert(0, os.path.join(os.path.dirname(__file__), "..", "test"))
-from largest import call, serving, shortcuts
-from slow_edits import Station, rename
+from support.api import call, serving
+from support.layouts import shortcuts
+from support.stations import Station, rename
 
 with serving() as (project, people):
     station = Station(project, people, shortcuts, count=600, approved=600)

@@ -1,10 +1,12 @@
 #!/usr/bin/env python3
-"""Approves 50 routes in one call to the built program, in largest.py's layouts, and prints the times."""
+"""Approves 50 routes in one call to the built program, in the largest layouts, and prints the times."""
 import random, sys, time
 from concurrent.futures import ThreadPoolExecutor
 
 sys.dont_write_bytecode = True
-from largest import add_station, balloon, call, comb, ladder, largest_layout, line, serving, shortcuts, sidings
+from support.api import call, serving
+from support.layouts import balloon, comb, ladder, largest_layout, line, shortcuts, sidings
+from support.stations import add_station
 
 MOST = 50
 

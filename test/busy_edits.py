@@ -5,7 +5,7 @@ from concurrent.futures import ThreadPoolExecutor
 from contextlib import contextmanager, suppress
 
 sys.dont_write_bytecode = True
-from largest import add_project, call, serving
+from support.api import add_project, all_items, call, serving
 
 BLOCKS, APPROVED = 490, 425
 RULES = {"protecting_kinds": ["powered_switch", "main_signal"], "overlap_lengths": []}
@@ -98,11 +98,7 @@ class Station:
         call(self.checker, "DELETE", f"{self.route(name)}/approval", expect=204)
 
     def approved(self):
-        names, page = [], {"next": ""}
-        while "next" in page:
-            page = call(self.checker, "GET", f"{self.url}/routes?after={page['next']}")
-            names += [row["name"] for row in page["items"] if row["is_approved"]]
-        return names
+        return [row["name"] for row in all_items(self.checker, f"{self.url}/routes") if row["is_approved"]]
 
     def lengthen(self, track, timed):
         """Returns the names of the routes that this withdraws."""

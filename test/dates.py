@@ -5,8 +5,9 @@ from concurrent.futures import ThreadPoolExecutor
 from datetime import datetime
 
 sys.dont_write_bytecode = True
-from largest import call, serving, shortcuts
-from slow_edits import COPIES, OTHER_PORT, Station, add_a_to_b
+from support.api import all_items, call, second_copy, serving
+from support.layouts import shortcuts
+from support.stations import COPIES, Station, add_a_to_b
 
 
 class Route:
@@ -29,10 +30,7 @@ class Route:
 
     def count_dates(self):
         """Checks that they never go back. There's one for each approval, and one for each withdrawal."""
-        rows, page = [], {"next": ""}
-        while "next" in page:
-            page = call(self.checker, "GET", f"{self.url}/approvals?after={page['next']}")
-            rows += page["items"]
+        rows = all_items(self.checker, f"{self.url}/approvals")
         written = [row[field] for row in reversed(rows) for field in ("approved_at", "withdrawn_at") if row[field]]
         dates = [datetime.strptime(date, "%Y-%m-%dT%H:%M:%S.%f%z") for date in written]
         for date, following in zip(dates, dates[1:]):
@@ -69,7 +67,7 @@ def behind_an_edit(station, first, second):
     return [waiter.result() for waiter in waiting]
 
 
-with serving() as own, serving(PORT=OTHER_PORT, URL=COPIES[1]):
+with serving() as own, serving(**second_copy()):
     race(Route(*own))
 
     station, route = Station(*own, shortcuts, count=50, approved=50), Route(*own)

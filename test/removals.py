@@ -4,8 +4,9 @@ import sys, time
 from concurrent.futures import ThreadPoolExecutor
 
 sys.dont_write_bytecode = True
-from largest import ADMIN, add_member, call, largest_layout, serving, shortcuts
-from slow_edits import Station, add_a_to_b
+from support.api import ADMIN, add_member, call, serving
+from support.layouts import largest_layout, shortcuts
+from support.stations import Station, add_a_to_b
 
 
 def remove_newest(project):
