@@ -12,7 +12,7 @@ sys.dont_write_bytecode = True
 sys.path.insert(0, os.path.join(os.path.dirname(__file__), "..", "test"))
 from support.api import send, serving
 from support.layouts import ladder, largest_layout
-from support.stations import add_station
+from support.stations import Station, copies
 
 
 def peak_mb():
@@ -21,10 +21,10 @@ def peak_mb():
 
 
 for count in 1, 8, 32, 64, 128:
-    with serving() as (project, (designer, checker)):
+    with serving() as (project, people):
         layout, _, crossing, _ = largest_layout(ladder)
-        station, [route_id] = add_station(project, designer, layout, crossing, 1)
-        read = lambda _: len(send(checker, "GET", f"{station}/routes/{route_id}", expect=(200, 503, 504)))
+        station = Station(project, people, layout, copies(crossing, 1))
+        read = lambda _: len(send(station.checker, "GET", station.route(station.ids[0]), expect=(200, 503, 504)))
         with ThreadPoolExecutor(count) as readers:
             sizes = list(readers.map(read, range(2 * count)))
         refused = sum(size < max(sizes) for size in sizes)

@@ -11,16 +11,16 @@ sys.dont_write_bytecode = True
 sys.path.insert(0, os.path.join(os.path.dirname(__file__), "..", "test"))
 from support.api import call, serving
 from support.layouts import shortcuts
-from support.stations import Station, rename
+from support.stations import add_largest, time_rename
 
 with serving() as (project, people):
-    station = Station(project, people, shortcuts, count=600, approved=600)
-    assert rename(station) < 10
+    station = add_largest(project, people, shortcuts, count=600, approved=600)
+    assert time_rename(station) < 10
 
     # A real edit runs out of time and saves nothing. A call that waits for it gets its usual answer.
-    station.last_searched["length_m"] = 999
+    station.set_length(station.last_searched, 999)
     with ThreadPoolExecutor(1) as designer:
-        editing = designer.submit(station.save, "Edited", 2, "edit it", expect=503)
+        editing = designer.submit(station.save, 2, "edit it", expect=503)
         time.sleep(1)
         station.revoke(station.ids[-1])
         editing.result()
@@ -30,4 +30,4 @@ with serving() as (project, people):
     # This is README.md's way out.
     for id in station.ids[100:-1]:
         station.revoke(id)
-    assert station.save("Edited", 2, "edit it with 100")["withdrawn_route_ids"] == station.ids[:100]
+    assert station.save(2, "edit it with 100")["withdrawn_route_ids"] == station.ids[:100]

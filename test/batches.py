@@ -4,9 +4,9 @@ import random, sys, time
 from concurrent.futures import ThreadPoolExecutor
 
 sys.dont_write_bytecode = True
-from support.api import call, serving
+from support.api import serving
 from support.layouts import balloon, comb, ladder, largest_layout, line, shortcuts, sidings
-from support.stations import add_station
+from support.stations import Station, copies
 
 MOST = 50
 
@@ -24,57 +24,54 @@ def trap_the_end(layout):
     layout["tracks"]["loop"] = {"from": last + ".toe", "to": last + ".right", "length_m": 1}
 
 
-def add_entries(project, designer, checker, layout, route):
-    """Returns the path that approves a new station's routes, and what to send of each."""
-    station, ids = add_station(project, designer, layout, route, MOST)
-    fingerprint = call(checker, "GET", f"{station}/routes/{ids[0]}")["report"]["fingerprint"]
-    return f"{station}/approvals", [{"route_id": id, "fingerprint": fingerprint} for id in ids]
+def add_copies(project, people, layout, route):
+    station = Station(project, people, layout, copies(route, MOST))
+    station.read_copies()
+    return station
 
 
-def saved(checker, url, entries):
-    """Returns the station's approvals, in the order of these entries."""
-    ids = [entry["route_id"] for entry in entries]
-    listed = sorted(call(checker, "GET", url)["items"], key=lambda row: ids.index(row["route_id"]))
+def saved(station, ids):
+    """Returns the station's approvals, in the order of these routes."""
+    listed = sorted(station.approvals(), key=lambda row: ids.index(row["route_id"]))
     return [{"route_id": row["route_id"], "approval_id": row["id"]} for row in listed]
 
 
-def skipped(entries, code):
-    return [{"route_id": entry["route_id"], "code": code} for entry in entries]
+def skipped(ids, code):
+    return [{"route_id": id, "code": code} for id in ids]
 
 
-def approve_longest(project, designer, checker, shape, is_protected):
+def approve_longest(project, people, shape, is_protected):
     layout, _, crossing, _ = largest_layout(shape)
     if is_protected:
         trap_the_end(layout)
-    url, entries = add_entries(project, designer, checker, layout, crossing)
-    reply = call(checker, "POST", url, {"routes": entries}, timed=f"send {MOST} in a {shape.__name__}")
-    assert reply["approved"] == saved(checker, url, entries)
+    station = add_copies(project, people, layout, crossing)
+    reply = station.approve_many(station.ids, timed=f"send {MOST} in a {shape.__name__}")
+    assert reply["approved"] == saved(station, station.ids)
     assert len(reply["approved"]) == (MOST if is_protected else 0)
-    assert reply["skipped"] == ([] if is_protected else skipped(entries, "needs_waiver"))
+    assert reply["skipped"] == ([] if is_protected else skipped(station.ids, "needs_waiver"))
 
 
-def approve_together(project, designer, checker, count):
+def approve_together(project, people, count):
     """Several calls send the same routes at once, each in an order of its own."""
     layout, _, crossing, _ = largest_layout(stub, crossings=2)
     trap_the_end(layout)
-    url, entries = add_entries(project, designer, checker, layout, crossing)
-    orders = [random.Random(seed).sample(entries, MOST) for seed in range(count)]
+    station = add_copies(project, people, layout, crossing)
+    orders = [random.Random(seed).sample(station.ids, MOST) for seed in range(count)]
     began = time.monotonic()
     with ThreadPoolExecutor(count) as callers:
-        send = lambda order: call(checker, "POST", url, {"routes": order}, timed=f"one of {count} at once")
-        replies = list(callers.map(send, orders))
+        replies = list(callers.map(lambda order: station.approve_many(order, f"one of {count} at once"), orders))
     assert time.monotonic() - began < count, "each deadlock takes Postgres a second to notice"
     assert sorted(len(reply["approved"]) for reply in replies) == [0] * (count - 1) + [MOST]
     for order, reply in zip(orders, replies):
         if reply["approved"]:
-            assert reply == {"approved": saved(checker, url, order), "skipped": []}
+            assert reply == {"approved": saved(station, order), "skipped": []}
         else:
             assert reply["skipped"] == skipped(order, "approved")
 
 
 with serving() as (project, people):
-    approve_together(project, *people, count=8)
+    approve_together(project, people, count=8)
     for shape in line, comb, ladder:
-        approve_longest(project, *people, shape, is_protected=True)
+        approve_longest(project, people, shape, is_protected=True)
     for shape in balloon, sidings, shortcuts:
-        approve_longest(project, *people, shape, is_protected=False)
+        approve_longest(project, people, shape, is_protected=False)

@@ -6,6 +6,7 @@ from contextlib import contextmanager, suppress
 
 sys.dont_write_bytecode = True
 from support.api import add_project, all_items, call, serving
+from support.stations import Station
 
 BLOCKS, APPROVED = 490, 425
 RULES = {"protecting_kinds": ["powered_switch", "main_signal"], "overlap_lengths": []}
@@ -60,52 +61,37 @@ def double_track(blocks):
     return {"nodes": nodes, "tracks": tracks}
 
 
-def routes_of(blocks):
-    return [f"{line}{n}" for n in blocks for line in "UD"]
+def add_double_track(blocks=BLOCKS, approved=APPROVED):
+    """Adds it in a project of its own. Each block has two routes, which the checker has read."""
+    routes = [
+        {"name": f"{line}{n}", "start": f"{line}{n}", "tracks": [f"{line}a{n}", f"{line}b{n}"], "speed_kmh": 100}
+        for n in range(1, blocks + 1)
+        for line in "UD"
+    ]
+    station = Station(*add_project(RULES), double_track(blocks), routes)
+    with ThreadPoolExecutor(4) as readers:
+        list(readers.map(station.read, station.ids))
+    ids = routes_in(station, 1, approved)
+    for at in range(0, len(ids), 50):
+        assert station.approve_many(ids[at : at + 50])["skipped"] == []
+    return station
 
 
-class Station:
-    """A double track in a project of its own. Its checker has read every route."""
+def routes_in(station, first, last):
+    """Returns the ids of these blocks' routes, with each block's up line first."""
+    return station.ids[2 * (first - 1) : 2 * last]
 
-    def __init__(self, blocks=BLOCKS, approved=APPROVED):
-        self.project, (self.designer, self.checker) = add_project(RULES)
-        self.entered = {"name": "Double track", "layout": double_track(blocks)}
-        added = call(self.designer, "POST", f"{self.project}/stations", self.entered)
-        self.url = f"{self.project}/stations/{added['id']}"
-        names = routes_of(range(1, blocks + 1))
-        self.ids = {name: self.add_route(name) for name in names}
-        with ThreadPoolExecutor(4) as readers:
-            self.seen = dict(zip(names, readers.map(self.read, names)))
-        for at in range(0, 2 * approved, 50):
-            entries = [{"route_id": self.ids[name], **self.seen[name]} for name in names[: 2 * approved][at : at + 50]]
-            assert call(self.checker, "POST", f"{self.url}/approvals", {"routes": entries})["skipped"] == []
 
-    def add_route(self, name):
-        tracks = [f"{name[0]}{part}{name[1:]}" for part in "ab"]
-        body = {"name": name, "start": name, "tracks": tracks, "speed_kmh": 100}
-        return call(self.designer, "POST", f"{self.url}/routes", body)["id"]
+def listed_as_approved(station):
+    return [row["id"] for row in all_items(station.checker, f"{station.url}/routes") if row["is_approved"]]
 
-    def route(self, name):
-        return f"{self.url}/routes/{self.ids[name]}"
 
-    def read(self, name):
-        return {"fingerprint": call(self.checker, "GET", self.route(name))["report"]["fingerprint"]}
-
-    def approve(self, name, expect=201):
-        return call(self.checker, "POST", f"{self.route(name)}/approval", self.seen[name], expect)
-
-    def revoke(self, name):
-        call(self.checker, "DELETE", f"{self.route(name)}/approval", expect=204)
-
-    def approved(self):
-        return [row["name"] for row in all_items(self.checker, f"{self.url}/routes") if row["is_approved"]]
-
-    def lengthen(self, track, timed):
-        """Returns the names of the routes that this withdraws."""
-        self.entered["layout"]["tracks"][track]["length_m"] += 1
-        edited = call(self.designer, "PUT", self.url, {**self.entered, "revision": 1}, 200, timed)
-        assert edited["revision"] == 2
-        return [name for name, id in self.ids.items() if id in edited["withdrawn_route_ids"]]
+def lengthen(station, crossover, timed):
+    """Returns the ids of the routes that this withdraws."""
+    station.set_length(crossover, 61)
+    edited = station.save(1, timed)
+    assert edited["revision"] == 2
+    return edited["withdrawn_route_ids"]
 
 
 @contextmanager
@@ -132,28 +118,30 @@ def meanwhile(step, pause):
 
 
 def edit_while_approving():
-    station, later, given = Station(), routes_of(range(APPROVED + 1, BLOCKS + 1)), []
+    station, given = add_double_track(), []
+    later = routes_in(station, APPROVED + 1, BLOCKS)
     with meanwhile(lambda count: given.append(station.approve(later[count])), pause=2):
-        assert station.lengthen("X1", "edit while its checker approves") == ["U1", "D1"]
-    assert given and station.approved() == routes_of(range(2, APPROVED + 1)) + later[: len(given)]
+        assert lengthen(station, "X1", "edit while its checker approves") == routes_in(station, 1, 1)
+    assert given and listed_as_approved(station) == routes_in(station, 2, APPROVED) + later[: len(given)]
 
 
 def edit_while_approving_what_it_touches():
-    station, replies = Station(), []
-    with meanwhile(lambda _: replies.append(station.approve("U490", expect=(201, 409))), pause=600):
-        withdrawn = station.lengthen("X490", "edit while its checker approves what it touches")
-    assert (replies[0].get("code"), withdrawn) in [(None, ["U490"]), ("stale", [])]
-    assert station.approved() == routes_of(range(1, APPROVED + 1))
+    station, replies = add_double_track(), []
+    touched, _ = routes_in(station, BLOCKS, BLOCKS)
+    with meanwhile(lambda _: replies.append(station.approve(touched, expect=(201, 409))), pause=600):
+        withdrawn = lengthen(station, f"X{BLOCKS}", "edit while its checker approves what it touches")
+    assert (replies[0].get("code"), withdrawn) in [(None, [touched]), ("stale", [])]
+    assert listed_as_approved(station) == routes_in(station, 1, APPROVED)
 
 
 def edit_while_another_project_works():
-    station, other = Station(), Station(blocks=1, approved=0)
-    with meanwhile(lambda count: other.revoke("U1") if count % 2 else other.approve("U1"), pause=0.2):
-        assert station.lengthen("X1", "edit while another project works") == ["U1", "D1"]
-        assert station.approved() == routes_of(range(2, APPROVED + 1))
+    station, other = add_double_track(), add_double_track(blocks=1, approved=0)
+    with meanwhile(lambda count: (other.revoke if count % 2 else other.approve)(other.ids[0]), pause=0.2):
+        assert lengthen(station, "X1", "edit while another project works") == routes_in(station, 1, 1)
+        assert listed_as_approved(station) == routes_in(station, 2, APPROVED)
         raised = {**RULES, "min_signal_distance_m": 60, "revision": 2}
         call(station.designer, "PUT", f"{station.project}/rules", raised, 200, "change the rules")
-    assert station.approved() == []
+    assert listed_as_approved(station) == []
 
 
 with serving(DATABASE_URL=distant_database()):

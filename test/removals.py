@@ -6,7 +6,7 @@ from concurrent.futures import ThreadPoolExecutor
 sys.dont_write_bytecode = True
 from support.api import ADMIN, add_member, call, serving
 from support.layouts import largest_layout, shortcuts
-from support.stations import Station, add_a_to_b
+from support.stations import add_largest, add_smallest
 
 
 def remove_newest(project):
@@ -29,12 +29,13 @@ def remove_its_designer(project, station, track):
 
 
 def remove_others(project, station):
-    route, second = add_a_to_b(project, station.designer), add_member(project, "designer")
+    small = add_smallest(project, (station.designer, station.checker))
+    route, second = small.route(small.ids[0]), add_member(project, "designer")
     elsewhere = f"/projects/{call(ADMIN, 'POST', '/projects', {'name': 'Elsewhere'})['id']}"
     add_member(elsewhere, "designer")
-    station.last_searched["length_m"] = 999
+    station.set_length(station.last_searched, 999)
     with ThreadPoolExecutor(2) as designers:
-        editing = designers.submit(station.save, "Edited", 1, "edit as others are removed")
+        editing = designers.submit(station.save, 1, "edit as others are removed")
         time.sleep(0.5)
         deleting = designers.submit(call, second, "DELETE", route, expect=(204, 404))
         time.sleep(0.2)
@@ -52,9 +53,8 @@ def remove_others(project, station):
 
 # The first two edits leave the station as it was, so one does for all three.
 with serving() as (project, people):
-    station = Station(project, people, shortcuts, count=50, approved=50)
-    [searched] = [name for name, track in station.layout["tracks"].items() if track is station.last_searched]
+    station = add_largest(project, people, shortcuts, count=50, approved=50)
     behind_the_start = next(iter(station.layout["tracks"]))
-    remove_its_designer(project, station, searched)
+    remove_its_designer(project, station, station.last_searched)
     remove_its_designer(project, station, behind_the_start)
     remove_others(project, station)

@@ -2,36 +2,37 @@
 """Edits the layout that's contrived to slow the search, with two copies of the server on one database."""
 import sys, threading, time
 from concurrent.futures import ThreadPoolExecutor
+from functools import partial
 
 sys.dont_write_bytecode = True
-from support.api import second_copy, serving
+from support.api import serving_twice
 from support.layouts import line, shortcuts
-from support.stations import COPIES, Station, rename
+from support.stations import add_largest, time_rename
 
 
-def edit_among_checkers(station, own, other):
+def edit_among_checkers(servers, station, own, other):
     """Returns how long it took. Each copy has more busy checkers in the project than it has connections."""
-    beside, elsewhere = Station(*own, line, count=40, approved=0), Station(*other, line, count=2, approved=0)
+    beside, elsewhere = add_largest(*own, line, count=40, approved=0), add_largest(*other, line, count=2, approved=0)
     is_over = threading.Event()
 
     def work(where, at):
         """Returns the longest that an approval or a revocation took."""
         longest = 0
         while not is_over.is_set():
-            for act in where.approve, where.revoke:
+            for act in partial(where.approve, waiver="Agreed."), where.revoke:
                 began = time.monotonic()
-                act(where.ids[at], COPIES[at % 2])
+                act(where.ids[at], server=servers[at % 2])
                 longest = max(longest, time.monotonic() - began)
         return longest
 
-    station.last_searched["length_m"] = 999
+    station.set_length(station.last_searched, 999)
     with ThreadPoolExecutor(42) as checkers:
         waiting = [checkers.submit(work, beside, at) for at in range(40)]
         outside = [checkers.submit(work, elsewhere, at) for at in range(2)]
         try:
             time.sleep(1)
             began = time.monotonic()
-            edited = station.save("Largest", 2, "edit among 42 checkers")
+            edited = station.save(2, "edit among 42 checkers")
             took = time.monotonic() - began
         finally:
             is_over.set()
@@ -42,6 +43,6 @@ def edit_among_checkers(station, own, other):
     return took
 
 
-with serving() as own, serving(**second_copy()) as other:
-    station = Station(*own, shortcuts, count=50, approved=50)
-    assert rename(station) < edit_among_checkers(station, own, other) / 2, "a rename searches"
+with serving_twice() as (servers, own, other):
+    station = add_largest(*own, shortcuts, count=50, approved=50)
+    assert time_rename(station) < edit_among_checkers(servers, station, own, other) / 2, "a rename searches"

@@ -77,7 +77,10 @@ def serving(**settings):
         server.wait()
 
 
-def second_copy():
-    """Returns the settings for `serving` another copy of the server, on the same database."""
-    port = int(os.environ["PORT"]) + 1
-    return {"PORT": str(port), "URL": f"http://127.0.0.1:{port}"}
+@contextmanager
+def serving_twice():
+    """Runs two copies of the server on one database. Yields their addresses, and a project from each."""
+    port = str(int(os.environ["PORT"]) + 1)
+    servers = [os.environ["URL"], f"http://127.0.0.1:{port}"]
+    with serving() as one, serving(PORT=port, URL=servers[1]) as other:
+        yield servers, one, other

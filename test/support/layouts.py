@@ -135,5 +135,6 @@ def largest_layout(shape, crossings=99):
     crossed.append(join(ahead, node("boundary") + ".end"))
 
     ends = shape(plan, stem)
-    routes = [{"start": first, "tracks": short}, {"start": second, "tracks": crossed}]
+    routes = [{"start": first, "tracks": short, "speed_kmh": 1_000}]
+    routes += [{"start": second, "tracks": crossed, "speed_kmh": 1_000}]
     return {"nodes": plan.nodes, "tracks": plan.tracks}, *routes, ends
