@@ -182,7 +182,7 @@ together or not at all.
 
 ### Memory
 Allow the server 2.5 GB, besides Postgres, if many people may read the largest reports at once. These are
-its peaks on four cores and a 24 GB machine, as slow/many-readers.py measures them with an 88 MB report:
+its peaks on four cores and a 24 GB machine, as slow/peak_memory.py measures them with an 88 MB report:
 
 | Readers at once | 1 | 8 | 32 | 64 | 128 |
 |-|-|-|-|-|-|
@@ -315,16 +315,16 @@ The database refuses a commit that would break any of these:
     fingerprints and approvals.
   - Each call of the API is made by every kind of caller. For a fixed list of requests, an outsider's
     replies don't change as a project's designs are entered, approved and edited.
-- test/largest.py and test/many_routes.py run the largest layouts through the built program, and
-  slow/most-routes.sh does so with 1,000 routes. At worst, a layout edit there took 11 s, a page of
+- test/largest.py and test/many_searches_in_a_call.py run the largest layouts through the built program, and
+  slow/with_1000_routes.sh does so with 1,000 routes. At worst, a layout edit there took 11 s, a page of
   conflicts 5 s and 400 MB, and any other of their calls under 1 s. A layout that's contrived to slow
   the search takes about 0.13 s for each route, and a read has 30 s. On a slower machine, the
   slowest edit took 21 s and the slowest page 8 s.
 - test/batches.py approves 50 of the longest routes in one call, which took about 1 s, or 9 s in the
   contrived layout. It also sends eight calls for the same routes at once.
-- test/busy_edits.py edits a double track with 850 approved routes while checkers work, on a database
-  that's 3 ms away, which took 0.1 s. test/slow_edits.py makes a 6 s edit among 42 busy checkers, on two
-  copies of the server. slow/slowest-edits.py renames the contrived layout under 600 approved routes, runs
+- test/edits_on_distant_database.py edits a double track with 850 approved routes while checkers work, on a database
+  that's 3 ms away, which took 0.1 s. test/long_edit_among_checkers.py makes a 6 s edit among 42 busy checkers, on two
+  copies of the server. slow/edit_that_times_out.py renames the contrived layout under 600 approved routes, runs
   out of time editing it, and takes the way out.
 - test/removals.py removes people during such a 6 s edit, and each removal took about 0.01 s.
   test/dates.py races approvals and revocations of one route across two copies, alone and behind that edit.

@@ -1,5 +1,5 @@
 #!/usr/bin/env python3
-"""Edits the layout that's contrived to slow the search, with two copies of the server on one database."""
+"""Renames and edits the contrived layout among busy checkers, with two copies of the server on one database."""
 import sys, threading, time
 from concurrent.futures import ThreadPoolExecutor
 from functools import partial

@@ -1,5 +1,5 @@
 #!/usr/bin/env python3
-"""Edits the layout that's contrived to slow the search, under 600 approved routes.
+"""Edits the contrived layout under 600 approved routes, which runs out of time, and takes the way out.
 
 It takes about two minutes, and needs what the scripts in test/ are given: PROGRAM, PORT, URL and an
 empty database in DATABASE_URL.

@@ -3,4 +3,4 @@
 # the scripts in test/ are given: PROGRAM, PORT, URL and an empty database in DATABASE_URL.
 set -e
 "$(dirname "$0")/../test/largest.py" --full
-"$(dirname "$0")/../test/many_routes.py" --full
+"$(dirname "$0")/../test/many_searches_in_a_call.py" --full
