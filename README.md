@@ -1,22 +1,30 @@
 # Side Protection for Routes
 
-A design review service that searches outward from a train's route to find the switches and signals
-that keep other vehicles from entering its side. Designers enter a station's layout, its routes and
-their project's rules. Checkers get each route's required settings and open approaches, and the pairs
-of routes that need one switch set both ways, and then approve routes. A layout edit withdraws
-approval from the routes that it touches.
+This service helps railway engineers check that nothing can roll into the side of a train's route.
+Designers enter a station's layout, its routes, and their project's rules about what counts as
+protection. The service follows each track that joins a route, which it calls a *side approach*, until it
+finds a switch that can divert vehicles or a signal that can stop them. An approach that has no such
+protection is *open*.
 
-It's an HTTP service on Postgres 14 or later, written in Stet. NOTES.md has the rules.
+Independent checkers then read the settings that each route needs, its open approaches, and the pairs of
+routes that need one switch set both ways. They approve routes, and a later edit withdraws approval from
+the routes that it touches.
 
-## Running it
+It's an HTTP service, written in Stet, that keeps its data in Postgres 14 or later. The search and the
+decision to approve are proved, and the work around them is tested. The
+[last section](#whats-proved-and-whats-tested) says just what that covers, and NOTES.md has the finer rules.
+
+## Reviewing a route
+
+Start the server, which serves http://127.0.0.1:8080 on a development database of its own:
 
     export ADMIN_TOKEN=$(openssl rand -hex 16)
-    stet run        # serves http://127.0.0.1:8080, on a development database
-    stet release    # writes a release to out/, which runs on the Postgres that DATABASE_URL names
+    echo $ADMIN_TOKEN
+    stet run
 
-Any number of copies can share a database.
-
-With the server running, and the same `ADMIN_TOKEN`, this sets up a project and reviews one route:
+In another shell, set the same `ADMIN_TOKEN`. These commands add a project, a designer and a checker, and
+the designer then enters rules, a station and two routes. They need curl and Python, and take their ids
+from an empty database.
 
 ```sh
 api() { curl -sS -X "$2" "127.0.0.1:8080$3" -H "Authorization: Bearer $1" ${4:+--json "$4"}; echo; }
@@ -50,13 +58,71 @@ api $DEE POST /projects/1/stations '{"name": "Aston", "layout": {
 S=/projects/1/stations/1
 api $DEE POST $S/routes '{"name": "A to East", "start": "A", "tracks": ["T2", "T3"], "speed_kmh": 120}'
 api $DEE POST $S/routes '{"name": "A to Yard", "start": "A", "tracks": ["T2", "T4", "T6"], "speed_kmh": 40}'
-
-api $CHEN GET $S/routes/1     # W2 has to lie left, which protects the approach at W1.right
-api $CHEN GET $S/routes       # both of the second route's approaches are open
-api $CHEN GET $S/conflicts    # the two routes need W1 and W2 set both ways
-SEEN=$(api $CHEN GET $S/routes/1 | field '["report"]["fingerprint"]')
-api $CHEN POST $S/routes/1/approval "{\"fingerprint\": \"$SEEN\", \"route_name\": \"A to East\"}"
 ```
+
+The checker reads the first route:
+
+```sh
+api $CHEN GET $S/routes/1
+```
+```json
+{"id": 1, "name": "A to East", "revision": 1, "start": "A", "tracks": ["T2", "T3"], "overlap": [],
+ "speed_kmh": 120, "is_approved": false, "flaw": null,
+ "report": {
+   "fingerprint": "1e219d0f26be4ebc24966ab5688cdc65297b989e4befb89b98d65e8896597e48",
+   "overlap_m": 0, "required_overlap_m": 0, "is_overlap_short": false,
+   "switches": {"W1": {"position": "left", "purpose": "running"},
+                "W2": {"position": "left", "purpose": "protection"}},
+   "signals_at_stop": [],
+   "approaches": [{"side": "W1.right", "is_in_overlap": false, "is_open": false,
+                   "ends": [{"at": "W2.right", "finding": "diverts", "distance_m": 40}]}],
+   "searched": [{"track": "T4", "to": "W2.right", "distance_m": 40, "finding": "diverts"}]}}
+```
+
+The route has one side approach, at W1's right branch. It's protected by W2, which has to lie left so that
+it sends wagons from the yard to the buffer stop. The second route needs both switches the other way, so
+the two conflict:
+
+```sh
+api $CHEN GET $S/conflicts
+```
+```json
+{"items": [{"first_route_id": 1, "second_route_id": 2, "switches": [
+   {"switch": "W1", "first": {"position": "left", "purpose": "running"},
+                    "second": {"position": "right", "purpose": "running"}},
+   {"switch": "W2", "first": {"position": "left", "purpose": "protection"},
+                    "second": {"position": "right", "purpose": "running"}}]}],
+ "broken_route_ids": []}
+```
+
+A report's *fingerprint* is a hash of all that the report depends on: the rules, the route, and the nodes
+and tracks that the route and its search came to. A checker sends it back with their approval, so they
+can't approve a design that has changed since they read it. Both of the second route's approaches are
+open, so that one is refused unless the checker also writes a `waiver`, which gives their reason.
+
+```sh
+seen() { api $CHEN GET $S/routes/$1 | field '["report"]["fingerprint"]'; }
+api $CHEN POST $S/routes/1/approval "{\"fingerprint\": \"$(seen 1)\", \"route_name\": \"A to East\"}"
+api $CHEN POST $S/routes/2/approval "{\"fingerprint\": \"$(seen 2)\", \"route_name\": \"A to Yard\"}"
+```
+```json
+{"id": 1}
+{"error": "an approach is open", "code": "needs_waiver"}
+```
+
+## Running a server
+
+`stet release` writes a release to out/. Any number of copies of it can share a database. If you've run an
+earlier release, read [Upgrading](#upgrading) first. The server reads these environment variables:
+
+| Variable | What it sets |
+|-|-|
+| `ADMIN_TOKEN` | This is the token of account 1, which is staff. The server won't start unless it has at least 16 bytes. |
+| `DATABASE_URL` | This names the Postgres database. `stet run` starts one if it isn't set. |
+| `HOST`, `PORT` | The server listens here. They default to 127.0.0.1 and 8080. |
+| `HOSTS` | This lists the names that clients call the server by. Any other name with a dot gets 421. |
+
+`GET /healthz` needs no token, and answers 200 with `ok` while the server is ready.
 
 ## Layouts, routes and rules
 
@@ -99,7 +165,7 @@ wherever that branch leads. The search has a finding for each node that it comes
 
 ## The API
 
-Every call has a bearer token. Below, P is `/projects/:project`, S is `P/stations/:station` and R is
+Every call here has a bearer token. Below, P is `/projects/:project`, S is `P/stations/:station` and R is
 `S/routes/:route`.
 
 | Call | Who | What it does |
@@ -136,9 +202,7 @@ Every call has a bearer token. Below, P is `/projects/:project`, S is `P/station
 - A project's writes take turns. A designer's waits for those that are under way, and then runs alone.
   Checkers' run side by side, up to four on each copy of the server. A write that has taken 10 minutes,
   counting its wait, gets 503. Reads and other projects' calls don't wait for a turn.
-- Nor does a member's removal. Once that's answered, nothing more that they sent is saved.
-- A project has up to 1,000 stations, a station up to 2,000 nodes and 1,000 routes, and a route up to
-  100 tracks, counting its overlap's. A name has up to 100 bytes, and a track is up to 1,000 km long.
+- A member's removal doesn't wait either. Once that's answered, nothing more that they sent is saved.
 
 ### Approving many routes
 `POST S/approvals` takes 1 to 50 different routes, and no waiver:
@@ -151,7 +215,7 @@ The reply is 200, even if nothing is approved. Both of its lists are in the orde
     {"approved": [{"route_id": 4, "approval_id": 17}], "skipped": [{"route_id": 5, "code": "stale"}]}
 
 An entry is skipped with the first code that fits. The rest get ordinary approvals, which are saved
-together or not at all.
+together or not at all. A single approval is refused for the same reasons, in the same order.
 
 | Code | Why |
 |-|-|
@@ -162,6 +226,8 @@ together or not at all.
 | `needs_waiver` | An approach is open, or the overlap is short. Use `POST R/approval` |
 
 ## Limits
+- A project has up to 1,000 stations, a station up to 2,000 nodes and 1,000 routes, and a route up to
+  100 tracks, counting its overlap's. A name has up to 100 bytes, and a track is up to 1,000 km long.
 - The search doesn't allow for a vehicle that's parked between a route and its protection, or for one
   that reverses anywhere but in a headshunt.
 - Conflicts compare only switches. Two routes that aren't listed may still clash over a signal or a
@@ -170,28 +236,54 @@ together or not at all.
   or checker, or give one person both accounts.
 - A name may have any character but those below a space, so two names can look alike, or reorder the
   text around them.
-- There's no rate limit, and no limit on the history of approvals. A station that's contrived to slow
-  the search, with some 400 routes, gets 504 for its conflicts.
+- There's no rate limit, and no limit on the history of approvals.
+- A layout can be built on purpose to slow the search. The slowest that we know is `shortcuts` in
+  test/support/layouts.py, which we call *the contrived layout*. A read has 30 s, so with some 400 routes
+  that station gets 504 for its conflicts.
 - A layout edit searches from each of the station's approved routes. If that takes over 30 s, it gets 503
-  and saves nothing. That happens in the contrived layout, with over about 200 approved routes. To get
-  such an edit saved, have a checker revoke approvals until about 100 are left, make the edit, and then
-  have those routes approved again. An edit that changes no node or track, such as a new name, needs no
-  search, and is saved whatever the layout.
+  and saves nothing. In the contrived layout that can happen with over about 200 approved routes,
+  depending on the machine. To get such an edit saved, have a checker revoke approvals until about 100
+  are left, make the edit, and then have those routes approved again. An edit that changes no node or
+  track, such as a new name, needs no search, and is saved whatever the layout.
 - Ids are counted across all projects. The gaps in a project's own ids show how many stations, routes
   and approvals others have added, and nothing of their designs.
 
-### Memory
-Allow the server 2.5 GB, besides Postgres, if many people may read the largest reports at once. These are
-its peaks on four cores and a 24 GB machine, as slow/peak_memory.py measures them with an 88 MB report:
+## Speed and memory
+All of these were measured on one machine, which has four cores and 24 GB and ran Postgres 15 too. The times
+are from the scripts in test/ and slow/. A slower machine can take several times as long. The largest
+layouts have 2,000 nodes and come in several shapes. The first table has the slowest of them, apart from
+the contrived one.
+
+| In the largest layouts | Time |
+|-|-|
+| An edit that withdraws 1,000 approvals | 7 s |
+| A page of conflicts among 1,000 routes | 4 s |
+| Approving 50 of the longest routes, or any other call | under 1 s |
+
+| In the contrived layout | Time |
+|-|-|
+| The search from one route | 0.08 s |
+| Approving 50 routes | 5 s |
+| An edit under 50 approved routes, among 42 busy checkers | 5 s |
+| Removing a member during such an edit | under 0.01 s |
+| An edit under 100 approved routes | 9 s |
+| A new name, under 600 approved routes | 0.06 s |
+
+An ordinary station is much quicker. Editing a double track with 850 approved routes takes 0.1 s, while
+checkers work and with the database 3 ms away.
+
+Allow the server 2.5 GB, besides Postgres, if many people may read the largest reports at once. A page of
+conflicts for 1,000 routes takes up to 400 MB. These are the peaks that slow/peak_memory.py measures, with an
+88 MB report:
 
 | Readers at once | 1 | 8 | 32 | 64 | 128 |
 |-|-|-|-|-|-|
-| Peak | 0.25 GB | 1.0 GB | 1.7 GB | 2.2 GB | 2.4 GB |
-| Peak with `STET_MEMORY=2G` | 0.25 GB | 1.0 GB | 1.3 GB | 1.4 GB | 1.5 GB |
+| Peak | 0.25 GB | 1.0 GB | 1.6 GB | 1.9 GB | 2.4 GB |
+| Peak with `STET_MEMORY=2G` | 0.25 GB | 1.0 GB | 1.6 GB | 1.4 GB | 1.5 GB |
 
-Up to 32 readers all got their reports. With 64 or more, some were refused or ran out of time, and more of
-them under that setting. These readers were quick. A slow one keeps its report in memory for longer, so
-set `STET_MEMORY` to what the server may have.
+With 64 readers or more, some may be refused or run out of time. Under that setting more of them are, and
+it can begin at 32. These readers were quick. A slow one keeps its report in memory for longer, so set
+`STET_MEMORY` to what the server may have.
 
 ## Upgrading
 Stop any earlier release before you start this one. It could save a removed member's write, or date an
@@ -277,7 +369,7 @@ and putting it in the reply.
 - When a call that approves many routes succeeds, each route that was sent comes back exactly once, in
   the order sent. A route is skipped exactly when one of the codes above fits, and has the first that
   does. The reply names just the approvals that the call adds, and none has a waiver. That they're
-  saved together or not at all is only tested.
+  saved together or not at all is only tested, and so is the reply to a single approval that's refused.
 - Whatever a designer or a checker writes, its transaction has first asked for a project's lock. That
   it's the right lock, that it keeps edits and approvals apart, and that each gets its turn are only tested.
 - The check of an edit's `revision` passes exactly when that's the current one, and then adds 1. That
@@ -294,37 +386,17 @@ The database refuses a commit that would break any of these:
 - The admin has no token but `ADMIN_TOKEN`.
 
 ### Only tested
-- That the search ends, and doesn't panic. On random stations, with and without overlaps, it's also
-  compared with a slow model, which reads only what the designer entered.
-- All of HTTP, JSON and SQL, through the server:
-  - Random histories of layout edits, route edits, deletions, rule changes, stale edits, approvals of
-    one route or many, and restarts run against a model. After each step, an approval has to stand
-    exactly if its design is still the one that was read. At the end, each route's and station's
-    approvals and the conflicts are compared too.
-  - Edits from one revision race with each other, and approvals of one route or many race with each
-    other, edits and deletions. A layout edit and a call that approves many routes each meet crashes
-    and a lost database.
-  - Layout and rules edits meet checkers who keep approving and revoking, in the same project and in
-    another, on a slow database. While an edit is held up, its project's writes wait, and another's don't.
-  - Each kind of write meets its caller's removal, as it waits for its turn and at random moments on a
-    slow database. A removal also meets an edit that's held up in its commit.
-  - A route's dates stay in order as random approvals, revocations and edits race. Each kind of write
-    is dated after its wait.
-  - Waivers are drawn from all kinds of character, and only those with a letter or a digit are accepted.
-  - Rows from before headshunts and revisions, and from before overlaps, are migrated, and keep their
-    fingerprints and approvals.
-  - Each call of the API is made by every kind of caller. For a fixed list of requests, an outsider's
-    replies don't change as a project's designs are entered, approved and edited.
-- test/largest.py and test/many_searches_in_a_call.py run the largest layouts through the built program, and
-  slow/with_1000_routes.sh does so with 1,000 routes. At worst, a layout edit there took 11 s, a page of
-  conflicts 5 s and 400 MB, and any other of their calls under 1 s. A layout that's contrived to slow
-  the search takes about 0.13 s for each route, and a read has 30 s. On a slower machine, the
-  slowest edit took 21 s and the slowest page 8 s.
-- test/batches.py approves 50 of the longest routes in one call, which took about 1 s, or 9 s in the
-  contrived layout. It also sends eight calls for the same routes at once.
-- test/edits_on_distant_database.py edits a double track with 850 approved routes while checkers work, on a database
-  that's 3 ms away, which took 0.1 s. test/long_edit_among_checkers.py makes a 6 s edit among 42 busy checkers, on two
-  copies of the server. slow/edit_that_times_out.py renames the contrived layout under 600 approved routes, runs
-  out of time editing it, and takes the way out.
-- test/removals.py removes people during such a 6 s edit, and each removal took about 0.01 s.
-  test/dates.py races approvals and revocations of one route across two copies, alone and behind that edit.
+- That the search ends, and doesn't panic, is only tested. On random stations it's also compared with a
+  slow model, which reads only what the designer entered.
+- So is all of HTTP, JSON and SQL. src/scenes/ has a file of tests for each subject:
+  - Random histories of edits, approvals and restarts run against a model. After each step, an approval
+    has to stand exactly if its design is still the one that was read.
+  - Edits, approvals, revocations and members' removals race with each other, on a slow database too.
+    A layout edit and a call that approves many routes each meet crashes and a lost database.
+  - Waivers are drawn from all kinds of character, and old rows are upgraded.
+  - Each call is made by every kind of caller. For a fixed list of requests, an outsider's replies
+    don't change as a project's designs do.
+- The scripts in test/ and slow/ run the largest layouts through the built program, and race calls
+  across two copies of it.
+
+`stet prove --thorough` checks the proofs. `stet test --thorough --scripts` runs all but slow/.
