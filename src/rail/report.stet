@@ -218,14 +218,6 @@ spec fn are_joined(station: Layout, one: Leg, other: Leg) -> Bool {
   station.links.get(one) is some(link) and link.far_end == other
 }
 
-pub fn Report.open_approaches(self) -> List<Leg> {
-  claim every leg: Leg {
-    result.has(leg) == any approach in @approaches { approach.is_open and approach.side == leg }
-  }
-
-  @approaches.filter(approach => approach.is_open).map(approach => approach.side)
-}
-
 // What an approval hangs on. It takes far less work than a report, which names every approach's
 // ends.
 pub data Gist { fingerprint: Text, is_open: Bool, is_overlap_short: Bool }
